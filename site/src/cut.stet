@@ -1,0 +1,55 @@
+// An engraved line is a chain of short, straight cuts. They're measured in whole grains, so that
+// the distances between them can be proved.
+
+// The plate is a square, this many grains on a side.
+pub const plate_grains = 15_360
+
+// The ends of cuts stay this far apart. gap.stet proves that their middles then stay apart too.
+pub const clearance = 52
+pub const longest_cut = 56
+pub const widest_cut = 120
+
+pub type Coordinate = Int where 0 <= it < plate_grains
+pub type Width = Int where 0 <= it <= widest_cut
+pub type Layer = main | crossing
+
+pub data Point { x: Coordinate, y: Coordinate }
+
+// How wide a cut is at each of its ends.
+pub data Swell { from: Width, to: Width }
+
+// Lines are numbered in the order that they start. `level` says which contour the line follows.
+pub data Line { number: Int, layer: Layer, level: Int }
+
+// `made_at` is the step of the world at which the cut was made.
+pub data Cut { line: Line, from: Point, to: Point, swell: Swell, made_at: Int = 0 }
+
+pub fn distance_squared(a: Point, b: Point) -> Int {
+  (a.x - b.x) * (a.x - b.x) + (a.y - b.y) * (a.y - b.y)
+}
+
+pub fn are_apart(a: Point, b: Point) -> Bool { distance_squared(a, b) >= clearance * clearance }
+
+// All cuts are about as long as each other, so the ink that one holds goes by its width alone.
+pub fn Swell.ink(self) -> Int { @from + @to }
+
+pub fn Cut.has_proper_length(self) -> Bool {
+  are_apart(@from, @to) and distance_squared(@from, @to) <= longest_cut * longest_cut
+}
+
+pub fn Cut.is_clear_of(self, point: Point) -> Bool {
+  are_apart(@from, point) and are_apart(@to, point)
+}
+
+pub fn Cut.ends_at(self, point: Point) -> Bool { @from == point or @to == point }
+
+// Whether two cuts are neighboring links of one line, which share just one end.
+pub fn are_joined(a: Cut, b: Cut) -> Bool {
+  a.line == b.line and a.ends_at(b.from) != a.ends_at(b.to) and b.ends_at(a.from) != b.ends_at(a.to)
+}
+
+pub fn can_share_plate(a: Cut, b: Cut) -> Bool {
+  a.line.layer != b.line.layer
+    or (a.is_clear_of(b.from) and a.is_clear_of(b.to))
+    or are_joined(a, b)
+}

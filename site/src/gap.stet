@@ -1,0 +1,94 @@
+// The plate only measures between the ends of cuts. This proves that that's enough: no point along
+// one cut comes within the minimum gap of any point along another, and so they can't cross either.
+import ./cut { Cut, are_joined, can_share_plate, clearance, longest_cut }
+
+pub const minimum_gap = 33
+
+spec fn square(x: Int, y: Int) -> Int { x * x + y * y }
+
+// The coordinate that's `part / whole` of the way from one to another, multiplied by `whole`.
+spec fn along(from: Int, to: Int, part: Int, whole: Int) -> Int {
+  from * (whole - part) + to * part
+}
+
+// The two points are `s / whole` of the way along a, and `t / whole` of the way along b.
+pub proof fn cuts_keep_the_gap(a: Cut, b: Cut, s: Int, t: Int, whole: Int) {
+  require a.has_proper_length() and b.has_proper_length() and can_share_plate(a, b)
+  require a.line.layer == b.line.layer and not are_joined(a, b)
+  require whole > 0 and 0 <= s <= whole and 0 <= t <= whole
+  claim square(
+    along(a.from.x, a.to.x, s, whole) - along(b.from.x, b.to.x, t, whole),
+    along(a.from.y, a.to.y, s, whole) - along(b.from.y, b.to.y, t, whole),
+  ) >= minimum_gap * minimum_gap * whole * whole
+
+  // First, the point on a is far from each end of b.
+  (far, sag) = (clearance * clearance, longest_cut * longest_cut / 4)
+  stays_far(
+    a.from.x - b.from.x,
+    a.from.y - b.from.y,
+    a.to.x - b.from.x,
+    a.to.y - b.from.y,
+    s,
+    whole,
+    far,
+    sag,
+  )
+  stays_far(
+    a.from.x - b.to.x,
+    a.from.y - b.to.y,
+    a.to.x - b.to.x,
+    a.to.y - b.to.y,
+    s,
+    whole,
+    far,
+    sag,
+  )
+
+  // So, seen from that point, all of b is far away.
+  (x, y) = (along(a.from.x, a.to.x, s, whole), along(a.from.y, a.to.y, s, whole))
+  stays_far(
+    x - b.from.x * whole,
+    y - b.from.y * whole,
+    x - b.to.x * whole,
+    y - b.to.y * whole,
+    t,
+    whole,
+    (far - sag) * whole * whole,
+    sag * whole * whole,
+  )
+  prove along(x - b.from.x * whole, x - b.to.x * whole, t, whole)
+    == whole * (x - along(b.from.x, b.to.x, t, whole))
+  prove along(y - b.from.y * whole, y - b.to.y * whole, t, whole)
+    == whole * (y - along(b.from.y, b.to.y, t, whole))
+  scales_down(
+    x - along(b.from.x, b.to.x, t, whole),
+    y - along(b.from.y, b.to.y, t, whole),
+    whole,
+    (far - 2 * sag) * whole * whole,
+  )
+}
+
+// If both ends of a segment are far from the origin, its middle can only sag a little nearer. This
+// is Stewart's theorem. `far` and `sag` are squares of distances.
+proof fn stays_far(x0: Int, y0: Int, x1: Int, y1: Int, part: Int, whole: Int, far: Int, sag: Int) {
+  require square(x0, y0) >= far and square(x1, y1) >= far and square(x1 - x0, y1 - y0) <= 4 * sag
+  require 0 <= part <= whole
+  claim square(along(x0, x1, part, whole), along(y0, y1, part, whole))
+    >= (far - sag) * whole * whole
+
+  rest = whole - part
+  prove square(along(x0, x1, part, whole), along(y0, y1, part, whole))
+    == whole * rest * square(x0, y0)
+      + whole * part * square(x1, y1)
+      - part * rest * square(x1 - x0, y1 - y0)
+  prove whole * rest * square(x0, y0) >= whole * rest * far
+  prove whole * part * square(x1, y1) >= whole * part * far
+  prove part * rest * square(x1 - x0, y1 - y0) <= part * rest * 4 * sag
+  prove 4 * part * rest <= whole * whole
+  prove 4 * part * rest * sag <= whole * whole * sag
+}
+
+proof fn scales_down(x: Int, y: Int, scale: Int, far: Int) {
+  require scale > 0 and square(scale * x, scale * y) >= far * scale * scale
+  claim square(x, y) >= far
+}
