@@ -1,0 +1,126 @@
+// The plate and the pot of ink. Other modules can only change them through these methods, so the
+// rules here hold whatever they do.
+import ./cut { Cut, Swell, can_share_plate }
+import ./tiles { TileId, far_cuts_are_clear, is_within_reach, tile_count, tile_of, tiles_near }
+
+// All the ink that there is.
+pub const supply = 2_400_000
+
+pub type Outcome = carved | crowded | dry
+
+pub type Tile { pub readonly cuts: List<Cut> = [], pub readonly ink: Size = 0 }
+  claim @ink == @cuts.sum(cut => cut.swell.ink())
+
+pub type Plate { pub readonly tiles: List<Tile>, pub readonly pot: Size }
+  where tiles.size == tile_count
+  // Ink on the plate plus ink in the pot stays constant.
+  claim @tiles.sum(tile => tile.ink) + @pot == supply
+  // No two cuts crowd each other. gap.stet says what that means for the lines.
+  claim every t, tile in @tiles {
+    every i, cut in tile.cuts {
+      every u, other_tile in @tiles {
+        every j, other in other_tile.cuts { (t == u and i == j) or can_share_plate(cut, other) }
+      }
+    }
+  }
+  claim every t, tile in @tiles {
+    every cut in tile.cuts { cut.has_proper_length() and tile_of(cut.from) == t }
+  }
+
+pub fn Plate.new() -> Plate {
+  claim result.pot == supply
+
+  Plate { tiles: List.filled(tile_count, Tile {}), pot: supply }
+}
+
+pub fn Plate.ink(self) -> Int {
+  claim result + @pot == supply
+
+  @tiles.sum(tile => tile.ink)
+}
+
+// Only the nearby tiles are searched, but the answer is right for the whole plate.
+pub fn Plate.has_room(self, cut: Cut) -> Bool {
+  claim result
+    == (cut.has_proper_length() and every tile in @tiles {
+      every other in tile.cuts { can_share_plate(other, cut) }
+    })
+
+  if not cut.has_proper_length() { return false }
+  prove every tile in @tiles {
+    every other in tile.cuts {
+      is_within_reach(other.from, cut.from) or can_share_plate(other, cut)
+    }
+  } by {
+    far_cuts_are_clear(other, cut)
+  }
+
+  tiles_near(cut.from).all(tile => @tiles[tile].cuts.all(other => not crowds(other, cut)))
+}
+
+// Whether a cut is in the way of another. The first test only saves time.
+pub fn crowds(a: Cut, b: Cut) -> Bool {
+  claim if a.has_proper_length() and b.has_proper_length() { result == not can_share_plate(a, b) }
+
+  proof far_cuts_are_clear(a, b)
+  is_within_reach(a.from, b.from) and not can_share_plate(a, b)
+}
+
+// Adds a cut and fills it from the pot, if there's room for it and enough ink.
+pub fn Plate.carve(edit self, cut: Cut) -> Outcome {
+  claim (result == :carved) == (old @has_room(cut) and cut.swell.ink() <= old @pot)
+  claim every t, tile in old @tiles {
+    @tiles[t].cuts
+      == if result == :carved and t == tile_of(cut.from) { tile.cuts + [cut] } else { tile.cuts }
+  }
+
+  if not @has_room(cut) { return :crowded }
+  if cut.swell.ink() > @pot { return :dry }
+  @pot -= cut.swell.ink()
+  @tiles[tile_of(cut.from)].add(cut)
+  :carved
+}
+
+// Burnishes a cut away, and returns its ink to the pot. The tile's last cut takes its place.
+pub fn Plate.lift(edit self, tile: TileId, index: Int) {
+  require 0 <= index < @tiles[tile].cuts.size
+  claim @pot == old @pot + old @tiles[tile].cuts[index].swell.ink()
+  claim @tiles[tile].cuts.size == old @tiles[tile].cuts.size - 1
+
+  @pot += @tiles[tile].cuts[index].swell.ink()
+  @tiles[tile].remove(index)
+}
+
+pub fn Plate.lift_where(edit self, tile: TileId, is_unwanted: fn(Cut) -> Bool) {
+  for index in reverse 0..@tiles[tile].cuts.size {
+    if is_unwanted(@tiles[tile].cuts[index]) { @lift(tile, index) }
+  }
+}
+
+// Makes a cut wider or narrower, unless that would take more ink than the pot has.
+pub fn Plate.reswell(edit self, tile: TileId, index: Int, swell: Swell) {
+  require 0 <= index < @tiles[tile].cuts.size
+  spec before = old @tiles[tile].cuts[index]
+  claim @tiles[tile].cuts[index]
+    == if swell.ink() <= old @pot + before.swell.ink() { Cut { ..before, swell } } else { before }
+
+  extra = swell.ink() - @tiles[tile].cuts[index].swell.ink()
+  if extra > @pot { return }
+  @pot -= extra
+  @tiles[tile].reswell(index, swell)
+}
+
+fn Tile.add(edit self, cut: Cut) {
+  @ink += cut.swell.ink()
+  @cuts.push(cut)
+}
+
+fn Tile.remove(edit self, index: Int) {
+  @ink -= @cuts[index].swell.ink()
+  _ = @cuts.swap_remove(index)
+}
+
+fn Tile.reswell(edit self, index: Int, swell: Swell) {
+  @ink += swell.ink() - @cuts[index].swell.ink()
+  @cuts[index].swell = swell
+}
