@@ -1,0 +1,68 @@
+// The places where lines are waiting to start, and the rule that says which goes next.
+import ./cut { Layer, Point }
+import ./plate { Plate }
+import ./tiles { TileId, tile_count, tile_of }
+
+pub data Seed { at: Point, layer: Layer, level: Int }
+
+// `wanted` is the ink that each tile needs to look as dark as the relief is there. `sown` lets a
+// tile keep just one seed for each contour.
+pub type Seedbed {
+  pub readonly waiting: List<Seed> = [],
+  pub readonly wanted: List<Size> = List.filled(tile_count, 0),
+  sown: Set<(TileId, Layer, Int)> = Set(),
+} where wanted.size == tile_count
+
+pub fn Seedbed.new() -> Seedbed { Seedbed {} }
+
+pub fn Seedbed.want(edit self, tile: TileId, ink: Size) { @wanted[tile] = ink }
+
+pub fn Seedbed.sow(edit self, seed: Seed) {
+  if @has_like(seed) { return }
+  @sown.add(seed.plot())
+  @waiting.push(seed)
+}
+
+pub fn Seedbed.has_like(self, seed: Seed) -> Bool { @sown.has(seed.plot()) }
+
+pub fn Seedbed.clear(edit self) {
+  @waiting.clear()
+  @sown.clear()
+}
+
+// How much darkness the seed's tile still lacks. It's negative if the tile is too dark.
+pub fn Seedbed.missing_at(self, seed: Seed, plate: Plate) -> Int {
+  spec cuts = plate.tiles[tile_of(seed.at)].cuts
+  claim result == @wanted[tile_of(seed.at)] - cuts.sum(cut => cut.swell.ink())
+
+  tile = tile_of(seed.at)
+  @wanted[tile] - plate.tiles[tile].ink
+}
+
+// Removes the waiting seed where the most darkness is still missing.
+pub fn Seedbed.take_neediest(edit self, plate: Plate) -> Seed? {
+  claim (result is none) == (old @waiting).is_empty()
+  claim if result is some(chosen) {
+    every seed in old @waiting { @missing_at(seed, plate) <= @missing_at(chosen, plate) }
+  }
+
+  // No seed is lost or made up, and no tile's need is changed to suit.
+  claim if result is some(chosen) { is_permutation(@waiting + [chosen], old @waiting) }
+  claim @wanted == old @wanted
+
+  if @waiting.is_empty() { return none }
+  var best = 0, most = @missing_at(@waiting[0], plate)
+  for index, seed in @waiting {
+    invariant 0 <= best < @waiting.size and most == @missing_at(@waiting[best], plate)
+    invariant every earlier in @waiting[..index] { @missing_at(earlier, plate) <= most }
+
+    missing = @missing_at(seed, plate)
+    if missing > most { (best, most) = (index, missing) }
+  }
+
+  neediest = @waiting.swap_remove(best)
+  _ = @sown.swap_remove(neediest.plot())
+  neediest
+}
+
+fn Seed.plot(self) -> (TileId, Layer, Int) { (tile_of(@at), @layer, @level) }
