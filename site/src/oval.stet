@@ -1,0 +1,26 @@
+// The picture is an oval on the plate. Everything but the rules measures it in units, which are
+// about a pixel each, and not in whole grains.
+import shading { Vec2, vec2 }
+import ./cut { Point, plate_grains }
+
+pub const grains_per_unit: F32 = 16
+pub const plate_size = F32(plate_grains) / grains_per_unit
+pub const center = vec2(plate_size / 2, plate_size / 2)
+pub const radii = vec2(400, 466)
+
+// Roughly how far a place is outside the oval. It's negative inside.
+pub fn distance(at: Vec2) -> F32 {
+  scaled = (at - center) / radii
+  (scaled.length() - 1) * (scaled.length() + 0.004) / ((scaled / radii).length() + 0.00001)
+}
+
+pub fn contains(at: Vec2) -> Bool { ((at - center) / radii).length_squared() < 1 }
+
+pub fn point_at(at: Vec2) -> Point {
+  Point {
+    x: (at.x * grains_per_unit).round().to_int_clamped(0, plate_grains - 1),
+    y: (at.y * grains_per_unit).round().to_int_clamped(0, plate_grains - 1),
+  }
+}
+
+pub fn place_of(point: Point) -> Vec2 { vec2(F32(point.x), F32(point.y)) / grains_per_unit }
