@@ -1,0 +1,45 @@
+import test_tabs { BrowserTab, css, open_blank_tab, open_tab, wait }
+
+with test_tabs
+
+// Drawing is slow in a test, so it's off until `look` asks for a picture.
+fn open_bench(width: Int = 1100, height: Int = 720) -> BrowserTab {
+  tab = open_blank_tab()
+  tab.add_gpu()
+  tab.resize(width, height)
+  tab.visit("/")
+  look(tab)
+  tab
+}
+
+fn look(tab: BrowserTab) {
+  tab.set_gpu_drawing(true)
+  wait(50ms)
+  tab.set_gpu_drawing(false)
+}
+
+// Where a place on the plate should be on the canvas.
+fn pixel_of(tab: BrowserTab, x: F64, y: F64) -> (F64, F64) {
+  box = tab.bounding_box(css("canvas"))
+  if box.width > box.height {
+    ((x + 420) * box.width / 1800, (y + 50) * box.width / 1800)
+  } else {
+    (x * box.width / 960, (y + 170) * box.width / 960)
+  }
+}
+
+fn brightness_at(tab: BrowserTab, x: F64, y: F64) -> Int {
+  (across, down) = pixel_of(tab, x, y)
+  tab.color_at(css("canvas"), across, down).g
+}
+
+test "a browser with no GPU is told what it needs" {
+  tab = open_tab("/")
+  wait(50ms)
+  expect tab.is_visible("This page needs a browser that has WebGPU.")
+}
+
+test "the clay is lit from the upper left" {
+  tab = open_bench()
+  expect brightness_at(tab, 320, 320) > brightness_at(tab, 470, 470) + 40
+}

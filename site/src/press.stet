@@ -1,0 +1,55 @@
+// Draws the world, and keeps the GPU's copies of it up to date.
+import browser
+import gpu
+import graphics { Frame, Texture }
+import shading { Camera2d, Vec2, gray, transparent, vec2 }
+import ./colors
+import ./layout
+import ./light
+import ./oval { plate_size }
+import ./relief { Clay, surface_at }
+import ./world { World }
+
+const shade_pixels = 480
+
+pub type Press { clay: gpu.Buffer<Clay>, relief_version: Int }
+
+pub fn Press.new(world: World) -> Press {
+  Press { clay: gpu.Buffer.of(world.relief.cells), relief_version: world.relief_version }
+}
+
+pub fn Press.print(edit self, world: World, canvas: HTMLCanvasElement) {
+  @catch_up(world)
+  var frame = Frame.new(canvas)
+  note = layout.fitting(F64(frame.width), F64(frame.height))
+  shade = @draw_shade(edit frame, world.lamp)
+  frame.render_to_screen(colors.paper, (edit pass) => {
+    pass.camera = note.camera
+    pass.fill(pixel => {
+      at = pixel.position_2d()
+      colors.paper.mix(
+        colors.clay,
+        if oval.contains(at) { shade.sample(at / plate_size).r } else { 0 },
+      )
+    })
+  })
+}
+
+fn Press.catch_up(edit self, world: World) {
+  if @relief_version != world.relief_version {
+    @clay = gpu.Buffer.of(world.relief.cells)
+    @relief_version = world.relief_version
+  }
+}
+
+// A picture of how dark the relief is, all over the plate.
+fn Press.draw_shade(self, edit frame: Frame, lamp: Vec2) -> Texture {
+  toward_lamp = light.toward(lamp)
+  frame.render_to_texture(shade_pixels, shade_pixels, transparent, format: :r8, (edit pass) => {
+    pass.camera = Camera2d { top_left: Vec2.zero(), size: vec2(plate_size, plate_size) }
+    pass.fill(pixel => {
+      (cells, at) = (@clay.items(), pixel.position_2d())
+      gray(light.darkness(cells, at, surface_at(cells, at), toward_lamp))
+    })
+  })
+}
