@@ -1,0 +1,72 @@
+// What the engraver is working toward: where each line belongs, and how wide it should be there.
+import shading { Vec2, saturate, vec2 }
+import ./cut { Layer, Width, widest_cut }
+import ./lay { Field }
+import ./light
+import ./oval { grains_per_unit }
+import ./relief { Relief, Surface }
+import ./tiles { TileId, tile_grains }
+
+// Rounding a cut's end to whole grains still leaves this within the lengths that the plate allows.
+pub const cut_length: F32 = 54 / grains_per_unit
+
+// The crossing layer only goes where it's darker than this.
+const deep_shade: F32 = 0.52
+
+pub data Design { relief: Relief, lamp: Vec2 }
+
+pub fn Design.field_at(self, layer: Layer, at: Vec2) -> Field {
+  lay.field_at(layer, at, @relief.at(at))
+}
+
+// Finds the place on a contour that's near a guess, by Newton's method.
+pub fn Design.settle(self, layer: Layer, level: Int, guess: Vec2) -> Vec2? {
+  var at = guess
+  for _ in 0..5 {
+    move = @field_at(layer, at).move_to(level)
+    at += move
+    if move.length() < 0.2 { return at }
+  }
+
+  none
+}
+
+// How wide a line should be at a place, or none if it doesn't belong there.
+pub fn Design.width_at(self, layer: Layer, level: Int, at: Vec2) -> Width? {
+  if not oval.contains(at) { return none }
+  surface = @relief.at(at)
+  field = lay.field_at(layer, at, surface)
+  if field.move_to(level).length() > 0.35 { return none }
+  band = try field.band(level)
+  darkness = @darkness_at(at, surface)
+  if layer == :crossing and darkness < deep_shade { return none }
+  (band * coverage(layer, darkness) * grains_per_unit).round().to_int_clamped(0, widest_cut)
+}
+
+// How much ink a tile will hold once it's as dark as it should be.
+pub fn Design.ink_wanted(self, tile: TileId) -> Size {
+  (corner, third) = (oval.place_of(tiles.corner_of(tile)), F32(tile_grains) / grains_per_unit / 3)
+  var area: F32 = 0
+  for k in 0..9 {
+    at = corner + vec2(F32(k % 3) + 0.5, F32(k / 3) + 0.5) * third
+    if not oval.contains(at) { continue }
+    darkness = @darkness_at(at, @relief.at(at))
+    area += (coverage(:main, darkness) + coverage(:crossing, darkness)) * third * third
+  }
+
+  // A cut's ink is twice its mean width, in grains.
+  (2 * area / cut_length * grains_per_unit).to_int_clamped(0, 1_000_000)
+}
+
+fn Design.darkness_at(self, at: Vec2, surface: Surface) -> F32 {
+  light.darkness(@relief.cells, at, surface, light.toward(@lamp))
+}
+
+// How much of the paper a layer should cover.
+fn coverage(layer: Layer, darkness: F32) -> F32 {
+  depth = saturate(darkness - deep_shade)
+  match layer {
+    :main => darkness * 0.8 - depth * 0.2
+    :crossing => depth * (0.8 + depth)
+  }
+}

@@ -1,0 +1,60 @@
+// The lay of the lines: which way they run, and how many there's room for.
+//
+// Every line follows a contour of a smooth field, which is a ramp across the plate less the height
+// of the relief. So lines are straight on flat ground, and bow over a hill as hoops round a barrel.
+// Contours are numbered by their level, and are ranked like the marks on a ruler. Where they draw
+// together the odd ones thin out and stop, then every other one of the rest, and so on.
+import shading { Vec2, direction, smoothstep }
+import ./cut { Layer }
+import ./relief { Surface }
+
+// A line tapers to nothing as its neighbors close in from `roomy` to `tightest`.
+const tightest: F32 = 3.7
+const roomy: F32 = 5.1
+
+// On flat ground every fourth level is cut, which leaves two ranks for where the contours spread.
+const units_per_level: F32 = 1.45
+const widest_stride = 64
+
+// The field at one place. `gradient` is how fast the level rises, and which way.
+pub data Field { level: F32, gradient: Vec2 }
+
+pub fn field_at(layer: Layer, at: Vec2, surface: Surface) -> Field {
+  across = direction(if layer == :main { 1.2 } else { 2.3 })
+  bow: F32 = if layer == :main { 0.5 } else { 0.4 }
+  Field {
+    level: (across.dot(at) - bow * surface.height) / units_per_level,
+    gradient: (across - surface.slope * bow) / units_per_level,
+  }
+}
+
+// How many levels apart the lines have to be here. It's always a power of two.
+pub fn Field.stride(self) -> Int {
+  least = tightest * @gradient.length()
+  var stride = 1
+  while stride < widest_stride and F32(stride) < least { stride *= 2 }
+  stride
+}
+
+pub fn Field.nearest_level(self) -> Int {
+  stride = @stride()
+  (@level / F32(stride)).round().to_int_clamped() * stride
+}
+
+// How broad a band of paper a line has to darken here, or none if it has no room. As one line
+// tapers away its neighbors take over its band, so the tone doesn't change.
+pub fn Field.band(self, level: Int) -> F32? {
+  stride = @stride()
+  if level % stride != 0 { return none }
+  spacing = min(F32(stride) / @gradient.length(), 2 * tightest)
+  presence = smoothstep(tightest, roomy, spacing)
+  is_next_to_go = level % (2 * stride) != 0
+  spacing * if is_next_to_go { presence } else { 2 - presence }
+}
+
+// The shortest move that would reach a contour, if the field went on as it is here.
+pub fn Field.move_to(self, level: Int) -> Vec2 {
+  @gradient * ((F32(level) - @level) / max(@gradient.length_squared(), 0.0001))
+}
+
+pub fn Field.along(self) -> Vec2 { @gradient.perpendicular().normalize_or_zero() }
