@@ -5,6 +5,7 @@ import ./lay { Field }
 import ./light
 import ./oval { grains_per_unit }
 import ./relief { Relief, Surface }
+import ./seeds { Seed }
 import ./tiles { TileId, tile_grains }
 
 // Rounding a cut's end to whole grains still leaves this within the lengths that the plate allows.
@@ -29,6 +30,14 @@ pub fn Design.settle(self, layer: Layer, level: Int, guess: Vec2) -> Vec2? {
   }
 
   none
+}
+
+// A seed on the main contour that's nearest to a place.
+pub fn Design.seed_near(self, place: Vec2) -> Seed? {
+  level = @field_at(:main, place).nearest_level()
+  at = try @settle(:main, level, place)
+  if @width_at(:main, level, at) is none { return none }
+  Seed { at: oval.point_at(at), layer: :main, level }
 }
 
 // How wide a line should be at a place, or none if it doesn't belong there.

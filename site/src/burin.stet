@@ -1,0 +1,65 @@
+// A burin is the growing tip of a line. It proposes one cut after another, and the plate decides.
+import shading { Vec2 }
+import ./cut { Cut, Line, Point, Swell, Width }
+import ./design { Design, cut_length }
+import ./oval { place_of, point_at }
+import ./plate { Outcome, Plate, crowds }
+import ./seeds { Seed }
+import ./tiles { tiles_near }
+
+// A line stops if the cosine of its turn from one cut to the next would be less than this.
+const sharpest_turn: F32 = 0.5
+
+pub data Burin { line: Line, at: Point, heading: Vec2, width: Width, cuts_made: Int = 0 }
+
+// The burins that could set out from a seed, which is one each way if there's room.
+pub fn setting_out(seed: Seed, number: Int, design: Design, plate: Plate) -> List<Burin> {
+  claim every burin in result { burin.at == seed.at }
+
+  width = design.width_at(seed.layer, seed.level, place_of(seed.at)) else return []
+  along = design.field_at(seed.layer, place_of(seed.at)).along()
+  line = Line { number, layer: seed.layer, level: seed.level }
+  [along, along * -1]
+    .map(heading => Burin { line, at: seed.at, heading, width })
+    .filter(burin => burin.next_cut(design, 0) is some(first) and plate.has_room(first))
+}
+
+// The next cut along the contour, or none if the line should end here.
+pub fn Burin.next_cut(self, design: Design, now: Int) -> Cut? {
+  (layer, level, from) = (@line.layer, @line.level, place_of(@at))
+  ahead = try design.settle(layer, level, from + @heading * cut_length)
+  heading = (ahead - from).normalize_or_zero()
+  if heading.dot(@heading) < sharpest_turn { return none }
+  to = point_at(from + heading * cut_length)
+  swell = Swell { from: @width, to: try design.width_at(layer, level, place_of(to)) }
+  Cut { line: @line, from: @at, to, swell, made_at: now }
+}
+
+pub fn Burin.make(edit self, next: Cut, edit plate: Plate) -> Outcome {
+  var outcome = plate.carve(next)
+  if outcome == :crowded {
+    clear_way(next, edit plate)
+    outcome = plate.carve(next)
+  }
+
+  if outcome == :carved {
+    @heading = (place_of(next.to) - place_of(next.from)).normalize_or_zero()
+    (@at, @width) = (next.to, next.swell.to)
+    @cuts_made += 1
+  }
+
+  outcome
+}
+
+// If a line stopped where it met an older one on its own contour, the gap would show as a white
+// scar. So it burnishes the older one away as it goes, and takes its place.
+fn clear_way(next: Cut, edit plate: Plate) {
+  for tile in tiles_near(next.from) {
+    plate.lift_where(
+      tile,
+      other => other.line.level == next.line.level
+        and other.line.number < next.line.number
+        and crowds(other, next),
+    )
+  }
+}

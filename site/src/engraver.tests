@@ -1,0 +1,73 @@
+import shading { vec2 }
+import ./cut { Cut }
+import ./modeling
+import ./oval { place_of }
+import ./relief { Clay, Relief }
+
+fn lit_hill(stain: F32 = 0) -> Design {
+  var hill = Relief.of(_ => Clay { stain })
+  modeling.mound(edit hill, oval.center, 220, 160)
+  Design { relief: hill, lamp: vec2(80, 480) }
+}
+
+fn begun(design: Design) -> Engraver {
+  var engraver = Engraver(design)
+  engraver.begin_at(design.seed_near(oval.center) else panic("there's no seed"), design)
+  engraver
+}
+
+fn finish(edit engraver: Engraver, design: Design) {
+  for now in 0..6000 {
+    engraver.step(design, now)
+    if engraver.is_at_rest() { return }
+  }
+
+  panic("the engraver never came to rest")
+}
+
+fn cuts_of(engraver: Engraver) -> List<Cut> { engraver.plate.tiles.flat_map(tile => tile.cuts) }
+
+// How many tiles have much more or much less ink than they should.
+fn tiles_out_of_tone(engraver: Engraver, design: Design) -> Int {
+  var count = 0
+  for id, tile in engraver.plate.tiles {
+    if oval.distance(place_of(tiles.corner_of(id))) > -40 { continue }
+    wanted = design.ink_wanted(id)
+    if (tile.ink - wanted).abs() > 100 + wanted / 4 { count += 1 }
+  }
+
+  count
+}
+
+test "one seed grows into a print that's as dark as the relief, and crossed only in the shade" {
+  set_time_limit(120s)
+  design = lit_hill()
+  var engraver = begun(design)
+  finish(edit engraver, design)
+  expect tiles_out_of_tone(engraver, design) == 0
+
+  crossing = cuts_of(engraver).filter(made => made.line.layer == :crossing)
+  expect crossing.size > 1000 and crossing.all(made => place_of(made.from).x > 450)
+}
+
+test "the first strokes are few, and start in the shadow" {
+  design = lit_hill()
+  var engraver = begun(design)
+  for now in 0..200 { engraver.step(design, now) }
+  expect 2 <= engraver.lines_started <= 10
+
+  cuts = cuts_of(engraver)
+  for number in 1..engraver.lines_started {
+    first = cuts.filter(made => made.line.number == number).min_by(made => made.made_at)
+    expect first is some(made) and (place_of(made.from) - vec2(600, 480)).length() < 120
+  }
+}
+
+test "on clay that's all black, the work stops when the pot runs dry" {
+  set_time_limit(120s)
+  design = lit_hill(stain: 1)
+  var engraver = begun(design)
+  finish(edit engraver, design)
+  expect engraver.plate.pot < dregs and engraver.seedbed.waiting.size > 0
+  expect cuts_of(engraver).sum(made => made.swell.ink()) + engraver.plate.pot == plate.supply
+}
