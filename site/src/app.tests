@@ -8,13 +8,14 @@ fn open_bench(width: Int = 1100, height: Int = 720) -> BrowserTab {
   tab.add_gpu()
   tab.resize(width, height)
   tab.visit("/")
+  tab.set_frame_rate(15)
   look(tab)
   tab
 }
 
 fn look(tab: BrowserTab) {
   tab.set_gpu_drawing(true)
-  wait(50ms)
+  wait(200ms)
   tab.set_gpu_drawing(false)
 }
 
@@ -40,6 +41,22 @@ test "a browser with no GPU is told what it needs" {
 }
 
 test "the clay is lit from the upper left" {
+  set_time_limit(5m)
   tab = open_bench()
   expect brightness_at(tab, 320, 320) > brightness_at(tab, 470, 470) + 40
+}
+
+// The darkest of a short column of places, which is long enough to cross a line.
+fn darkest_near(tab: BrowserTab, x: F64, y: F64) -> Int {
+  List.filled_by(8, k => brightness_at(tab, x, y + F64(k))).min() else panic("no places")
+}
+
+test "lines appear, and are heavier in the shade than in the light" {
+  set_time_limit(5m)
+  tab = open_bench()
+  expect darkest_near(tab, 660, 680) > 150
+  wait(40s)
+  look(tab)
+  expect darkest_near(tab, 660, 680) < 70
+  expect darkest_near(tab, 320, 320) > 150
 }

@@ -5,6 +5,8 @@ import graphics
 import ./press { Press }
 import ./world { World }
 
+const step_ms = 1000.0 / 60.0
+
 var screen: HTMLCanvasElement? = none
 pub var has_gpu: Bool? = none
 
@@ -40,9 +42,18 @@ task play {
 fn play_until_gpu_is_lost(edit world: World, canvas: HTMLCanvasElement) {
   lost_before = @gpus_lost
   var press = Press(world)
+  var last_frame = await Window.next_frame(), unspent = step_ms / 4.0
   loop {
-    _ = await Window.next_frame()
+    now = await Window.next_frame()
     if @gpus_lost != lost_before { return }
+
+    // Steps are all the same length. A hidden tab gets no frames, so the gap is limited.
+    unspent = min(unspent + now - last_frame, 4.25 * step_ms)
+    last_frame = now
+    while unspent >= step_ms {
+      world.step()
+      unspent -= step_ms
+    }
 
     graphics.resize_to_display(canvas)
     press.print(world, canvas)

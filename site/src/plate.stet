@@ -8,7 +8,12 @@ pub const supply = 2_400_000
 
 pub type Outcome = carved | crowded | dry
 
-pub type Tile { pub readonly cuts: List<Cut> = [], pub readonly ink: Size = 0 }
+// `version` goes up at each change, so that the GPU's copy of the tile can follow it.
+pub type Tile {
+  pub readonly cuts: List<Cut> = [],
+  pub readonly ink: Size = 0,
+  pub readonly version: Int = 0,
+}
   claim @ink == @cuts.sum(cut => cut.swell.ink())
 
 pub type Plate { pub readonly tiles: List<Tile>, pub readonly pot: Size }
@@ -113,14 +118,17 @@ pub fn Plate.reswell(edit self, tile: TileId, index: Int, swell: Swell) {
 fn Tile.add(edit self, cut: Cut) {
   @ink += cut.swell.ink()
   @cuts.push(cut)
+  @version += 1
 }
 
 fn Tile.remove(edit self, index: Int) {
   @ink -= @cuts[index].swell.ink()
   _ = @cuts.swap_remove(index)
+  @version += 1
 }
 
 fn Tile.reswell(edit self, index: Int, swell: Swell) {
   @ink += swell.ink() - @cuts[index].swell.ink()
   @cuts[index].swell = swell
+  @version += 1
 }

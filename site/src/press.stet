@@ -3,43 +3,68 @@ import browser
 import gpu
 import graphics { Frame, Texture }
 import shading { Camera2d, Vec2, gray, transparent, vec2 }
-import ./colors
+import ./colors { tint }
 import ./layout
 import ./light
 import ./oval { plate_size }
 import ./relief { Clay, surface_at }
+import ./strokes { Strokes }
 import ./world { World }
 
 const shade_pixels = 480
 
-pub type Press { clay: gpu.Buffer<Clay>, relief_version: Int }
+pub type Press { clay: gpu.Buffer<Clay>, relief_version: Int, strokes: Strokes }
 
 pub fn Press.new(world: World) -> Press {
-  Press { clay: gpu.Buffer.of(world.relief.cells), relief_version: world.relief_version }
+  Press {
+    clay: gpu.Buffer.of(world.design.relief.cells),
+    relief_version: world.relief_version,
+    strokes: Strokes(),
+  }
 }
 
 pub fn Press.print(edit self, world: World, canvas: HTMLCanvasElement) {
   @catch_up(world)
   var frame = Frame.new(canvas)
   note = layout.fitting(F64(frame.width), F64(frame.height))
-  shade = @draw_shade(edit frame, world.lamp)
+  shade = @draw_shade(edit frame, world.design.lamp)
+  ink = @draw_ink(edit frame, note.camera, F32(world.now))
   frame.render_to_screen(colors.paper, (edit pass) => {
     pass.camera = note.camera
     pass.fill(pixel => {
       at = pixel.position_2d()
-      colors.paper.mix(
+      ground = tint(
+        colors.paper,
         colors.clay,
-        if oval.contains(at) { shade.sample(at / plate_size).r } else { 0 },
+        if oval.contains(at) { shade.sample(at / plate_size).r * 0.5 } else { 0 },
       )
+      lines = ink.sample(pixel.uv)
+      tint(ground, colors.ink.mix(colors.wet_ink, lines.g), lines.r)
     })
   })
 }
 
 fn Press.catch_up(edit self, world: World) {
   if @relief_version != world.relief_version {
-    @clay = gpu.Buffer.of(world.relief.cells)
+    @clay = gpu.Buffer.of(world.design.relief.cells)
     @relief_version = world.relief_version
   }
+
+  @strokes.catch_up(world.engraver.plate)
+}
+
+fn Press.draw_ink(self, edit frame: Frame, camera: Camera2d, now: F32) -> Texture {
+  pixel_size = camera.size.y / F32(frame.height)
+  frame.render_to_texture(
+    frame.width,
+    frame.height,
+    transparent,
+    format: :rg16_float,
+    (edit pass) => {
+      pass.camera = camera
+      @strokes.draw(edit pass, now, pixel_size)
+    },
+  )
 }
 
 // A picture of how dark the relief is, all over the plate.

@@ -1,12 +1,15 @@
 // Everything on the engraver's bench. Nothing here is on the GPU, so the work outlasts its loss.
 import shading { Vec2, vec2 }
+import ./design { Design }
+import ./engraver { Engraver }
 import ./modeling
 import ./relief { Clay, Relief }
 
-// `relief_version` goes up whenever the relief changes, so that the GPU's copy can follow it.
+// `now` counts steps. `relief_version` goes up at each change, so that the GPU's copy can follow.
 pub type World {
-  pub readonly relief: Relief,
-  pub readonly lamp: Vec2,
+  pub readonly design: Design,
+  pub readonly engraver: Engraver,
+  pub readonly now: Int = 0,
   pub readonly relief_version: Int = 0,
 }
 
@@ -14,5 +17,18 @@ pub fn World.new() -> World {
   var hills = Relief.of(_ => Clay {})
   modeling.mound(edit hills, vec2(400, 400), 240, 150)
   modeling.mound(edit hills, vec2(600, 620), 180, 110)
-  World { relief: hills, lamp: vec2(130, 130) }
+  design = Design { relief: hills, lamp: vec2(130, 130) }
+  var world = World { engraver: Engraver(design), design }
+  world.begin_at(vec2(470, 470))
+  world
+}
+
+pub fn World.begin_at(edit self, place: Vec2) {
+  if @design.seed_near(place) is some(seed) { @engraver.begin_at(seed, @design) }
+}
+
+// The page calls this 60 times a second.
+pub fn World.step(edit self) {
+  @now += 1
+  @engraver.step(@design, @now)
 }
