@@ -43,7 +43,7 @@ test "a browser with no GPU is told what it needs" {
 test "the clay is lit from the upper left" {
   set_time_limit(5m)
   tab = open_bench()
-  expect brightness_at(tab, 320, 320) > brightness_at(tab, 470, 470) + 40
+  expect brightness_at(tab, 320, 290) > brightness_at(tab, 575, 600) + 40
 }
 
 // The darkest of a short column of places, which is long enough to cross a line.
@@ -54,9 +54,9 @@ fn darkest_near(tab: BrowserTab, x: F64, y: F64) -> Int {
 test "lines appear, and are heavier in the shade than in the light" {
   set_time_limit(5m)
   tab = open_bench()
-  expect darkest_near(tab, 660, 680) > 150
+  expect darkest_near(tab, 575, 600) > 150
   wait(40s)
   look(tab)
-  expect darkest_near(tab, 660, 680) < 70
-  expect darkest_near(tab, 320, 320) > 150
+  expect darkest_near(tab, 575, 600) < 70
+  expect darkest_near(tab, 320, 290) > 150
 }

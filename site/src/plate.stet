@@ -4,7 +4,7 @@ import ./cut { Cut, Swell, can_share_plate }
 import ./tiles { TileId, far_cuts_are_clear, is_within_reach, tile_count, tile_of, tiles_near }
 
 // All the ink that there is.
-pub const supply = 2_400_000
+pub const supply = 3_000_000
 
 pub type Outcome = carved | crowded | dry
 

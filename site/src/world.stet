@@ -2,8 +2,7 @@
 import shading { Vec2, vec2 }
 import ./design { Design }
 import ./engraver { Engraver }
-import ./modeling
-import ./relief { Clay, Relief }
+import ./portrait
 
 // `now` counts steps. `relief_version` goes up at each change, so that the GPU's copy can follow.
 pub type World {
@@ -14,12 +13,9 @@ pub type World {
 }
 
 pub fn World.new() -> World {
-  var hills = Relief.of(_ => Clay {})
-  modeling.mound(edit hills, vec2(400, 400), 240, 150)
-  modeling.mound(edit hills, vec2(600, 620), 180, 110)
-  design = Design { relief: hills, lamp: vec2(130, 130) }
+  design = Design { relief: portrait.sculpt(), lamp: vec2(130, 150) }
   var world = World { engraver: Engraver(design), design }
-  world.begin_at(vec2(470, 470))
+  world.begin_at(vec2(450, 560))
   world
 }
 
