@@ -3,8 +3,8 @@ import shading { Vec2, saturate, vec2 }
 import ./cut { Layer, Width, widest_cut }
 import ./lay { Field }
 import ./light
-import ./oval { grains_per_unit }
-import ./relief { Relief, Surface }
+import ./oval { grains_per_unit, plate_size }
+import ./relief { Clay, Relief }
 import ./seeds { Seed }
 import ./tiles { TileId, tile_grains }
 
@@ -14,10 +14,18 @@ pub const cut_length: F32 = 54 / grains_per_unit
 // The crossing layer only goes where it's darker than this.
 const deep_shade: F32 = 0.52
 
-pub data Design { relief: Relief, lamp: Vec2 }
+// The lines take their tone from `relief`, but their course from `form`, which is a softened copy.
+// So they sweep over small details, and don't tangle at a steep edge.
+pub type Design { pub readonly relief: Relief, form: Relief, pub lamp: Vec2 }
+
+pub fn Design.new(take relief: Relief, lamp: Vec2) -> Design {
+  var form = Relief.of(_ => Clay {})
+  form.soften_from(relief, Vec2.zero(), vec2(plate_size, plate_size))
+  Design { relief, form, lamp }
+}
 
 pub fn Design.field_at(self, layer: Layer, at: Vec2) -> Field {
-  lay.field_at(layer, at, @relief.at(at))
+  lay.field_at(layer, at, @form.at(at))
 }
 
 // Finds the place on a contour that's near a guess, by Newton's method.
@@ -43,11 +51,10 @@ pub fn Design.seed_near(self, place: Vec2) -> Seed? {
 // How wide a line should be at a place, or none if it doesn't belong there.
 pub fn Design.width_at(self, layer: Layer, level: Int, at: Vec2) -> Width? {
   if not oval.contains(at) { return none }
-  surface = @relief.at(at)
-  field = lay.field_at(layer, at, surface)
+  field = @field_at(layer, at)
   if field.move_to(level).length() > 0.35 { return none }
   band = try field.band(level)
-  darkness = @darkness_at(at, surface)
+  darkness = @darkness_at(at)
   if layer == :crossing and darkness < deep_shade { return none }
   (band * coverage(layer, darkness) * grains_per_unit).round().to_int_clamped(0, widest_cut)
 }
@@ -59,7 +66,7 @@ pub fn Design.ink_wanted(self, tile: TileId) -> Size {
   for k in 0..9 {
     at = corner + vec2(F32(k % 3) + 0.5, F32(k / 3) + 0.5) * third
     if not oval.contains(at) { continue }
-    darkness = @darkness_at(at, @relief.at(at))
+    darkness = @darkness_at(at)
     area += (coverage(:main, darkness) + coverage(:crossing, darkness)) * third * third
   }
 
@@ -67,8 +74,8 @@ pub fn Design.ink_wanted(self, tile: TileId) -> Size {
   (2 * area / cut_length * grains_per_unit).to_int_clamped(0, 1_000_000)
 }
 
-fn Design.darkness_at(self, at: Vec2, surface: Surface) -> F32 {
-  light.darkness(@relief.cells, at, surface, light.toward(@lamp))
+fn Design.darkness_at(self, at: Vec2) -> F32 {
+  light.darkness(@relief.cells, at, @relief.at(at), light.toward(@lamp))
 }
 
 // How much of the paper a layer should cover.

@@ -7,7 +7,7 @@ import ./relief { Clay, Relief }
 fn lit_hill(stain: F32 = 0) -> Design {
   var hill = Relief.of(_ => Clay { stain })
   modeling.mound(edit hill, oval.center, 220, 160)
-  Design { relief: hill, lamp: vec2(80, 480) }
+  Design(hill, vec2(80, 480))
 }
 
 fn begun(design: Design) -> Engraver {
@@ -53,14 +53,14 @@ test "one seed grows into a print that's as dark as the relief, and crossed only
 test "the first strokes are few, and start in the shadow" {
   design = lit_hill()
   var engraver = begun(design)
-  for now in 0..200 { engraver.step(design, now) }
-  expect 2 <= engraver.lines_started <= 10
-
-  cuts = cuts_of(engraver)
-  for number in 1..engraver.lines_started {
-    first = cuts.filter(made => made.line.number == number).min_by(made => made.made_at)
-    expect first is some(made) and (place_of(made.from) - vec2(600, 480)).length() < 120
+  for now in 0..200 {
+    engraver.step(design, now)
+    for tip in engraver.burins.filter(tip => tip.cuts_made == 1 and tip.line.number > 0) {
+      expect (place_of(tip.at) - vec2(600, 480)).length() < 120
+    }
   }
+
+  expect 2 <= engraver.lines_started <= 10
 }
 
 test "on clay that's all black, the work stops when the pot runs dry" {

@@ -9,11 +9,11 @@ import ./cut { Layer }
 import ./relief { Surface }
 
 // A line tapers to nothing as its neighbors close in from `roomy` to `tightest`.
-const tightest: F32 = 3.7
-const roomy: F32 = 5.1
+const tightest: F32 = 3.5
+const roomy: F32 = 4.7
 
 // On flat ground every fourth level is cut, which leaves two ranks for where the contours spread.
-const units_per_level: F32 = 1.45
+const units_per_level: F32 = 1.3
 const widest_stride = 64
 
 // The field at one place. `gradient` is how fast the level rises, and which way.
@@ -21,7 +21,7 @@ pub data Field { level: F32, gradient: Vec2 }
 
 pub fn field_at(layer: Layer, at: Vec2, surface: Surface) -> Field {
   across = direction(if layer == :main { 1.2 } else { 2.3 })
-  bow: F32 = if layer == :main { 0.5 } else { 0.4 }
+  bow: F32 = if layer == :main { 0.46 } else { 0.36 }
   Field {
     level: (across.dot(at) - bow * surface.height) / units_per_level,
     gradient: (across - surface.slope * bow) / units_per_level,

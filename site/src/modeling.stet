@@ -51,11 +51,14 @@ pub fn slab(edit relief: Relief, outline: Str, clay_at: fn(Vec2, F32, Clay) -> C
 }
 
 // Rises like a quarter of a circle, from 0 at the edge to 1 at a depth of `radius`.
-pub fn dome(depth: F32, radius: F32) -> F32 { sqrt(1 - (1 - saturate(depth / radius)).powi(2)) }
+pub fn dome(depth: F32, radius: F32) -> F32 { sqrt(cushion(depth, radius)) }
+
+// The same rise with a gentler edge, which catches the light as the edge of a cameo does.
+pub fn cushion(depth: F32, radius: F32) -> F32 { 1 - (1 - saturate(depth / radius)).powi(2) }
 
 // The edge is feathered over a cell or two, so that the grid doesn't show as steps.
 pub fn cover(edit clay: Clay, top: Clay, depth: F32) {
-  clay += (top - clay) * smoothstep(0, 5, depth)
+  clay += (top - clay) * smoothstep(0, 4, depth)
 }
 
 // Close to the edge this is the distance from it, but farther in it has none of the creases that a

@@ -1,7 +1,7 @@
 // A woman in profile with a laurel wreath, as on an old banknote. She's built up as a sculptor
 // would do it, from the large masses to the small.
 import shading { Vec2, direction, mix, noise, sin, smoothstep, vec2 }
-import ./modeling { ball, cover, dome, mound, ridge, slab }
+import ./modeling { ball, cover, cushion, mound, ridge, slab }
 import ./relief { Clay, Relief }
 
 const bust = """
@@ -24,8 +24,8 @@ const bun = vec2(728, 385)
 
 pub fn sculpt() -> Relief {
   // The ground is darkest behind her face, so that the lit profile stands out.
-  var clay = Relief.of(at => Clay { stain: mix(0.38, 0, smoothstep(150, 800, at.x)) })
-  slab(edit clay, bust, (_, depth, _) => Clay { height: 100 * dome(depth, 110) + depth * 0.4 })
+  var clay = Relief.of(at => Clay { stain: mix(0.46, 0, smoothstep(150, 800, at.x)) })
+  slab(edit clay, bust, (_, depth, _) => Clay { height: 14 * cushion(depth, 22) + 105 * cushion(depth, 150) })
   model_face(edit clay)
   model_eye(edit clay)
   model_mouth(edit clay)
@@ -81,14 +81,14 @@ fn dress_hair(edit clay: Relief) {
     away = at - bun - vec2(30, 0)
     across =
       away.y.atan2(-away.x) * 62 + sin(away.length() / 24) * 2.2 + away.length() * away.y / -7000
-    locks(across, at, max(skull.height, 118 * dome(depth, 75)) + 7)
+    locks(across, at, max(skull.height, 92 * cushion(depth, 80)) + 5)
   })
 
   clay.rework(bun - 95, bun + 95, (at, edit under) => {
     away = at - bun
     depth = 92 - away.length()
     twist = away.y.atan2(away.x) * 4 + away.length() / 5
-    cover(edit under, locks(twist, at, max(under.height, 30 + 85 * dome(depth, 92))), depth)
+    cover(edit under, locks(twist, at, max(under.height, 6 + 90 * cushion(depth, 92))), depth)
   })
 }
 
@@ -125,6 +125,6 @@ fn drape(edit clay: Relief) {
 
   slab(edit clay, gown, (at, depth, body) => {
     fold = sin(((at - vec2(410, 520)) * vec2(0.85, 1)).length() / 7 + noise(at / 110) * 5)
-    Clay { height: max(body.height, 70 * dome(depth, 60)) + 10 + fold * 6, stain: 0.22 }
+    Clay { height: max(body.height, 50 * cushion(depth, 60)) + 8 + fold * 6, stain: 0.22 }
   })
 }

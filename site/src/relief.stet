@@ -4,6 +4,8 @@ import ./oval { plate_size }
 
 const cells_across = 320
 const cell_size = plate_size / F32(cells_across)
+const blur_cells = 4
+pub const blur_radius = F32(blur_cells) * cell_size
 
 // `stain` is how dark the clay is of itself, from 0 to 1, as hair is darker than skin.
 pub data Clay { height: F32 = 0, stain: F32 = 0 }
@@ -30,6 +32,33 @@ pub fn Relief.rework(edit self, low: Vec2, high: Vec2, change: fn(Vec2, edit Cla
     }
   }
 }
+
+// Makes the rectangle between two corners a blurred copy of another relief's heights.
+pub fn Relief.soften_from(edit self, sharp: Relief, low: Vec2, high: Vec2) {
+  (left, right) = (cell_at(low.x), cell_at(high.x))
+  var columns = List.filled(cells_across, F32(0))
+  for row in cell_at(low.y)..=cell_at(high.y) {
+    for column in on_grid(left - blur_cells)..=on_grid(right + blur_cells) {
+      columns[column] = blur(row, k => sharp.cells[k * cells_across + column].height)
+    }
+
+    for column in left..=right {
+      @cells[row * cells_across + column].height = blur(column, k => columns[k])
+    }
+  }
+}
+
+// A mean of the values around `middle`, in which the nearer ones count for more.
+fn blur(middle: Int, value_at: fn(Int) -> F32) -> F32 {
+  var sum: F32 = 0
+  for k in 1 - blur_cells..blur_cells {
+    sum += value_at(on_grid(middle + k)) * F32(blur_cells - k.abs())
+  }
+
+  sum / F32(blur_cells * blur_cells)
+}
+
+fn on_grid(index: Int) -> Int { index.clamp(0, cells_across - 1) }
 
 pub fn Relief.at(self, at: Vec2) -> Surface { surface_at(@cells, at) }
 

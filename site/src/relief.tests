@@ -15,3 +15,12 @@ test "places off the plate can be read and reworked" {
   flat.rework(vec2(-900, -900), vec2(-800, -800), (_, edit clay) => { clay.stain = 1 })
   expect flat.at(vec2(5000, -5000)).height == 7
 }
+
+test "softening turns a cliff into a slope, and leaves level ground level" {
+  cliff = Relief.of(at => Clay { height: if at.x > 300 { 54 } else { 0 } })
+  var soft = Relief.of(_ => Clay {})
+  soft.soften_from(cliff, vec2(200, 200), vec2(400, 400))
+  expect (soft.at(vec2(300, 300)).height - 27).abs() < 0.01
+  expect (soft.at(vec2(300, 300)).slope - vec2(4.5, 0)).length() < 0.01
+  expect soft.at(vec2(350, 300)).height == 54
+}
