@@ -10,18 +10,42 @@ import ./tiles { tiles_near }
 // A line stops if the cosine of its turn from one cut to the next would be less than this.
 const sharpest_turn: F32 = 0.5
 
-pub data Burin { line: Line, at: Point, heading: Vec2, width: Width, cuts_made: Int = 0 }
+// A cut that only replaces another is given this date, so that it doesn't look wet.
+const long_ago = -1000
+
+// `is_retracing` is true while it's going over an older line.
+pub data Burin {
+  line: Line,
+  at: Point,
+  heading: Vec2,
+  width: Width,
+  cuts_made: Int = 0,
+  is_retracing: Bool = false,
+}
 
 // The burins that could set out from a seed, which is one each way if there's room.
 pub fn setting_out(seed: Seed, number: Int, design: Design, plate: Plate) -> List<Burin> {
   claim every burin in result { burin.at == seed.at }
 
+  if is_covered(seed, plate) { return [] }
   width = design.width_at(seed.layer, seed.level, place_of(seed.at)) else return []
   along = design.field_at(seed.layer, place_of(seed.at)).along()
   line = Line { number, layer: seed.layer, level: seed.level }
   [along, along * -1]
     .map(heading => Burin { line, at: seed.at, heading, width })
-    .filter(burin => burin.next_cut(design, 0) is some(first) and plate.has_room(first))
+    .filter(burin => burin.next_cut(design, 0) is some(first) and has_way(first, design, plate))
+}
+
+// Whether a line already runs through a seed.
+fn is_covered(seed: Seed, plate: Plate) -> Bool {
+  plate.has_cut_near(seed.at, other => other.line.layer == seed.layer and other.spans(seed.at))
+}
+
+fn has_way(next: Cut, design: Design, plate: Plate) -> Bool {
+  not plate.has_cut_near(
+    next.from,
+    other => crowds(other, next) and not gives_way(other, next, design),
+  )
 }
 
 // The next cut along the contour, or none if the line should end here.
@@ -35,11 +59,12 @@ pub fn Burin.next_cut(self, design: Design, now: Int) -> Cut? {
   Cut { line: @line, from: @at, to, swell, made_at: now }
 }
 
-pub fn Burin.make(edit self, next: Cut, edit plate: Plate) -> Outcome {
+pub fn Burin.make(edit self, next: Cut, design: Design, edit plate: Plate) -> Outcome {
   var outcome = plate.carve(next)
-  if outcome == :crowded {
-    clear_way(next, edit plate)
-    outcome = plate.carve(next)
+  @is_retracing = outcome == :crowded
+  if @is_retracing {
+    clear_way(next, design, edit plate)
+    outcome = plate.carve(Cut { ..next, made_at: long_ago })
   }
 
   if outcome == :carved {
@@ -51,15 +76,15 @@ pub fn Burin.make(edit self, next: Cut, edit plate: Plate) -> Outcome {
   outcome
 }
 
-// If a line stopped where it met an older one on its own contour, the gap would show as a white
-// scar. So it burnishes the older one away as it goes, and takes its place.
-fn clear_way(next: Cut, edit plate: Plate) {
+fn clear_way(next: Cut, design: Design, edit plate: Plate) {
   for tile in tiles_near(next.from) {
-    plate.lift_where(
-      tile,
-      other => other.line.level == next.line.level
-        and other.line.number < next.line.number
-        and crowds(other, next),
-    )
+    plate.lift_where(tile, other => crowds(other, next) and gives_way(other, next, design))
   }
+}
+
+// If a line stopped where it met an older one on its own contour, the gap would show as a white
+// scar. So it burnishes the older one away as it goes, and likewise any cut that's out of date.
+fn gives_way(other: Cut, next: Cut, design: Design) -> Bool {
+  is_older = other.line.level == next.line.level and other.line.number < next.line.number
+  is_older or design.swell_for(other) is none
 }

@@ -43,6 +43,11 @@ pub fn Cut.is_clear_of(self, point: Point) -> Bool {
 
 pub fn Cut.ends_at(self, point: Point) -> Bool { @from == point or @to == point }
 
+// Whether a point on this cut's line is between its ends.
+pub fn Cut.spans(self, point: Point) -> Bool {
+  max(distance_squared(@from, point), distance_squared(@to, point)) <= longest_cut * longest_cut
+}
+
 // Whether two cuts are neighboring links of one line, which share just one end.
 pub fn are_joined(a: Cut, b: Cut) -> Bool {
   a.line == b.line and a.ends_at(b.from) != a.ends_at(b.to) and b.ends_at(a.from) != b.ends_at(a.to)

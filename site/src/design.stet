@@ -1,10 +1,10 @@
 // What the engraver is working toward: where each line belongs, and how wide it should be there.
 import shading { Vec2, saturate, vec2 }
-import ./cut { Layer, Width, widest_cut }
+import ./cut { Cut, Layer, Swell, Width, widest_cut }
 import ./lay { Field }
 import ./light
 import ./oval { grains_per_unit, plate_size }
-import ./relief { Clay, Relief }
+import ./relief { Clay, Relief, blur_radius }
 import ./seeds { Seed }
 import ./tiles { TileId, tile_grains }
 
@@ -22,6 +22,12 @@ pub fn Design.new(take relief: Relief, lamp: Vec2) -> Design {
   var form = Relief.of(_ => Clay {})
   form.soften_from(relief, Vec2.zero(), vec2(plate_size, plate_size))
   Design { relief, form, lamp }
+}
+
+// Changes the clay within `radius` of a place.
+pub fn Design.rework(edit self, center: Vec2, radius: F32, change: fn(Vec2, edit Clay)) {
+  @relief.rework(center - radius, center + radius, change)
+  @form.soften_from(@relief, center - radius - blur_radius, center + radius + blur_radius)
 }
 
 pub fn Design.field_at(self, layer: Layer, at: Vec2) -> Field {
@@ -59,6 +65,14 @@ pub fn Design.width_at(self, layer: Layer, level: Int, at: Vec2) -> Width? {
   (band * coverage(layer, darkness) * grains_per_unit).round().to_int_clamped(0, widest_cut)
 }
 
+// How wide a cut should be now, or none if it no longer belongs where it is.
+pub fn Design.swell_for(self, made: Cut) -> Swell? {
+  Swell {
+    from: try @width_at(made.line.layer, made.line.level, oval.place_of(made.from)),
+    to: try @width_at(made.line.layer, made.line.level, oval.place_of(made.to)),
+  }
+}
+
 // How much ink a tile will hold once it's as dark as it should be.
 pub fn Design.ink_wanted(self, tile: TileId) -> Size {
   (corner, third) = (oval.place_of(tiles.corner_of(tile)), F32(tile_grains) / grains_per_unit / 3)
@@ -74,7 +88,7 @@ pub fn Design.ink_wanted(self, tile: TileId) -> Size {
   (2 * area / cut_length * grains_per_unit).to_int_clamped(0, 1_000_000)
 }
 
-fn Design.darkness_at(self, at: Vec2) -> F32 {
+pub fn Design.darkness_at(self, at: Vec2) -> F32 {
   light.darkness(@relief.cells, at, @relief.at(at), light.toward(@lamp))
 }
 

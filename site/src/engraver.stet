@@ -1,23 +1,30 @@
-// The engraver starts lines at seeds, and drives their burins across the plate.
+// The engraver starts lines at seeds, and drives their burins across the plate. She also goes
+// over the plate after the design has changed, and retouches what no longer matches it.
 import ./burin { Burin, setting_out }
+import ./cut { Cut }
 import ./design { Design }
 import ./plate { Plate }
 import ./seeds { Seed, Seedbed }
-import ./sowing { sow_beside }
-import ./tiles { tile_count }
+import ./sowing
+import ./tiles { TileId, tile_count }
 
+const first_strokes = 20
+const cuts_retraced_in_a_step = 4
 const cuts_between_sowings = 5
-const most_burins = 36
+const most_burins = 40
 const most_seeds_tried_in_a_step = 40
 
 // With less than this in the pot, a new line would run dry almost at once.
 pub const dregs = 2000
 
+// She retouches the tiles in turn, going on from `next_tile`, until `tiles_to_review` is 0.
 pub type Engraver {
   pub readonly plate: Plate = Plate(),
   pub readonly seedbed: Seedbed = Seedbed(),
   pub readonly burins: List<Burin> = [],
   pub readonly lines_started: Int = 0,
+  next_tile: TileId = 0,
+  tiles_to_review: Size = 0,
 }
 
 pub fn Engraver.new(design: Design) -> Engraver {
@@ -40,12 +47,48 @@ pub fn Engraver.step(edit self, design: Design, now: Int) {
     if @burins.size < hands and @plate.pot >= dregs { @start_line(design) }
   }
 
-  for tip in replace(edit @burins, []) { @advance(tip, design, now) }
+  // The first strokes sow no seeds close by, so those are made up afterward.
+  if @is_sketching() { @review() }
+  for index in reverse 0..@burins.size {
+    if not @advance(index, design, now) { _ = @burins.swap_remove(index) }
+  }
+}
+
+// Has her look over every tile again.
+pub fn Engraver.review(edit self) { @tiles_to_review = tile_count }
+
+pub fn Engraver.go_on_reviewing(edit self, most_tiles: Int, design: Design) {
+  for _ in 0..min(most_tiles, @tiles_to_review) {
+    @retouch(@next_tile, design)
+    @next_tile = (@next_tile + 1) % tile_count
+    @tiles_to_review -= 1
+  }
+}
+
+// Swells or thins a tile's cuts to suit the design, lifts those that have no place in it, and sows
+// seeds wherever that has left room.
+pub fn Engraver.retouch(edit self, tile: TileId, design: Design) {
+  @seedbed.want(tile, design.ink_wanted(tile))
+  for index in reverse 0..@plate.tiles[tile].cuts.size {
+    made = @plate.tiles[tile].cuts[index]
+    if index % (2 * cuts_between_sowings) == 0 { @sow_beside(made, design) }
+    match design.swell_for(made) {
+      some(wanted) => if wanted != made.swell { @plate.reswell(tile, index, wanted) }
+      none => {
+        @plate.lift(tile, index)
+        sowing.sow_in_place_of(made, edit @seedbed, design, @plate)
+      }
+    }
+  }
 }
 
 pub fn Engraver.is_at_rest(self) -> Bool {
-  @burins.is_empty() and (@seedbed.waiting.is_empty() or @plate.pot < dregs)
+  @burins.is_empty()
+    and @tiles_to_review == 0
+    and (@seedbed.waiting.is_empty() or @plate.pot < dregs)
 }
+
+fn Engraver.is_sketching(self) -> Bool { @lines_started < first_strokes and @burins.size > 0 }
 
 // This is the only place where a line starts. A seed that has been crowded out is just dropped.
 fn Engraver.start_line(edit self, design: Design) {
@@ -64,10 +107,19 @@ fn Engraver.start_line(edit self, design: Design) {
   @burins.append(tips)
 }
 
-// Makes a burin's next cut, and keeps the burin unless its line has ended.
-fn Engraver.advance(edit self, take tip: Burin, design: Design, now: Int) {
-  next = tip.next_cut(design, now) else return
-  if tip.make(next, edit @plate) != :carved { return }
-  if tip.cuts_made % cuts_between_sowings == 1 { sow_beside(next, edit @seedbed, design, @plate) }
-  @burins.push(tip)
+// Makes a burin's next cut, or several if it's only retracing. Returns false if its line has ended.
+fn Engraver.advance(edit self, index: Int, design: Design, now: Int) -> Bool {
+  for _ in 0..cuts_retraced_in_a_step {
+    next = @burins[index].next_cut(design, now) else return false
+    if @burins[index].make(next, design, edit @plate) != :carved { return false }
+    if @burins[index].is_retracing { continue }
+    if @burins[index].cuts_made % cuts_between_sowings == 1 { @sow_beside(next, design) }
+    break
+  }
+
+  true
+}
+
+fn Engraver.sow_beside(edit self, parent: Cut, design: Design) {
+  sowing.sow_beside(parent, @is_sketching(), edit @seedbed, design, @plate)
 }

@@ -1,5 +1,5 @@
 import shading { vec2 }
-import ./cut { Cut }
+import ./cut { Cut, Point }
 import ./modeling
 import ./oval { place_of }
 import ./relief { Clay, Relief }
@@ -18,6 +18,7 @@ fn begun(design: Design) -> Engraver {
 
 fn finish(edit engraver: Engraver, design: Design) {
   for now in 0..6000 {
+    engraver.go_on_reviewing(50, design)
     engraver.step(design, now)
     if engraver.is_at_rest() { return }
   }
@@ -56,7 +57,7 @@ test "the first strokes are few, and start in the shadow" {
   for now in 0..200 {
     engraver.step(design, now)
     for tip in engraver.burins.filter(tip => tip.cuts_made == 1 and tip.line.number > 0) {
-      expect (place_of(tip.at) - vec2(600, 480)).length() < 120
+      expect place_of(tip.at).x > 480 and design.darkness_at(place_of(tip.at)) > 0.5
     }
   }
 
@@ -70,4 +71,38 @@ test "on clay that's all black, the work stops when the pot runs dry" {
   finish(edit engraver, design)
   expect engraver.plate.pot < dregs and engraver.seedbed.waiting.size > 0
   expect cuts_of(engraver).sum(made => made.swell.ink()) + engraver.plate.pot == plate.supply
+}
+
+test "when the lamp crosses over, the print follows it" {
+  set_time_limit(120s)
+  var design = lit_hill()
+  var engraver = begun(design)
+  finish(edit engraver, design)
+  design.lamp = vec2(880, 480)
+  expect tiles_out_of_tone(engraver, design) > 100
+
+  engraver.review()
+  finish(edit engraver, design)
+  expect tiles_out_of_tone(engraver, design) == 0
+  crossing = cuts_of(engraver).filter(made => made.line.layer == :crossing)
+  expect crossing.size > 1000 and crossing.all(made => place_of(made.from).x < 510)
+}
+
+test "when a hill is pressed flat, its lines heal without a scar" {
+  set_time_limit(120s)
+  var design = lit_hill()
+  var engraver = begun(design)
+  finish(edit engraver, design)
+  design.rework(oval.center, 220, (_, edit clay) => { clay.height = 0 })
+  engraver.review()
+  finish(edit engraver, design)
+  expect tiles_out_of_tone(engraver, design) == 0
+
+  // On flat ground every line runs from rim to rim, so two cuts meet at each end but those.
+  var meetings = Map<Point, Int>()
+  for made in cuts_of(engraver) {
+    for end in [made.from, made.to] { meetings.get_or_insert(end, 0) += 1 }
+  }
+
+  expect meetings.count((end, count) => count != 2 and oval.distance(place_of(end)) < -8) == 0
 }

@@ -1,6 +1,6 @@
 // The plate and the pot of ink. Other modules can only change them through these methods, so the
 // rules here hold whatever they do.
-import ./cut { Cut, Swell, can_share_plate }
+import ./cut { Cut, Point, Swell, can_share_plate }
 import ./tiles { TileId, far_cuts_are_clear, is_within_reach, tile_count, tile_of, tiles_near }
 
 // All the ink that there is.
@@ -60,7 +60,11 @@ pub fn Plate.has_room(self, cut: Cut) -> Bool {
     far_cuts_are_clear(other, cut)
   }
 
-  tiles_near(cut.from).all(tile => @tiles[tile].cuts.all(other => not crowds(other, cut)))
+  not @has_cut_near(cut.from, other => crowds(other, cut))
+}
+
+pub fn Plate.has_cut_near(self, point: Point, is_sought: fn(Cut) -> Bool) -> Bool {
+  tiles_near(point).any(tile => @tiles[tile].cuts.any(other => is_sought(other)))
 }
 
 // Whether a cut is in the way of another. The first test only saves time.

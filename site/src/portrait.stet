@@ -25,7 +25,10 @@ const bun = vec2(728, 385)
 pub fn sculpt() -> Relief {
   // The ground is darkest behind her face, so that the lit profile stands out.
   var clay = Relief.of(at => Clay { stain: mix(0.46, 0, smoothstep(150, 800, at.x)) })
-  slab(edit clay, bust, (_, depth, _) => Clay { height: 14 * cushion(depth, 22) + 105 * cushion(depth, 150) })
+  slab(edit clay, bust, (_, depth, _) => Clay {
+    height: 14 * cushion(depth, 22) + 105 * cushion(depth, 150),
+  })
+
   model_face(edit clay)
   model_eye(edit clay)
   model_mouth(edit clay)

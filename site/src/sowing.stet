@@ -8,13 +8,21 @@ import ./plate { Plate }
 import ./seeds { Seed, Seedbed }
 import ./tiles { tile_of }
 
-// How many lines away the seeds fall. The far ones let the first strokes spread over the whole
-// form, before the near ones fill it in.
-const throws = [9, -9, 1, -1]
+// How many lines away the seeds fall. The first strokes throw theirs far, so that they sketch the
+// whole form before later ones fill it in.
+const far_throws = [6, -6, 21, -21]
+const near_throws = [1, -1, 9, -9]
 
-pub fn sow_beside(parent: Cut, edit seedbed: Seedbed, design: Design, plate: Plate) {
+pub fn sow_beside(
+  parent: Cut,
+  is_sketching: Bool,
+  edit seedbed: Seedbed,
+  design: Design,
+  plate: Plate,
+) {
   (layer, at) = (parent.line.layer, place_of(parent.from))
   stride = design.field_at(layer, at).stride()
+  throws = if is_sketching { far_throws } else { near_throws }
   for throw in throws {
     sow_near(at, layer, parent.line.level + throw * stride, edit seedbed, design, plate)
   }
@@ -25,6 +33,12 @@ pub fn sow_beside(parent: Cut, edit seedbed: Seedbed, design: Design, plate: Pla
     level = design.field_at(:crossing, at).nearest_level()
     sow_near(at, :crossing, level, edit seedbed, design, plate)
   }
+}
+
+// Sows a seed from which a line can mend the hole that a lifted cut has left.
+pub fn sow_in_place_of(lifted: Cut, edit seedbed: Seedbed, design: Design, plate: Plate) {
+  middle = place_of(lifted.from).mix(place_of(lifted.to), 0.5)
+  sow_near(middle, lifted.line.layer, lifted.line.level, edit seedbed, design, plate)
 }
 
 fn sow_near(
@@ -38,5 +52,5 @@ fn sow_near(
   at = design.settle(layer, level, guess) else return
   seed = Seed { at: point_at(at), layer, level }
   if seedbed.has_like(seed) { return }
-  if burin.setting_out(seed, -1, design, plate).size > 0 { seedbed.sow(seed) }
+  if burin.setting_out(seed, Int.max_value(), design, plate).size > 0 { seedbed.sow(seed) }
 }

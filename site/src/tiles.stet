@@ -16,6 +16,18 @@ pub fn corner_of(tile: TileId) -> Point {
   Point { x: tile % tiles_across * tile_grains, y: tile / tiles_across * tile_grains }
 }
 
+// The tiles that touch the rectangle between two corners.
+pub fn tiles_between(low: Point, high: Point) -> List<TileId> {
+  var found = List<TileId>()
+  for row in low.y / tile_grains..=high.y / tile_grains {
+    for column in low.x / tile_grains..=high.x / tile_grains {
+      found.push(row * tiles_across + column)
+    }
+  }
+
+  found
+}
+
 // Cuts that begin farther apart than this, across or down, can't crowd each other.
 pub const reach = clearance + 2 * longest_cut
 

@@ -4,6 +4,8 @@ import ./design { Design }
 import ./engraver { Engraver }
 import ./portrait
 
+const tiles_reviewed_in_a_step = 40
+
 // `now` counts steps. `relief_version` goes up at each change, so that the GPU's copy can follow.
 pub type World {
   pub readonly design: Design,
@@ -26,5 +28,6 @@ pub fn World.begin_at(edit self, place: Vec2) {
 // The page calls this 60 times a second.
 pub fn World.step(edit self) {
   @now += 1
+  @engraver.go_on_reviewing(tiles_reviewed_in_a_step, @design)
   @engraver.step(@design, @now)
 }
