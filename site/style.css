@@ -37,3 +37,16 @@ main {
 
 canvas { display: block; width: 100%; height: 100%; touch-action: none; cursor: crosshair; }
 .note .alert { position: absolute; inset: 40% 10% auto; }
+
+.hint { margin: 0; text-align: center; font-style: italic; color: #d9cba6; }
+
+.controls { display: flex; flex-wrap: wrap; justify-content: center; align-items: center; gap: 6px 14px; }
+.controls label { display: flex; align-items: center; gap: 8px; margin: 0; white-space: nowrap; }
+.controls input[type=range] { width: 90px; }
+.controls select { width: auto; }
+.tools [aria-pressed=true] { background: #e6cf96; color: #1a2420; }
+
+@media (max-width: 700px) {
+  .tools { width: 100%; }
+  .tools button { flex: 1; flex-direction: column; gap: 0; height: auto; padding: 4px 0; font-size: 12px; }
+}

@@ -1,10 +1,19 @@
 // The page: a banknote on a desk.
 import browser
 import ./bench
+import ./controls { Controls }
+
+live hint = if bench.is_plate_bare and controls.settings.tool != :engrave {
+  "{controls.settings.tool.hint} Then choose Engrave, and tap."
+} else {
+  "{controls.settings.tool.hint}"
+}
 
 view Page() {
   <main class="dark">
     <div class="desk"><Note/></div>
+    <p class="hint">{@hint}</p>
+    <Controls/>
   </main>
 }
 
@@ -14,6 +23,11 @@ view Note() {
       role="img"
       aria-label="A banknote, on which engraved lines grow across a clay relief"
       on.mount={bench.show_on(element)}
+      on.pointerdown={if event.button == 0 { bench.send(:press(bench.place_of(event))) }}
+      on.pointermove={bench.send(:move(bench.place_of(event)))}
+      on.pointerup={bench.send(:release)}
+      on.pointercancel={bench.send(:release)}
+      on.pointerleave={bench.send(:leave)}
     ></canvas>
     if bench.has_gpu == false {
       <p class="alert" role="alert">"This page needs a browser that has WebGPU."</p>

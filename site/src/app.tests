@@ -60,3 +60,30 @@ test "lines appear, and are heavier in the shade than in the light" {
   expect darkest_near(tab, 575, 600) < 70
   expect darkest_near(tab, 320, 290) > 150
 }
+
+fn point_at(tab: BrowserTab, x: F64, y: F64) {
+  (across, down) = pixel_of(tab, x, y)
+  tab.point_at(css("canvas"), across, down)
+}
+
+fn hold_at(tab: BrowserTab, x: F64, y: F64, time: Duration) {
+  point_at(tab, x, y)
+  tab.pointer_down()
+  wait(time)
+  tab.pointer_up()
+}
+
+test "a hill rises under the pointer, and its shade changes sides with the lamp" {
+  set_time_limit(5m)
+  tab = open_bench()
+  tab.click("Wipe")
+  hold_at(tab, 770, 620, 1500ms)
+  look(tab)
+  expect tab.is_visible("Hold or drag to raise a hill. Then choose Engrave, and tap.")
+  expect brightness_at(tab, 750, 600) > brightness_at(tab, 790, 640) + 20
+
+  tab.click("Lamp")
+  hold_at(tab, 880, 880, 100ms)
+  look(tab)
+  expect brightness_at(tab, 790, 640) > brightness_at(tab, 750, 600) + 20
+}

@@ -2,18 +2,33 @@
 import browser
 import gpu
 import graphics
+import shading { Vec2, saturate, vec2 }
+import ./controls
+import ./layout
 import ./press { Press }
-import ./world { World }
+import ./world { Input, World }
 
 const step_ms = 1000.0 / 60.0
 
 var screen: HTMLCanvasElement? = none
+var inputs: List<Input> = []
 pub var has_gpu: Bool? = none
+pub var is_plate_bare = false
 
 // A new GPU needs a new Press, even if no frame went by while the old one was gone.
 var gpus_lost = 0
 
 pub fn show_on(canvas: HTMLCanvasElement) { @screen = canvas }
+
+pub fn send(input: Input) {
+  if @has_gpu == true { @inputs.push(input) }
+}
+
+// A drag can leave the canvas, but this stays on it so that the lamp can't be lost.
+pub fn place_of(event: PointerEvent) -> Vec2 {
+  uv = vec2(F32(event.x / max(event.width, 1.0)), F32(event.y / max(event.height, 1.0)))
+  layout.fitting(event.width, event.height).place_at(uv.map(saturate))
+}
 
 // A browser may take its GPU away, as after a long sleep, and then have none for a while.
 task find_gpu {
@@ -47,6 +62,9 @@ fn play_until_gpu_is_lost(edit world: World, canvas: HTMLCanvasElement) {
     now = await Window.next_frame()
     if @gpus_lost != lost_before { return }
 
+    world.settings = controls.settings
+    for input in replace(edit @inputs, []) { world.handle(input) }
+
     // Steps are all the same length. A hidden tab gets no frames, so the gap is limited.
     unspent = min(unspent + now - last_frame, 4.25 * step_ms)
     last_frame = now
@@ -55,6 +73,7 @@ fn play_until_gpu_is_lost(edit world: World, canvas: HTMLCanvasElement) {
       unspent -= step_ms
     }
 
+    @is_plate_bare = world.engraver.plate.ink() == 0 and world.engraver.burins.is_empty()
     graphics.resize_to_display(canvas)
     press.print(world, canvas)
   }

@@ -1,8 +1,10 @@
 // The engraver starts lines at seeds, and drives their burins across the plate. She also goes
 // over the plate after the design has changed, and retouches what no longer matches it.
+import shading { Vec2 }
 import ./burin { Burin, setting_out }
 import ./cut { Cut }
 import ./design { Design }
+import ./oval
 import ./plate { Plate }
 import ./seeds { Seed, Seedbed }
 import ./sowing
@@ -33,11 +35,28 @@ pub fn Engraver.new(design: Design) -> Engraver {
   engraver
 }
 
-// Makes this the only seed that's waiting, so that the next line starts there.
+// Makes this the only seed that's waiting, so that the next line starts there. The review sows the
+// others again.
 pub fn Engraver.begin_at(edit self, seed: Seed, design: Design) {
   @seedbed.clear()
   @seedbed.sow(seed)
   @start_line(design)
+  @review()
+}
+
+// Lifts all the cuts in a circle.
+pub fn Engraver.burnish(edit self, center: Vec2, radius: F32) {
+  for tile in oval.tiles_around(center, radius) {
+    @plate.lift_where(tile, made => (oval.place_of(made.from) - center).length() < radius)
+  }
+}
+
+// Returns all the ink to the pot, and waits to be told where to begin again.
+pub fn Engraver.wipe(edit self) {
+  for tile in 0..tile_count { @plate.lift_where(tile, _ => true) }
+  @seedbed.clear()
+  @burins.clear()
+  @lines_started = 0
 }
 
 pub fn Engraver.step(edit self, design: Design, now: Int) {

@@ -2,6 +2,7 @@
 // about a pixel each, and not in whole grains.
 import shading { Vec2, vec2 }
 import ./cut { Point, plate_grains }
+import ./tiles { TileId, tiles_between }
 
 pub const grains_per_unit: F32 = 16
 pub const plate_size = F32(plate_grains) / grains_per_unit
@@ -24,3 +25,7 @@ pub fn point_at(at: Vec2) -> Point {
 }
 
 pub fn place_of(point: Point) -> Vec2 { vec2(F32(point.x), F32(point.y)) / grains_per_unit }
+
+pub fn tiles_around(place: Vec2, radius: F32) -> List<TileId> {
+  tiles_between(point_at(place - radius), point_at(place + radius))
+}

@@ -2,16 +2,35 @@
 import shading { Vec2, vec2 }
 import ./design { Design }
 import ./engraver { Engraver }
+import ./oval
 import ./portrait
+import ./relief { blur_radius }
+import ./tools { Tool }
 
 const tiles_reviewed_in_a_step = 40
 
+// Any tool can pick the lamp up from this near.
+const lamp_handle: F32 = 42
+
+// A tap burnishes this much of the plate, so that there's room to start.
+const clearing_radius: F32 = 70
+
+// What the page's controls are set to.
+pub data Settings { tool: Tool = :raise, brush_radius: Int = 90 }
+
+pub type Input = press(Vec2) | move(Vec2) | release | leave | wipe
+
+type Grip = nothing | lamp | brush(last_dab: Vec2)
+
 // `now` counts steps. `relief_version` goes up at each change, so that the GPU's copy can follow.
 pub type World {
+  pub settings: Settings = Settings {},
   pub readonly design: Design,
   pub readonly engraver: Engraver,
+  pub readonly pointer: Vec2? = none,
   pub readonly now: Int = 0,
   pub readonly relief_version: Int = 0,
+  grip: Grip = :nothing,
 }
 
 pub fn World.new() -> World {
@@ -21,13 +40,77 @@ pub fn World.new() -> World {
   world
 }
 
-pub fn World.begin_at(edit self, place: Vec2) {
-  if @design.seed_near(place) is some(seed) { @engraver.begin_at(seed, @design) }
+pub fn World.handle(edit self, input: Input) {
+  match input {
+    :press(at) => @press(at)
+    :move(at) => @pointer = at
+    :release => {
+      @follow_pointer()
+      @grip = :nothing
+    }
+    :leave => @pointer = none
+    :wipe => @engraver.wipe()
+  }
 }
 
 // The page calls this 60 times a second.
 pub fn World.step(edit self) {
   @now += 1
+  @follow_pointer()
   @engraver.go_on_reviewing(tiles_reviewed_in_a_step, @design)
   @engraver.step(@design, @now)
+}
+
+fn World.press(edit self, at: Vec2) {
+  @pointer = at
+  if @settings.tool == :lamp or (at - @design.lamp).length() < lamp_handle {
+    @grip = :lamp
+  } else if @settings.tool.is_brush {
+    @grip = :brush(at)
+
+    // Even the quickest click leaves a mark.
+    @dab(at, 8)
+  } else if @settings.tool == :engrave {
+    @begin_at(at)
+  }
+}
+
+fn World.begin_at(edit self, place: Vec2) {
+  seed = @design.seed_near(place) else return
+  @engraver.burnish(place, clearing_radius)
+  @engraver.begin_at(seed, @design)
+}
+
+fn World.follow_pointer(edit self) {
+  at = @pointer else return
+  match @grip {
+    :nothing => {}
+    :lamp => @move_lamp(at)
+    :brush(last_dab) => @brush(last_dab, at)
+  }
+}
+
+fn World.move_lamp(edit self, to: Vec2) {
+  @design.lamp = to
+  @engraver.review()
+}
+
+// A quick stroke is made of several dabs, so that it leaves a ridge and not a row of bumps.
+fn World.brush(edit self, from: Vec2, to: Vec2) {
+  radius = F32(@settings.brush_radius)
+  radii_moved = (to - from).length() / radius
+  dabs = (radii_moved * 3).ceil().to_int_clamped(1, 200)
+  for k in 1..=dabs {
+    @dab(from.mix(to, F32(k) / F32(dabs)), (1 + radii_moved * 18) / F32(dabs))
+  }
+
+  // The lines under the brush give way at once, without waiting for their turn in the review.
+  for tile in oval.tiles_around(to, radius + blur_radius) { @engraver.retouch(tile, @design) }
+  @grip = :brush(to)
+}
+
+fn World.dab(edit self, at: Vec2, pressure: F32) {
+  tools.dab(edit @design, @settings.tool, at, F32(@settings.brush_radius), pressure)
+  @relief_version += 1
+  @engraver.review()
 }

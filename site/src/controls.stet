@@ -1,0 +1,35 @@
+// The controls under the note.
+import icons { Icon }
+import ./bench
+import ./tools { Tool }
+import ./world { Settings }
+
+pub var settings = Settings {}
+
+pub view Controls() {
+  <div class="controls">
+    <div class="segmented tools" role="group" aria-label="Tool">
+      for tool in Tool.all {
+        <button aria-pressed={@settings.tool == tool} on.click={@settings.tool = tool}>
+          <ToolIcon tool={tool}/>
+          {tool.label}
+        </button>
+      }
+    </div>
+    <label>
+      "Brush" <input type="range" min="14" max="200" value={edit @settings.brush_radius}/>
+    </label>
+    <button class="ghost" on.click={bench.send(:wipe)}><Icon name={icons.eraser}/>"Wipe"</button>
+  </div>
+}
+
+view ToolIcon(tool: Tool) {
+  match tool {
+    :engrave => <Icon name={icons.pen_tool}/>
+    :raise => <Icon name={icons.mountain}/>
+    :dent => <Icon name={icons.arrow_down_to_dot}/>
+    :smooth => <Icon name={icons.hand}/>
+    :darken => <Icon name={icons.brush}/>
+    :lamp => <Icon name={icons.sun}/>
+  }
+}

@@ -1,0 +1,81 @@
+import ./plate
+
+const cheek = vec2(390, 460)
+
+fn run_for(edit world: World, steps: Int) {
+  for _ in 0..steps { world.step() }
+}
+
+fn hold(edit world: World, tool: Tool, at: Vec2, steps: Int) {
+  world.settings.tool = tool
+  world.handle(:press(at))
+  run_for(edit world, steps)
+  world.handle(:release)
+}
+
+test "each brush works the clay under it, and none beyond" {
+  tool = each(Tool.raise, Tool.dent, Tool.smooth, Tool.darken)
+  var world = World()
+  (near, far) = (vec2(330, 480), vec2(330, 580))
+  (before, beyond) = (world.design.relief.at(near), world.design.relief.at(far))
+  hold(edit world, tool, near, 40)
+  after = world.design.relief.at(near)
+  expect world.design.relief.at(far) == beyond
+  expect match tool {
+    :raise => after.height > before.height + 30
+    :dent => after.height < before.height - 30
+    :smooth => after.slope.length() < before.slope.length() / 5
+    else => after.stain > 0.7 and after.height == before.height
+  }
+}
+
+test "a brush that has been let go does nothing" {
+  var world = World()
+  hold(edit world, :raise, cheek, 1)
+  before = world.design.relief.at(cheek)
+  world.handle(:move(cheek + 5))
+  run_for(edit world, 10)
+  expect world.design.relief.at(cheek) == before
+}
+
+test "a quick stroke leaves an even ridge" {
+  var world = World()
+  world.settings.brush_radius = 30
+  world.handle(:press(vec2(150, 300)))
+  world.handle(:move(vec2(150, 700)))
+  world.handle(:release)
+  for y in 350..650 {
+    expect 7 < world.design.relief.at(vec2(150, F32(y))).height < 9
+  }
+}
+
+test "a wiped plate waits for a tap, and the first line starts there" {
+  var world = World()
+  run_for(edit world, 200)
+  world.handle(:wipe)
+  run_for(edit world, 100)
+  hold(edit world, :engrave, vec2(-200, 480), 10)
+  expect world.engraver.plate.pot == plate.supply
+
+  hold(edit world, :engrave, cheek, 0)
+  expect world.engraver.burins.size == 2
+  expect world.engraver.burins.all(tip => (oval.place_of(tip.at) - cheek).length() < 4)
+}
+
+test "a tap on a busy plate starts a line there too" {
+  var world = World()
+  run_for(edit world, 900)
+  newest = world.engraver.lines_started
+  hold(edit world, :engrave, cheek, 0)
+  expect world.engraver.burins.any(
+    tip => tip.line.number == newest and (oval.place_of(tip.at) - cheek).length() < 4
+  )
+}
+
+test "a brush picks the lamp up, and doesn't mark the clay under it" {
+  var world = World()
+  world.handle(:press(world.design.lamp + 10))
+  world.handle(:move(cheek))
+  world.handle(:release)
+  expect world.design.lamp == cheek and world.relief_version == 0
+}
