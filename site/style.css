@@ -50,3 +50,32 @@ canvas { display: block; width: 100%; height: 100%; touch-action: none; cursor: 
   .tools { width: 100%; }
   .tools button { flex: 1; flex-direction: column; gap: 0; height: auto; padding: 4px 0; font-size: 12px; }
 }
+
+/* The lettering on the note, which is placed in the note's own units. */
+.note h1, .note > p:not(.alert) {
+  position: absolute;
+  left: calc(var(--x) * var(--unit));
+  top: calc(var(--y) * var(--unit));
+  width: calc(var(--width, 400) * var(--unit));
+  margin: 0;
+  translate: -50% -50%;
+  font-family: var(--font-sans);
+  font-size: calc(var(--size) * var(--unit));
+  line-height: 1.15;
+  text-align: center;
+  color: #1f4a3c;
+  text-shadow: 0 0 0.2em #faf4e0, 0 0 0.2em #faf4e0, 0 0 0.4em #faf4e0;
+  pointer-events: none;
+  user-select: none;
+}
+
+.note h1 { --x: 285; --y: 195; --size: 52; font-weight: 700; letter-spacing: 0.02em; text-transform: uppercase; }
+.note h1 small { display: block; font: italic 0.7em var(--font-sans); color: inherit; text-transform: none; }
+.note h1 span { display: block; font-size: 1.4em; letter-spacing: 0.14em; }
+.promise { --x: 285; --y: 855; --size: 33; --width: 340; font-style: italic; }
+
+@container (aspect-ratio < 0.95) {
+  .note h1 { --x: 480; --y: 104; --size: 50; --width: 860; }
+  .note h1 small, .note h1 span { display: inline; font-size: 1em; letter-spacing: inherit; }
+  .promise { display: none; }
+}

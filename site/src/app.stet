@@ -29,6 +29,8 @@ view Note() {
       on.pointercancel={bench.send(:release)}
       on.pointerleave={bench.send(:leave)}
     ></canvas>
+    <h1><small>"The "</small>"Engraver’s "<span>"Lines"</span></h1>
+    <p class="promise">"Promises to pay the bearer in light and shade"</p>
     if bench.has_gpu == false {
       <p class="alert" role="alert">"This page needs a browser that has WebGPU."</p>
     }

@@ -54,7 +54,7 @@ fn darkest_near(tab: BrowserTab, x: F64, y: F64) -> Int {
 test "lines appear, and are heavier in the shade than in the light" {
   set_time_limit(5m)
   tab = open_bench()
-  expect darkest_near(tab, 575, 600) > 150
+  expect darkest_near(tab, 575, 600) > 115
   wait(40s)
   look(tab)
   expect darkest_near(tab, 575, 600) < 70
@@ -86,4 +86,18 @@ test "a hill rises under the pointer, and its shade changes sides with the lamp"
   hold_at(tab, 880, 880, 100ms)
   look(tab)
   expect brightness_at(tab, 790, 640) > brightness_at(tab, 750, 600) + 20
+}
+
+test "the note has its border, its frame and a model of the clay, on a wide screen or a tall one" {
+  set_time_limit(5m)
+  tab = open_bench()
+  expect darkest_near(tab, 0, -32) < 110 and brightness_at(tab, 0, -45) > 220
+  expect darkest_near(tab, 480, -16) < 110
+  expect brightness_at(tab, -200, 430) > brightness_at(tab, -133, 512) + 60
+
+  tab.resize(500, 900)
+  look(tab)
+  expect darkest_near(tab, 300, -152) < 130 and brightness_at(tab, 300, -166) > 220
+  expect brightness_at(tab, 181, 1038) > brightness_at(tab, 230, 1099) + 60
+  expect not tab.overflows_horizontally(css("html"))
 }

@@ -1,19 +1,26 @@
 // Draws the world, and keeps the GPU's copies of it up to date.
 import browser
 import gpu
-import graphics { Frame, Texture }
+import graphics { Extent, Frame, Texture, create_writable_texture }
 import shading { Camera2d, Vec2, gray, transparent, vec2 }
-import ./colors { tint }
-import ./layout
+import ./banknote
+import ./colors
+import ./layout { Layout }
 import ./light
 import ./oval { plate_size }
+import ./picture
 import ./relief { Clay, surface_at }
 import ./strokes { Strokes }
 import ./world { World }
 
 const shade_pixels = 480
 
-pub type Press { clay: gpu.Buffer<Clay>, relief_version: Int, strokes: Strokes }
+pub type Press {
+  clay: gpu.Buffer<Clay>,
+  relief_version: Int,
+  strokes: Strokes,
+  blank: Texture? = none,
+}
 
 pub fn Press.new(world: World) -> Press {
   Press {
@@ -27,21 +34,33 @@ pub fn Press.print(edit self, world: World, canvas: HTMLCanvasElement) {
   @catch_up(world)
   var frame = Frame.new(canvas)
   note = layout.fitting(F64(frame.width), F64(frame.height))
+  (pixel_size, wash) = (note.camera.size.y / F32(frame.height), world.wash)
+  blank = @blank_note(note, frame.width, frame.height)
   shade = @draw_shade(edit frame, world.design.lamp)
   ink = @draw_ink(edit frame, note.camera, F32(world.now))
   frame.render_to_screen(colors.paper, (edit pass) => {
     pass.camera = note.camera
     pass.fill(pixel => {
       at = pixel.position_2d()
-      ground = tint(
-        colors.paper,
-        colors.clay,
-        if oval.contains(at) { shade.sample(at / plate_size).r * 0.5 } else { 0 },
-      )
-      lines = ink.sample(pixel.uv)
-      tint(ground, colors.ink.mix(colors.wet_ink, lines.g), lines.r)
+      var color = blank.sample(pixel.uv).rgb()
+      color = picture.with_engraving(color, at, shade, wash, ink.sample(pixel.uv), pixel_size)
+      picture.with_model(color, (at - note.model) / note.rosette_scale, shade, pixel_size)
     })
   })
+}
+
+// The lathe work is slow to draw, so it's kept until the canvas changes size.
+fn Press.blank_note(edit self, note: Layout, width: Extent, height: Extent) -> Texture {
+  if @blank is some(kept) and kept.width == width and kept.height == height { return kept }
+  pixels = vec2(F32(width), F32(height))
+  fresh = create_writable_texture(width, height)
+  fresh.fill((column, row) => {
+    uv = vec2(F32(column) + 0.5, F32(row) + 0.5) / pixels
+    banknote.color_at(note.place_at(uv), note, note.camera.size.y / pixels.y).opaque()
+  })
+
+  @blank = fresh
+  fresh
 }
 
 fn Press.catch_up(edit self, world: World) {

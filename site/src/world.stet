@@ -1,5 +1,5 @@
 // Everything on the engraver's bench. Nothing here is on the GPU, so the work outlasts its loss.
-import shading { Vec2, vec2 }
+import shading { Vec2, mix, saturate, vec2 }
 import ./design { Design }
 import ./engraver { Engraver }
 import ./oval
@@ -23,6 +23,7 @@ pub type Input = press(Vec2) | move(Vec2) | release | leave | wipe
 type Grip = nothing | lamp | brush(last_dab: Vec2)
 
 // `now` counts steps. `relief_version` goes up at each change, so that the GPU's copy can follow.
+// `wash` is how strongly the clay shows under the lines, from 0 to 1.
 pub type World {
   pub settings: Settings = Settings {},
   pub readonly design: Design,
@@ -30,6 +31,7 @@ pub type World {
   pub readonly pointer: Vec2? = none,
   pub readonly now: Int = 0,
   pub readonly relief_version: Int = 0,
+  pub readonly wash: F32 = 0.7,
   grip: Grip = :nothing,
 }
 
@@ -59,6 +61,14 @@ pub fn World.step(edit self) {
   @follow_pointer()
   @engraver.go_on_reviewing(tiles_reviewed_in_a_step, @design)
   @engraver.step(@design, @now)
+  @wash = mix(@wash, @wash_wanted(), 0.05)
+}
+
+// The clay fades as the lines take over its shading, and comes back while it's being worked.
+fn World.wash_wanted(self) -> F32 {
+  if @grip is :brush(_) { return 0.75 }
+  done = F32(@engraver.plate.ink()) / F32(@engraver.seedbed.wanted.sum(ink => Int(ink)) + 1)
+  mix(0.7, 0.1, saturate(done).sqrt())
 }
 
 fn World.press(edit self, at: Vec2) {
