@@ -101,3 +101,26 @@ test "the note has its border, its frame and a model of the clay, on a wide scre
   expect brightness_at(tab, 181, 1038) > brightness_at(tab, 230, 1099) + 60
   expect not tab.overflows_horizontally(css("html"))
 }
+
+// How much more red than blue a place has. That's high for gold and for wet ink.
+fn warmth_at(tab: BrowserTab, x: F64, y: F64) -> Int {
+  (across, down) = pixel_of(tab, x, y)
+  color = tab.color_at(css("canvas"), across, down)
+  color.r - color.b
+}
+
+test "the lamp is drawn where it's dragged, and the brush's ring is round the pointer" {
+  set_time_limit(5m)
+  tab = open_bench()
+  expect warmth_at(tab, 146, 186) > 150 and warmth_at(tab, 1011, 811) < 60
+
+  point_at(tab, 135, 175)
+  tab.pointer_down()
+  point_at(tab, 1000, 800)
+  tab.pointer_up()
+  tab.type("Brush", "50")
+  point_at(tab, -200, 150)
+  look(tab)
+  expect warmth_at(tab, 146, 186) < 60 and warmth_at(tab, 1011, 811) > 150
+  expect warmth_at(tab, -200, 100) > 70 and warmth_at(tab, -200, 60) < 60
+}

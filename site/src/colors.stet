@@ -5,6 +5,7 @@ pub const clay = srgb(0xb0714a)
 pub const umber = srgb(0x40200f)
 pub const green = srgb(0x4d8a70)
 pub const deep_green = srgb(0x1f4a3c)
+pub const gold = srgb(0xffb81f)
 pub const rose = srgb(0xb8503f)
 pub const ink = srgb(0x0f2420)
 pub const wet_ink = srgb(0xe2501c)

@@ -63,7 +63,7 @@ pub fn Engraver.step(edit self, design: Design, now: Int) {
   // The first strokes are cut a few at a time, and more hands join in as the plate fills.
   hands = min(3 + @lines_started / 2, most_burins)
   for _ in 0..most_seeds_tried_in_a_step {
-    if @burins.size < hands and @plate.pot >= dregs { @start_line(design) }
+    if @burins.size < hands and @has_ink_to_spare() { @start_line(design) }
   }
 
   // The first strokes sow no seeds close by, so those are made up afterward.
@@ -104,8 +104,10 @@ pub fn Engraver.retouch(edit self, tile: TileId, design: Design) {
 pub fn Engraver.is_at_rest(self) -> Bool {
   @burins.is_empty()
     and @tiles_to_review == 0
-    and (@seedbed.waiting.is_empty() or @plate.pot < dregs)
+    and (@seedbed.waiting.is_empty() or not @has_ink_to_spare())
 }
+
+pub fn Engraver.has_ink_to_spare(self) -> Bool { @plate.pot >= dregs }
 
 fn Engraver.is_sketching(self) -> Bool { @lines_started < first_strokes and @burins.size > 0 }
 

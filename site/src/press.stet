@@ -7,6 +7,7 @@ import ./banknote
 import ./colors
 import ./layout { Layout }
 import ./light
+import ./marks
 import ./oval { plate_size }
 import ./picture
 import ./relief { Clay, surface_at }
@@ -46,6 +47,8 @@ pub fn Press.print(edit self, world: World, canvas: HTMLCanvasElement) {
       color = picture.with_engraving(color, at, shade, wash, ink.sample(pixel.uv), pixel_size)
       picture.with_model(color, (at - note.model) / note.rosette_scale, shade, pixel_size)
     })
+
+    marks.draw(edit pass, world, pixel_size)
   })
 }
 

@@ -36,7 +36,7 @@ pub type World {
 }
 
 pub fn World.new() -> World {
-  design = Design(portrait.sculpt(), vec2(130, 150))
+  design = Design(portrait.sculpt(), vec2(135, 175))
   var world = World { engraver: Engraver(design), design }
   world.begin_at(vec2(450, 560))
   world
