@@ -73,9 +73,18 @@ canvas { display: block; width: 100%; height: 100%; touch-action: none; cursor: 
 .note h1 small { display: block; font: italic 0.7em var(--font-sans); color: inherit; text-transform: none; }
 .note h1 span { display: block; font-size: 1.4em; letter-spacing: 0.14em; }
 .promise { --x: 285; --y: 855; --size: 33; --width: 340; font-style: italic; }
+.note > p.serial { --x: 1515; --y: 150; --size: 42; font-family: "Courier New", monospace; font-weight: 700; color: #a8352a; }
+.stage { --x: 1515; --y: 228; --size: 33; --width: 380; font-style: italic; }
+.ledger { --x: 1515; --y: 855; --size: 29; display: flex; justify-content: center; font-style: italic; }
+.ledger span { flex: 1; }
+.ledger b { display: block; font-size: 2.3em; font-style: normal; font-variant-numeric: lining-nums tabular-nums; }
 
 @container (aspect-ratio < 0.95) {
   .note h1 { --x: 480; --y: 104; --size: 50; --width: 860; }
   .note h1 small, .note h1 span { display: inline; font-size: 1em; letter-spacing: inherit; }
   .promise { display: none; }
+  .note > p.serial { --x: 480; --y: 1372; --size: 28; }
+  .stage { --x: 480; --y: 1412; --width: 800; }
+  .ledger { --x: 480; --y: 1256; --width: 220; flex-direction: column; }
+  .ledger b { font-size: 1.7em; }
 }

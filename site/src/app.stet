@@ -3,16 +3,10 @@ import browser
 import ./bench
 import ./controls { Controls }
 
-live hint = if bench.is_plate_bare and controls.settings.tool != :engrave {
-  "{controls.settings.tool.hint} Then choose Engrave, and tap."
-} else {
-  "{controls.settings.tool.hint}"
-}
-
 view Page() {
   <main class="dark">
     <div class="desk"><Note/></div>
-    <p class="hint">{@hint}</p>
+    <p class="hint">{controls.settings.tool.hint}</p>
     <Controls/>
   </main>
 }
@@ -31,6 +25,12 @@ view Note() {
     ></canvas>
     <h1><small>"The "</small>"Engraver’s "<span>"Lines"</span></h1>
     <p class="promise">"Promises to pay the bearer in light and shade"</p>
+    <p class="serial">"Line № {bench.latest.lines_started.zero_pad(5)}"</p>
+    <p class="stage" role="status">{bench.latest.stage.text}</p>
+    <p class="ledger">
+      <span><b>"{bench.latest.percent_in_pot}%"</b>" in the pot"</span>
+      <span><b>"{bench.latest.percent_on_plate}%"</b>" on the plate"</span>
+    </p>
     if bench.has_gpu == false {
       <p class="alert" role="alert">"This page needs a browser that has WebGPU."</p>
     }

@@ -57,6 +57,7 @@ test "lines appear, and are heavier in the shade than in the light" {
   expect darkest_near(tab, 575, 600) > 115
   wait(40s)
   look(tab)
+  expect tab.is_visible("The print is finished")
   expect darkest_near(tab, 575, 600) < 70
   expect darkest_near(tab, 320, 290) > 150
 }
@@ -79,7 +80,8 @@ test "a hill rises under the pointer, and its shade changes sides with the lamp"
   tab.click("Wipe")
   hold_at(tab, 770, 620, 1500ms)
   look(tab)
-  expect tab.is_visible("Hold or drag to raise a hill. Then choose Engrave, and tap.")
+  expect tab.is_visible("Hold or drag to raise a hill.")
+  expect tab.is_visible("The plate is bare. Choose Engrave, and tap it.")
   expect brightness_at(tab, 750, 600) > brightness_at(tab, 790, 640) + 20
 
   tab.click("Lamp")
@@ -123,4 +125,22 @@ test "the lamp is drawn where it's dragged, and the brush's ring is round the po
   look(tab)
   expect warmth_at(tab, 146, 186) < 60 and warmth_at(tab, 1011, 811) > 150
   expect warmth_at(tab, -200, 100) > 70 and warmth_at(tab, -200, 60) < 60
+}
+
+test "the pot goes down as far as the allowance, and is full again when the plate is wiped" {
+  set_time_limit(5m)
+  tab = open_bench()
+  expect tab.is_visible("A few telling strokes")
+  tab.type("Ink to spend", "20")
+  wait(16s)
+  look(tab)
+  expect tab.is_visible("The ink is spent")
+  expect tab.texts(css(".ledger span")) == ["80% in the pot", "20% on the plate"]
+  expect brightness_at(tab, 1100, 450) > 200 and brightness_at(tab, 1100, 475) < 60
+  expect warmth_at(tab, 1100, 461.6) > 100
+
+  tab.click("Wipe")
+  look(tab)
+  expect tab.texts(css(".ledger span")) == ["100% in the pot", "0% on the plate"]
+  expect tab.is_visible("Line № 00000") and brightness_at(tab, 1100, 450) < 60
 }

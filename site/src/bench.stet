@@ -6,6 +6,7 @@ import shading { Vec2, saturate, vec2 }
 import ./controls
 import ./layout
 import ./press { Press }
+import ./report { Report }
 import ./world { Input, World }
 
 const step_ms = 1000.0 / 60.0
@@ -13,7 +14,7 @@ const step_ms = 1000.0 / 60.0
 var screen: HTMLCanvasElement? = none
 var inputs: List<Input> = []
 pub var has_gpu: Bool? = none
-pub var is_plate_bare = false
+pub var latest = Report {}
 
 // A new GPU needs a new Press, even if no frame went by while the old one was gone.
 var gpus_lost = 0
@@ -73,7 +74,7 @@ fn play_until_gpu_is_lost(edit world: World, canvas: HTMLCanvasElement) {
       unspent -= step_ms
     }
 
-    @is_plate_bare = world.engraver.plate.ink() == 0 and world.engraver.burins.is_empty()
+    @latest = Report.of(world)
     graphics.resize_to_display(canvas)
     press.print(world, canvas)
   }

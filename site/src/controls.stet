@@ -19,6 +19,9 @@ pub view Controls() {
     <label>
       "Brush" <input type="range" min="14" max="200" value={edit @settings.brush_radius}/>
     </label>
+    <label>
+      "Ink to spend" <input type="range" min="3" max="100" value={edit @settings.ink_percent}/>
+    </label>
     <button class="ghost" on.click={bench.send(:wipe)}><Icon name={icons.eraser}/>"Wipe"</button>
   </div>
 }

@@ -5,9 +5,10 @@ import ./burin { Burin, setting_out }
 import ./cut { Cut }
 import ./design { Design }
 import ./oval
-import ./plate { Plate }
+import ./plate { Plate, supply }
 import ./seeds { Seed, Seedbed }
 import ./sowing
+import ./thrift
 import ./tiles { TileId, tile_count }
 
 const first_strokes = 20
@@ -19,12 +20,18 @@ const most_seeds_tried_in_a_step = 40
 // With less than this in the pot, a new line would run dry almost at once.
 pub const dregs = 2000
 
+// This much is set aside for each burin at work, so that few lines are left half done.
+const ink_for_a_burin = 3000
+const most_reclaimed_at_once = supply / 100
+
+// `allowance` is how much of the ink she may have on the plate.
 // She retouches the tiles in turn, going on from `next_tile`, until `tiles_to_review` is 0.
 pub type Engraver {
   pub readonly plate: Plate = Plate(),
   pub readonly seedbed: Seedbed = Seedbed(),
   pub readonly burins: List<Burin> = [],
   pub readonly lines_started: Int = 0,
+  pub allowance: Int = supply,
   next_tile: TileId = 0,
   tiles_to_review: Size = 0,
 }
@@ -60,10 +67,14 @@ pub fn Engraver.wipe(edit self) {
 }
 
 pub fn Engraver.step(edit self, design: Design, now: Int) {
+  if @ink_to_spend() < 0 { @reclaim(min(-@ink_to_spend(), most_reclaimed_at_once)) }
+
   // The first strokes are cut a few at a time, and more hands join in as the plate fills.
   hands = min(3 + @lines_started / 2, most_burins)
   for _ in 0..most_seeds_tried_in_a_step {
-    if @burins.size < hands and @has_ink_to_spare() { @start_line(design) }
+    if @burins.size < hands and @ink_to_spend() >= dregs + @burins.size * ink_for_a_burin {
+      @start_line(design)
+    }
   }
 
   // The first strokes sow no seeds close by, so those are made up afterward.
@@ -88,6 +99,10 @@ pub fn Engraver.go_on_reviewing(edit self, most_tiles: Int, design: Design) {
 // seeds wherever that has left room.
 pub fn Engraver.retouch(edit self, tile: TileId, design: Design) {
   @seedbed.want(tile, design.ink_wanted(tile))
+  if @plate.pot < most_reclaimed_at_once and @plate.pot < @cost_of_retouching(tile, design) {
+    @reclaim(most_reclaimed_at_once)
+  }
+
   for index in reverse 0..@plate.tiles[tile].cuts.size {
     made = @plate.tiles[tile].cuts[index]
     if index % (2 * cuts_between_sowings) == 0 { @sow_beside(made, design) }
@@ -101,15 +116,30 @@ pub fn Engraver.retouch(edit self, tile: TileId, design: Design) {
   }
 }
 
+fn Engraver.cost_of_retouching(self, tile: TileId, design: Design) -> Int {
+  @plate.tiles[tile].cuts.sum(
+    made => max((design.swell_for(made)?.ink() else 0) - made.swell.ink(), 0)
+  )
+}
+
 pub fn Engraver.is_at_rest(self) -> Bool {
   @burins.is_empty()
     and @tiles_to_review == 0
     and (@seedbed.waiting.is_empty() or not @has_ink_to_spare())
 }
 
-pub fn Engraver.has_ink_to_spare(self) -> Bool { @plate.pot >= dregs }
+pub fn Engraver.has_ink_to_spare(self) -> Bool { @ink_to_spend() >= dregs }
 
-fn Engraver.is_sketching(self) -> Bool { @lines_started < first_strokes and @burins.size > 0 }
+pub fn Engraver.is_sketching(self) -> Bool { @lines_started < first_strokes and @burins.size > 0 }
+
+fn Engraver.ink_to_spend(self) -> Int { @allowance - (supply - @plate.pot) }
+
+// The burins are stopped too, since theirs are the lines that go first.
+fn Engraver.reclaim(edit self, ink: Int) {
+  thrift.reclaim(edit @plate, ink)
+  @burins.clear()
+  @review()
+}
 
 // This is the only place where a line starts. A seed that has been crowded out is just dropped.
 fn Engraver.start_line(edit self, design: Design) {
@@ -132,6 +162,7 @@ fn Engraver.start_line(edit self, design: Design) {
 fn Engraver.advance(edit self, index: Int, design: Design, now: Int) -> Bool {
   for _ in 0..cuts_retraced_in_a_step {
     next = @burins[index].next_cut(design, now) else return false
+    if next.swell.ink() > @ink_to_spend() { return false }
     if @burins[index].make(next, design, edit @plate) != :carved { return false }
     if @burins[index].is_retracing { continue }
     if @burins[index].cuts_made % cuts_between_sowings == 1 { @sow_beside(next, design) }

@@ -106,3 +106,31 @@ test "when a hill is pressed flat, its lines heal without a scar" {
 
   expect meetings.count((end, count) => count != 2 and oval.distance(place_of(end)) < -8) == 0
 }
+
+test "a smaller allowance takes back the newest lines, and a larger one cuts them again" {
+  set_time_limit(120s)
+  design = lit_hill()
+  var engraver = begun(design)
+  finish(edit engraver, design)
+  first_line = cuts_of(engraver).count(made => made.line.number == 0)
+  engraver.allowance = 300_000
+  finish(edit engraver, design)
+  expect 300_000 - dregs < engraver.plate.ink() <= 300_000
+  expect cuts_of(engraver).count(made => made.line.number == 0) == first_line > 0
+
+  engraver.allowance = supply
+  finish(edit engraver, design)
+  expect tiles_out_of_tone(engraver, design) == 0
+}
+
+test "if the shade deepens beyond the ink, some lines are given up so that the rest can swell" {
+  set_time_limit(120s)
+  var design = lit_hill(stain: 0.3)
+  var engraver = begun(design)
+  finish(edit engraver, design)
+  design.lamp = vec2(-420, -50)
+  engraver.review()
+  finish(edit engraver, design)
+  expect engraver.plate.pot < dregs
+  expect cuts_of(engraver).all(made => design.swell_for(made) == made.swell)
+}

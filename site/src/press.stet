@@ -5,6 +5,7 @@ import graphics { Extent, Frame, Texture, create_writable_texture }
 import shading { Camera2d, Vec2, gray, transparent, vec2 }
 import ./banknote
 import ./colors
+import ./inkpot { Inkpot }
 import ./layout { Layout }
 import ./light
 import ./marks
@@ -39,12 +40,14 @@ pub fn Press.print(edit self, world: World, canvas: HTMLCanvasElement) {
   blank = @blank_note(note, frame.width, frame.height)
   shade = @draw_shade(edit frame, world.design.lamp)
   ink = @draw_ink(edit frame, note.camera, F32(world.now))
+  pot = Inkpot.of(world.engraver)
   frame.render_to_screen(colors.paper, (edit pass) => {
     pass.camera = note.camera
     pass.fill(pixel => {
       at = pixel.position_2d()
       var color = blank.sample(pixel.uv).rgb()
       color = picture.with_engraving(color, at, shade, wash, ink.sample(pixel.uv), pixel_size)
+      color = pot.over(color, (at - note.pot) / note.rosette_scale, pixel_size)
       picture.with_model(color, (at - note.model) / note.rosette_scale, shade, pixel_size)
     })
 

@@ -3,6 +3,7 @@ import shading { Vec2, mix, saturate, vec2 }
 import ./design { Design }
 import ./engraver { Engraver }
 import ./oval
+import ./plate { supply }
 import ./portrait
 import ./relief { blur_radius }
 import ./tools { Tool }
@@ -16,7 +17,7 @@ const lamp_handle: F32 = 42
 const clearing_radius: F32 = 70
 
 // What the page's controls are set to.
-pub data Settings { tool: Tool = :raise, brush_radius: Int = 90 }
+pub data Settings { tool: Tool = :raise, brush_radius: Int = 90, ink_percent: Int = 100 }
 
 pub type Input = press(Vec2) | move(Vec2) | release | leave | wipe
 
@@ -58,6 +59,7 @@ pub fn World.handle(edit self, input: Input) {
 // The page calls this 60 times a second.
 pub fn World.step(edit self) {
   @now += 1
+  @engraver.allowance = supply * @settings.ink_percent / 100
   @follow_pointer()
   @engraver.go_on_reviewing(tiles_reviewed_in_a_step, @design)
   @engraver.step(@design, @now)
@@ -66,7 +68,7 @@ pub fn World.step(edit self) {
 
 // The clay fades as the lines take over its shading, and comes back while it's being worked.
 fn World.wash_wanted(self) -> F32 {
-  if @grip is :brush(_) { return 0.75 }
+  if @grip is :brush(_) { return 0.55 }
   done = F32(@engraver.plate.ink()) / F32(@engraver.seedbed.wanted.sum(ink => Int(ink)) + 1)
   mix(0.7, 0.1, saturate(done).sqrt())
 }

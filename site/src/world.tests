@@ -1,5 +1,3 @@
-import ./plate
-
 const cheek = vec2(390, 460)
 
 fn run_for(edit world: World, steps: Int) {
@@ -55,7 +53,7 @@ test "a wiped plate waits for a tap, and the first line starts there" {
   world.handle(:wipe)
   run_for(edit world, 100)
   hold(edit world, :engrave, vec2(-200, 480), 10)
-  expect world.engraver.plate.pot == plate.supply
+  expect world.engraver.plate.pot == supply
 
   hold(edit world, :engrave, cheek, 0)
   expect world.engraver.burins.size == 2

@@ -1,0 +1,38 @@
+// What the page says about the world.
+import ./engraver { Engraver }
+import ./plate { supply }
+import ./world { World }
+
+pub table Stage | text: Str {
+  bare          | "The plate is bare. Choose Engrave, and tap it."
+  sketching     | "A few telling strokes"
+  engraving     | "Filling in the shade"
+  spent         | "The ink is spent"
+  finished      | "The print is finished"
+}
+
+pub data Report {
+  stage: Stage = :sketching,
+  lines_started: Int = 0,
+  percent_on_plate: Int = 0,
+  percent_in_pot: Int = 100,
+}
+
+pub fn Report.of(world: World) -> Report {
+  claim result.percent_on_plate + result.percent_in_pot == 100
+
+  // A half is rounded up for the plate, and down for the pot.
+  Report {
+    stage: stage_of(world.engraver),
+    lines_started: world.engraver.lines_started,
+    percent_on_plate: (world.engraver.plate.ink() * 100 + supply / 2) / supply,
+    percent_in_pot: (world.engraver.plate.pot * 100 + supply / 2 - 1) / supply,
+  }
+}
+
+fn stage_of(engraver: Engraver) -> Stage {
+  if engraver.burins.is_empty() and engraver.plate.pot == supply { return :bare }
+  if engraver.is_sketching() { return :sketching }
+  if not engraver.is_at_rest() { return :engraving }
+  if engraver.has_ink_to_spare() { :finished } else { :spent }
+}
