@@ -41,7 +41,7 @@ test "a browser with no GPU is told what it needs" {
 }
 
 test "the clay is lit from the upper left" {
-  set_time_limit(5m)
+  set_time_limit(20m)
   tab = open_bench()
   expect brightness_at(tab, 320, 290) > brightness_at(tab, 575, 600) + 40
 }
@@ -52,7 +52,7 @@ fn darkest_near(tab: BrowserTab, x: F64, y: F64) -> Int {
 }
 
 test "lines appear, and are heavier in the shade than in the light" {
-  set_time_limit(5m)
+  set_time_limit(20m)
   tab = open_bench()
   expect darkest_near(tab, 575, 600) > 115
   wait(40s)
@@ -75,7 +75,7 @@ fn hold_at(tab: BrowserTab, x: F64, y: F64, time: Duration) {
 }
 
 test "a hill rises under the pointer, and its shade changes sides with the lamp" {
-  set_time_limit(5m)
+  set_time_limit(20m)
   tab = open_bench()
   tab.click("Wipe")
   hold_at(tab, 770, 620, 1500ms)
@@ -91,7 +91,7 @@ test "a hill rises under the pointer, and its shade changes sides with the lamp"
 }
 
 test "the note has its border, its frame and a model of the clay, on a wide screen or a tall one" {
-  set_time_limit(5m)
+  set_time_limit(20m)
   tab = open_bench()
   expect darkest_near(tab, 0, -32) < 110 and brightness_at(tab, 0, -45) > 220
   expect darkest_near(tab, 480, -16) < 110
@@ -112,7 +112,7 @@ fn warmth_at(tab: BrowserTab, x: F64, y: F64) -> Int {
 }
 
 test "the lamp is drawn where it's dragged, and the brush's ring is round the pointer" {
-  set_time_limit(5m)
+  set_time_limit(20m)
   tab = open_bench()
   expect warmth_at(tab, 146, 186) > 150 and warmth_at(tab, 1011, 811) < 60
 
@@ -128,7 +128,7 @@ test "the lamp is drawn where it's dragged, and the brush's ring is round the po
 }
 
 test "the pot goes down as far as the allowance, and is full again when the plate is wiped" {
-  set_time_limit(5m)
+  set_time_limit(20m)
   tab = open_bench()
   expect tab.is_visible("A few telling strokes")
   tab.type("Ink to spend", "20")

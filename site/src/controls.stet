@@ -1,6 +1,8 @@
 // The controls under the note.
 import icons { Icon }
 import ./bench
+import ./lay { Pattern }
+import ./subjects { Subject }
 import ./tools { Tool }
 import ./world { Settings }
 
@@ -22,6 +24,20 @@ pub view Controls() {
     <label>
       "Ink to spend" <input type="range" min="3" max="100" value={edit @settings.ink_percent}/>
     </label>
+    <select
+      aria-label="Subject"
+      value={bench.latest.subject}
+      on.change={bench.send(:choose_subject(value))}
+    >
+      for subject in Subject.all { <option value={subject.name}>{subject.label}</option> }
+    </select>
+    <select
+      aria-label="Pattern"
+      value={bench.latest.pattern}
+      on.change={bench.send(:choose_pattern(value))}
+    >
+      for pattern in Pattern.all { <option value={pattern.name}>{pattern.label}</option> }
+    </select>
     <button class="ghost" on.click={bench.send(:wipe)}><Icon name={icons.eraser}/>"Wipe"</button>
   </div>
 }

@@ -1,7 +1,7 @@
 // What the engraver is working toward: where each line belongs, and how wide it should be there.
 import shading { Vec2, saturate, vec2 }
 import ./cut { Cut, Layer, Swell, Width, widest_cut }
-import ./lay { Field }
+import ./lay { Field, Pattern }
 import ./light
 import ./oval { grains_per_unit, plate_size }
 import ./relief { Clay, Relief, blur_radius }
@@ -16,12 +16,26 @@ const deep_shade: F32 = 0.52
 
 // The lines take their tone from `relief`, but their course from `form`, which is a softened copy.
 // So they sweep over small details, and don't tangle at a steep edge.
-pub type Design { pub readonly relief: Relief, form: Relief, pub lamp: Vec2 }
+pub type Design {
+  pub readonly relief: Relief,
+  form: Relief,
+  pub lamp: Vec2,
+  pub pattern: Pattern = :ruled,
+}
 
 pub fn Design.new(take relief: Relief, lamp: Vec2) -> Design {
+  Design { form: softened(relief), relief, lamp }
+}
+
+pub fn Design.replace_relief(edit self, take relief: Relief) {
+  @form = softened(relief)
+  @relief = relief
+}
+
+fn softened(relief: Relief) -> Relief {
   var form = Relief.of(_ => Clay {})
   form.soften_from(relief, Vec2.zero(), vec2(plate_size, plate_size))
-  Design { relief, form, lamp }
+  form
 }
 
 // Changes the clay within `radius` of a place.
@@ -31,7 +45,7 @@ pub fn Design.rework(edit self, center: Vec2, radius: F32, change: fn(Vec2, edit
 }
 
 pub fn Design.field_at(self, layer: Layer, at: Vec2) -> Field {
-  lay.field_at(layer, at, @form.at(at))
+  lay.field_at(@pattern, layer, at, @form.at(at))
 }
 
 // Finds the place on a contour that's near a guess, by Newton's method.

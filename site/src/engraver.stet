@@ -38,7 +38,7 @@ pub type Engraver {
 
 pub fn Engraver.new(design: Design) -> Engraver {
   var engraver = Engraver {}
-  for tile in 0..tile_count { engraver.seedbed.want(tile, design.ink_wanted(tile)) }
+  engraver.wipe(design)
   engraver
 }
 
@@ -59,8 +59,12 @@ pub fn Engraver.burnish(edit self, center: Vec2, radius: F32) {
 }
 
 // Returns all the ink to the pot, and waits to be told where to begin again.
-pub fn Engraver.wipe(edit self) {
-  for tile in 0..tile_count { @plate.lift_where(tile, _ => true) }
+pub fn Engraver.wipe(edit self, design: Design) {
+  for tile in 0..tile_count {
+    @plate.lift_where(tile, _ => true)
+    @seedbed.want(tile, design.ink_wanted(tile))
+  }
+
   @seedbed.clear()
   @burins.clear()
   @lines_started = 0

@@ -4,8 +4,9 @@
 // of the relief. So lines are straight on flat ground, and bow over a hill as hoops round a barrel.
 // Contours are numbered by their level, and are ranked like the marks on a ruler. Where they draw
 // together the odd ones thin out and stop, then every other one of the rest, and so on.
-import shading { Vec2, direction, smoothstep }
+import shading { Vec2, cos, direction, sin, smoothstep, vec2 }
 import ./cut { Layer }
+import ./oval
 import ./relief { Surface }
 
 // A line tapers to nothing as its neighbors close in from `roomy` to `tightest`.
@@ -16,17 +17,43 @@ const roomy: F32 = 4.7
 const units_per_level: F32 = 1.3
 const widest_stride = 64
 
+const across_ruled = direction(1.2)
+const across_crossing = direction(2.3)
+
 // The field at one place. `gradient` is how fast the level rises, and which way.
 pub data Field { level: F32, gradient: Vec2 }
 
-pub fn field_at(layer: Layer, at: Vec2, surface: Surface) -> Field {
-  across = direction(if layer == :main { 1.2 } else { 2.3 })
+// The way that the main lines run over flat ground. The crossing ones are always straight.
+pub table Pattern | label: Str {
+  ruled           | "Ruled lines"
+  waves           | "Waves"
+  rings           | "Rings"
+}
+
+pub fn field_at(pattern: Pattern, layer: Layer, at: Vec2, surface: Surface) -> Field {
+  ramp = if layer == :main { pattern.ramp_at(at) } else { straight_ramp(across_crossing, at) }
   bow: F32 = if layer == :main { 0.46 } else { 0.36 }
   Field {
-    level: (across.dot(at) - bow * surface.height) / units_per_level,
-    gradient: (across - surface.slope * bow) / units_per_level,
+    level: (ramp.level - bow * surface.height) / units_per_level,
+    gradient: (ramp.gradient - surface.slope * bow) / units_per_level,
   }
 }
+
+fn Pattern.ramp_at(self, at: Vec2) -> Field {
+  match self {
+    :ruled => straight_ramp(across_ruled, at)
+    :waves => Field {
+      level: at.y + 3.5 * sin(at.x / 12),
+      gradient: vec2(cos(at.x / 12) * 3.5 / 12, 1),
+    }
+    :rings => {
+      away = at - oval.center
+      Field { level: away.length(), gradient: away.normalize_or_zero() }
+    }
+  }
+}
+
+fn straight_ramp(gradient: Vec2, at: Vec2) -> Field { Field { level: gradient.dot(at), gradient } }
 
 // How many levels apart the lines have to be here. It's always a power of two.
 pub fn Field.stride(self) -> Int {

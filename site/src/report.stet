@@ -1,6 +1,8 @@
 // What the page says about the world.
 import ./engraver { Engraver }
+import ./lay { Pattern }
 import ./plate { supply }
+import ./subjects { Subject }
 import ./world { World }
 
 pub table Stage | text: Str {
@@ -12,6 +14,8 @@ pub table Stage | text: Str {
 }
 
 pub data Report {
+  subject: Subject = :portrait,
+  pattern: Pattern = :ruled,
   stage: Stage = :sketching,
   lines_started: Int = 0,
   percent_on_plate: Int = 0,
@@ -23,6 +27,8 @@ pub fn Report.of(world: World) -> Report {
 
   // A half is rounded up for the plate, and down for the pot.
   Report {
+    subject: world.subject,
+    pattern: world.design.pattern,
     stage: stage_of(world.engraver),
     lines_started: world.engraver.lines_started,
     percent_on_plate: (world.engraver.plate.ink() * 100 + supply / 2) / supply,

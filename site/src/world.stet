@@ -2,13 +2,17 @@
 import shading { Vec2, mix, saturate, vec2 }
 import ./design { Design }
 import ./engraver { Engraver }
+import ./lay { Pattern }
 import ./oval
 import ./plate { supply }
-import ./portrait
 import ./relief { blur_radius }
+import ./subjects { Subject }
 import ./tools { Tool }
 
 const tiles_reviewed_in_a_step = 40
+
+// Where the engraving starts when nobody has been asked.
+const first_tap = vec2(450, 560)
 
 // Any tool can pick the lamp up from this near.
 const lamp_handle: F32 = 42
@@ -19,7 +23,14 @@ const clearing_radius: F32 = 70
 // What the page's controls are set to.
 pub data Settings { tool: Tool = :raise, brush_radius: Int = 90, ink_percent: Int = 100 }
 
-pub type Input = press(Vec2) | move(Vec2) | release | leave | wipe
+pub type Input =
+  | press(Vec2)
+  | move(Vec2)
+  | release
+  | leave
+  | wipe
+  | choose_subject(Subject)
+  | choose_pattern(Pattern)
 
 type Grip = nothing | lamp | brush(last_dab: Vec2)
 
@@ -27,6 +38,7 @@ type Grip = nothing | lamp | brush(last_dab: Vec2)
 // `wash` is how strongly the clay shows under the lines, from 0 to 1.
 pub type World {
   pub settings: Settings = Settings {},
+  pub readonly subject: Subject = :portrait,
   pub readonly design: Design,
   pub readonly engraver: Engraver,
   pub readonly pointer: Vec2? = none,
@@ -37,9 +49,9 @@ pub type World {
 }
 
 pub fn World.new() -> World {
-  design = Design(portrait.sculpt(), vec2(135, 175))
+  design = Design(Subject.portrait.sculpt(), vec2(135, 175))
   var world = World { engraver: Engraver(design), design }
-  world.begin_at(vec2(450, 560))
+  world.begin_at(first_tap)
   world
 }
 
@@ -52,7 +64,9 @@ pub fn World.handle(edit self, input: Input) {
       @grip = :nothing
     }
     :leave => @pointer = none
-    :wipe => @engraver.wipe()
+    :wipe => @engraver.wipe(@design)
+    :choose_subject(subject) => @choose_subject(subject)
+    :choose_pattern(pattern) => @choose_pattern(pattern)
   }
 }
 
@@ -71,6 +85,21 @@ fn World.wash_wanted(self) -> F32 {
   if @grip is :brush(_) { return 0.55 }
   done = F32(@engraver.plate.ink()) / F32(@engraver.seedbed.wanted.sum(ink => Int(ink)) + 1)
   mix(0.7, 0.1, saturate(done).sqrt())
+}
+
+// Blank clay is left bare, to be shaped before it's engraved.
+fn World.choose_subject(edit self, subject: Subject) {
+  @subject = subject
+  @design.replace_relief(subject.sculpt())
+  @relief_version += 1
+  @engraver.wipe(@design)
+  if subject != :blank { @begin_at(first_tap) }
+}
+
+fn World.choose_pattern(edit self, pattern: Pattern) {
+  @design.pattern = pattern
+  @engraver.wipe(@design)
+  @begin_at(first_tap)
 }
 
 fn World.press(edit self, at: Vec2) {
