@@ -144,3 +144,16 @@ test "the pot goes down as far as the allowance, and is full again when the plat
   expect tab.texts(css(".ledger span")) == ["100% in the pot", "0% on the plate"]
   expect tab.is_visible("Line № 00000") and brightness_at(tab, 1100, 450) < 60
 }
+
+test "the loupe shows her eye four times as far from its center" {
+  set_time_limit(20m)
+  tab = open_bench()
+  tab.click("Wipe")
+  tab.click("Loupe")
+  expect brightness_at(tab, 312, 444) > 200
+
+  point_at(tab, 312, 364)
+  look(tab)
+  expect brightness_at(tab, 312, 444) < 140
+  expect warmth_at(tab, 312, 169) > 150
+}

@@ -50,5 +50,6 @@ view ToolIcon(tool: Tool) {
     :smooth => <Icon name={icons.hand}/>
     :darken => <Icon name={icons.brush}/>
     :lamp => <Icon name={icons.sun}/>
+    :loupe => <Icon name={icons.search}/>
   }
 }

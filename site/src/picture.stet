@@ -3,24 +3,31 @@ import graphics { Texture }
 import shading { Rgb, Rgba, Vec2, smoothstep }
 import ./banknote { inside, window_radius }
 import ./colors { tint }
+import ./inkpot { Inkpot }
+import ./layout { Layout }
 import ./oval { plate_size }
 
-// The oval has the engraving, over a wash that shows the clay. `ink` is as Strokes.draw left it.
-pub fn with_engraving(
-  under: Rgb,
+// What a frame shows, apart from what's in its textures.
+pub data Picture { note: Layout, pot: Inkpot, wash: F32, now: F32 }
+
+// `blank` is the color of the blank note at this place, and `ink` is what Strokes.draw left there.
+pub fn Picture.color_at(
+  self,
   at: Vec2,
-  shade: Texture,
-  wash: F32,
+  blank: Rgb,
   ink: Rgba,
+  shade: Texture,
   pixel_size: F32,
 ) -> Rgb {
   in_oval = inside(oval.distance(at), pixel_size)
-  washed = tint(under, clay_at(shade, at), wash * in_oval)
-  tint(washed, tint(colors.ink, colors.wet_ink, ink.g), ink.r * in_oval)
+  washed = tint(blank, clay_at(shade, at), @wash * in_oval)
+  engraved = tint(washed, tint(colors.ink, colors.wet_ink, ink.g), ink.r * in_oval)
+  with_pot = @pot.over(engraved, (at - @note.pot) / @note.rosette_scale, pixel_size)
+  with_model(with_pot, (at - @note.model) / @note.rosette_scale, shade, pixel_size)
 }
 
 // A rosette has a small copy of the bare clay. `away` is measured from its center.
-pub fn with_model(under: Rgb, away: Vec2, shade: Texture, pixel_size: F32) -> Rgb {
+fn with_model(under: Rgb, away: Vec2, shade: Texture, pixel_size: F32) -> Rgb {
   model = clay_at(shade, oval.center + away * (440 / window_radius))
   under.mix(model, inside(away.length() - window_radius + 4, pixel_size))
 }

@@ -8,9 +8,10 @@ import ./colors
 import ./inkpot { Inkpot }
 import ./layout { Layout }
 import ./light
+import ./loupe
 import ./marks
 import ./oval { plate_size }
-import ./picture
+import ./picture { Picture }
 import ./relief { Clay, surface_at }
 import ./strokes { Strokes }
 import ./world { World }
@@ -36,22 +37,46 @@ pub fn Press.print(edit self, world: World, canvas: HTMLCanvasElement) {
   @catch_up(world)
   var frame = Frame.new(canvas)
   note = layout.fitting(F64(frame.width), F64(frame.height))
-  (pixel_size, wash) = (note.camera.size.y / F32(frame.height), world.wash)
+  pixel_size = note.camera.size.y / F32(frame.height)
+  scene = Picture { note, pot: Inkpot.of(world.engraver), wash: world.wash, now: F32(world.now) }
   blank = @blank_note(note, frame.width, frame.height)
   shade = @draw_shade(edit frame, world.design.lamp)
-  ink = @draw_ink(edit frame, note.camera, F32(world.now))
-  pot = Inkpot.of(world.engraver)
+  ink = @draw_ink(edit frame, frame.width, frame.height, note.camera, scene.now)
+  loupe_at = if world.settings.tool == :loupe { world.pointer } else { none }
+  close_up = loupe_at.map(at => @draw_close_up(edit frame, at, scene, shade))
+
   frame.render_to_screen(colors.paper, (edit pass) => {
     pass.camera = note.camera
     pass.fill(pixel => {
-      at = pixel.position_2d()
-      var color = blank.sample(pixel.uv).rgb()
-      color = picture.with_engraving(color, at, shade, wash, ink.sample(pixel.uv), pixel_size)
-      color = pot.over(color, (at - note.pot) / note.rosette_scale, pixel_size)
-      picture.with_model(color, (at - note.model) / note.rosette_scale, shade, pixel_size)
+      (paper, lines) = (blank.sample(pixel.uv).rgb(), ink.sample(pixel.uv))
+      scene.color_at(pixel.position_2d(), paper, lines, shade, pixel_size)
     })
 
     marks.draw(edit pass, world, pixel_size)
+    if loupe_at is some(at) and close_up is some(seen) {
+      loupe.draw(edit pass, at, seen, pixel_size)
+    }
+  })
+}
+
+fn Press.draw_close_up(
+  self,
+  edit frame: Frame,
+  center: Vec2,
+  scene: Picture,
+  shade: Texture,
+) -> Texture {
+  side = (2 * loupe.radius / scene.note.camera.size.y * F32(frame.height)).to_int_clamped(1, 2048)
+  camera = loupe.camera_at(center)
+  pixel_size = camera.size.y / F32(side)
+  ink = @draw_ink(edit frame, side, side, camera, scene.now)
+  frame.render_to_texture(side, side, transparent, (edit pass) => {
+    pass.camera = camera
+    pass.fill(pixel => {
+      at = pixel.position_2d()
+      paper = banknote.color_at(at, scene.note, pixel_size)
+      scene.color_at(at, paper, ink.sample(pixel.uv), shade, pixel_size)
+    })
   })
 }
 
@@ -78,18 +103,18 @@ fn Press.catch_up(edit self, world: World) {
   @strokes.catch_up(world.engraver.plate)
 }
 
-fn Press.draw_ink(self, edit frame: Frame, camera: Camera2d, now: F32) -> Texture {
-  pixel_size = camera.size.y / F32(frame.height)
-  frame.render_to_texture(
-    frame.width,
-    frame.height,
-    transparent,
-    format: :rg16_float,
-    (edit pass) => {
-      pass.camera = camera
-      @strokes.draw(edit pass, now, pixel_size)
-    },
-  )
+fn Press.draw_ink(
+  self,
+  edit frame: Frame,
+  width: Extent,
+  height: Extent,
+  camera: Camera2d,
+  now: F32,
+) -> Texture {
+  frame.render_to_texture(width, height, transparent, format: :rg16_float, (edit pass) => {
+    pass.camera = camera
+    @strokes.draw(edit pass, now, camera.size.y / F32(height))
+  })
 }
 
 // A picture of how dark the relief is, all over the plate.

@@ -15,6 +15,7 @@ pub table Tool | label: Str | is_brush: Bool | hint: Str {
   smooth       | "Smooth"   | true           | "Rub to level the clay and clean it."
   darken       | "Darken"   | true           | "Paint the clay dark, for hair or an eye."
   lamp         | "Lamp"     | false          | "Place the lamp. Far out, it casts long shadows."
+  loupe        | "Loupe"    | false          | "Point at the lines to see them close up."
 }
 
 // One touch of a brush. `pressure` is 1 for each step that it's held still.
