@@ -55,7 +55,8 @@ test "lines appear, and are heavier in the shade than in the light" {
   set_time_limit(20m)
   tab = open_bench()
   expect darkest_near(tab, 575, 600) > 115
-  wait(40s)
+  tab.click("Engrave")  // Any touch ends the tour.
+  wait(36s)
   look(tab)
   expect tab.is_visible("The print is finished")
   expect darkest_near(tab, 575, 600) < 70

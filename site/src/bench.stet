@@ -63,7 +63,7 @@ fn play_until_gpu_is_lost(edit world: World, canvas: HTMLCanvasElement) {
     now = await Window.next_frame()
     if @gpus_lost != lost_before { return }
 
-    world.settings = controls.settings
+    world.set(controls.settings)
     for input in replace(edit @inputs, []) { world.handle(input) }
 
     // Steps are all the same length. A hidden tab gets no frames, so the gap is limited.

@@ -8,6 +8,7 @@ import ./plate { supply }
 import ./relief { blur_radius }
 import ./subjects { Subject }
 import ./tools { Tool }
+import ./tour { Tour, lamp_home }
 
 const tiles_reviewed_in_a_step = 40
 
@@ -37,7 +38,7 @@ type Grip = nothing | lamp | brush(last_dab: Vec2)
 // `now` counts steps. `relief_version` goes up at each change, so that the GPU's copy can follow.
 // `wash` is how strongly the clay shows under the lines, from 0 to 1.
 pub type World {
-  pub settings: Settings = Settings {},
+  pub readonly settings: Settings = Settings {},
   pub readonly subject: Subject = :portrait,
   pub readonly design: Design,
   pub readonly engraver: Engraver,
@@ -45,17 +46,24 @@ pub type World {
   pub readonly now: Int = 0,
   pub readonly relief_version: Int = 0,
   pub readonly wash: F32 = 0.7,
+  tour: Tour? = Tour(),
   grip: Grip = :nothing,
 }
 
 pub fn World.new() -> World {
-  design = Design(Subject.portrait.sculpt(), vec2(135, 175))
+  design = Design(Subject.portrait.sculpt(), lamp_home)
   var world = World { engraver: Engraver(design), design }
   world.begin_at(first_tap)
   world
 }
 
+pub fn World.set(edit self, settings: Settings) {
+  if settings != @settings { @tour = none }
+  @settings = settings
+}
+
 pub fn World.handle(edit self, input: Input) {
+  if input is not :move(_) | :leave { @tour = none }
   match input {
     :press(at) => @press(at)
     :move(at) => @pointer = at
@@ -74,6 +82,7 @@ pub fn World.handle(edit self, input: Input) {
 pub fn World.step(edit self) {
   @now += 1
   @engraver.allowance = supply * @settings.ink_percent / 100
+  @follow_tour()
   @follow_pointer()
   @engraver.go_on_reviewing(tiles_reviewed_in_a_step, @design)
   @engraver.step(@design, @now)
@@ -120,6 +129,19 @@ fn World.begin_at(edit self, place: Vec2) {
   seed = @design.seed_near(place) else return
   @engraver.burnish(place, clearing_radius)
   @engraver.begin_at(seed, @design)
+}
+
+fn World.follow_tour(edit self) {
+  is_at_rest = @engraver.is_at_rest()
+  cue = if edit @tour is some(touring) { touring.step(is_at_rest) } else { none }
+  match cue {
+    some(:move_lamp(to)) => @move_lamp(to)
+    some(:show(subject, pattern)) => {
+      @design.pattern = pattern
+      @choose_subject(subject)
+    }
+    none => {}
+  }
 }
 
 fn World.follow_pointer(edit self) {

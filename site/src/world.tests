@@ -95,3 +95,25 @@ test "blank clay is flat, and waits for a tap" {
   run_for(edit world, 60)
   expect world.engraver.plate.pot == supply and world.design.relief.at(cheek).height == 0
 }
+
+test "left alone, it swings the lamp and goes on to the next subject, and a hover doesn't stop it" {
+  set_time_limit(5m)
+  var world = World()
+  var farthest: F32 = 0
+  world.handle(:move(cheek))
+  while world.subject == :portrait and world.now < 5000 {
+    world.step()
+    farthest = max(farthest, (world.design.lamp - lamp_home).length())
+  }
+
+  expect world.subject == :hills and world.design.pattern == :waves
+  expect farthest > 300 and (world.design.lamp - lamp_home).length() < 1
+}
+
+test "once it has been touched, it never replaces a person's work" {
+  set_time_limit(5m)
+  var world = World()
+  hold(edit world, :raise, cheek, 1)
+  run_for(edit world, 5000)
+  expect world.subject == :portrait and world.design.lamp == lamp_home
+}
