@@ -40,10 +40,11 @@ canvas { display: block; width: 100%; height: 100%; touch-action: none; cursor: 
 
 .hint { margin: 0; text-align: center; font-style: italic; color: #d9cba6; }
 
-.controls { display: flex; flex-wrap: wrap; justify-content: center; align-items: center; gap: 6px 14px; }
+.controls { display: flex; flex-wrap: wrap; justify-content: center; align-items: center; gap: 6px 10px; }
 .controls label { display: flex; align-items: center; gap: 8px; margin: 0; white-space: nowrap; }
-.controls input[type=range] { width: 90px; }
+.controls input[type=range] { width: 72px; }
 .controls select { width: auto; }
+.controls button { padding-inline: 8px; }
 .tools [aria-pressed=true] { background: #e6cf96; color: #1a2420; }
 
 @media (max-width: 700px) {

@@ -38,6 +38,9 @@ pub view Controls() {
     >
       for pattern in Pattern.all { <option value={pattern.name}>{pattern.label}</option> }
     </select>
+    <button class="ghost" disabled={not bench.latest.can_undo} on.click={bench.send(:undo)}>
+      <Icon name={icons.undo_2}/>"Undo"
+    </button>
     <button class="ghost" on.click={bench.send(:wipe)}><Icon name={icons.eraser}/>"Wipe"</button>
   </div>
 }

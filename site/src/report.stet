@@ -16,6 +16,7 @@ pub table Stage | text: Str {
 pub data Report {
   subject: Subject = :portrait,
   pattern: Pattern = :ruled,
+  can_undo: Bool = false,
   stage: Stage = :sketching,
   lines_started: Int = 0,
   percent_on_plate: Int = 0,
@@ -29,6 +30,7 @@ pub fn Report.of(world: World) -> Report {
   Report {
     subject: world.subject,
     pattern: world.design.pattern,
+    can_undo: world.can_undo(),
     stage: stage_of(world.engraver),
     lines_started: world.engraver.lines_started,
     percent_on_plate: (world.engraver.plate.ink() * 100 + supply / 2) / supply,

@@ -1,11 +1,12 @@
 // Everything on the engraver's bench. Nothing here is on the GPU, so the work outlasts its loss.
 import shading { Vec2, mix, saturate, vec2 }
+import extra/undo
 import ./design { Design }
 import ./engraver { Engraver }
 import ./lay { Pattern }
 import ./oval
 import ./plate { supply }
-import ./relief { blur_radius }
+import ./relief { Relief, blur_radius }
 import ./subjects { Subject }
 import ./tools { Tool }
 import ./tour { Tour, lamp_home }
@@ -30,6 +31,7 @@ pub type Input =
   | release
   | leave
   | wipe
+  | undo
   | choose_subject(Subject)
   | choose_pattern(Pattern)
 
@@ -47,6 +49,7 @@ pub type World {
   pub readonly relief_version: Int = 0,
   pub readonly wash: F32 = 0.7,
   tour: Tour? = Tour(),
+  history: undo.History<(Subject, Relief)> = undo.History.new(max_steps: 12),
   grip: Grip = :nothing,
 }
 
@@ -73,7 +76,11 @@ pub fn World.handle(edit self, input: Input) {
     }
     :leave => @pointer = none
     :wipe => @engraver.wipe(@design)
-    :choose_subject(subject) => @choose_subject(subject)
+    :undo => @undo()
+    :choose_subject(subject) => {
+      @remember_clay()
+      @choose_subject(subject)
+    }
     :choose_pattern(pattern) => @choose_pattern(pattern)
   }
 }
@@ -111,12 +118,27 @@ fn World.choose_pattern(edit self, pattern: Pattern) {
   @begin_at(first_tap)
 }
 
+pub fn World.can_undo(self) -> Bool { @history.can_undo() }
+
+fn World.remember_clay(edit self) { @history.record((@subject, @design.relief)) }
+
+// Only the clay goes back. The engraver then mends the lines, as she does after any change.
+fn World.undo(edit self) {
+  var clay = (copy @subject, copy @design.relief)
+  if not @history.undo(edit clay) { return }
+  @subject = clay.0
+  @design.replace_relief(clay.1)
+  @relief_version += 1
+  @engraver.review()
+}
+
 fn World.press(edit self, at: Vec2) {
   @pointer = at
   if @settings.tool == :lamp or (at - @design.lamp).length() < lamp_handle {
     @grip = :lamp
   } else if @settings.tool.is_brush {
     @grip = :brush(at)
+    @remember_clay()
 
     // Even the quickest click leaves a mark.
     @dab(at, 8)

@@ -117,3 +117,15 @@ test "once it has been touched, it never replaces a person's work" {
   run_for(edit world, 5000)
   expect world.subject == :portrait and world.design.lamp == lamp_home
 }
+
+test "undo takes back a change of subject, and then a whole stroke" {
+  var world = World()
+  untouched = world.design.relief.at(cheek)
+  hold(edit world, :raise, cheek, 20)
+  raised = world.design.relief.at(cheek)
+  world.handle(:choose_subject(:shell))
+  world.handle(:undo)
+  expect world.subject == :portrait and world.design.relief.at(cheek) == raised
+  world.handle(:undo)
+  expect world.design.relief.at(cheek) == untouched and not world.can_undo()
+}
