@@ -69,10 +69,9 @@ fn play_until_gpu_is_lost(edit world: World, canvas: HTMLCanvasElement) {
     // Steps are all the same length. A hidden tab gets no frames, so the gap is limited.
     unspent = min(unspent + now - last_frame, 4.25 * step_ms)
     last_frame = now
-    while unspent >= step_ms {
-      world.step()
-      unspent -= step_ms
-    }
+    steps = (unspent / step_ms).to_int_clamped(0, 4)
+    unspent -= F64(steps) * step_ms
+    world.step(steps)
 
     @latest = Report.of(world)
     graphics.resize_to_display(canvas)

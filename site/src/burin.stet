@@ -38,7 +38,12 @@ pub fn setting_out(seed: Seed, number: Int, design: Design, plate: Plate) -> Lis
 
 // Whether a line already runs through a seed.
 fn is_covered(seed: Seed, plate: Plate) -> Bool {
-  plate.has_cut_near(seed.at, other => other.line.layer == seed.layer and other.spans(seed.at))
+  plate.has_cut_near(
+    seed.at,
+    other => other.line.level == seed.level
+      and other.line.layer == seed.layer
+      and other.spans(seed.at),
+  )
 }
 
 fn has_way(next: Cut, design: Design, plate: Plate) -> Bool {

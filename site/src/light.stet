@@ -25,7 +25,7 @@ fn exposure(cells: [Clay], at: Vec2, height: F32, light: Vec3) -> F32 {
   var headroom: F32 = 1
   for k in 1..=shadow_samples {
     distance = 8 + F32(k) * (4 + F32(k) * 1.5)
-    ground = rough_height_at(cells, at + light.xy() * distance)
+    ground = rough_height_at(cells, at.x + light.x * distance, at.y + light.y * distance)
     headroom = min(headroom, (height - ground) / distance + light.z)
   }
 

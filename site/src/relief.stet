@@ -83,8 +83,8 @@ pub fn surface_at(cells: [Clay], at: Vec2) -> Surface {
 }
 
 // The height of the nearest cell, which is quick to find and good enough for a soft shadow.
-pub fn rough_height_at(cells: [Clay], at: Vec2) -> F32 {
-  cells[cell_at(at.y) * cells_across + cell_at(at.x)].height
+pub fn rough_height_at(cells: [Clay], x: F32, y: F32) -> F32 {
+  cells[cell_at(y) * cells_across + cell_at(x)].height
 }
 
 // The spline along one row of three cells.

@@ -6,12 +6,13 @@ import ./engraver { Engraver }
 import ./lay { Pattern }
 import ./oval
 import ./plate { supply }
-import ./relief { Relief, blur_radius }
+import ./relief { Relief }
 import ./subjects { Subject }
 import ./tools { Tool }
 import ./tour { Tour, lamp_home }
 
-const tiles_reviewed_in_a_step = 40
+const tiles_reviewed_in_a_frame = 30
+const tiles_brushed_in_a_frame = 16
 
 // Where the engraving starts when nobody has been asked.
 const first_tap = vec2(450, 560)
@@ -51,6 +52,7 @@ pub type World {
   tour: Tour? = Tour(),
   history: undo.History<(Subject, Relief)> = undo.History.new(max_steps: 12),
   grip: Grip = :nothing,
+  tiles_brushed: Size = 0,
 }
 
 pub fn World.new() -> World {
@@ -71,7 +73,7 @@ pub fn World.handle(edit self, input: Input) {
     :press(at) => @press(at)
     :move(at) => @pointer = at
     :release => {
-      @follow_pointer()
+      @follow_pointer(1)
       @grip = :nothing
     }
     :leave => @pointer = none
@@ -85,15 +87,22 @@ pub fn World.handle(edit self, input: Input) {
   }
 }
 
-// The page calls this 60 times a second.
-pub fn World.step(edit self) {
-  @now += 1
+// There are 60 steps in a second. A slow machine takes several in a frame, but does the heavy work
+// of brushing and reviewing just once for them all, so that it doesn't fall ever further behind.
+pub fn World.step(edit self, steps: Int = 1) {
+  if steps == 0 { return }
   @engraver.allowance = supply * @settings.ink_percent / 100
-  @follow_tour()
-  @follow_pointer()
-  @engraver.go_on_reviewing(tiles_reviewed_in_a_step, @design)
-  @engraver.step(@design, @now)
-  @wash = mix(@wash, @wash_wanted(), 0.05)
+  @follow_pointer(steps)
+  @engraver.go_on_reviewing(
+    tiles_reviewed_in_a_frame / if @grip is :brush(_) { 3 } else { 1 },
+    @design,
+  )
+  for _ in 0..steps {
+    @now += 1
+    @follow_tour()
+    @engraver.step(@design, @now)
+    @wash = mix(@wash, @wash_wanted(), 0.05)
+  }
 }
 
 // The clay fades as the lines take over its shading, and comes back while it's being worked.
@@ -166,12 +175,12 @@ fn World.follow_tour(edit self) {
   }
 }
 
-fn World.follow_pointer(edit self) {
+fn World.follow_pointer(edit self, steps: Int) {
   at = @pointer else return
   match @grip {
     :nothing => {}
     :lamp => @move_lamp(at)
-    :brush(last_dab) => @brush(last_dab, at)
+    :brush(last_dab) => @brush(last_dab, at, steps)
   }
 }
 
@@ -181,16 +190,21 @@ fn World.move_lamp(edit self, to: Vec2) {
 }
 
 // A quick stroke is made of several dabs, so that it leaves a ridge and not a row of bumps.
-fn World.brush(edit self, from: Vec2, to: Vec2) {
+fn World.brush(edit self, from: Vec2, to: Vec2, steps: Int) {
   radius = F32(@settings.brush_radius)
   radii_moved = (to - from).length() / radius
   dabs = (radii_moved * 3).ceil().to_int_clamped(1, 200)
   for k in 1..=dabs {
-    @dab(from.mix(to, F32(k) / F32(dabs)), (1 + radii_moved * 18) / F32(dabs))
+    @dab(from.mix(to, F32(k) / F32(dabs)), (F32(steps) + radii_moved * 18) / F32(dabs))
   }
 
-  // The lines under the brush give way at once, without waiting for their turn in the review.
-  for tile in oval.tiles_around(to, radius + blur_radius) { @engraver.retouch(tile, @design) }
+  // The lines under the brush give way a few tiles at a time, ahead of their turn in the review.
+  under_brush = oval.tiles_around(to, radius)
+  for _ in 0..min(tiles_brushed_in_a_frame, under_brush.size) {
+    @tiles_brushed += 1
+    @engraver.retouch(under_brush[@tiles_brushed % under_brush.size], @design)
+  }
+
   @grip = :brush(to)
 }
 
