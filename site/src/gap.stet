@@ -1,6 +1,8 @@
 // The plate only measures between the ends of cuts. This proves that that's enough: no point along
 // one cut comes within the minimum gap of any point along another, and so they can't cross either.
 import ./cut { Cut, are_joined, can_share_plate, clearance, longest_cut }
+import ./plate { Plate }
+import ./tiles { TileId }
 
 pub const minimum_gap = 33
 
@@ -12,14 +14,39 @@ spec fn along(from: Int, to: Int, part: Int, whole: Int) -> Int {
 }
 
 // The two points are `s / whole` of the way along a, and `t / whole` of the way along b.
-pub proof fn cuts_keep_the_gap(a: Cut, b: Cut, s: Int, t: Int, whole: Int) {
+spec fn keeps_gap(a: Cut, b: Cut, s: Int, t: Int, whole: Int) -> Bool {
+  x = along(a.from.x, a.to.x, s, whole) - along(b.from.x, b.to.x, t, whole)
+  y = along(a.from.y, a.to.y, s, whole) - along(b.from.y, b.to.y, t, whole)
+  square(x, y) >= minimum_gap * minimum_gap * whole * whole
+}
+
+// On any plate, the middles of two lines in one layer are everywhere the minimum gap apart.
+pub proof fn lines_keep_the_gap(
+  plate: Plate,
+  home_of_a: TileId,
+  home_of_b: TileId,
+  a: Cut,
+  b: Cut,
+  s: Int,
+  t: Int,
+  whole: Int,
+) {
+  require plate.tiles[home_of_a].cuts.has(a) and plate.tiles[home_of_b].cuts.has(b)
+  require a.line.layer == b.line.layer and whole > 0 and 0 <= s <= whole and 0 <= t <= whole
+
+  // A line keeps the gap from itself too, apart from cuts that meet end to end.
+  require a.line != b.line
+    or (a.from != b.from and a.from != b.to and a.to != b.from and a.to != b.to)
+  claim keeps_gap(a, b, s, t, whole)
+
+  cuts_keep_the_gap(a, b, s, t, whole)
+}
+
+proof fn cuts_keep_the_gap(a: Cut, b: Cut, s: Int, t: Int, whole: Int) {
   require a.has_proper_length() and b.has_proper_length() and can_share_plate(a, b)
   require a.line.layer == b.line.layer and not are_joined(a, b)
   require whole > 0 and 0 <= s <= whole and 0 <= t <= whole
-  claim square(
-    along(a.from.x, a.to.x, s, whole) - along(b.from.x, b.to.x, t, whole),
-    along(a.from.y, a.to.y, s, whole) - along(b.from.y, b.to.y, t, whole),
-  ) >= minimum_gap * minimum_gap * whole * whole
+  claim keeps_gap(a, b, s, t, whole)
 
   // First, the point on a is far from each end of b.
   (far, sag) = (clearance * clearance, longest_cut * longest_cut / 4)
