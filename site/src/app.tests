@@ -1,40 +1,12 @@
-import test_tabs { BrowserTab, css, open_blank_tab, open_tab, wait }
+import test_tabs { css, open_tab, wait }
+import ./looking {
+  brightness_at, count_along, darkest_near, hold_at, is_wet, look, open_bench, point_at, warmth_at,
+}
 
 with test_tabs
 
-// Drawing is slow in a test, so it's off until `look` asks for a picture.
-fn open_bench(width: Int = 1100, height: Int = 720) -> BrowserTab {
-  tab = open_blank_tab()
-  tab.add_gpu()
-  tab.resize(width, height)
-  tab.visit("/")
-  tab.set_frame_rate(15)
-  look(tab)
-  tab
-}
-
-fn look(tab: BrowserTab) {
-  tab.set_gpu_drawing(true)
-  wait(200ms)
-  tab.set_gpu_drawing(false)
-}
-
-// Where a place on the plate should be on the canvas.
-fn pixel_of(tab: BrowserTab, x: F64, y: F64) -> (F64, F64) {
-  box = tab.bounding_box(css("canvas"))
-  if box.width > box.height {
-    ((x + 420) * box.width / 1800, (y + 50) * box.width / 1800)
-  } else {
-    (x * box.width / 960, (y + 170) * box.width / 960)
-  }
-}
-
-fn brightness_at(tab: BrowserTab, x: F64, y: F64) -> Int {
-  (across, down) = pixel_of(tab, x, y)
-  tab.color_at(css("canvas"), across, down).g
-}
-
 test "a browser with no GPU is told what it needs" {
+  set_time_limit(20m)
   tab = open_tab("/")
   wait(50ms)
   expect tab.is_visible("This page needs a browser that has WebGPU.")
@@ -44,11 +16,6 @@ test "the clay is lit from the upper left" {
   set_time_limit(20m)
   tab = open_bench()
   expect brightness_at(tab, 320, 290) > brightness_at(tab, 575, 600) + 40
-}
-
-// The darkest of a short column of places, which is long enough to cross a line.
-fn darkest_near(tab: BrowserTab, x: F64, y: F64) -> Int {
-  List.filled_by(8, k => brightness_at(tab, x, y + F64(k))).min() else panic("no places")
 }
 
 test "lines appear, and are heavier in the shade than in the light" {
@@ -61,18 +28,6 @@ test "lines appear, and are heavier in the shade than in the light" {
   expect tab.is_visible("The print is finished")
   expect darkest_near(tab, 575, 600) < 70
   expect darkest_near(tab, 320, 290) > 150
-}
-
-fn point_at(tab: BrowserTab, x: F64, y: F64) {
-  (across, down) = pixel_of(tab, x, y)
-  tab.point_at(css("canvas"), across, down)
-}
-
-fn hold_at(tab: BrowserTab, x: F64, y: F64, time: Duration) {
-  point_at(tab, x, y)
-  tab.pointer_down()
-  wait(time)
-  tab.pointer_up()
 }
 
 test "a hill rises under the pointer, and its shade changes sides with the lamp" {
@@ -103,13 +58,6 @@ test "the note has its border, its frame and a model of the clay, on a wide scre
   expect darkest_near(tab, 300, -152) < 130 and brightness_at(tab, 300, -166) > 220
   expect brightness_at(tab, 181, 1038) > brightness_at(tab, 230, 1099) + 60
   expect not tab.overflows_horizontally(css("html"))
-}
-
-// How much more red than blue a place has. That's high for gold and for wet ink.
-fn warmth_at(tab: BrowserTab, x: F64, y: F64) -> Int {
-  (across, down) = pixel_of(tab, x, y)
-  color = tab.color_at(css("canvas"), across, down)
-  color.r - color.b
 }
 
 test "the lamp is drawn where it's dragged, and the brush's ring is round the pointer" {
@@ -157,4 +105,75 @@ test "the loupe shows her eye four times as far from its center" {
   look(tab)
   expect brightness_at(tab, 312, 444) < 140
   expect warmth_at(tab, 312, 169) > 150
+}
+
+test "a tap starts a wet line, with a glint at its tip and seeds beside it" {
+  set_time_limit(20m)
+  tab = open_bench(1500, 950)
+  tab.type("Subject", "Blank clay")
+  tab.click("Lamp")
+  hold_at(tab, -300, 480, 100ms)
+  tab.click("Wipe")
+  tab.click("Engrave")
+  look(tab)
+  expect count_along(400, 560, 0, (x, y) => warmth_at(tab, x, y) > 80) == 0
+
+  hold_at(tab, 479, 478, 100ms)
+  look(tab)
+  expect tab.is_visible("Line № 00002")
+  expect count_along(400, 560, 0, (x, y) => is_wet(tab, x, y)) > 10
+  expect count_along(500, 600, 0, (x, y) => brightness_at(tab, x, y) > 200) > 0
+  expect count_along(440, 480, -21, (x, y) => is_wet(tab, x, y)) > 0
+  expect count_along(440, 480, -15, (x, y) => is_wet(tab, x, y)) == 0
+}
+
+test "in deep shade, a second layer crosses the paper between the main lines" {
+  set_time_limit(20m)
+  tab = open_bench()
+  tab.type("Subject", "Blank clay")
+  tab.click("Darken")
+  hold_at(tab, 479, 478, 2s)
+  tab.click("Engrave")
+  hold_at(tab, 479, 478, 14s)
+  tab.click("Loupe")
+  point_at(tab, 479, 477.7)
+  look(tab)
+
+  // The loupe spreads the lines four times as far apart.
+  expect count_along(400, 560, 0, (x, y) => brightness_at(tab, x, y) < 110) == 40
+  expect 10 < count_along(400, 560, 2, (x, y) => brightness_at(tab, x, y) < 110) < 30
+}
+
+test "the print is still there after the GPU has been lost" {
+  set_time_limit(20m)
+  tab = open_bench()
+  tab.type("Ink to spend", "3")
+  wait(8s)
+  look(tab)
+  before = darkest_near(tab, 450, 568)
+
+  tab.lose_gpu(missing_for: 1s)
+  wait(5s)
+  look(tab)
+  expect darkest_near(tab, 450, 568) == before
+
+  // That was ink, and not just the clay.
+  tab.click("Wipe")
+  look(tab)
+  expect before < darkest_near(tab, 450, 568) - 20
+}
+
+test "the controls choose a subject and a pattern, and undo" {
+  set_time_limit(20m)
+  tab = open_bench()
+  expect tab.is_disabled("Undo")
+  tab.type("Subject", "Moonlit hills")
+  tab.type("Pattern", "Rings")
+  look(tab)
+  expect tab.value("Subject") == "hills" and tab.value("Pattern") == "rings"
+  expect brightness_at(tab, 350, 180) > brightness_at(tab, 280, 180) + 30
+
+  tab.click("Undo")
+  wait(200ms)
+  expect tab.value("Subject") == "portrait" and tab.is_disabled("Undo")
 }

@@ -1,0 +1,72 @@
+// Helpers for app.tests, which point at the note and read its colors in the plate's own units.
+import test_tabs { BrowserTab, css, open_blank_tab, wait }
+
+// Drawing is slow in a test, so it's off until `look` asks for a picture.
+pub fn open_bench(width: Int = 1100, height: Int = 720) -> BrowserTab {
+  tab = open_blank_tab()
+  tab.add_gpu()
+  tab.resize(width, height)
+  tab.visit("/")
+  tab.set_frame_rate(15)
+  look(tab)
+  tab
+}
+
+pub fn look(tab: BrowserTab) {
+  tab.set_gpu_drawing(true)
+  wait(200ms)
+  tab.set_gpu_drawing(false)
+}
+
+// Where a place on the plate should be on the canvas.
+fn pixel_of(tab: BrowserTab, x: F64, y: F64) -> (F64, F64) {
+  box = tab.bounding_box(css("canvas"))
+  if box.width > box.height {
+    ((x + 420) * box.width / 1800, (y + 50) * box.width / 1800)
+  } else {
+    (x * box.width / 960, (y + 170) * box.width / 960)
+  }
+}
+
+pub fn brightness_at(tab: BrowserTab, x: F64, y: F64) -> Int {
+  (across, down) = pixel_of(tab, x, y)
+  tab.color_at(css("canvas"), across, down).g
+}
+
+// The darkest of a short column of places, which is long enough to cross a line.
+pub fn darkest_near(tab: BrowserTab, x: F64, y: F64) -> Int {
+  List.filled_by(8, k => brightness_at(tab, x, y + F64(k))).min() else panic("no places")
+}
+
+pub fn point_at(tab: BrowserTab, x: F64, y: F64) {
+  (across, down) = pixel_of(tab, x, y)
+  tab.point_at(css("canvas"), across, down)
+}
+
+pub fn hold_at(tab: BrowserTab, x: F64, y: F64, time: Duration) {
+  point_at(tab, x, y)
+  tab.pointer_down()
+  wait(time)
+  tab.pointer_up()
+}
+
+// How much more red than blue a place has. That's high for gold and for wet ink.
+pub fn warmth_at(tab: BrowserTab, x: F64, y: F64) -> Int {
+  (across, down) = pixel_of(tab, x, y)
+  color = tab.color_at(css("canvas"), across, down)
+  color.r - color.b
+}
+
+// On flat clay a contour runs through (479, 477.7), and they're all 5.58 units above each other.
+fn contour_y(x: F64, lines_down: F64) -> F64 { 477.7 - (x - 479) * 0.3888 + lines_down * 5.579 }
+
+// How many of 40 places along a contour pass a test.
+pub fn count_along(from_x: F64, to_x: F64, lines_down: F64, passes: fn(F64, F64) -> Bool) -> Int {
+  List
+    .filled_by(40, k => from_x + (to_x - from_x) * F64(k) / 40)
+    .count(x => passes(x, contour_y(x, lines_down)))
+}
+
+pub fn is_wet(tab: BrowserTab, x: F64, y: F64) -> Bool {
+  warmth_at(tab, x, y) > 90 and brightness_at(tab, x, y) < 130
+}
