@@ -48,6 +48,9 @@ canvas { display: block; width: 100%; height: 100%; touch-action: none; cursor: 
 .tools [aria-pressed=true] { background: #e6cf96; color: #1a2420; }
 
 @media (max-width: 700px) {
+  .controls { column-gap: 6px; }
+  .controls select { width: 108px; text-overflow: ellipsis; }
+  .controls > button { padding-inline: 4px; }
   .tools { width: 100%; }
   .tools button { flex: 1; flex-direction: column; gap: 0; height: auto; padding: 4px 0; font-size: 12px; }
 }

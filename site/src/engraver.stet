@@ -18,7 +18,7 @@ const most_burins = 40
 const most_seeds_tried_in_a_step = 40
 
 // With less than this in the pot, a new line would run dry almost at once.
-pub const dregs = 2000
+const dregs = 2000
 
 // This much is set aside for each burin at work, so that few lines are left half done.
 const ink_for_a_burin = 3000

@@ -41,7 +41,8 @@ pub fn Press.print(edit self, world: World, canvas: HTMLCanvasElement) {
   scene = Picture { note, pot: Inkpot.of(world.engraver), wash: world.wash, now: F32(world.now) }
   blank = @blank_note(note, frame.width, frame.height)
   shade = @draw_shade(edit frame, world.design.lamp)
-  ink = @draw_ink(edit frame, frame.width, frame.height, note.camera, scene.now)
+  (ink_width, ink_height) = ink_size(frame)
+  ink = @draw_ink(edit frame, ink_width, ink_height, note.camera, scene.now)
   loupe_at = if world.settings.tool == :loupe { world.pointer } else { none }
   close_up = loupe_at.map(at => @draw_close_up(edit frame, at, scene, shade))
 
@@ -101,6 +102,13 @@ fn Press.catch_up(edit self, world: World) {
   }
 
   @strokes.catch_up(world.engraver.plate)
+}
+
+// On a small canvas, neighboring lines would share pixels and the shadows would turn gray. So there
+// the ink is drawn at twice the size.
+fn ink_size(frame: Frame) -> (Extent, Extent) {
+  scale = if max(frame.width, frame.height) < 1500 { 2 } else { 1 }
+  (frame.width * scale, frame.height * scale)
 }
 
 fn Press.draw_ink(
