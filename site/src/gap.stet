@@ -83,10 +83,6 @@ proof fn cuts_keep_the_gap(a: Cut, b: Cut, s: Int, t: Int, whole: Int) {
     (far - sag) * whole * whole,
     sag * whole * whole,
   )
-  prove along(x - b.from.x * whole, x - b.to.x * whole, t, whole)
-    == whole * (x - along(b.from.x, b.to.x, t, whole))
-  prove along(y - b.from.y * whole, y - b.to.y * whole, t, whole)
-    == whole * (y - along(b.from.y, b.to.y, t, whole))
   scales_down(
     x - along(b.from.x, b.to.x, t, whole),
     y - along(b.from.y, b.to.y, t, whole),
@@ -108,11 +104,11 @@ proof fn stays_far(x0: Int, y0: Int, x1: Int, y1: Int, part: Int, whole: Int, fa
     == whole * rest * square(x0, y0)
       + whole * part * square(x1, y1)
       - part * rest * square(x1 - x0, y1 - y0)
+
+  // The first two terms are large since the ends are far, and the third is greatest halfway along.
   prove whole * rest * square(x0, y0) >= whole * rest * far
   prove whole * part * square(x1, y1) >= whole * part * far
-  prove part * rest * square(x1 - x0, y1 - y0) <= part * rest * 4 * sag
   prove 4 * part * rest <= whole * whole
-  prove 4 * part * rest * sag <= whole * whole * sag
 }
 
 proof fn scales_down(x: Int, y: Int, scale: Int, far: Int) {

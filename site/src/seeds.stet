@@ -54,6 +54,8 @@ pub fn Seedbed.take_neediest(edit self, plate: Plate) -> Seed? {
   var best = 0, most = @missing_at(@waiting[0], plate)
   for index, seed in @waiting {
     invariant 0 <= best < @waiting.size and most == @missing_at(@waiting[best], plate)
+
+    // No seed so far is missing more than the best one.
     invariant every earlier in @waiting[..index] { @missing_at(earlier, plate) <= most }
 
     missing = @missing_at(seed, plate)

@@ -42,6 +42,8 @@ pub proof fn far_cuts_are_clear(a: Cut, b: Cut) {
 
   near_on_each_axis(a.from, a.to, longest_cut)
   near_on_each_axis(b.from, b.to, longest_cut)
+
+  // Each of the four pairs of ends has to be clear.
   near_on_each_axis(a.from, b.from, clearance)
   near_on_each_axis(a.from, b.to, clearance)
   near_on_each_axis(a.to, b.from, clearance)
