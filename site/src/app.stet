@@ -17,10 +17,10 @@ view Note() {
       role="img"
       aria-label="A banknote, on which engraved lines grow across a clay relief"
       on.mount={bench.show_on(element)}
-      on.pointerdown={if event.button == 0 { bench.send(:press(bench.place_of(event))) }}
-      on.pointermove={bench.send(:move(bench.place_of(event)))}
-      on.pointerup={bench.send(:release)}
-      on.pointercancel={bench.send(:release)}
+      on.pointerdown={bench.pointer_down(event)}
+      on.pointermove={bench.pointer_move(event)}
+      on.pointerup={bench.pointer_up(event)}
+      on.pointercancel={bench.pointer_up(event)}
       on.pointerleave={bench.send(:leave)}
     ></canvas>
     <h1><small>"The "</small>"Engraver’s "<span>"Lines"</span></h1>

@@ -13,6 +13,7 @@ const step_ms = 1000.0 / 60.0
 
 var screen: HTMLCanvasElement? = none
 var inputs: List<Input> = []
+var held_by: Int? = none
 pub var has_gpu: Bool? = none
 pub var latest = Report {}
 
@@ -25,8 +26,27 @@ pub fn send(input: Input) {
   if @has_gpu == true { @inputs.push(input) }
 }
 
+// Only one finger holds the tool at a time, or the brush would leap between them.
+pub fn pointer_down(event: PointerEvent) {
+  if event.button != 0 or is_second_finger(event) { return }
+  @held_by = event.id
+  send(:press(place_of(event)))
+}
+
+pub fn pointer_move(event: PointerEvent) {
+  if not is_second_finger(event) { send(:move(place_of(event))) }
+}
+
+pub fn pointer_up(event: PointerEvent) {
+  if @held_by != event.id { return }
+  @held_by = none
+  send(:release)
+}
+
+fn is_second_finger(event: PointerEvent) -> Bool { @held_by is some(id) and id != event.id }
+
 // A drag can leave the canvas, but this stays on it so that the lamp can't be lost.
-pub fn place_of(event: PointerEvent) -> Vec2 {
+fn place_of(event: PointerEvent) -> Vec2 {
   uv = vec2(F32(event.x / max(event.width, 1.0)), F32(event.y / max(event.height, 1.0)))
   layout.fitting(event.width, event.height).place_at(uv.map(saturate))
 }

@@ -45,6 +45,7 @@ pub fn Engraver.new(design: Design) -> Engraver {
 // Makes this the only seed that's waiting, so that the next line starts there. The review sows the
 // others again.
 pub fn Engraver.begin_at(edit self, seed: Seed, design: Design) {
+  if not @has_ink_to_spare() { @reclaim(most_reclaimed_at_once) }
   @seedbed.clear()
   @seedbed.sow(seed)
   @start_line(design)

@@ -129,3 +129,15 @@ test "undo takes back a change of subject, and then a whole stroke" {
   world.handle(:undo)
   expect world.design.relief.at(cheek) == untouched and not world.can_undo()
 }
+
+test "a tap still makes a line when the ink is spent" {
+  var world = World()
+  world.set(Settings { ink_percent: 3 })
+  run_for(edit world, 900)
+  expect not world.engraver.has_ink_to_spare()
+
+  tapped = world.engraver.lines_started
+  hold(edit world, :engrave, vec2(400, 80), 60)
+  expect world.engraver.plate.tiles.sum(tile => tile.cuts.count(made => made.line.number == tapped))
+    > 80
+}
