@@ -48,9 +48,21 @@ pub fn Cut.spans(self, point: Point) -> Bool {
   max(distance_squared(@from, point), distance_squared(@to, point)) <= longest_cut * longest_cut
 }
 
-// Whether two cuts are neighboring links of one line, which share just one end.
+// Whether two cuts are neighboring links of one line, so that one runs on from an end of the other.
 pub fn are_joined(a: Cut, b: Cut) -> Bool {
-  a.line == b.line and a.ends_at(b.from) != a.ends_at(b.to) and b.ends_at(a.from) != b.ends_at(a.to)
+  a.line == b.line and (runs_on(a.from, a.to, b) or runs_on(a.to, a.from, b))
+}
+
+fn runs_on(start: Point, joint: Point, next: Cut) -> Bool {
+  (next.from == joint and bends_gently(start, joint, next.to))
+    or (next.to == joint and bends_gently(start, joint, next.from))
+}
+
+// Whether a path turns by less than 60 degrees at a joint. That leaves no way to fit a third cut
+// there, so a line can't fork.
+pub fn bends_gently(start: Point, joint: Point, end: Point) -> Bool {
+  2 * distance_squared(start, end)
+    > 3 * (distance_squared(start, joint) + distance_squared(joint, end))
 }
 
 pub fn can_share_plate(a: Cut, b: Cut) -> Bool {

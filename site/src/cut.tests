@@ -25,3 +25,11 @@ test "only its own line can go on from a cut's end, and not back over it" {
   expect not can_share_plate(first, cut_of(2, (154, 100), (208, 100)))
   expect not can_share_plate(first, cut_of(1, (154, 100), (100, 100)))
 }
+
+test "a line can bend at a joint, from either end, but not fold back beside itself" {
+  expect can_share_plate(first, cut_of(1, (154, 100), (182, 146)))
+  expect can_share_plate(first, cut_of(1, (100, 100), (46, 100)))
+  expect can_share_plate(first, cut_of(1, (208, 100), (154, 100)))
+  expect not can_share_plate(first, cut_of(1, (154, 100), (180, 147)))
+  expect not can_share_plate(first, cut_of(1, (154, 100), (100, 101)))
+}

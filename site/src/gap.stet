@@ -1,6 +1,7 @@
 // The plate only measures between the ends of cuts. This proves that that's enough: no point along
 // one cut comes within the minimum gap of any point along another, and so they can't cross either.
-import ./cut { Cut, are_joined, can_share_plate, clearance, longest_cut }
+// Neighboring cuts of one line are let off, so it also proves that they only form a plain chain.
+import ./cut { Cut, Point, are_joined, bends_gently, can_share_plate, clearance, longest_cut }
 import ./plate { Plate }
 import ./tiles { TileId }
 
@@ -40,6 +41,69 @@ pub proof fn lines_keep_the_gap(
   claim keeps_gap(a, b, s, t, whole)
 
   cuts_keep_the_gap(a, b, s, t, whole)
+}
+
+// On any plate, no three cuts of a layer meet at a point.
+pub proof fn lines_never_fork(
+  plate: Plate,
+  home_of_a: TileId,
+  home_of_b: TileId,
+  home_of_c: TileId,
+  a: Cut,
+  b: Cut,
+  c: Cut,
+  joint: Point,
+) {
+  require plate.tiles[home_of_a].cuts.has(a) and plate.tiles[home_of_b].cuts.has(b)
+  require plate.tiles[home_of_c].cuts.has(c) and a != b and b != c and a != c
+  require a.line.layer == b.line.layer == c.line.layer
+  claim not (a.ends_at(joint) and b.ends_at(joint) and c.ends_at(joint))
+
+  if a.ends_at(joint) and b.ends_at(joint) and c.ends_at(joint) {
+    meet_gently(a, b, joint)
+    meet_gently(b, c, joint)
+    meet_gently(a, c, joint)
+    no_room_for_three(far_end(a, joint), far_end(b, joint), far_end(c, joint), joint)
+  }
+}
+
+// On any plate, two cuts of a layer that share an end are of one line, and lead away from each
+// other, at more than a right angle. So they touch nowhere else.
+pub proof fn lines_never_fold_back(
+  plate: Plate,
+  home_of_a: TileId,
+  home_of_b: TileId,
+  a: Cut,
+  b: Cut,
+  joint: Point,
+) {
+  require plate.tiles[home_of_a].cuts.has(a) and plate.tiles[home_of_b].cuts.has(b) and a != b
+  require a.line.layer == b.line.layer and a.ends_at(joint) and b.ends_at(joint)
+  claim a.line == b.line and dot(far_end(a, joint), far_end(b, joint), joint) < 0
+
+  meet_gently(a, b, joint)
+}
+
+spec fn far_end(cut: Cut, joint: Point) -> Point {
+  if cut.from == joint { cut.to } else { cut.from }
+}
+
+// The dot product of the ways from a joint to two points.
+spec fn dot(a: Point, b: Point, joint: Point) -> Int {
+  (a.x - joint.x) * (b.x - joint.x) + (a.y - joint.y) * (b.y - joint.y)
+}
+
+proof fn meet_gently(a: Cut, b: Cut, joint: Point) {
+  require a.has_proper_length() and b.has_proper_length() and can_share_plate(a, b)
+  require a.line.layer == b.line.layer and a.ends_at(joint) and b.ends_at(joint)
+  claim a.line == b.line and bends_gently(far_end(a, joint), joint, far_end(b, joint))
+}
+
+proof fn no_room_for_three(a: Point, b: Point, c: Point, joint: Point) {
+  claim not (bends_gently(a, joint, b) and bends_gently(b, joint, c) and bends_gently(a, joint, c))
+
+  // If all three bends were gentle, this square would be negative.
+  prove square(a.x + b.x + c.x - 3 * joint.x, a.y + b.y + c.y - 3 * joint.y) >= 0
 }
 
 proof fn cuts_keep_the_gap(a: Cut, b: Cut, s: Int, t: Int, whole: Int) {

@@ -28,6 +28,14 @@ test "a cut is crowded by one in the next tile" {
   expect plate.carve(level_cut(2, 460, 390, 20, layer: :crossing)) == :carved
 }
 
+test "a line can't fork, even into branches that are as far apart as they can be" {
+  var plate = Plate()
+  stem = level_cut(1, 100, 100, 20)
+  expect plate.carve(stem) == :carved
+  expect plate.carve(Cut { ..stem, from: stem.to, to: Point { x: 182, y: 146 } }) == :carved
+  expect plate.carve(Cut { ..stem, from: stem.to, to: Point { x: 182, y: 54 } }) == :crowded
+}
+
 test "the pot runs dry before the plate is black" {
   var plate = Plate(), last = Outcome.carved
   for row in 0..200 {

@@ -1,6 +1,6 @@
 // Plays with the world at random, and then measures the plate with none of its own arithmetic.
 import shading { Vec2, saturate, vec2 }
-import ./cut { Cut, Point }
+import ./cut { Cut, Layer, Point }
 import ./lay { Pattern }
 import ./subjects { Subject }
 import ./tools { Tool }
@@ -44,6 +44,20 @@ fn distance_to(point: Vec2, made: Cut) -> F32 {
   (offset - span * saturate(offset.dot(span) / span.length_squared())).length()
 }
 
+// Only these are let off. A line has to keep the gap from the rest of itself.
+fn are_neighbors(a: Cut, b: Cut) -> Bool {
+  a.line == b.line and [a.from, a.to].count(end => end == b.from or end == b.to) == 1
+}
+
+fn forks(cuts: [Cut]) -> Int {
+  var meetings = Map<(Layer, Point), Int>()
+  for made in cuts {
+    for end in [made.from, made.to] { meetings.get_or_insert((made.line.layer, end), 0) += 1 }
+  }
+
+  meetings.count((_, count) => count > 2)
+}
+
 fn narrowest_gap(cuts: [Cut]) -> F32 {
   from_left = cuts.sorted_by(made => made.from.x)
   var narrowest: F32 = 1000
@@ -51,7 +65,7 @@ fn narrowest_gap(cuts: [Cut]) -> F32 {
     for b in from_left[k + 1..] {
       if b.from.x > a.from.x + 150 { break }
       if (a.from.y - b.from.y).abs() > 150 { continue }
-      if a.line.layer != b.line.layer or a.line.number == b.line.number { continue }
+      if a.line.layer != b.line.layer or are_neighbors(a, b) { continue }
       for part in 0..=4 {
         narrowest = min(narrowest, distance_to(grains(a.from).mix(grains(a.to), F32(part) / 4), b))
       }
@@ -66,6 +80,6 @@ test "whatever a person does, the lines keep their gap and no ink is lost" (move
   var bench = World()
   for move in moves { play(edit bench, move) }
   cuts = bench.engraver.plate.tiles.flat_map(tile => tile.cuts)
-  expect narrowest_gap(cuts) >= 33
+  expect narrowest_gap(cuts) >= 33 and forks(cuts) == 0
   expect cuts.sum(made => made.swell.from + made.swell.to) + bench.engraver.plate.pot == 3_000_000
 }
