@@ -65,6 +65,15 @@ pub fn Burin.next_cut(self, design: Design, now: Int) -> Cut? {
 }
 
 pub fn Burin.make(edit self, next: Cut, design: Design, edit plate: Plate) -> Outcome {
+  // A burin only ever lengthens its own line, from where it stands.
+  proved require next.line == @line and next.from == @at
+  claim @line == old @line and @at == if result == :carved { next.to } else { old @at }
+  claim every count: Int {
+    if (old plate).is_numbered_below(count) and 0 <= @line.number < count {
+      plate.is_numbered_below(count)
+    }
+  }
+
   var outcome = plate.carve(next)
   @is_retracing = outcome == :crowded
   if @is_retracing {

@@ -35,6 +35,9 @@ pub type Engraver {
   next_tile: TileId = 0,
   tiles_to_review: Size = 0,
 }
+  // A new line is numbered `lines_started`, so no cut or burin has its number, even after a wipe.
+  claim @lines_started >= 0 and @plate.is_numbered_below(@lines_started)
+  claim every tip in @burins { 0 <= tip.line.number < @lines_started }
 
 pub fn Engraver.new(design: Design) -> Engraver {
   var engraver = Engraver {}
@@ -61,6 +64,8 @@ pub fn Engraver.burnish(edit self, center: Vec2, radius: F32) {
 
 // Returns all the ink to the pot, and waits to be told where to begin again.
 pub fn Engraver.wipe(edit self, design: Design) {
+  claim @plate.pot == supply and @burins.is_empty() and @seedbed.waiting.is_empty()
+
   for tile in 0..tile_count {
     @plate.lift_where(tile, _ => true)
     @seedbed.want(tile, design.ink_wanted(tile))

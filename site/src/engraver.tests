@@ -134,3 +134,17 @@ test "if the shade deepens beyond the ink, some lines are given up so that the r
   expect engraver.plate.pot < dregs
   expect cuts_of(engraver).all(made => design.swell_for(made) == made.swell)
 }
+
+test "a wipe in the middle of a line leaves nothing behind to share a number with the next one" {
+  design = lit_hill()
+  var engraver = begun(design)
+  for now in 0..60 { engraver.step(design, now) }
+  expect engraver.burins.size > 0 and engraver.lines_started > 1
+
+  engraver.wipe(design)
+  seed = design.seed_near(vec2(480, 800)) else panic("there's no seed")
+  engraver.begin_at(seed, design)
+  engraver.step(design, 60)
+  expect cuts_of(engraver).map(made => (made.line.number, made.from))
+    == [(0, seed.at), (0, seed.at)]
+}

@@ -31,6 +31,17 @@ pub type Plate { pub readonly tiles: List<Tile>, pub readonly pot: Size }
   claim every t, tile in @tiles {
     every cut in tile.cuts { cut.has_proper_length() and tile_of(cut.from) == t }
   }
+  // A tile whose cuts change gets a later version, or the screen would go on showing the old ones.
+  claim every method {
+    every t, tile in old @tiles { @tiles[t] == tile or @tiles[t].version > tile.version }
+  }
+
+// Whether every line on the plate is one of the first `count` to be started.
+pub spec fn Plate.is_numbered_below(self, count: Int) -> Bool {
+  every tile in @tiles {
+    every cut in tile.cuts { 0 <= cut.line.number < count }
+  }
+}
 
 pub fn Plate.new() -> Plate {
   claim result.pot == supply
@@ -94,13 +105,19 @@ pub fn Plate.carve(edit self, cut: Cut) -> Outcome {
 pub fn Plate.lift(edit self, tile: TileId, index: Int) {
   require 0 <= index < @tiles[tile].cuts.size
   claim @pot == old @pot + old @tiles[tile].cuts[index].swell.ink()
-  claim @tiles[tile].cuts.size == old @tiles[tile].cuts.size - 1
+  claim is_permutation(@tiles[tile].cuts + [old @tiles[tile].cuts[index]], old @tiles[tile].cuts)
+  claim every t, other in old @tiles { t == tile or @tiles[t] == other }
 
   @pot += @tiles[tile].cuts[index].swell.ink()
   @tiles[tile].remove(index)
 }
 
 pub fn Plate.lift_where(edit self, tile: TileId, is_unwanted: fn(Cut) -> Bool) {
+  claim every cut in @tiles[tile].cuts { (old @tiles[tile].cuts).has(cut) and not is_unwanted(cut) }
+  claim every cut in old @tiles[tile].cuts { is_unwanted(cut) or @tiles[tile].cuts.has(cut) }
+  claim every t, other in old @tiles { t == tile or @tiles[t] == other }
+  claim @pot >= old @pot
+
   for index in reverse 0..@tiles[tile].cuts.size {
     if is_unwanted(@tiles[tile].cuts[index]) { @lift(tile, index) }
   }

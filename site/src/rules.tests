@@ -13,6 +13,7 @@ type Move =
   | subject(Subject)
   | pattern(Pattern)
   | undo
+  | wipe
 
 fn on_note(place: (u8, u8)) -> Vec2 {
   vec2(F32(place.0), F32(place.1)) / 255 * vec2(1800, 1500) - vec2(420, 170)
@@ -32,6 +33,7 @@ fn play(edit bench: World, move: Move) {
     :subject(chosen) => bench.handle(:choose_subject(chosen))
     :pattern(chosen) => bench.handle(:choose_pattern(chosen))
     :undo => bench.handle(:undo)
+    :wipe => bench.handle(:wipe)
   }
 
   for _ in 0..50 { bench.step(4) }
