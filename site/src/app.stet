@@ -1,7 +1,18 @@
 // The page: a banknote on a desk.
 import browser
 import ./bench
+import ./burin
 import ./controls { Controls }
+import ./engraver
+import ./plate
+import ./seeds
+
+// Whatever the page does, only burins cut the plate, and only `start_line` sets them out. It alone
+// picks a seed, and the others are only thrown away by a wipe or a tap.
+claim never uses plate.Plate.carve except [burin.Burin.make]
+claim never uses burin.setting_out except [engraver.Engraver.start_line, burin.has_room_at]
+claim never uses seeds.Seedbed.take_neediest except [engraver.Engraver.start_line]
+claim never uses seeds.Seedbed.clear except [engraver.Engraver.wipe, engraver.Engraver.begin_at]
 
 view Page() {
   <main class="dark">

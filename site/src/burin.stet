@@ -13,19 +13,31 @@ const sharpest_turn: F32 = 0.5
 // A cut that only replaces another is given this date, so that it doesn't look wet.
 const long_ago = -1000
 
-// `is_retracing` is true while it's going over an older line.
-pub data Burin {
-  line: Line,
-  at: Point,
+// `is_retracing` is true while it's going over an older line. Other modules can only get a burin
+// from `setting_out`, and only move it by making a cut.
+pub type Burin {
+  pub readonly line: Line,
+  pub readonly at: Point,
   heading: Vec2,
   width: Width,
-  cuts_made: Int = 0,
-  is_retracing: Bool = false,
+  pub readonly cuts_made: Int = 0,
+  pub readonly is_retracing: Bool = false,
 }
 
 // The burins that could set out from a seed, which is one each way if there's room.
 pub fn setting_out(seed: Seed, number: Int, design: Design, plate: Plate) -> List<Burin> {
-  claim every burin in result { burin.at == seed.at }
+  claim result.size <= 2 and every burin in result { burin.starts(seed, number) }
+
+  // It sets out each way that the design has a first cut and the plate would take it.
+  claim if not is_covered(seed, plate)
+      and design.width_at(seed.layer, seed.level, place_of(seed.at)) is some(width) {
+    spec along = design.field_at(seed.layer, place_of(seed.at)).along()
+    spec line = Line { number, layer: seed.layer, level: seed.level }
+    every heading in [along, along * -1] {
+      spec burin = Burin { line, at: seed.at, heading, width }
+      if burin.next_cut(design, 0) is some(first) and plate.has_room(first) { result.size > 0 }
+    }
+  }
 
   if is_covered(seed, plate) { return [] }
   width = design.width_at(seed.layer, seed.level, place_of(seed.at)) else return []
@@ -36,8 +48,26 @@ pub fn setting_out(seed: Seed, number: Int, design: Design, plate: Plate) -> Lis
     .filter(burin => burin.next_cut(design, 0) is some(first) and has_way(first, design, plate))
 }
 
+// Whether a burin is about to begin the line of this number, on a seed's own spot and contour.
+pub spec fn Burin.starts(self, seed: Seed, number: Int) -> Bool {
+  @at == seed.at and @line == Line { number, layer: seed.layer, level: seed.level }
+}
+
+// Whether a line could start at a seed, if its turn came now.
+pub fn has_room_at(seed: Seed, design: Design, plate: Plate) -> Bool {
+  setting_out(seed, Int.max_value(), design, plate).size > 0
+}
+
 // Whether a line already runs through a seed.
 fn is_covered(seed: Seed, plate: Plate) -> Bool {
+  claim if result {
+    any tile in plate.tiles {
+      any other in tile.cuts {
+        other.line.layer == seed.layer and other.line.level == seed.level and other.spans(seed.at)
+      }
+    }
+  }
+
   plate.has_cut_near(
     seed.at,
     other => other.line.level == seed.level

@@ -151,21 +151,33 @@ fn Engraver.reclaim(edit self, ink: Int) {
   @review()
 }
 
-// This is the only place where a line starts. A seed that has been crowded out is just dropped.
+// This is the only place where a line starts, as app.stet claims. A seed that has been crowded out
+// is just dropped.
 fn Engraver.start_line(edit self, design: Design) {
-  // Any new burin stands on a seed that was waiting, and no seed was missing more darkness.
-  claim every tip in @burins[(old @burins).size..] {
-    any chosen in old @seedbed.waiting {
-      tip.at == chosen.at and every seed in old @seedbed.waiting {
-        (old @seedbed).missing_at(seed, @plate) <= (old @seedbed).missing_at(chosen, @plate)
-      }
+  spec waiting = old @seedbed.waiting
+  spec number = old @lines_started
+  spec busy = (old @burins).size
+  claim if waiting.is_empty() { @burins.size == busy and @seedbed.waiting.is_empty() }
+
+  // Just one seed is used up, and no other was missing more darkness. Every burin that has room to
+  // set out from it does, in the seed's own layer.
+  claim if not waiting.is_empty() {
+    any chosen in waiting {
+      is_permutation(@seedbed.waiting + [chosen], waiting)
+        and (old @seedbed).is_neediest(chosen, @plate)
+        and identical(@burins[busy..], setting_out(chosen, number, design, @plate)[..])
+        and every tip in @burins[busy..] { tip.starts(chosen, number) }
     }
   }
 
+  claim @lines_started == if @burins.size == busy { number } else { number + 1 }
+  claim identical(@burins[..busy], (old @burins)[..])
+  claim @plate == old @plate and @seedbed.wanted == old @seedbed.wanted
+
   neediest = @seedbed.take_neediest(@plate) else return
-  tips = setting_out(neediest, @lines_started, design, @plate)
-  if tips.size > 0 { @lines_started += 1 }
-  @burins.append(tips)
+  fresh = setting_out(neediest, @lines_started, design, @plate)
+  if fresh.size > 0 { @lines_started += 1 }
+  @burins.append(fresh)
 }
 
 // Makes a burin's next cut, or several if it's only retracing. Returns false if its line has ended.

@@ -110,6 +110,12 @@ pub fn Plate.lift(edit self, tile: TileId, index: Int) {
 
   @pot += @tiles[tile].cuts[index].swell.ink()
   @tiles[tile].remove(index)
+  spec last = @tiles[tile].cuts.size
+  prove every t, now in @tiles {
+    every i, cut in now.cuts {
+      cut == (old @tiles)[t].cuts[if t == tile and i == index { last } else { i }]
+    }
+  }
 }
 
 pub fn Plate.lift_where(edit self, tile: TileId, is_unwanted: fn(Cut) -> Bool) {
@@ -143,6 +149,11 @@ fn Tile.add(edit self, cut: Cut) {
 }
 
 fn Tile.remove(edit self, index: Int) {
+  // Saying where each cut came from lets the plate see that those that stay are still apart.
+  claim every i, cut in @cuts {
+    cut == (old @cuts)[if i == index { @cuts.size } else { i }]
+  }
+
   @ink -= @cuts[index].swell.ink()
   _ = @cuts.swap_remove(index)
   @version += 1

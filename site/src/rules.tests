@@ -1,7 +1,10 @@
 // Plays with the world at random, and then measures the plate with none of its own arithmetic.
 import shading { Vec2, saturate, vec2 }
+import ./burin
 import ./cut { Cut, Layer, Point }
+import ./engraver { Engraver }
 import ./lay { Pattern }
+import ./seeds { Seed }
 import ./subjects { Subject }
 import ./tools { Tool }
 import ./world { Settings, World }
@@ -36,7 +39,56 @@ fn play(edit bench: World, move: Move) {
     :wipe => bench.handle(:wipe)
   }
 
-  for _ in 0..50 { bench.step(4) }
+  for frame in 0..50 {
+    bench.step(4)
+    if frame % 10 == 0 { _ = check_next_lines(bench) }
+  }
+}
+
+fn cuts_of(engraver: Engraver) -> List<Cut> { engraver.plate.tiles.flat_map(tile => tile.cuts) }
+
+fn ink_in(cuts: [Cut]) -> Int { cuts.sum(made => made.swell.from + made.swell.to) }
+
+fn tile_at(point: Point) -> Int { point.y / 384 * 40 + point.x / 384 }
+
+// Has a copy of the engraver take a step, and expects her new lines to start at the seeds that have
+// room, in order of need. Returns how many lines it checked.
+fn check_next_lines(bench: World) -> Int {
+  before = bench.engraver
+
+  // Over the allowance she lifts lines first, so the needs at her next start aren't these.
+  if before.plate.ink() > before.allowance { return 0 }
+  var after = copy before
+  after.step(bench.design, bench.now)
+
+  var missing = before.seedbed.wanted.map(ink => Int(ink))
+  for made in cuts_of(before) {
+    missing[tile_at(made.from)] -= made.swell.from + made.swell.to
+  }
+
+  new_cuts = cuts_of(after).filter(made => made.line.number >= before.lines_started)
+  var number = before.lines_started, checked = 0
+  for neediest in before.seedbed.waiting.sorted_by(seed => -missing[tile_at(seed.at)]) {
+    if number == after.lines_started { break }
+    if not burin.has_room_at(neediest, bench.design, before.plate) { continue }
+    line = new_cuts.filter(made => made.line.number == number)
+    number += 1
+
+    // Another line of the same step may have taken its room. A tie may go to either seed.
+    if line.is_empty() { continue }
+    expect before.seedbed.waiting.any(
+      seed => starts_at(line, seed) and missing[tile_at(seed.at)] == missing[tile_at(neediest.at)]
+    )
+    checked += 1
+  }
+
+  expect number == after.lines_started
+  checked
+}
+
+fn starts_at(line: [Cut], seed: Seed) -> Bool {
+  line.any(made => made.from == seed.at)
+    and line.all(made => made.line.layer == seed.layer and made.line.level == seed.level)
 }
 
 fn grains(point: Point) -> Vec2 { vec2(F32(point.x), F32(point.y)) }
@@ -77,11 +129,25 @@ fn narrowest_gap(cuts: [Cut]) -> F32 {
   narrowest
 }
 
-test "whatever a person does, the lines keep their gap and no ink is lost" (moves: [Move; 4]) {
+test "whatever a person does, the three rules hold" (moves: [Move; 4]) {
   set_time_limit(5m)
   var bench = World()
   for move in moves { play(edit bench, move) }
-  cuts = bench.engraver.plate.tiles.flat_map(tile => tile.cuts)
+  cuts = cuts_of(bench.engraver)
   expect narrowest_gap(cuts) >= 33 and forks(cuts) == 0
-  expect cuts.sum(made => made.swell.from + made.swell.to) + bench.engraver.plate.pot == 3_000_000
+  expect ink_in(cuts) + bench.engraver.plate.pot == 3_000_000
+}
+
+test "all through a print, lines start at the neediest seeds, and both layers keep their gap" {
+  set_time_limit(5m)
+  var bench = World(), checked = 0
+  bench.handle(:choose_pattern(each(Pattern.ruled, Pattern.rings)))
+  while not bench.engraver.is_at_rest() and bench.now < 4000 {
+    bench.step(4)
+    checked += check_next_lines(bench)
+  }
+
+  cuts = cuts_of(bench.engraver)
+  expect checked > 200 and cuts.count(made => made.line.layer == :crossing) > 5000
+  expect narrowest_gap(cuts) >= 33 and forks(cuts) == 0
 }

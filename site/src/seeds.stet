@@ -39,12 +39,16 @@ pub fn Seedbed.missing_at(self, seed: Seed, plate: Plate) -> Int {
   @wanted[tile] - plate.tiles[tile].ink
 }
 
+// Whether no waiting seed is missing more darkness than this one.
+pub spec fn Seedbed.is_neediest(self, chosen: Seed, plate: Plate) -> Bool {
+  every seed in @waiting { @missing_at(seed, plate) <= @missing_at(chosen, plate) }
+}
+
 // Removes the waiting seed where the most darkness is still missing.
 pub fn Seedbed.take_neediest(edit self, plate: Plate) -> Seed? {
   claim (result is none) == (old @waiting).is_empty()
-  claim if result is some(chosen) {
-    every seed in old @waiting { @missing_at(seed, plate) <= @missing_at(chosen, plate) }
-  }
+  claim if result is none { @waiting.is_empty() }
+  claim if result is some(chosen) { (old self).is_neediest(chosen, plate) }
 
   // No seed is lost or made up, and no tile's need is changed to suit.
   claim if result is some(chosen) { is_permutation(@waiting + [chosen], old @waiting) }

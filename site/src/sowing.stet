@@ -52,5 +52,5 @@ fn sow_near(
   at = design.settle(layer, level, guess) else return
   seed = Seed { at: point_at(at), layer, level }
   if seedbed.has_like(seed) { return }
-  if burin.setting_out(seed, Int.max_value(), design, plate).size > 0 { seedbed.sow(seed) }
+  if burin.has_room_at(seed, design, plate) { seedbed.sow(seed) }
 }

@@ -9,6 +9,9 @@ pub const tile_count = tiles_across * tiles_across
 pub type TileId = Int where 0 <= it < tile_count
 
 pub fn tile_of(point: Point) -> TileId {
+  claim 0 <= point.x - corner_of(result).x < tile_grains
+  claim 0 <= point.y - corner_of(result).y < tile_grains
+
   point.y / tile_grains * tiles_across + point.x / tile_grains
 }
 
