@@ -8,7 +8,7 @@ import ./plate
 import ./seeds
 
 // Whatever the page does, only burins cut the plate, and only `start_line` sets them out. It alone
-// picks a seed, and the others are only thrown away by a wipe or a tap.
+// picks a seed. The others are only cleared by a wipe, or by a tap, which puts them back.
 claim never uses plate.Plate.carve except [burin.Burin.make]
 claim never uses burin.setting_out except [engraver.Engraver.start_line, burin.has_room_at]
 claim never uses seeds.Seedbed.take_neediest except [engraver.Engraver.start_line]

@@ -45,13 +45,20 @@ pub fn Engraver.new(design: Design) -> Engraver {
   engraver
 }
 
-// Makes this the only seed that's waiting, so that the next line starts there. The review sows the
-// others again.
+// Makes this the only seed that's waiting, so that the next line starts there, and then puts the
+// others back.
 pub fn Engraver.begin_at(edit self, seed: Seed, design: Design) {
+  spec number = old @lines_started
+  claim @seedbed == old @seedbed
+  claim every tip in @burins { tip.line.number < number or tip.starts(seed, number) }
+  claim (@lines_started > number) == (setting_out(seed, number, design, @plate).size > 0)
+
   if not @has_ink_to_spare() { @reclaim(most_reclaimed_at_once) }
+  others = copy @seedbed
   @seedbed.clear()
   @seedbed.sow(seed)
   @start_line(design)
+  @seedbed = others
   @review()
 }
 

@@ -12,12 +12,20 @@ pub type Seedbed {
   pub readonly wanted: List<Size> = List.filled(tile_count, 0),
   sown: Set<(TileId, Layer, Int)> = Set(),
 } where wanted.size == tile_count
+  // A seed is only turned away for one that really is waiting.
+  claim every plot in @sown {
+    any seed in @waiting { seed.plot() == plot }
+  }
 
 pub fn Seedbed.new() -> Seedbed { Seedbed {} }
 
 pub fn Seedbed.want(edit self, tile: TileId, ink: Size) { @wanted[tile] = ink }
 
 pub fn Seedbed.sow(edit self, seed: Seed) {
+  claim @waiting == old @waiting or @waiting == old @waiting + [seed]
+  claim any other in @waiting { other.plot() == seed.plot() }
+  claim @wanted == old @wanted
+
   if @has_like(seed) { return }
   @sown.add(seed.plot())
   @waiting.push(seed)

@@ -1,3 +1,5 @@
+import ./burin
+
 const cheek = vec2(390, 460)
 
 fn run_for(edit world: World, steps: Int) {
@@ -68,6 +70,18 @@ test "a tap on a busy plate starts a line there too" {
   expect world.engraver.burins.any(
     tip => tip.line.number == newest and (oval.place_of(tip.at) - cheek).length() < 4
   )
+}
+
+test "a second after a tap, no seed that still has room has been lost" {
+  var world = World()
+  run_for(edit world, each(60, 900))
+  before = copy world.engraver.seedbed.waiting
+  hold(edit world, :engrave, cheek, 60)
+  lost = before.filter(
+    seed => not world.engraver.seedbed.has_like(seed)
+      and burin.has_room_at(seed, world.design, world.engraver.plate)
+  )
+  expect before.size > 100 and lost.size == 0
 }
 
 test "a brush picks the lamp up, and doesn't mark the clay under it" {
