@@ -25,3 +25,11 @@ test "a line bows over a hill" {
   design = Design(clay, oval.center)
   expect design.settle(:main, level, oval.center) is some(at) and 30 < at.y - oval.center.y < 45
 }
+
+// A tile is 24 units square and a cut is 54 grains long, so solid ink would be 5,461 of it.
+test "a tile wants ink in proportion to its darkness, and none outside the oval" {
+  (stain, wanted) = each((F32(0), 0), (F32(0.25), 1092), (F32(0.5), 2184), (F32(1), 7200))
+  design = Design(Relief.of(_ => Clay { stain }), oval.center)
+  expect design.ink_wanted(tiles.tile_of(oval.point_at(oval.center))) == wanted
+  expect design.ink_wanted(0) == 0
+}

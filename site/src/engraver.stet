@@ -38,8 +38,28 @@ pub type Engraver {
   // A new line is numbered `lines_started`, so no cut or burin has its number, even after a wipe.
   claim @lines_started >= 0 and @plate.is_numbered_below(@lines_started)
   claim every tip in @burins { 0 <= tip.line.number < @lines_started }
+  // No other method changes a tile's need, skips a tile that's due, or loses the review's place.
+  claim every method except [wipe, retouch, go_on_reviewing] {
+    @seedbed.wanted == old @seedbed.wanted
+      and @next_tile == old @next_tile
+      and (@tiles_to_review == old @tiles_to_review or @tiles_to_review == tile_count)
+  }
+
+// Whether the need that she goes by is the design's own, in every tile but those that she has still
+// to review.
+pub spec fn Engraver.keeps_up_with(self, design: Design) -> Bool {
+  every tile: TileId {
+    @is_due(tile) or @seedbed.wanted[tile] == design.ink_wanted(tile)
+  }
+}
+
+spec fn Engraver.is_due(self, tile: TileId) -> Bool {
+  tile - @next_tile + (if tile < @next_tile { tile_count } else { 0 }) < @tiles_to_review
+}
 
 pub fn Engraver.new(design: Design) -> Engraver {
+  claim result.keeps_up_with(design)
+
   var engraver = Engraver {}
   engraver.wipe(design)
   engraver
@@ -72,12 +92,10 @@ pub fn Engraver.burnish(edit self, center: Vec2, radius: F32) {
 // Returns all the ink to the pot, and waits to be told where to begin again.
 pub fn Engraver.wipe(edit self, design: Design) {
   claim @plate.pot == supply and @burins.is_empty() and @seedbed.waiting.is_empty()
+  claim every tile: TileId { @seedbed.wanted[tile] == design.ink_wanted(tile) }
 
-  for tile in 0..tile_count {
-    @plate.lift_where(tile, _ => true)
-    @seedbed.want(tile, design.ink_wanted(tile))
-  }
-
+  @plate.wipe()
+  for tile in 0..tile_count { @seedbed.want(tile, design.ink_wanted(tile)) }
   @seedbed.clear()
   @burins.clear()
   @lines_started = 0
@@ -105,6 +123,8 @@ pub fn Engraver.step(edit self, design: Design, now: Int) {
 pub fn Engraver.review(edit self) { @tiles_to_review = tile_count }
 
 pub fn Engraver.go_on_reviewing(edit self, most_tiles: Int, design: Design) {
+  claim if (old self).keeps_up_with(design) { @keeps_up_with(design) }
+
   for _ in 0..min(most_tiles, @tiles_to_review) {
     @retouch(@next_tile, design)
     @next_tile = (@next_tile + 1) % tile_count
@@ -115,6 +135,14 @@ pub fn Engraver.go_on_reviewing(edit self, most_tiles: Int, design: Design) {
 // Swells or thins a tile's cuts to suit the design, lifts those that have no place in it, and sows
 // seeds wherever that has left room.
 pub fn Engraver.retouch(edit self, tile: TileId, design: Design) {
+  claim @seedbed.wanted[tile] == design.ink_wanted(tile)
+  claim every other: TileId {
+    other == tile or @seedbed.wanted[other] == old @seedbed.wanted[other]
+  }
+
+  claim @next_tile == old @next_tile
+  claim @tiles_to_review == old @tiles_to_review or @tiles_to_review == tile_count
+
   @seedbed.want(tile, design.ink_wanted(tile))
   if @plate.pot < most_reclaimed_at_once and @plate.pot < @cost_of_retouching(tile, design) {
     @reclaim(most_reclaimed_at_once)

@@ -129,6 +129,19 @@ pub fn Plate.lift_where(edit self, tile: TileId, is_unwanted: fn(Cut) -> Bool) {
   }
 }
 
+pub fn Plate.wipe(edit self) {
+  claim @pot == supply and every tile in @tiles { tile.cuts.is_empty() }
+
+  for tile in 0..tile_count {
+    invariant every done in 0..tile { @tiles[done].cuts.is_empty() }
+
+    @lift_where(tile, _ => true)
+    prove @tiles[tile].cuts.first() is none
+  }
+
+  prove every tile in @tiles { tile.ink == 0 }
+}
+
 // Makes a cut wider or narrower, unless that would take more ink than the pot has.
 pub fn Plate.reswell(edit self, tile: TileId, index: Int, swell: Swell) {
   require 0 <= index < @tiles[tile].cuts.size

@@ -39,10 +39,14 @@ fn play(edit bench: World, move: Move) {
     :wipe => bench.handle(:wipe)
   }
 
-  for frame in 0..50 {
+  for frame in 0..54 {
     bench.step(4)
     if frame % 10 == 0 { _ = check_next_lines(bench) }
   }
+
+  // By now, the needs that she goes by have caught up with the move.
+  expect bench.engraver.seedbed.wanted
+    == List.filled_by(1600, tile => bench.design.ink_wanted(tile))
 }
 
 fn cuts_of(engraver: Engraver) -> List<Cut> { engraver.plate.tiles.flat_map(tile => tile.cuts) }

@@ -54,6 +54,9 @@ pub type World {
   grip: Grip = :nothing,
   tiles_brushed: Size = 0,
 }
+  // No change to the clay or the lamp goes unnoticed: each tile's need is right, or is due for
+  // review.
+  claim @engraver.keeps_up_with(@design)
 
 pub fn World.new() -> World {
   design = Design(Subject.portrait.sculpt(), lamp_home)

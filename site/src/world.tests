@@ -155,3 +155,32 @@ test "a tap still makes a line when the ink is spent" {
   expect world.engraver.plate.tiles.sum(tile => tile.cuts.count(made => made.line.number == tapped))
     > 80
 }
+
+fn tiles_out_of_date(world: World) -> Int {
+  var count = 0
+  for tile, ink in world.engraver.seedbed.wanted {
+    if ink != world.design.ink_wanted(tile) { count += 1 }
+  }
+
+  count
+}
+
+// A held lamp asks for a new review in each frame, and so does running out of ink.
+test "every tile's need follows the lamp within 54 frames, even while it's held" {
+  var world = World()
+  world.set(Settings { tool: :lamp, ink_percent: each(3, 100) })
+  run_for(edit world, 415)
+  world.handle(:press(vec2(900, 800)))
+  world.step()
+  expect tiles_out_of_date(world) > 900
+  run_for(edit world, 53)
+  expect tiles_out_of_date(world) == 0
+}
+
+test "while a brush is held, the needs away from it catch up within 160 frames" {
+  var world = World()
+  hold(edit world, :lamp, vec2(900, 800), 0)
+  expect tiles_out_of_date(world) > 900
+  hold(edit world, :raise, vec2(-300, 480), 160)
+  expect tiles_out_of_date(world) == 0
+}
