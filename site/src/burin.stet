@@ -98,6 +98,7 @@ pub fn Burin.make(edit self, next: Cut, design: Design, edit plate: Plate) -> Ou
   // A burin only ever lengthens its own line, from where it stands.
   proved require next.line == @line and next.from == @at
   claim @line == old @line and @at == if result == :carved { next.to } else { old @at }
+  claim plate.pot >= old plate.pot - next.swell.ink()
   claim every count: Int {
     if (old plate).is_numbered_below(count) and 0 <= @line.number < count {
       plate.is_numbered_below(count)

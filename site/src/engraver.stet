@@ -31,14 +31,18 @@ pub type Engraver {
   pub readonly seedbed: Seedbed = Seedbed(),
   pub readonly burins: List<Burin> = [],
   pub readonly lines_started: Int = 0,
-  pub allowance: Int = supply,
+  pub readonly allowance: Int = supply,
   next_tile: TileId = 0,
   tiles_to_review: Size = 0,
 }
   // A new line is numbered `lines_started`, so no cut or burin has its number, even after a wipe.
   claim @lines_started >= 0 and @plate.is_numbered_below(@lines_started)
   claim every tip in @burins { 0 <= tip.line.number < @lines_started }
-  // No other method changes a tile's need, skips a tile that's due, or loses the review's place.
+  // She never adds ink beyond the allowance, whether by a new cut or by swelling an old one.
+  claim every method except [allow] {
+    @allowance == old @allowance and @plate.pot >= min(old @plate.pot, supply - @allowance)
+  }
+  // Only these three change a tile's need, count a tile as reviewed, or move the review on.
   claim every method except [wipe, retouch, go_on_reviewing] {
     @seedbed.wanted == old @seedbed.wanted
       and @next_tile == old @next_tile
@@ -64,6 +68,8 @@ pub fn Engraver.new(design: Design) -> Engraver {
   engraver.wipe(design)
   engraver
 }
+
+pub fn Engraver.allow(edit self, ink: Int) { @allowance = ink }
 
 // Makes this the only seed that's waiting, so that the next line starts there, and then puts the
 // others back.
@@ -144,15 +150,22 @@ pub fn Engraver.retouch(edit self, tile: TileId, design: Design) {
   claim @tiles_to_review == old @tiles_to_review or @tiles_to_review == tile_count
 
   @seedbed.want(tile, design.ink_wanted(tile))
-  if @plate.pot < most_reclaimed_at_once and @plate.pot < @cost_of_retouching(tile, design) {
+
+  // If she's over the allowance already, `step` is taking ink back, and will have her come again.
+  spare = @ink_to_spend()
+  if 0 <= spare < most_reclaimed_at_once and spare < @cost_of_retouching(tile, design) {
     @reclaim(most_reclaimed_at_once)
   }
 
   for index in reverse 0..@plate.tiles[tile].cuts.size {
+    invariant @plate.pot >= min(old @plate.pot, supply - @allowance)
+
     made = @plate.tiles[tile].cuts[index]
     if index % (2 * cuts_between_sowings) == 0 { @sow_beside(made, design) }
     match design.swell_for(made) {
-      some(wanted) => if wanted != made.swell { @plate.reswell(tile, index, wanted) }
+      some(wanted) => if wanted != made.swell and @can_spend(wanted.ink() - made.swell.ink()) {
+        @plate.reswell(tile, index, wanted)
+      }
       none => {
         @plate.lift(tile, index)
         sowing.sow_in_place_of(made, edit @seedbed, design, @plate)
@@ -178,6 +191,8 @@ pub fn Engraver.has_ink_to_spare(self) -> Bool { @ink_to_spend() >= dregs }
 pub fn Engraver.is_sketching(self) -> Bool { @lines_started < first_strokes and @burins.size > 0 }
 
 fn Engraver.ink_to_spend(self) -> Int { @allowance - (supply - @plate.pot) }
+
+fn Engraver.can_spend(self, ink: Int) -> Bool { ink <= max(@ink_to_spend(), 0) }
 
 // The burins are stopped too, since theirs are the lines that go first.
 fn Engraver.reclaim(edit self, ink: Int) {

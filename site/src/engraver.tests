@@ -113,12 +113,12 @@ test "a smaller allowance takes back the newest lines, and a larger one cuts the
   var engraver = begun(design)
   finish(edit engraver, design)
   first_line = cuts_of(engraver).count(made => made.line.number == 0)
-  engraver.allowance = 300_000
+  engraver.allow(300_000)
   finish(edit engraver, design)
   expect 300_000 - dregs < engraver.plate.ink() <= 300_000
   expect cuts_of(engraver).count(made => made.line.number == 0) == first_line > 0
 
-  engraver.allowance = supply
+  engraver.allow(supply)
   finish(edit engraver, design)
   expect tiles_out_of_tone(engraver, design) == 0
 }

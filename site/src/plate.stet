@@ -148,6 +148,7 @@ pub fn Plate.reswell(edit self, tile: TileId, index: Int, swell: Swell) {
   spec before = old @tiles[tile].cuts[index]
   claim @tiles[tile].cuts[index]
     == if swell.ink() <= old @pot + before.swell.ink() { Cut { ..before, swell } } else { before }
+  claim @pot == old @pot + before.swell.ink() - @tiles[tile].cuts[index].swell.ink()
 
   extra = swell.ink() - @tiles[tile].cuts[index].swell.ink()
   if extra > @pot { return }

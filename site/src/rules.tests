@@ -40,7 +40,9 @@ fn play(edit bench: World, move: Move) {
   }
 
   for frame in 0..54 {
+    before = bench.engraver.plate.ink()
     bench.step(4)
+    expect bench.engraver.plate.ink() <= max(before, bench.settings.ink_percent * 30_000)
     if frame % 10 == 0 { _ = check_next_lines(bench) }
   }
 

@@ -54,9 +54,14 @@ pub type World {
   grip: Grip = :nothing,
   tiles_brushed: Size = 0,
 }
-  // No change to the clay or the lamp goes unnoticed: each tile's need is right, or is due for
-  // review.
+  // No change to the clay or the lamp goes unnoticed: each need is right, or is due for review.
   claim @engraver.keeps_up_with(@design)
+  // Nothing adds ink beyond the slider's share of it.
+  claim @engraver.allowance * 100 == supply * @settings.ink_percent
+  claim every method except [set] {
+    @settings == old @settings
+      and @engraver.plate.pot >= min(old @engraver.plate.pot, supply - @engraver.allowance)
+  }
 
 pub fn World.new() -> World {
   design = Design(Subject.portrait.sculpt(), lamp_home)
@@ -66,8 +71,11 @@ pub fn World.new() -> World {
 }
 
 pub fn World.set(edit self, settings: Settings) {
+  claim @settings == settings and @engraver.plate == old @engraver.plate
+
   if settings != @settings { @tour = none }
   @settings = settings
+  @engraver.allow(supply * settings.ink_percent / 100)
 }
 
 pub fn World.handle(edit self, input: Input) {
@@ -94,7 +102,6 @@ pub fn World.handle(edit self, input: Input) {
 // of brushing and reviewing just once for them all, so that it doesn't fall ever further behind.
 pub fn World.step(edit self, steps: Int = 1) {
   if steps == 0 { return }
-  @engraver.allowance = supply * @settings.ink_percent / 100
   @follow_pointer(steps)
   @engraver.go_on_reviewing(
     tiles_reviewed_in_a_frame / if @grip is :brush(_) { 3 } else { 1 },

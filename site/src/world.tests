@@ -6,6 +6,21 @@ fn run_for(edit world: World, steps: Int) {
   for _ in 0..steps { world.step() }
 }
 
+fn settle(edit world: World) {
+  for _ in 0..4000 {
+    world.step()
+    if world.engraver.is_at_rest() { return }
+  }
+
+  panic("the engraver never came to rest")
+}
+
+fn cuts_out_of_date(world: World) -> Int {
+  world.engraver.plate.tiles.sum(
+    tile => tile.cuts.count(made => world.design.swell_for(made) != made.swell)
+  )
+}
+
 fn hold(edit world: World, tool: Tool, at: Vec2, steps: Int) {
   world.settings.tool = tool
   world.handle(:press(at))
@@ -183,4 +198,48 @@ test "while a brush is held, the needs away from it catch up within 160 frames" 
   expect tiles_out_of_date(world) > 900
   hold(edit world, :raise, vec2(-300, 480), 160)
   expect tiles_out_of_date(world) == 0
+}
+
+// Under a lamp that's overhead, blank clay is covered in hairlines, which all want to swell at
+// once.
+test "the plate never holds more than the allowance while the shade deepens" {
+  set_time_limit(120s)
+  (tool, at) = each((Tool.lamp, vec2(1380, 1010)), (Tool.darken, cheek), (Tool.dent, cheek))
+  var world = World()
+  world.set(Settings { brush_radius: 200, ink_percent: 5 })
+  world.handle(:choose_subject(:blank))
+  hold(edit world, :lamp, oval.center + vec2(0, -100), 60)
+  hold(edit world, :engrave, cheek, 0)
+  settle(edit world)
+
+  world.settings.tool = tool
+  world.handle(:press(at))
+  for _ in 0..120 {
+    world.step()
+    expect world.engraver.plate.ink() <= 150_000
+  }
+
+  // The lines that are left have swollen as far as they should, and all the allowance is used.
+  world.handle(:release)
+  settle(edit world)
+  expect 148_000 < world.engraver.plate.ink() <= 150_000 and cuts_out_of_date(world) == 0
+}
+
+test "if the slider is pulled down as the shade deepens, the ink only falls until it fits" {
+  set_time_limit(120s)
+  var world = World()
+  run_for(edit world, 1200)
+  world.set(Settings { tool: :lamp, ink_percent: 10 })
+  world.handle(:press(vec2(1380, 1010)))
+  expect world.engraver.plate.ink() > 1_500_000
+  for _ in 0..100 {
+    before = world.engraver.plate.ink()
+    world.step()
+    expect world.engraver.plate.ink() <= max(before, 300_000)
+  }
+
+  expect world.engraver.plate.ink() <= 300_000
+  world.handle(:release)
+  settle(edit world)
+  expect 298_000 < world.engraver.plate.ink() <= 300_000 and cuts_out_of_date(world) == 0
 }
