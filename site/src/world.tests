@@ -1,4 +1,5 @@
 import ./burin
+import ./cut { Cut, distance_squared }
 
 const cheek = vec2(390, 460)
 
@@ -15,9 +16,10 @@ fn settle(edit world: World) {
   panic("the engraver never came to rest")
 }
 
-fn cuts_out_of_date(world: World) -> Int {
+// How many cuts are out of place in a design, or the wrong width for it.
+fn cuts_unlike(world: World, design: Design) -> Int {
   world.engraver.plate.tiles.sum(
-    tile => tile.cuts.count(made => world.design.swell_for(made) != made.swell)
+    tile => tile.cuts.count(made => design.swell_for(made) != made.swell)
   )
 }
 
@@ -159,6 +161,42 @@ test "undo takes back a change of subject, and then a whole stroke" {
   expect world.design.relief.at(cheek) == untouched and not world.can_undo()
 }
 
+// A line that has been cut again has its joints in new places.
+fn has_line_along(world: World, made: Cut) -> Bool {
+  world.engraver.plate.has_cut_near(
+    made.from,
+    other => other.line.layer == made.line.layer
+      and other.line.level == made.line.level
+      and distance_squared(other.from, made.from) < 80 * 80,
+  )
+}
+
+// The lines are judged by a copy of the design from before the change, and not by the undone one.
+test "after an undo, the lines grow back over the old clay" {
+  set_time_limit(5m)
+  var world = World()
+  world.set(Settings { brush_radius: 150 })
+  settle(edit world)
+  (design, printed) = (copy world.design, copy world.engraver.plate.tiles)
+  match each(some(Tool.raise), some(Tool.darken), none) {
+    some(tool) => hold(edit world, tool, cheek, 100)
+    none => world.handle(:choose_subject(:shell))
+  }
+
+  settle(edit world)
+  expect cuts_unlike(world, design) > 1000
+  version = world.relief_version
+  world.handle(:undo)
+  settle(edit world)
+  expect cuts_unlike(world, design) == 0 and world.relief_version > version
+
+  // Sowing doesn't reach every short stretch at a steep edge, so a few cuts don't come back.
+  cuts = printed.flat_map(tile => tile.cuts)
+  expect cuts.count(made => not has_line_along(world, made)) < cuts.size / 400
+  before = printed.sum(tile => tile.ink)
+  expect (world.engraver.plate.ink() - before).abs() < before / 500
+}
+
 test "a tap still makes a line when the ink is spent" {
   var world = World()
   world.set(Settings { ink_percent: 3 })
@@ -222,7 +260,7 @@ test "the plate never holds more than the allowance while the shade deepens" {
   // The lines that are left have swollen as far as they should, and all the allowance is used.
   world.handle(:release)
   settle(edit world)
-  expect 148_000 < world.engraver.plate.ink() <= 150_000 and cuts_out_of_date(world) == 0
+  expect 148_000 < world.engraver.plate.ink() <= 150_000 and cuts_unlike(world, world.design) == 0
 }
 
 test "if the slider is pulled down as the shade deepens, the ink only falls until it fits" {
@@ -241,5 +279,5 @@ test "if the slider is pulled down as the shade deepens, the ink only falls unti
   expect world.engraver.plate.ink() <= 300_000
   world.handle(:release)
   settle(edit world)
-  expect 298_000 < world.engraver.plate.ink() <= 300_000 and cuts_out_of_date(world) == 0
+  expect 298_000 < world.engraver.plate.ink() <= 300_000 and cuts_unlike(world, world.design) == 0
 }
