@@ -32,7 +32,7 @@ view Note() {
       on.pointermove={bench.pointer_move(event)}
       on.pointerup={bench.pointer_up(event)}
       on.pointercancel={bench.pointer_up(event)}
-      on.pointerleave={bench.send(:leave)}
+      on.pointerleave={bench.pointer_leave(event)}
     ></canvas>
     <h1><small>"The "</small>"Engraver’s "<span>"Lines"</span></h1>
     <p class="promise">"Promises to pay the bearer in light and shade"</p>

@@ -1,6 +1,7 @@
-import test_tabs { css, open_tab, wait }
+import test_tabs { BrowserTab, css, open_tab, wait }
 import ./looking {
-  brightness_at, count_along, darkest_near, hold_at, is_wet, look, open_bench, point_at, warmth_at,
+  brightness_at, count_along, darkest_near, finger_down_at, finger_move_to, hold_at, is_wet, look,
+  open_bench, point_at, warmth_at,
 }
 
 with test_tabs
@@ -176,4 +177,65 @@ test "the controls choose a subject and a pattern, and undo" {
   tab.click("Undo")
   wait(200ms)
   expect tab.value("Subject") == "portrait" and tab.is_disabled("Undo")
+}
+
+fn open_blank_clay() -> BrowserTab {
+  tab = open_bench()
+  tab.type("Subject", "Blank clay")
+  tab.click("Darken")
+  tab
+}
+
+fn is_darkened(tab: BrowserTab, x: F64, y: F64) -> Bool { brightness_at(tab, x, y) < 150 }
+
+fn is_clean(tab: BrowserTab, x: F64, y: F64) -> Bool { brightness_at(tab, x, y) > 200 }
+
+test "a second finger neither paints, nor moves the brush, nor lets it go" {
+  set_time_limit(20m)
+  tab = open_blank_clay()
+  finger_down_at(tab, 300, 400, finger: 1)
+  finger_down_at(tab, 650, 400, finger: 2)
+  finger_move_to(tab, 650, 650, finger: 2)
+  wait(1s)
+  tab.finger_up(finger: 2)
+  finger_move_to(tab, 300, 650, finger: 1)
+  wait(1s)
+  tab.finger_up(finger: 1)
+  look(tab)
+  expect is_darkened(tab, 300, 400) and is_darkened(tab, 300, 650)
+  expect is_clean(tab, 650, 400) and is_clean(tab, 650, 650) and is_clean(tab, 480, 400)
+
+  // Once the first has lifted, any finger can take the brush.
+  finger_down_at(tab, 650, 400, finger: 2)
+  wait(1s)
+  tab.finger_up(finger: 2)
+  look(tab)
+  expect is_darkened(tab, 650, 400)
+}
+
+test "a brush that's held still goes on working after a second finger has come and gone" {
+  set_time_limit(20m)
+  tab = open_blank_clay()
+  finger_down_at(tab, 300, 400, finger: 1)
+  finger_down_at(tab, 650, 400, finger: 2)
+  tab.finger_up(finger: 2)
+  wait(1s)
+  look(tab)
+  expect is_darkened(tab, 300, 400)
+}
+
+test "a brush that's let go while the GPU is away stays let go" {
+  set_time_limit(20m)
+  tab = open_blank_clay()
+  point_at(tab, 300, 400)
+  tab.pointer_down()
+  wait(1s)
+  tab.lose_gpu(missing_for: 1s)
+  wait(200ms)
+  tab.pointer_up()
+  wait(5s)
+  point_at(tab, 650, 400)
+  wait(1s)
+  look(tab)
+  expect is_darkened(tab, 300, 400) and is_clean(tab, 650, 400)
 }

@@ -22,8 +22,9 @@ var gpus_lost = 0
 
 pub fn show_on(canvas: HTMLCanvasElement) { @screen = canvas }
 
+// With no GPU, nobody can see what they're doing. But a brush that has been let go has to stop.
 pub fn send(input: Input) {
-  if @has_gpu == true { @inputs.push(input) }
+  if @has_gpu == true or input is :release { @inputs.push(input) }
 }
 
 // Only one finger holds the tool at a time, or the brush would leap between them.
@@ -41,6 +42,10 @@ pub fn pointer_up(event: PointerEvent) {
   if @held_by != event.id { return }
   @held_by = none
   send(:release)
+}
+
+pub fn pointer_leave(event: PointerEvent) {
+  if not is_second_finger(event) { send(:leave) }
 }
 
 fn is_second_finger(event: PointerEvent) -> Bool { @held_by is some(id) and id != event.id }

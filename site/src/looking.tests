@@ -50,6 +50,16 @@ pub fn hold_at(tab: BrowserTab, x: F64, y: F64, time: Duration) {
   tab.pointer_up()
 }
 
+pub fn finger_down_at(tab: BrowserTab, x: F64, y: F64, finger: Int) {
+  (across, down) = pixel_of(tab, x, y)
+  tab.finger_down(css("canvas"), across, down, finger: finger)
+}
+
+pub fn finger_move_to(tab: BrowserTab, x: F64, y: F64, finger: Int) {
+  (across, down) = pixel_of(tab, x, y)
+  tab.finger_move(css("canvas"), across, down, finger: finger)
+}
+
 // How much more red than blue a place has. That's high for gold and for wet ink.
 pub fn warmth_at(tab: BrowserTab, x: F64, y: F64) -> Int {
   (across, down) = pixel_of(tab, x, y)
