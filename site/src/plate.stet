@@ -89,6 +89,7 @@ pub fn crowds(a: Cut, b: Cut) -> Bool {
 // Adds a cut and fills it from the pot, if there's room for it and enough ink.
 pub fn Plate.carve(edit self, cut: Cut) -> Outcome {
   claim (result == :carved) == (old @has_room(cut) and cut.swell.ink() <= old @pot)
+  claim (result == :crowded) == not old @has_room(cut)
   claim every t, tile in old @tiles {
     @tiles[t].cuts
       == if result == :carved and t == tile_of(cut.from) { tile.cuts + [cut] } else { tile.cuts }

@@ -26,6 +26,9 @@ pub data Report {
 pub fn Report.of(world: World) -> Report {
   claim result.percent_on_plate + result.percent_in_pot == 100
 
+  // Each is the true share, to the nearest whole percent.
+  claim 2 * (result.percent_in_pot * supply - world.engraver.plate.pot * 100).abs() <= supply
+
   // A half is rounded up for the plate, and down for the pot.
   Report {
     subject: world.subject,

@@ -1,0 +1,29 @@
+import ./cut { Cut, Line, Point, Swell, Width }
+
+type Number = Int where 0 <= it <= 5
+type Cuts = List<(Number, Width)> where it.size <= 30
+
+test "whole lines are lifted, newest first, and no more than it takes" (cuts: Cuts, tens: u8) {
+  var plate = Plate()
+  for k, (number, width) in cuts {
+    expect plate.carve(Cut {
+      line: Line { number, layer: :main, level: 0 },
+      from: Point { x: 100, y: k * 150 },
+      to: Point { x: 154, y: k * 150 },
+      swell: Swell { from: width, to: width },
+    }) == :carved
+  }
+
+  amount = 1 + Int(tens) * 10
+  var kept = copy cuts, returned = 0
+  for newest in reverse 0..=5 {
+    if returned >= amount { break }
+    returned += kept.sum(((number, width)) => if number == newest { 2 * width } else { 0 })
+    kept = kept.filter(((number, _)) => number != newest)
+  }
+
+  reclaim(edit plate, amount)
+  left = plate.tiles.flat_map(tile => tile.cuts).sorted_by(made => made.from.y)
+  expect left.map(made => (made.line.number, made.swell.from))
+    == kept.map(((number, width)) => (Int(number), width))
+}
