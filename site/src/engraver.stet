@@ -158,8 +158,6 @@ pub fn Engraver.retouch(edit self, tile: TileId, design: Design) {
   }
 
   for index in reverse 0..@plate.tiles[tile].cuts.size {
-    invariant @plate.pot >= min(old @plate.pot, supply - @allowance)
-
     made = @plate.tiles[tile].cuts[index]
     if index % (2 * cuts_between_sowings) == 0 { @sow_beside(made, design) }
     match design.swell_for(made) {

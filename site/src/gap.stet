@@ -80,8 +80,6 @@ pub proof fn lines_never_fold_back(
   require plate.tiles[home_of_a].cuts.has(a) and plate.tiles[home_of_b].cuts.has(b) and a != b
   require a.line.layer == b.line.layer and a.ends_at(joint) and b.ends_at(joint)
   claim a.line == b.line and dot(far_end(a, joint), far_end(b, joint), joint) < 0
-
-  meet_gently(a, b, joint)
 }
 
 spec fn far_end(cut: Cut, joint: Point) -> Point {

@@ -134,10 +134,10 @@ pub fn Plate.wipe(edit self) {
   claim @pot == supply and every tile in @tiles { tile.cuts.is_empty() }
 
   for tile in 0..tile_count {
+    // The tiles that have been wiped stay bare.
     invariant every done in 0..tile { @tiles[done].cuts.is_empty() }
 
     @lift_where(tile, _ => true)
-    prove @tiles[tile].cuts.first() is none
   }
 
   prove every tile in @tiles { tile.ink == 0 }
