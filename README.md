@@ -15,14 +15,31 @@ A banknote whose picture engraves itself. Lines grow across a soft clay relief, 
 ## The rules, and what's proved
 A line is a chain of short cuts, measured in whole grains. The plate is 15,360 grains across.
 
-1. **Lines in the same layer never cross, or come closer than the minimum gap** of 33 grains. That's proved of every plate that the program can make, all along each cut and not just at its ends (plate.stet, gap.stet). A line keeps the gap from itself too, apart from cuts that share an end. The gap is between the middles of lines, so it doesn't say that their ink never touches. It's also proved that the plate accepts any cut for which it has room and ink.
-2. **Each new line starts at the waiting seed where the most darkness is still missing.** That's proved of the one function that starts lines (engraver.stet, seeds.stet). What's missing is the ink that the seed's tile wants, less the ink of the cuts that begin in it. How much a tile wants is worked out from the light, which is only tested, and it lags a second or so behind a change, or a few while a brush is held.
-3. **Ink on the plate plus ink in the pot stays constant,** and the pot is never overdrawn. That's proved of every plate (plate.stet). So is it that the two percentages for the page add up to 100. A cut's ink is counted by its width, since all cuts are within 8% of the same length.
+1. **Lines in the same layer never cross, or come closer than the minimum gap** of 33 grains.
+   - That's proved of every plate that the program can make, all along each cut and not just at its ends (plate.stet, gap.stet). It's also proved that the plate accepts any cut for which it has room and ink.
+   - A line keeps the gap from itself too, apart from two cuts that share an end. Those are proved to lead away from each other, and no third cut of their layer can meet them. So a line never forks or folds back.
+   - It's proved that a new line gets a number that no cut or burin has, even after a wipe (engraver.stet). So two lines can't pass as one.
+   - The gap is between the middles of lines, so it doesn't say that their ink never touches.
+2. **Each new line starts at the waiting seed where the most darkness is still missing.** What's missing is the ink that the seed's tile wants, less the ink of the cuts that begin in it.
+   - It's proved that each turn uses up just the neediest seed, and that any line which it starts is on that seed's spot, layer and contour (engraver.stet, seeds.stet).
+   - It's proved that the seed does start a line if the design has a first cut there, the plate has room for that cut, and no line runs through the seed already (burin.stet). Otherwise it may be dropped.
+   - No line starts anywhere else. The compiler checks that only burins cut the plate, and that only that one function sets them out (app.stet). It's proved that a burin only cuts on from where it stands.
+   - A tap is the only waiting seed while its line starts. It's proved that the other seeds are then waiting just as before.
+   - It's proved that what each tile wants matches the clay and the lamp, unless that tile is due to be reviewed (world.stet). How soon its turn comes is only tested: within 54 frames, or 160 while a brush is held. That's about one second or three, and longer on a machine that draws fewer than 60 frames a second. Until then, a seed is judged by its tile's old need.
+   - Working out a tile's need from the light is only tested. So are where seeds are sown, where the design puts a cut, and that turns keep coming until the print is done.
+3. **Ink on the plate plus ink in the pot stays constant,** and the pot is never overdrawn.
+   - That's proved of every plate (plate.stet). A cut's ink is counted by its width, since all cuts are within 8% of the same length.
+   - It's proved that the two percentages for the page are the true ones, to the nearest whole number, and add up to 100 (report.stet). That the page shows them is only tested.
+   - It's proved that nothing adds ink beyond the slider's allowance, whatever a brush or the lamp does (world.stet). When the slider is pulled down, the plate is over it until enough lines have been lifted. That they are is only tested.
 
-The brief leaves some cases open, and these are the choices made. A seed that has been crowded out is dropped when its turn comes. A tap becomes the only waiting seed, so the second rule holds for it too, and the others are sown again afterward. If the shade deepens when the pot is dry, the newest lines are lifted to pay for it. The note's green ornament was printed beforehand, and uses none of the ink.
+The proofs are about calls that return. Indexes and sums that aren't proved safe are checked as the page runs. The proofs stop short of the picture: a tile whose cuts change is proved to get a later version, but sending it to the GPU and drawing it are only tested.
+
+The brief leaves some cases open, and these are the choices made. A seed that has been crowded out is dropped when its turn comes. A tap goes ahead of the seeds that were waiting. If the shade deepens when the allowance is spent, the newest lines are lifted to pay for it. Undo puts back the clay, and the lines grow over it afresh, so a few short stretches at steep edges may differ. A second finger is ignored while the first is down. The note's green ornament was printed beforehand, and uses none of the ink.
 
 ## What's only tested
-Everything about the relief, the light and the picture: that lines bow over the form and swell in shadow, that the crossing layer keeps to deep shade, that a print finishes and matches the relief's tone, that it heals after a change, that it keeps to the slider's allowance, and that the tools and the tour work. app.tests looks in the GPU's picture for the clay, both layers, seeds, burins, lamp, brush, pot and loupe. The page has only been run on Chromium's software GPU, and nothing tests two fingers at once.
+Everything about the relief, the light and the picture: that lines bow over the form and swell in shadow, that the crossing layer keeps to deep shade, that a print finishes and matches the relief's tone, that it heals after a change or an undo, that the newest lines are the first to be lifted, and that the tools and the tour work.
+
+rules.tests plays at random, and measures the gap, the forks, the order of new lines, the lag, the allowance and the ink. app.tests looks in the GPU's picture for the clay, both layers, seeds, burins, lamp, brush, pot and loupe, and tries two fingers at once and a GPU that's lost in the middle of a stroke. The page has only been run on Chromium's software GPU, with simulated fingers.
 
 ## The code
 It's in site/src.
