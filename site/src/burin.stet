@@ -28,7 +28,7 @@ pub type Burin {
 pub fn setting_out(seed: Seed, number: Int, design: Design, plate: Plate) -> List<Burin> {
   claim result.size <= 2 and every burin in result { burin.starts(seed, number) }
 
-  // It sets out each way that the design has a first cut and the plate would take it.
+  // A line does start if, either way, the design has a first cut that the plate would take.
   claim if not is_covered(seed, plate)
       and design.width_at(seed.layer, seed.level, place_of(seed.at)) is some(width) {
     spec along = design.field_at(seed.layer, place_of(seed.at)).along()
@@ -97,6 +97,10 @@ pub fn Burin.next_cut(self, design: Design, now: Int) -> Cut? {
 pub fn Burin.make(edit self, next: Cut, design: Design, edit plate: Plate) -> Outcome {
   // A burin only ever lengthens its own line, from where it stands.
   proved require next.line == @line and next.from == @at
+  claim before Plate.carve(_, made) {
+    made.line == next.line and made.from == next.from and made.to == next.to
+  }
+
   claim @line == old @line and @at == if result == :carved { next.to } else { old @at }
   claim plate.pot >= old plate.pot - next.swell.ink()
   claim every count: Int {

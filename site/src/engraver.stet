@@ -207,8 +207,8 @@ fn Engraver.start_line(edit self, design: Design) {
   spec busy = (old @burins).size
   claim if waiting.is_empty() { @burins.size == busy and @seedbed.waiting.is_empty() }
 
-  // Just one seed is used up, and no other was missing more darkness. Every burin that has room to
-  // set out from it does, in the seed's own layer.
+  // Just one seed is used up, and no other was missing more darkness. If it has room, its line
+  // starts there, in the seed's own layer.
   claim if not waiting.is_empty() {
     any chosen in waiting {
       is_permutation(@seedbed.waiting + [chosen], waiting)
