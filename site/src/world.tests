@@ -161,6 +161,18 @@ test "undo takes back a change of subject, and then a whole stroke" {
   expect world.design.relief.at(cheek) == untouched and not world.can_undo()
 }
 
+test "an undo or a change of subject in the middle of a stroke ends the stroke" {
+  (input, subject) =
+    each((Input.undo, Subject.portrait), (Input.choose_subject(:shell), Subject.shell))
+  var world = World()
+  world.handle(:press(cheek))
+  run_for(edit world, 30)
+  world.handle(input)
+  run_for(edit world, 30)
+  world.handle(:release)
+  expect world.design.relief.at(cheek) == subject.sculpt().at(cheek)
+}
+
 // A line that has been cut again has its joints in new places.
 fn has_line_along(world: World, made: Cut) -> Bool {
   world.engraver.plate.has_cut_near(
