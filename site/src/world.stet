@@ -56,6 +56,8 @@ pub type World {
 }
   // No change to the clay or the lamp goes unnoticed: each need is right, or is due for review.
   claim @engraver.keeps_up_with(@design)
+  // A brush never works the clay when there's no step for Undo to take back.
+  claim if @grip is :brush(_) { @can_undo() }
   // Nothing adds ink beyond the slider's share of it.
   claim @engraver.allowance * 100 == supply * @settings.ink_percent
   claim every method except [set] {

@@ -1,0 +1,63 @@
+// Gives the world inputs in any order, however hasty, and expects what README.md says of the tools.
+import shading { Vec2, vec2 }
+import ./lay { Pattern }
+import ./relief { Relief }
+import ./subjects { Subject }
+import ./tools { Tool }
+import ./world { Settings, World }
+
+// Places run from 0 to 255 across the middle of the plate.
+type Place = (u8, u8)
+type Radius = Int where 14 <= it <= 200
+type Frames = Int where 1 <= it <= 20
+
+type Act =
+  | press(Tool, Radius, Place)
+  | move(Place)
+  | release
+  | wait(Frames)
+  | undo
+  | wipe
+  | subject(Subject)
+  | pattern(Pattern)
+
+fn on_plate(place: Place) -> Vec2 { vec2(F32(place.0), F32(place.1)) * 2 + 225 }
+
+fn perform(edit bench: World, act: Act) {
+  match act {
+    :press(tool, brush_radius, place) => {
+      bench.set(Settings { tool, brush_radius })
+      bench.handle(:press(on_plate(place)))
+    }
+    :move(place) => bench.handle(:move(on_plate(place)))
+    :release => bench.handle(:release)
+    :wait(frames) => for _ in 0..frames { bench.step(4) }
+    :undo => bench.handle(:undo)
+    :wipe => bench.handle(:wipe)
+    :subject(chosen) => bench.handle(:choose_subject(chosen))
+    :pattern(chosen) => bench.handle(:choose_pattern(chosen))
+  }
+}
+
+// The clay is too large to print when a test fails.
+fn has_clay(bench: World, clay: Relief) -> Bool { bench.design.relief == clay }
+
+test "the clay only changes in steps, and Undo takes back just the latest" (acts: [Act; 12]) {
+  set_time_limit(5m)
+  var bench = World(), earlier = List<Relief>(), is_in_stroke = false
+  for act in acts {
+    (before, version) = (copy bench.design.relief, bench.relief_version)
+    perform(edit bench, act)
+    match act {
+      :undo => expect has_clay(bench, earlier.pop() else before)
+      :press(_, _, _) | :subject(_) if bench.relief_version > version => {
+        earlier.push(before)
+        is_in_stroke = true
+      }
+      else => expect is_in_stroke or has_clay(bench, before)
+    }
+
+    if act is :release | :undo | :subject(_) { is_in_stroke = false }
+    expect bench.can_undo() == (earlier.size > 0)
+  }
+}
