@@ -57,7 +57,7 @@ pub type World {
   // No change to the clay or the lamp goes unnoticed: each need is right, or is due for review.
   claim @engraver.keeps_up_with(@design)
   // A brush never works the clay when there's no step for Undo to take back.
-  claim if @grip is :brush(_) { @can_undo() }
+  claim @history.max_steps > 0 and if @grip is :brush(_) { @can_undo() }
   // Nothing adds ink beyond the slider's share of it.
   claim @engraver.allowance * 100 == supply * @settings.ink_percent
   claim every method except [set] {
@@ -126,6 +126,7 @@ fn World.wash_wanted(self) -> F32 {
 
 // Blank clay is left bare, to be shaped before it's engraved.
 fn World.choose_subject(edit self, subject: Subject) {
+  @end_stroke()
   @subject = subject
   @design.replace_relief(subject.sculpt())
   @relief_version += 1
@@ -143,8 +144,14 @@ pub fn World.can_undo(self) -> Bool { @history.can_undo() }
 
 fn World.remember_clay(edit self) { @history.record((@subject, @design.relief)) }
 
+// A stroke belongs to the clay that it began on, so it ends if that's replaced.
+fn World.end_stroke(edit self) {
+  if @grip is :brush(_) { @grip = :nothing }
+}
+
 // Only the clay goes back. The engraver then mends the lines, as she does after any change.
 fn World.undo(edit self) {
+  @end_stroke()
   var clay = (copy @subject, copy @design.relief)
   if not @history.undo(edit clay) { return }
   @subject = clay.0
@@ -158,8 +165,8 @@ fn World.press(edit self, at: Vec2) {
   if @settings.tool == :lamp or (at - @design.lamp).length() < lamp_handle {
     @grip = :lamp
   } else if @settings.tool.is_brush {
-    @grip = :brush(at)
     @remember_clay()
+    @grip = :brush(at)
 
     // Even the quickest click leaves a mark.
     @dab(at, 8)
@@ -192,7 +199,10 @@ fn World.follow_pointer(edit self, steps: Int) {
   match @grip {
     :nothing => {}
     :lamp => @move_lamp(at)
-    :brush(last_dab) => @brush(last_dab, at, steps)
+    :brush(last_dab) => {
+      @grip = :brush(at)
+      @brush(last_dab, at, steps)
+    }
   }
 }
 
@@ -216,8 +226,6 @@ fn World.brush(edit self, from: Vec2, to: Vec2, steps: Int) {
     @tiles_brushed += 1
     @engraver.retouch(under_brush[@tiles_brushed % under_brush.size], @design)
   }
-
-  @grip = :brush(to)
 }
 
 fn World.dab(edit self, at: Vec2, pressure: F32) {
