@@ -79,6 +79,14 @@ test "a wiped plate waits for a tap, and the first line starts there" {
   expect world.engraver.burins.all(tip => (oval.place_of(tip.at) - cheek).length() < 4)
 }
 
+test "a tap at a steep edge, or just inside the rim, starts a line close by" {
+  at = each(vec2(528, 698), vec2(306, 210), vec2(480, 15))
+  var world = World()
+  world.handle(:wipe)
+  hold(edit world, :engrave, at, 0)
+  expect world.engraver.burins.any(tip => (oval.place_of(tip.at) - at).length() < 8)
+}
+
 test "a tap on a busy plate starts a line there too" {
   var world = World()
   run_for(edit world, 900)
