@@ -1,6 +1,8 @@
 // Gives the world inputs in any order, however hasty, and expects what README.md says of the tools.
+import random
 import shading { Vec2, vec2 }
 import ./lay { Pattern }
+import ./oval
 import ./relief { Relief }
 import ./subjects { Subject }
 import ./tools { Tool }
@@ -59,5 +61,32 @@ test "the clay only changes in steps, and Undo takes back just the latest" (acts
 
     if act is :release | :undo | :subject(_) { is_in_stroke = false }
     expect bench.can_undo() == (earlier.size > 0)
+  }
+}
+
+fn starts_line_near(edit bench: World, at: Vec2) -> Bool {
+  number = bench.engraver.lines_started
+  bench.handle(:press(at))
+  bench.handle(:release)
+  bench.engraver.burins.any(
+    tip => tip.line.number == number and (oval.place_of(tip.at) - at).length() < 25
+  )
+}
+
+test "whatever has been done to the clay, a tap anywhere in the oval starts a line there" (
+  acts: [Act; 8],
+  seed: u32,
+) {
+  set_time_limit(5m)
+  var bench = World(), rng = random.new(seed)
+  for act in acts { perform(edit bench, act) }
+  bench.handle(:release)
+  bench.set(Settings { tool: :engrave })
+  for _ in 0..300 {
+    at = vec2(F32(rng.float()), F32(rng.float())) * 960
+
+    // A press on the lamp picks it up.
+    if not oval.contains(at) or (at - bench.design.lamp).length() < 43 { continue }
+    expect starts_line_near(edit bench, at)
   }
 }
