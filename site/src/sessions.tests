@@ -69,7 +69,7 @@ fn starts_line_near(edit bench: World, at: Vec2) -> Bool {
   bench.handle(:press(at))
   bench.handle(:release)
   bench.engraver.burins.any(
-    tip => tip.line.number == number and (oval.place_of(tip.at) - at).length() < 25
+    tip => tip.line.number == number and (oval.place_of(tip.at) - at).length() < 15
   )
 }
 

@@ -1,5 +1,5 @@
 // Lines sow the seeds of other lines beside themselves.
-import shading { Vec2 }
+import shading { Vec2, direction }
 import ./burin
 import ./cut { Cut, Layer }
 import ./design { Design }
@@ -12,6 +12,27 @@ import ./tiles { tile_of }
 // whole form before later ones fill it in.
 const far_throws = [6, -6, 21, -21]
 const near_throws = [1, -1, 9, -9]
+
+const places_tried = 1000
+const golden_angle: F32 = 2.4
+
+// Where the contours spread out, a guess can slide a long way before it settles on one.
+const farthest_slide: F32 = 6
+
+// The nearest contour may be crowded out by a steep edge, or run outside the oval. So this looks
+// ever farther from a tap, for a seed whose line can start.
+pub fn seed_for_tap(place: Vec2, reach: F32, design: Design, plate: Plate) -> Seed? {
+  for k in 0..places_tried {
+    // The places spiral outward as a sunflower's seeds do, so they cover the circle evenly.
+    distance = reach * (F32(k) / F32(places_tried)).sqrt()
+    guess = place + direction(F32(k) * golden_angle) * distance
+    seed = design.seed_near(guess) else continue
+    if (place_of(seed.at) - guess).length() > farthest_slide { continue }
+    if burin.has_room_at(seed, design, plate) { return seed }
+  }
+
+  none
+}
 
 pub fn sow_beside(
   parent: Cut,

@@ -7,6 +7,7 @@ import ./lay { Pattern }
 import ./oval
 import ./plate { supply }
 import ./relief { Relief }
+import ./sowing
 import ./subjects { Subject }
 import ./tools { Tool }
 import ./tour { Tour, lamp_home }
@@ -176,8 +177,9 @@ fn World.press(edit self, at: Vec2) {
 }
 
 fn World.begin_at(edit self, place: Vec2) {
-  seed = @design.seed_near(place) else return
+  if not oval.contains(place) { return }
   @engraver.burnish(place, clearing_radius)
+  seed = sowing.seed_for_tap(place, clearing_radius, @design, @engraver.plate) else return
   @engraver.begin_at(seed, @design)
 }
 
