@@ -217,6 +217,24 @@ test "after an undo, the lines grow back over the old clay" {
   expect (world.engraver.plate.ink() - before).abs() < before / 500
 }
 
+test "after blank clay is undone, the print grows back" {
+  var world = World()
+  run_for(edit world, 200)
+  world.handle(:choose_subject(:blank))
+  run_for(edit world, 60)
+  world.handle(:undo)
+  run_for(edit world, 400)
+  expect world.engraver.plate.ink() > 100_000
+}
+
+test "a print still grows if a brush takes the clay from under its first line" {
+  var world = World()
+  world.set(Settings { brush_radius: 200 })
+  hold(edit world, :raise, first_tap, 60)
+  run_for(edit world, 400)
+  expect world.engraver.plate.ink() > 100_000
+}
+
 test "a tap still makes a line when the ink is spent" {
   var world = World()
   world.set(Settings { ink_percent: 3 })
