@@ -64,6 +64,9 @@ test "the clay only changes in steps, and Undo takes back just the latest" (acts
   }
 }
 
+// A press there picks the lamp up, whatever the tool.
+fn is_on_lamp(bench: World, at: Vec2) -> Bool { (at - bench.design.lamp).length() < 42 }
+
 fn starts_line_near(edit bench: World, at: Vec2) -> Bool {
   number = bench.engraver.lines_started
   bench.handle(:press(at))
@@ -84,9 +87,27 @@ test "whatever has been done to the clay, a tap anywhere in the oval starts a li
   bench.set(Settings { tool: :engrave })
   for _ in 0..300 {
     at = vec2(F32(rng.float()), F32(rng.float())) * 960
-
-    // A press on the lamp picks it up.
-    if not oval.contains(at) or (at - bench.design.lamp).length() < 43 { continue }
-    expect starts_line_near(edit bench, at)
+    if oval.contains(at) and not is_on_lamp(bench, at) { expect starts_line_near(edit bench, at) }
   }
+}
+
+test "the plate stays bare if it's waiting for a tap, and otherwise lines grow" (acts: [Act; 8]) {
+  set_time_limit(5m)
+  var bench = World(), is_wiped = false, has_begun = true
+  for act in acts {
+    perform(edit bench, act)
+    match act {
+      :wipe => (is_wiped, has_begun) = (true, false)
+      :subject(chosen) => (is_wiped, has_begun) = (false, chosen != :blank)
+      :pattern(_) => (is_wiped, has_begun) = (false, true)
+      :press(:engrave, _, place) if not is_on_lamp(bench, on_plate(place)) =>
+        (is_wiped, has_begun) = (false, true)
+      :undo if not is_wiped and bench.subject != :blank => has_begun = true
+      else => {}
+    }
+  }
+
+  bench.handle(:release)
+  perform(edit bench, :wait(20))
+  expect bench.engraver.plate.tiles.any(tile => tile.cuts.size > 0) == has_begun
 }
