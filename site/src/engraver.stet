@@ -184,6 +184,12 @@ pub fn Engraver.is_at_rest(self) -> Bool {
     and (@seedbed.waiting.is_empty() or not @has_ink_to_spare())
 }
 
+pub fn Engraver.has_nothing_to_grow_from(self) -> Bool {
+  @burins.is_empty()
+    and @seedbed.waiting.is_empty()
+    and @plate.tiles.all(tile => tile.cuts.is_empty())
+}
+
 pub fn Engraver.has_ink_to_spare(self) -> Bool { @ink_to_spend() >= dregs }
 
 pub fn Engraver.is_sketching(self) -> Bool { @lines_started < first_strokes and @burins.size > 0 }

@@ -39,6 +39,9 @@ pub type Input =
 
 type Grip = nothing | lamp | brush(last_dab: Vec2)
 
+// Where the print was begun, or else why it's waiting for a tap.
+type Start = tapped(Vec2) | wiped | blank_clay
+
 // `now` counts steps. `relief_version` goes up at each change, so that the GPU's copy can follow.
 // `wash` is how strongly the clay shows under the lines, from 0 to 1.
 pub type World {
@@ -53,6 +56,7 @@ pub type World {
   tour: Tour? = Tour(),
   history: undo.History<(Subject, Relief)> = undo.History.new(max_steps: 12),
   grip: Grip = :nothing,
+  start: Start = :wiped,
   tiles_brushed: Size = 0,
 }
   // No change to the clay or the lamp goes unnoticed: each need is right, or is due for review.
@@ -91,7 +95,10 @@ pub fn World.handle(edit self, input: Input) {
       @grip = :nothing
     }
     :leave => @pointer = none
-    :wipe => @engraver.wipe(@design)
+    :wipe => {
+      @engraver.wipe(@design)
+      @start = :wiped
+    }
     :undo => @undo()
     :choose_subject(subject) => {
       @remember_clay()
@@ -106,6 +113,9 @@ pub fn World.handle(edit self, input: Input) {
 pub fn World.step(edit self, steps: Int = 1) {
   if steps == 0 { return }
   @follow_pointer(steps)
+
+  // Only lines sow seeds, so a print that has lost them all has to be begun again.
+  if @start is :tapped(place) and @engraver.has_nothing_to_grow_from() { @begin_at(place) }
   @engraver.go_on_reviewing(
     tiles_reviewed_in_a_frame / if @grip is :brush(_) { 3 } else { 1 },
     @design,
@@ -132,7 +142,7 @@ fn World.choose_subject(edit self, subject: Subject) {
   @design.replace_relief(subject.sculpt())
   @relief_version += 1
   @engraver.wipe(@design)
-  if subject != :blank { @begin_at(first_tap) }
+  if subject == :blank { @start = :blank_clay } else { @begin_at(first_tap) }
 }
 
 fn World.choose_pattern(edit self, pattern: Pattern) {
@@ -159,6 +169,7 @@ fn World.undo(edit self) {
   @design.replace_relief(clay.1)
   @relief_version += 1
   @engraver.review()
+  if @start is :blank_clay and @subject != :blank { @begin_at(first_tap) }
 }
 
 fn World.press(edit self, at: Vec2) {
@@ -178,6 +189,7 @@ fn World.press(edit self, at: Vec2) {
 
 fn World.begin_at(edit self, place: Vec2) {
   if not oval.contains(place) { return }
+  @start = :tapped(place)
   @engraver.burnish(place, clearing_radius)
   seed = sowing.seed_for_tap(place, clearing_radius, @design, @engraver.plate) else return
   @engraver.begin_at(seed, @design)
