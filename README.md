@@ -5,12 +5,21 @@ A banknote whose picture engraves itself. Lines grow across a soft clay relief, 
     stet test     # runs the tests, which take a few minutes
     stet prove    # proves the claims
 
-- **Raise, Dent, Smooth** and **Darken** work the clay. The lines under the brush go back to the pot, and grow again over the new shape. **Undo** takes a stroke back.
+## Open questions for the owner
+1. **May the order of new lines lag a second behind the lamp and the clay?** It does today, which falls short of rule 2. After one move of the lamp, 15 of the next 18 lines began at a seed that wasn't the neediest, by up to a fifth. Measuring every tile at each change makes the rule exact, and can be proved, but a brush then took 30 ms a frame in place of 13. The other way is to start no lines during a drag.
+2. **Should a drawing be safer?** Nothing is kept after a reload, and there's no Redo. Undo keeps 12 steps, and even a click in the margin uses one. So a drawing that's replaced by another subject is gone 12 clicks later.
+3. **Should the keyboard be able to shape the clay?** It can work the controls, but brushing, tapping, the lamp and the loupe all need a pointer.
+4. **Should a tap go ahead of the neediest seed?** It does today, as an exception to rule 2.
+5. **Should a new pattern wait for a tap on a bare plate?** Today it starts engraving at once, even after Wipe or on blank clay.
+6. **Is it enough that an undo gives nearly the same print?** It puts back the clay, and the lines grow over it afresh. Up to one cut in 400 doesn't come back, in short stretches at steep edges.
+
+## Using it
+- **Raise, Dent, Smooth** and **Darken** work the clay. The lines under the brush go back to the pot, and grow again over the new shape. **Undo** takes back a stroke or a change of subject. An undo or a new subject ends any stroke that's under way.
 - **Drag the lamp,** with any tool, and the lines swell and thin to follow it.
-- **Engrave** starts a line where you tap. **Wipe** returns all the ink, and waits for a tap.
+- **Engrave** clears a small circle where you tap in the oval, and starts a line there, or close by. **Wipe** returns all the ink, and waits for a tap. So does blank clay. Any other print that loses all its lines begins again by itself.
 - **Ink to spend** takes the print back to a few telling strokes, or on to a full one.
 - The **Loupe** shows the lines close up. Orange lines are still wet, and orange dots are waiting seeds.
-- Start from a portrait, an ammonite, fruit, hills or blank clay, in ruled lines, waves or rings. Until it's touched, the page tours these by itself. Nothing is kept after a reload.
+- Start from a portrait, an ammonite, fruit, hills or blank clay, in ruled lines, waves or rings. Until it's touched, the page tours these by itself.
 
 ## The rules, and what's proved
 A line is a chain of short cuts, measured in whole grains. The plate is 15,360 grains across.
@@ -24,7 +33,7 @@ A line is a chain of short cuts, measured in whole grains. The plate is 15,360 g
    - It's proved that each turn uses up just the neediest seed, and that any line which it starts is on that seed's spot, layer and contour (engraver.stet, seeds.stet).
    - It's proved that the seed does start a line if the design has a first cut there, the plate has room for that cut, and no line runs through the seed already (burin.stet). Otherwise it may be dropped.
    - No line starts anywhere else. The compiler checks that only burins cut the plate, and that only that one function sets them out (app.stet). It's proved that a burin only cuts on from where it stands.
-   - A tap is the only waiting seed while its line starts. It's proved that the other seeds are then waiting just as before.
+   - A tap is the only waiting seed while its line starts. It's proved that the other seeds are then waiting just as before. That a tap finds a seed close by is only tested.
    - It's proved that what each tile wants matches the clay and the lamp, unless that tile is due to be reviewed (world.stet). How soon its turn comes is only tested: within 54 frames, or 160 while a brush is held. That's about one second or three, and longer on a machine that draws fewer than 60 frames a second. Until then, a seed is judged by its tile's old need.
    - Working out a tile's need from the light is only tested. So are where seeds are sown, where the design puts a cut, and that turns keep coming until the print is done.
 3. **Ink on the plate plus ink in the pot stays constant,** and the pot is never overdrawn.
@@ -32,14 +41,16 @@ A line is a chain of short cuts, measured in whole grains. The plate is 15,360 g
    - It's proved that the two percentages for the page are the true ones, to the nearest whole number, and add up to 100 (report.stet). That the page shows them is only tested.
    - It's proved that nothing adds ink beyond the slider's allowance, whatever a brush or the lamp does (world.stet). When the slider is pulled down, the plate is over it until enough lines have been lifted. That they are is only tested.
 
+It's also proved that a brush is only ever held while Undo has a step to take back (world.stet). That it's the right step is only tested.
+
 The proofs are about calls that return. Indexes and sums that aren't proved safe are checked as the page runs. The proofs stop short of the picture: a tile whose cuts change is proved to get a later version, but sending it to the GPU and drawing it are only tested.
 
-The brief leaves some cases open, and these are the choices made. A seed that has been crowded out is dropped when its turn comes. A tap goes ahead of the seeds that were waiting. If the shade deepens when the allowance is spent, the newest lines are lifted to pay for it. Undo puts back the clay, and the lines grow over it afresh, so a few short stretches at steep edges may differ. A second finger is ignored while the first is down. The note's green ornament was printed beforehand, and uses none of the ink.
+The brief leaves some cases open, and these are the choices made. A seed that has been crowded out is dropped when its turn comes. A tile keeps just one seed for each contour. If the shade deepens when the allowance is spent, the newest lines are lifted to pay for it. A second finger is ignored while the first is down. The note's green ornament was printed beforehand, and uses none of the ink.
 
 ## What's only tested
 Everything about the relief, the light and the picture: that lines bow over the form and swell in shadow, that the crossing layer keeps to deep shade, that a print finishes and matches the relief's tone, that it heals after a change or an undo, that the newest lines are the first to be lifted, and that the tools and the tour work.
 
-rules.tests plays at random, and measures the gap, the forks, the order of new lines, the lag, the allowance and the ink. app.tests looks in the GPU's picture for the clay, both layers, seeds, burins, lamp, brush, pot and loupe, and tries two fingers at once and a GPU that's lost in the middle of a stroke. The page has only been run on Chromium's software GPU, with simulated fingers.
+rules.tests plays at random, and measures the gap, the forks, the order of new lines, the lag, the allowance and the ink. sessions.tests gives inputs in any order, and checks Undo, taps all over the oval, and when the plate is left bare. app.tests looks in the GPU's picture for the clay, both layers, seeds, burins, lamp, brush, pot and loupe, and tries two fingers at once and a GPU that's lost in the middle of a stroke. The page has only been run on Chromium's software GPU, with simulated fingers.
 
 ## The code
 It's in site/src.
