@@ -5,13 +5,11 @@ A banknote whose picture engraves itself. Lines grow across a soft clay relief, 
     stet test     # runs the tests, which take a few minutes
     stet prove    # proves the claims
 
-## Open questions for the owner
-1. **May the order of new lines lag a second behind the lamp and the clay?** It does today, which falls short of rule 2. After one move of the lamp, 15 of the next 18 lines began at a seed that wasn't the neediest, by up to a fifth. Measuring every tile at each change makes the rule exact, and can be proved, but a brush then took 30 ms a frame in place of 13. The other way is to start no lines during a drag.
-2. **Should a drawing be safer?** Nothing is kept after a reload, and there's no Redo. Undo keeps 12 steps, and even a click in the margin uses one. So a drawing that's replaced by another subject is gone 12 clicks later.
-3. **Should the keyboard be able to shape the clay?** It can work the controls, but brushing, tapping, the lamp and the loupe all need a pointer.
-4. **Should a tap go ahead of the neediest seed?** It does today, as an exception to rule 2.
-5. **Should a new pattern wait for a tap on a bare plate?** Today it starts engraving at once, even after Wipe or on blank clay.
-6. **Is it enough that an undo gives nearly the same print?** It puts back the clay, and the lines grow over it afresh. Up to one cut in 400 doesn't come back, in short stretches at steep edges.
+## What the owner has settled
+- Twelve steps of Undo are enough. There's no Redo, and nothing is kept after a reload.
+- Shaping the clay needs a pointer.
+- A tap goes ahead of every waiting seed.
+- Nearly the same print after Undo is enough. Up to one cut in 400 doesn't come back, in short stretches at steep edges.
 
 ## Using it
 - **Raise, Dent, Smooth** and **Darken** work the clay. The lines under the brush go back to the pot, and grow again over the new shape. **Undo** takes back a stroke or a change of subject. An undo or a new subject ends any stroke that's under way.
