@@ -135,6 +135,26 @@ test "blank clay is flat, and waits for a tap" {
   expect world.engraver.plate.pot == supply and world.design.relief.at(cheek).height == 0
 }
 
+test "a new pattern waits for a tap on blank clay, and on a wiped plate" {
+  var world = World()
+  world.handle(:choose_subject(:blank))
+  world.handle(:choose_pattern(:waves))
+  run_for(edit world, 600)
+  expect world.engraver.plate.pot == supply and world.engraver.lines_started == 0
+
+  hold(edit world, :raise, cheek, 30)
+  hold(edit world, :engrave, cheek, 300)
+  expect world.design.pattern == :waves and world.engraver.plate.ink() > 10_000
+  expect cuts_unlike(world, world.design) == 0
+
+  world.handle(:wipe)
+  world.handle(:choose_pattern(:rings))
+  run_for(edit world, 600)
+  expect world.engraver.plate.pot == supply and world.engraver.lines_started == 0
+  hold(edit world, :engrave, cheek, 300)
+  expect world.design.pattern == :rings and world.engraver.plate.ink() > 10_000
+}
+
 test "left alone, it swings the lamp and goes on to the next subject, and a hover doesn't stop it" {
   set_time_limit(5m)
   var world = World()
