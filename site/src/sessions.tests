@@ -99,7 +99,6 @@ test "the plate stays bare if it's waiting for a tap, and otherwise lines grow" 
     match act {
       :wipe => (is_wiped, has_begun) = (true, false)
       :subject(chosen) => (is_wiped, has_begun) = (false, chosen != :blank)
-      :pattern(_) => (is_wiped, has_begun) = (false, true)
       :press(:engrave, _, place) if not is_on_lamp(bench, on_plate(place)) =>
         (is_wiped, has_begun) = (false, true)
       :undo if not is_wiped and bench.subject != :blank => has_begun = true
