@@ -145,10 +145,11 @@ fn World.choose_subject(edit self, subject: Subject) {
   if subject == :blank { @start = :blank_clay } else { @begin_at(first_tap) }
 }
 
+// A plate that's waiting for a tap goes on waiting.
 fn World.choose_pattern(edit self, pattern: Pattern) {
   @design.pattern = pattern
   @engraver.wipe(@design)
-  @begin_at(first_tap)
+  if @start is :tapped(_) { @begin_at(first_tap) }
 }
 
 pub fn World.can_undo(self) -> Bool { @history.can_undo() }
