@@ -189,6 +189,36 @@ test "undo takes back a change of subject, and then a whole stroke" {
   expect world.design.relief.at(cheek) == untouched and not world.can_undo()
 }
 
+const margin = vec2(-300, 800)
+
+// The clay is too large to print when a test fails.
+fn has_clay_of(world: World, subject: Subject) -> Bool { world.design.relief == subject.sculpt() }
+
+test "clicks in the margin change no clay, and use no Undo step" {
+  var world = World()
+  hold(edit world, :raise, margin, 2)
+  expect not world.can_undo() and has_clay_of(world, :portrait)
+
+  world.handle(:choose_subject(:fruit))
+  for _ in 0..12 { hold(edit world, :raise, margin, 2) }
+  world.handle(:undo)
+  expect has_clay_of(world, :portrait)
+}
+
+test "a stroke that runs in from the margin is one step, even if it goes out and comes back" {
+  var world = World()
+  world.handle(:press(margin))
+  for at in [oval.center, margin, cheek][..each(1, 3)] {
+    world.handle(:move(at))
+    run_for(edit world, 5)
+  }
+
+  world.handle(:release)
+  expect not has_clay_of(world, :portrait)
+  world.handle(:undo)
+  expect has_clay_of(world, :portrait) and not world.can_undo()
+}
+
 test "an undo or a change of subject in the middle of a stroke ends the stroke" {
   (input, subject) =
     each((Input.undo, Subject.portrait), (Input.choose_subject(:shell), Subject.shell))
