@@ -1,6 +1,6 @@
 // Gives the world inputs in any order, however hasty, and expects what README.md says of the tools.
 import random
-import shading { Vec2, vec2 }
+import shading { Vec2, direction, vec2 }
 import ./lay { Pattern }
 import ./oval
 import ./relief { Relief }
@@ -62,6 +62,38 @@ test "the clay only changes in steps, and Undo takes back just the latest" (acts
     if act is :release | :undo | :subject(_) { is_in_stroke = false }
     expect bench.can_undo() == (earlier.size > 0)
   }
+}
+
+// The place that's this far straight out from the rim. `turn` runs from 0 to 255 round the oval.
+fn outside_rim(turn: u8, distance: F32) -> Vec2 {
+  way = direction(F32(turn) / 256 * 6.2832)
+  vec2(480, 480) + way * vec2(400, 466) + (way / vec2(400, 466)).normalize_or_zero() * distance
+}
+
+// At each of three places, the brush either just reaches the oval or falls short of it.
+test "a stroke is one step if its brush reaches the oval, and otherwise changes nothing" (
+  brush_radius: Radius,
+  turn: u8,
+  gaps: [u8; 3],
+  reaches_at: [Bool; 3],
+) {
+  set_time_limit(5m)
+  var bench = World()
+  bench.set(Settings { tool: :lamp })
+  bench.handle(:press(oval.center))
+  bench.handle(:release)
+  bench.set(Settings { tool: each(Tool.raise, Tool.darken), brush_radius })
+  before = copy bench.design.relief
+  for k, gap in gaps {
+    at = outside_rim(turn, F32(brush_radius) + if reaches_at[k] { -0.5 } else { 0.5 + F32(gap) })
+    bench.handle(if k == 0 { :press(at) } else { :move(at) })
+    bench.step()
+  }
+
+  bench.handle(:release)
+  expect bench.can_undo() == reaches_at.has(true)
+  bench.handle(:undo)
+  expect has_clay(bench, before) and not bench.can_undo()
 }
 
 // A press there picks the lamp up, whatever the tool.
