@@ -12,7 +12,7 @@ A banknote whose picture engraves itself. Lines grow across a soft clay relief, 
 - Nearly the same print after Undo is enough. Up to one cut in 400 doesn't come back, in short stretches at steep edges.
 
 ## Using it
-- **Raise, Dent, Smooth** and **Darken** work the clay. The lines under the brush go back to the pot, and grow again over the new shape. **Undo** takes back a stroke or a change of subject. An undo or a new subject ends any stroke that's under way.
+- **Raise, Dent, Smooth** and **Darken** work the clay. The lines under the brush go back to the pot, and grow again over the new shape. **Undo** takes back a stroke or a change of subject. An undo or a new subject ends any stroke that's under way. A brush does nothing while it's clear of the oval, so a stroke that stays in the margin uses no step.
 - **Drag the lamp,** with any tool, and the lines swell and thin to follow it.
 - **Engrave** clears a small circle where you tap in the oval, and starts a line there, or close by. **Wipe** returns all the ink, and waits for a tap. So does blank clay. A new pattern leaves such a plate waiting, and starts any other print again. A print that loses all its lines begins again by itself.
 - **Ink to spend** takes the print back to a few telling strokes, or on to a full one.
@@ -39,7 +39,7 @@ A line is a chain of short cuts, measured in whole grains. The plate is 15,360 g
    - It's proved that the two percentages for the page are the true ones, to the nearest whole number, and add up to 100 (report.stet). That the page shows them is only tested.
    - It's proved that nothing adds ink beyond the slider's allowance, whatever a brush or the lamp does (world.stet). When the slider is pulled down, the plate is over it until enough lines have been lifted. That they are is only tested.
 
-It's also proved that a brush is only ever held while Undo has a step to take back (world.stet). That it's the right step is only tested.
+It's also proved that a brush only ever changes the clay while Undo has a step to take back (world.stet, app.stet). That it's the right step, and that a stroke in the margin uses none, are only tested.
 
 The proofs are about calls that return. Indexes and sums that aren't proved safe are checked as the page runs. The proofs stop short of the picture: a tile whose cuts change is proved to get a later version, but sending it to the GPU and drawing it are only tested.
 

@@ -17,6 +17,19 @@ pub fn distance(at: Vec2) -> F32 {
 
 pub fn contains(at: Vec2) -> Bool { ((at - center) / radii).length_squared() < 1 }
 
+// Whether any of the oval is within `reach` of a place. `distance` is too rough for this, so it
+// closes in on the nearest place on the rim, which is `away * squares / (squares + pull)`.
+pub fn is_within(reach: F32, at: Vec2) -> Bool {
+  if contains(at) { return true }
+  (away, squares) = (at - center, radii * radii)
+  var pull: F32 = 0
+  for _ in 0..6 {
+    pull += ((away * radii / (squares + pull)).length() - 1) * (radii.x * radii.y + pull)
+  }
+
+  (away * pull / (squares + pull)).length() < reach
+}
+
 pub fn point_at(at: Vec2) -> Point {
   Point {
     x: (at.x * grains_per_unit).round().to_int_clamped(0, plate_grains - 1),

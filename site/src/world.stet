@@ -37,7 +37,8 @@ pub type Input =
   | choose_subject(Subject)
   | choose_pattern(Pattern)
 
-type Grip = nothing | lamp | brush(last_dab: Vec2)
+// A stroke only becomes a step for Undo once its brush has reached the oval.
+type Grip = nothing | lamp | brush(last_dab: Vec2, is_a_step: Bool)
 
 // Where the print was begun, or else why it's waiting for a tap.
 type Start = tapped(Vec2) | wiped | blank_clay
@@ -61,8 +62,8 @@ pub type World {
 }
   // No change to the clay or the lamp goes unnoticed: each need is right, or is due for review.
   claim @engraver.keeps_up_with(@design)
-  // A brush never works the clay when there's no step for Undo to take back.
-  claim @history.max_steps > 0 and if @grip is :brush(_) { @can_undo() }
+  // A stroke that has reached the oval always has a step for Undo to take back.
+  claim @history.max_steps > 0 and if @grip is :brush(_, true) { @can_undo() }
   // Nothing adds ink beyond the slider's share of it.
   claim @engraver.allowance * 100 == supply * @settings.ink_percent
   claim every method except [set] {
@@ -117,7 +118,7 @@ pub fn World.step(edit self, steps: Int = 1) {
   // Only lines sow seeds, so a print that has lost them all has to be begun again.
   if @start is :tapped(place) and @engraver.has_nothing_to_grow_from() { @begin_at(place) }
   @engraver.go_on_reviewing(
-    tiles_reviewed_in_a_frame / if @grip is :brush(_) { 3 } else { 1 },
+    tiles_reviewed_in_a_frame / if @grip is :brush(_, _) { 3 } else { 1 },
     @design,
   )
   for _ in 0..steps {
@@ -130,7 +131,7 @@ pub fn World.step(edit self, steps: Int = 1) {
 
 // The clay fades as the lines take over its shading, and comes back while it's being worked.
 fn World.wash_wanted(self) -> F32 {
-  if @grip is :brush(_) { return 0.55 }
+  if @grip is :brush(_, _) { return 0.55 }
   done = F32(@engraver.plate.ink()) / F32(@engraver.seedbed.wanted.sum(ink => Int(ink)) + 1)
   mix(0.7, 0.1, saturate(done).sqrt())
 }
@@ -158,7 +159,7 @@ fn World.remember_clay(edit self) { @history.record((@subject, @design.relief)) 
 
 // A stroke belongs to the clay that it began on, so it ends if that's replaced.
 fn World.end_stroke(edit self) {
-  if @grip is :brush(_) { @grip = :nothing }
+  if @grip is :brush(_, _) { @grip = :nothing }
 }
 
 // Only the clay goes back. The engraver then mends the lines, as she does after any change.
@@ -178,8 +179,7 @@ fn World.press(edit self, at: Vec2) {
   if @settings.tool == :lamp or (at - @design.lamp).length() < lamp_handle {
     @grip = :lamp
   } else if @settings.tool.is_brush {
-    @remember_clay()
-    @grip = :brush(at)
+    @grip = :brush(at, false)
 
     // Even the quickest click leaves a mark.
     @dab(at, 8)
@@ -214,8 +214,8 @@ fn World.follow_pointer(edit self, steps: Int) {
   match @grip {
     :nothing => {}
     :lamp => @move_lamp(at)
-    :brush(last_dab) => {
-      @grip = :brush(at)
+    :brush(last_dab, is_a_step) => {
+      @grip = :brush(at, is_a_step)
       @brush(last_dab, at, steps)
     }
   }
@@ -244,7 +244,18 @@ fn World.brush(edit self, from: Vec2, to: Vec2, steps: Int) {
 }
 
 fn World.dab(edit self, at: Vec2, pressure: F32) {
-  tools.dab(edit @design, @settings.tool, at, F32(@settings.brush_radius), pressure)
+  // A brush never works the clay when there's no step for Undo to take back.
+  claim identical(@design, old @design) or @can_undo()
+
+  radius = F32(@settings.brush_radius)
+  if not oval.is_within(radius, at) { return }
+  :brush(last_dab, is_a_step) = @grip else return
+  if not is_a_step {
+    @remember_clay()
+    @grip = :brush(last_dab, true)
+  }
+
+  tools.dab(edit @design, @settings.tool, at, radius, pressure)
   @relief_version += 1
   @engraver.review()
 }
