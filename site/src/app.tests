@@ -1,7 +1,7 @@
 import test_tabs { BrowserTab, css, open_tab, wait }
 import ./looking {
-  brightness_at, count_along, darkest_near, finger_down_at, finger_move_to, hold_at, is_wet, look,
-  open_bench, point_at, warmth_at,
+  brightness_at, count_along, darkest_near, drag, finger_down_at, finger_move_to, hold_at, is_wet,
+  lettering_covers_lamp, look, open_bench, point_at, warmth_at,
 }
 
 with test_tabs
@@ -75,6 +75,18 @@ test "the lamp is drawn where it's dragged, and the brush's ring is round the po
   look(tab)
   expect warmth_at(tab, 146, 186) < 60 and warmth_at(tab, 1011, 811) > 150
   expect warmth_at(tab, -200, 100) > 70 and warmth_at(tab, -200, 60) < 60
+}
+
+test "no lettering covers the lamp on the title, the line number or the percentages" {
+  set_time_limit(20m)
+  tab = open_bench()
+  var lamp = (135.0, 175.0)
+  for (x, y) in [(-150.0, 150.0), (1095.0, 100.0), (1000.0, 790.0), (135.0, 175.0)] {
+    drag(tab, lamp, (x, y))
+    look(tab)
+    expect warmth_at(tab, x + 11, y + 11) > 150 and not lettering_covers_lamp(tab, x, y)
+    lamp = (x, y)
+  }
 }
 
 test "the pot goes down as far as the allowance, and is full again when the plate is wiped" {

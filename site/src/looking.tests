@@ -1,5 +1,5 @@
 // Helpers for app.tests, which point at the note and read its colors in the plate's own units.
-import test_tabs { BrowserTab, css, open_blank_tab, wait }
+import test_tabs { BoundingBox, BrowserTab, css, open_blank_tab, wait }
 
 // Drawing is slow in a test, so it's off until `look` asks for a picture.
 pub fn open_bench(width: Int = 1100, height: Int = 720) -> BrowserTab {
@@ -79,4 +79,43 @@ pub fn count_along(from_x: F64, to_x: F64, lines_down: F64, passes: fn(F64, F64)
 
 pub fn is_wet(tab: BrowserTab, x: F64, y: F64) -> Bool {
   warmth_at(tab, x, y) > 90 and brightness_at(tab, x, y) < 130
+}
+
+// A test can't read the colors of the whole page. So this asks whether any words reach the lamp's
+// disc, other than in a layer that has a hole there.
+pub fn lettering_covers_lamp(tab: BrowserTab, x: F64, y: F64) -> Bool {
+  (across, down) = pixel_of(tab, x, y)
+  (note, radius) = (tab.bounding_box(css("canvas")), pixel_of(tab, x + 21, y).0 - across)
+  disc = BoundingBox {
+    x: note.x + across - radius,
+    y: note.y + down - radius,
+    width: 2 * radius,
+    height: 2 * radius,
+  }
+
+  words = if has_hole_at(tab, x, y) {
+    ".note > :not(canvas, .lettering)"
+  } else {
+    ".note :is(h1, p)"
+  }
+
+  tab.bounding_boxes(css(words)).any(box => box.overlaps(disc))
+}
+
+// The style is like "--lamp-x: 135; --lamp-y: 175;".
+fn has_hole_at(tab: BrowserTab, x: F64, y: F64) -> Bool {
+  if tab.count(css(".lettering")) == 0 { return false }
+  style = tab.attribute(css(".lettering"), "style") else return false
+  ["--lamp-x:", across, "--lamp-y:", down] = style.replace(";", "").words().list() else return false
+  across.to_float() is some(hole_x)
+    and down.to_float() is some(hole_y)
+    and (hole_x - x).abs() < 3
+    and (hole_y - y).abs() < 3
+}
+
+pub fn drag(tab: BrowserTab, from: (F64, F64), to: (F64, F64)) {
+  point_at(tab, from.0, from.1)
+  tab.pointer_down()
+  point_at(tab, to.0, to.1)
+  tab.pointer_up()
 }
