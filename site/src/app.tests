@@ -89,6 +89,28 @@ test "no lettering covers the lamp on the title, the line number or the percenta
   }
 }
 
+// The loupe follows the pointer, so it's over the lamp whenever she goes to pick that up.
+test "the lamp is in plain sight all over a wide note or a tall one, even with the loupe" {
+  set_time_limit(20m)
+  tab = open_bench()
+  (left, top, width, height) = each((-420.0, -50.0, 1800.0, 1060.0), (0.0, -170.0, 960.0, 1500.0))
+  if height > width { tab.resize(500, 900) }
+  tab.click("Loupe")
+  var lamp = (135.0, 175.0)
+  for k in 0..36 {
+    (x, y) = (left + width * (0.05 + 0.18 * F64(k % 6)), top + height * (0.05 + 0.18 * F64(k / 6)))
+    drag(tab, lamp, (x, y))
+    if k % 12 == 0 {
+      look(tab)
+      expect warmth_at(tab, x + 11, y + 11) > 150
+    }
+
+    wait(200ms)
+    expect not lettering_covers_lamp(tab, x, y)
+    lamp = (x, y)
+  }
+}
+
 test "the pot goes down as far as the allowance, and is full again when the plate is wiped" {
   set_time_limit(20m)
   tab = open_bench()
