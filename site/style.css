@@ -24,6 +24,8 @@ main {
 .note {
   --across: 1800;
   --down: 1060;
+  --left: -420;
+  --top: -50;
   --unit: min(100cqw / var(--across), 100cqh / var(--down));
   position: relative;
   width: calc(var(--across) * var(--unit));
@@ -32,7 +34,7 @@ main {
 }
 
 @container (aspect-ratio < 0.95) {
-  .note { --across: 960; --down: 1500; }
+  .note { --across: 960; --down: 1500; --left: 0; --top: -170; }
 }
 
 canvas { display: block; width: 100%; height: 100%; touch-action: none; cursor: crosshair; }
@@ -55,8 +57,20 @@ canvas { display: block; width: 100%; height: 100%; touch-action: none; cursor: 
   .tools button { flex: 1; flex-direction: column; gap: 0; height: auto; padding: 4px 0; font-size: 12px; }
 }
 
+/* The lettering fades away round the lamp, whose rays are 48 units long. */
+.lettering {
+  position: absolute;
+  inset: 0;
+  pointer-events: none;
+  mask-image: radial-gradient(
+    circle at calc((var(--lamp-x) - var(--left)) * var(--unit)) calc((var(--lamp-y) - var(--top)) * var(--unit)),
+    transparent calc(48 * var(--unit)),
+    black calc(64 * var(--unit))
+  );
+}
+
 /* The lettering on the note, which is placed in the note's own units. */
-.note h1, .note > p:not(.alert) {
+.lettering > * {
   position: absolute;
   left: calc(var(--x) * var(--unit));
   top: calc(var(--y) * var(--unit));
@@ -69,7 +83,6 @@ canvas { display: block; width: 100%; height: 100%; touch-action: none; cursor: 
   text-align: center;
   color: #1f4a3c;
   text-shadow: 0 0 0.2em #faf4e0, 0 0 0.2em #faf4e0, 0 0 0.4em #faf4e0;
-  pointer-events: none;
   user-select: none;
 }
 
@@ -77,7 +90,7 @@ canvas { display: block; width: 100%; height: 100%; touch-action: none; cursor: 
 .note h1 small { display: block; font: italic 0.7em var(--font-sans); color: inherit; text-transform: none; }
 .note h1 span { display: block; font-size: 1.4em; letter-spacing: 0.14em; }
 .promise { --x: 285; --y: 855; --size: 33; --width: 340; font-style: italic; }
-.note > p.serial { --x: 1515; --y: 150; --size: 42; font-family: "Courier New", monospace; font-weight: 700; color: #a8352a; }
+.note .serial { --x: 1515; --y: 150; --size: 42; font-family: "Courier New", monospace; font-weight: 700; color: #a8352a; }
 .stage { --x: 1515; --y: 228; --size: 33; --width: 380; font-style: italic; }
 .ledger { --x: 1515; --y: 855; --size: 29; display: flex; justify-content: center; font-style: italic; }
 .ledger span { flex: 1; }
@@ -87,7 +100,7 @@ canvas { display: block; width: 100%; height: 100%; touch-action: none; cursor: 
   .note h1 { --x: 480; --y: 104; --size: 50; --width: 860; }
   .note h1 small, .note h1 span { display: inline; font-size: 1em; letter-spacing: inherit; }
   .promise { display: none; }
-  .note > p.serial { --x: 480; --y: 1372; --size: 28; }
+  .note .serial { --x: 480; --y: 1372; --size: 28; }
   .stage { --x: 480; --y: 1412; --width: 800; }
   .ledger { --x: 480; --y: 1256; --width: 220; flex-direction: column; }
   .ledger b { font-size: 1.7em; }

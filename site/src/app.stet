@@ -39,6 +39,20 @@ view Note() {
       on.pointercancel={bench.pointer_up(event)}
       on.pointerleave={bench.pointer_leave(event)}
     ></canvas>
+    <Lettering/>
+    if bench.has_gpu == false {
+      <p class="alert" role="alert">"This page needs a browser that has WebGPU."</p>
+    }
+  </div>
+}
+
+// The lamp is drawn on the canvas below, and shows through a hole that style.css makes in this.
+view Lettering() {
+  <div
+    class="lettering"
+    style.--lamp-x="{bench.latest.lamp.x}"
+    style.--lamp-y="{bench.latest.lamp.y}"
+  >
     <h1><small>"The "</small>"Engraver’s "<span>"Lines"</span></h1>
     <p class="promise">"Promises to pay the bearer in light and shade"</p>
     <p class="serial">"Line № {bench.latest.lines_started.zero_pad(5)}"</p>
@@ -47,8 +61,5 @@ view Note() {
       <span><b>"{bench.latest.percent_in_pot}%"</b>" in the pot"</span>
       <span><b>"{bench.latest.percent_on_plate}%"</b>" on the plate"</span>
     </p>
-    if bench.has_gpu == false {
-      <p class="alert" role="alert">"This page needs a browser that has WebGPU."</p>
-    }
   </div>
 }

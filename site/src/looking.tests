@@ -99,18 +99,18 @@ pub fn lettering_covers_lamp(tab: BrowserTab, x: F64, y: F64) -> Bool {
     ".note :is(h1, p)"
   }
 
-  tab.bounding_boxes(css(words)).any(box => box.overlaps(disc))
+  tab.count(css(words)) > 0 and tab.bounding_boxes(css(words)).any(box => box.overlaps(disc))
 }
 
-// The style is like "--lamp-x: 135; --lamp-y: 175;".
 fn has_hole_at(tab: BrowserTab, x: F64, y: F64) -> Bool {
   if tab.count(css(".lettering")) == 0 { return false }
   style = tab.attribute(css(".lettering"), "style") else return false
-  ["--lamp-x:", across, "--lamp-y:", down] = style.replace(";", "").words().list() else return false
-  across.to_float() is some(hole_x)
-    and down.to_float() is some(hole_y)
-    and (hole_x - x).abs() < 3
-    and (hole_y - y).abs() < 3
+  is_near(style, "--lamp-x:", x) and is_near(style, "--lamp-y:", y)
+}
+
+fn is_near(style: Str, property: Str, expected: F64) -> Bool {
+  rest = style.cut_text(property).1 else return false
+  rest.cut(';').0.trim().to_float() is some(value) and (value - expected).abs() < 1
 }
 
 pub fn drag(tab: BrowserTab, from: (F64, F64), to: (F64, F64)) {

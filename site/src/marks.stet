@@ -16,9 +16,18 @@ type Kind = seed | burin | brush | lamp
 data Mark { kind: Kind, at: Vec2, radius: F32 }
 
 pub fn draw(edit pass: RenderPass, world: World, pixel_size: F32) {
-  seconds = F32(world.now) / 60
+  draw_marks(edit pass, marks_of(world), world.now, pixel_size)
+}
+
+pub fn draw_lamp(edit pass: RenderPass, world: World, pixel_size: F32) {
+  lamp = Mark { kind: :lamp, at: world.design.lamp, radius: 110 }
+  draw_marks(edit pass, [lamp], world.now, pixel_size)
+}
+
+fn draw_marks(edit pass: RenderPass, marks: [Mark], now: Int, pixel_size: F32) {
+  seconds = F32(now) / 60
   pass.draw_quads(
-    gpu.Buffer.of(marks_of(world)),
+    gpu.Buffer.of(marks),
     :alpha,
     mark => Quad.square(mark.at, mark.radius + 4),
     (pixel, mark) => mark.color_at(pixel.position_2d() - mark.at, seconds, pixel_size),
@@ -49,7 +58,6 @@ fn marks_of(world: World) -> List<Mark> {
     marks.push(Mark { kind: :brush, at, radius: F32(world.settings.brush_radius) })
   }
 
-  marks.push(Mark { kind: :lamp, at: world.design.lamp, radius: 110 })
   marks
 }
 

@@ -57,6 +57,9 @@ pub fn Press.print(edit self, world: World, canvas: HTMLCanvasElement) {
     if loupe_at is some(at) and close_up is some(seen) {
       loupe.draw(edit pass, at, seen, pixel_size)
     }
+
+    // The lamp goes last, so that nothing hides it.
+    marks.draw_lamp(edit pass, world, pixel_size)
   })
 }
 

@@ -1,8 +1,10 @@
 // What the page says about the world.
+import shading { Vec2 }
 import ./engraver { Engraver }
 import ./lay { Pattern }
 import ./plate { supply }
 import ./subjects { Subject }
+import ./tour { lamp_home }
 import ./world { World }
 
 pub table Stage | text: Str {
@@ -16,6 +18,7 @@ pub table Stage | text: Str {
 pub data Report {
   subject: Subject = :portrait,
   pattern: Pattern = :ruled,
+  lamp: Vec2 = lamp_home,
   can_undo: Bool = false,
   stage: Stage = :sketching,
   lines_started: Int = 0,
@@ -33,6 +36,7 @@ pub fn Report.of(world: World) -> Report {
   Report {
     subject: world.subject,
     pattern: world.design.pattern,
+    lamp: world.design.lamp,
     can_undo: world.can_undo(),
     stage: stage_of(world.engraver),
     lines_started: world.engraver.lines_started,
