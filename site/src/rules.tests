@@ -2,6 +2,7 @@
 import shading { Vec2, saturate, vec2 }
 import ./burin
 import ./cut { Cut, Layer, Point }
+import ./design { Design }
 import ./engraver { Engraver }
 import ./lay { Pattern }
 import ./seeds { Seed }
@@ -47,8 +48,11 @@ fn play(edit bench: World, move: Move) {
   }
 
   // By now, the needs that she goes by have caught up with the move.
-  expect bench.engraver.seedbed.wanted
-    == List.filled_by(1600, tile => bench.design.ink_wanted(tile))
+  expect bench.engraver.seedbed.wanted == fresh_needs(bench.design)
+}
+
+pub fn fresh_needs(design: Design) -> List<Size> {
+  List.filled_by(1600, tile => design.ink_wanted(tile))
 }
 
 fn cuts_of(engraver: Engraver) -> List<Cut> { engraver.plate.tiles.flat_map(tile => tile.cuts) }
@@ -59,7 +63,7 @@ fn tile_at(point: Point) -> Int { point.y / 384 * 40 + point.x / 384 }
 
 // Has a copy of the engraver take a step, and expects her new lines to start at the seeds that have
 // room, in order of need. Returns how many lines it checked.
-fn check_next_lines(bench: World) -> Int {
+pub fn check_next_lines(bench: World) -> Int {
   before = bench.engraver
 
   // Over the allowance she lifts lines first, so the needs at her next start aren't these.
