@@ -57,6 +57,10 @@ pub spec fn Engraver.keeps_up_with(self, design: Design) -> Bool {
   }
 }
 
+spec fn Engraver.knows_needs_of(self, design: Design) -> Bool {
+  every tile: TileId { @seedbed.wanted[tile] == design.ink_wanted(tile) }
+}
+
 spec fn Engraver.is_due(self, tile: TileId) -> Bool {
   tile - @next_tile + (if tile < @next_tile { tile_count } else { 0 }) < @tiles_to_review
 }
@@ -108,6 +112,8 @@ pub fn Engraver.wipe(edit self, design: Design) {
 }
 
 pub fn Engraver.step(edit self, design: Design, now: Int) {
+  proved require @keeps_up_with(design)
+
   if @ink_to_spend() < 0 { @reclaim(min(-@ink_to_spend(), most_reclaimed_at_once)) }
 
   // The first strokes are cut a few at a time, and more hands join in as the plate fills.
@@ -208,6 +214,8 @@ fn Engraver.reclaim(edit self, ink: Int) {
 // This is the only place where a line starts, as app.stet claims. A seed that has been crowded out
 // is just dropped.
 fn Engraver.start_line(edit self, design: Design) {
+  // Seeds are only ever compared by what the clay and the lamp call for now.
+  proved require @seedbed.waiting.size <= 1 or @knows_needs_of(design)
   spec waiting = old @seedbed.waiting
   spec number = old @lines_started
   spec busy = (old @burins).size

@@ -62,7 +62,7 @@ fn ink_in(cuts: [Cut]) -> Int { cuts.sum(made => made.swell.from + made.swell.to
 fn tile_at(point: Point) -> Int { point.y / 384 * 40 + point.x / 384 }
 
 // Has a copy of the engraver take a step, and expects her new lines to start at the seeds that have
-// room, in order of need. Returns how many lines it checked.
+// room, in order of their need as it is now. Returns how many lines it checked.
 pub fn check_next_lines(bench: World) -> Int {
   before = bench.engraver
 
@@ -71,7 +71,8 @@ pub fn check_next_lines(bench: World) -> Int {
   var after = copy before
   after.step(bench.design, bench.now)
 
-  var missing = before.seedbed.wanted.map(ink => Int(ink))
+  if after.lines_started == before.lines_started { return 0 }
+  var missing = fresh_needs(bench.design).map(ink => Int(ink))
   for made in cuts_of(before) {
     missing[tile_at(made.from)] -= made.swell.from + made.swell.to
   }
