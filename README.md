@@ -12,7 +12,7 @@ A banknote whose picture engraves itself. Lines grow across a soft clay relief, 
 - Nearly the same print after Undo is enough. Up to one cut in 400 doesn't come back, in short stretches at steep edges.
 
 ## Using it
-- **Raise, Dent, Smooth** and **Darken** work the clay. The lines under the brush go back to the pot, and grow again over the new shape. **Undo** takes back a stroke or a change of subject. An undo or a new subject ends any stroke that's under way. A brush does nothing while it's clear of the oval, so a stroke that stays in the margin uses no step.
+- **Raise, Dent, Smooth** and **Darken** work the clay. The lines under the brush go back to the pot, and grow again over the new shape a second after the brush stops. **Undo** takes back a stroke or a change of subject. An undo or a new subject ends any stroke that's under way. A brush does nothing while it's clear of the oval, so a stroke that stays in the margin uses no step.
 - **Drag the lamp,** with any tool, and the lines swell and thin to follow it. It stays in sight over the lettering and the loupe.
 - **Engrave** clears a small circle where you tap in the oval, and starts a line there, or close by. **Wipe** returns all the ink, and waits for a tap. So does blank clay. A new pattern leaves such a plate waiting, and starts any other print again. A print that loses all its lines begins again by itself.
 - **Ink to spend** takes the print back to a few telling strokes, or on to a full one.
@@ -32,7 +32,7 @@ A line is a chain of short cuts, measured in whole grains. The plate is 15,360 g
    - It's proved that the seed does start a line if the design has a first cut there, the plate has room for that cut, and no line runs through the seed already (burin.stet). Otherwise it may be dropped.
    - No line starts anywhere else. The compiler checks that only burins cut the plate, and that only that one function sets them out (app.stet). It's proved that a burin only cuts on from where it stands.
    - A tap is the only waiting seed while its line starts. It's proved that the other seeds are then waiting just as before. That a tap finds a seed close by is only tested.
-   - It's proved that what each tile wants matches the clay and the lamp, unless that tile is due to be reviewed (world.stet). How soon its turn comes is only tested: within 54 frames, or 160 while a brush is held. That's about one second or three, and longer on a machine that draws fewer than 60 frames a second. Until then, a seed is judged by its tile's old need.
+   - It's proved that seeds are only ever compared when what every tile wants matches the clay and the lamp as they are then, in the tour too (engraver.stet, world.stet). So new lines wait while either is changing, apart from a tap's line and a print's first. That they start again within 60 frames of the last change, if there's ink for them, is only tested.
    - Working out a tile's need from the light is only tested. So are where seeds are sown, where the design puts a cut, and that turns keep coming until the print is done.
 3. **Ink on the plate plus ink in the pot stays constant,** and the pot is never overdrawn.
    - That's proved of every plate (plate.stet). A cut's ink is counted by its width, since all cuts are within 8% of the same length.
@@ -48,7 +48,7 @@ The brief leaves some cases open, and these are the choices made. A seed that ha
 ## What's only tested
 Everything about the relief, the light and the picture: that lines bow over the form and swell in shadow, that the crossing layer keeps to deep shade, that a print finishes and matches the relief's tone, that it heals after a change or an undo, that the newest lines are the first to be lifted, and that the tools and the tour work.
 
-rules.tests plays at random, and measures the gap, the forks, the order of new lines, the lag, the allowance and the ink. sessions.tests gives inputs in any order, and checks Undo, taps all over the oval, and when the plate is left bare. app.tests looks in the GPU's picture for the clay, both layers, seeds, burins, lamp, brush, pot and loupe, and tries two fingers at once and a GPU that's lost in the middle of a stroke. The page has only been run on Chromium's software GPU, with simulated fingers.
+rules.tests plays at random, and measures the gap, the forks, the order of new lines, the lag, the allowance and the ink. changes.tests watches the lines that start after a change. sessions.tests gives inputs in any order, and checks Undo, taps all over the oval, and when the plate is left bare. app.tests looks in the GPU's picture for the clay, both layers, seeds, burins, lamp, brush, pot and loupe, and tries two fingers at once and a GPU that's lost in the middle of a stroke. The page has only been run on Chromium's software GPU, with simulated fingers.
 
 ## The code
 It's in site/src.

@@ -1,6 +1,7 @@
 // Changes the lamp or the clay under a print, and watches each line that starts afterward.
 import shading { Vec2, vec2 }
 import ./rules { check_next_lines, fresh_needs }
+import ./tools { Tool }
 import ./world { Settings, World }
 
 // Takes a step, and returns whether any line started in it.
@@ -96,4 +97,19 @@ test "lines start where they're needed while the tour swings the lamp, and after
   var bench = World()
   while not bench.engraver.is_at_rest() and bench.now < 4000 { bench.step() }
   expect watch(edit bench, 1300) and bench.subject == :portrait
+}
+
+test "a brush that's held where it changes no clay doesn't keep new lines waiting" {
+  set_time_limit(5m)
+  (tool, at) = each((Tool.raise, vec2(-300, 800)), (Tool.smooth, vec2(480, 480)))
+  var bench = World()
+  bench.handle(:choose_subject(:blank))
+  bench.set(Settings { tool: :engrave })
+  bench.handle(:press(vec2(300, 300)))
+  for _ in 0..600 { bench.step() }
+
+  bench.set(Settings { tool })
+  drag(edit bench, vec2(135, 175), vec2(855, 175), 1)
+  bench.handle(:press(at))
+  expect watch(edit bench, 60)
 }

@@ -26,6 +26,7 @@ const most_reclaimed_at_once = supply / 100
 
 // `allowance` is how much of the ink she may have on the plate.
 // She retouches the tiles in turn, going on from `next_tile`, until `tiles_to_review` is 0.
+// The first `tiles_to_measure` of those may have a need from before the design last changed.
 pub type Engraver {
   pub readonly plate: Plate = Plate(),
   pub readonly seedbed: Seedbed = Seedbed(),
@@ -34,7 +35,9 @@ pub type Engraver {
   pub readonly allowance: Int = supply,
   next_tile: TileId = 0,
   tiles_to_review: Size = 0,
+  tiles_to_measure: Size = 0,
 }
+  claim @tiles_to_measure <= @tiles_to_review <= tile_count
   // A new line is numbered `lines_started`, so no cut or burin has its number, even after a wipe.
   claim @lines_started >= 0 and @plate.is_numbered_below(@lines_started)
   claim every tip in @burins { 0 <= tip.line.number < @lines_started }
@@ -48,9 +51,12 @@ pub type Engraver {
       and @next_tile == old @next_tile
       and (@tiles_to_review == old @tiles_to_review or @tiles_to_review == tile_count)
   }
+  claim every method except [wipe, notice_change, go_on_reviewing] {
+    @tiles_to_measure == old @tiles_to_measure
+  }
 
 // Whether the need that she goes by is the design's own, in every tile but those that she has still
-// to review.
+// to measure.
 pub spec fn Engraver.keeps_up_with(self, design: Design) -> Bool {
   every tile: TileId {
     @is_due(tile) or @seedbed.wanted[tile] == design.ink_wanted(tile)
@@ -62,7 +68,7 @@ spec fn Engraver.knows_needs_of(self, design: Design) -> Bool {
 }
 
 spec fn Engraver.is_due(self, tile: TileId) -> Bool {
-  tile - @next_tile + (if tile < @next_tile { tile_count } else { 0 }) < @tiles_to_review
+  tile - @next_tile + (if tile < @next_tile { tile_count } else { 0 }) < @tiles_to_measure
 }
 
 pub fn Engraver.new(design: Design) -> Engraver {
@@ -109,6 +115,7 @@ pub fn Engraver.wipe(edit self, design: Design) {
   @seedbed.clear()
   @burins.clear()
   @lines_started = 0
+  @tiles_to_measure = 0
 }
 
 pub fn Engraver.step(edit self, design: Design, now: Int) {
@@ -117,7 +124,8 @@ pub fn Engraver.step(edit self, design: Design, now: Int) {
   if @ink_to_spend() < 0 { @reclaim(min(-@ink_to_spend(), most_reclaimed_at_once)) }
 
   // The first strokes are cut a few at a time, and more hands join in as the plate fills.
-  hands = min(3 + @lines_started / 2, most_burins)
+  // After a change, nobody can tell which seed is the neediest until every tile has been measured.
+  hands = if @tiles_to_measure > 0 { 0 } else { min(3 + @lines_started / 2, most_burins) }
   for _ in 0..most_seeds_tried_in_a_step {
     if @burins.size < hands and @ink_to_spend() >= dregs + @burins.size * ink_for_a_burin {
       @start_line(design)
@@ -132,7 +140,13 @@ pub fn Engraver.step(edit self, design: Design, now: Int) {
 }
 
 // Has her look over every tile again.
-pub fn Engraver.review(edit self) { @tiles_to_review = tile_count }
+fn Engraver.review(edit self) { @tiles_to_review = tile_count }
+
+// Tells her that the clay or the lamp has changed.
+pub fn Engraver.notice_change(edit self) {
+  @review()
+  @tiles_to_measure = tile_count
+}
 
 pub fn Engraver.go_on_reviewing(edit self, most_tiles: Int, design: Design) {
   claim if (old self).keeps_up_with(design) { @keeps_up_with(design) }
@@ -141,6 +155,7 @@ pub fn Engraver.go_on_reviewing(edit self, most_tiles: Int, design: Design) {
     @retouch(@next_tile, design)
     @next_tile = (@next_tile + 1) % tile_count
     @tiles_to_review -= 1
+    @tiles_to_measure = max(@tiles_to_measure - 1, 0)
   }
 }
 

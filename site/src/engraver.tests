@@ -81,7 +81,7 @@ test "when the lamp crosses over, the print follows it" {
   design.lamp = vec2(880, 480)
   expect tiles_out_of_tone(engraver, design) > 100
 
-  engraver.review()
+  engraver.notice_change()
   finish(edit engraver, design)
   expect tiles_out_of_tone(engraver, design) == 0
   crossing = cuts_of(engraver).filter(made => made.line.layer == :crossing)
@@ -94,7 +94,7 @@ test "when a hill is pressed flat, its lines heal without a scar" {
   var engraver = begun(design)
   finish(edit engraver, design)
   design.rework(oval.center, 220, (_, edit clay) => { clay.height = 0 })
-  engraver.review()
+  engraver.notice_change()
   finish(edit engraver, design)
   expect tiles_out_of_tone(engraver, design) == 0
 
@@ -129,7 +129,7 @@ test "if the shade deepens beyond the ink, some lines are given up so that the r
   var engraver = begun(design)
   finish(edit engraver, design)
   design.lamp = vec2(-420, -50)
-  engraver.review()
+  engraver.notice_change()
   finish(edit engraver, design)
   expect engraver.plate.pot < dregs
   expect cuts_of(engraver).all(made => design.swell_for(made) == made.swell)

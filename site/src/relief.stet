@@ -33,6 +33,17 @@ pub fn Relief.rework(edit self, low: Vec2, high: Vec2, change: fn(Vec2, edit Cla
   }
 }
 
+// Whether any of the clay in the rectangle between two corners passes a test.
+pub fn Relief.any(self, low: Vec2, high: Vec2, passes: fn(Vec2, Clay) -> Bool) -> Bool {
+  for row in cell_at(low.y)..=cell_at(high.y) {
+    for column in cell_at(low.x)..=cell_at(high.x) {
+      if passes(center_of(column, row), @cells[row * cells_across + column]) { return true }
+    }
+  }
+
+  false
+}
+
 // Makes the rectangle between two corners a blurred copy of another relief's heights.
 pub fn Relief.soften_from(edit self, sharp: Relief, low: Vec2, high: Vec2) {
   (left, right) = (cell_at(low.x), cell_at(high.x))

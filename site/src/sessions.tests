@@ -48,14 +48,15 @@ test "the clay only changes in steps, and Undo takes back just the latest" (acts
   set_time_limit(5m)
   var bench = World(), earlier = List<Relief>(), is_in_stroke = false
   for act in acts {
-    (before, version) = (copy bench.design.relief, bench.relief_version)
+    before = copy bench.design.relief
     perform(edit bench, act)
     match act {
       :undo => expect has_clay(bench, earlier.pop() else before)
-      :press(_, _, _) | :subject(_) if bench.relief_version > version => {
+      :press(tool, _, place) if tool.is_brush and not is_on_lamp(bench, on_plate(place)) => {
         earlier.push(before)
         is_in_stroke = true
       }
+      :subject(_) => earlier.push(before)
       else => expect is_in_stroke or has_clay(bench, before)
     }
 

@@ -26,6 +26,15 @@ pub fn dab(edit design: Design, tool: Tool, center: Vec2, radius: F32, pressure:
   })
 }
 
+pub fn would_change(design: Design, tool: Tool, center: Vec2, radius: F32, pressure: F32) -> Bool {
+  level = design.relief.at(center).height
+  design.relief.any(center - radius, center + radius, (at, clay) => {
+    var worked = clay
+    work(edit worked, tool, pressure * bell((at - center).length(), radius), radius, level)
+    worked != clay
+  })
+}
+
 fn work(edit clay: Clay, tool: Tool, force: F32, radius: F32, level: F32) {
   match tool {
     :raise => {

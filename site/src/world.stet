@@ -60,7 +60,7 @@ pub type World {
   start: Start = :wiped,
   tiles_brushed: Size = 0,
 }
-  // No change to the clay or the lamp goes unnoticed: each need is right, or is due for review.
+  // No change to the clay or the lamp goes unnoticed: each need is right, or is due to be measured.
   claim @engraver.keeps_up_with(@design)
   // A stroke that has reached the oval always has a step for Undo to take back.
   claim @history.max_steps > 0 and if @grip is :brush(_, true) { @can_undo() }
@@ -113,14 +113,13 @@ pub fn World.handle(edit self, input: Input) {
 // of brushing and reviewing just once for them all, so that it doesn't fall ever further behind.
 pub fn World.step(edit self, steps: Int = 1) {
   if steps == 0 { return }
+  version = @relief_version
   @follow_pointer(steps)
+  is_brushing = @relief_version != version
 
   // Only lines sow seeds, so a print that has lost them all has to be begun again.
   if @start is :tapped(place) and @engraver.has_nothing_to_grow_from() { @begin_at(place) }
-  @engraver.go_on_reviewing(
-    tiles_reviewed_in_a_frame / if @grip is :brush(_, _) { 3 } else { 1 },
-    @design,
-  )
+  @engraver.go_on_reviewing(tiles_reviewed_in_a_frame / if is_brushing { 3 } else { 1 }, @design)
   for _ in 0..steps {
     @now += 1
     @follow_tour()
@@ -170,7 +169,7 @@ fn World.undo(edit self) {
   @subject = clay.0
   @design.replace_relief(clay.1)
   @relief_version += 1
-  @engraver.review()
+  @engraver.notice_change()
   if @start is :blank_clay and @subject != :blank { @begin_at(first_tap) }
 }
 
@@ -221,9 +220,11 @@ fn World.follow_pointer(edit self, steps: Int) {
   }
 }
 
+// A lamp that's held still is no change, so it doesn't keep new lines waiting.
 fn World.move_lamp(edit self, to: Vec2) {
+  if to == @design.lamp { return }
   @design.lamp = to
-  @engraver.review()
+  @engraver.notice_change()
 }
 
 // A quick stroke is made of several dabs, so that it leaves a ridge and not a row of bumps.
@@ -255,7 +256,9 @@ fn World.dab(edit self, at: Vec2, pressure: F32) {
     @grip = :brush(last_dab, true)
   }
 
+  // Smooth does nothing to clay that's flat and clean, so it needn't keep new lines waiting.
+  if not tools.would_change(@design, @settings.tool, at, radius, pressure) { return }
   tools.dab(edit @design, @settings.tool, at, radius, pressure)
   @relief_version += 1
-  @engraver.review()
+  @engraver.notice_change()
 }

@@ -306,7 +306,7 @@ fn tiles_out_of_date(world: World) -> Int {
   count
 }
 
-// A held lamp asks for a new review in each frame, and so does running out of ink.
+// Running out of ink asks for a new review, which mustn't put the measuring back.
 test "every tile's need follows the lamp within 54 frames, even while it's held" {
   var world = World()
   world.set(Settings { tool: :lamp, ink_percent: each(3, 100) })
@@ -322,8 +322,11 @@ test "while a brush is held, the needs away from it catch up within 160 frames" 
   var world = World()
   hold(edit world, :lamp, vec2(900, 800), 0)
   expect tiles_out_of_date(world) > 900
-  hold(edit world, :raise, vec2(-300, 480), 160)
-  expect tiles_out_of_date(world) == 0
+  world.settings.brush_radius = 14
+  hold(edit world, :darken, cheek, 160)
+  for tile, ink in world.engraver.seedbed.wanted {
+    expect ink == world.design.ink_wanted(tile) or oval.tiles_around(cheek, 20).has(tile)
+  }
 }
 
 // Under a lamp that's overhead, blank clay is covered in hairlines, which all want to swell at
