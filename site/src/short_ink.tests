@@ -1,0 +1,91 @@
+// Looks at prints that want more ink than they can have, once they've come to rest.
+import shading { Vec2, direction, vec2 }
+import ./cut { Cut }
+import ./oval { place_of }
+import ./world { Settings, World }
+
+const one_percent = 30_000
+
+fn settle(edit bench: World) {
+  for _ in 0..6000 {
+    bench.step()
+    if bench.engraver.is_at_rest() { return }
+  }
+
+  panic("the engraver never came to rest")
+}
+
+fn with_ink(percent: Int) -> World {
+  var bench = World()
+  bench.set(Settings { tool: :lamp, ink_percent: percent })
+  bench
+}
+
+fn drag_lamp(edit bench: World, to: Vec2) {
+  from = copy bench.design.lamp
+  bench.handle(:press(from))
+  for k in 1..=30 {
+    bench.handle(:move(from.mix(to, F32(k) / 30)))
+    bench.step()
+  }
+
+  bench.handle(:release)
+}
+
+fn cuts_of(bench: World) -> List<Cut> { bench.engraver.plate.tiles.flat_map(tile => tile.cuts) }
+
+fn has_full_darkness(bench: World) -> Bool {
+  cuts_of(bench).all(made => bench.design.swell_for(made) == made.swell)
+}
+
+// A line still bends a little when it's close to a form.
+fn is_flat_ground(bench: World, at: Vec2) -> Bool {
+  oval.distance(at) < -4
+    and [0, 1, 2, 3, 4, 5, 6, 7].all(
+      k => bench.design.relief.at(at + direction(F32(k) * 0.785) * 15).height == 0
+    )
+    and bench.design.relief.at(at).height == 0
+}
+
+fn has_main_line_at(bench: World, at: Vec2) -> Bool {
+  bench.engraver.plate.has_cut_near(
+    oval.point_at(at),
+    made => made.line.layer == :main and (place_of(made.from) - at).length() < 3.6,
+  )
+}
+
+// The most neighboring main lines that are missing anywhere on the flat ground. They belong on
+// every fourth level, which is 5.2 units apart.
+fn most_lines_missing(bench: World) -> Int {
+  var most = 0, places = 0
+  for k in 0..160 * 160 {
+    var at = vec2(F32(k % 160), F32(k / 160)) * 6
+    if not is_flat_ground(bench, at) { continue }
+    places += 1
+    level = (bench.design.field_at(:main, at).level / 4).round().to_int_clamped() * 4
+    for missing in 0..200 {
+      at = bench.design.settle(:main, level + 4 * missing, at) else break
+      if not is_flat_ground(bench, at) or has_main_line_at(bench, at) { break }
+      most = max(most, missing + 1)
+    }
+  }
+
+  expect places > 1000
+  most
+}
+
+test "with the lamp far out the portrait is whole and lighter, until the lamp comes back" {
+  set_time_limit(5m)
+  var bench = with_ink(100)
+  settle(edit bench)
+  for far_out in [vec2(-150, 150), vec2(-400, 0)] {
+    drag_lamp(edit bench, far_out)
+    settle(edit bench)
+    expect most_lines_missing(bench) == 0 and bench.engraver.plate.ink() >= 97 * one_percent
+  }
+
+  drag_lamp(edit bench, vec2(135, 175))
+  settle(edit bench)
+  expect most_lines_missing(bench) == 0 and has_full_darkness(bench)
+  expect 83 * one_percent <= bench.engraver.plate.ink() <= 85 * one_percent
+}
