@@ -1,7 +1,9 @@
 // Looks at prints that want more ink than they can have, once they've come to rest.
 import shading { Vec2, direction, vec2 }
 import ./cut { Cut }
+import ./lay { Pattern }
 import ./oval { place_of }
+import ./subjects { Subject }
 import ./world { Settings, World }
 
 const one_percent = 30_000
@@ -88,4 +90,33 @@ test "with the lamp far out the portrait is whole and lighter, until the lamp co
   settle(edit bench)
   expect most_lines_missing(bench) == 0 and has_full_darkness(bench)
   expect 83 * one_percent <= bench.engraver.plate.ink() <= 85 * one_percent
+}
+
+// Places run from 0 to 255 across the wide note.
+fn on_note(place: (u8, u8)) -> Vec2 {
+  vec2(F32(place.0), F32(place.1)) / 255 * vec2(1800, 1060) - vec2(420, 50)
+}
+
+test "wherever the lamp goes, a print is whole, and has its full darkness or nearly all the ink" (
+  subject: Subject,
+  pattern: Pattern,
+  lamps: [(u8, u8); 2],
+  head_start: u8,
+) {
+  set_time_limit(5m)
+  var bench = with_ink(100)
+  bench.handle(:choose_pattern(pattern))
+  bench.handle(:choose_subject(subject))
+  if subject == :blank {
+    bench.set(Settings { tool: :engrave })
+    bench.handle(:press(oval.center))
+  }
+
+  for _ in 0..Int(head_start) * 8 { bench.step() }
+  for lamp in lamps {
+    drag_lamp(edit bench, on_note(lamp))
+    settle(edit bench)
+    expect most_lines_missing(bench) == 0
+    expect has_full_darkness(bench) or bench.engraver.plate.ink() >= 97 * one_percent
+  }
 }
