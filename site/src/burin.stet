@@ -94,7 +94,14 @@ pub fn Burin.next_cut(self, design: Design, now: Int) -> Cut? {
   Cut { line: @line, from: @at, to, swell, made_at: now }
 }
 
-pub fn Burin.make(edit self, next: Cut, design: Design, edit plate: Plate) -> Outcome {
+// `swell` is how wide to make the cut, which may be less than the design calls for.
+pub fn Burin.make(
+  edit self,
+  next: Cut,
+  swell: Swell,
+  design: Design,
+  edit plate: Plate,
+) -> Outcome {
   // A burin only ever lengthens its own line, from where it stands.
   proved require next.line == @line and next.from == @at
   claim before Plate.carve(_, made) {
@@ -102,18 +109,18 @@ pub fn Burin.make(edit self, next: Cut, design: Design, edit plate: Plate) -> Ou
   }
 
   claim @line == old @line and @at == if result == :carved { next.to } else { old @at }
-  claim plate.pot >= old plate.pot - next.swell.ink()
+  claim plate.pot >= old plate.pot - swell.ink()
   claim every count: Int {
     if (old plate).is_numbered_below(count) and 0 <= @line.number < count {
       plate.is_numbered_below(count)
     }
   }
 
-  var outcome = plate.carve(next)
+  var outcome = plate.carve(Cut { ..next, swell })
   @is_retracing = outcome == :crowded
   if @is_retracing {
     clear_way(next, design, edit plate)
-    outcome = plate.carve(Cut { ..next, made_at: long_ago })
+    outcome = plate.carve(Cut { ..next, swell, made_at: long_ago })
   }
 
   if outcome == :carved {

@@ -1,11 +1,12 @@
 // The engraver starts lines at seeds, and drives their burins across the plate. She also goes
 // over the plate after the design has changed, and retouches what no longer matches it.
 import shading { Vec2 }
-import ./burin { Burin, setting_out }
-import ./cut { Cut }
+import ./burin { Burin, has_room_at, setting_out }
+import ./cut { Cut, Swell }
 import ./design { Design }
 import ./oval
 import ./plate { Plate, supply }
+import ./ration { Ration }
 import ./seeds { Seed, Seedbed }
 import ./sowing
 import ./thrift
@@ -27,12 +28,17 @@ const most_reclaimed_at_once = supply / 100
 // `allowance` is how much of the ink she may have on the plate.
 // She retouches the tiles in turn, going on from `next_tile`, until `tiles_to_review` is 0.
 // The first `tiles_to_measure` of those may have a need from before the design last changed.
+// `owes_ink` says that she couldn't afford to swell some cut, and `is_ration_checked` that she has
+// seen the ration to suit the plate as it is.
 pub type Engraver {
   pub readonly plate: Plate = Plate(),
   pub readonly seedbed: Seedbed = Seedbed(),
   pub readonly burins: List<Burin> = [],
   pub readonly lines_started: Int = 0,
   pub readonly allowance: Int = supply,
+  pub readonly ration: Ration = Ration(),
+  owes_ink: Bool = false,
+  is_ration_checked: Bool = false,
   next_tile: TileId = 0,
   tiles_to_review: Size = 0,
   tiles_to_measure: Size = 0,
@@ -79,7 +85,32 @@ pub fn Engraver.new(design: Design) -> Engraver {
   engraver
 }
 
-pub fn Engraver.allow(edit self, ink: Int) { @allowance = ink }
+pub fn Engraver.allow(edit self, ink: Int) {
+  if ink == @allowance { return }
+  @allowance = ink
+  @plan_ration()
+}
+
+fn Engraver.plan_ration(edit self) {
+  @ration.plan(@allowance, @seedbed.all_wanted())
+  @review()
+}
+
+// When she has done all that she can, the plate shows whether the ration was too large or small.
+fn Engraver.check_ration(edit self, design: Design) {
+  @is_ration_checked = true
+  if @allowance < supply or @has_nothing_to_grow_from() { return }
+  before = copy @ration
+  if not @has_ink_to_spare()
+      and (@owes_ink or @seedbed.waiting.any(seed => has_room_at(seed, design, @plate))) {
+    @ration.lighten()
+  } else if not @owes_ink {
+    @ration.use_up(@plate.ink(), supply - 2 * dregs)
+  }
+
+  if @owes_ink or @ration != before { @review() }
+  @owes_ink = false
+}
 
 // Makes this the only seed that's waiting, so that the next line starts there, and then puts the
 // others back.
@@ -116,6 +147,7 @@ pub fn Engraver.wipe(edit self, design: Design) {
   @burins.clear()
   @lines_started = 0
   @tiles_to_measure = 0
+  @plan_ration()
 }
 
 pub fn Engraver.step(edit self, design: Design, now: Int) {
@@ -137,10 +169,15 @@ pub fn Engraver.step(edit self, design: Design, now: Int) {
   for index in reverse 0..@burins.size {
     if not @advance(index, design, now) { _ = @burins.swap_remove(index) }
   }
+
+  if not @is_ration_checked and @is_idle() { @check_ration(design) }
 }
 
 // Has her look over every tile again.
-fn Engraver.review(edit self) { @tiles_to_review = tile_count }
+fn Engraver.review(edit self) {
+  @tiles_to_review = tile_count
+  @is_ration_checked = false
+}
 
 // Tells her that the clay or the lamp has changed.
 pub fn Engraver.notice_change(edit self) {
@@ -151,12 +188,17 @@ pub fn Engraver.notice_change(edit self) {
 pub fn Engraver.go_on_reviewing(edit self, most_tiles: Int, design: Design) {
   claim if (old self).keeps_up_with(design) { @keeps_up_with(design) }
 
+  is_measuring = @tiles_to_measure > 0
   for _ in 0..min(most_tiles, @tiles_to_review) {
     @retouch(@next_tile, design)
     @next_tile = (@next_tile + 1) % tile_count
     @tiles_to_review -= 1
     @tiles_to_measure = max(@tiles_to_measure - 1, 0)
   }
+
+  // This means a second review, which also catches any cut that a burin had begun before the
+  // change.
+  if is_measuring { @plan_ration() }
 }
 
 // Swells or thins a tile's cuts to suit the design, lifts those that have no place in it, and sows
@@ -173,16 +215,21 @@ pub fn Engraver.retouch(edit self, tile: TileId, design: Design) {
   @seedbed.want(tile, design.ink_wanted(tile))
 
   // If she's over the allowance already, `step` is taking ink back, and will have her come again.
+  // With the whole pot to spend, she gives up no lines, and makes them all lighter instead.
   spare = @ink_to_spend()
-  if 0 <= spare < most_reclaimed_at_once and spare < @cost_of_retouching(tile, design) {
+  if @allowance < supply
+      and 0 <= spare < most_reclaimed_at_once
+      and spare < @cost_of_retouching(tile, design) {
     @reclaim(most_reclaimed_at_once)
   }
 
   for index in reverse 0..@plate.tiles[tile].cuts.size {
     made = @plate.tiles[tile].cuts[index]
     if index % (2 * cuts_between_sowings) == 0 { @sow_beside(made, design) }
-    match design.swell_for(made) {
-      some(wanted) => if wanted != made.swell and @can_spend(wanted.ink() - made.swell.ink()) {
+    match @swell_for(made, design) {
+      some(wanted) => if not @can_spend(wanted.ink() - made.swell.ink()) {
+        @owes_ink = true
+      } else if wanted != made.swell {
         @plate.reswell(tile, index, wanted)
       }
       none => {
@@ -193,13 +240,19 @@ pub fn Engraver.retouch(edit self, tile: TileId, design: Design) {
   }
 }
 
+fn Engraver.swell_for(self, made: Cut, design: Design) -> Swell? {
+  @ration.swell_for(made, try design.swell_for(made))
+}
+
 fn Engraver.cost_of_retouching(self, tile: TileId, design: Design) -> Int {
   @plate.tiles[tile].cuts.sum(
-    made => max((design.swell_for(made)?.ink() else 0) - made.swell.ink(), 0)
+    made => max((@swell_for(made, design)?.ink() else 0) - made.swell.ink(), 0)
   )
 }
 
-pub fn Engraver.is_at_rest(self) -> Bool {
+pub fn Engraver.is_at_rest(self) -> Bool { @is_idle() and @is_ration_checked }
+
+fn Engraver.is_idle(self) -> Bool {
   @burins.is_empty()
     and @tiles_to_review == 0
     and (@seedbed.waiting.is_empty() or not @has_ink_to_spare())
@@ -261,8 +314,14 @@ fn Engraver.start_line(edit self, design: Design) {
 fn Engraver.advance(edit self, index: Int, design: Design, now: Int) -> Bool {
   for _ in 0..cuts_retraced_in_a_step {
     next = @burins[index].next_cut(design, now) else return false
-    if next.swell.ink() > @ink_to_spend() { return false }
-    if @burins[index].make(next, design, edit @plate) != :carved { return false }
+    swell = @ration.swell_for(next, next.swell)
+    if swell.ink() > @ink_to_spend() {
+      // The seed marks the line as unfinished.
+      sowing.sow_in_place_of(next, edit @seedbed, design, @plate)
+      return false
+    }
+
+    if @burins[index].make(next, swell, design, edit @plate) != :carved { return false }
     if @burins[index].is_retracing { continue }
     if @burins[index].cuts_made % cuts_between_sowings == 1 { @sow_beside(next, design) }
     break
@@ -272,5 +331,5 @@ fn Engraver.advance(edit self, index: Int, design: Design, now: Int) -> Bool {
 }
 
 fn Engraver.sow_beside(edit self, parent: Cut, design: Design) {
-  sowing.sow_beside(parent, @is_sketching(), edit @seedbed, design, @plate)
+  sowing.sow_beside(parent, @is_sketching(), @ration, edit @seedbed, design, @plate)
 }

@@ -64,12 +64,13 @@ test "the first strokes are few, and start in the shadow" {
   expect 2 <= engraver.lines_started <= 10
 }
 
-test "on clay that's all black, the work stops when the pot runs dry" {
+test "on clay that's all black, a lighter print in both layers uses up the pot" {
   set_time_limit(120s)
   design = lit_hill(stain: 1)
   var engraver = begun(design)
   finish(edit engraver, design)
-  expect engraver.plate.pot < dregs and engraver.seedbed.waiting.size > 0
+  expect engraver.plate.pot <= supply * 3 / 100 and engraver.seedbed.waiting.is_empty()
+  expect cuts_of(engraver).count(made => made.line.layer == :crossing) > 30_000
   expect cuts_of(engraver).sum(made => made.swell.ink()) + engraver.plate.pot == plate.supply
 }
 
@@ -123,15 +124,16 @@ test "a smaller allowance takes back the newest lines, and a larger one cuts the
   expect tiles_out_of_tone(engraver, design) == 0
 }
 
-test "if the shade deepens beyond the ink, some lines are given up so that the rest can swell" {
+test "if the shade deepens beyond the allowance, some lines are given up so that the rest can swell" {
   set_time_limit(120s)
   var design = lit_hill(stain: 0.3)
   var engraver = begun(design)
+  engraver.allow(2_970_000)
   finish(edit engraver, design)
   design.lamp = vec2(-420, -50)
   engraver.notice_change()
   finish(edit engraver, design)
-  expect engraver.plate.pot < dregs
+  expect 2_970_000 - dregs < engraver.plate.ink() <= 2_970_000
   expect cuts_of(engraver).all(made => design.swell_for(made) == made.swell)
 }
 

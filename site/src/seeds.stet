@@ -21,6 +21,8 @@ pub fn Seedbed.new() -> Seedbed { Seedbed {} }
 
 pub fn Seedbed.want(edit self, tile: TileId, ink: Size) { @wanted[tile] = ink }
 
+pub fn Seedbed.all_wanted(self) -> Int { @wanted.sum(ink => Int(ink)) }
+
 pub fn Seedbed.sow(edit self, seed: Seed) {
   claim @waiting == old @waiting or @waiting == old @waiting + [seed]
   claim any other in @waiting { other.plot() == seed.plot() }

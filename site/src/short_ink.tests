@@ -49,10 +49,13 @@ fn is_flat_ground(bench: World, at: Vec2) -> Bool {
     and bench.design.relief.at(at).height == 0
 }
 
-fn has_main_line_at(bench: World, at: Vec2) -> Bool {
+// A ring's two ends have to keep the gap from each other, which leaves a nick of up to two cuts.
+fn has_main_line_at(bench: World, level: Int, at: Vec2) -> Bool {
   bench.engraver.plate.has_cut_near(
     oval.point_at(at),
-    made => made.line.layer == :main and (place_of(made.from) - at).length() < 3.6,
+    made => made.line.layer == :main
+      and made.line.level == level
+      and (place_of(made.to) - at).length() < 3.6,
   )
 }
 
@@ -63,11 +66,14 @@ fn most_lines_missing(bench: World) -> Int {
   for k in 0..160 * 160 {
     var at = vec2(F32(k % 160), F32(k / 160)) * 6
     if not is_flat_ground(bench, at) { continue }
+
+    // The innermost ring is a point, which no line can follow.
+    if bench.design.pattern == :rings and at == oval.center { continue }
     places += 1
     level = (bench.design.field_at(:main, at).level / 4).round().to_int_clamped() * 4
     for missing in 0..200 {
       at = bench.design.settle(:main, level + 4 * missing, at) else break
-      if not is_flat_ground(bench, at) or has_main_line_at(bench, at) { break }
+      if not is_flat_ground(bench, at) or has_main_line_at(bench, level + 4 * missing, at) { break }
       most = max(most, missing + 1)
     }
   }
@@ -90,6 +96,28 @@ test "with the lamp far out the portrait is whole and lighter, until the lamp co
   settle(edit bench)
   expect most_lines_missing(bench) == 0 and has_full_darkness(bench)
   expect 83 * one_percent <= bench.engraver.plate.ink() <= 85 * one_percent
+}
+
+// The tiles ask for a little more than the pot holds, but the lines themselves just fit.
+test "a print that only just fits has its full darkness" {
+  set_time_limit(5m)
+  var bench = with_ink(100)
+  drag_lamp(edit bench, vec2(-150, 150))
+  bench.handle(:choose_subject(:fruit))
+  settle(edit bench)
+  expect bench.engraver.seedbed.all_wanted() > 100 * one_percent and has_full_darkness(bench)
+}
+
+test "a cut that was begun just before the lamp stopped gets its right width" {
+  set_time_limit(5m)
+  var bench = with_ink(100)
+  bench.handle(:choose_subject(:blank))
+  bench.set(Settings { tool: :engrave })
+  bench.handle(:press(oval.center))
+  for _ in 0..1048 { bench.step() }
+  drag_lamp(edit bench, on_note((5, 59)))
+  settle(edit bench)
+  expect has_full_darkness(bench)
 }
 
 // Places run from 0 to 255 across the wide note.

@@ -5,6 +5,7 @@ import ./cut { Cut, Layer }
 import ./design { Design }
 import ./oval { place_of, point_at }
 import ./plate { Plate }
+import ./ration { Ration }
 import ./seeds { Seed, Seedbed }
 import ./tiles { tile_of }
 
@@ -37,6 +38,7 @@ pub fn seed_for_tap(place: Vec2, reach: F32, design: Design, plate: Plate) -> Se
 pub fn sow_beside(
   parent: Cut,
   is_sketching: Bool,
+  ration: Ration,
   edit seedbed: Seedbed,
   design: Design,
   plate: Plate,
@@ -50,7 +52,7 @@ pub fn sow_beside(
 
   // The crossing layer waits until the main one has done a good part of the work.
   tile = tile_of(parent.from)
-  if layer == :main and plate.tiles[tile].ink * 5 >= seedbed.wanted[tile] * 2 {
+  if layer == :main and plate.tiles[tile].ink * 5 >= ration.ink_for(seedbed.wanted[tile]) * 2 {
     level = design.field_at(:crossing, at).nearest_level()
     sow_near(at, :crossing, level, edit seedbed, design, plate)
   }

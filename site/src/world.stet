@@ -131,7 +131,7 @@ pub fn World.step(edit self, steps: Int = 1) {
 // The clay fades as the lines take over its shading, and comes back while it's being worked.
 fn World.wash_wanted(self) -> F32 {
   if @grip is :brush(_, _) { return 0.55 }
-  done = F32(@engraver.plate.ink()) / F32(@engraver.seedbed.wanted.sum(ink => Int(ink)) + 1)
+  done = F32(@engraver.plate.ink()) / F32(@engraver.seedbed.all_wanted() + 1)
   mix(0.7, 0.1, saturate(done).sqrt())
 }
 
