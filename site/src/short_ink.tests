@@ -148,3 +148,21 @@ test "wherever the lamp goes, a print is whole, and has its full darkness or nea
     expect has_full_darkness(bench) or bench.engraver.plate.ink() >= 97 * one_percent
   }
 }
+
+// The slider is set at once, or else pulled down when the print has had this many steps.
+fn at_rest_with(percent: Int, subject: Subject, pattern: Pattern, head_start: Int = 0) -> World {
+  var bench = with_ink(100)
+  bench.handle(:choose_pattern(pattern))
+  bench.handle(:choose_subject(subject))
+  for _ in 0..head_start { bench.step() }
+  bench.set(Settings { ..bench.settings, ink_percent: percent })
+  settle(edit bench)
+  expect bench.engraver.plate.ink() <= percent * one_percent and has_full_darkness(bench)
+  bench
+}
+
+test "at 45%, the portrait's ground never lacks more than three neighboring lines" {
+  set_time_limit(5m)
+  bench = at_rest_with(45, :portrait, :ruled, head_start: each(0, 2400))
+  expect 1 <= most_lines_missing(bench) <= 3 and not bench.engraver.has_ink_to_spare()
+}
