@@ -166,3 +166,18 @@ test "at 45%, the portrait's ground never lacks more than three neighboring line
   bench = at_rest_with(45, :portrait, :ruled, head_start: each(0, 2400))
   expect 1 <= most_lines_missing(bench) <= 3 and not bench.engraver.has_ink_to_spare()
 }
+
+type AmpleShare = Int where 45 <= it <= 100
+type Sculpted = Subject where it != :blank
+
+// The ticket only sets the limit for the portrait in ruled lines, but the others are spread alike.
+test "from 45% up, any print's ground is evenly lined, whenever the slider is set" (
+  percent: AmpleShare,
+  subject: Sculpted,
+  pattern: Pattern,
+  head_start: u8,
+) {
+  set_time_limit(5m)
+  bench = at_rest_with(percent, subject, pattern, head_start: Int(head_start) * 10)
+  expect most_lines_missing(bench) <= if bench.engraver.has_ink_to_spare() { 0 } else { 3 }
+}
