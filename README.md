@@ -5,6 +5,10 @@ A banknote whose picture engraves itself. Lines grow across a soft clay relief, 
     stet test     # runs the tests, which take a few minutes
     stet prove    # proves the claims
 
+## Open questions for the owner
+1. **Should a print that's lighter at 100% stay lighter at 99%?** It doesn't today: any lower setting gives strokes of full width, and fewer of them. So with the lamp far out, that one notch drops a good many lines and thickens the rest.
+2. **Are regular white lines all right just short of a full print?** Strokes can't be fainter there, and lines keep their places. So at 70% the portrait's ground lacks about every fifth line.
+
 ## What the owner has settled
 - Twelve steps of Undo are enough. There's no Redo, and nothing is kept after a reload.
 - Shaping the clay needs a pointer.
@@ -15,7 +19,7 @@ A banknote whose picture engraves itself. Lines grow across a soft clay relief, 
 - **Raise, Dent, Smooth** and **Darken** work the clay. The lines under the brush go back to the pot, and grow again over the new shape a second after the brush stops. **Undo** takes back a stroke or a change of subject. An undo or a new subject ends any stroke that's under way. A brush does nothing while it's clear of the oval, so a stroke that stays in the margin uses no step.
 - **Drag the lamp,** with any tool, and the lines swell and thin to follow it. It stays in sight over the lettering and the loupe.
 - **Engrave** clears a small circle where you tap in the oval, and starts a line there, or close by. **Wipe** returns all the ink, and waits for a tap. So does blank clay. A new pattern leaves such a plate waiting, and starts any other print again. A print that loses all its lines begins again by itself.
-- **Ink to spend** takes the print back to a few telling strokes, or on to a full one. At 100%, a print that wants more than the pot holds keeps all its lines, and they're all made finer until it fits. It then uses at least 97% of the ink.
+- **Ink to spend** takes the print back to a few telling strokes, or on to a full one. At 100%, a print that wants more than the pot holds keeps all its lines, and they're all made finer until it fits. It then uses at least 97% of the ink. Any lower setting gives fewer lines at their full width, in both layers. They're spread like the marks on a ruler, and the lines from the latest taps are kept too.
 - The **Loupe** shows the lines close up. Orange lines are still wet, and orange dots are waiting seeds.
 - Start from a portrait, an ammonite, fruit, hills or blank clay, in ruled lines, waves or rings. Until it's touched, the page tours these by itself.
 
@@ -31,24 +35,25 @@ A line is a chain of short cuts, measured in whole grains. The plate is 15,360 g
    - It's proved that each turn uses up just the neediest seed, and that any line which it starts is on that seed's spot, layer and contour (engraver.stet, seeds.stet).
    - It's proved that the seed does start a line if the design has a first cut there, the plate has room for that cut, and no line runs through the seed already (burin.stet). Otherwise it may be dropped.
    - No line starts anywhere else. The compiler checks that only burins cut the plate, and that only that one function sets them out (app.stet). It's proved that a burin only cuts on from where it stands.
-   - A tap is the only waiting seed while its line starts. It's proved that the other seeds are then waiting just as before. That a tap finds a seed close by is only tested.
+   - A tap is the only waiting seed while its line starts. It's proved that the other seeds are then waiting just as before. If the ink was spent, some contours are given up to pay for the tap, and it's proved that only their seeds are lost. That a tap finds a seed close by is only tested.
    - It's proved that seeds are only ever compared when what every tile wants matches the clay and the lamp as they are then, in the tour too (engraver.stet, world.stet). So new lines wait while either is changing, apart from a tap's line and a print's first. That they start again within 60 frames of the last change, if there's ink for them, is only tested.
    - Working out a tile's need from the light is only tested. So are where seeds are sown, where the design puts a cut, and that turns keep coming until the print is done.
 3. **Ink on the plate plus ink in the pot stays constant,** and the pot is never overdrawn.
    - That's proved of every plate (plate.stet). A cut's ink is counted by its width, since all cuts are within 8% of the same length.
    - It's proved that the two percentages for the page are the true ones, to the nearest whole number, and add up to 100 (report.stet). That the page shows them is only tested.
    - It's proved that nothing adds ink beyond the slider's allowance, whatever a brush or the lamp does (world.stet). When the slider is pulled down, the plate is over it until enough lines have been lifted. That they are is only tested.
+   - It's proved that below 100% the ration leaves every width as it is (engraver.stet, ration.stet). That the cuts then get those widths, and how short ink is spread, are only tested.
 
 It's also proved that a brush only ever changes the clay while Undo has a step to take back (world.stet, app.stet). That it's the right step, and that a stroke in the margin uses none, are only tested.
 
 The proofs are about calls that return. Indexes and sums that aren't proved safe are checked as the page runs. The proofs stop short of the picture: a tile whose cuts change is proved to get a later version, but sending it to the GPU and drawing it are only tested.
 
-The brief leaves some cases open, and these are the choices made. A seed that has been crowded out is dropped when its turn comes. A tile keeps just one seed for each contour. If the shade deepens when the allowance is spent, the newest lines are lifted to pay for it. A second finger is ignored while the first is down. The note's green ornament was printed beforehand, and uses none of the ink.
+The brief leaves some cases open, and these are the choices made. A seed that has been crowded out is dropped when its turn comes. A tile keeps just one seed for each contour. When ink is short, seeds are only sown on the contours that will get a line, and the others' are dropped. A tile's need still counts its full darkness. If the shade deepens when an allowance under 100% is spent, whole contours are lifted to pay for it. Blank clay that comes back by Undo isn't waiting for a tap unless the plate was. A second finger is ignored while the first is down. The note's green ornament was printed beforehand, and uses none of the ink.
 
 ## What's only tested
-Everything about the relief, the light and the picture: that lines bow over the form and swell in shadow, that the crossing layer keeps to deep shade, that a print finishes and matches the relief's tone, that it heals after a change or an undo, that the newest lines are the first to be lifted, and that the tools and the tour work.
+Everything about the relief, the light and the picture: that lines bow over the form and swell in shadow, that the crossing layer keeps to deep shade, that a print finishes and matches the relief's tone, that it heals after a change or an undo, that it's whole or evenly spread when ink is short, and that the tools and the tour work.
 
-rules.tests plays at random, and measures the gap, the forks, the order of new lines, the lag, the allowance and the ink. changes.tests watches the lines that start after a change. sessions.tests gives inputs in any order, and checks Undo, taps all over the oval, and when the plate is left bare. app.tests looks in the GPU's picture for the clay, both layers, seeds, burins, lamp, brush, pot and loupe, and tries two fingers at once and a GPU that's lost in the middle of a stroke. The page has only been run on Chromium's software GPU, with simulated fingers.
+rules.tests plays at random, and measures the gap, the forks, the order of new lines, the lag, the allowance and the ink. changes.tests watches the lines that start after a change. short_ink.tests looks for missing lines on the flat ground. sessions.tests gives inputs in any order, and checks Undo, taps all over the oval, and when the plate is left bare. app.tests looks in the GPU's picture for the clay, both layers, seeds, burins, lamp, brush, pot and loupe, and tries two fingers at once and a GPU that's lost in the middle of a stroke. It can't see the lettering's pixels, so it only checks that the hole in it follows the lamp. The page has only been run on Chromium's software GPU, with simulated fingers.
 
 ## The code
 It's in site/src.
@@ -57,7 +62,7 @@ It's in site/src.
 |-|-|
 | The rules | cut, tiles, plate, gap, seeds |
 | The clay and its light | oval, relief, light, modeling, portrait, subjects |
-| Where lines go, and how they grow | lay, design, burin, sowing, thrift, engraver |
+| Where lines go, and how they grow | lay, design, burin, sowing, ration, thrift, engraver |
 | What a person does | world, tools, tour |
 | Drawing | press, picture, strokes, banknote, inkpot, marks, loupe, layout, colors |
 | The page | app, controls, bench, report |

@@ -10,11 +10,13 @@ import ./seeds
 import ./world
 
 // Whatever the page does, only burins cut the plate, and only `start_line` sets them out. It alone
-// picks a seed. The others are only cleared by a wipe, or by a tap, which puts them back.
+// picks a seed. The others are only cleared by a wipe, or by a tap, which puts them back, and only
+// weeded to suit the ration.
 claim never uses plate.Plate.carve except [burin.Burin.make]
 claim never uses burin.setting_out except [engraver.Engraver.start_line, burin.has_room_at]
 claim never uses seeds.Seedbed.take_neediest except [engraver.Engraver.start_line]
 claim never uses seeds.Seedbed.clear except [engraver.Engraver.wipe, engraver.Engraver.begin_at]
+claim never uses seeds.Seedbed.weed except [engraver.Engraver.follow_ration]
 
 // Brushes only work the clay by `World.dab`, which sees that Undo has a step.
 claim never uses design.Design.rework except [world.World.dab]

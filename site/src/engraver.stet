@@ -1,7 +1,7 @@
 // The engraver starts lines at seeds, and drives their burins across the plate. She also goes
 // over the plate after the design has changed, and retouches what no longer matches it.
 import shading { Vec2 }
-import ./burin { Burin, has_room_at, setting_out }
+import ./burin { Burin, setting_out }
 import ./cut { Cut, Swell }
 import ./design { Design }
 import ./oval
@@ -44,6 +44,8 @@ pub type Engraver {
   tiles_to_measure: Size = 0,
 }
   claim @tiles_to_measure <= @tiles_to_review <= tile_count
+  // Less ink to spend never makes the lines fainter.
+  claim @allowance == supply or @ration.strength == ration.whole
   // A new line is numbered `lines_started`, so no cut or burin has its number, even after a wipe.
   claim @lines_started >= 0 and @plate.is_numbered_below(@lines_started)
   claim every tip in @burins { 0 <= tip.line.number < @lines_started }
@@ -87,25 +89,33 @@ pub fn Engraver.new(design: Design) -> Engraver {
 
 pub fn Engraver.allow(edit self, ink: Int) {
   if ink == @allowance { return }
+  @ration.plan(ink, @seedbed.all_wanted())
   @allowance = ink
-  @plan_ration()
+  @follow_ration()
 }
 
 fn Engraver.plan_ration(edit self) {
   @ration.plan(@allowance, @seedbed.all_wanted())
+  @follow_ration()
+}
+
+// The contours that get no line lose their seeds and their burins.
+fn Engraver.follow_ration(edit self) {
+  @seedbed.weed(@ration)
+  @burins.retain(tip => @ration.admits(tip.line.layer, tip.line.level))
   @review()
 }
 
 // When she has done all that she can, the plate shows whether the ration was too large or small.
-fn Engraver.check_ration(edit self, design: Design) {
+fn Engraver.check_ration(edit self) {
   @is_ration_checked = true
-  if @allowance < supply or @has_nothing_to_grow_from() { return }
+  if @has_nothing_to_grow_from() { return }
   before = copy @ration
-  if not @has_ink_to_spare()
-      and (@owes_ink or @seedbed.waiting.any(seed => has_room_at(seed, design, @plate))) {
-    @ration.lighten()
+  if not @has_ink_to_spare() {
+    if @allowance == supply { @ration.lighten() }
   } else if not @owes_ink {
     @ration.use_up(@plate.ink(), supply - 2 * dregs)
+    @ration.top_up(@ink_to_spend(), @seedbed.all_wanted())
   }
 
   if @owes_ink or @ration != before { @review() }
@@ -113,13 +123,21 @@ fn Engraver.check_ration(edit self, design: Design) {
 }
 
 // Makes this the only seed that's waiting, so that the next line starts there, and then puts the
-// others back.
+// others back. If the ink is spent, some contours are given up first, along with their seeds.
 pub fn Engraver.begin_at(edit self, seed: Seed, design: Design) {
   spec number = old @lines_started
-  claim @seedbed == old @seedbed
+  claim if (old self).has_ink_to_spare() {
+    @seedbed == old @seedbed
+  } else {
+    every other in old @seedbed.waiting {
+      @seedbed.waiting.has(other) or not @ration.admits(other.layer, other.level)
+    }
+  }
+
   claim every tip in @burins { tip.line.number < number or tip.starts(seed, number) }
   claim (@lines_started > number) == (setting_out(seed, number, design, @plate).size > 0)
 
+  @ration.favor(seed.level)
   if not @has_ink_to_spare() { @reclaim(most_reclaimed_at_once) }
   others = copy @seedbed
   @seedbed.clear()
@@ -147,6 +165,7 @@ pub fn Engraver.wipe(edit self, design: Design) {
   @burins.clear()
   @lines_started = 0
   @tiles_to_measure = 0
+  @ration = Ration()
   @plan_ration()
 }
 
@@ -170,7 +189,16 @@ pub fn Engraver.step(edit self, design: Design, now: Int) {
     if not @advance(index, design, now) { _ = @burins.swap_remove(index) }
   }
 
-  if not @is_ration_checked and @is_idle() { @check_ration(design) }
+  if @is_running_dry() { @reclaim(@allowance / 25) }
+  if not @is_ration_checked and @is_idle() { @check_ration() }
+}
+
+// If she went on until the ink was spent, the lines not yet cut would be missing in patches.
+fn Engraver.is_running_dry(self) -> Bool {
+  @allowance < supply
+    and not @ration.is_topping_up
+    and @ration.can_cut_back()
+    and @ink_to_spend() < dregs + @allowance / 100
 }
 
 // Has her look over every tile again.
@@ -234,7 +262,7 @@ pub fn Engraver.retouch(edit self, tile: TileId, design: Design) {
       }
       none => {
         @plate.lift(tile, index)
-        sowing.sow_in_place_of(made, edit @seedbed, design, @plate)
+        sowing.sow_in_place_of(made, @ration, edit @seedbed, design, @plate)
       }
     }
   }
@@ -272,11 +300,9 @@ fn Engraver.ink_to_spend(self) -> Int { @allowance - (supply - @plate.pot) }
 
 fn Engraver.can_spend(self, ink: Int) -> Bool { ink <= max(@ink_to_spend(), 0) }
 
-// The burins are stopped too, since theirs are the lines that go first.
 fn Engraver.reclaim(edit self, ink: Int) {
-  thrift.reclaim(edit @plate, ink)
-  @burins.clear()
-  @review()
+  thrift.reclaim(edit @plate, edit @ration, ink)
+  @follow_ration()
 }
 
 // This is the only place where a line starts, as app.stet claims. A seed that has been crowded out
@@ -317,7 +343,7 @@ fn Engraver.advance(edit self, index: Int, design: Design, now: Int) -> Bool {
     swell = @ration.swell_for(next, next.swell)
     if swell.ink() > @ink_to_spend() {
       // The seed marks the line as unfinished.
-      sowing.sow_in_place_of(next, edit @seedbed, design, @plate)
+      sowing.sow_in_place_of(next, @ration, edit @seedbed, design, @plate)
       return false
     }
 

@@ -108,7 +108,7 @@ test "when a hill is pressed flat, its lines heal without a scar" {
   expect meetings.count((end, count) => count != 2 and oval.distance(place_of(end)) < -8) == 0
 }
 
-test "a smaller allowance takes back the newest lines, and a larger one cuts them again" {
+test "a smaller allowance takes back lines but not the first, and a larger one cuts them again" {
   set_time_limit(120s)
   design = lit_hill()
   var engraver = begun(design)

@@ -1,8 +1,9 @@
-// How a print makes do with less ink than it wants.
-import ./cut { Cut, Point, Swell, Width }
+// How a print makes do with less ink than it wants. With the whole pot to spend, it has all its
+// lines, but finer. With less, its lines have their full width, but only some contours get one.
+import ./cut { Cut, Layer, Point, Swell, Width }
 import ./plate { supply }
 
-const whole = 1024
+pub const whole = 1024
 
 type Part = Int where 1 <= it <= whole
 
@@ -10,14 +11,86 @@ type Part = Int where 1 <= it <= whole
 const aim = supply * 985 / 1000
 const near_enough = supply * 975 / 1000
 
-// `strength` is how much of its width each line gets.
-pub type Ration { strength: Part = whole }
+// Each tap puts the earlier taps' contours this many ranks further back.
+const ranks_for_a_tap = 16
+
+// There's about one contour in this many ranks.
+const least_top_up = 8
+
+// `strength` is how much of its width each line gets, and the contours that rank below `share` get
+// a line. Once those have all been cut, `is_topping_up` is set, and a few more get what ink is
+// left. `tapped` has the levels of the latest taps, newest first.
+pub type Ration {
+  pub readonly strength: Part = whole,
+  share: Part = whole,
+  pub readonly is_topping_up: Bool = false,
+  tapped: List<Int> = [],
+}
 
 pub fn Ration.new() -> Ration { Ration {} }
 
-// This is a first guess, from what the tiles want. The plate shows later how good it was.
+// This is a first guess, from what the tiles want. The plate shows later how good it was. The share
+// is guessed low, since it's quicker to top up than to cut back.
 pub fn Ration.plan(edit self, allowance: Int, wanted: Int) {
-  @strength = if allowance == supply and wanted > supply { part(aim, wanted) } else { whole }
+  @strength = if allowance == supply < wanted { part(aim, wanted) } else { whole }
+  @share = if allowance < min(supply, wanted) { part(allowance * 95 / 100, wanted) } else { whole }
+  @is_topping_up = false
+}
+
+// Admits more contours, when those so far have left some ink to spare.
+pub fn Ration.top_up(edit self, spare: Int, wanted: Int) {
+  if @share == whole { return }
+  @share = min(@share + part(spare, max(wanted, 1)) + least_top_up, whole)
+  @is_topping_up = true
+}
+
+// Gives up the contours from this rank on. The latest tap's is always kept.
+pub fn Ration.cut_back(edit self, rank: Int) {
+  @share = rank.clamp(1, @share)
+  @is_topping_up = false
+}
+
+pub fn Ration.can_cut_back(self) -> Bool { @share > 1 }
+
+// A tap's line isn't to be given up for others.
+pub fn Ration.favor(edit self, level: Int) {
+  @tapped.retain(other => other != level)
+  @tapped.insert(0, level)
+  @tapped.truncate(whole / ranks_for_a_tap)
+  @is_topping_up = false
+}
+
+// Contours get ink in the order of their ranks.
+pub fn Ration.rank(self, layer: Layer, level: Int) -> Int {
+  own = ruler_rank(level)
+  if layer == :main and @tapped.find(level) is some(age) {
+    min(own, age * ranks_for_a_tap)
+  } else {
+    own
+  }
+}
+
+// Flat ground has a line on every fourth level. Reversing the bits of their numbers ranks them like
+// the marks on a ruler: every eighth line, then those halfway between, and so on. The levels
+// between are only cut where the contours spread, and are staggered. Rank 0 is left for a tap.
+fn ruler_rank(level: Int) -> Int {
+  line = level.floor_mod(whole) / 4
+  var reversed = 0
+  for bit in 0..8 { reversed = reversed * 2 + (line >> bit) % 2 }
+  max((reversed * 4 + level.floor_mod(4) * whole / 4) % whole, 1)
+}
+
+pub fn Ration.admits(self, layer: Layer, level: Int) -> Bool {
+  @share == whole or @rank(layer, level) < @share
+}
+
+// The first contour that gets a line, going by `stride` from this one.
+pub fn Ration.admitted_from(self, layer: Layer, level: Int, stride: Int) -> Int? {
+  for k in 0..whole / 4 {
+    if @admits(layer, level + k * stride) { return level + k * stride }
+  }
+
+  none
 }
 
 pub fn Ration.lighten(edit self) { @strength = max(@strength * 98 / 100, 1) }
@@ -35,7 +108,7 @@ pub fn Ration.use_up(edit self, on_plate: Int, most: Int) {
 fn part(some_of: Int, all: Int) -> Part { (some_of * whole / all).clamp(1, whole) }
 
 // How much of a tile's need can be met.
-pub fn Ration.ink_for(self, wanted: Int) -> Int { wanted * @strength / whole }
+pub fn Ration.ink_for(self, wanted: Int) -> Int { wanted * @strength / whole * @share / whole }
 
 // How wide to make a cut, when `full` is what the design calls for.
 pub fn Ration.swell_for(self, made: Cut, full: Swell) -> Swell {

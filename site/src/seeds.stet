@@ -1,6 +1,7 @@
 // The places where lines are waiting to start, and the rule that says which goes next.
 import ./cut { Layer, Point }
 import ./plate { Plate }
+import ./ration { Ration }
 import ./tiles { TileId, tile_count, tile_of }
 
 pub data Seed { at: Point, layer: Layer, level: Int }
@@ -34,6 +35,15 @@ pub fn Seedbed.sow(edit self, seed: Seed) {
 }
 
 pub fn Seedbed.has_like(self, seed: Seed) -> Bool { @sown.has(seed.plot()) }
+
+// Drops the seeds of the contours that get no line.
+pub fn Seedbed.weed(edit self, ration: Ration) {
+  claim @waiting == (old @waiting).filter(seed => ration.admits(seed.layer, seed.level))
+  claim @wanted == old @wanted
+
+  @waiting.retain(seed => ration.admits(seed.layer, seed.level))
+  @sown.retain(((_, layer, level)) => ration.admits(layer, level))
+}
 
 pub fn Seedbed.clear(edit self) {
   @waiting.clear()

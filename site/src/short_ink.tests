@@ -181,3 +181,34 @@ test "from 45% up, any print's ground is evenly lined, whenever the slider is se
   bench = at_rest_with(percent, subject, pattern, head_start: Int(head_start) * 10)
   expect most_lines_missing(bench) <= if bench.engraver.has_ink_to_spare() { 0 } else { 3 }
 }
+
+test "at 45% the ground is still evenly lined after taps all over it" {
+  set_time_limit(5m)
+  var bench = at_rest_with(45, :portrait, :ruled)
+  bench.set(Settings { tool: :engrave, ink_percent: 45 })
+  for k in 0..100 {
+    bench.handle(:press(vec2(220, 260 + F32(k) * 5)))
+    bench.step(4)
+  }
+
+  settle(edit bench)
+  expect most_lines_missing(bench) <= 3 and has_full_darkness(bench)
+}
+
+test "a tap's line that wants more than the whole allowance comes to rest" {
+  set_time_limit(5m)
+  var bench = with_ink(3)
+  bench.handle(:choose_subject(:blank))
+  bench.handle(:choose_pattern(:rings))
+  bench.set(Settings { tool: :darken, brush_radius: 200, ink_percent: 3 })
+  for k in 0..24 {
+    bench.handle(:press(oval.center + direction(F32(k) * 0.262) * 395))
+    for _ in 0..20 { bench.step(4) }
+  }
+
+  drag_lamp(edit bench, vec2(1380, 1010))
+  bench.set(Settings { tool: :engrave, ink_percent: 3 })
+  bench.handle(:press(oval.center + vec2(0, 395)))
+  settle(edit bench)
+  expect not bench.engraver.has_ink_to_spare() and has_full_darkness(bench)
+}

@@ -47,19 +47,30 @@ pub fn sow_beside(
   stride = design.field_at(layer, at).stride()
   throws = if is_sketching { far_throws } else { near_throws }
   for throw in throws {
-    sow_near(at, layer, parent.line.level + throw * stride, edit seedbed, design, plate)
+    // A seed that would fall on a contour with no line goes on to the next that has one.
+    onward = if throw > 0 { stride } else { -stride }
+    level = ration.admitted_from(layer, parent.line.level + throw * stride, onward) else continue
+    sow_near(at, layer, level, edit seedbed, design, plate)
   }
 
   // The crossing layer waits until the main one has done a good part of the work.
   tile = tile_of(parent.from)
   if layer == :main and plate.tiles[tile].ink * 5 >= ration.ink_for(seedbed.wanted[tile]) * 2 {
-    level = design.field_at(:crossing, at).nearest_level()
+    field = design.field_at(:crossing, at)
+    level = ration.admitted_from(:crossing, field.nearest_level(), field.stride()) else return
     sow_near(at, :crossing, level, edit seedbed, design, plate)
   }
 }
 
 // Sows a seed from which a line can mend the hole that a lifted cut has left.
-pub fn sow_in_place_of(lifted: Cut, edit seedbed: Seedbed, design: Design, plate: Plate) {
+pub fn sow_in_place_of(
+  lifted: Cut,
+  ration: Ration,
+  edit seedbed: Seedbed,
+  design: Design,
+  plate: Plate,
+) {
+  if not ration.admits(lifted.line.layer, lifted.line.level) { return }
   middle = place_of(lifted.from).mix(place_of(lifted.to), 0.5)
   sow_near(middle, lifted.line.layer, lifted.line.level, edit seedbed, design, plate)
 }

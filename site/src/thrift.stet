@@ -1,28 +1,34 @@
 // Taking ink back from the plate, when the pot runs short.
 import ./plate { Plate }
+import ./ration { Ration }
 import ./tiles { tile_count }
 
-// Lifts whole lines until this much ink has come back, or the plate is bare. The newest go first,
-// since they were the least needed.
-pub fn reclaim(edit plate: Plate, amount: Int) {
-  oldest_to_go = oldest_line_needed(plate, amount)
+// Cuts the ration back until this much ink is beyond it, and lifts all of that. Whole contours go,
+// from the last rank, so the lines that are left are still evenly spread. The latest tap's line
+// only goes if the ration was down to that already.
+pub fn reclaim(edit plate: Plate, edit ration: Ration, amount: Int) {
+  if not ration.can_cut_back() { return plate.wipe() }
+  ration.cut_back(first_rank_needed(plate, ration, amount))
   for tile in 0..tile_count {
-    plate.lift_where(tile, made => made.line.number >= oldest_to_go)
+    plate.lift_where(tile, made => not ration.admits(made.line.layer, made.line.level))
   }
 }
 
-fn oldest_line_needed(plate: Plate, amount: Int) -> Int {
-  var ink_by_line = Map<Int, Int>()
+fn first_rank_needed(plate: Plate, ration: Ration, amount: Int) -> Int {
+  var ink_by_rank = Map<Int, Int>()
   for tile in plate.tiles {
     for made in tile.cuts {
-      ink_by_line.get_or_insert(made.line.number, 0) += made.swell.ink()
+      ink_by_rank.get_or_insert(
+        ration.rank(made.line.layer, made.line.level),
+        0,
+      ) += made.swell.ink()
     }
   }
 
   var found = 0
-  for (number, ink) in reverse ink_by_line.map((number, ink) => (number, ink)).sorted() {
+  for (rank, ink) in reverse ink_by_rank.map((rank, ink) => (rank, ink)).sorted() {
     found += ink
-    if found >= amount { return number }
+    if found >= amount { return rank }
   }
 
   0

@@ -3,11 +3,17 @@ import ./cut { Cut, Line, Point, Swell, Width }
 type Number = Int where 0 <= it <= 5
 type Cuts = List<(Number, Width)> where it.size <= 30
 
-test "whole lines are lifted, newest first, and no more than it takes" (cuts: Cuts, tens: u8) {
+// These are in the order of the marks on a ruler, from the longest.
+const levels = [0, 512, 32, 16, 8, 4]
+
+test "whole contours are lifted, the last ranked first, and no more than it takes" (
+  cuts: Cuts,
+  tens: u8,
+) {
   var plate = Plate()
   for k, (number, width) in cuts {
     expect plate.carve(Cut {
-      line: Line { number, layer: :main, level: 0 },
+      line: Line { number, layer: :main, level: levels[number] },
       from: Point { x: 100, y: k * 150 },
       to: Point { x: 154, y: k * 150 },
       swell: Swell { from: width, to: width },
@@ -16,13 +22,14 @@ test "whole lines are lifted, newest first, and no more than it takes" (cuts: Cu
 
   amount = 1 + Int(tens) * 10
   var kept = copy cuts, returned = 0
-  for newest in reverse 0..=5 {
+  for last in reverse 0..=5 {
     if returned >= amount { break }
-    returned += kept.sum(((number, width)) => if number == newest { 2 * width } else { 0 })
-    kept = kept.filter(((number, _)) => number != newest)
+    returned += kept.sum(((number, width)) => if number == last { 2 * width } else { 0 })
+    kept = kept.filter(((number, _)) => number != last)
   }
 
-  reclaim(edit plate, amount)
+  var ration = Ration()
+  reclaim(edit plate, edit ration, amount)
   left = plate.tiles.flat_map(tile => tile.cuts).sorted_by(made => made.from.y)
   expect left.map(made => (made.line.number, made.swell.from))
     == kept.map(((number, width)) => (Int(number), width))

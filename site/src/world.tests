@@ -291,10 +291,20 @@ test "a tap still makes a line when the ink is spent" {
   run_for(edit world, 900)
   expect not world.engraver.has_ink_to_spare()
 
-  tapped = world.engraver.lines_started
-  hold(edit world, :engrave, vec2(400, 80), 60)
-  expect world.engraver.plate.tiles.sum(tile => tile.cuts.count(made => made.line.number == tapped))
-    > 80
+  // A later line may retrace the tap's, so its cuts are counted by their contour.
+  hold(edit world, :engrave, vec2(400, 80), 0)
+  level = world.engraver.burins[0].line.level
+  expect main_cuts_on(world, level) == 0
+  run_for(edit world, 60)
+  expect main_cuts_on(world, level) > 80
+  settle(edit world)
+  expect main_cuts_on(world, level) > 80
+}
+
+fn main_cuts_on(world: World, level: Int) -> Int {
+  world.engraver.plate.tiles.sum(
+    tile => tile.cuts.count(made => made.line.layer == :main and made.line.level == level)
+  )
 }
 
 fn tiles_out_of_date(world: World) -> Int {
