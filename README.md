@@ -19,7 +19,7 @@ A banknote whose picture engraves itself. Lines grow across a soft clay relief, 
 - **Raise, Dent, Smooth** and **Darken** work the clay. The lines under the brush go back to the pot, and grow again over the new shape a second after the brush stops. **Undo** takes back a stroke or a change of subject. An undo or a new subject ends any stroke that's under way. A brush does nothing while it's clear of the oval, so a stroke that stays in the margin uses no step.
 - **Drag the lamp,** with any tool, and the lines swell and thin to follow it. It stays in sight over the lettering and the loupe.
 - **Engrave** clears a small circle where you tap in the oval, and starts a line there, or close by. **Wipe** returns all the ink, and waits for a tap. So does blank clay. A new pattern leaves such a plate waiting, and starts any other print again. A print that loses all its lines begins again by itself.
-- **Ink to spend** takes the print back to a few telling strokes, or on to a full one. At 100%, a print that wants more than the pot holds keeps all its lines, and they're all made finer until it fits. It then uses at least 97% of the ink. Any lower setting gives fewer lines at their full width, in both layers. They're spread like the marks on a ruler, and the lines from the latest taps are kept too.
+- **Ink to spend** takes the print back to a few telling strokes, or on to a full one. At 100%, a print that wants more than the pot holds keeps all its lines, and they're all made finer until it fits. It then uses at least 97% of the ink. Any lower setting gives fewer lines at their full width. They're spread like the marks on a ruler, and crossing lines only come once a quarter of the main ones are there. The lines from the latest taps are kept too.
 - The **Loupe** shows the lines close up. Orange lines are still wet, and orange dots are waiting seeds.
 - Start from a portrait, an ammonite, fruit, hills or blank clay, in ruled lines, waves or rings. Until it's touched, the page tours these by itself.
 

@@ -60,14 +60,12 @@ pub fn Ration.favor(edit self, level: Int) {
   @is_topping_up = false
 }
 
-// Contours get ink in the order of their ranks.
+// Contours get ink in the order of their ranks. Crossing lines would only be stray ticks among a
+// few strokes, so they come after a quarter of the main ones.
 pub fn Ration.rank(self, layer: Layer, level: Int) -> Int {
   own = ruler_rank(level)
-  if layer == :main and @tapped.find(level) is some(age) {
-    min(own, age * ranks_for_a_tap)
-  } else {
-    own
-  }
+  if layer == :crossing { return (whole + 3 * own) / 4 }
+  if @tapped.find(level) is some(age) { min(own, age * ranks_for_a_tap) } else { own }
 }
 
 // Flat ground has a line on every fourth level. Reversing the bits of their numbers ranks them like

@@ -12,5 +12,5 @@ test "the latest tap ranks first, and earlier ones fall back toward their own ra
   var ration = Ration()
   for level in [4, 12, 20, 12] { ration.favor(level) }
   expect [12, 20, 4].map(level => ration.rank(:main, level)) == [0, 16, 32]
-  expect ration.rank(:crossing, 12) == 768
+  expect ration.rank(:crossing, 12) == 832
 }
