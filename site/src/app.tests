@@ -213,6 +213,21 @@ test "the controls choose a subject and a pattern, and undo" {
   expect tab.value("Subject") == "portrait" and tab.is_disabled("Undo")
 }
 
+test "a click in the margin leaves Undo grayed out, and a pattern leaves blank clay bare" {
+  set_time_limit(20m)
+  tab = open_bench()
+  hold_at(tab, -300, 800, 200ms)
+  wait(200ms)
+  expect tab.is_disabled("Undo")
+
+  tab.type("Subject", "Blank clay")
+  tab.type("Pattern", "Waves")
+  wait(10s)
+  expect tab.is_enabled("Undo") and tab.value("Pattern") == "waves"
+  expect tab.is_visible("The plate is bare. Choose Engrave, and tap it.")
+  expect tab.texts(css(".ledger span")) == ["100% in the pot", "0% on the plate"]
+}
+
 fn open_blank_clay() -> BrowserTab {
   tab = open_bench()
   tab.type("Subject", "Blank clay")

@@ -11,7 +11,7 @@ import ./tools { Tool }
 import ./world { Settings, World }
 
 // Places run from 0 to 255 across the whole note.
-type Move =
+pub type Move =
   | drag(Tool, radius: u8, from: (u8, u8), to: (u8, u8))
   | spend(u8)
   | subject(Subject)
@@ -23,7 +23,7 @@ fn on_note(place: (u8, u8)) -> Vec2 {
   vec2(F32(place.0), F32(place.1)) / 255 * vec2(1800, 1500) - vec2(420, 170)
 }
 
-fn play(edit bench: World, move: Move) {
+pub fn play(edit bench: World, move: Move) {
   match move {
     :drag(tool, radius, from, to) => {
       bench.set(Settings { ..bench.settings, tool, brush_radius: 14 + Int(radius) * 186 / 255 })

@@ -3,6 +3,7 @@ import shading { Vec2, direction, vec2 }
 import ./cut { Cut }
 import ./lay { Pattern }
 import ./oval { place_of }
+import ./rules { Move, play }
 import ./subjects { Subject }
 import ./world { Settings, World }
 
@@ -78,7 +79,8 @@ fn most_lines_missing(bench: World) -> Int {
     }
   }
 
-  expect places > 1000
+  // Only a brush can leave too little flat ground to judge by.
+  expect places > 1000 or bench.design.relief != bench.subject.sculpt()
   most
 }
 
@@ -211,4 +213,23 @@ test "a tap's line that wants more than the whole allowance comes to rest" {
   bench.handle(:press(oval.center + vec2(0, 395)))
   settle(edit bench)
   expect not bench.engraver.has_ink_to_spare() and has_full_darkness(bench)
+}
+
+test "whatever a person does, the print comes to rest, and only lacks what it can't afford" (
+  percent: u8,
+  moves: [Move; 4],
+) {
+  set_time_limit(5m)
+  var bench = with_ink(min(3 + Int(percent), 100))
+  for move in moves { play(edit bench, move) }
+  settle(edit bench)
+  ink = bench.engraver.plate.ink()
+  if cuts_of(bench).is_empty() { return }
+  expect ink <= bench.settings.ink_percent * one_percent
+  if bench.settings.ink_percent == 100 {
+    expect most_lines_missing(bench) == 0 and (has_full_darkness(bench) or ink >= 97 * one_percent)
+  } else {
+    expect has_full_darkness(bench)
+    expect not bench.engraver.has_ink_to_spare() or most_lines_missing(bench) == 0
+  }
 }
