@@ -116,7 +116,7 @@ test "a brush that's held where it changes no clay doesn't keep new lines waitin
 
 test "lines start again within 60 frames when ink is short too" {
   set_time_limit(5m)
-  var bench = ten_seconds_in(Settings { tool: :lamp, ink_percent: each(3, 45, 100) })
+  var bench = ten_seconds_in(Settings { tool: :lamp, ink_percent: each(3, 5, 10, 45, 100) })
   for lamp in [vec2(-400, 0), vec2(1380, 1010), vec2(825, 175)] {
     for _ in 0..4000 {
       if not bench.engraver.is_at_rest() { bench.step() }

@@ -1,7 +1,7 @@
 // The engraver starts lines at seeds, and drives their burins across the plate. She also goes
 // over the plate after the design has changed, and retouches what no longer matches it.
 import shading { Vec2 }
-import ./burin { Burin, setting_out }
+import ./burin { Burin, has_room_at, setting_out }
 import ./cut { Cut, Swell }
 import ./design { Design }
 import ./oval
@@ -227,6 +227,20 @@ pub fn Engraver.go_on_reviewing(edit self, most_tiles: Int, design: Design) {
   // This means a second review, which also catches any cut that a burin had begun before the
   // change.
   if is_measuring { @plan_ration() }
+  if is_measuring and @tiles_to_measure == 0 { @top_up_early(design) }
+}
+
+// If the ration has no lines left to start, the next ones mustn't wait for that second review.
+fn Engraver.top_up_early(edit self, design: Design) {
+  if not @has_ink_to_spare() or not @burins.is_empty() or @has_nothing_to_grow_from() { return }
+  while @ration.can_top_up()
+      and not @seedbed.waiting.any(seed => has_room_at(seed, design, @plate)) {
+    @ration.top_up(@ink_to_spend(), @seedbed.all_wanted())
+    for tile in 0..tile_count {
+      parent = copy @plate.tiles[tile].cuts.first() else continue
+      @sow_beside(parent, design)
+    }
+  }
 }
 
 // Swells or thins a tile's cuts to suit the design, lifts those that have no place in it, and sows

@@ -14,7 +14,7 @@ const near_enough = supply * 975 / 1000
 // Each tap puts the earlier taps' contours this many ranks further back.
 const ranks_for_a_tap = 16
 
-// There's about one contour in this many ranks.
+// Flat ground has a line for every fourth rank, so this is two of them.
 const least_top_up = 8
 
 // `strength` is how much of its width each line gets, and the contours that rank below `share` get
@@ -39,10 +39,12 @@ pub fn Ration.plan(edit self, allowance: Int, wanted: Int) {
 
 // Admits more contours, when those so far have left some ink to spare.
 pub fn Ration.top_up(edit self, spare: Int, wanted: Int) {
-  if @share == whole { return }
+  if not @can_top_up() { return }
   @share = min(@share + part(spare, max(wanted, 1)) + least_top_up, whole)
   @is_topping_up = true
 }
+
+pub fn Ration.can_top_up(self) -> Bool { @share < whole }
 
 // Gives up the contours from this rank on. The latest tap's is always kept.
 pub fn Ration.cut_back(edit self, rank: Int) {

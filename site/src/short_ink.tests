@@ -197,6 +197,18 @@ test "at 45% the ground is still evenly lined after taps all over it" {
   expect most_lines_missing(bench) <= 3 and has_full_darkness(bench)
 }
 
+test "at 45% the ground is evenly lined though the lamp was moved over a wiped plate" {
+  set_time_limit(5m)
+  var bench = with_ink(45)
+  bench.handle(:wipe)
+  drag_lamp(edit bench, vec2(140, 175))
+  settle(edit bench)
+  bench.set(Settings { tool: :engrave, ink_percent: 45 })
+  bench.handle(:press(oval.center))
+  settle(edit bench)
+  expect most_lines_missing(bench) <= 3 and not bench.engraver.has_ink_to_spare()
+}
+
 test "a tap's line that wants more than the whole allowance comes to rest" {
   set_time_limit(5m)
   var bench = with_ink(3)
