@@ -184,6 +184,20 @@ test "from 45% up, any print's ground is evenly lined, whenever the slider is se
   expect most_lines_missing(bench) <= if bench.engraver.has_ink_to_spare() { 0 } else { 3 }
 }
 
+test "the ground is evenly lined after the slider is dragged up or down to 45%" {
+  set_time_limit(5m)
+  from = each(3, 30, 70, 100)
+  var bench = at_rest_with(from, :portrait, :ruled)
+  for k in 1..=30 {
+    bench.set(Settings { ink_percent: from + (45 - from) * k / 30 })
+    bench.step()
+  }
+
+  settle(edit bench)
+  expect most_lines_missing(bench) <= 3 and has_full_darkness(bench)
+  expect 44 * one_percent < bench.engraver.plate.ink() <= 45 * one_percent
+}
+
 test "at 45% the ground is still evenly lined after taps all over it" {
   set_time_limit(5m)
   var bench = at_rest_with(45, :portrait, :ruled)
