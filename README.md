@@ -2,7 +2,7 @@
 A banknote whose picture engraves itself. Lines grow across a soft clay relief, swell in its shadows, stop before they crowd, and sow new lines beside themselves. A second layer crosses them in the deepest shade. In about half a minute, a few strokes become a dense print, and the pot of ink runs low.
 
     stet run      # serves it at http://127.0.0.1:8080, for a browser that has WebGPU
-    stet test     # runs the tests, which take a few minutes
+    stet test     # runs the tests, which take about seven minutes
     stet prove    # proves the claims
 
 ## Open questions for the owner
@@ -48,12 +48,12 @@ It's also proved that a brush only ever changes the clay while Undo has a step t
 
 The proofs are about calls that return. Indexes and sums that aren't proved safe are checked as the page runs. The proofs stop short of the picture: a tile whose cuts change is proved to get a later version, but sending it to the GPU and drawing it are only tested.
 
-The brief leaves some cases open, and these are the choices made. A seed that has been crowded out is dropped when its turn comes. A tile keeps just one seed for each contour. When ink is short, seeds are only sown on the contours that will get a line, and the others' are dropped. A tile's need still counts its full darkness. If the shade deepens when an allowance under 100% is spent, whole contours are lifted to pay for it. Blank clay that comes back by Undo isn't waiting for a tap unless the plate was. A second finger is ignored while the first is down. The note's green ornament was printed beforehand, and uses none of the ink.
+The brief leaves some cases open, and these are the choices made. A seed that has been crowded out is dropped when its turn comes. A tile keeps just one seed for each contour. When ink is short, seeds are only sown on the contours that will get a line, and the others' are dropped. A tile's need still counts its full darkness. If the shade deepens when an allowance under 100% is spent, whole contours are lifted to pay for it. Any change to such a print lifts a few, which grow back if they fit. Blank clay that comes back by Undo isn't waiting for a tap unless the plate was. A second finger is ignored while the first is down. The note's green ornament was printed beforehand, and uses none of the ink.
 
 ## What's only tested
 Everything about the relief, the light and the picture: that lines bow over the form and swell in shadow, that the crossing layer keeps to deep shade, that a print finishes and matches the relief's tone, that it heals after a change or an undo, that it's whole or evenly spread when ink is short, and that the tools and the tour work.
 
-rules.tests plays at random, and measures the gap, the forks, the order of new lines, the lag, the allowance and the ink. changes.tests watches the lines that start after a change. short_ink.tests looks for missing lines on the flat ground. sessions.tests gives inputs in any order, and checks Undo, taps all over the oval, and when the plate is left bare. app.tests looks in the GPU's picture for the clay, both layers, seeds, burins, lamp, brush, pot and loupe, and tries two fingers at once and a GPU that's lost in the middle of a stroke. It can't see the lettering's pixels, so it only checks that the hole in it follows the lamp. The page has only been run on Chromium's software GPU, with simulated fingers.
+rules.tests plays at random, and measures the gap, the forks, the order of new lines, the allowance and the ink. changes.tests watches the lines that start after a change. short_ink.tests looks for missing lines on the flat ground. sessions.tests gives inputs in any order, and checks Undo, taps all over the oval, and when the plate is left bare. app.tests looks in the GPU's picture for the clay, both layers, seeds, burins, lamp, brush, pot and loupe, and tries two fingers at once and a GPU that's lost in the middle of a stroke. It can't see the lettering's pixels, so it only checks that the hole in it follows the lamp. The page has only been run on Chromium's software GPU, with simulated fingers.
 
 ## The code
 It's in site/src.
