@@ -5,23 +5,29 @@ A banknote whose picture engraves itself. Lines grow across a soft clay relief, 
     stet test     # runs the tests, which take about seven minutes
     stet prove    # proves the claims
 
-## Open questions for the owner
-1. **Should a print that's lighter at 100% stay lighter at 99%?** It doesn't today: any lower setting gives strokes of full width, and fewer of them. So with the lamp far out, that one notch drops a good many lines and thickens the rest.
-2. **Are regular white lines all right just short of a full print?** Strokes can't be fainter there, and lines keep their places. So at 70% the portrait's ground lacks about every fifth line.
-
 ## What the owner has settled
 - Twelve steps of Undo are enough. There's no Redo, and nothing is kept after a reload.
 - Shaping the clay needs a pointer.
 - A tap goes ahead of every waiting seed.
 - Nearly the same print after Undo is enough. Up to one cut in 400 doesn't come back, in short stretches at steep edges.
+- A print that can have 60% of the ink that it wants is whole and finer, with no white stripes.
 
 ## Using it
 - **Raise, Dent, Smooth** and **Darken** work the clay. The lines under the brush go back to the pot, and grow again over the new shape a second after the brush stops. **Undo** takes back a stroke or a change of subject. An undo or a new subject ends any stroke that's under way. A brush does nothing while it's clear of the oval, so a stroke that stays in the margin uses no step.
 - **Drag the lamp,** with any tool, and the lines swell and thin to follow it. It stays in sight over the lettering and the loupe.
 - **Engrave** clears a small circle where you tap in the oval, and starts a line there, or close by. **Wipe** returns all the ink, and waits for a tap. So does blank clay. A new pattern leaves such a plate waiting, and starts any other print again. A print that loses all its lines begins again by itself.
-- **Ink to spend** takes the print back to a few telling strokes, or on to a full one. At 100%, a print that wants more than the pot holds keeps all its lines, and they're all made finer until it fits. It then uses at least 97% of the ink. Any lower setting gives fewer lines at their full width. They're spread like the marks on a ruler, and crossing lines only come once a quarter of the main ones are there. The lines from the latest taps are kept too.
+- **Ink to spend** takes the print back to a few telling strokes, or on to a full one. A print that wants more than it's allowed keeps all its lines, if it's allowed at least 60% of what it wants, or the whole pot. They're all made finer until it fits, and it then uses at least 97% of its allowance. A smaller share gives fewer lines at their full width. They're spread like the marks on a ruler, and crossing lines only come once a quarter of the main ones are there. The lines from the latest taps are kept too.
 - The **Loupe** shows the lines close up. Orange lines are still wet, and orange dots are waiting seeds.
+- **Save** downloads engraving.svg, which is both the picture and the work. It works at any moment, ends the tour, and changes nothing else.
+- **Open** takes such a file, chosen or dropped on the page. It brings back exactly the clay, the subject, the lamp, the pattern, Ink to spend, the line number, the pot and every line. The tool and the brush's size stay as they are. It ends the tour and any stroke, and is one Undo step, which brings back only the earlier clay and its subject.
 - Start from a portrait, an ammonite, fruit, hills or blank clay, in ruled lines, waves or rings. Until it's touched, the page tours these by itself.
+
+## The saved file
+- The picture is 960 by 960, in the plate's units. It shows all the ink on the plate and nothing else, in the dry ink's color on a clear ground.
+- Its groups "main" and "crossing" have one filled outline for each unbroken stretch of a line, shaped as the loupe shows it. Their areas add up to that layer's area of ink, within 3%.
+- A print that was saved at rest stays as it was. An unfinished one goes on growing, and a plate that was waiting for a tap goes on waiting.
+- No file can break the three rules below, or add ink beyond the slider's allowance once it's open.
+- A file that can't be opened whole is refused, and the page says so until the next action. That changes none of the work, and uses no Undo step.
 
 ## The rules, and what's proved
 A line is a chain of short cuts, measured in whole grains. The plate is 15,360 grains across.
