@@ -23,6 +23,7 @@ const dregs = 2000
 
 // This much is set aside for each burin at work, so that few lines are left half done.
 const ink_for_a_burin = 3000
+const tiny_allowance = supply / 10
 const most_reclaimed_at_once = supply / 100
 
 // `allowance` is how much of the ink she may have on the plate.
@@ -44,8 +45,6 @@ pub type Engraver {
   tiles_to_measure: Size = 0,
 }
   claim @tiles_to_measure <= @tiles_to_review <= tile_count
-  // Less ink to spend never makes the lines fainter.
-  claim @allowance == supply or @ration.strength == ration.whole
   // A new line is numbered `lines_started`, so no cut or burin has its number, even after a wipe.
   claim @lines_started >= 0 and @plate.is_numbered_below(@lines_started)
   claim every tip in @burins { 0 <= tip.line.number < @lines_started }
@@ -112,9 +111,9 @@ fn Engraver.check_ration(edit self) {
   if @has_nothing_to_grow_from() { return }
   before = copy @ration
   if not @has_ink_to_spare() {
-    if @allowance == supply { @ration.lighten() }
+    @ration.lighten()
   } else if not @owes_ink {
-    @ration.use_up(@plate.ink(), supply - 2 * dregs)
+    @ration.use_up(@plate.ink(), @allowance, @reserve(2 * dregs))
     @ration.top_up(@ink_to_spend(), @seedbed.all_wanted())
   }
 
@@ -172,13 +171,17 @@ pub fn Engraver.wipe(edit self, design: Design) {
 pub fn Engraver.step(edit self, design: Design, now: Int) {
   proved require @keeps_up_with(design)
 
-  if @ink_to_spend() < 0 { @reclaim(min(-@ink_to_spend(), most_reclaimed_at_once)) }
+  // A print that keeps every line gets back under its allowance as the review thins them.
+  if @ink_to_spend() < 0 and not @ration.keeps_every_line {
+    @reclaim(min(-@ink_to_spend(), most_reclaimed_at_once))
+  }
 
   // The first strokes are cut a few at a time, and more hands join in as the plate fills.
   // After a change, nobody can tell which seed is the neediest until every tile has been measured.
   hands = if @tiles_to_measure > 0 { 0 } else { min(3 + @lines_started / 2, most_burins) }
   for _ in 0..most_seeds_tried_in_a_step {
-    if @burins.size < hands and @ink_to_spend() >= dregs + @burins.size * ink_for_a_burin {
+    if @burins.size < hands
+        and @ink_to_spend() >= @reserve(dregs + @burins.size * ink_for_a_burin) {
       @start_line(design)
     }
   }
@@ -195,7 +198,7 @@ pub fn Engraver.step(edit self, design: Design, now: Int) {
 
 // If she went on until the ink was spent, the lines not yet cut would be missing in patches.
 fn Engraver.is_running_dry(self) -> Bool {
-  @allowance < supply
+  not @ration.keeps_every_line
     and not @ration.is_topping_up
     and @ration.can_cut_back()
     and @ink_to_spend() < dregs + @allowance / 100
@@ -257,9 +260,9 @@ pub fn Engraver.retouch(edit self, tile: TileId, design: Design) {
   @seedbed.want(tile, design.ink_wanted(tile))
 
   // If she's over the allowance already, `step` is taking ink back, and will have her come again.
-  // With the whole pot to spend, she gives up no lines, and makes them all lighter instead.
+  // If the print keeps every line, she makes them all lighter instead.
   spare = @ink_to_spend()
-  if @allowance < supply
+  if not @ration.keeps_every_line
       and 0 <= spare < most_reclaimed_at_once
       and spare < @cost_of_retouching(tile, design) {
     @reclaim(most_reclaimed_at_once)
@@ -306,7 +309,13 @@ pub fn Engraver.has_nothing_to_grow_from(self) -> Bool {
     and @plate.tiles.all(tile => tile.cuts.is_empty())
 }
 
-pub fn Engraver.has_ink_to_spare(self) -> Bool { @ink_to_spend() >= dregs }
+pub fn Engraver.has_ink_to_spare(self) -> Bool { @ink_to_spend() >= @reserve(dregs) }
+
+// A whole print on a tiny allowance is all hairlines, so she keeps less back for each of them.
+// Otherwise she'd be slow to finish it, and couldn't use 97% of the allowance.
+fn Engraver.reserve(self, usual: Int) -> Int {
+  if @ration.keeps_every_line { min(usual, usual * @allowance / tiny_allowance) } else { usual }
+}
 
 pub fn Engraver.is_sketching(self) -> Bool { @lines_started < first_strokes and @burins.size > 0 }
 

@@ -124,7 +124,21 @@ test "a smaller allowance takes back lines but not the first, and a larger one c
   expect tiles_out_of_tone(engraver, design) == 0
 }
 
-test "if the shade deepens beyond the allowance, some lines are given up so that the rest can swell" {
+test "if the shade deepens far beyond the allowance, some lines are given up so that the rest can swell" {
+  set_time_limit(120s)
+  var design = lit_hill(stain: 0.3)
+  var engraver = begun(design)
+  engraver.allow(2_100_000)
+  finish(edit engraver, design)
+  design.lamp = vec2(-420, -50)
+  engraver.notice_change()
+  finish(edit engraver, design)
+  expect engraver.seedbed.all_wanted() * 6 > 2_100_000 * 10
+  expect 2_100_000 - dregs < engraver.plate.ink() <= 2_100_000
+  expect cuts_of(engraver).all(made => design.swell_for(made) == made.swell)
+}
+
+test "if the shade deepens only a little beyond the allowance, the lines are made finer" {
   set_time_limit(120s)
   var design = lit_hill(stain: 0.3)
   var engraver = begun(design)
@@ -133,8 +147,8 @@ test "if the shade deepens beyond the allowance, some lines are given up so that
   design.lamp = vec2(-420, -50)
   engraver.notice_change()
   finish(edit engraver, design)
-  expect 2_970_000 - dregs < engraver.plate.ink() <= 2_970_000
-  expect cuts_of(engraver).all(made => design.swell_for(made) == made.swell)
+  expect 2_970_000 * 97 / 100 <= engraver.plate.ink() <= 2_970_000
+  expect engraver.seedbed.waiting.is_empty() and engraver.ration.strength < ration.whole
 }
 
 test "a wipe in the middle of a line leaves nothing behind to share a number with the next one" {

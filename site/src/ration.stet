@@ -1,5 +1,6 @@
-// How a print makes do with less ink than it wants. With the whole pot to spend, it has all its
-// lines, but finer. With less, its lines have their full width, but only some contours get one.
+// How a print makes do with less ink than it wants. With most of what it wants, or the whole pot,
+// it has all its lines, but finer. With less, its lines have their full width, but only some
+// contours get one.
 import ./cut { Cut, Layer, Point, Swell, Width }
 import ./plate { supply }
 
@@ -7,9 +8,12 @@ pub const whole = 1024
 
 type Part = Int where 1 <= it <= whole
 
-// A lighter print leaves a little in the pot, so that there's ink to finish its last lines.
-const aim = supply * 985 / 1000
-const near_enough = supply * 975 / 1000
+// A print keeps every line if it's allowed this much of what it wants.
+const least_percent_for_every_line = 60
+
+// A lighter print leaves a little of its allowance, so that there's ink to finish its last lines.
+fn aim(allowance: Int) -> Int { allowance * 985 / 1000 }
+fn near_enough(allowance: Int) -> Int { allowance * 975 / 1000 }
 
 // Each tap puts the earlier taps' contours this many ranks further back.
 const ranks_for_a_tap = 16
@@ -21,19 +25,34 @@ const least_top_up = 8
 // a line. Once those have all been cut, `is_topping_up` is set, and a few more get what ink is
 // left. `tapped` has the levels of the latest taps, newest first.
 pub type Ration {
+  pub readonly keeps_every_line: Bool = false,
   pub readonly strength: Part = whole,
   share: Part = whole,
   pub readonly is_topping_up: Bool = false,
   tapped: List<Int> = [],
 }
+  // A print that gives up lines never makes the rest fainter too.
+  claim @keeps_every_line or @strength == whole
 
 pub fn Ration.new() -> Ration { Ration {} }
 
 // This is a first guess, from what the tiles want. The plate shows later how good it was. The share
 // is guessed low, since it's quicker to top up than to cut back.
 pub fn Ration.plan(edit self, allowance: Int, wanted: Int) {
-  @strength = if allowance == supply < wanted { part(aim, wanted) } else { whole }
-  @share = if allowance < min(supply, wanted) { part(allowance * 95 / 100, wanted) } else { whole }
+  claim @keeps_every_line == (allowance == supply or allowance * 10 >= wanted * 6)
+  claim if @keeps_every_line {
+    every level: Int { @admits(:main, level) and @admits(:crossing, level) }
+  }
+
+  @keeps_every_line =
+    allowance == supply or allowance * 100 >= wanted * least_percent_for_every_line
+  @strength = if @keeps_every_line and allowance < wanted {
+    part(aim(allowance), wanted)
+  } else {
+    whole
+  }
+
+  @share = if @keeps_every_line { whole } else { part(allowance * 95 / 100, wanted) }
   @is_topping_up = false
 }
 
@@ -93,15 +112,18 @@ pub fn Ration.admitted_from(self, layer: Layer, level: Int, stride: Int) -> Int?
   none
 }
 
-pub fn Ration.lighten(edit self) { @strength = max(@strength * 98 / 100, 1) }
+pub fn Ration.lighten(edit self) {
+  if @keeps_every_line { @strength = max(@strength * 98 / 100, 1) }
+}
 
-// Makes a whole print darker, if it has left more in the pot than it needed to.
-pub fn Ration.use_up(edit self, on_plate: Int, most: Int) {
+// Makes a whole print darker, if it has left more of its allowance than it needed to.
+pub fn Ration.use_up(edit self, on_plate: Int, allowance: Int, margin: Int) {
+  if not @keeps_every_line { return }
   at_full_strength = on_plate * whole / @strength
-  if at_full_strength <= most {
+  if at_full_strength <= allowance - margin {
     @strength = whole
-  } else if on_plate < near_enough {
-    @strength = part(aim, at_full_strength)
+  } else if on_plate < near_enough(allowance) {
+    @strength = part(aim(allowance), at_full_strength)
   }
 }
 

@@ -3,7 +3,7 @@ import shading { Vec2, direction, vec2 }
 import ./cut { Cut }
 import ./lay { Pattern }
 import ./oval { place_of }
-import ./rules { Move, play }
+import ./rules { Move, fresh_needs, play }
 import ./subjects { Subject }
 import ./world { Settings, World }
 
@@ -151,6 +151,19 @@ test "wherever the lamp goes, a print is whole, and has its full darkness or nea
   }
 }
 
+// Expects what README.md says of a print that's at rest.
+fn check_short_ink(bench: World) {
+  (ink, allowance) = (bench.engraver.plate.ink(), bench.settings.ink_percent * one_percent)
+  expect ink <= allowance
+  if bench.settings.ink_percent == 100 or allowance * 10 >= fresh_needs(bench.design).sum() * 6 {
+    expect most_lines_missing(bench) == 0
+    expect has_full_darkness(bench) or ink * 100 >= allowance * 97
+  } else {
+    expect has_full_darkness(bench)
+    expect not bench.engraver.has_ink_to_spare() or most_lines_missing(bench) == 0
+  }
+}
+
 // The slider is set at once, or else pulled down when the print has had this many steps.
 fn at_rest_with(percent: Int, subject: Subject, pattern: Pattern, head_start: Int = 0) -> World {
   var bench = with_ink(100)
@@ -159,8 +172,84 @@ fn at_rest_with(percent: Int, subject: Subject, pattern: Pattern, head_start: In
   for _ in 0..head_start { bench.step() }
   bench.set(Settings { ..bench.settings, ink_percent: percent })
   settle(edit bench)
-  expect bench.engraver.plate.ink() <= percent * one_percent and has_full_darkness(bench)
+  check_short_ink(bench)
   bench
+}
+
+fn spend(edit bench: World, percent: Int) {
+  bench.set(Settings { ..bench.settings, ink_percent: percent })
+  settle(edit bench)
+}
+
+test "at 70% the portrait is whole and finer, at 100% it's full again, and at 45% it has fewer lines" {
+  set_time_limit(5m)
+  var bench = at_rest_with(70, :portrait, :ruled, head_start: each(0, 2400))
+  expect 2_037_000 <= bench.engraver.plate.ink() <= 2_100_000 and most_lines_missing(bench) == 0
+
+  spend(edit bench, 100)
+  expect 83 * one_percent <= bench.engraver.plate.ink() <= 85 * one_percent
+
+  spend(edit bench, 70)
+  spend(edit bench, 45)
+  expect 1 <= most_lines_missing(bench) <= 3 and has_full_darkness(bench)
+}
+
+test "the portrait wants 84%, so it keeps every line at 51% and not at 50%" {
+  set_time_limit(5m)
+  var bench = at_rest_with(50, :portrait, :ruled)
+  for percent in [51, 50] {
+    spend(edit bench, percent)
+    check_short_ink(bench)
+    expect (most_lines_missing(bench) == 0) == (percent == 51)
+    expect has_full_darkness(bench) == (percent == 50)
+  }
+}
+
+test "with the lamp far out, going from 100% to 99% loses no line" {
+  set_time_limit(5m)
+  var bench = with_ink(100)
+  drag_lamp(edit bench, vec2(-400, 0))
+  settle(edit bench)
+  before = cuts_of(bench).size
+  bench.set(Settings { ink_percent: 99 })
+
+  // No line is lifted on the way either. One that's retraced lacks a cut or two for a moment.
+  for _ in 0..120 {
+    bench.step()
+    expect bench.engraver.plate.tiles.sum(tile => tile.cuts.size) > before - 80
+  }
+
+  settle(edit bench)
+  expect most_lines_missing(bench) == 0
+  expect 9603 * one_percent <= bench.engraver.plate.ink() * 100 <= 9900 * one_percent
+}
+
+test "a print gives up lines when the lamp takes it under 60%, and gets them back with the lamp" {
+  set_time_limit(5m)
+  var bench = at_rest_with(60, :portrait, :ruled)
+  for (lamp, is_whole) in [(vec2(-400, 0), false), (vec2(135, 175), true)] {
+    drag_lamp(edit bench, lamp)
+    settle(edit bench)
+    check_short_ink(bench)
+    expect (most_lines_missing(bench) == 0) == is_whole
+  }
+}
+
+// Under a lamp that's nearly overhead, blank clay only wants a few percent of the pot.
+test "a print of hairlines is whole and finer too, on the smallest allowances" {
+  set_time_limit(5m)
+  (percent, lamp_y) = each((3, 310), (3, 315), (3, 322), (4, 300), (6, 280))
+  var bench = with_ink(percent)
+  bench.handle(:choose_subject(:blank))
+  drag_lamp(edit bench, vec2(480, F32(lamp_y)))
+  bench.set(Settings { tool: :engrave, ink_percent: percent })
+  bench.handle(:press(oval.center))
+  settle(edit bench)
+  check_short_ink(bench)
+  expect most_lines_missing(bench) == 0
+
+  // There the tiles want a little over 3%, but every width rounds down, so the lines fit after all.
+  expect has_full_darkness(bench) == (lamp_y == 322)
 }
 
 test "at 45%, the portrait's ground never lacks more than three neighboring lines" {
@@ -249,13 +338,5 @@ test "whatever a person does, the print comes to rest, and only lacks what it ca
   var bench = with_ink(min(3 + Int(percent), 100))
   for move in moves { play(edit bench, move) }
   settle(edit bench)
-  ink = bench.engraver.plate.ink()
-  if cuts_of(bench).is_empty() { return }
-  expect ink <= bench.settings.ink_percent * one_percent
-  if bench.settings.ink_percent == 100 {
-    expect most_lines_missing(bench) == 0 and (has_full_darkness(bench) or ink >= 97 * one_percent)
-  } else {
-    expect has_full_darkness(bench)
-    expect not bench.engraver.has_ink_to_spare() or most_lines_missing(bench) == 0
-  }
+  if not cuts_of(bench).is_empty() { check_short_ink(bench) }
 }

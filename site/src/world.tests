@@ -359,9 +359,16 @@ test "the plate never holds more than the allowance while the shade deepens" {
   }
 
   // The lines that are left have swollen as far as they should, and all the allowance is used.
+  // The dent is shallow enough for the print to get over 60% of what it wants, so that one is
+  // finer.
   world.handle(:release)
   settle(edit world)
-  expect 148_000 < world.engraver.plate.ink() <= 150_000 and cuts_unlike(world, world.design) == 0
+  if tool == :dent {
+    expect 150_000 < world.engraver.seedbed.all_wanted() < 250_000
+    expect 145_500 <= world.engraver.plate.ink() <= 150_000
+  } else {
+    expect 148_000 < world.engraver.plate.ink() <= 150_000 and cuts_unlike(world, world.design) == 0
+  }
 }
 
 test "if the slider is pulled down as the shade deepens, the ink only falls until it fits" {
