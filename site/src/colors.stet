@@ -7,7 +7,8 @@ pub const green = srgb(0x4d8a70)
 pub const deep_green = srgb(0x1f4a3c)
 pub const gold = srgb(0xffb81f)
 pub const rose = srgb(0xb8503f)
-pub const ink = srgb(0x0f2420)
+pub const ink_code: u32 = 0x0f2420
+pub const ink = srgb(ink_code)
 pub const wet_ink = srgb(0xe2501c)
 
 // Mixes two colors as the eye sees them. Mixed as light, fine lines would look washed out.

@@ -17,6 +17,12 @@ pub fn distance(at: Vec2) -> F32 {
 
 pub fn contains(at: Vec2) -> Bool { ((at - center) / radii).length_squared() < 1 }
 
+// Moves a place that's outside the oval toward its center, until it's just within the rim.
+pub fn pulled_inside(at: Vec2) -> Vec2 {
+  how_far_out = ((at - center) / radii).length() * 1.00001
+  if how_far_out <= 1 { at } else { center + (at - center) / how_far_out }
+}
+
 // Whether any of the oval is within `reach` of a place. `distance` is too rough for this, so it
 // closes in on the nearest place on the rim, which is `away * squares / (squares + pull)`.
 pub fn is_within(reach: F32, at: Vec2) -> Bool {

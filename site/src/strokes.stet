@@ -9,6 +9,7 @@ import ./tiles { tile_count }
 
 const steps_to_dry: F32 = 26
 const tiles_in_a_batch = 10
+pub const widest_hairline: F32 = 0.75
 
 // A cut as the GPU has it. It's flat and still in grains, which makes it much quicker to send.
 data Stroke { x0: F32, y0: F32, x1: F32, y1: F32, width0: F32, width1: F32, made_at: F32 }
@@ -73,12 +74,17 @@ fn Stroke.quad(self, pixel_size: F32) -> Quad {
 fn Stroke.ink_at(self, at: Vec2, now: F32, pixel_size: F32) -> Rgba {
   (offset, span) = (at - @from(), @to() - @from())
   along = saturate(offset.dot(span) / span.length_squared())
-  width = mix(@width0, @width1, along) / grains_per_unit
+  width = drawn_width(@width0, @width1, along)
+  cover = line_cover((offset - span * along).length(), width, pixel_size)
+  rgba(cover, exp((@made_at - now) / steps_to_dry) * saturate(cover * 8), 0, 1)
+}
+
+// How many units wide a cut looks, part of the way along it. The widths of its ends are in grains.
+pub fn drawn_width(width0: F32, width1: F32, along: F32) -> F32 {
+  width = mix(width0, width1, along) / grains_per_unit
 
   // In the light a hairline gathers into flicks, as a burin does when it skips over the copper.
-  flick = mix(1, 30 * (along * (1 - along)).powi(2), smoothstep(0.75, 0.35, width))
-  cover = line_cover((offset - span * along).length(), width * flick, pixel_size)
-  rgba(cover, exp((@made_at - now) / steps_to_dry) * saturate(cover * 8), 0, 1)
+  width * mix(1, 30 * (along * (1 - along)).powi(2), smoothstep(widest_hairline, 0.35, width))
 }
 
 // How much of a pixel is covered by a line whose middle is `distance` away.
