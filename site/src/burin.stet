@@ -14,7 +14,7 @@ const sharpest_turn: F32 = 0.5
 const long_ago = -1000
 
 // `is_retracing` is true while it's going over an older line. Other modules can only get a burin
-// from `setting_out`, and only move it by making a cut.
+// from `setting_out` or `going_on_from`, and only move it by making a cut.
 pub type Burin {
   pub readonly line: Line,
   pub readonly at: Point,
@@ -46,6 +46,27 @@ pub fn setting_out(seed: Seed, number: Int, design: Design, plate: Plate) -> Lis
   [along, along * -1]
     .map(heading => Burin { line, at: seed.at, heading, width })
     .filter(burin => burin.next_cut(design, 0) is some(first) and has_way(first, design, plate))
+}
+
+// The burin that has just made a cut, or none if its line no longer belongs there.
+pub fn going_on_from(last: Cut, design: Design) -> Burin? {
+  Burin {
+    line: last.line,
+    at: last.to,
+    heading: (place_of(last.to) - place_of(last.from)).normalize_or_zero(),
+    width: try design.width_at(last.line.layer, last.line.level, place_of(last.to)),
+  }
+}
+
+// It's none if the burin has yet to make a cut, or that has been lifted since.
+pub fn Burin.last_cut(self, plate: Plate) -> Cut? {
+  for tile in tiles_near(@at) {
+    for made in plate.tiles[tile].cuts {
+      if made.line == @line and made.to == @at { return made }
+    }
+  }
+
+  none
 }
 
 // Whether a burin is about to begin the line of this number, on a seed's own spot and contour.

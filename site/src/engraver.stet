@@ -1,7 +1,7 @@
 // The engraver starts lines at seeds, and drives their burins across the plate. She also goes
 // over the plate after the design has changed, and retouches what no longer matches it.
 import shading { Vec2 }
-import ./burin { Burin, has_room_at, setting_out }
+import ./burin { Burin, going_on_from, has_room_at, setting_out }
 import ./cut { Cut, Swell }
 import ./design { Design }
 import ./oval
@@ -10,7 +10,8 @@ import ./ration { Ration }
 import ./seeds { Seed, Seedbed }
 import ./sowing
 import ./thrift
-import ./tiles { TileId, tile_count }
+import ./tiles { TileId, tile_count, tile_of }
+import ./work { Progress }
 
 const first_strokes = 20
 const cuts_retraced_in_a_step = 4
@@ -84,6 +85,45 @@ pub fn Engraver.new(design: Design) -> Engraver {
   var engraver = Engraver {}
   engraver.wipe(design)
   engraver
+}
+
+pub fn Engraver.progress(self) -> Progress {
+  Progress {
+    cuts: @plate.tiles.map(tile => tile.cuts),
+    tips: @burins.filter_map(tip => tip.last_cut(@plate)),
+    seeds: @seedbed.waiting,
+    lines_started: @lines_started,
+    ration: @ration,
+    is_at_rest: @is_at_rest(),
+  }
+}
+
+// An engraver who takes up saved work on an old plate, or none if that work breaks a rule.
+pub fn Engraver.resuming(saved: Progress, allowance: Int, design: Design, old_plate: Plate) -> Engraver? {
+  plate = try old_plate.recut(saved.cuts)
+  lines_started = saved.lines_started
+  if lines_started < 0
+      or not plate.tiles.all(tile => tile.cuts.all(made => 0 <= made.line.number < lines_started))
+      or not saved.tips.all(last => plate.tiles[tile_of(last.from)].cuts.has(last)) {
+    return none
+  }
+
+  var seedbed = Seedbed()
+  for tile in 0..tile_count { seedbed.want(tile, design.ink_wanted(tile)) }
+  for seed in saved.seeds { seedbed.sow(seed) }
+  burins = saved.tips.filter_map(last => going_on_from(last, design))
+  var engraver = Engraver { plate, seedbed, burins, lines_started, allowance, ration: saved.ration }
+
+  // Unless she had nothing left to do, she plans afresh and looks over every tile.
+  engraver.is_ration_checked = true
+  if not (saved.is_at_rest and engraver.can_stay_at_rest()) { engraver.plan_ration() }
+  engraver
+}
+
+fn Engraver.can_stay_at_rest(self) -> Bool {
+  @is_idle()
+    and @ink_to_spend() >= 0
+    and @ration.keeps_every_line == ration.affords_every_line(@allowance, @seedbed.all_wanted())
 }
 
 pub fn Engraver.allow(edit self, ink: Int) {

@@ -143,6 +143,21 @@ pub fn Plate.wipe(edit self) {
   prove every tile in @tiles { tile.ink == 0 }
 }
 
+// This plate with other cuts in place of its own, or none if they aren't all in their right tiles,
+// or don't all find room and ink. The versions go on from this plate's.
+pub fn Plate.recut(self, cuts: [List<Cut>]) -> Plate? {
+  if cuts.size != tile_count { return none }
+  var plate = copy self
+  plate.wipe()
+  for tile, in_tile in cuts {
+    for made in in_tile {
+      if tile_of(made.from) != tile or plate.carve(made) != :carved { return none }
+    }
+  }
+
+  plate
+}
+
 // Makes a cut wider or narrower, unless that would take more ink than the pot has.
 pub fn Plate.reswell(edit self, tile: TileId, index: Int, swell: Swell) {
   require 0 <= index < @tiles[tile].cuts.size

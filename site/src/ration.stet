@@ -36,6 +36,10 @@ pub type Ration {
 
 pub fn Ration.new() -> Ration { Ration {} }
 
+pub fn affords_every_line(allowance: Int, wanted: Int) -> Bool {
+  allowance == supply or allowance * 100 >= wanted * least_percent_for_every_line
+}
+
 // This is a first guess, from what the tiles want. The plate shows later how good it was. The share
 // is guessed low, since it's quicker to top up than to cut back.
 pub fn Ration.plan(edit self, allowance: Int, wanted: Int) {
@@ -44,8 +48,7 @@ pub fn Ration.plan(edit self, allowance: Int, wanted: Int) {
     every level: Int { @admits(:main, level) and @admits(:crossing, level) }
   }
 
-  @keeps_every_line =
-    allowance == supply or allowance * 100 >= wanted * least_percent_for_every_line
+  @keeps_every_line = affords_every_line(allowance, wanted)
   @strength = if @keeps_every_line and allowance < wanted {
     part(aim(allowance), wanted)
   } else {

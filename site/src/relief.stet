@@ -24,6 +24,11 @@ pub fn Relief.of(clay_at: fn(Vec2) -> Clay) -> Relief {
   }
 }
 
+pub fn Relief.from_cells(cells: [Clay]) -> Relief? {
+  if cells.size != cells_across * cells_across { return none }
+  Relief { cells }
+}
+
 // Calls `change` for all the clay in the rectangle between two corners.
 pub fn Relief.rework(edit self, low: Vec2, high: Vec2, change: fn(Vec2, edit Clay)) {
   for row in cell_at(low.y)..=cell_at(high.y) {

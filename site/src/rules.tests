@@ -114,7 +114,7 @@ fn are_neighbors(a: Cut, b: Cut) -> Bool {
   a.line == b.line and [a.from, a.to].count(end => end == b.from or end == b.to) == 1
 }
 
-fn forks(cuts: [Cut]) -> Int {
+pub fn forks(cuts: [Cut]) -> Int {
   var meetings = Map<(Layer, Point), Int>()
   for made in cuts {
     for end in [made.from, made.to] { meetings.get_or_insert((made.line.layer, end), 0) += 1 }
@@ -123,7 +123,7 @@ fn forks(cuts: [Cut]) -> Int {
   meetings.count((_, count) => count > 2)
 }
 
-fn narrowest_gap(cuts: [Cut]) -> F32 {
+pub fn narrowest_gap(cuts: [Cut]) -> F32 {
   from_left = cuts.sorted_by(made => made.from.x)
   var narrowest: F32 = 1000
   for k, a in from_left {

@@ -9,7 +9,7 @@ import ./world { Settings, World }
 
 const one_percent = 30_000
 
-fn settle(edit bench: World) {
+pub fn settle(edit bench: World) {
   for _ in 0..6000 {
     bench.step()
     if bench.engraver.is_at_rest() { return }
@@ -24,7 +24,7 @@ fn with_ink(percent: Int) -> World {
   bench
 }
 
-fn drag_lamp(edit bench: World, to: Vec2) {
+pub fn drag_lamp(edit bench: World, to: Vec2) {
   from = copy bench.design.lamp
   bench.handle(:press(from))
   for k in 1..=30 {
@@ -35,7 +35,7 @@ fn drag_lamp(edit bench: World, to: Vec2) {
   bench.handle(:release)
 }
 
-fn cuts_of(bench: World) -> List<Cut> { bench.engraver.plate.tiles.flat_map(tile => tile.cuts) }
+pub fn cuts_of(bench: World) -> List<Cut> { bench.engraver.plate.tiles.flat_map(tile => tile.cuts) }
 
 fn has_full_darkness(bench: World) -> Bool {
   cuts_of(bench).all(made => bench.design.swell_for(made) == made.swell)
@@ -62,7 +62,7 @@ fn has_main_line_at(bench: World, level: Int, at: Vec2) -> Bool {
 
 // The most neighboring main lines that are missing anywhere on the flat ground. They belong on
 // every fourth level, which is 5.2 units apart.
-fn most_lines_missing(bench: World) -> Int {
+pub fn most_lines_missing(bench: World) -> Int {
   var most = 0, places = 0
   for k in 0..160 * 160 {
     var at = vec2(F32(k % 160), F32(k / 160)) * 6
@@ -152,7 +152,7 @@ test "wherever the lamp goes, a print is whole, and has its full darkness or nea
 }
 
 // Expects what README.md says of a print that's at rest.
-fn check_short_ink(bench: World) {
+pub fn check_short_ink(bench: World) {
   (ink, allowance) = (bench.engraver.plate.ink(), bench.settings.ink_percent * one_percent)
   expect ink <= allowance
   if bench.settings.ink_percent == 100 or allowance * 10 >= fresh_needs(bench.design).sum() * 6 {

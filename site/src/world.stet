@@ -11,6 +11,7 @@ import ./sowing
 import ./subjects { Subject }
 import ./tools { Tool }
 import ./tour { Tour, lamp_home }
+import ./work { Work }
 
 const tiles_reviewed_in_a_frame = 30
 const tiles_brushed_in_a_frame = 16
@@ -23,6 +24,9 @@ const lamp_handle: F32 = 42
 
 // A tap burnishes this much of the plate, so that there's room to start.
 const clearing_radius: F32 = 70
+
+// The lines of an opened print are taken to be at least this old, so that they're dry.
+const steps_since_saving = 1000
 
 // What the page's controls are set to.
 pub data Settings { tool: Tool = :raise, brush_radius: Int = 90, ink_percent: Int = 100 }
@@ -41,7 +45,7 @@ pub type Input =
 type Grip = nothing | lamp | brush(last_dab: Vec2, is_a_step: Bool)
 
 // Where the print was begun, or else why it's waiting for a tap.
-type Start = tapped(Vec2) | wiped | blank_clay
+pub type Start = tapped(Vec2) | wiped | blank_clay
 
 // `now` counts steps. `relief_version` goes up at each change, so that the GPU's copy can follow.
 // `wash` is how strongly the clay shows under the lines, from 0 to 1.
@@ -66,7 +70,7 @@ pub type World {
   claim @history.max_steps > 0 and if @grip is :brush(_, true) { @can_undo() }
   // Nothing adds ink beyond the slider's share of it.
   claim @engraver.allowance * 100 == supply * @settings.ink_percent
-  claim every method except [set] {
+  claim every method except [set, open] {
     @settings == old @settings
       and @engraver.plate.pot >= min(old @engraver.plate.pot, supply - @engraver.allowance)
   }
@@ -107,6 +111,47 @@ pub fn World.handle(edit self, input: Input) {
     }
     :choose_pattern(pattern) => @choose_pattern(pattern)
   }
+}
+
+pub fn World.work(self) -> Work {
+  Work {
+    subject: @subject,
+    clay: @design.relief.cells,
+    lamp: @design.lamp,
+    pattern: @design.pattern,
+    ink_percent: @settings.ink_percent,
+    start: @start,
+    progress: @engraver.progress(),
+  }
+}
+
+pub fn World.save(edit self) -> Work {
+  @tour = none
+  @work()
+}
+
+// `found` is the work that a file held, if any. Returns false if it's refused, which only ends the
+// tour, as any touch does.
+pub fn World.open(edit self, found: Work?) -> Bool {
+  @tour = none
+  saved = found else return false
+  if not saved.is_in_range() { return false }
+  var design = Design(Relief.from_cells(saved.clay) else return false, saved.lamp)
+  design.pattern = saved.pattern
+  allowance = supply * saved.ink_percent / 100
+  engraver = Engraver.resuming(saved.progress, allowance, design, @engraver.plate) else return false
+
+  // The lamp is let go as well as a brush, or it would leap back to the pointer.
+  @grip = :nothing
+  @remember_clay()
+  @subject = saved.subject
+  @start = saved.start
+  @settings.ink_percent = saved.ink_percent
+  @design = design
+  @engraver = engraver
+  @relief_version += 1
+  @now = max(@now, saved.progress.last_worked_at() + steps_since_saving)
+  true
 }
 
 // There are 60 steps in a second. A slow machine takes several in a frame, but does the heavy work
