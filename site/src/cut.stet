@@ -24,6 +24,26 @@ pub data Line { number: Int, layer: Layer, level: Int }
 // `made_at` is the step of the world at which the cut was made.
 pub data Cut { line: Line, from: Point, to: Point, swell: Swell, made_at: Int = 0 }
 
+// A file holds tens of thousands of cuts, and they take half the room as flat rows.
+type Row = (Int, Layer, Int, Coordinate, Coordinate, Coordinate, Coordinate, Width, Width, Int)
+
+pub Cut is StandIn {
+  fn stand_in(self) -> Row {
+    (@line.number, @line.layer, @line.level, @from.x, @from.y, @to.x, @to.y, @swell.from, @swell.to, @made_at)
+  }
+
+  fn from_stand_in(take row: Row) -> Cut? {
+    (number, layer, level, x0, y0, x1, y1, width0, width1, made_at) = row
+    Cut {
+      line: Line { number, layer, level },
+      from: Point { x: x0, y: y0 },
+      to: Point { x: x1, y: y1 },
+      swell: Swell { from: width0, to: width1 },
+      made_at,
+    }
+  }
+}
+
 pub fn distance_squared(a: Point, b: Point) -> Int {
   (a.x - b.x) * (a.x - b.x) + (a.y - b.y) * (a.y - b.y)
 }

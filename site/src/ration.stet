@@ -1,6 +1,7 @@
 // How a print makes do with less ink than it wants. With most of what it wants, or the whole pot,
 // it has all its lines, but finer. With less, its lines have their full width, but only some
 // contours get one.
+import bytes { Bytes }
 import ./cut { Cut, Layer, Point, Swell, Width }
 import ./plate { supply }
 
@@ -17,6 +18,7 @@ fn near_enough(allowance: Int) -> Int { allowance * 975 / 1000 }
 
 // Each tap puts the earlier taps' contours this many ranks further back.
 const ranks_for_a_tap = 16
+const most_taps_kept = whole / ranks_for_a_tap
 
 // Flat ground has a line for every fourth rank, so this is two of them.
 const least_top_up = 8
@@ -33,6 +35,9 @@ pub type Ration {
 }
   // A print that gives up lines never makes the rest fainter too.
   claim @keeps_every_line or @strength == whole
+  claim @tapped.size <= most_taps_kept
+
+pub Ration is Bytes
 
 pub fn Ration.new() -> Ration { Ration {} }
 
@@ -80,7 +85,7 @@ pub fn Ration.can_cut_back(self) -> Bool { @share > 1 }
 pub fn Ration.favor(edit self, level: Int) {
   @tapped.retain(other => other != level)
   @tapped.insert(0, level)
-  @tapped.truncate(whole / ranks_for_a_tap)
+  @tapped.truncate(most_taps_kept)
   @is_topping_up = false
 }
 

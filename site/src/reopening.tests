@@ -2,12 +2,12 @@
 import shading { Vec2, vec2 }
 import ./cut { Cut }
 import ./oval
+import ./print_file { file_of, work_in }
 import ./report { Report }
 import ./rules { Move, check_next_lines, fresh_needs, play }
 import ./short_ink { check_short_ink, cuts_of, drag_lamp, most_lines_missing, settle }
 import ./subjects { Subject }
 import ./tools { Tool }
-import ./work { Work }
 import ./world { Settings, World }
 
 pub fn run_for(edit bench: World, steps: Int) {
@@ -41,7 +41,7 @@ fn has_same_print(a: World, b: World) -> Bool {
 fn has_clay_of(bench: World, subject: Subject) -> Bool { bench.design.relief == subject.sculpt() }
 
 fn open_on(edit bench: World, edit saved: World) {
-  expect bench.open(saved.save())
+  expect bench.open(work_in(file_of(saved.save())))
   expect has_same_print(bench, saved)
 }
 
@@ -109,7 +109,7 @@ test "a print that was saved over its allowance opens, and then comes down to it
 
   // A file can't stay over it by saying that it's at rest.
   work.progress.is_at_rest = each(false, true)
-  expect bench.open(work)
+  expect bench.open(work_in(file_of(work)))
     and bench.settings.ink_percent == percent
     and percent_on_plate(bench) == 84
   settle(edit bench)

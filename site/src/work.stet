@@ -1,5 +1,6 @@
 // All that Save keeps and Open brings back. What can be worked out from the rest, such as the pot
 // and each tile's need, is left out, so that no file can lie about it.
+import bytes { Bytes }
 import shading { Vec2 }
 import ./cut { Cut }
 import ./lay { Pattern }
@@ -36,6 +37,8 @@ pub data Work {
   start: Start,
   progress: Progress,
 }
+
+pub Work is Bytes
 
 // Whether its numbers are such as the page could have made. The plate judges the gap and the ink.
 pub fn Work.is_in_range(self) -> Bool {

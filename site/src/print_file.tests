@@ -1,0 +1,190 @@
+import shading { vec2 }
+import ./cut { Cut, Line, Point, Swell }
+import ./lay { Pattern }
+import ./pictures { check_picture }
+import ./reopening { after_steps, run_for }
+import ./rules { check_next_lines, forks, narrowest_gap }
+import ./seeds { Seed }
+import ./short_ink { cuts_of, drag_lamp, settle }
+import ./subjects { Subject }
+import ./tiles { tile_of }
+import ./world { Settings, World }
+
+fn file_after(steps: Int) -> List<u8> { file_of(after_steps(steps).work()) }
+
+// The finer its lines are, the more flicks a picture has.
+test "the finished portrait's file has only its lines in the picture, and is under 8 MB" {
+  set_time_limit(5m)
+  (pattern, percent, lamp) = each(
+    (Pattern.ruled, 100, vec2(135, 175)),
+    (Pattern.waves, 51, vec2(135, 175)),
+    (Pattern.rings, 74, vec2(-400, 0)),
+  )
+  var bench = World()
+  bench.set(Settings { ink_percent: percent })
+  drag_lamp(edit bench, lamp)
+  bench.handle(:choose_pattern(pattern))
+  settle(edit bench)
+  svg = file_of(bench.save()).utf8() else panic("it isn't text")
+  expect svg.size < 8_000_000
+  check_picture(svg, cuts_of(bench))
+
+  tags =
+    svg.split('<').list().map(tag => tag.cut('>').0).filter(tag => not tag.starts_with("path d="))
+  expect tags.join("|")
+    == `|svg xmlns="http://www.w3.org/2000/svg" width="960" height="960" viewBox="0 0 960 960"`
+      + `|g id="main" fill="#0f2420"|/g|g id="crossing" fill="#0f2420"|/g`
+      + `|metadata id="work"|/metadata|metadata id="checksum"|/metadata|/svg`
+}
+
+test "every subject's clay reads back bit for bit, and opens" {
+  for subject in Subject.all {
+    var bench = World()
+    bench.handle(:choose_subject(subject))
+    file = file_of(bench.save())
+    expect bench.open(work_in(file))
+    expect bench.design.relief.cells.map(clay => (clay.height.bits(), clay.stain.bits()))
+      == subject.sculpt().cells.map(clay => (clay.height.bits(), clay.stain.bits()))
+  }
+}
+
+// The world is too large to print when a test fails.
+fn is_refused(file: [u8]) -> Bool {
+  var bench = after_steps(60)
+  bench.handle(:press(vec2(480, 480)))
+  bench.handle(:undo)
+  before = copy bench
+  not bench.open(work_in(file))
+    and file_of(bench.work()) == file_of(before.work())
+    and not bench.can_undo()
+}
+
+test "other files are refused, and so is one that's cut short or edited anywhere" {
+  set_time_limit(5m)
+  good = file_after(120)
+  expect not is_refused(good)
+  expect is_refused([]) and is_refused([137, 80, 78, 71, 13, 10, 26, 10])
+  expect is_refused(
+    `<svg xmlns="http://www.w3.org/2000/svg"><g id="main"/><g id="crossing"/></svg>`
+  )
+  expect is_refused(good[..good.size / 2]) and is_refused(good + [' '])
+  for missing in 1..100 { expect work_in(good[..good.size - missing]) is none }
+  for at in [0, 200, good.size / 2, good.size - 20, good.size - 1] {
+    var edited = copy good
+    edited[at] ^= 1
+    expect is_refused(edited)
+  }
+}
+
+fn add(edit saved: Work, made: Cut) { saved.progress.cuts[tile_of(made.from)].push(made) }
+
+fn first_cut(saved: Work) -> Cut { saved.progress.cuts.flat_map(tile => tile)[0] }
+
+type Forgery =
+  | lines_cross
+  | lines_crowd
+  | cut_twice
+  | too_much_ink
+  | long_cut
+  | wrong_tile
+  | outside_oval
+  | number_not_yet_given
+  | tip_from_nowhere
+  | tile_missing
+  | clay_missing
+  | clay_not_a_number
+  | clay_too_high
+  | lamp_not_a_number
+  | slider_too_low
+  | slider_too_high
+  | too_many_lines
+  | seed_far_off
+
+fn forge(edit saved: Work, forgery: Forgery) {
+  made = first_cut(saved)
+  other = Line { ..made.line, number: (made.line.number + 1) % saved.progress.lines_started }
+  (x, y) = ((made.from.x + made.to.x) / 2, (made.from.y + made.to.y) / 2)
+  stray = Cut {
+    ..made,
+    line: Line { ..made.line, layer: :crossing },
+    from: Point { x: 7680, y: 400 },
+    to: Point { x: 7734, y: 400 },
+  }
+
+  match forgery {
+    :lines_cross => add(edit saved, Cut {
+      ..made,
+      line: other,
+      from: Point { x, y: y - 27 },
+      to: Point { x, y: y + 27 },
+    })
+    :lines_crowd => add(edit saved, Cut {
+      ..made,
+      line: other,
+      from: Point { ..made.from, y: made.from.y + 30 },
+      to: Point { ..made.to, y: made.to.y + 30 },
+    })
+    :cut_twice => add(edit saved, made)
+    :too_much_ink => for edit tile in saved.progress.cuts {
+      for edit widened in tile { widened.swell = Swell { from: 120, to: 120 } }
+    }
+    :long_cut => add(edit saved, Cut { ..stray, to: Point { x: 7800, y: 400 } })
+    :wrong_tile => saved.progress.cuts[0].push(stray)
+    :outside_oval =>
+      add(edit saved, Cut { ..made, from: Point { x: 9, y: 9 }, to: Point { x: 63, y: 9 } })
+    :number_not_yet_given => add(edit saved, Cut {
+      ..stray,
+      line: Line { ..stray.line, number: saved.progress.lines_started },
+    })
+    :tip_from_nowhere => saved.progress.tips.push(stray)
+    :tile_missing => _ = saved.progress.cuts.pop()
+    :clay_missing => _ = saved.clay.pop()
+    :clay_not_a_number => saved.clay[50_000].stain = F32.nan()
+    :clay_too_high => saved.clay[50_000].height = 1e30
+    :lamp_not_a_number => saved.lamp.x = F32.nan()
+    :slider_too_low => saved.ink_percent = 2
+    :slider_too_high => saved.ink_percent = 101
+    :too_many_lines => saved.progress.lines_started = Int.max_value()
+    :seed_far_off =>
+      saved.progress.seeds.push(Seed { at: made.from, layer: :main, level: Int.max_value() })
+  }
+}
+
+// These have the right checksum, so it's the rules that refuse them.
+test "a file whose work breaks a rule is refused" {
+  set_time_limit(5m)
+  good = after_steps(900).work()
+  var refused = List<Forgery>()
+  for forgery in Forgery.all {
+    var forged = copy good
+    forge(edit forged, forgery)
+    file = file_holding("", bytes.encode(forged))
+    expect work_in(file) is not none
+    if is_refused(file) { refused.push(forgery) }
+  }
+
+  expect refused == Forgery.all and not is_refused(file_holding("", bytes.encode(good)))
+}
+
+// The bytes of everything but the clay and the cuts are few, so the places lean toward the ends.
+test "whatever bytes of the work are changed, the file is refused or the rules still hold" (
+  changes: [(u16, Bool, u8); 2],
+) {
+  set_time_limit(5m)
+  var encoded = bytes.encode(after_steps(100).work()), bench = after_steps(0)
+  for (place, is_from_end, byte) in changes {
+    encoded[if is_from_end { encoded.size - 1 - place } else { Int(place) }] = byte
+  }
+
+  if not bench.open(work_in(file_holding("", encoded))) {
+    expect cuts_of(bench).is_empty() and not bench.can_undo()
+    return
+  }
+
+  _ = check_next_lines(bench)
+  run_for(edit bench, 120)
+  cuts = cuts_of(bench)
+  expect narrowest_gap(cuts) >= 33 and forks(cuts) == 0
+  expect cuts.sum(made => made.swell.from + made.swell.to) + bench.engraver.plate.pot == 3_000_000
+  expect bench.engraver.plate.ink() <= bench.settings.ink_percent * 30_000
+}
