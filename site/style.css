@@ -8,6 +8,10 @@
 
 html, body { margin: 0; height: 100%; }
 
+/* A file can be dropped anywhere on the page. */
+.drop-zone { height: 100%; }
+.drop-zone.dropping .note { outline: 3px dashed #e6cf96; outline-offset: 3px; }
+
 main {
   display: flex;
   flex-direction: column;
@@ -41,6 +45,7 @@ canvas { display: block; width: 100%; height: 100%; touch-action: none; cursor: 
 .note .alert { position: absolute; inset: 40% 10% auto; }
 
 .hint { margin: 0; text-align: center; font-style: italic; color: #d9cba6; }
+.hint.refusal { font-style: normal; font-weight: 700; color: #ff9d7a; }
 
 .controls { display: flex; flex-wrap: wrap; justify-content: center; align-items: center; gap: 6px 10px; }
 .controls label { display: flex; align-items: center; gap: 8px; margin: 0; white-space: nowrap; }

@@ -1,5 +1,6 @@
 // The page: a banknote on a desk.
 import browser
+import uploads { DropZone }
 import ./bench
 import ./burin
 import ./controls { Controls }
@@ -25,11 +26,17 @@ claim never uses seeds.Seedbed.weed except [engraver.Engraver.follow_ration]
 claim never uses design.Design.rework except [world.World.dab]
 
 view Page() {
-  <main class="dark">
-    <div class="desk"><Note/></div>
-    <p class="hint">{controls.settings.tool.hint}</p>
-    <Controls/>
-  </main>
+  <DropZone class="dark" on.files={bench.open(value)}>
+    <main>
+      <div class="desk"><Note/></div>
+      if bench.is_file_refused {
+        <p class="hint refusal" role="alert">"That isn't a print that was saved here."</p>
+      } else {
+        <p class="hint">{controls.settings.tool.hint}</p>
+      }
+      <Controls/>
+    </main>
+  </DropZone>
 }
 
 view Note() {

@@ -6,16 +6,21 @@ import shading { Vec2, saturate, vec2 }
 import ./controls
 import ./layout
 import ./press { Press }
+import ./print_file
 import ./report { Report }
 import ./world { Input, World }
 
 const step_ms = 1000.0 / 60.0
 
+// These wait for the next frame, and are then carried out in order.
+type Request = input(Input) | save | open(file: List<u8>?)
+
 var screen: HTMLCanvasElement? = none
-var inputs: List<Input> = []
+var requests: List<Request> = []
 var held_by: Int? = none
 pub var has_gpu: Bool? = none
 pub var latest = Report {}
+pub var is_file_refused = false
 
 // A new GPU needs a new Press, even if no frame went by while the old one was gone.
 var gpus_lost = 0
@@ -24,13 +29,28 @@ pub fn show_on(canvas: HTMLCanvasElement) { @screen = canvas }
 
 // With no GPU, nobody can see what they're doing. But a brush that has been let go has to stop.
 pub fn send(input: Input) {
-  if @has_gpu == true or input is :release { @inputs.push(input) }
+  if @has_gpu == true or input is :release { @requests.push(:input(input)) }
 }
+
+pub fn save() { @requests.push(:save) }
+
+// Of several files that are dropped together, only the first is opened.
+pub action open(files: List<File>) {
+  queue if running
+
+  file = files.first() else return
+  is_too_large = Files.size(file) > print_file.greatest_size
+  contents = if is_too_large { none } else { await Files.read_bytes(file) }
+  @requests.push(:open(contents))
+}
+
+pub fn dismiss_refusal() { @is_file_refused = false }
 
 // Only one finger holds the tool at a time, or the brush would leap between them.
 pub fn pointer_down(event: PointerEvent) {
   if event.button != 0 or is_second_finger(event) { return }
   @held_by = event.id
+  dismiss_refusal()
   send(:press(place_of(event)))
 }
 
@@ -76,7 +96,30 @@ task play {
   var world = World()
   loop {
     _ = await Window.next_frame()
-    if @has_gpu == true { await play_until_gpu_is_lost(edit world, canvas) }
+    if @has_gpu == true {
+      await play_until_gpu_is_lost(edit world, canvas)
+    } else if not @requests.is_empty() {
+      // Her work can still be saved while the GPU is away.
+      carry_out_requests(edit world)
+      @latest = Report.of(world)
+    }
+  }
+}
+
+fn carry_out_requests(edit world: World) {
+  world.set(controls.settings)
+  for request in replace(edit @requests, []) {
+    match request {
+      :input(input) => world.handle(input)
+      :save => Files.download(
+        Files.from_bytes(print_file.name, "image/svg+xml", print_file.file_of(world.save()))
+      )
+      :open(file) => {
+        @is_file_refused =
+          not world.open(if file is some(contents) { print_file.work_in(contents) } else { none })
+        controls.show_settings(world.settings)
+      }
+    }
   }
 }
 
@@ -88,8 +131,7 @@ fn play_until_gpu_is_lost(edit world: World, canvas: HTMLCanvasElement) {
     now = await Window.next_frame()
     if @gpus_lost != lost_before { return }
 
-    world.set(controls.settings)
-    for input in replace(edit @inputs, []) { world.handle(input) }
+    carry_out_requests(edit world)
 
     // Steps are all the same length. A hidden tab gets no frames, so the gap is limited.
     unspent = min(unspent + now - last_frame, 4.25 * step_ms)

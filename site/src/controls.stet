@@ -1,5 +1,6 @@
 // The controls under the note.
 import icons { Icon }
+import uploads { FileButton }
 import ./bench
 import ./lay { Pattern }
 import ./subjects { Subject }
@@ -8,8 +9,11 @@ import ./world { Settings }
 
 pub var settings = Settings {}
 
+// An opened file moves the slider.
+pub fn show_settings(shown: Settings) { @settings = shown }
+
 pub view Controls() {
-  <div class="controls">
+  <div class="controls" on.click={bench.dismiss_refusal()} on.input={bench.dismiss_refusal()}>
     <div class="segmented tools" role="group" aria-label="Tool">
       for tool in Tool.all {
         <button aria-pressed={@settings.tool == tool} on.click={@settings.tool = tool}>
@@ -42,6 +46,15 @@ pub view Controls() {
       <Icon name={icons.undo_2}/>"Undo"
     </button>
     <button class="ghost" on.click={bench.send(:wipe)}><Icon name={icons.eraser}/>"Wipe"</button>
+    <button class="ghost" on.click={bench.save()}><Icon name={icons.download}/>"Save"</button>
+    <FileButton
+      class="ghost"
+      accept=".svg,image/svg+xml"
+      multiple={false}
+      on.files={bench.open(value)}
+    >
+      <Icon name={icons.folder_open}/>"Open"
+    </FileButton>
   </div>
 }
 

@@ -29,7 +29,18 @@ type Row = (Int, Layer, Int, Coordinate, Coordinate, Coordinate, Coordinate, Wid
 
 pub Cut is StandIn {
   fn stand_in(self) -> Row {
-    (@line.number, @line.layer, @line.level, @from.x, @from.y, @to.x, @to.y, @swell.from, @swell.to, @made_at)
+    (
+      @line.number,
+      @line.layer,
+      @line.level,
+      @from.x,
+      @from.y,
+      @to.x,
+      @to.y,
+      @swell.from,
+      @swell.to,
+      @made_at,
+    )
   }
 
   fn from_stand_in(take row: Row) -> Cut? {

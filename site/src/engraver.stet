@@ -99,7 +99,12 @@ pub fn Engraver.progress(self) -> Progress {
 }
 
 // An engraver who takes up saved work on an old plate, or none if that work breaks a rule.
-pub fn Engraver.resuming(saved: Progress, allowance: Int, design: Design, old_plate: Plate) -> Engraver? {
+pub fn Engraver.resuming(
+  saved: Progress,
+  allowance: Int,
+  design: Design,
+  old_plate: Plate,
+) -> Engraver? {
   plate = try old_plate.recut(saved.cuts)
   lines_started = saved.lines_started
   if lines_started < 0

@@ -1,6 +1,5 @@
 // Saves the work at all sorts of moments, and opens it on another bench.
 import shading { Vec2, vec2 }
-import ./cut { Cut }
 import ./oval
 import ./print_file { file_of, work_in }
 import ./report { Report }

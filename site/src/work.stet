@@ -44,7 +44,9 @@ pub Work is Bytes
 pub fn Work.is_in_range(self) -> Bool {
   3 <= @ink_percent <= 100
     and @lamp.length() <= farthest_lamp
-    and @clay.all(clay => clay.height.abs() <= greatest_height and clay.stain.abs() <= greatest_stain)
+    and @clay.all(
+      clay => clay.height.abs() <= greatest_height and clay.stain.abs() <= greatest_stain
+    )
     and (@start is not :tapped(_) or (@start is :tapped(place) and oval.contains(place)))
     and 0 <= @progress.lines_started <= greatest_count
     and @progress.seeds.all(seed => -greatest_level <= seed.level <= greatest_level)

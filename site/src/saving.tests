@@ -1,0 +1,171 @@
+// Save and Open on the page itself. reopening.tests follows the opened prints further.
+import test_tabs { BrowserTab, css, open_blank_tab, open_tab, role, wait }
+import ./cut { Layer }
+import ./looking { brightness_at, darkest_near, hold_at, look, open_bench }
+import ./pictures { shapes_in }
+import ./print_file { file_of, work_in }
+import ./reopening { after_steps }
+import ./short_ink { settle }
+import ./world { Settings }
+
+with test_tabs
+
+const refusal = "That isn't a print that was saved here."
+
+fn save(tab: BrowserTab) -> List<u8> {
+  before = tab.downloads().size
+  tab.click("Save")
+  wait(200ms)
+  downloads = tab.downloads()
+  expect downloads.size == before + 1 and downloads[before].name == "engraving.svg"
+  downloads[before].body
+}
+
+fn choose(tab: BrowserTab, file: [u8]) {
+  tab.add_file("chosen.svg", "image/svg+xml", file)
+  tab.type(css("input[type=file]"), "chosen.svg")
+  wait(200ms)
+}
+
+fn drop_on(tab: BrowserTab, target: Str, file: [u8]) {
+  tab.add_file("dropped.svg", "image/svg+xml", file)
+  tab.drop_files(css(target), ["dropped.svg"])
+  wait(200ms)
+}
+
+// A file is too large to print when a test fails.
+fn saves_as(tab: BrowserTab, file: [u8]) -> Bool { save(tab) == file }
+
+test "the finished portrait opens, is drawn, and saves as the same picture" {
+  set_time_limit(20m)
+  var finished = after_steps(0)
+  settle(edit finished)
+  file = file_of(finished.save())
+  tab = open_bench()
+  expect darkest_near(tab, 575, 600) > 115
+  choose(tab, file)
+  look(tab)
+  expect darkest_near(tab, 575, 600) < 70 and tab.is_visible("The print is finished")
+  expect tab.texts(css(".ledger span")) == ["16% in the pot", "84% on the plate"]
+  expect tab.is_visible("Line № {finished.engraver.lines_started.zero_pad(5)}")
+  expect saves_as(tab, file)
+}
+
+test "Save takes a growing print as far as it has got, and uses no Undo step" {
+  set_time_limit(20m)
+  tab = open_bench()
+  wait(1s)
+  (first, second) = (save(tab), save(tab))
+  sizes = [first, second].map(file => work_in(file)?.progress.cuts.sum(tile => tile.size) else 0)
+  expect 0 < sizes[0] < sizes[1] and tab.is_disabled("Undo")
+}
+
+test "a hill on a waiting plate is saved, and dropped on a fresh page with its controls" {
+  set_time_limit(20m)
+  tab = open_bench()
+  tab.type("Subject", "Blank clay")
+  tab.type("Pattern", "Waves")
+  tab.type("Ink to spend", "20")
+  hold_at(tab, 770, 620, 1500ms)
+  file = save(tab)
+  expect Layer.all.all(layer => shapes_in(file.utf8_lossy(), layer).is_empty())
+
+  tab.reload()
+  wait(200ms)
+  expect tab.value("Subject") == "portrait" and tab.value("Ink to spend") == "100"
+  tab.click("Dent")
+  tab.type("Brush", "50")
+  drop_on(tab, "canvas", file)
+  wait(2s)
+  look(tab)
+  expect brightness_at(tab, 750, 600) > brightness_at(tab, 790, 640) + 20
+  expect ["Subject", "Pattern", "Ink to spend", "Brush"].map(control => tab.value(control))
+    == ["blank", "waves", "20", "50"]
+  expect tab.attribute("Dent", "aria-pressed") == "true"
+  expect tab.is_visible("The plate is bare. Choose Engrave, and tap it.") and saves_as(tab, file)
+
+  tab.click("Undo")
+  wait(200ms)
+  expect tab.value("Subject") == "portrait" and tab.is_disabled("Undo")
+}
+
+// With no GPU nothing grows, so any change would be the file's doing.
+test "a refused file changes nothing, and a good one then opens, twice running" {
+  set_time_limit(20m)
+  var other = after_steps(120)
+  other.set(Settings { ink_percent: 10 })
+  good = file_of(other.save())
+  tab = open_tab("/")
+  before = save(tab)
+  for bad in [good[..0], good[..good.size / 2], "<svg></svg>".bytes] {
+    expect not tab.is_visible(refusal)
+    choose(tab, bad)
+    wait(5s)
+    expect tab.is_visible(refusal)
+      and tab.is_disabled("Undo")
+      and tab.value("Ink to spend") == "100"
+    expect saves_as(tab, before)
+  }
+
+  drop_on(tab, ".hint", [137, 80, 78, 71])
+  expect tab.is_visible(refusal)
+  drop_on(tab, ".controls", good)
+  expect not tab.is_visible(refusal) and tab.value("Ink to spend") == "10"
+  for _ in 0..2 {
+    tab.type("Ink to spend", "50")
+    choose(tab, good)
+    expect tab.value("Ink to spend") == "10" and tab.is_enabled("Undo")
+  }
+}
+
+test "a refusal outlasts a hover, and goes at her next action" {
+  set_time_limit(20m)
+  tab = open_tab("/")
+  choose(tab, [])
+  tab.hover(css("canvas"))
+  wait(1s)
+  expect tab.is_visible(refusal)
+  each(
+    tab.click("Raise"),
+    tab.click("Wipe"),
+    tab.click(css("canvas")),
+    tab.type("Brush", "50"),
+    tab.type("Pattern", "Waves"),
+  )
+  expect not tab.is_visible(refusal)
+}
+
+test "her work can be saved while the GPU is away" {
+  set_time_limit(20m)
+  tab = open_bench()
+  tab.type("Subject", "Ammonite")
+  wait(200ms)
+  tab.lose_gpu(missing_for: 60s)
+  wait(3s)
+  expect work_in(save(tab))?.subject == :shell
+}
+
+test "Save and Open are in reach in a wide window and a narrow one, and share their files" {
+  set_time_limit(20m)
+  var file = file_of(after_steps(60).work())
+  for (width, height) in [(1440, 900), (390, 800), (1440, 900)] {
+    tab = open_blank_tab()
+    tab.resize(width, height)
+    tab.visit("/")
+    expect not tab.overflows_horizontally(css("html"))
+    tab.focus("Wipe")
+    for label in ["Save", "Open"] {
+      box = tab.bounding_box(role(:button, label))
+      expect box.x >= 0 and box.x + box.width <= F64(width) and box.y + box.height <= F64(height)
+      tab.press("tab")
+      expect tab.is_focused(role(:button, label))
+    }
+
+    choose(tab, file)
+    expect tab.is_enabled("Undo")
+    tab.press_in("Save", "enter")
+    wait(200ms)
+    file = (tab.downloads().last() else panic("nothing was saved")).body
+    tab.close()
+  }
+}
