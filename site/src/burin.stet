@@ -50,6 +50,8 @@ pub fn setting_out(seed: Seed, number: Int, design: Design, plate: Plate) -> Lis
 
 // The burin that has just made a cut, or none if its line no longer belongs there.
 pub fn going_on_from(last: Cut, design: Design) -> Burin? {
+  claim if result is some(burin) { burin.line == last.line and burin.at == last.to }
+
   Burin {
     line: last.line,
     at: last.to,

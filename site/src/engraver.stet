@@ -59,6 +59,9 @@ pub type Engraver {
       and @next_tile == old @next_tile
       and (@tiles_to_review == old @tiles_to_review or @tiles_to_review == tile_count)
   }
+  claim every method except [allow, plan_ration, wipe, go_on_reviewing] {
+    @ration.keeps_every_line == old @ration.keeps_every_line
+  }
   claim every method except [wipe, notice_change, go_on_reviewing] {
     @tiles_to_measure == old @tiles_to_measure
   }
@@ -75,12 +78,19 @@ spec fn Engraver.knows_needs_of(self, design: Design) -> Bool {
   every tile: TileId { @seedbed.wanted[tile] == design.ink_wanted(tile) }
 }
 
+// Whether the choice between finer lines and fewer ones suits the needs, once they're all measured.
+pub spec fn Engraver.is_rationed(self) -> Bool {
+  @tiles_to_measure > 0
+    or @ration.keeps_every_line
+      == (@allowance == supply or @allowance * 10 >= @seedbed.all_wanted() * 6)
+}
+
 spec fn Engraver.is_due(self, tile: TileId) -> Bool {
   tile - @next_tile + (if tile < @next_tile { tile_count } else { 0 }) < @tiles_to_measure
 }
 
 pub fn Engraver.new(design: Design) -> Engraver {
-  claim result.keeps_up_with(design)
+  claim result.keeps_up_with(design) and result.is_rationed()
 
   var engraver = Engraver {}
   engraver.wipe(design)
@@ -88,6 +98,8 @@ pub fn Engraver.new(design: Design) -> Engraver {
 }
 
 pub fn Engraver.progress(self) -> Progress {
+  claim @plate.holds(result.cuts) and result.lines_started == @lines_started
+
   Progress {
     cuts: @plate.tiles.map(tile => tile.cuts),
     tips: @burins.filter_map(tip => tip.last_cut(@plate)),
@@ -105,6 +117,24 @@ pub fn Engraver.resuming(
   design: Design,
   old_plate: Plate,
 ) -> Engraver? {
+  claim if result is some(engraver) {
+    engraver.plate.holds(saved.cuts)
+      and engraver.plate.is_later_than(old_plate)
+      and engraver.lines_started == saved.lines_started
+      and engraver.allowance == allowance
+  }
+
+  // A file has no say in which seed is the neediest.
+  claim if result is some(engraver) { engraver.knows_needs_of(design) and engraver.is_rationed() }
+
+  // Nor can it start a line. Its burins only go on from the ends of lines that are on the plate.
+  claim if result is some(engraver) {
+    every last in saved.tips { engraver.plate.tiles[tile_of(last.from)].cuts.has(last) }
+      and every tip in engraver.burins {
+        any last in saved.tips { tip.line == last.line and tip.at == last.to }
+      }
+  }
+
   plate = try old_plate.recut(saved.cuts)
   lines_started = saved.lines_started
   if lines_started < 0
@@ -116,7 +146,15 @@ pub fn Engraver.resuming(
   var seedbed = Seedbed()
   for tile in 0..tile_count { seedbed.want(tile, design.ink_wanted(tile)) }
   for seed in saved.seeds { seedbed.sow(seed) }
-  burins = saved.tips.filter_map(last => going_on_from(last, design))
+  var burins = List<Burin>()
+  for last in saved.tips {
+    invariant every tip in burins {
+      any earlier in saved.tips { tip.line == earlier.line and tip.at == earlier.to }
+    }
+
+    burins.push(going_on_from(last, design) else continue)
+  }
+
   var engraver = Engraver { plate, seedbed, burins, lines_started, allowance, ration: saved.ration }
 
   // Unless she had nothing left to do, she plans afresh and looks over every tile.
@@ -139,6 +177,11 @@ pub fn Engraver.allow(edit self, ink: Int) {
 }
 
 fn Engraver.plan_ration(edit self) {
+  claim @is_rationed()
+  claim every tip in @burins {
+    any other in old @burins { tip.line == other.line and tip.at == other.at }
+  }
+
   @ration.plan(@allowance, @seedbed.all_wanted())
   @follow_ration()
 }
@@ -202,6 +245,7 @@ pub fn Engraver.burnish(edit self, center: Vec2, radius: F32) {
 pub fn Engraver.wipe(edit self, design: Design) {
   claim @plate.pot == supply and @burins.is_empty() and @seedbed.waiting.is_empty()
   claim every tile: TileId { @seedbed.wanted[tile] == design.ink_wanted(tile) }
+  claim @is_rationed()
 
   @plate.wipe()
   for tile in 0..tile_count { @seedbed.want(tile, design.ink_wanted(tile)) }
@@ -263,6 +307,7 @@ pub fn Engraver.notice_change(edit self) {
 
 pub fn Engraver.go_on_reviewing(edit self, most_tiles: Int, design: Design) {
   claim if (old self).keeps_up_with(design) { @keeps_up_with(design) }
+  claim if (old self).keeps_up_with(design) and (old self).is_rationed() { @is_rationed() }
 
   is_measuring = @tiles_to_measure > 0
   for _ in 0..min(most_tiles, @tiles_to_review) {

@@ -43,6 +43,15 @@ pub spec fn Plate.is_numbered_below(self, count: Int) -> Bool {
   }
 }
 
+// Whether these are all its cuts, tile by tile.
+pub spec fn Plate.holds(self, cuts: [List<Cut>]) -> Bool {
+  cuts.size == tile_count and every t, tile in @tiles { tile.cuts == cuts[t] }
+}
+
+pub spec fn Plate.is_later_than(self, earlier: Plate) -> Bool {
+  every t, tile in earlier.tiles { @tiles[t] == tile or @tiles[t].version > tile.version }
+}
+
 pub fn Plate.new() -> Plate {
   claim result.pot == supply
 
@@ -146,16 +155,66 @@ pub fn Plate.wipe(edit self) {
 // This plate with other cuts in place of its own, or none if they aren't all in their right tiles,
 // or don't all find room and ink. The versions go on from this plate's.
 pub fn Plate.recut(self, cuts: [List<Cut>]) -> Plate? {
+  claim if result is some(plate) { plate.holds(cuts) and plate.is_later_than(self) }
+
+  // The cuts of any plate are accepted, so nothing that was saved is ever refused here.
+  claim every saved: Plate {
+    if saved.holds(cuts) { result is not none }
+  }
+
   if cuts.size != tile_count { return none }
   var plate = copy self
   plate.wipe()
   for tile, in_tile in cuts {
-    for made in in_tile {
+    invariant plate.is_later_than(self) and plate.has_got_to(cuts, tile, 0)
+
+    for index, made in in_tile {
+      invariant plate.is_later_than(self) and plate.has_got_to(cuts, tile, index)
+
+      prove every saved: Plate {
+        if saved.holds(cuts) {
+          tile_of(made.from) == tile and plate.has_room(made) and made.swell.ink() <= plate.pot
+        }
+      } by {
+        if saved.holds(cuts) { next_cut_fits(plate, saved, cuts, tile, index) }
+      }
+
       if tile_of(made.from) != tile or plate.carve(made) != :carved { return none }
     }
   }
 
   plate
+}
+
+// Whether it has just those of the cuts that come before this one.
+spec fn Plate.has_got_to(self, cuts: [List<Cut>], tile: Int, index: Int) -> Bool {
+  every t, now in @tiles {
+    now.cuts == cuts[t][..if t < tile { cuts[t].size } else if t == tile { index } else { 0 }]
+  }
+}
+
+// A plate that has only some of another's cuts has room and ink for the next of them.
+proof fn next_cut_fits(plate: Plate, saved: Plate, cuts: [List<Cut>], tile: TileId, index: Int) {
+  require saved.holds(cuts) and 0 <= index < cuts[tile].size and plate.has_got_to(cuts, tile, index)
+
+  spec next = cuts[tile][index]
+  claim tile_of(next.from) == tile and plate.has_room(next)
+  claim next.swell.ink() <= plate.pot
+
+  prove next == saved.tiles[tile].cuts[index]
+  prove every t, now in plate.tiles {
+    every i, other in now.cuts {
+      other == saved.tiles[t].cuts[i] and (t != tile or i != index)
+    }
+  }
+
+  prove every t, now in plate.tiles { now.ink <= saved.tiles[t].ink }
+  prove cuts[tile] == plate.tiles[tile].cuts + [next] + cuts[tile][index + 1..]
+  prove cuts[tile][index + 1..].sum(cut => cut.swell.ink()) >= 0
+  prove plate.tiles[tile].ink + next.swell.ink() <= saved.tiles[tile].ink
+  spec lacking = range_list(0, tile_count).map(t => saved.tiles[t].ink - plate.tiles[t].ink)
+  prove lacking[tile] <= lacking.sum()
+  prove lacking.sum() == saved.tiles.sum(now => now.ink) - plate.tiles.sum(now => now.ink)
 }
 
 // Makes a cut wider or narrower, unless that would take more ink than the pot has.

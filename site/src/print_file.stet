@@ -17,27 +17,45 @@ const opening =
 const before_work = `<metadata id="work">`
 const before_checksum = `</metadata><metadata id="checksum">`
 const closing = "</metadata></svg>"
-const checksum_digits = 8
+const ending_size = before_checksum.size + 8 + closing.size
 
 pub fn file_of(saved: Work) -> List<u8> {
+  claim identical(work_in(result), some(saved))
+
   picture = drawing.groups_of(saved.progress.cuts.flat_map(tile => tile))
   file_holding(picture, bytes.encode(saved))
 }
 
 fn file_holding(picture: Str, work: [u8]) -> List<u8> {
-  var file = concat([opening, picture, before_work, codec.base64(work)])
-  file.extend(ending_for(file))
+  claim work_bytes_in(result) == some(work)
+
+  encoded = codec.base64(work)
+  head = concat([opening, picture, before_work])
+  body = concat([head, encoded])
+  file = concat([body, ending_for(body)])
+  prove file[..body.size] == body and file[body.size..] == ending_for(body).bytes
+
+  // Base64 has no '>', so the last one in the body is just before the work.
+  prove body[head.size - 1] == '>' and body[head.size..] == encoded.bytes
+  prove every at in head.size..body.size { body[at] != '>' }
+  prove body.find_last('>') == head.size - 1
   file
 }
 
 fn ending_for(body: [u8]) -> Text {
-  "{before_checksum}{crc.crc32(0, body).hex(checksum_digits)}{closing}"
+  claim result.size == ending_size
+
+  var checksum = List<u8>()
+  checksum.put_be32(crc.crc32(0, body))
+  "{before_checksum}{codec.hex(checksum)}{closing}"
 }
 
+pub fn work_in(file: [u8]) -> Work? { bytes.try_decode<Work>(try work_bytes_in(file)) }
+
 // It's none unless the file is whole, and just as it was written.
-pub fn work_in(file: [u8]) -> Work? {
-  body_size = file.size - (before_checksum.size + checksum_digits + closing.size)
+fn work_bytes_in(file: [u8]) -> List<u8>? {
+  body_size = file.size - ending_size
   if body_size < 0 or file[body_size..] != ending_for(file[..body_size]).bytes { return none }
   encoded = try file[..body_size].cut_last('>').1
-  bytes.try_decode<Work>(try codec.from_base64(encoded))
+  codec.from_base64(encoded)
 }

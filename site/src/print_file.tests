@@ -95,6 +95,7 @@ type Forgery =
   | clay_not_a_number
   | clay_too_high
   | lamp_not_a_number
+  | tap_outside_oval
   | slider_too_low
   | slider_too_high
   | too_many_lines
@@ -142,6 +143,7 @@ fn forge(edit saved: Work, forgery: Forgery) {
     :clay_not_a_number => saved.clay[50_000].stain = F32.nan()
     :clay_too_high => saved.clay[50_000].height = 1e30
     :lamp_not_a_number => saved.lamp.x = F32.nan()
+    :tap_outside_oval => saved.start = :tapped(vec2(0, 0))
     :slider_too_low => saved.ink_percent = 2
     :slider_too_high => saved.ink_percent = 101
     :too_many_lines => saved.progress.lines_started = Int.max_value()

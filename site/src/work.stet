@@ -42,12 +42,12 @@ pub Work is Bytes
 
 // Whether its numbers are such as the page could have made. The plate judges the gap and the ink.
 pub fn Work.is_in_range(self) -> Bool {
+  if @start is :tapped(place) and not oval.contains(place) { return false }
   3 <= @ink_percent <= 100
     and @lamp.length() <= farthest_lamp
     and @clay.all(
       clay => clay.height.abs() <= greatest_height and clay.stain.abs() <= greatest_stain
     )
-    and (@start is not :tapped(_) or (@start is :tapped(place) and oval.contains(place)))
     and 0 <= @progress.lines_started <= greatest_count
     and @progress.seeds.all(seed => -greatest_level <= seed.level <= greatest_level)
     and @progress.cuts.all(tile => tile.all(made => is_in_range(made)))

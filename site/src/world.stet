@@ -66,6 +66,8 @@ pub type World {
 }
   // No change to the clay or the lamp goes unnoticed: each need is right, or is due to be measured.
   claim @engraver.keeps_up_with(@design)
+  // Lines are only made finer if the print has the whole pot, or 60% of what it wants.
+  claim @engraver.is_rationed()
   // A stroke that has reached the oval always has a step for Undo to take back.
   claim @history.max_steps > 0 and if @grip is :brush(_, true) { @can_undo() }
   // Nothing adds ink beyond the slider's share of it.
@@ -113,6 +115,18 @@ pub fn World.handle(edit self, input: Input) {
   }
 }
 
+// Whether this is the work that's on the bench. The pot follows from the cuts.
+spec fn World.has(self, saved: Work) -> Bool {
+  identical(@design.relief.cells, saved.clay)
+    and @subject == saved.subject
+    and identical(@design.lamp, saved.lamp)
+    and @design.pattern == saved.pattern
+    and @settings.ink_percent == saved.ink_percent
+    and identical(@start, saved.start)
+    and @engraver.lines_started == saved.progress.lines_started
+    and @engraver.plate.holds(saved.progress.cuts)
+}
+
 pub fn World.work(self) -> Work {
   Work {
     subject: @subject,
@@ -126,6 +140,8 @@ pub fn World.work(self) -> Work {
 }
 
 pub fn World.save(edit self) -> Work {
+  claim @has(result) and identical(self, World { ..old self, tour: none })
+
   @tour = none
   @work()
 }
@@ -133,6 +149,16 @@ pub fn World.save(edit self) -> Work {
 // `found` is the work that a file held, if any. Returns false if it's refused, which only ends the
 // tour, as any touch does.
 pub fn World.open(edit self, found: Work?) -> Bool {
+  claim if not result { identical(self, World { ..old self, tour: none }) }
+  claim if result { found is some(saved) and @has(saved) }
+  claim @settings == Settings { ..old @settings, ink_percent: @settings.ink_percent }
+  claim if result { @can_undo() and @grip is :nothing and @tour is none }
+
+  // The GPU's copies are sure to be replaced.
+  claim if result {
+    @relief_version > old @relief_version and @engraver.plate.is_later_than(old @engraver.plate)
+  }
+
   @tour = none
   saved = found else return false
   if not saved.is_in_range() { return false }
