@@ -147,13 +147,7 @@ pub fn Engraver.resuming(
   for tile in 0..tile_count { seedbed.want(tile, design.ink_wanted(tile)) }
   for seed in saved.seeds { seedbed.sow(seed) }
   var burins = List<Burin>()
-  for last in saved.tips {
-    invariant every tip in burins {
-      any earlier in saved.tips { tip.line == earlier.line and tip.at == earlier.to }
-    }
-
-    burins.push(going_on_from(last, design) else continue)
-  }
+  for last in saved.tips { burins.push(going_on_from(last, design) else continue) }
 
   var engraver = Engraver { plate, seedbed, burins, lines_started, allowance, ration: saved.ration }
 

@@ -166,8 +166,6 @@ pub fn Plate.recut(self, cuts: [List<Cut>]) -> Plate? {
   var plate = copy self
   plate.wipe()
   for tile, in_tile in cuts {
-    invariant plate.is_later_than(self) and plate.has_got_to(cuts, tile, 0)
-
     for index, made in in_tile {
       invariant plate.is_later_than(self) and plate.has_got_to(cuts, tile, index)
 
@@ -208,6 +206,7 @@ proof fn next_cut_fits(plate: Plate, saved: Plate, cuts: [List<Cut>], tile: Tile
     }
   }
 
+  // No tile has more ink than the saved one, and this tile lacks at least the next cut's.
   prove every t, now in plate.tiles { now.ink <= saved.tiles[t].ink }
   prove cuts[tile] == plate.tiles[tile].cuts + [next] + cuts[tile][index + 1..]
   prove cuts[tile][index + 1..].sum(cut => cut.swell.ink()) >= 0

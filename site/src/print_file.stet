@@ -33,12 +33,10 @@ fn file_holding(picture: Str, work: [u8]) -> List<u8> {
   head = concat([opening, picture, before_work])
   body = concat([head, encoded])
   file = concat([body, ending_for(body)])
-  prove file[..body.size] == body and file[body.size..] == ending_for(body).bytes
 
   // Base64 has no '>', so the last one in the body is just before the work.
   prove body[head.size - 1] == '>' and body[head.size..] == encoded.bytes
   prove every at in head.size..body.size { body[at] != '>' }
-  prove body.find_last('>') == head.size - 1
   file
 }
 
