@@ -2,7 +2,7 @@
 A banknote whose picture engraves itself. Lines grow across a soft clay relief, swell in its shadows, stop before they crowd, and sow new lines beside themselves. A second layer crosses them in the deepest shade. In about half a minute, a few strokes become a dense print, and the pot of ink runs low.
 
     stet run      # serves it at http://127.0.0.1:8080, for a browser that has WebGPU
-    stet test     # runs the tests, which take about seven minutes
+    stet test     # runs the tests, which take ten minutes or more
     stet prove    # proves the claims
 
 ## What the owner has settled
@@ -16,18 +16,22 @@ A banknote whose picture engraves itself. Lines grow across a soft clay relief, 
 - **Raise, Dent, Smooth** and **Darken** work the clay. The lines under the brush go back to the pot, and grow again over the new shape a second after the brush stops. **Undo** takes back a stroke or a change of subject. An undo or a new subject ends any stroke that's under way. A brush does nothing while it's clear of the oval, so a stroke that stays in the margin uses no step.
 - **Drag the lamp,** with any tool, and the lines swell and thin to follow it. It stays in sight over the lettering and the loupe.
 - **Engrave** clears a small circle where you tap in the oval, and starts a line there, or close by. **Wipe** returns all the ink, and waits for a tap. So does blank clay. A new pattern leaves such a plate waiting, and starts any other print again. A print that loses all its lines begins again by itself.
-- **Ink to spend** takes the print back to a few telling strokes, or on to a full one. A print that wants more than it's allowed keeps all its lines, if it's allowed at least 60% of what it wants, or the whole pot. They're all made finer until it fits, and it then uses at least 97% of its allowance. A smaller share gives fewer lines at their full width. They're spread like the marks on a ruler, and crossing lines only come once a quarter of the main ones are there. The lines from the latest taps are kept too.
+- **Ink to spend** takes the print back to a few telling strokes, or on to a full one. A print that wants more than it's allowed keeps all its lines, if it's allowed at least 60% of what it wants, or the whole pot. They're all made finer until it fits, and it then uses at least 97% of its allowance. What a print wants is the sum of its tiles' needs, which is usually under 1% more than its lines really take. So one that turns out to fit keeps its full widths. A smaller share gives fewer lines at their full width. They're spread like the marks on a ruler, and crossing lines only come once a quarter of the main ones are there. The lines from the latest taps are kept too.
 - The **Loupe** shows the lines close up. Orange lines are still wet, and orange dots are waiting seeds.
 - **Save** downloads engraving.svg, which is both the picture and the work. It works at any moment, ends the tour, and changes nothing else.
-- **Open** takes such a file, chosen or dropped on the page. It brings back exactly the clay, the subject, the lamp, the pattern, Ink to spend, the line number, the pot and every line. The tool and the brush's size stay as they are. It ends the tour and any stroke, and is one Undo step, which brings back only the earlier clay and its subject.
+- **Open** takes such a file, chosen or dropped on the page. It brings back exactly the clay, the subject, the lamp, the pattern, Ink to spend, the line number, the pot and every line. The tool and the brush's size stay as they are. It ends the tour, any stroke and any drag of the lamp, and is one Undo step, which brings back only the earlier clay and its subject.
 - Start from a portrait, an ammonite, fruit, hills or blank clay, in ruled lines, waves or rings. Until it's touched, the page tours these by itself.
 
 ## The saved file
 - The picture is 960 by 960, in the plate's units. It shows all the ink on the plate and nothing else, in the dry ink's color on a clear ground.
-- Its groups "main" and "crossing" have one filled outline for each unbroken stretch of a line, shaped as the loupe shows it. Their areas add up to that layer's area of ink, within 3%.
-- A print that was saved at rest stays as it was. An unfinished one goes on growing, and a plate that was waiting for a tap goes on waiting.
+- Its groups "main" and "crossing" have one filled outline for each unbroken stretch of a line, shaped as the loupe shows it. Their areas add up to that layer's area of ink, within 3%. As on the note, ends are round and the ink stops at the oval's rim. If that would put a layer's area out by over 2%, as when it's only a few stubs, its outlines are drawn thinner or thicker to make up for it.
+- The work follows the picture, in the file's metadata. The finished portrait's file is about 6 MB, and took about a second to save or open in Chromium.
+- A print that was saved at rest stays as it was. An unfinished one goes on growing, and a plate that was waiting for a tap goes on waiting. Opened lines are dry.
 - No file can break the three rules below, or add ink beyond the slider's allowance once it's open.
-- A file that can't be opened whole is refused, and the page says so until the next action. That changes none of the work, and uses no Undo step.
+- A file that can't be opened whole is refused, and the page says so until the next action. That changes none of the work, and uses no Undo step. Like any touch, it ends the tour.
+- **A file that was edited elsewhere is refused if any byte of it has changed,** since it ends in a checksum. Saving it from a drawing program does that, so keep the original to go on with. Renaming or copying it is fine.
+- Even with the right checksum, a file is refused if its lines crowd each other or leave the oval, if it holds more ink than a full pot, or if it has a number that the page couldn't have made. One of over 64 MB isn't read, and Save can't write one that large.
+- If several files are dropped together, only the first is opened.
 
 ## The rules, and what's proved
 A line is a chain of short cuts, measured in whole grains. The plate is 15,360 grains across.
@@ -40,29 +44,36 @@ A line is a chain of short cuts, measured in whole grains. The plate is 15,360 g
 2. **Each new line starts at the waiting seed where the most darkness is still missing.** What's missing is the ink that the seed's tile wants, less the ink of the cuts that begin in it.
    - It's proved that each turn uses up just the neediest seed, and that any line which it starts is on that seed's spot, layer and contour (engraver.stet, seeds.stet).
    - It's proved that the seed does start a line if the design has a first cut there, the plate has room for that cut, and no line runs through the seed already (burin.stet). Otherwise it may be dropped.
-   - No line starts anywhere else. The compiler checks that only burins cut the plate, and that only that one function sets them out (app.stet). It's proved that a burin only cuts on from where it stands.
+   - No line starts anywhere else. The compiler checks that, apart from opening a file, only burins cut the plate, and only that one function sets them out (app.stet). It's proved that a burin only cuts on from where it stands.
    - A tap is the only waiting seed while its line starts. It's proved that the other seeds are then waiting just as before. If the ink was spent, some contours are given up to pay for the tap, and it's proved that only their seeds are lost. That a tap finds a seed close by is only tested.
    - It's proved that seeds are only ever compared when what every tile wants matches the clay and the lamp as they are then, in the tour too (engraver.stet, world.stet). So new lines wait while either is changing, apart from a tap's line and a print's first. That they start again within 60 frames of the last change, if there's ink for them, is only tested.
    - Working out a tile's need from the light is only tested. So are where seeds are sown, where the design puts a cut, and that turns keep coming until the print is done.
 3. **Ink on the plate plus ink in the pot stays constant,** and the pot is never overdrawn.
    - That's proved of every plate (plate.stet). A cut's ink is counted by its width, since all cuts are within 8% of the same length.
    - It's proved that the two percentages for the page are the true ones, to the nearest whole number, and add up to 100 (report.stet). That the page shows them is only tested.
-   - It's proved that nothing adds ink beyond the slider's allowance, whatever a brush or the lamp does (world.stet). When the slider is pulled down, the plate is over it until enough lines have been lifted. That they are is only tested.
-   - It's proved that below 100% the ration leaves every width as it is (engraver.stet, ration.stet). That the cuts then get those widths, and how short ink is spread, are only tested.
+   - It's proved that nothing adds ink beyond the slider's allowance, whatever a brush or the lamp does (world.stet). When the slider is pulled down, the plate is over it until enough lines have been lifted or made finer, and a file that's saved meanwhile opens that way. That they are is only tested.
+   - It's proved that, once the tiles have been measured, the ration only makes lines finer if the print has the whole pot or 60% of what it wants, and otherwise leaves every width as it is (world.stet, ration.stet). That the cuts then get those widths, that a finer print is whole and uses 97%, and how short ink is spread, are only tested.
+
+These proofs cover opened prints too, whatever the file holds. More is proved of Save and Open:
+- The work that's read from a file is just the work that was written to it (print_file.stet).
+- Saving takes, and opening brings back, exactly the clay, the subject, the lamp, the pattern, Ink to spend, the line number, every cut and whether the plate is waiting for a tap. The tool and the brush's size stay. Saving or a refusal changes nothing in the world but the tour (world.stet).
+- The cuts of any plate find room and ink again (plate.stet). That a saved file passes the other checks, and so opens, is only tested.
+- Every tile's need is worked out afresh, so a file has no say in which of its seeds is the neediest. Its burins can only go on from the ends of its cuts (engraver.stet).
+- The picture in the file is only tested. So are that the seeds come back, that a print stays at rest or goes on growing, that a damaged file is refused, and what Undo brings back.
 
 It's also proved that a brush only ever changes the clay while Undo has a step to take back (world.stet, app.stet). That it's the right step, and that a stroke in the margin uses none, are only tested.
 
 The proofs are about calls that return. Indexes and sums that aren't proved safe are checked as the page runs. The proofs stop short of the picture: a tile whose cuts change is proved to get a later version, but sending it to the GPU and drawing it are only tested.
 
-The brief leaves some cases open, and these are the choices made. A seed that has been crowded out is dropped when its turn comes. A tile keeps just one seed for each contour. When ink is short, seeds are only sown on the contours that will get a line, and the others' are dropped. A tile's need still counts its full darkness. If the shade deepens when an allowance under 100% is spent, whole contours are lifted to pay for it. Any change to such a print lifts a few, which grow back if they fit. Blank clay that comes back by Undo isn't waiting for a tap unless the plate was. A second finger is ignored while the first is down. The note's green ornament was printed beforehand, and uses none of the ink.
+The brief leaves some cases open, and these are the choices made. A seed that has been crowded out is dropped when its turn comes. A tile keeps just one seed for each contour. When ink is short, seeds are only sown on the contours that will get a line, and the others' are dropped. A tile's need still counts its full darkness. If the shade deepens when a print with fewer lines has spent its allowance, whole contours are lifted to pay for it. Any change to such a print lifts a few, which grow back if they fit. Blank clay that comes back by Undo isn't waiting for a tap unless the plate was. A second finger is ignored while the first is down. The note's green ornament was printed beforehand, and uses none of the ink.
 
 ## What's only tested
 Everything about the relief, the light and the picture: that lines bow over the form and swell in shadow, that the crossing layer keeps to deep shade, that a print finishes and matches the relief's tone, that it heals after a change or an undo, that it's whole or evenly spread when ink is short, and that the tools and the tour work.
 
-rules.tests plays at random, and measures the gap, the forks, the order of new lines, the allowance and the ink. changes.tests watches the lines that start after a change. short_ink.tests looks for missing lines on the flat ground. sessions.tests gives inputs in any order, and checks Undo, taps all over the oval, and when the plate is left bare. app.tests looks in the GPU's picture for the clay, both layers, seeds, burins, lamp, brush, pot and loupe, and tries two fingers at once and a GPU that's lost in the middle of a stroke. It can't see the lettering's pixels, so it only checks that the hole in it follows the lamp. The page has only been run on Chromium's software GPU, with simulated fingers.
+rules.tests plays at random, and measures the gap, the forks, the order of new lines, the allowance and the ink. changes.tests watches the lines that start after a change. short_ink.tests looks for missing lines on the flat ground. sessions.tests gives inputs in any order, and checks Undo, taps all over the oval, and when the plate is left bare. drawing.tests reads the outlines back, and compares their areas and shapes with the cuts. reopening.tests saves at all sorts of moments, and follows the opened print. print_file.tests tries damaged and forged files, and saving.tests uses Save and Open on the page. app.tests looks in the GPU's picture for the clay, both layers, seeds, burins, lamp, brush, pot and loupe, and tries two fingers at once and a GPU that's lost in the middle of a stroke. It can't see the lettering's pixels, so it only checks that the hole in it follows the lamp. The page has only been run on Chromium's software GPU, with simulated fingers.
 
 ## The code
-It's in site/src.
+It's in site/src. saved/ records the layout of the work in a file, so that the compiler refuses a change that would stop old files from opening.
 
 | For | Read |
 |-|-|
@@ -71,6 +82,7 @@ It's in site/src.
 | Where lines go, and how they grow | lay, design, burin, sowing, ration, thrift, engraver |
 | What a person does | world, tools, tour |
 | Drawing | press, picture, strokes, banknote, inkpot, marks, loupe, layout, colors |
+| Save and Open | work, print_file, drawing, outline, stretches |
 | The page | app, controls, bench, report |
 
-The page uses Stet's look, its icons and extra/undo. It leaves out extra/zoomable, since a drag here shapes the clay and the loupe has to draw the lines afresh. It leaves out tooltips, since every control has a label and a line of help follows the tool, and shortcuts, since every tool needs the pointer anyway.
+The page uses Stet's look, its icons, extra/undo, and the file button and drop zone from uploads. It leaves out extra/zoomable, since a drag here shapes the clay and the loupe has to draw the lines afresh. It leaves out tooltips, since every control has a label and a line of help follows the tool, and shortcuts, since every tool needs the pointer anyway.
