@@ -17,20 +17,31 @@ A banknote whose picture engraves itself. Lines grow across a soft clay relief, 
 - **Drag the lamp,** with any tool, and the lines swell and thin to follow it. It stays in sight over the lettering and the loupe.
 - **Engrave** clears a small circle where you tap in the oval, and starts a line there, or close by. **Wipe** returns all the ink, and waits for a tap. So does blank clay. A new pattern leaves such a plate waiting, and starts any other print again. A print that loses all its lines begins again by itself.
 - **Ink to spend** takes the print back to a few telling strokes, or on to a full one. A print that wants more than it's allowed keeps all its lines, if it's allowed at least 60% of what it wants, or the whole pot. They're all made finer until it fits, and it then uses at least 97% of its allowance. What a print wants is the sum of its tiles' needs, which is usually under 1% more than its lines really take. So one that turns out to fit keeps its full widths. A smaller share gives fewer lines at their full width. They're spread like the marks on a ruler, and crossing lines only come once a quarter of the main ones are there. The lines from the latest taps are kept too.
+- **Border** rules one closed line just inside the rim, as below. It's off on a fresh page.
 - The **Loupe** shows the lines close up. Orange lines are still wet, and orange dots are waiting seeds.
 - **Save** downloads engraving.svg, which is both the picture and the work. It works at any moment, ends the tour, and changes nothing else.
-- **Open** takes such a file, chosen or dropped on the page. It brings back exactly the clay, the subject, the lamp, the pattern, Ink to spend, the line number, the pot and every line. The tool and the brush's size stay as they are. It ends the tour, any stroke and any drag of the lamp, and is one Undo step, which brings back only the earlier clay and its subject.
+- **Open** takes such a file, chosen or dropped on the page. It brings back exactly the clay, the subject, the lamp, the pattern, Ink to spend, Border, the line number, the pot and every line. The tool and the brush's size stay as they are. It ends the tour, any stroke and any drag of the lamp, and is one Undo step, which brings back only the earlier clay and its subject.
 - Start from a portrait, an ammonite, fruit, hills or blank clay, in ruled lines, waves or rings. Until it's touched, the page tours these by itself.
+
+## The border
+- Its middle follows the oval whose center is (480, 480) and whose radii are 397 and 463, to within a quarter of a unit. It's always 2 units wide.
+- **While Border is on, the plate has the whole border,** unbroken and at its full width. It's ruled all at once, already dry, and so goes ahead of every waiting seed. A brush, a tap, a Wipe, a new subject and a new pattern all leave it there, and a plate that's waiting for a tap goes on waiting.
+- It's a line of the main layer, so the other main lines stop short of it. Crossing lines pass over it to the rim. It isn't counted in the note's line number.
+- It takes 1.7% of the ink, which counts toward Ink to spend. If that's spent, the print pays at once, with finer lines if it's whole and with fewer if it isn't. The border has no say in the 60%, so it never turns a whole print into a striped one.
+- Turning it off returns its ink, and the lines that it stopped grow on to the rim. The print comes to rest nearly as it would have without it, as after Undo.
+- Turning it on or off ends the tour. It doesn't start the print again, and isn't an Undo step.
+- If Border has never been on, every print is as it was before there was a switch.
 
 ## The saved file
 - The picture is 960 by 960, in the plate's units. It shows all the ink on the plate and nothing else, in the dry ink's color on a clear ground.
 - Its groups "main" and "crossing" have one filled outline for each unbroken stretch of a line, shaped as the loupe shows it. Their areas add up to that layer's area of ink, within 3%. As on the note, ends are round and the ink stops at the oval's rim. If that would put a layer's area out by over 2%, as when it's only a few stubs, its outlines are drawn thinner or thicker to make up for it.
+- The border is one outline in "main", and is never drawn thinner or thicker. A file opens with Border on just if it holds the border, so one from before there was a switch opens with it off.
 - The work follows the picture, in the file's metadata. The finished portrait's file is about 6 MB, and took about a second to save or open in Chromium.
 - A print that was saved at rest stays as it was. An unfinished one goes on growing, and a plate that was waiting for a tap goes on waiting. Opened lines are dry.
 - No file can break the three rules below, or add ink beyond the slider's allowance once it's open.
 - A file that can't be opened whole is refused, and the page says so until the next action. That changes none of the work, and uses no Undo step. Like any touch, it ends the tour.
 - **A file that was edited elsewhere is refused if any byte of it has changed,** since it ends in a checksum. Saving it from a drawing program does that, so keep the original to go on with. Renaming or copying it is fine.
-- Even with the right checksum, a file is refused if its lines crowd each other or leave the oval, if it holds more ink than a full pot, or if it has a number that the page couldn't have made. One of over 64 MB isn't read, and Save can't write one that large.
+- Even with the right checksum, a file is refused if its lines crowd each other or leave the oval, if it holds more ink than a full pot, if its border is broken or altered, or if it has a number that the page couldn't have made. One of over 64 MB isn't read, and Save can't write one that large.
 - If several files are dropped together, only the first is opened.
 
 ## The rules, and what's proved
