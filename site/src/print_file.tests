@@ -37,6 +37,21 @@ test "the finished portrait's file has only its lines in the picture, and is und
       + `|metadata id="work"|/metadata|metadata id="checksum"|/metadata|/svg`
 }
 
+// The sizes and checksums were recorded from the page as it was before it had a Border switch.
+test "if Border has never been on, a finished print's file is byte for byte what it was" {
+  set_time_limit(5m)
+  (percent, size, checksum) = each(
+    (100, 6_099_895, 118_832_327),
+    (70, 6_207_337, 2_721_411_505),
+    (20, 2_019_078, 3_346_537_811),
+  )
+  var bench = after_steps(0)
+  bench.set(Settings { ink_percent: percent })
+  settle(edit bench)
+  file = file_of(bench.save())
+  expect (file.size, Int(crc.crc32(0, file))) == (size, checksum)
+}
+
 test "every subject's clay reads back bit for bit, and opens" {
   for subject in Subject.all {
     var bench = World()
