@@ -1,6 +1,6 @@
 // A burin is the growing tip of a line. It proposes one cut after another, and the plate decides.
 import shading { Vec2 }
-import ./cut { Cut, Line, Point, Swell, Width }
+import ./cut { Cut, Line, Point, Swell, Width, long_ago }
 import ./design { Design, cut_length }
 import ./oval { place_of, point_at }
 import ./plate { Outcome, Plate, crowds }
@@ -9,9 +9,6 @@ import ./tiles { tiles_near }
 
 // A line stops if the cosine of its turn from one cut to the next would be less than this.
 const sharpest_turn: F32 = 0.5
-
-// A cut that only replaces another is given this date, so that it doesn't look wet.
-const long_ago = -1000
 
 // `is_retracing` is true while it's going over an older line. Other modules can only get a burin
 // from `setting_out` or `going_on_from`, and only move it by making a cut.

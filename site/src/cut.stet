@@ -24,6 +24,9 @@ pub data Line { number: Int, layer: Layer, level: Int }
 // `made_at` is the step of the world at which the cut was made.
 pub data Cut { line: Line, from: Point, to: Point, swell: Swell, made_at: Int = 0 }
 
+// The border's cuts, and any that only replaces another, have this date so as not to look wet.
+pub const long_ago = -1000
+
 // A file holds tens of thousands of cuts, and they take half the room as flat rows.
 type Row = (Int, Layer, Int, Coordinate, Coordinate, Coordinate, Coordinate, Width, Width, Int)
 

@@ -1,5 +1,6 @@
 // The plate and the pot of ink. Other modules can only change them through these methods, so the
 // rules here hold whatever they do.
+import ./border
 import ./cut { Cut, Point, Swell, can_share_plate }
 import ./tiles { TileId, far_cuts_are_clear, is_within_reach, tile_count, tile_of, tiles_near }
 
@@ -16,8 +17,11 @@ pub type Tile {
 }
   claim @ink == @cuts.sum(cut => cut.swell.ink())
 
-pub type Plate { pub readonly tiles: List<Tile>, pub readonly pot: Size }
-  where tiles.size == tile_count
+pub type Plate {
+  pub readonly tiles: List<Tile>,
+  pub readonly pot: Size,
+  pub readonly has_border: Bool = false,
+} where tiles.size == tile_count
   // Ink on the plate plus ink in the pot stays constant.
   claim @tiles.sum(tile => tile.ink) + @pot == supply
   // No two cuts crowd each other. gap.stet says what that means for the lines.
@@ -31,15 +35,22 @@ pub type Plate { pub readonly tiles: List<Tile>, pub readonly pot: Size }
   claim every t, tile in @tiles {
     every cut in tile.cuts { cut.has_proper_length() and tile_of(cut.from) == t }
   }
+  // Once it's ruled, the border keeps every cut at its full width, until it's lifted as a whole.
+  claim if @has_border {
+    every index in 0..border.cut_count { @has(border.cut_at(index)) }
+  }
+  claim every method except [rule_border, lift_border] { @has_border == old @has_border }
   // A tile whose cuts change gets a later version, or the screen would go on showing the old ones.
   claim every method {
     every t, tile in old @tiles { @tiles[t] == tile or @tiles[t].version > tile.version }
   }
 
-// Whether every line on the plate is one of the first `count` to be started.
+// Whether every line on the plate is one of the first `count` to be started, or else the border.
 pub spec fn Plate.is_numbered_below(self, count: Int) -> Bool {
   every tile in @tiles {
-    every cut in tile.cuts { 0 <= cut.line.number < count }
+    every cut in tile.cuts {
+      0 <= cut.line.number < count or (@has_border and border.has(cut))
+    }
   }
 }
 
@@ -63,6 +74,18 @@ pub fn Plate.ink(self) -> Int {
 
   @tiles.sum(tile => tile.ink)
 }
+
+pub fn Plate.border_ink(self) -> Int {
+  if @has_border { border.ink } else { 0 }
+}
+
+// The ink of all its lines but the border.
+pub fn Plate.print_ink(self) -> Int { supply - @pot - @border_ink() }
+
+pub fn Plate.has(self, cut: Cut) -> Bool { @tiles[tile_of(cut.from)].cuts.has(cut) }
+
+// Whether a cut is part of the ruled border, and so can't be lifted or given another width.
+pub fn Plate.is_fixed(self, cut: Cut) -> Bool { @has_border and cut.line == border.line }
 
 // Only the nearby tiles are searched, but the answer is right for the whole plate.
 pub fn Plate.has_room(self, cut: Cut) -> Bool {
@@ -113,7 +136,7 @@ pub fn Plate.carve(edit self, cut: Cut) -> Outcome {
 
 // Burnishes a cut away, and returns its ink to the pot. The tile's last cut takes its place.
 pub fn Plate.lift(edit self, tile: TileId, index: Int) {
-  require 0 <= index < @tiles[tile].cuts.size
+  require 0 <= index < @tiles[tile].cuts.size and not @is_fixed(@tiles[tile].cuts[index])
   claim @pot == old @pot + old @tiles[tile].cuts[index].swell.ink()
   claim is_permutation(@tiles[tile].cuts + [old @tiles[tile].cuts[index]], old @tiles[tile].cuts)
   claim every t, other in old @tiles { t == tile or @tiles[t] == other }
@@ -129,27 +152,65 @@ pub fn Plate.lift(edit self, tile: TileId, index: Int) {
 }
 
 pub fn Plate.lift_where(edit self, tile: TileId, is_unwanted: fn(Cut) -> Bool) {
-  claim every cut in @tiles[tile].cuts { (old @tiles[tile].cuts).has(cut) and not is_unwanted(cut) }
+  claim every cut in @tiles[tile].cuts {
+    (old @tiles[tile].cuts).has(cut) and (@is_fixed(cut) or not is_unwanted(cut))
+  }
+
   claim every cut in old @tiles[tile].cuts { is_unwanted(cut) or @tiles[tile].cuts.has(cut) }
   claim every t, other in old @tiles { t == tile or @tiles[t] == other }
   claim @pot >= old @pot
 
   for index in reverse 0..@tiles[tile].cuts.size {
-    if is_unwanted(@tiles[tile].cuts[index]) { @lift(tile, index) }
+    made = @tiles[tile].cuts[index]
+    if is_unwanted(made) and not @is_fixed(made) { @lift(tile, index) }
   }
 }
 
+// Lifts everything but the border.
 pub fn Plate.wipe(edit self) {
-  claim @pot == supply and every tile in @tiles { tile.cuts.is_empty() }
+  claim every tile in @tiles {
+    every cut in tile.cuts { @is_fixed(cut) }
+  }
+
+  claim @has_border or (@pot == supply and every tile in @tiles { tile.cuts.is_empty() })
 
   for tile in 0..tile_count {
     // The tiles that have been wiped stay bare.
-    invariant every done in 0..tile { @tiles[done].cuts.is_empty() }
+    invariant every done in 0..tile {
+      every cut in @tiles[done].cuts { @is_fixed(cut) }
+    }
 
     @lift_where(tile, _ => true)
   }
 
-  prove every tile in @tiles { tile.ink == 0 }
+  prove @has_border or every tile in @tiles { tile.ink == 0 }
+}
+
+// Cuts the whole border, and lifts whatever is in its way.
+pub fn Plate.rule_border(edit self) {
+  require not @has_border and @pot >= border.ink
+  claim @has_border and @pot >= old @pot - border.ink
+
+  for index in 0..border.cut_count {
+    next = border.cut_at(index)
+    for tile in tiles_near(next.from) {
+      @lift_where(tile, other => other.line != border.line and crowds(other, next))
+    }
+
+    if @carve(next) != :carved { panic("the border's own cuts crowd each other") }
+  }
+
+  @has_border = true
+}
+
+pub fn Plate.lift_border(edit self) {
+  claim not @has_border and @pot >= old @pot
+  claim every tile in @tiles {
+    every cut in tile.cuts { cut.line != border.line }
+  }
+
+  @has_border = false
+  for tile in 0..tile_count { @lift_where(tile, made => made.line == border.line) }
 }
 
 // This plate with other cuts in place of its own, or none if they aren't all in their right tiles,
@@ -164,6 +225,7 @@ pub fn Plate.recut(self, cuts: [List<Cut>]) -> Plate? {
 
   if cuts.size != tile_count { return none }
   var plate = copy self
+  plate.has_border = false
   plate.wipe()
   for tile, in_tile in cuts {
     for index, made in in_tile {
@@ -218,7 +280,7 @@ proof fn next_cut_fits(plate: Plate, saved: Plate, cuts: [List<Cut>], tile: Tile
 
 // Makes a cut wider or narrower, unless that would take more ink than the pot has.
 pub fn Plate.reswell(edit self, tile: TileId, index: Int, swell: Swell) {
-  require 0 <= index < @tiles[tile].cuts.size
+  require 0 <= index < @tiles[tile].cuts.size and not @is_fixed(@tiles[tile].cuts[index])
   spec before = old @tiles[tile].cuts[index]
   claim @tiles[tile].cuts[index]
     == if swell.ink() <= old @pot + before.swell.ink() { Cut { ..before, swell } } else { before }

@@ -1,0 +1,63 @@
+import crc
+import ./plate { Plate }
+
+// How far a place is from the ticket's oval, in units. This is all but exact so close to it.
+fn distance_from_oval(x: F64, y: F64) -> F64 {
+  (across, down) = ((x - 480) / 397, (y - 480) / 463)
+  (across * across + down * down - 1).abs() / (2 * (across / 397).hypot(down / 463))
+}
+
+// Expects these cuts to be one closed line of the main layer, 2 units wide, on the ticket's oval.
+pub fn check_ring(cuts: [Cut]) {
+  onward = Map.of(cuts, made => (made.from, made))
+  expect cuts.size > 0
+  var at = cuts[0].from, length = 0.0
+  for count in 1..=cuts.size {
+    made = onward.get(at) else panic("the border is broken")
+    expect made.line.layer == :main and made.swell == Swell { from: 32, to: 32 }
+    (x, y) = (F64(made.from.x) / 16, F64(made.from.y) / 16)
+    (dx, dy) = (F64(made.to.x) / 16 - x, F64(made.to.y) / 16 - y)
+    expect max(distance_from_oval(x, y), distance_from_oval(x + dx / 2, y + dy / 2)) < 0.25
+    length += dx.hypot(dy)
+    at = made.to
+    expect (at == cuts[0].from) == (count == cuts.size)
+  }
+
+  expect 2700 < length < 2712
+}
+
+test "the border is a closed ring on its oval, and goes back to the pot" {
+  var plate = Plate()
+  plate.rule_border()
+  check_ring(plate.tiles.flat_map(tile => tile.cuts))
+  expect plate.ink() == 51_200 and plate.print_ink() == 0
+
+  plate.lift_border()
+  expect plate.pot == 3_000_000 and plate.tiles.all(tile => tile.cuts.is_empty())
+}
+
+test "the border clears the main layer from its way, and outlasts a wipe" {
+  across = Cut {
+    line: Line { number: 0, layer: :main, level: 0 },
+    from: Point { x: 7680, y: 240 },
+    to: Point { x: 7680, y: 294 },
+    swell: Swell { from: 10, to: 10 },
+  }
+
+  crossing = Cut { ..across, line: Line { number: 1, layer: :crossing, level: 0 } }
+  inside = Cut { ..across, from: Point { x: 7680, y: 400 }, to: Point { x: 7680, y: 454 } }
+  var plate = Plate()
+  for made in [across, crossing, inside] { expect plate.carve(made) == :carved }
+  plate.rule_border()
+  expect not plate.has(across) and plate.has(crossing) and plate.has(inside)
+  expect plate.carve(across) == :crowded
+
+  plate.wipe()
+  check_ring(plate.tiles.flat_map(tile => tile.cuts))
+}
+
+// If this fails, the files that were saved with a border no longer open.
+test "the border's cuts never change" {
+  expect cut_at(0).stand_in() == (-1, :main, 0, 14_032, 7680, 14_032, 7734, 32, 32, -1000)
+  expect crc.crc32(0, joints.map(joint => "{joint.x},{joint.y}").join(" ")) == 2_458_753_665
+}
