@@ -1,5 +1,6 @@
 // A burin is the growing tip of a line. It proposes one cut after another, and the plate decides.
 import shading { Vec2 }
+import ./border
 import ./cut { Cut, Line, Point, Swell, Width, long_ago }
 import ./design { Design, cut_length }
 import ./oval { place_of, point_at }
@@ -161,6 +162,7 @@ fn clear_way(next: Cut, design: Design, edit plate: Plate) {
 // If a line stopped where it met an older one on its own contour, the gap would show as a white
 // scar. So it burnishes the older one away as it goes, and likewise any cut that's out of date.
 fn gives_way(other: Cut, next: Cut, design: Design) -> Bool {
+  if other.line == border.line { return false }
   is_older = other.line.level == next.line.level and other.line.number < next.line.number
   is_older or design.swell_for(other) is none
 }

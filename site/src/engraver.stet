@@ -1,6 +1,7 @@
 // The engraver starts lines at seeds, and drives their burins across the plate. She also goes
 // over the plate after the design has changed, and retouches what no longer matches it.
 import shading { Vec2 }
+import ./border
 import ./burin { Burin, going_on_from, has_room_at, setting_out }
 import ./cut { Cut, Swell }
 import ./design { Design }
@@ -59,8 +60,11 @@ pub type Engraver {
       and @next_tile == old @next_tile
       and (@tiles_to_review == old @tiles_to_review or @tiles_to_review == tile_count)
   }
-  claim every method except [allow, plan_ration, wipe, go_on_reviewing] {
+  claim every method except [allow, plan_ration, wipe, go_on_reviewing, rule_border, lift_border] {
     @ration.keeps_every_line == old @ration.keeps_every_line
+  }
+  claim every method except [rule_border, lift_border] {
+    @plate.has_border == old @plate.has_border
   }
   claim every method except [wipe, notice_change, go_on_reviewing] {
     @tiles_to_measure == old @tiles_to_measure
@@ -165,7 +169,7 @@ fn Engraver.can_stay_at_rest(self) -> Bool {
 
 pub fn Engraver.allow(edit self, ink: Int) {
   if ink == @allowance { return }
-  @ration.plan(ink, @seedbed.all_wanted())
+  @ration.plan(ink, @seedbed.all_wanted(), @plate.border_ink())
   @allowance = ink
   @follow_ration()
 }
@@ -176,7 +180,7 @@ fn Engraver.plan_ration(edit self) {
     any other in old @burins { tip.line == other.line and tip.at == other.at }
   }
 
-  @ration.plan(@allowance, @seedbed.all_wanted())
+  @ration.plan(@allowance, @seedbed.all_wanted(), @plate.border_ink())
   @follow_ration()
 }
 
@@ -195,7 +199,7 @@ fn Engraver.check_ration(edit self) {
   if not @has_ink_to_spare() {
     @ration.lighten()
   } else if not @owes_ink {
-    @ration.use_up(@plate.ink(), @allowance, @reserve(2 * dregs))
+    @ration.use_up(@plate.ink(), @allowance, @reserve(2 * dregs), @plate.border_ink())
     @ration.top_up(@ink_to_spend(), @seedbed.all_wanted())
   }
 
@@ -228,16 +232,37 @@ pub fn Engraver.begin_at(edit self, seed: Seed, design: Design) {
   @review()
 }
 
-// Lifts all the cuts in a circle.
+// If the ink is spent, the print pays for the border at once. A review could take too long.
+pub fn Engraver.rule_border(edit self) {
+  require not @plate.has_border and @allowance >= border.ink
+  claim @plate.has_border and @is_rationed()
+
+  while @ink_to_spend() < border.ink {
+    lacking = border.ink - @ink_to_spend()
+    if @ration.keeps_every_line { thrift.thin(edit @plate, lacking) } else { @reclaim(lacking) }
+  }
+
+  @plate.rule_border()
+  @plan_ration()
+}
+
+pub fn Engraver.lift_border(edit self) {
+  claim not @plate.has_border and @is_rationed()
+
+  @plate.lift_border()
+  @plan_ration()
+}
+
+// Lifts all the cuts in a circle, but for the border's.
 pub fn Engraver.burnish(edit self, center: Vec2, radius: F32) {
   for tile in oval.tiles_around(center, radius) {
     @plate.lift_where(tile, made => (oval.place_of(made.from) - center).length() < radius)
   }
 }
 
-// Returns all the ink to the pot, and waits to be told where to begin again.
+// Returns all the ink but the border's to the pot, and waits to be told where to begin again.
 pub fn Engraver.wipe(edit self, design: Design) {
-  claim @plate.pot == supply and @burins.is_empty() and @seedbed.waiting.is_empty()
+  claim @has_nothing_to_grow_from() and (@plate.has_border or @plate.pot == supply)
   claim every tile: TileId { @seedbed.wanted[tile] == design.ink_wanted(tile) }
   claim @is_rationed()
 
@@ -324,7 +349,7 @@ fn Engraver.top_up_early(edit self, design: Design) {
       and not @seedbed.waiting.any(seed => has_room_at(seed, design, @plate)) {
     @ration.top_up(@ink_to_spend(), @seedbed.all_wanted())
     for tile in 0..tile_count {
-      parent = copy @plate.tiles[tile].cuts.first() else continue
+      parent = copy @plate.tiles[tile].cuts.first_where(made => not @plate.is_fixed(made)) else continue
       @sow_beside(parent, design)
     }
   }
@@ -354,6 +379,7 @@ pub fn Engraver.retouch(edit self, tile: TileId, design: Design) {
 
   for index in reverse 0..@plate.tiles[tile].cuts.size {
     made = @plate.tiles[tile].cuts[index]
+    if @plate.is_fixed(made) { continue }
     if index % (2 * cuts_between_sowings) == 0 { @sow_beside(made, design) }
     match @swell_for(made, design) {
       some(wanted) => if not @can_spend(wanted.ink() - made.swell.ink()) {
@@ -370,6 +396,7 @@ pub fn Engraver.retouch(edit self, tile: TileId, design: Design) {
 }
 
 fn Engraver.swell_for(self, made: Cut, design: Design) -> Swell? {
+  if @plate.is_fixed(made) { return made.swell }
   @ration.swell_for(made, try design.swell_for(made))
 }
 
@@ -390,7 +417,7 @@ fn Engraver.is_idle(self) -> Bool {
 pub fn Engraver.has_nothing_to_grow_from(self) -> Bool {
   @burins.is_empty()
     and @seedbed.waiting.is_empty()
-    and @plate.tiles.all(tile => tile.cuts.is_empty())
+    and @plate.tiles.all(tile => tile.cuts.all(made => @plate.is_fixed(made)))
 }
 
 pub fn Engraver.has_ink_to_spare(self) -> Bool { @ink_to_spend() >= @reserve(dregs) }

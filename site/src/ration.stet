@@ -46,21 +46,21 @@ pub fn affords_every_line(allowance: Int, wanted: Int) -> Bool {
 }
 
 // This is a first guess, from what the tiles want. The plate shows later how good it was. The share
-// is guessed low, since it's quicker to top up than to cut back.
-pub fn Ration.plan(edit self, allowance: Int, wanted: Int) {
+// is guessed low, since it's quicker to top up than to cut back. The border's ink comes off the top.
+pub fn Ration.plan(edit self, allowance: Int, wanted: Int, border_ink: Int) {
   claim @keeps_every_line == (allowance == supply or allowance * 10 >= wanted * 6)
   claim if @keeps_every_line {
     every level: Int { @admits(:main, level) and @admits(:crossing, level) }
   }
 
   @keeps_every_line = affords_every_line(allowance, wanted)
-  @strength = if @keeps_every_line and allowance < wanted {
-    part(aim(allowance), wanted)
+  @strength = if @keeps_every_line and allowance - border_ink < wanted {
+    part(aim(allowance) - border_ink, wanted)
   } else {
     whole
   }
 
-  @share = if @keeps_every_line { whole } else { part(allowance * 95 / 100, wanted) }
+  @share = if @keeps_every_line { whole } else { part(allowance * 95 / 100 - border_ink, wanted) }
   @is_topping_up = false
 }
 
@@ -125,13 +125,13 @@ pub fn Ration.lighten(edit self) {
 }
 
 // Makes a whole print darker, if it has left more of its allowance than it needed to.
-pub fn Ration.use_up(edit self, on_plate: Int, allowance: Int, margin: Int) {
+pub fn Ration.use_up(edit self, on_plate: Int, allowance: Int, margin: Int, border_ink: Int) {
   if not @keeps_every_line { return }
-  at_full_strength = on_plate * whole / @strength
-  if at_full_strength <= allowance - margin {
+  at_full_strength = (on_plate - border_ink) * whole / @strength
+  if at_full_strength + border_ink <= allowance - margin {
     @strength = whole
   } else if on_plate < near_enough(allowance) {
-    @strength = part(aim(allowance), at_full_strength)
+    @strength = part(aim(allowance) - border_ink, at_full_strength)
   }
 }
 

@@ -13,7 +13,7 @@ pub fn run_for(edit bench: World, steps: Int) {
   for _ in 0..steps { bench.step() }
 }
 
-fn hold(edit bench: World, tool: Tool, at: Vec2, steps: Int) {
+pub fn hold(edit bench: World, tool: Tool, at: Vec2, steps: Int) {
   bench.set(Settings { ..bench.settings, tool })
   bench.handle(:press(at))
   run_for(edit bench, steps)

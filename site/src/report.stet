@@ -46,7 +46,7 @@ pub fn Report.of(world: World) -> Report {
 }
 
 fn stage_of(engraver: Engraver) -> Stage {
-  if engraver.burins.is_empty() and engraver.plate.pot == supply { return :bare }
+  if engraver.burins.is_empty() and engraver.plate.print_ink() == 0 { return :bare }
   if engraver.is_sketching() { return :sketching }
   if not engraver.is_at_rest() { return :engraving }
   if engraver.has_ink_to_spare() { :finished } else { :spent }

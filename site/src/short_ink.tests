@@ -37,13 +37,17 @@ pub fn drag_lamp(edit bench: World, to: Vec2) {
 
 pub fn cuts_of(bench: World) -> List<Cut> { bench.engraver.plate.tiles.flat_map(tile => tile.cuts) }
 
-fn has_full_darkness(bench: World) -> Bool {
-  cuts_of(bench).all(made => bench.design.swell_for(made) == made.swell)
+// All its cuts but the border's.
+pub fn print_of(bench: World) -> List<Cut> { cuts_of(bench).filter(made => made.line.number >= 0) }
+
+pub fn has_full_darkness(bench: World) -> Bool {
+  print_of(bench).all(made => bench.design.swell_for(made) == made.swell)
 }
 
-// A line still bends a little when it's close to a form.
+// A line still bends a little when it's close to a form. A border is 3 units in from the rim, and
+// lines keep 3.25 from it.
 fn is_flat_ground(bench: World, at: Vec2) -> Bool {
-  oval.distance(at) < -4
+  oval.distance(at) < (if bench.settings.has_border { -10.25 } else { -4 })
     and [0, 1, 2, 3, 4, 5, 6, 7].all(
       k => bench.design.relief.at(at + direction(F32(k) * 0.785) * 15).height == 0
     )

@@ -1,4 +1,5 @@
 // Taking ink back from the plate, when the pot runs short.
+import ./cut { Swell }
 import ./plate { Plate }
 import ./ration { Ration }
 import ./tiles { tile_count }
@@ -14,10 +15,26 @@ pub fn reclaim(edit plate: Plate, edit ration: Ration, amount: Int) {
   }
 }
 
+// Makes every line finer at once, by just enough to return this much ink.
+pub fn thin(edit plate: Plate, amount: Int) {
+  require 0 < amount <= plate.print_ink()
+
+  (kept, all) = (plate.print_ink() - amount, plate.print_ink())
+  for tile in 0..tile_count {
+    for index in 0..plate.tiles[tile].cuts.size {
+      made = plate.tiles[tile].cuts[index]
+      if plate.is_fixed(made) { continue }
+      finer = Swell { from: made.swell.from * kept / all, to: made.swell.to * kept / all }
+      plate.reswell(tile, index, finer)
+    }
+  }
+}
+
 fn first_rank_needed(plate: Plate, ration: Ration, amount: Int) -> Int {
   var ink_by_rank = Map<Int, Int>()
   for tile in plate.tiles {
     for made in tile.cuts {
+      if plate.is_fixed(made) { continue }
       ink_by_rank.get_or_insert(
         ration.rank(made.line.layer, made.line.level),
         0,

@@ -29,7 +29,7 @@ const clearing_radius: F32 = 70
 const steps_since_saving = 1000
 
 // What the page's controls are set to.
-pub data Settings { tool: Tool = :raise, brush_radius: Int = 90, ink_percent: Int = 100 }
+pub data Settings { tool: Tool = :raise, brush_radius: Int = 90, ink_percent: Int = 100, has_border: Bool = false }
 
 pub type Input =
   | press(Vec2)
@@ -70,6 +70,8 @@ pub type World {
   claim @engraver.is_rationed()
   // A stroke that has reached the oval always has a step for Undo to take back.
   claim @history.max_steps > 0 and if @grip is :brush(_, true) { @can_undo() }
+  // While Border is on, the plate has the whole border, and otherwise it has none.
+  claim @engraver.plate.has_border == @settings.has_border
   // Nothing adds ink beyond the slider's share of it.
   claim @engraver.allowance * 100 == supply * @settings.ink_percent
   claim every method except [set, open] {
@@ -85,11 +87,20 @@ pub fn World.new() -> World {
 }
 
 pub fn World.set(edit self, settings: Settings) {
-  claim @settings == settings and @engraver.plate == old @engraver.plate
+  claim @settings == settings
+  claim if settings.has_border == old @settings.has_border { @engraver.plate == old @engraver.plate }
+  claim @engraver.plate.pot >= min(old @engraver.plate.pot, supply - @engraver.allowance)
+
+  // It's no Undo step, and a plate that's waiting for a tap goes on waiting.
+  claim identical(@history, old @history) and identical(@start, old @start)
+  claim @engraver.lines_started == old @engraver.lines_started
+  claim if settings != old @settings { @tour is none }
 
   if settings != @settings { @tour = none }
   @settings = settings
   @engraver.allow(supply * settings.ink_percent / 100)
+  if settings.has_border == @engraver.plate.has_border { return }
+  if settings.has_border { @engraver.rule_border() } else { @engraver.lift_border() }
 }
 
 pub fn World.handle(edit self, input: Input) {
@@ -202,7 +213,7 @@ pub fn World.step(edit self, steps: Int = 1) {
 // The clay fades as the lines take over its shading, and comes back while it's being worked.
 fn World.wash_wanted(self) -> F32 {
   if @grip is :brush(_, _) { return 0.55 }
-  done = F32(@engraver.plate.ink()) / F32(@engraver.seedbed.all_wanted() + 1)
+  done = F32(@engraver.plate.print_ink()) / F32(@engraver.seedbed.all_wanted() + 1)
   mix(0.7, 0.1, saturate(done).sqrt())
 }
 

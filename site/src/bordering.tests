@@ -1,0 +1,194 @@
+// Turns Border on and off, over a waiting plate and over prints. border.tests has the ring itself.
+import shading { Vec2, direction, vec2 }
+import ./border { check_ring }
+import ./lay { Pattern }
+import ./oval
+import ./reopening { after_steps, hold, run_for }
+import ./report { Report }
+import ./rules { Move, forks, narrowest_gap, play }
+import ./short_ink {
+  check_short_ink, cuts_of, drag_lamp, has_full_darkness, most_lines_missing, print_of, settle,
+}
+import ./subjects { Subject }
+import ./world { Settings, World }
+
+pub fn turn_border(edit bench: World, has_border: Bool) {
+  bench.set(Settings { ..bench.settings, has_border })
+}
+
+fn spend(edit bench: World, ink_percent: Int) {
+  bench.set(Settings { ..bench.settings, ink_percent })
+}
+
+pub fn check_border(bench: World) {
+  check_ring(cuts_of(bench).filter(made => made.line.number < 0))
+}
+
+// Expects the border to be all that's on a plate that's waiting for a tap.
+pub fn check_only_border(bench: World) {
+  check_ring(cuts_of(bench))
+  report = Report.of(bench)
+  expect (report.percent_on_plate, report.percent_in_pot, report.stage) == (2, 98, :bare)
+  expect bench.engraver.seedbed.waiting.is_empty() and report.lines_started == 0
+}
+
+test "blank clay gets its border and goes on waiting, and has none once it's turned off" {
+  var bench = after_steps(0)
+  bench.handle(:choose_subject(:blank))
+  turn_border(edit bench, true)
+  run_for(edit bench, 180)
+  check_only_border(bench)
+  run_for(edit bench, 600)
+  check_only_border(bench)
+
+  turn_border(edit bench, false)
+  run_for(edit bench, 600)
+  expect cuts_of(bench).is_empty() and Report.of(bench).stage == :bare
+}
+
+test "no brush, lamp, pattern or undo moves the border of a wiped plate, or starts a print" {
+  var bench = after_steps(0)
+  bench.handle(:wipe)
+  turn_border(edit bench, true)
+  expect not bench.can_undo()
+  for change in 0..5 {
+    match change {
+      0 => hold(edit bench, :raise, vec2(83, 480), 60)
+      1 => hold(edit bench, :darken, vec2(480, 17), 60)
+      2 => hold(edit bench, :lamp, vec2(825, 175), 1)
+      3 => bench.handle(:choose_pattern(:rings))
+      else => bench.handle(:undo)
+    }
+
+    settle(edit bench)
+    check_only_border(bench)
+  }
+}
+
+test "the border is whole on 3% of the ink, and is still there after a wipe" {
+  var bench = after_steps(0)
+  bench.handle(:wipe)
+  spend(edit bench, 3)
+  turn_border(edit bench, true)
+  for _ in 0..2 {
+    run_for(edit bench, 180)
+    check_only_border(bench)
+    bench.handle(:wipe)
+  }
+}
+
+test "turning it on ends the tour, and neither starts the print again nor is an Undo step" {
+  set_time_limit(5m)
+  var bench = World()
+  run_for(edit bench, 600)
+  inner = cuts_of(bench).filter(made => oval.distance(oval.place_of(made.from)) < -10)
+  turn_border(edit bench, true)
+  check_border(bench)
+  expect inner.all(made => bench.engraver.plate.has(made)) and not bench.can_undo()
+  run_for(edit bench, 3500)
+  expect bench.subject == :portrait and Report.of(bench).stage == :finished
+  expect most_lines_missing(bench) == 0 and has_full_darkness(bench)
+}
+
+// The portrait wants 84%, so it's whole from 51%.
+test "a print that has spent its ink pays for the border at once, and is then as whole as it was" {
+  set_time_limit(5m)
+  (before, percent) = each((3, 3), (20, 20), (50, 50), (51, 51), (84, 84), (100, 60), (100, 3))
+  var bench = after_steps(0)
+  spend(edit bench, before)
+  settle(edit bench)
+  spend(edit bench, percent)
+  turn_border(edit bench, true)
+  check_border(bench)
+  expect bench.engraver.plate.ink() <= percent * 30_000
+
+  settle(edit bench)
+  check_border(bench)
+  check_short_ink(bench)
+  expect (most_lines_missing(bench) == 0) == (percent >= 51)
+  expect bench.engraver.plate.ink() >= percent * 30_000 * 97 / 100
+}
+
+test "a print that wants more than the whole pot is finer, and its border isn't" {
+  set_time_limit(5m)
+  var bench = after_steps(0)
+  drag_lamp(edit bench, vec2(-400, 0))
+  if each(false, true) { settle(edit bench) }
+  turn_border(edit bench, true)
+  settle(edit bench)
+  check_border(bench)
+  check_short_ink(bench)
+  expect not has_full_darkness(bench)
+}
+
+// On 3%, the border takes more than half of the allowance.
+test "a print of hairlines is whole inside its border, on the smallest allowances" {
+  set_time_limit(5m)
+  (percent, lamp_y) = each((3, 310), (3, 322), (3, 400), (4, 300), (6, 280))
+  var bench = after_steps(0)
+  bench.handle(:choose_subject(:blank))
+  drag_lamp(edit bench, vec2(480, F32(lamp_y)))
+  bench.set(Settings { ink_percent: percent, has_border: true })
+  hold(edit bench, :engrave, oval.center + vec2(0, 100), 1)
+  settle(edit bench)
+  check_border(bench)
+  check_short_ink(bench)
+  expect most_lines_missing(bench) == 0
+}
+
+test "the border outranks a tap's line that wants more than the whole allowance" {
+  set_time_limit(5m)
+  var bench = after_steps(0)
+  bench.handle(:choose_subject(:blank))
+  bench.handle(:choose_pattern(:rings))
+  bench.set(Settings { brush_radius: 200, ink_percent: 3, has_border: each(false, true) })
+  for k in 0..24 {
+    hold(edit bench, :darken, oval.center + direction(F32(k) * 0.262) * 380, 40)
+  }
+
+  hold(edit bench, :engrave, oval.center + vec2(0, 380), 1)
+  settle(edit bench)
+  turn_border(edit bench, true)
+  settle(edit bench)
+  check_border(bench)
+  expect not bench.engraver.has_ink_to_spare() and has_full_darkness(bench)
+}
+
+test "a tap on the border leaves it whole, and starts a line close by" (
+  turn: u8,
+  pattern: Pattern,
+) {
+  set_time_limit(5m)
+  var bench = after_steps(0)
+  bench.handle(:wipe)
+  bench.handle(:choose_pattern(pattern))
+  turn_border(edit bench, true)
+  hold(edit bench, :lamp, vec2(-100, 0), 1)
+  at = oval.center + direction(F32(turn) / 256 * 6.2832) * vec2(397, 463)
+  hold(edit bench, :engrave, at, 0)
+  expect bench.engraver.burins.any(tip => (oval.place_of(tip.at) - at).length() < 15)
+  run_for(edit bench, 60)
+  check_border(bench)
+}
+
+test "whatever a person does, the border is whole while it's on, and the three rules hold" (
+  percent: u8,
+  moves: [(Move, Bool); 3],
+) {
+  set_time_limit(5m)
+  var bench = after_steps(0)
+  spend(edit bench, min(3 + Int(percent), 100))
+  for (move, has_border) in moves {
+    turn_border(edit bench, has_border)
+    play(edit bench, move)
+    if has_border { check_border(bench) } else { expect cuts_of(bench) == print_of(bench) }
+  }
+
+  turn_border(edit bench, true)
+  settle(edit bench)
+  check_border(bench)
+  cuts = cuts_of(bench)
+  expect narrowest_gap(cuts) >= 33 and forks(cuts) == 0
+  expect cuts.sum(made => made.swell.from + made.swell.to) + bench.engraver.plate.pot == 3_000_000
+  if not print_of(bench).is_empty() { check_short_ink(bench) }
+}
