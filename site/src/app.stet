@@ -10,17 +10,29 @@ import ./plate
 import ./seeds
 import ./world
 
-// Whatever the page does, only burins cut the plate, and only `start_line` sets them out. It alone
+// Whatever the page does, only burins cut the print, and only `start_line` sets them out. It alone
 // picks a seed. The others are only cleared by a wipe, or by a tap, which puts them back, and only
-// weeded to suit the ration. Only an opened file brings back cuts and burins of its own.
+// weeded to suit the ration, or moved out to the rim when the border goes. Only an opened file
+// brings back cuts and burins of its own.
 claim never uses plate.Plate.recut except [engraver.Engraver.resuming]
 claim never uses engraver.Engraver.resuming except [world.World.open]
-claim never uses plate.Plate.carve except [burin.Burin.make, plate.Plate.recut]
+
+claim never uses plate.Plate.carve except [
+  burin.Burin.make,
+  plate.Plate.recut,
+  plate.Plate.rule_border,
+]
+
 claim never uses burin.setting_out except [engraver.Engraver.start_line, burin.has_room_at]
 claim never uses burin.going_on_from except [engraver.Engraver.resuming]
 claim never uses seeds.Seedbed.take_neediest except [engraver.Engraver.start_line]
 claim never uses seeds.Seedbed.clear except [engraver.Engraver.wipe, engraver.Engraver.begin_at]
+claim never uses seeds.Seedbed.resow except [engraver.Engraver.lift_border]
 claim never uses seeds.Seedbed.weed except [engraver.Engraver.follow_ration]
+
+// The border is the one line that needs no burin or seed, and only its switch rules or lifts it.
+claim never uses plate.Plate.rule_border except [world.World.set]
+claim never uses plate.Plate.lift_border except [world.World.set]
 
 // Brushes only work the clay by `World.dab`, which sees that Undo has a step.
 claim never uses design.Design.rework except [world.World.dab]

@@ -10,7 +10,7 @@ import ./short_ink {
   check_short_ink, cuts_of, drag_lamp, has_full_darkness, most_lines_missing, print_of, settle,
 }
 import ./subjects { Subject }
-import ./world { Settings, World }
+import ./world { Settings, World, has_line_along }
 
 pub fn turn_border(edit bench: World, has_border: Bool) {
   bench.set(Settings { ..bench.settings, has_border })
@@ -22,6 +22,11 @@ fn spend(edit bench: World, ink_percent: Int) {
 
 pub fn check_border(bench: World) {
   check_ring(cuts_of(bench).filter(made => made.line.number < 0))
+}
+
+fn check_switch(bench: World) {
+  if bench.settings.has_border { return check_border(bench) }
+  expect cuts_of(bench).size == print_of(bench).size
 }
 
 // Expects the border to be all that's on a plate that's waiting for a tap.
@@ -171,9 +176,73 @@ test "a tap on the border leaves it whole, and starts a line close by" (
   check_border(bench)
 }
 
+fn main_cuts_at_rim(bench: World) -> Int {
+  cuts_of(bench).count(made => {
+    middle = oval.place_of(made.from).mix(oval.place_of(made.to), 0.5)
+    made.line.layer == :main and oval.distance(middle) > -7
+  })
+}
+
+// The limits are those of Undo's test, in world.tests.
+test "once it's turned off, a print comes to rest nearly as it would have without it" {
+  set_time_limit(5m)
+  var plain = after_steps(0)
+  (subject, pattern, percent) = each(
+    (Subject.portrait, Pattern.ruled, 100),
+    (Subject.portrait, Pattern.ruled, 70),
+    (Subject.hills, Pattern.rings, 100),
+    (Subject.shell, Pattern.waves, 100),
+    (Subject.fruit, Pattern.rings, 100),
+  )
+  spend(edit plain, percent)
+  plain.handle(:choose_pattern(pattern))
+  plain.handle(:choose_subject(subject))
+  var bench = copy plain
+  settle(edit plain)
+  run_for(edit bench, each(0, 600, 2400))
+  for has_border in [true, false] {
+    turn_border(edit bench, has_border)
+    settle(edit bench)
+  }
+
+  (cuts, ink) = (cuts_of(plain), plain.engraver.plate.ink())
+  expect cuts.count(made => not has_line_along(bench, made)) < cuts.size / 400
+  expect (bench.engraver.plate.ink() - ink).abs() < ink / 500
+  expect main_cuts_at_rim(bench) > main_cuts_at_rim(plain) * 9 / 10
+  check_short_ink(bench)
+}
+
+// One line here has a spent seed in the same tile as its end.
+test "if it's turned off while the print is growing, every line still reaches the rim" {
+  set_time_limit(5m)
+  var bench = after_steps(0)
+  spend(edit bench, 69)
+  for has_border in [false, false, true] {
+    turn_border(edit bench, has_border)
+    for _ in 0..54 { bench.step(4) }
+  }
+
+  turn_border(edit bench, false)
+  settle(edit bench)
+  expect most_lines_missing(bench) == 0
+}
+
+test "at 45% the ground is evenly lined, with the border and after it" {
+  set_time_limit(5m)
+  var bench = after_steps(0)
+  spend(edit bench, 45)
+  for has_border in [true, false] {
+    turn_border(edit bench, has_border)
+    settle(edit bench)
+    expect 1 <= most_lines_missing(bench) <= 3 and not bench.engraver.has_ink_to_spare()
+    check_short_ink(bench)
+  }
+}
+
 test "whatever a person does, the border is whole while it's on, and the three rules hold" (
   percent: u8,
   moves: [(Move, Bool); 3],
+  ends_with_border: Bool,
 ) {
   set_time_limit(5m)
   var bench = after_steps(0)
@@ -181,12 +250,12 @@ test "whatever a person does, the border is whole while it's on, and the three r
   for (move, has_border) in moves {
     turn_border(edit bench, has_border)
     play(edit bench, move)
-    if has_border { check_border(bench) } else { expect cuts_of(bench) == print_of(bench) }
+    check_switch(bench)
   }
 
-  turn_border(edit bench, true)
+  turn_border(edit bench, ends_with_border)
   settle(edit bench)
-  check_border(bench)
+  check_switch(bench)
   cuts = cuts_of(bench)
   expect narrowest_gap(cuts) >= 33 and forks(cuts) == 0
   expect cuts.sum(made => made.swell.from + made.swell.to) + bench.engraver.plate.pot == 3_000_000

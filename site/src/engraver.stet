@@ -246,11 +246,13 @@ pub fn Engraver.rule_border(edit self) {
   @plan_ration()
 }
 
-pub fn Engraver.lift_border(edit self) {
+// The lines that the border stopped are then mended, out to the rim.
+pub fn Engraver.lift_border(edit self, design: Design) {
   claim not @plate.has_border and @is_rationed()
 
   @plate.lift_border()
   @plan_ration()
+  sowing.sow_along_rim(@ration, edit @seedbed, design, @plate)
 }
 
 // Lifts all the cuts in a circle, but for the border's.
@@ -349,7 +351,8 @@ fn Engraver.top_up_early(edit self, design: Design) {
       and not @seedbed.waiting.any(seed => has_room_at(seed, design, @plate)) {
     @ration.top_up(@ink_to_spend(), @seedbed.all_wanted())
     for tile in 0..tile_count {
-      parent = copy @plate.tiles[tile].cuts.first_where(made => not @plate.is_fixed(made)) else continue
+      parent =
+        copy @plate.tiles[tile].cuts.first_where(made => not @plate.is_fixed(made)) else continue
       @sow_beside(parent, design)
     }
   }

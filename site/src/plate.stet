@@ -190,6 +190,9 @@ pub fn Plate.wipe(edit self) {
 pub fn Plate.rule_border(edit self) {
   require not @has_border and @pot >= border.ink
   claim @has_border and @pot >= old @pot - border.ink
+  claim every t, tile in @tiles {
+    every cut in tile.cuts { (old @tiles)[t].cuts.has(cut) or border.has(cut) }
+  }
 
   for index in 0..border.cut_count {
     next = border.cut_at(index)

@@ -46,7 +46,8 @@ pub fn affords_every_line(allowance: Int, wanted: Int) -> Bool {
 }
 
 // This is a first guess, from what the tiles want. The plate shows later how good it was. The share
-// is guessed low, since it's quicker to top up than to cut back. The border's ink comes off the top.
+// is guessed low, since it's quicker to top up than to cut back. The border's ink comes off the
+// top.
 pub fn Ration.plan(edit self, allowance: Int, wanted: Int, border_ink: Int) {
   claim @keeps_every_line == (allowance == supply or allowance * 10 >= wanted * 6)
   claim if @keeps_every_line {

@@ -34,6 +34,16 @@ pub fn Seedbed.sow(edit self, seed: Seed) {
   @waiting.push(seed)
 }
 
+// Sows a seed, in place of any that its tile already has for that contour.
+pub fn Seedbed.resow(edit self, seed: Seed) {
+  claim @waiting.has(seed) and @wanted == old @wanted
+  claim every other in old @waiting { @waiting.has(other) or other.plot() == seed.plot() }
+
+  @sow(seed)
+  index = @waiting.find_where(other => other.plot() == seed.plot()) else panic("it was just sown")
+  @waiting[index] = seed
+}
+
 pub fn Seedbed.has_like(self, seed: Seed) -> Bool { @sown.has(seed.plot()) }
 
 // Drops the seeds of the contours that get no line.

@@ -20,6 +20,9 @@ const golden_angle: F32 = 2.4
 // Where the contours spread out, a guess can slide a long way before it settles on one.
 const farthest_slide: F32 = 6
 
+// The border keeps other lines from coming quite this near to the rim.
+const border_reach: F32 = 7
+
 // The nearest contour may be crowded out by a steep edge, or run outside the oval. So this looks
 // ever farther from a tap, for a seed whose line can start.
 pub fn seed_for_tap(place: Vec2, reach: F32, design: Design, plate: Plate) -> Seed? {
@@ -73,6 +76,24 @@ pub fn sow_in_place_of(
   if not ration.admits(lifted.line.layer, lifted.line.level) { return }
   middle = place_of(lifted.from).mix(place_of(lifted.to), 0.5)
   sow_near(middle, lifted.line.layer, lifted.line.level, edit seedbed, design, plate)
+}
+
+// Sows a seed just beyond the end of each main line that stops a little short of the rim.
+pub fn sow_along_rim(ration: Ration, edit seedbed: Seedbed, design: Design, plate: Plate) {
+  for tile in plate.tiles {
+    for made in tile.cuts {
+      if made.line.layer != :main or not ration.admits(:main, made.line.level) { continue }
+      (from, to) = (place_of(made.from), place_of(made.to))
+      for beyond in [from.mix(to, 2), to.mix(from, 2)] {
+        if oval.distance(beyond) < -border_reach { continue }
+        at = design.settle(:main, made.line.level, beyond) else continue
+        seed = Seed { at: point_at(at), layer: :main, level: made.line.level }
+
+        // The tile may still have a seed for this contour, which the line has run through since.
+        if burin.has_room_at(seed, design, plate) { seedbed.resow(seed) }
+      }
+    }
+  }
 }
 
 fn sow_near(

@@ -29,7 +29,12 @@ const clearing_radius: F32 = 70
 const steps_since_saving = 1000
 
 // What the page's controls are set to.
-pub data Settings { tool: Tool = :raise, brush_radius: Int = 90, ink_percent: Int = 100, has_border: Bool = false }
+pub data Settings {
+  tool: Tool = :raise,
+  brush_radius: Int = 90,
+  ink_percent: Int = 100,
+  has_border: Bool = false,
+}
 
 pub type Input =
   | press(Vec2)
@@ -88,7 +93,10 @@ pub fn World.new() -> World {
 
 pub fn World.set(edit self, settings: Settings) {
   claim @settings == settings
-  claim if settings.has_border == old @settings.has_border { @engraver.plate == old @engraver.plate }
+  claim if settings.has_border == old @settings.has_border {
+    @engraver.plate == old @engraver.plate
+  }
+
   claim @engraver.plate.pot >= min(old @engraver.plate.pot, supply - @engraver.allowance)
 
   // It's no Undo step, and a plate that's waiting for a tap goes on waiting.
@@ -100,7 +108,7 @@ pub fn World.set(edit self, settings: Settings) {
   @settings = settings
   @engraver.allow(supply * settings.ink_percent / 100)
   if settings.has_border == @engraver.plate.has_border { return }
-  if settings.has_border { @engraver.rule_border() } else { @engraver.lift_border() }
+  if settings.has_border { @engraver.rule_border() } else { @engraver.lift_border(@design) }
 }
 
 pub fn World.handle(edit self, input: Input) {

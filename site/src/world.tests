@@ -232,7 +232,7 @@ test "an undo or a change of subject in the middle of a stroke ends the stroke" 
 }
 
 // A line that has been cut again has its joints in new places.
-fn has_line_along(world: World, made: Cut) -> Bool {
+pub fn has_line_along(world: World, made: Cut) -> Bool {
   world.engraver.plate.has_cut_near(
     made.from,
     other => other.line.layer == made.line.layer
