@@ -1,4 +1,5 @@
 // The print as the elements of an SVG picture.
+import ./border
 import ./colors
 import ./cut { Cut, Layer }
 import ./outline { Corner, outlines_of }
@@ -8,8 +9,12 @@ pub fn groups_of(cuts: [Cut]) -> Text {
   var svg = ""
   for layer in Layer.all {
     svg.add("<g id=\"{layer.name}\" fill=\"#{colors.ink_code.hex(6)}\">")
-    for corners in outlines_of(cuts.filter(made => made.line.layer == layer)) {
-      add_path(edit svg, corners)
+
+    // The border is fitted by itself, so that it never makes up for the area of other lines.
+    for is_border in [false, true] {
+      fitted =
+        cuts.filter(made => made.line.layer == layer and (made.line == border.line) == is_border)
+      for corners in outlines_of(fitted) { add_path(edit svg, corners) }
     }
 
     svg.add("</g>")

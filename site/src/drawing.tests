@@ -1,3 +1,4 @@
+import ./border
 import ./cut { Line, Point, Swell, Width }
 import ./pictures { area_of, check_picture, is_inked, shapes_in }
 import ./rules { Move, play }
@@ -56,6 +57,30 @@ test "a closed ring is one outline, with a hole in it" {
   expect not is_inked(shape, 480, 480)
   expect joints.all(joint => is_inked(shape, F64(joint.x) / 16, F64(joint.y) / 16))
   check_picture(groups_of(cuts), cuts)
+}
+
+// The stubs' round ends would add too much area, so they're drawn thinner.
+test "the border is one ring that's 2 units wide all round, whatever else is in its layer" {
+  stubs = List.filled_by(each(0, 70), k => Cut {
+    ..level_line([120, 120])[0],
+    from: Point { x: 6400, y: 2000 + 150 * k },
+    to: Point { x: 6454, y: 2000 + 150 * k },
+  })
+
+  cuts = stubs + List.filled_by(border.cut_count, index => border.cut_at(index))
+  svg = groups_of(cuts)
+  check_picture(svg, cuts)
+  shapes = shapes_in(svg, :main)
+  expect shapes.size == stubs.size + 1 and shapes_in(svg, :crossing).is_empty()
+  ring = shapes.max_by(shape => shape.size) else panic("there's no outline")
+  expect (area_of([ring]) / 5410 - 1).abs() < 0.005 and not is_inked(ring, 480, 480)
+  for k in 0..3000 {
+    (across, down) = ((F64(k) * 0.0020944).cos(), (F64(k) * 0.0020944).sin())
+    for out in [-1.1, -0.9, 0.0, 0.9, 1.1] {
+      (x, y) = (480 + (397 + out) * across, 480 + (463 + out) * down)
+      expect is_inked(ring, x, y) == (out.abs() < 1)
+    }
+  }
 }
 
 type Widths = List<Width> where 2 <= it.size <= 5

@@ -142,8 +142,8 @@ pub fn Engraver.resuming(
   plate = try old_plate.recut(saved.cuts)
   lines_started = saved.lines_started
   if lines_started < 0
-      or not plate.tiles.all(tile => tile.cuts.all(made => 0 <= made.line.number < lines_started))
-      or not saved.tips.all(last => plate.tiles[tile_of(last.from)].cuts.has(last)) {
+      or not plate.tiles.all(tile => tile.cuts.all(made => is_known(made, plate, lines_started)))
+      or not saved.tips.all(last => plate.has(last) and not plate.is_fixed(last)) {
     return none
   }
 
@@ -159,6 +159,11 @@ pub fn Engraver.resuming(
   engraver.is_ration_checked = true
   if not (saved.is_at_rest and engraver.can_stay_at_rest()) { engraver.plan_ration() }
   engraver
+}
+
+// Whether a cut is of a line that has been started, or of a border that's whole.
+fn is_known(made: Cut, plate: Plate, lines_started: Int) -> Bool {
+  0 <= made.line.number < lines_started or (plate.has_border and border.has(made))
 }
 
 fn Engraver.can_stay_at_rest(self) -> Bool {

@@ -217,7 +217,8 @@ pub fn Plate.lift_border(edit self) {
 }
 
 // This plate with other cuts in place of its own, or none if they aren't all in their right tiles,
-// or don't all find room and ink. The versions go on from this plate's.
+// or don't all find room and ink. The versions go on from this plate's. It has a border if they
+// include the whole of one.
 pub fn Plate.recut(self, cuts: [List<Cut>]) -> Plate? {
   claim if result is some(plate) { plate.holds(cuts) and plate.is_later_than(self) }
 
@@ -246,6 +247,7 @@ pub fn Plate.recut(self, cuts: [List<Cut>]) -> Plate? {
     }
   }
 
+  plate.has_border = every index in 0..border.cut_count { plate.has(border.cut_at(index)) }
   plate
 }
 

@@ -1,4 +1,6 @@
 import shading { vec2 }
+import ./border
+import ./bordering { turn_border }
 import ./cut { Cut, Line, Point, Swell }
 import ./lay { Pattern }
 import ./pictures { check_picture }
@@ -181,6 +183,32 @@ test "a file whose work breaks a rule is refused" {
   }
 
   expect refused == Forgery.all and not is_refused(file_holding("", bytes.encode(good)))
+}
+
+type BorderForgery = broken | thinner | moved | stray_cut | burin_on_it
+
+test "a file whose border isn't just as the page rules it is refused" {
+  var bench = after_steps(0)
+  turn_border(edit bench, true)
+  var forged = bench.work()
+  expect not is_refused(file_of(forged))
+
+  made = border.cut_at(100)
+  edit tile = forged.progress.cuts[tile_of(made.from)]
+  index = tile.find(made) else panic("it wasn't saved")
+  match each(BorderForgery.all) {
+    :broken => tile.remove(index)
+    :thinner => tile[index].swell.to = 31
+    :moved => tile[index].to.x += 1
+    :stray_cut => add(edit forged, Cut {
+      ..made,
+      from: Point { x: 7680, y: 900 },
+      to: Point { x: 7734, y: 900 },
+    })
+    :burin_on_it => forged.progress.tips.push(made)
+  }
+
+  expect is_refused(file_of(forged))
 }
 
 // The bytes of everything but the clay and the cuts are few, so the places lean toward the ends.

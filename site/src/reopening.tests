@@ -1,10 +1,11 @@
 // Saves the work at all sorts of moments, and opens it on another bench.
 import shading { Vec2, vec2 }
+import ./bordering { check_border, check_only_border, turn_border }
 import ./oval
 import ./print_file { file_of, work_in }
 import ./report { Report }
 import ./rules { Move, check_next_lines, fresh_needs, play }
-import ./short_ink { check_short_ink, cuts_of, drag_lamp, most_lines_missing, settle }
+import ./short_ink { check_short_ink, cuts_of, drag_lamp, most_lines_missing, print_of, settle }
 import ./subjects { Subject }
 import ./tools { Tool }
 import ./world { Settings, World }
@@ -32,6 +33,7 @@ fn has_same_print(a: World, b: World) -> Bool {
   a.design == b.design
     and a.subject == b.subject
     and a.settings.ink_percent == b.settings.ink_percent
+    and a.settings.has_border == b.settings.has_border
     and a.engraver.lines_started == b.engraver.lines_started
     and a.engraver.plate.pot == b.engraver.plate.pot
     and cuts_of(a) == cuts_of(b)
@@ -143,6 +145,36 @@ test "Undo after opening leaves the file's lamp, pattern and allowance" {
   expect bench.design.lamp == vec2(825, 175) and bench.settings.ink_percent == 40
 }
 
+test "a waiting plate's border comes back, and a file that has none turns Border off" {
+  set_time_limit(5m)
+  var saved = after_steps(0)
+  saved.handle(:choose_subject(:blank))
+  turn_border(edit saved, true)
+  run_for(edit saved, each(0, 180))
+  var bench = reopened(edit saved)
+  run_for(edit bench, 600)
+  expect bench.settings.has_border and has_same_print(bench, saved)
+  check_only_border(bench)
+
+  // print_file.tests checks that this file is just what was saved before there was a switch.
+  var portrait = after_steps(0)
+  settle(edit portrait)
+  open_on(edit bench, edit portrait)
+  run_for(edit bench, 600)
+  expect not bench.settings.has_border and has_same_print(bench, portrait)
+  expect percent_on_plate(bench) == 84
+}
+
+test "Undo after opening leaves the file's border" {
+  var saved = after_steps(100)
+  turn_border(edit saved, true)
+  var bench = reopened(edit saved)
+  bench.handle(:undo)
+  run_for(edit bench, 100)
+  expect bench.settings.has_border
+  check_border(bench)
+}
+
 test "a finer print keeps its widths" {
   set_time_limit(5m)
   var saved = after_steps(0)
@@ -199,11 +231,13 @@ test "work that's saved at any moment opens, twice running, and comes to rest as
   place: (u8, u8),
   percent: u8,
   steps: Steps,
+  has_border: [Bool; 2],
 ) {
   set_time_limit(5m)
   var saved = after_steps(100)
+  turn_border(edit saved, has_border[0])
   play(edit saved, move)
-  saved.set(Settings { tool, ink_percent: min(3 + Int(percent), 100) })
+  saved.set(Settings { tool, ink_percent: min(3 + Int(percent), 100), has_border: has_border[1] })
   saved.handle(:press(vec2(F32(place.0), F32(place.1)) * 3 + 100))
   run_for(edit saved, steps)
 
@@ -219,7 +253,8 @@ test "work that's saved at any moment opens, twice running, and comes to rest as
   }
 
   expect bench.engraver.is_at_rest()
-  if not cuts_of(bench).is_empty() { check_short_ink(bench) }
+  if not print_of(bench).is_empty() { check_short_ink(bench) }
+  if has_border[1] { check_border(bench) }
 
   var again = reopened(edit bench)
   run_for(edit again, 120)

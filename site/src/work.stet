@@ -1,5 +1,5 @@
-// All that Save keeps and Open brings back. What can be worked out from the rest, such as the pot
-// and each tile's need, is left out, so that no file can lie about it.
+// All that Save keeps and Open brings back. What can be worked out from the rest, such as the pot,
+// each tile's need and whether Border is on, is left out, so that no file can lie about it.
 import bytes { Bytes }
 import shading { Vec2 }
 import ./cut { Cut }

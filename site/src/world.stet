@@ -141,6 +141,8 @@ spec fn World.has(self, saved: Work) -> Bool {
     and identical(@design.lamp, saved.lamp)
     and @design.pattern == saved.pattern
     and @settings.ink_percent == saved.ink_percent
+    and @settings.has_border
+      == saved.progress.cuts.any(tile => tile.any(made => made.line.number < 0))
     and identical(@start, saved.start)
     and @engraver.lines_started == saved.progress.lines_started
     and @engraver.plate.holds(saved.progress.cuts)
@@ -170,7 +172,12 @@ pub fn World.save(edit self) -> Work {
 pub fn World.open(edit self, found: Work?) -> Bool {
   claim if not result { identical(self, World { ..old self, tour: none }) }
   claim if result { found is some(saved) and @has(saved) }
-  claim @settings == Settings { ..old @settings, ink_percent: @settings.ink_percent }
+  claim @settings == Settings {
+    ..old @settings,
+    ink_percent: @settings.ink_percent,
+    has_border: @settings.has_border,
+  }
+
   claim if result { @can_undo() and @grip is :nothing and @tour is none }
 
   // The GPU's copies are sure to be replaced.
@@ -192,6 +199,7 @@ pub fn World.open(edit self, found: Work?) -> Bool {
   @subject = saved.subject
   @start = saved.start
   @settings.ink_percent = saved.ink_percent
+  @settings.has_border = engraver.plate.has_border
   @design = design
   @engraver = engraver
   @relief_version += 1
