@@ -47,11 +47,11 @@ canvas { display: block; width: 100%; height: 100%; touch-action: none; cursor: 
 .hint { margin: 0; text-align: center; font-style: italic; color: #d9cba6; }
 .hint.refusal { font-style: normal; font-weight: 700; color: #ff9d7a; }
 
-.controls { display: flex; flex-wrap: wrap; justify-content: center; align-items: center; gap: 6px 10px; }
+.controls { display: flex; flex-wrap: wrap; justify-content: center; align-items: center; gap: 6px 8px; }
 .controls label { display: flex; align-items: center; gap: 8px; margin: 0; white-space: nowrap; }
 .controls input[type=range] { width: 72px; }
 .controls select { width: auto; }
-.controls button { padding-inline: 8px; }
+.controls button { padding-inline: 6px; }
 .tools [aria-pressed=true] { background: #e6cf96; color: #1a2420; }
 
 @media (max-width: 700px) {

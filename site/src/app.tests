@@ -1,4 +1,4 @@
-import test_tabs { BrowserTab, css, open_tab, wait }
+import test_tabs { BrowserTab, css, open_blank_tab, open_tab, wait }
 import ./looking {
   brightness_at, count_along, darkest_near, drag, finger_down_at, finger_move_to, hold_at, is_wet,
   lettering_covers_lamp, look, open_bench, point_at, warmth_at,
@@ -226,6 +226,55 @@ test "a click in the margin leaves Undo grayed out, and a pattern leaves blank c
   expect tab.is_enabled("Undo") and tab.value("Pattern") == "waves"
   expect tab.is_visible("The plate is bare. Choose Engrave, and tap it.")
   expect tab.texts(css(".ledger span")) == ["100% in the pot", "0% on the plate"]
+}
+
+// The loupe draws the border 8 units wide, with bare clay on its inner side.
+fn loupe_shows_border_at(tab: BrowserTab, x: F64, y: F64) -> Bool {
+  point_at(tab, x, y)
+  look(tab)
+  brightness_at(tab, x, y) < 70 and brightness_at(tab, x + (480 - x) / 50, y + (480 - y) / 50) > 170
+}
+
+test "Border rules a line round blank clay, which the loupe shows, and the plate goes on waiting" {
+  set_time_limit(20m)
+  tab = open_bench()
+  tab.type("Subject", "Blank clay")
+  tab.click("Loupe")
+  expect not tab.is_checked("Border") and not loupe_shows_border_at(tab, 480, 17)
+
+  tab.click("Border")
+  for time in [3s, 10s] {
+    wait(time)
+    expect tab.texts(css(".ledger span")) == ["98% in the pot", "2% on the plate"]
+    expect tab.is_visible("The plate is bare. Choose Engrave, and tap it.")
+  }
+
+  for (x, y) in [(480.0, 17.0), (877.0, 480.0), (480.0, 943.0), (83.0, 480.0)] {
+    expect loupe_shows_border_at(tab, x, y)
+  }
+}
+
+test "Border can be reached by pointer and keyboard, in a wide window and a narrow one" {
+  set_time_limit(20m)
+  (width, height) = each((1440, 900), (390, 800))
+  tab = open_blank_tab()
+  tab.resize(width, height)
+  tab.visit("/")
+  expect not tab.overflows_horizontally(css("html"))
+  boxes = tab.bounding_boxes(css(".controls :is(button, select, label)"))
+  expect boxes.size == 16
+  for box in boxes {
+    expect box.x >= 0 and box.x + box.width <= F64(width) and box.y + box.height <= F64(height)
+    expect boxes.count(other => other.overlaps(box)) == 1
+  }
+
+  tab.click("Border")
+  expect tab.is_checked("Border") and tab.is_disabled("Undo")
+  tab.focus("Pattern")
+  tab.press("tab")
+  expect tab.is_focused("Border")
+  tab.press("space")
+  expect not tab.is_checked("Border")
 }
 
 fn open_blank_clay() -> BrowserTab {

@@ -9,7 +9,7 @@ import ./world { Settings }
 
 pub var settings = Settings {}
 
-// An opened file moves the slider.
+// An opened file moves the slider and the switch.
 pub fn show_settings(shown: Settings) { @settings = shown }
 
 pub view Controls() {
@@ -42,6 +42,9 @@ pub view Controls() {
     >
       for pattern in Pattern.all { <option value={pattern.name}>{pattern.label}</option> }
     </select>
+    <label>
+      <input type="checkbox" role="switch" checked={edit @settings.has_border}/>"Border"
+    </label>
     <button class="ghost" disabled={not bench.latest.can_undo} on.click={bench.send(:undo)}>
       <Icon name={icons.undo_2}/>"Undo"
     </button>

@@ -2,7 +2,7 @@
 import test_tabs { BrowserTab, css, open_blank_tab, open_tab, role, wait }
 import ./cut { Layer }
 import ./looking { brightness_at, darkest_near, hold_at, look, open_bench }
-import ./pictures { shapes_in }
+import ./pictures { area_of, shapes_in }
 import ./print_file { file_of, work_in }
 import ./reopening { after_steps }
 import ./short_ink { settle }
@@ -143,6 +143,40 @@ test "her work can be saved while the GPU is away" {
   tab.lose_gpu(missing_for: 60s)
   wait(3s)
   expect work_in(save(tab))?.subject == :shell
+}
+
+fn outline_counts(file: [u8]) -> List<Int> {
+  Layer.all.map(layer => shapes_in(file.utf8_lossy(), layer).size)
+}
+
+test "the border is saved as one outline, and Open sets its switch either way" {
+  set_time_limit(20m)
+  tab = open_bench()
+  tab.type("Subject", "Blank clay")
+  tab.click("Border")
+  wait(3s)
+  bordered = save(tab)
+  expect outline_counts(bordered) == [1, 0]
+  expect (area_of(shapes_in(bordered.utf8_lossy(), :main)) / 5410 - 1).abs() < 0.03
+
+  tab.click("Border")
+  wait(3s)
+  expect tab.texts(css(".ledger span")) == ["100% in the pot", "0% on the plate"]
+  bare = save(tab)
+  expect outline_counts(bare) == [0, 0]
+
+  tab.click("Border")
+  tab.reload()
+  wait(200ms)
+  expect not tab.is_checked("Border")
+  for (file, has_border) in [(bordered, true), (bare, false)] {
+    choose(tab, file)
+    wait(3s)
+    expect tab.is_checked("Border") == has_border and saves_as(tab, file)
+    expect tab.is_visible("The plate is bare. Choose Engrave, and tap it.")
+    choose(tab, [])
+    expect tab.is_checked("Border") == has_border
+  }
 }
 
 test "Save and Open are in reach in a wide window and a narrow one, and share their files" {
