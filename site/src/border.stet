@@ -19,6 +19,8 @@ pub const ink = cut_count * 2 * width
 const joints = evenly_spaced()
 
 pub fn cut_at(index: Int) -> Cut {
+  claim result.line.layer == :main and result.swell == Swell { from: 32, to: 32 }
+
   Cut {
     line,
     from: joints[index],
@@ -34,6 +36,8 @@ pub fn has(made: Cut) -> Bool {
 
 // Equal angles wouldn't give equal cuts, so each turn goes by the pace halfway along its cut.
 fn evenly_spaced() -> List<Point> {
+  claim result.size == cut_count
+
   length = perimeter / F32(cut_count)
   var points = List<Point>(), angle: F32 = 0
   for _ in 0..cut_count {

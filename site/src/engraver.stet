@@ -103,6 +103,9 @@ pub fn Engraver.new(design: Design) -> Engraver {
 
 pub fn Engraver.progress(self) -> Progress {
   claim @plate.holds(result.cuts) and result.lines_started == @lines_started
+  claim result.has_border() == @plate.has_border
+
+  prove if @plate.has_border { @plate.has(border.cut_at(0)) }
 
   Progress {
     cuts: @plate.tiles.map(tile => tile.cuts),
@@ -126,6 +129,7 @@ pub fn Engraver.resuming(
       and engraver.plate.is_later_than(old_plate)
       and engraver.lines_started == saved.lines_started
       and engraver.allowance == allowance
+      and engraver.plate.has_border == saved.has_border()
   }
 
   // A file has no say in which seed is the neediest.
@@ -147,6 +151,8 @@ pub fn Engraver.resuming(
     return none
   }
 
+  prove if plate.has_border { plate.has(border.cut_at(0)) }
+  prove plate.has_border == saved.has_border()
   var seedbed = Seedbed()
   for tile in 0..tile_count { seedbed.want(tile, design.ink_wanted(tile)) }
   for seed in saved.seeds { seedbed.sow(seed) }

@@ -37,7 +37,9 @@ pub type Plate {
   }
   // Once it's ruled, the border keeps every cut at its full width, until it's lifted as a whole.
   claim if @has_border {
-    every index in 0..border.cut_count { @has(border.cut_at(index)) }
+    every index in 0..border.cut_count {
+      @tiles[tile_of(border.cut_at(index).from)].cuts.has(border.cut_at(index))
+    }
   }
   claim every method except [rule_border, lift_border] { @has_border == old @has_border }
   // A tile whose cuts change gets a later version, or the screen would go on showing the old ones.
@@ -48,9 +50,7 @@ pub type Plate {
 // Whether every line on the plate is one of the first `count` to be started, or else the border.
 pub spec fn Plate.is_numbered_below(self, count: Int) -> Bool {
   every tile in @tiles {
-    every cut in tile.cuts {
-      0 <= cut.line.number < count or (@has_border and border.has(cut))
-    }
+    every cut in tile.cuts { 0 <= cut.line.number < count or @is_fixed(cut) }
   }
 }
 
@@ -195,21 +195,43 @@ pub fn Plate.rule_border(edit self) {
   }
 
   for index in 0..border.cut_count {
-    next = border.cut_at(index)
-    for tile in tiles_near(next.from) {
-      @lift_where(tile, other => other.line != border.line and crowds(other, next))
+    invariant @pot >= old @pot - index * border.ink / border.cut_count
+    invariant every done in 0..index { @has(border.cut_at(done)) }
+    invariant every t, tile in @tiles {
+      every cut in tile.cuts { (old @tiles)[t].cuts.has(cut) or border.has(cut) }
     }
 
+    next = border.cut_at(index)
+    @clear_way_for(next)
     if @carve(next) != :carved { panic("the border's own cuts crowd each other") }
   }
 
   @has_border = true
 }
 
+fn Plate.clear_way_for(edit self, next: Cut) {
+  claim @pot >= old @pot
+  claim every t, tile in @tiles {
+    every cut in tile.cuts { (old @tiles)[t].cuts.has(cut) }
+  }
+
+  claim every t, tile in old @tiles {
+    every cut in tile.cuts { cut.line != next.line or @tiles[t].cuts.has(cut) }
+  }
+
+  for tile in tiles_near(next.from) {
+    @lift_where(tile, other => other.line != next.line and crowds(other, next))
+  }
+}
+
 pub fn Plate.lift_border(edit self) {
   claim not @has_border and @pot >= old @pot
   claim every tile in @tiles {
     every cut in tile.cuts { cut.line != border.line }
+  }
+
+  claim every t, tile in @tiles {
+    every cut in tile.cuts { (old @tiles)[t].cuts.has(cut) }
   }
 
   @has_border = false

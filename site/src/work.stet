@@ -2,6 +2,7 @@
 // each tile's need and whether Border is on, is left out, so that no file can lie about it.
 import bytes { Bytes }
 import shading { Vec2 }
+import ./border
 import ./cut { Cut }
 import ./lay { Pattern }
 import ./oval { place_of }
@@ -39,6 +40,12 @@ pub data Work {
 }
 
 pub Work is Bytes
+
+pub spec fn Progress.has_border(self) -> Bool {
+  any tile in @cuts {
+    any made in tile { made.line == border.line }
+  }
+}
 
 // Whether its numbers are such as the page could have made. The plate judges the gap and the ink.
 pub fn Work.is_in_range(self) -> Bool {

@@ -141,8 +141,7 @@ spec fn World.has(self, saved: Work) -> Bool {
     and identical(@design.lamp, saved.lamp)
     and @design.pattern == saved.pattern
     and @settings.ink_percent == saved.ink_percent
-    and @settings.has_border
-      == saved.progress.cuts.any(tile => tile.any(made => made.line.number < 0))
+    and @settings.has_border == saved.progress.has_border()
     and identical(@start, saved.start)
     and @engraver.lines_started == saved.progress.lines_started
     and @engraver.plate.holds(saved.progress.cuts)
