@@ -149,6 +149,13 @@ pub fn Plate.lift(edit self, tile: TileId, index: Int) {
       cut == (old @tiles)[t].cuts[if t == tile and i == index { last } else { i }]
     }
   }
+
+  // So a cut that stays is still clear of the one that has moved.
+  prove every t, now in @tiles {
+    every i, cut in now.cuts {
+      index == last or (t == tile and i == index) or can_share_plate(cut, @tiles[tile].cuts[index])
+    }
+  }
 }
 
 pub fn Plate.lift_where(edit self, tile: TileId, is_unwanted: fn(Cut) -> Bool) {
