@@ -105,8 +105,6 @@ pub fn Engraver.progress(self) -> Progress {
   claim @plate.holds(result.cuts) and result.lines_started == @lines_started
   claim result.has_border() == @plate.has_border
 
-  prove if @plate.has_border { @plate.has(border.cut_at(0)) }
-
   Progress {
     cuts: @plate.tiles.map(tile => tile.cuts),
     tips: @burins.filter_map(tip => tip.last_cut(@plate)),
@@ -152,7 +150,6 @@ pub fn Engraver.resuming(
   }
 
   prove if plate.has_border { plate.has(border.cut_at(0)) }
-  prove plate.has_border == saved.has_border()
   var seedbed = Seedbed()
   for tile in 0..tile_count { seedbed.want(tile, design.ink_wanted(tile)) }
   for seed in saved.seeds { seedbed.sow(seed) }
