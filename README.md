@@ -15,7 +15,7 @@ A banknote whose picture engraves itself. Lines grow across a soft clay relief, 
 ## Using it
 - **Raise, Dent, Smooth** and **Darken** work the clay. The lines under the brush go back to the pot, and grow again over the new shape a second after the brush stops. **Undo** takes back a stroke or a change of subject. An undo or a new subject ends any stroke that's under way. A brush does nothing while it's clear of the oval, so a stroke that stays in the margin uses no step.
 - **Drag the lamp,** with any tool, and the lines swell and thin to follow it. It stays in sight over the lettering and the loupe.
-- **Engrave** clears a small circle where you tap in the oval, and starts a line there, or close by. **Wipe** returns all the ink, and waits for a tap. So does blank clay. A new pattern leaves such a plate waiting, and starts any other print again. A print that loses all its lines begins again by itself.
+- **Engrave** clears a small circle where you tap in the oval, and starts a line there, or close by. **Wipe** returns all the ink but the border's, and waits for a tap. So does blank clay. A new pattern leaves such a plate waiting, and starts any other print again. A print that loses all its lines begins again by itself.
 - **Ink to spend** takes the print back to a few telling strokes, or on to a full one. A print that wants more than it's allowed keeps all its lines, if it's allowed at least 60% of what it wants, or the whole pot. They're all made finer until it fits, and it then uses at least 97% of its allowance. What a print wants is the sum of its tiles' needs, which is usually under 1% more than its lines really take. So one that turns out to fit keeps its full widths. A smaller share gives fewer lines at their full width. They're spread like the marks on a ruler, and crossing lines only come once a quarter of the main ones are there. The lines from the latest taps are kept too.
 - **Border** rules one closed line just inside the rim, as below. It's off on a fresh page.
 - The **Loupe** shows the lines close up. Orange lines are still wet, and orange dots are waiting seeds.
@@ -26,9 +26,9 @@ A banknote whose picture engraves itself. Lines grow across a soft clay relief, 
 ## The border
 - Its middle follows the oval whose center is (480, 480) and whose radii are 397 and 463, to within a quarter of a unit. It's always 2 units wide.
 - **While Border is on, the plate has the whole border,** unbroken and at its full width. It's ruled all at once, already dry, and so goes ahead of every waiting seed. A brush, a tap, a Wipe, a new subject and a new pattern all leave it there, and a plate that's waiting for a tap goes on waiting.
-- It's a line of the main layer, so the other main lines stop short of it. Crossing lines pass over it to the rim. It isn't counted in the note's line number.
+- It's a line of the main layer, so the other main lines stop short of it. Crossing lines pass over it to the rim, so in deep shade their tips show up to 2 units outside it. It isn't counted in the note's line number.
 - It takes 1.7% of the ink, which counts toward Ink to spend. If that's spent, the print pays at once, with finer lines if it's whole and with fewer if it isn't. The border has no say in the 60%, so it never turns a whole print into a striped one.
-- Turning it off returns its ink, and the lines that it stopped grow on to the rim. The print comes to rest nearly as it would have without it, as after Undo.
+- Turning it off returns its ink, and the lines that it stopped grow on to the rim. The print comes to rest nearly as it would have without it, as after Undo. As with Undo, a print that has fewer lines may end with a few different ones.
 - Turning it on or off ends the tour. It doesn't start the print again, and isn't an Undo step.
 - If Border has never been on, every print is as it was before there was a switch.
 
@@ -55,19 +55,24 @@ A line is a chain of short cuts, measured in whole grains. The plate is 15,360 g
 2. **Each new line starts at the waiting seed where the most darkness is still missing.** What's missing is the ink that the seed's tile wants, less the ink of the cuts that begin in it.
    - It's proved that each turn uses up just the neediest seed, and that any line which it starts is on that seed's spot, layer and contour (engraver.stet, seeds.stet).
    - It's proved that the seed does start a line if the design has a first cut there, the plate has room for that cut, and no line runs through the seed already (burin.stet). Otherwise it may be dropped.
-   - No line starts anywhere else. The compiler checks that, apart from opening a file, only burins cut the plate, and only that one function sets them out (app.stet). It's proved that a burin only cuts on from where it stands.
+   - No line but the border starts anywhere else. The compiler checks that, apart from opening a file and ruling the border, only burins cut the plate, and only that one function sets them out (app.stet). It's proved that a burin only cuts on from where it stands.
    - A tap is the only waiting seed while its line starts. It's proved that the other seeds are then waiting just as before. If the ink was spent, some contours are given up to pay for the tap, and it's proved that only their seeds are lost. That a tap finds a seed close by is only tested.
    - It's proved that seeds are only ever compared when what every tile wants matches the clay and the lamp as they are then, in the tour too (engraver.stet, world.stet). So new lines wait while either is changing, apart from a tap's line and a print's first. That they start again within 60 frames of the last change, if there's ink for them, is only tested.
    - Working out a tile's need from the light is only tested. So are where seeds are sown, where the design puts a cut, and that turns keep coming until the print is done.
 3. **Ink on the plate plus ink in the pot stays constant,** and the pot is never overdrawn.
    - That's proved of every plate (plate.stet). A cut's ink is counted by its width, since all cuts are within 8% of the same length.
    - It's proved that the two percentages for the page are the true ones, to the nearest whole number, and add up to 100 (report.stet). That the page shows them is only tested.
-   - It's proved that nothing adds ink beyond the slider's allowance, whatever a brush or the lamp does (world.stet). When the slider is pulled down, the plate is over it until enough lines have been lifted or made finer, and a file that's saved meanwhile opens that way. That they are is only tested.
+   - It's proved that nothing adds ink beyond the slider's allowance, whatever a brush, the lamp or Border does (world.stet). When the slider is pulled down, the plate is over it until enough lines have been lifted or made finer, and a file that's saved meanwhile opens that way. That they are is only tested.
    - It's proved that, once the tiles have been measured, the ration only makes lines finer if the print has the whole pot or 60% of what it wants, and otherwise leaves every width as it is (world.stet, ration.stet). That the cuts then get those widths, that a finer print is whole and uses 97%, and how short ink is spread, are only tested.
+
+It's proved that **while Border is on, the plate has every one of the border's 800 cuts, each 2 units wide,** at rest or not, and that while it's off the plate has none (plate.stet, engraver.stet, world.stet).
+- It's proved that the switch ends the tour, and leaves Undo, the line number and the wait for a tap as they were. Ruling the border adds no other cut.
+- Those cuts are constants. That they make a closed ring on the ticket's oval is only tested, and that each finds room is checked as it's ruled.
+- How the print pays for the border, and mends after it, are only tested. So is that a print that has never had one is unchanged, which print_file.tests checks byte for byte on three portraits.
 
 These proofs cover opened prints too, whatever the file holds. More is proved of Save and Open:
 - The work that's read from a file is just the work that was written to it (print_file.stet).
-- Saving takes, and opening brings back, exactly the clay, the subject, the lamp, the pattern, Ink to spend, the line number, every cut and whether the plate is waiting for a tap. The tool and the brush's size stay. Saving or a refusal changes nothing in the world but the tour (world.stet).
+- Saving takes, and opening brings back, exactly the clay, the subject, the lamp, the pattern, Ink to spend, Border, the line number, every cut and whether the plate is waiting for a tap. The tool and the brush's size stay. Saving or a refusal changes nothing in the world but the tour (world.stet).
 - The cuts of any plate find room and ink again (plate.stet). That a saved file passes the other checks, and so opens, is only tested.
 - Every tile's need is worked out afresh, so a file has no say in which of its seeds is the neediest. Its burins can only go on from the ends of its cuts (engraver.stet).
 - The picture in the file is only tested. So are that the seeds come back, that a print stays at rest or goes on growing, that a damaged file is refused, and what Undo brings back.
@@ -76,19 +81,19 @@ It's also proved that a brush only ever changes the clay while Undo has a step t
 
 The proofs are about calls that return. Indexes and sums that aren't proved safe are checked as the page runs. The proofs stop short of the picture: a tile whose cuts change is proved to get a later version, but sending it to the GPU and drawing it are only tested.
 
-The brief leaves some cases open, and these are the choices made. A seed that has been crowded out is dropped when its turn comes. A tile keeps just one seed for each contour. When ink is short, seeds are only sown on the contours that will get a line, and the others' are dropped. A tile's need still counts its full darkness. If the shade deepens when a print with fewer lines has spent its allowance, whole contours are lifted to pay for it. Any change to such a print lifts a few, which grow back if they fit. Blank clay that comes back by Undo isn't waiting for a tap unless the plate was. A second finger is ignored while the first is down. The note's green ornament was printed beforehand, and uses none of the ink.
+The brief leaves some cases open, and these are the choices made. A seed that has been crowded out is dropped when its turn comes. A tile keeps just one seed for each contour, and lifting the border may move that to the end of its line. When ink is short, seeds are only sown on the contours that will get a line, and the others' are dropped. A tile's need still counts its full darkness. If the shade deepens when a print with fewer lines has spent its allowance, whole contours are lifted to pay for it. Any change to such a print lifts a few, which grow back if they fit. Blank clay that comes back by Undo isn't waiting for a tap unless the plate was. A second finger is ignored while the first is down. The note's green ornament was printed beforehand, and uses none of the ink.
 
 ## What's only tested
 Everything about the relief, the light and the picture: that lines bow over the form and swell in shadow, that the crossing layer keeps to deep shade, that a print finishes and matches the relief's tone, that it heals after a change or an undo, that it's whole or evenly spread when ink is short, and that the tools and the tour work.
 
-rules.tests plays at random, and measures the gap, the forks, the order of new lines, the allowance and the ink. changes.tests watches the lines that start after a change. short_ink.tests looks for missing lines on the flat ground. sessions.tests gives inputs in any order, and checks Undo, taps all over the oval, and when the plate is left bare. drawing.tests reads the outlines back, and compares their areas and shapes with the cuts. reopening.tests saves at all sorts of moments, and follows the opened print. print_file.tests tries damaged and forged files, and saving.tests uses Save and Open on the page. app.tests looks in the GPU's picture for the clay, both layers, seeds, burins, lamp, brush, pot and loupe, and tries two fingers at once and a GPU that's lost in the middle of a stroke. It can't see the lettering's pixels, so it only checks that the hole in it follows the lamp. The page has only been run on Chromium's software GPU, with simulated fingers.
+rules.tests plays at random, and measures the gap, the forks, the order of new lines, the allowance and the ink. changes.tests watches the lines that start after a change. short_ink.tests looks for missing lines on the flat ground. sessions.tests gives inputs in any order, and checks Undo, taps all over the oval, and when the plate is left bare. bordering.tests turns Border on and off at all sorts of moments. drawing.tests reads the outlines back, and compares their areas and shapes with the cuts. reopening.tests saves at all sorts of moments, and follows the opened print. print_file.tests tries damaged and forged files, and saving.tests uses Save and Open on the page. app.tests looks in the GPU's picture for the clay, both layers, seeds, burins, lamp, brush, pot and loupe, and tries two fingers at once and a GPU that's lost in the middle of a stroke. It can't see the lettering's pixels, so it only checks that the hole in it follows the lamp. The page has only been run on Chromium's software GPU, with simulated fingers.
 
 ## The code
 It's in site/src. saved/ records the layout of the work in a file, so that the compiler refuses a change that would stop old files from opening.
 
 | For | Read |
 |-|-|
-| The rules | cut, tiles, plate, gap, seeds |
+| The rules | cut, tiles, plate, gap, seeds, border |
 | The clay and its light | oval, relief, light, modeling, portrait, subjects |
 | Where lines go, and how they grow | lay, design, burin, sowing, ration, thrift, engraver |
 | What a person does | world, tools, tour |
