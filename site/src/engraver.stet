@@ -272,7 +272,8 @@ pub fn Engraver.burnish(edit self, center: Vec2, radius: F32) {
 
 // Returns all the ink but the border's to the pot, and waits to be told where to begin again.
 pub fn Engraver.wipe(edit self, design: Design) {
-  claim @has_nothing_to_grow_from() and (@plate.has_border or @plate.pot == supply)
+  claim @burins.is_empty() and @seedbed.waiting.is_empty()
+  claim @plate.is_numbered_below(0) and (@plate.has_border or @plate.pot == supply)
   claim every tile: TileId { @seedbed.wanted[tile] == design.ink_wanted(tile) }
   claim @is_rationed()
 

@@ -50,7 +50,9 @@ pub type Plate {
 // Whether every line on the plate is one of the first `count` to be started, or else the border.
 pub spec fn Plate.is_numbered_below(self, count: Int) -> Bool {
   every tile in @tiles {
-    every cut in tile.cuts { 0 <= cut.line.number < count or @is_fixed(cut) }
+    every cut in tile.cuts {
+      0 <= cut.line.number < count or (@has_border and cut.line == border.line)
+    }
   }
 }
 
