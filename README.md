@@ -45,42 +45,46 @@ A banknote whose picture engraves itself. Lines grow across a soft clay relief, 
 - If several files are dropped together, only the first is opened.
 
 ## The rules, and what's proved
-A line is a chain of short cuts, measured in whole grains. The plate is 15,360 grains across.
+A line is a chain of short *cuts*, and a *burin* is its growing tip. It starts at a *seed*, and follows one *contour* of the clay. The plate is 960 units across, with 16 *grains* to a unit, and is divided into 1,600 square *tiles*. A tile's *need* is the ink that would make it as dark as the clay is there. The *allowance* is what Ink to spend is set to.
 
-1. **Lines in the same layer never cross, or come closer than the minimum gap** of 33 grains.
-   - That's proved of every plate that the program can make, all along each cut and not just at its ends (plate.stet, gap.stet). It's also proved that the plate accepts any cut for which it has room and ink.
-   - A line keeps the gap from itself too, apart from two cuts that share an end. Those are proved to lead away from each other, and no third cut of their layer can meet them. So a line never forks or folds back.
-   - It's proved that a new line gets a number that no cut or burin has, even after a wipe (engraver.stet). So two lines can't pass as one.
-   - The gap is between the middles of lines, so it doesn't say that their ink never touches.
-2. **Each new line starts at the waiting seed where the most darkness is still missing.** What's missing is the ink that the seed's tile wants, less the ink of the cuts that begin in it.
+The proofs are about the plate and the work behind the page, and hold for opened prints too, whatever the file holds. They all share two gaps:
+- **The page itself is only tested:** that the controls and the pointer reach the work, and that the note shows its lines, its figures and its settings. All that's proved of drawing is that a tile whose cuts change is marked to be drawn again.
+- **It isn't proved that the page never stops or hangs.** Indexes and sums that aren't proved safe are checked as it runs.
+
+1. **Lines in the same layer never cross, or come closer than the minimum gap** of 33 grains, which is about 2 units.
+   - That's proved of every plate, all along each cut. So is that the plate accepts any cut for which it has room and ink (plate.stet, gap.stet).
+   - It's proved that a line keeps the gap from itself too, apart from two cuts that share an end, and that it never forks or folds back.
+   - It's proved that each new line gets a number that no other on the plate has, so two lines can't pass as one (engraver.stet).
+   - The gap is between the middles of lines, so their ink may still touch.
+2. **Each new line starts at the waiting seed where the most darkness is still missing.** What's missing is the need of the seed's tile, less the ink of the cuts that begin in it.
    - It's proved that each turn uses up just the neediest seed, and that any line which it starts is on that seed's spot, layer and contour (engraver.stet, seeds.stet).
-   - It's proved that the seed does start a line if the design has a first cut there, the plate has room for that cut, and no line runs through the seed already (burin.stet). Otherwise it may be dropped.
-   - No line but the border starts anywhere else. The compiler checks that, apart from opening a file and ruling the border, only burins cut the plate, and only that one function sets them out (app.stet). It's proved that a burin only cuts on from where it stands.
-   - A tap is the only waiting seed while its line starts. It's proved that the other seeds are then waiting just as before. If the ink was spent, some contours are given up to pay for the tap, and it's proved that only their seeds are lost. That a tap finds a seed close by is only tested.
-   - It's proved that seeds are only ever compared when what every tile wants matches the clay and the lamp as they are then, in the tour too (engraver.stet, world.stet). So new lines wait while either is changing, apart from a tap's line and a print's first. That they start again within 60 frames of the last change, if there's ink for them, is only tested.
-   - Working out a tile's need from the light is only tested. So are where seeds are sown, where the design puts a cut, and that turns keep coming until the print is done.
+   - It's proved that the seed does get a burin if a first cut belongs there and has room, and no line runs through the seed already. Otherwise it may be dropped (burin.stet).
+   - The compiler checks that lines come only from seeds, apart from the border and those in an opened file (app.stet). It's proved that a burin only cuts on from where it stands.
+   - It's proved that seeds are only compared when every tile's need matches the clay and the lamp as they are then (engraver.stet, world.stet). So new lines wait while either is changing, apart from a tap's line and a print's first.
+   - A tap goes ahead of the waiting seeds, and it's proved that they're still waiting afterward. If the ink was spent, some contours are given up to pay for the tap, and only their seeds are lost.
+   - Only tested: working out a need from the light, where seeds are sown and cuts belong, that a tap finds a seed close by, and that lines keep growing until the print is done. So is that they start again within 60 frames of a change, if there's ink for them.
 3. **Ink on the plate plus ink in the pot stays constant,** and the pot is never overdrawn.
    - That's proved of every plate (plate.stet). A cut's ink is counted by its width, since all cuts are within 8% of the same length.
-   - It's proved that the two percentages for the page are the true ones, to the nearest whole number, and add up to 100 (report.stet). That the page shows them is only tested.
-   - It's proved that nothing adds ink beyond the slider's allowance, whatever a brush, the lamp or Border does (world.stet). When the slider is pulled down, the plate is over it until enough lines have been lifted or made finer, and a file that's saved meanwhile opens that way. That they are is only tested.
-   - It's proved that, once the tiles have been measured, the ration only makes lines finer if the print has the whole pot or 60% of what it wants, and otherwise leaves every width as it is (world.stet, ration.stet). That the cuts then get those widths, that a finer print is whole and uses 97%, and how short ink is spread, are only tested.
+   - It's proved that the two percentages are the true ones, to the nearest whole number, and add up to 100 (report.stet).
+   - It's proved that no line, brush, lamp or Border adds ink beyond the allowance (world.stet). The plate can still be over it after the slider is pulled down, or after opening a file that was saved just then. That it comes back under is only tested.
+   - A print that's short of ink gets finer lines if it has the whole pot or 60% of what it wants, and otherwise gets fewer. It's proved that this choice is right once the tiles' needs are up to date (world.stet, ration.stet). What follows from it is only tested: the lines' widths, that a finer print is whole and uses 97%, and how fewer lines are spread.
 
-It's proved that **while Border is on, the plate has every one of the border's 800 cuts, each 2 units wide,** at rest or not, and that while it's off the plate has none (plate.stet, engraver.stet, world.stet).
-- It's proved that the switch ends the tour, and leaves Undo, the line number and the wait for a tap as they were. Ruling the border adds no other cut.
-- Those cuts are constants. That they make a closed ring on the ticket's oval is only tested, and that each finds room is checked as it's ruled.
-- How the print pays for the border, and mends after it, are only tested. So is that a print that has never had one is unchanged, which print_file.tests checks byte for byte on three portraits.
+**While Border is on, the plate has the whole border.**
+- It's proved that the plate then has all 800 of its cuts, each 2 units wide, at rest or not, and that it has none while Border is off (plate.stet, engraver.stet, world.stet). That they make a closed ring on the right oval is only tested, and that each finds room is checked as it's ruled.
+- It's proved that the switch ends the tour and is no Undo step. It leaves the line number alone at that moment, but the lines that are mended afterward can add hundreds to it.
+- Only tested: that the rest of the print survives the switch, how it pays for the border and mends after it, and that a plate that's waiting for a tap stays bare. So is that a print that has never had a border is unchanged, which is checked on three portraits.
+- Nothing proves that the other lines stay inside the border, and some don't. See REVIEWS.md.
 
-These proofs cover opened prints too, whatever the file holds. More is proved of Save and Open:
-- The work that's read from a file is just the work that was written to it (print_file.stet).
-- Saving takes, and opening brings back, exactly the clay, the subject, the lamp, the pattern, Ink to spend, Border, the line number, every cut and whether the plate is waiting for a tap. The tool and the brush's size stay. Saving or a refusal changes nothing in the world but the tour (world.stet).
-- The cuts of any plate find room and ink again (plate.stet). That a saved file passes the other checks, and so opens, is only tested.
-- Every tile's need is worked out afresh, so a file has no say in which of its seeds is the neediest. Its burins can only go on from the ends of its cuts (engraver.stet).
-- The picture in the file is only tested. So are that the seeds come back, that a print stays at rest or goes on growing, that a damaged file is refused, and what Undo brings back.
+**Open brings back what Save took.**
+- It's proved that a file that opens brings back exactly the clay, the subject, the lamp, the pattern, Ink to spend, Border, the line number, every cut and whether the plate is waiting for a tap. The tool and the brush's size stay (print_file.stet, world.stet).
+- That every saved file does open is only tested, though it's proved that its cuts find room and ink again (plate.stet).
+- It's proved that saving, or refusing a file, changes nothing but the tour.
+- It's proved that the tiles' needs are worked out afresh from the file's clay and lamp, and that its unfinished lines only go on from the ends of its cuts (engraver.stet).
+- Only tested: the picture in the file, that the seeds come back, that an opened print stays at rest or goes on growing, and that a damaged file is refused.
 
-It's also proved that a brush only ever changes the clay while Undo has a step to take back (world.stet, app.stet). That it's the right step, and that a stroke in the margin uses none, are only tested.
+**A stroke can be undone.** It's proved that a brush only changes the clay while Undo has a step to take back (world.stet, app.stet). What Undo brings back, after a stroke or an Open, is only tested. So is that a stroke in the margin uses no step.
 
-The proofs are about calls that return. Indexes and sums that aren't proved safe are checked as the page runs. The proofs stop short of the picture: a tile whose cuts change is proved to get a later version, but sending it to the GPU and drawing it are only tested.
-
+## Where the brief is silent
 The brief leaves some cases open, and these are the choices made. A seed that has been crowded out is dropped when its turn comes. A tile keeps just one seed for each contour, and lifting the border may move that to the end of its line. When ink is short, seeds are only sown on the contours that will get a line, and the others' are dropped. A tile's need still counts its full darkness. If the shade deepens when a print with fewer lines has spent its allowance, whole contours are lifted to pay for it. Any change to such a print lifts a few, which grow back if they fit. Blank clay that comes back by Undo isn't waiting for a tap unless the plate was. A second finger is ignored while the first is down. The note's green ornament was printed beforehand, and uses none of the ink.
 
 ## What's only tested
