@@ -1,5 +1,33 @@
 # Reviews
 
+## 2027-01-08, at e2fe3e9 (a second look, mostly at hand-shaped clay)
+Three more bugs. None loses work or breaks one of the three rules. The code is the same as in the review below, so its four bugs still stand.
+
+### What I tried
+- **900 prints of clay shaped by long strokes and held brushes,** with a caller that I didn't commit. I compared each with the ink that its tiles need. The 400 that also varied the lamp, the ink and Border all came to rest within their allowance, and stayed at rest after Save and Open.
+- **500 changes to a finished print:** a tap, a stroke and its Undo, the lamp moved away and back, and the slider down and up. No stroke's Undo lost more than one cut in 400. Also 400 runs of taps on short ink, 200 first taps on the four subjects, and 44 minutes of the tour.
+- **The built page in Chromium,** where I repeated all three bugs. Also 13 strokes and 12 Undos, a release outside the note, a second mouse button, arrow keys in the lists, and windows from 150 to 3840 wide, short ones too. In four files that it saved, no two lines were closer than 52 grains.
+
+### Bugs, worst first
+1. **A print stops at a ridge, and says that it's finished with over half the oval bare.**
+   - Input: on a fresh page, choose Blank clay. Drag Raise straight from (30, 655) to (930, 305) eight times, taking two seconds each. Choose Engrave, and tap at (300, 200).
+   - Right: the whole oval is engraved. The clay wants 67% of the ink and may have it all, and README.md says that such a print is whole and matches the relief's tone.
+   - Seen: "The print is finished", with 17% on the plate. There's no line on the ridge, in its shadow or on the flat ground beyond. A second tap at (480, 800) brings it to 64%, but the page doesn't ask for one.
+   - The ridge has to run along the lines. It happened in 4 of 500 prints of ridges and hollows, in Ruled lines and Waves, and the worst had 9% of its ink. It never happened on an untouched subject.
+2. **A deep dent in the middle of Rings has a pale band through its shadow.**
+   - Input: choose Rings and Blank clay, and set Brush to its largest. Hold Dent at (480, 480) for seven seconds, and tap Engrave at (450, 760).
+   - Right: the hollow's upper left wall is in deep shade, as the small model shows, so it has heavy main lines with crossing ones over them.
+   - Seen: that wall has no main line from 111 to 162 units out from the center, where flat ground has ten. It has only crossing lines, so it's about as pale as the flat ground, between two dark rings. The print is "finished" 10% short of its ink, and a tap in the band doesn't fill it.
+   - Holding the default brush there for five seconds leaves the whole hollow without main lines. Moving the large dent 10 units off center halves the shortfall.
+3. **The page asks for a tap that it has had, and that can't help.**
+   - Input: choose Blank clay, put the lamp at (480, 380), and tap Engrave at (450, 760). Wait half a minute.
+   - Right: flat clay under that lamp needs no ink, so the print is finished. Only a plate that's waiting for a tap should ask for one.
+   - Seen: "The plate is bare. Choose Engrave, and tap it", under "Line № 00526". Another tap only raises the number, and the page asks again. It's the same with the lamp up to 140 units from the center.
+
+### For the owner to decide
+- **Should a ring close?** On flat clay in Rings, 72 of the 75 full rings have a break of 3 to 6 units, even with all the ink. They show as white specks on the note and in the saved picture. A comment in short_ink.tests allows for it, but README.md doesn't mention it.
+- **Should pulling the slider down and back up keep the print, as Undo has to?** After a trip to between 3% and 50%, 20 of 100 prints had lost more than one cut in 400 (at worst one in 296).
+
 ## 2027-01-08, at ae8ed65 (after Border)
 Four bugs, all small. None loses work or breaks one of the three rules.
 
