@@ -59,3 +59,24 @@ test "one tap engraves both sides of a ridge that runs along the lines, and its 
     bench.handle(:wipe)
   }
 }
+
+fn with_dent(brush_radius: Int, seconds: Int) -> World {
+  var bench = blank_clay()
+  bench.handle(:choose_pattern(:rings))
+  bench.set(Settings { brush_radius })
+  hold(edit bench, :dent, vec2(480, 480), seconds * 60)
+  bench
+}
+
+test "a dent in the middle of Rings has main lines all through its shade" {
+  set_time_limit(5m)
+  (brush_radius, seconds, places, percent) = each(
+    (200, 7, [vec2(388, 392), vec2(352, 512)], 54),
+    (90, 5, [vec2(444, 460), vec2(424, 496)], 48),
+  )
+  var bench = with_dent(brush_radius, seconds)
+  engrave_from(edit bench, vec2(450, 760))
+  expect places.all(at => has_line_near(bench, :main, at))
+  expect Report.of(bench).stage == :finished
+  expect (Report.of(bench).percent_on_plate - percent).abs() <= 2
+}
