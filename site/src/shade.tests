@@ -1,9 +1,11 @@
 // Shapes the clay by hand, and looks for shade that the finished print has left bare.
-import shading { Vec2, vec2 }
+import shading { Vec2, direction, vec2 }
 import ./cut { Layer }
+import ./lay { Pattern }
 import ./oval { place_of }
 import ./reopening { after_steps, hold }
 import ./report { Report }
+import ./rules { fresh_needs }
 import ./short_ink { cuts_of, settle }
 import ./tools { Tool }
 import ./world { Settings, World }
@@ -79,4 +81,90 @@ test "a dent in the middle of Rings has main lines all through its shade" {
   expect places.all(at => has_line_near(bench, :main, at))
   expect Report.of(bench).stage == :finished
   expect (Report.of(bench).percent_on_plate - percent).abs() <= 2
+}
+
+// Of the places that are at least 25% dark, those that have no main line within 12 units. It tries
+// one every 3 units.
+fn bare_shade(bench: World) -> List<Vec2> {
+  var is_lined = List.filled(320 * 320, false)
+  for made in cuts_of(bench) {
+    if made.line.layer != :main or made.swell.ink() == 0 { continue }
+    (x, y) = (made.from.x, made.from.y)
+    for row in max(y / 48 - 4, 0)..min(y / 48 + 5, 320) {
+      for column in max(x / 48 - 4, 0)..min(x / 48 + 5, 320) {
+        if (column * 48 - x).pow(2) + (row * 48 - y).pow(2) <= 192 * 192 {
+          is_lined[row * 320 + column] = true
+        }
+      }
+    }
+  }
+
+  var bare = List<Vec2>()
+  for k, has_line in is_lined {
+    at = vec2(F32(k % 320), F32(k / 320)) * 3
+    if not has_line and oval.contains(at) and bench.design.darkness_at(at) >= 0.25 { bare.push(at) }
+  }
+
+  bare
+}
+
+// Expects what README.md says of a whole print that's at rest.
+pub fn check_shade(bench: World) {
+  expect bare_shade(bench).first() is none
+  wanted = fresh_needs(bench.design).sum(ink => Int(ink))
+  if wanted <= bench.engraver.allowance {
+    expect (bench.engraver.plate.ink() - wanted).abs() <= wanted / 20
+  }
+}
+
+// Places run from 0 to 255 round the oval, and then from its center to its rim.
+type Place = (u8, u8)
+
+fn in_oval(place: Place) -> Vec2 {
+  oval.center + direction(F32(place.0) / 256 * 6.2832) * oval.radii * (F32(place.1) / 256)
+}
+
+type Brush = fine | small | usual | large | largest
+type Repeats = Int where 1 <= it <= 10
+
+// Lines have the most trouble with a slope that runs along them. So a ridge may follow ruled lines
+// or waves, and a held brush may be in the middle of the rings.
+type Shape =
+  | held_at(Place)
+  | held_in_middle
+  | along_ruled_lines(Place)
+  | along_waves(Place)
+  | between(Place, Place)
+
+data Shaping { is_raised: Bool, brush: Brush, shape: Shape, repeats: Repeats }
+
+fn shape(edit bench: World, shaping: Shaping) {
+  tool = if shaping.is_raised { Tool.raise } else { Tool.dent }
+  bench.set(Settings { ..bench.settings, brush_radius: [14, 40, 90, 140, 200][Int(shaping.brush)] })
+  (from, to) = match shaping.shape {
+    :held_at(place) => (in_oval(place), in_oval(place))
+    :held_in_middle => (oval.center, oval.center)
+    :along_ruled_lines(place) =>
+      (in_oval(place) - vec2(900, -350), in_oval(place) + vec2(900, -350))
+    :along_waves(place) => (in_oval(place) - vec2(900, 0), in_oval(place) + vec2(900, 0))
+    :between(start, end) => (in_oval(start), in_oval(end))
+  }
+
+  for _ in 0..shaping.repeats { drag(edit bench, tool, from, to) }
+}
+
+test "whatever the clay and wherever the tap, a whole print has lines in all its shade" (
+  pattern: Pattern,
+  shapings: [Shaping; 2],
+  tap: Place,
+) {
+  set_time_limit(5m)
+  var bench = blank_clay()
+  bench.handle(:choose_pattern(pattern))
+
+  // Out here, no stroke or tap picks the lamp up.
+  hold(edit bench, :lamp, vec2(60, 100), 0)
+  for shaping in shapings { shape(edit bench, shaping) }
+  engrave_from(edit bench, in_oval(tap))
+  check_shade(bench)
 }
