@@ -32,7 +32,8 @@ const most_reclaimed_at_once = supply / 100
 // She retouches the tiles in turn, going on from `next_tile`, until `tiles_to_review` is 0.
 // The first `tiles_to_measure` of those may have a need from before the design last changed.
 // `owes_ink` says that she couldn't afford to swell some cut, and `is_ration_checked` that she has
-// seen the ration to suit the plate as it is.
+// seen the ration to suit the plate as it is. `is_surveyed` says that she has looked for bare
+// ground since her last review.
 pub type Engraver {
   pub readonly plate: Plate = Plate(),
   pub readonly seedbed: Seedbed = Seedbed(),
@@ -42,6 +43,7 @@ pub type Engraver {
   pub readonly ration: Ration = Ration(),
   owes_ink: Bool = false,
   is_ration_checked: Bool = false,
+  is_surveyed: Bool = false,
   next_tile: TileId = 0,
   tiles_to_review: Size = 0,
   tiles_to_measure: Size = 0,
@@ -312,7 +314,15 @@ pub fn Engraver.step(edit self, design: Design, now: Int) {
   }
 
   if @is_running_dry() { @reclaim(@allowance / 25) }
+  if not @is_ration_checked and not @is_surveyed and @is_idle() { @survey(design) }
   if not @is_ration_checked and @is_idle() { @check_ration() }
+}
+
+// When the lines have spread as far as they can, she sows whatever ground they haven't reached.
+fn Engraver.survey(edit self, design: Design) {
+  @is_surveyed = true
+  if @has_nothing_to_grow_from() { return }
+  sowing.sow_bare_ground(@ration, edit @seedbed, design, @plate)
 }
 
 // If she went on until the ink was spent, the lines not yet cut would be missing in patches.
@@ -326,6 +336,7 @@ fn Engraver.is_running_dry(self) -> Bool {
 // Has her look over every tile again.
 fn Engraver.review(edit self) {
   @tiles_to_review = tile_count
+  @is_surveyed = false
   @is_ration_checked = false
 }
 

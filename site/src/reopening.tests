@@ -156,7 +156,7 @@ test "a waiting plate's border comes back, and a file that has none turns Border
   expect bench.settings.has_border and has_same_print(bench, saved)
   check_only_border(bench)
 
-  // print_file.tests checks that this file is just what was saved before there was a switch.
+  // A file from before there was a switch is laid out just as this one is.
   var portrait = after_steps(0)
   settle(edit portrait)
   open_on(edit bench, edit portrait)

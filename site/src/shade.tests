@@ -6,7 +6,8 @@ import ./oval { place_of }
 import ./reopening { after_steps, hold }
 import ./report { Report }
 import ./rules { fresh_needs }
-import ./short_ink { cuts_of, settle }
+import ./short_ink { cuts_of, most_lines_missing, settle }
+import ./subjects { Subject }
 import ./tools { Tool }
 import ./world { Settings, World }
 
@@ -62,6 +63,16 @@ test "one tap engraves both sides of a ridge that runs along the lines, and its 
   }
 }
 
+test "on short ink, the ground is evenly lined on both sides of the ridge" {
+  set_time_limit(5m)
+  (ink_percent, most_missing) = each((45, 0), (35, 3))
+  var bench = with_ridge()
+  bench.set(Settings { ink_percent })
+  engrave_from(edit bench, vec2(300, 200))
+  expect most_lines_missing(bench) <= most_missing
+  expect bench.engraver.plate.ink() >= ink_percent * 30_000 * 97 / 100
+}
+
 fn with_dent(brush_radius: Int, seconds: Int) -> World {
   var bench = blank_clay()
   bench.handle(:choose_pattern(:rings))
@@ -115,6 +126,18 @@ pub fn check_shade(bench: World) {
   if wanted <= bench.engraver.allowance {
     expect (bench.engraver.plate.ink() - wanted).abs() <= wanted / 20
   }
+}
+
+test "the four subjects have lines in all their shade, and the ink that they've always had" {
+  set_time_limit(5m)
+  (subject, percent) =
+    each((Subject.portrait, 84), (Subject.shell, 82), (Subject.fruit, 77), (Subject.hills, 86))
+  var bench = after_steps(0)
+  bench.handle(:choose_pattern(each(Pattern.all)))
+  bench.handle(:choose_subject(subject))
+  settle(edit bench)
+  check_shade(bench)
+  expect (bench.engraver.plate.ink() - percent * 30_000).abs() <= 30_000
 }
 
 // Places run from 0 to 255 round the oval, and then from its center to its rim.

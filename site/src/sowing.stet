@@ -1,7 +1,7 @@
-// Lines sow the seeds of other lines beside themselves.
+// Lines sow the seeds of other lines beside themselves. Ground that they miss is sown at the end.
 import shading { Vec2, direction }
 import ./burin
-import ./cut { Cut, Layer }
+import ./cut { Cut, Layer, Point, plate_grains }
 import ./design { Design }
 import ./oval { place_of, point_at }
 import ./plate { Plate }
@@ -22,6 +22,11 @@ const farthest_slide: F32 = 6
 
 // The border keeps other lines from coming quite this near to the rim.
 const border_reach: F32 = 7
+
+// Bare ground is sought in squares this wide. That's 8 units, so any place in a square that has a
+// cut is within 12 of it.
+const square_grains = 128
+const squares_across = plate_grains / square_grains
 
 // The nearest contour may be crowded out by a steep edge, or run outside the oval. So this looks
 // ever farther from a tap, for a seed whose line can start.
@@ -94,6 +99,40 @@ pub fn sow_along_rim(ration: Ration, edit seedbed: Seedbed, design: Design, plat
       }
     }
   }
+}
+
+// Sows a seed in each square where a layer has no cut, if a line could start there. No seed that's
+// thrown from a line may land beyond a ridge, since the contours turn back on its slope.
+pub fn sow_bare_ground(ration: Ration, edit seedbed: Seedbed, design: Design, plate: Plate) {
+  for layer in Layer.all {
+    for middle in bare_squares(layer, plate) {
+      level = design.field_at(layer, middle).nearest_level()
+      if ration.admits(layer, level) { sow_near(middle, layer, level, edit seedbed, design, plate) }
+    }
+  }
+}
+
+// The middles of the squares in or near the oval where no cut of a layer begins.
+fn bare_squares(layer: Layer, plate: Plate) -> List<Vec2> {
+  var has_cut = List.filled(squares_across * squares_across, false)
+  for tile in plate.tiles {
+    for made in tile.cuts {
+      square = made.from.y / square_grains * squares_across + made.from.x / square_grains
+      if made.line.layer == layer { has_cut[square] = true }
+    }
+  }
+
+  var middles = List<Vec2>()
+  for square in 0..has_cut.size {
+    middle = place_of(Point {
+      x: square % squares_across * square_grains + square_grains / 2,
+      y: square / squares_across * square_grains + square_grains / 2,
+    })
+
+    if not has_cut[square] and oval.distance(middle) < 4 { middles.push(middle) }
+  }
+
+  middles
 }
 
 fn sow_near(
