@@ -14,6 +14,15 @@ pub const cut_length: F32 = 54 / grains_per_unit
 // The crossing layer only goes where it's darker than this.
 const deep_shade: F32 = 0.52
 
+// Infill keeps this far from the lines that follow the clay, which is just over the clearance.
+const infill_margin: F32 = 3.3
+
+// A burin can't be relied on to follow a contour if the cosine of its turn in one cut is less.
+const tightest_bend: F32 = 0.8
+
+// Where the contours spread out, a guess can slide a long way before it settles on one.
+const farthest_slide: F32 = 6
+
 // The lines take their tone from `relief`, but their course from `form`, which is a softened copy.
 // So they sweep over small details, and don't tangle at a steep edge.
 pub type Design {
@@ -48,11 +57,21 @@ pub fn Design.field_at(self, layer: Layer, at: Vec2) -> Field {
   lay.field_at(@pattern, layer, at, @form.at(at))
 }
 
+// The field that has this level.
+pub fn Design.field_of(self, layer: Layer, level: Int, at: Vec2) -> Field {
+  if lay.is_infill(level) { lay.infill_at(@pattern, layer, at) } else { @field_at(layer, at) }
+}
+
+// The nearest level that follows the clay, and the nearest of the infill.
+pub fn Design.levels_near(self, layer: Layer, at: Vec2) -> [Int; 2] {
+  [@field_at(layer, at).nearest_level(), lay.infill_at(@pattern, layer, at).nearest_level()]
+}
+
 // Finds the place on a contour that's near a guess, by Newton's method.
 pub fn Design.settle(self, layer: Layer, level: Int, guess: Vec2) -> Vec2? {
   var at = guess
   for _ in 0..5 {
-    move = @field_at(layer, at).move_to(level)
+    move = @field_of(layer, level, at).move_to(level)
     at += move
     if move.length() < 0.2 { return at }
   }
@@ -60,23 +79,53 @@ pub fn Design.settle(self, layer: Layer, level: Int, guess: Vec2) -> Vec2? {
   none
 }
 
-// A seed on the main contour that's nearest to a place.
+// A seed for a main line that belongs close to a place.
 pub fn Design.seed_near(self, place: Vec2) -> Seed? {
-  level = @field_at(:main, place).nearest_level()
-  at = try @settle(:main, level, place)
-  if @width_at(:main, level, at) is none { return none }
-  Seed { at: oval.point_at(at), layer: :main, level }
+  for level in @levels_near(:main, place) {
+    at = @settle(:main, level, place) else continue
+    if (at - place).length() <= farthest_slide and @width_at(:main, level, at) is not none {
+      return Seed { at: oval.point_at(at), layer: :main, level }
+    }
+  }
+
+  none
 }
 
 // How wide a line should be at a place, or none if it doesn't belong there.
 pub fn Design.width_at(self, layer: Layer, level: Int, at: Vec2) -> Width? {
   if not oval.contains(at) { return none }
-  field = @field_at(layer, at)
+  field = @field_of(layer, level, at)
   if field.move_to(level).length() > 0.35 { return none }
   band = try field.band(level)
   darkness = @darkness_at(at)
   if layer == :crossing and darkness < deep_shade { return none }
+  if lay.is_infill(level) and not @is_in_gap(layer, at) { return none }
   (band * coverage(layer, darkness) * grains_per_unit).round().to_int_clamped(0, widest_cut)
+}
+
+// Whether no line that follows the clay comes near a place. It looks a little way off in four
+// directions, for a contour that has a line where it's crossed.
+fn Design.is_in_gap(self, layer: Layer, at: Vec2) -> Bool {
+  here = @field_at(layer, at)
+  along = here.along() * infill_margin
+  for way in [along.perpendicular(), along.perpendicular() * -1, along, along * -1] {
+    there = @field_at(layer, at + way)
+    levels = [here.level, there.level].map(level => level.floor().to_int_clamped()).sorted()
+    for level in levels[0] + 1..=levels[1] {
+      crossed = at + way * ((F32(level) - here.level) / (there.level - here.level))
+      if @can_follow(layer, level, crossed) { return false }
+    }
+  }
+
+  true
+}
+
+// Whether a contour of the clay has room for a line here, and is straight enough to be cut.
+fn Design.can_follow(self, layer: Layer, level: Int, at: Vec2) -> Bool {
+  field = @field_at(layer, at)
+  oval.contains(at)
+    and field.band(level) is not none
+    and @field_at(layer, at + field.along() * cut_length).along().dot(field.along()) > tightest_bend
 }
 
 // How wide a cut should be now, or none if it no longer belongs where it is.

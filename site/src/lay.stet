@@ -4,6 +4,9 @@
 // of the relief. So lines are straight on flat ground, and bow over a hill as hoops round a barrel.
 // Contours are numbered by their level, and are ranked like the marks on a ruler. Where they draw
 // together the odd ones thin out and stop, then every other one of the rest, and so on.
+//
+// A slope can also cancel the ramp, and leave a gap that has no contour. Infill lines cover that.
+// They follow a second field, which is the ramp alone, so they run as they would on flat ground.
 import shading { Vec2, cos, direction, sin, smoothstep, vec2 }
 import ./cut { Layer }
 import ./oval
@@ -16,6 +19,9 @@ const roomy: F32 = 4.7
 // On flat ground every fourth level is cut, which leaves two ranks for where the contours spread.
 const units_per_level: F32 = 1.3
 const widest_stride = 64
+
+// The infill's levels are numbered round this one, far above any that the clay can reach.
+const infill_origin = 8192
 
 const across_ruled = direction(1.2)
 const across_crossing = direction(2.3)
@@ -38,6 +44,13 @@ pub fn field_at(pattern: Pattern, layer: Layer, at: Vec2, surface: Surface) -> F
     gradient: (ramp.gradient - surface.slope * bow) / units_per_level,
   }
 }
+
+pub fn infill_at(pattern: Pattern, layer: Layer, at: Vec2) -> Field {
+  flat = field_at(pattern, layer, at, Surface { height: 0, slope: Vec2.zero(), stain: 0 })
+  Field { ..flat, level: flat.level + F32(infill_origin) }
+}
+
+pub fn is_infill(level: Int) -> Bool { level > infill_origin / 2 }
 
 fn Pattern.ramp_at(self, at: Vec2) -> Field {
   match self {

@@ -3,6 +3,7 @@ import shading { Vec2, direction, vec2 }
 import ./cut { Layer }
 import ./lay { Pattern }
 import ./oval { place_of }
+import ./print_file { file_of, work_in }
 import ./reopening { after_steps, hold }
 import ./report { Report }
 import ./rules { fresh_needs }
@@ -94,6 +95,29 @@ test "a dent in the middle of Rings has main lines all through its shade" {
   expect (Report.of(bench).percent_on_plate - percent).abs() <= 2
 }
 
+test "a tap where the dent has no contours starts a line there, and the whole print grows from it" {
+  set_time_limit(5m)
+  var bench = with_dent(200, 7)
+  hold(edit bench, :engrave, vec2(388, 392), 0)
+  expect bench.engraver.burins.any(tip => (place_of(tip.at) - vec2(388, 392)).length() < 4)
+  settle(edit bench)
+  check_shade(bench)
+}
+
+test "a filled dent opens as it was saved, and its infill goes when the dent is undone" {
+  set_time_limit(5m)
+  var bench = with_dent(200, 7), opened = after_steps(0)
+  engrave_from(edit bench, vec2(450, 760))
+  expect infill_cuts(bench) > 1000
+  expect opened.open(work_in(file_of(bench.save()))) and infill_cuts(opened) == infill_cuts(bench)
+
+  bench.handle(:undo)
+  settle(edit bench)
+  expect infill_cuts(bench) == 0 and most_lines_missing(bench) == 0
+}
+
+fn infill_cuts(bench: World) -> Int { cuts_of(bench).count(made => lay.is_infill(made.line.level)) }
+
 // Of the places that are at least 25% dark, those that have no main line within 12 units. It tries
 // one every 3 units.
 fn bare_shade(bench: World) -> List<Vec2> {
@@ -138,6 +162,9 @@ test "the four subjects have lines in all their shade, and the ink that they've 
   settle(edit bench)
   check_shade(bench)
   expect (bench.engraver.plate.ink() - percent * 30_000).abs() <= 30_000
+
+  // Their lines still follow the clay.
+  expect infill_cuts(bench) < cuts_of(bench).size / 1000
 }
 
 // Places run from 0 to 255 round the oval, and then from its center to its rim.

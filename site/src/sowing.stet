@@ -17,9 +17,6 @@ const near_throws = [1, -1, 9, -9]
 const places_tried = 1000
 const golden_angle: F32 = 2.4
 
-// Where the contours spread out, a guess can slide a long way before it settles on one.
-const farthest_slide: F32 = 6
-
 // The border keeps other lines from coming quite this near to the rim.
 const border_reach: F32 = 7
 
@@ -36,7 +33,6 @@ pub fn seed_for_tap(place: Vec2, reach: F32, design: Design, plate: Plate) -> Se
     distance = reach * (F32(k) / F32(places_tried)).sqrt()
     guess = place + direction(F32(k) * golden_angle) * distance
     seed = design.seed_near(guess) else continue
-    if (place_of(seed.at) - guess).length() > farthest_slide { continue }
     if burin.has_room_at(seed, design, plate) { return seed }
   }
 
@@ -52,7 +48,7 @@ pub fn sow_beside(
   plate: Plate,
 ) {
   (layer, at) = (parent.line.layer, place_of(parent.from))
-  stride = design.field_at(layer, at).stride()
+  stride = design.field_of(layer, parent.line.level, at).stride()
   throws = if is_sketching { far_throws } else { near_throws }
   for throw in throws {
     // A seed that would fall on a contour with no line goes on to the next that has one.
@@ -101,13 +97,16 @@ pub fn sow_along_rim(ration: Ration, edit seedbed: Seedbed, design: Design, plat
   }
 }
 
-// Sows a seed in each square where a layer has no cut, if a line could start there. No seed that's
-// thrown from a line may land beyond a ridge, since the contours turn back on its slope.
+// Sows each square where a layer has no cut, if a line could start there. Thrown seeds can't get
+// over a slope on which the contours turn back, and the clay's lines never sow the infill.
 pub fn sow_bare_ground(ration: Ration, edit seedbed: Seedbed, design: Design, plate: Plate) {
   for layer in Layer.all {
     for middle in bare_squares(layer, plate) {
-      level = design.field_at(layer, middle).nearest_level()
-      if ration.admits(layer, level) { sow_near(middle, layer, level, edit seedbed, design, plate) }
+      for level in design.levels_near(layer, middle) {
+        if ration.admits(layer, level) {
+          sow_near(middle, layer, level, edit seedbed, design, plate)
+        }
+      }
     }
   }
 }
