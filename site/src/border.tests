@@ -1,11 +1,13 @@
 import crc
 import ./plate { Plate }
 
-// How far a place is from the ticket's oval, in units. This is all but exact so close to it.
-fn distance_from_oval(x: F64, y: F64) -> F64 {
+// How far a place is outside the ticket's oval, in units. This is all but exact so close to it.
+pub fn distance_outside(x: F64, y: F64) -> F64 {
   (across, down) = ((x - 480) / 397, (y - 480) / 463)
-  (across * across + down * down - 1).abs() / (2 * (across / 397).hypot(down / 463))
+  (across * across + down * down - 1) / (2 * (across / 397).hypot(down / 463))
 }
+
+fn distance_from_oval(x: F64, y: F64) -> F64 { distance_outside(x, y).abs() }
 
 // Expects these cuts to be one closed line of the main layer, 2 units wide, on the ticket's oval.
 pub fn check_ring(cuts: [Cut]) {

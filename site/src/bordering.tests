@@ -1,8 +1,11 @@
 // Turns Border on and off, over a waiting plate and over prints. border.tests has the ring itself.
 import shading { Vec2, direction, vec2 }
-import ./border { check_ring }
+import ./border { check_ring, distance_outside }
+import ./cut { Layer }
+import ./drawing { groups_of }
 import ./lay { Pattern }
 import ./oval
+import ./pictures { shapes_in }
 import ./reopening { after_steps, hold, run_for }
 import ./report { Report }
 import ./rules { Move, forks, narrowest_gap, play }
@@ -174,6 +177,30 @@ test "a tap on the border leaves it whole, and starts a line close by" (
   expect bench.engraver.burins.any(tip => (oval.place_of(tip.at) - at).length() < 15)
   run_for(edit bench, 60)
   check_border(bench)
+}
+
+// How many of a layer's outlines in the saved picture reach over a quarter of a unit beyond the
+// border's outer edge.
+fn strays(bench: World, layer: Layer) -> Int {
+  shapes_in(groups_of(cuts_of(bench)), layer)
+    .count(shape => shape.any(((x, y)) => distance_outside(x, y) > 1.25))
+}
+
+test "no ink lies outside the border, whether it's ruled before the print or after" {
+  set_time_limit(5m)
+  (subject, pattern, is_ruled_first) = each(
+    (Subject.hills, Pattern.waves, true),
+    (Subject.portrait, Pattern.ruled, true),
+    (Subject.fruit, Pattern.rings, false),
+  )
+  var bench = after_steps(0)
+  turn_border(edit bench, is_ruled_first)
+  bench.handle(:choose_pattern(pattern))
+  bench.handle(:choose_subject(subject))
+  settle(edit bench)
+  turn_border(edit bench, true)
+  settle(edit bench)
+  expect (strays(bench, :main), strays(bench, :crossing)) == (0, 0)
 }
 
 fn main_cuts_at_rim(bench: World) -> Int {
