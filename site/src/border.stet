@@ -1,6 +1,6 @@
 // The border is one closed line, just inside the rim. Its cuts are always the same ones.
 import shading { direction, vec2 }
-import ./cut { Cut, Line, Point, Swell, long_ago }
+import ./cut { Coordinate, Cut, Line, Point, Swell, long_ago, plate_grains, widest_cut }
 import ./oval
 
 const radii = vec2(397, 463)
@@ -32,6 +32,40 @@ pub fn cut_at(index: Int) -> Cut {
 
 pub fn has(made: Cut) -> Bool {
   any index in 0..cut_count { cut_at(index) == made }
+}
+
+// Whether a cut is far enough in for its ink to stay inside the border, however much it swells.
+pub fn encloses(made: Cut) -> Bool { is_well_inside(made.from) and is_well_inside(made.to) }
+
+// This oval's radii are 2.75 units less than the border's.
+fn is_well_inside(point: Point) -> Bool { is_in_oval(point.x, point.y, 6308, 7364) }
+
+// All four numbers are in grains, and the oval is in the middle of the plate.
+fn is_in_oval(x: Coordinate, y: Coordinate, wide: Coordinate, tall: Coordinate) -> Bool {
+  (across, down) = ((x - plate_grains / 2) * tall, (y - plate_grains / 2) * wide)
+  across * across + down * down <= wide * tall * wide * tall
+}
+
+// The widest ink round either end of such a cut is inside the oval whose radii are 398.25 and
+// 464.25 units, which is a quarter of a unit beyond the border's outer edge. The ink is at (`x`,
+// `y`) from the plate's center, and (`dx`, `dy`) from that end.
+pub proof fn ink_stays_inside(made: Cut, end: Point, dx: Int, dy: Int) {
+  require encloses(made) and made.ends_at(end)
+  require 4 * (dx * dx + dy * dy) <= widest_cut * widest_cut
+
+  spec x = end.x + dx - 7680
+  spec y = end.y + dy - 7680
+  claim x * x * 7428 * 7428 + y * y * 6372 * 6372 <= 6372 * 6372 * 7428 * 7428
+
+  // These weights make the bounds on the two axes add up.
+  bound_on_square(end.x - 7680, dx, 95)
+  bound_on_square(end.y - 7680, dy, 123)
+}
+
+proof fn bound_on_square(a: Int, b: Int, weight: Int) {
+  claim weight * (a + b) * (a + b) <= (weight + 1) * (a * a + weight * b * b)
+
+  prove (a - weight * b) * (a - weight * b) >= 0
 }
 
 // Equal angles wouldn't give equal cuts, so each turn goes by the pace halfway along its cut.

@@ -28,8 +28,12 @@ pub fn check_border(bench: World) {
 }
 
 fn check_switch(bench: World) {
-  if bench.settings.has_border { return check_border(bench) }
-  expect cuts_of(bench).size == print_of(bench).size
+  if bench.settings.has_border {
+    check_border(bench)
+    expect Layer.all.all(layer => strays(bench, layer) == 0)
+  } else {
+    expect cuts_of(bench).size == print_of(bench).size
+  }
 }
 
 // Expects the border to be all that's on a plate that's waiting for a tap.
@@ -266,7 +270,7 @@ test "at 45% the ground is evenly lined, with the border and after it" {
   }
 }
 
-test "whatever a person does, the border is whole while it's on, and the three rules hold" (
+test "whatever a person does, the border is whole and outermost, and the three rules hold" (
   percent: u8,
   moves: [(Move, Bool); 3],
   ends_with_border: Bool,

@@ -42,6 +42,11 @@ pub type Plate {
     }
   }
   claim every method except [rule_border, lift_border] { @has_border == old @has_border }
+  // Nothing puts ink outside the border, or leaves any there when it's ruled. Only `recut` can make
+  // a plate that has some, since an older file has to open as it was saved.
+  claim every method {
+    if (old self).keeps_inside_border() { @keeps_inside_border() }
+  }
   // A tile whose cuts change gets a later version, or the screen would go on showing the old ones.
   claim every method {
     every t, tile in old @tiles { @tiles[t] == tile or @tiles[t].version > tile.version }
@@ -52,6 +57,14 @@ pub spec fn Plate.is_numbered_below(self, count: Int) -> Bool {
   every tile in @tiles {
     every cut in tile.cuts {
       0 <= cut.line.number < count or (@has_border and cut.line == border.line)
+    }
+  }
+}
+
+pub spec fn Plate.keeps_inside_border(self) -> Bool {
+  if @has_border {
+    every tile in @tiles {
+      every cut in tile.cuts { cut.line == border.line or border.encloses(cut) }
     }
   }
 }
