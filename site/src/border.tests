@@ -38,7 +38,7 @@ test "the border is a closed ring on its oval, and goes back to the pot" {
   expect plate.pot == 3_000_000 and plate.tiles.all(tile => tile.cuts.is_empty())
 }
 
-test "the border clears the main layer from its way, and outlasts a wipe" {
+test "the border clears both layers from its way, and outlasts a wipe" {
   across = Cut {
     line: Line { number: 0, layer: :main, level: 0 },
     from: Point { x: 7680, y: 240 },
@@ -51,8 +51,9 @@ test "the border clears the main layer from its way, and outlasts a wipe" {
   var plate = Plate()
   for made in [across, crossing, inside] { expect plate.carve(made) == :carved }
   plate.rule_border()
-  expect not plate.has(across) and plate.has(crossing) and plate.has(inside)
-  expect plate.carve(across) == :crowded
+  expect not plate.has(across) and not plate.has(crossing) and plate.has(inside)
+  expect plate.carve(across) == :crowded and plate.carve(crossing) == :crowded
+  expect plate.carve(Cut { ..inside, line: crossing.line }) == :carved
 
   plate.wipe()
   check_ring(plate.tiles.flat_map(tile => tile.cuts))

@@ -6,13 +6,16 @@ import ./drawing { groups_of }
 import ./lay { Pattern }
 import ./oval
 import ./pictures { shapes_in }
+import ./print_file { file_of, work_in }
 import ./reopening { after_steps, hold, run_for }
 import ./report { Report }
 import ./rules { Move, forks, narrowest_gap, play }
+import ./shade { check_shade }
 import ./short_ink {
   check_short_ink, cuts_of, drag_lamp, has_full_darkness, most_lines_missing, print_of, settle,
 }
 import ./subjects { Subject }
+import ./work { Work }
 import ./world { Settings, World, has_line_along }
 
 pub fn turn_border(edit bench: World, has_border: Bool) {
@@ -207,10 +210,64 @@ test "no ink lies outside the border, whether it's ruled before the print or aft
   expect (strays(bench, :main), strays(bench, :crossing)) == (0, 0)
 }
 
-fn main_cuts_at_rim(bench: World) -> Int {
+// Before lines stopped at the border, the crossing ones ran on to the rim.
+fn as_saved_with_whiskers(plain: World) -> Work {
+  var bordered = copy plain
+  turn_border(edit bordered, true)
+  settle(edit bordered)
+  var work = bordered.save()
+  for tile, whiskered in plain.engraver.plate.tiles {
+    work.progress.cuts[tile].retain(made => made.line.layer == :main)
+    work.progress.cuts[tile].append(whiskered.cuts.filter(made => made.line.layer == :crossing))
+  }
+
+  work
+}
+
+// The cuts are too many to print when a test fails.
+fn has_cuts_of(bench: World, work: Work) -> Bool {
+  bench.work().progress.cuts == work.progress.cuts
+}
+
+test "an older file keeps its stray ends and stays at rest, until Border is turned off and on" {
+  set_time_limit(5m)
+  var plain = after_steps(0), bench = after_steps(0)
+  settle(edit plain)
+  work = as_saved_with_whiskers(plain)
+  expect bench.open(work_in(file_of(work))) and bench.engraver.is_at_rest()
+  run_for(edit bench, 600)
+  expect has_cuts_of(bench, work) and bench.settings.has_border and strays(bench, :crossing) > 50
+
+  turn_border(edit bench, false)
+  run_for(edit bench, each(0, 600))
+  turn_border(edit bench, true)
+  settle(edit bench)
+  check_switch(bench)
+}
+
+test "both layers run up to the border, and on to the rim once it's turned off" {
+  set_time_limit(5m)
+  var plain = after_steps(0), bench = after_steps(0)
+  settle(edit plain)
+  turn_border(edit bench, true)
+  settle(edit bench)
+  check_shade(bench)
+  expect print_of(plain).count(made => {
+    -20 < oval.distance(oval.place_of(made.from)) < -10 and not has_line_along(bench, made)
+  }) < 10
+
+  turn_border(edit bench, false)
+  settle(edit bench)
+  expect Report.of(bench).percent_on_plate == 84
+  for layer in Layer.all {
+    expect cuts_at_rim(bench, layer) > cuts_at_rim(plain, layer) * 9 / 10
+  }
+}
+
+fn cuts_at_rim(bench: World, layer: Layer) -> Int {
   cuts_of(bench).count(made => {
     middle = oval.place_of(made.from).mix(oval.place_of(made.to), 0.5)
-    made.line.layer == :main and oval.distance(middle) > -7
+    made.line.layer == layer and oval.distance(middle) > -7
   })
 }
 
@@ -239,7 +296,7 @@ test "once it's turned off, a print comes to rest nearly as it would have withou
   (cuts, ink) = (cuts_of(plain), plain.engraver.plate.ink())
   expect cuts.count(made => not has_line_along(bench, made)) < cuts.size / 400
   expect (bench.engraver.plate.ink() - ink).abs() < ink / 500
-  expect main_cuts_at_rim(bench) > main_cuts_at_rim(plain) * 9 / 10
+  expect Layer.all.all(layer => cuts_at_rim(bench, layer) > cuts_at_rim(plain, layer) * 9 / 10)
   check_short_ink(bench)
 }
 

@@ -98,10 +98,11 @@ fn is_covered(seed: Seed, plate: Plate) -> Bool {
 }
 
 fn has_way(next: Cut, design: Design, plate: Plate) -> Bool {
-  not plate.has_cut_near(
-    next.from,
-    other => crowds(other, next) and not gives_way(other, next, design),
-  )
+  plate.is_in_bounds(next)
+    and not plate.has_cut_near(
+      next.from,
+      other => crowds(other, next) and not gives_way(other, next, design),
+    )
 }
 
 // The next cut along the contour, or none if the line should end here.

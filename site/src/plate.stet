@@ -102,14 +102,16 @@ pub fn Plate.has(self, cut: Cut) -> Bool { @tiles[tile_of(cut.from)].cuts.has(cu
 // Whether a cut is part of the ruled border, and so can't be lifted or given another width.
 pub fn Plate.is_fixed(self, cut: Cut) -> Bool { @has_border and cut.line == border.line }
 
+pub fn Plate.is_in_bounds(self, cut: Cut) -> Bool { not @has_border or border.encloses(cut) }
+
 // Only the nearby tiles are searched, but the answer is right for the whole plate.
 pub fn Plate.has_room(self, cut: Cut) -> Bool {
   claim result
-    == (cut.has_proper_length() and every tile in @tiles {
+    == (cut.has_proper_length() and @is_in_bounds(cut) and every tile in @tiles {
       every other in tile.cuts { can_share_plate(other, cut) }
     })
 
-  if not cut.has_proper_length() { return false }
+  if not cut.has_proper_length() or not @is_in_bounds(cut) { return false }
   prove every tile in @tiles {
     every other in tile.cuts {
       is_within_reach(other.from, cut.from) or can_share_plate(other, cut)
@@ -208,7 +210,7 @@ pub fn Plate.wipe(edit self) {
   prove @has_border or every tile in @tiles { tile.ink == 0 }
 }
 
-// Cuts the whole border, and lifts whatever is in its way.
+// Cuts the whole border, and lifts whatever is in its way or outside it.
 pub fn Plate.rule_border(edit self) {
   require not @has_border and @pot >= border.ink
   claim @has_border and @pot >= old @pot - border.ink
@@ -216,7 +218,12 @@ pub fn Plate.rule_border(edit self) {
     every cut in tile.cuts { (old @tiles)[t].cuts.has(cut) or border.has(cut) }
   }
 
+  @clear_margin()
   for index in 0..border.cut_count {
+    invariant every tile in @tiles {
+      every cut in tile.cuts { cut.line == border.line or border.encloses(cut) }
+    }
+
     invariant @pot >= old @pot - index * border.ink / border.cut_count
     invariant every done in 0..index { @has(border.cut_at(done)) }
     invariant every t, tile in @tiles {
@@ -229,6 +236,24 @@ pub fn Plate.rule_border(edit self) {
   }
 
   @has_border = true
+}
+
+fn Plate.clear_margin(edit self) {
+  require not @has_border
+  claim @pot >= old @pot
+  claim every t, tile in @tiles {
+    every cut in tile.cuts { (old @tiles)[t].cuts.has(cut) and border.encloses(cut) }
+  }
+
+  for tile in 0..tile_count {
+    invariant every t, now in @tiles {
+      every cut in now.cuts {
+        (old @tiles)[t].cuts.has(cut) and (t >= tile or border.encloses(cut))
+      }
+    }
+
+    @lift_where(tile, made => not border.encloses(made))
+  }
 }
 
 fn Plate.clear_way_for(edit self, next: Cut) {
@@ -262,7 +287,7 @@ pub fn Plate.lift_border(edit self) {
 
 // This plate with other cuts in place of its own, or none if they aren't all in their right tiles,
 // or don't all find room and ink. The versions go on from this plate's. It has a border if they
-// include the whole of one.
+// include the whole of one, even if others lie outside it.
 pub fn Plate.recut(self, cuts: [List<Cut>]) -> Plate? {
   claim if result is some(plate) { plate.holds(cuts) and plate.is_later_than(self) }
 
@@ -305,6 +330,7 @@ spec fn Plate.has_got_to(self, cuts: [List<Cut>], tile: Int, index: Int) -> Bool
 // A plate that has only some of another's cuts has room and ink for the next of them.
 proof fn next_cut_fits(plate: Plate, saved: Plate, cuts: [List<Cut>], tile: TileId, index: Int) {
   require saved.holds(cuts) and 0 <= index < cuts[tile].size and plate.has_got_to(cuts, tile, index)
+  require not plate.has_border
 
   spec next = cuts[tile][index]
   claim tile_of(next.from) == tile and plate.has_room(next)

@@ -207,10 +207,12 @@ test "whatever the clay and wherever the tap, a whole print has lines in all its
   pattern: Pattern,
   shapings: [Shaping; 2],
   tap: Place,
+  has_border: Bool,
 ) {
   set_time_limit(5m)
   var bench = blank_clay()
   bench.handle(:choose_pattern(pattern))
+  bench.set(Settings { has_border })
 
   // Out here, no stroke or tap picks the lamp up.
   hold(edit bench, :lamp, vec2(60, 100), 0)

@@ -79,16 +79,17 @@ pub fn sow_in_place_of(
   sow_near(middle, lifted.line.layer, lifted.line.level, edit seedbed, design, plate)
 }
 
-// Sows a seed just beyond the end of each main line that stops a little short of the rim.
+// Sows a seed just beyond the end of each line that stops a little short of the rim.
 pub fn sow_along_rim(ration: Ration, edit seedbed: Seedbed, design: Design, plate: Plate) {
   for tile in plate.tiles {
     for made in tile.cuts {
-      if made.line.layer != :main or not ration.admits(:main, made.line.level) { continue }
+      (layer, level) = (made.line.layer, made.line.level)
+      if not ration.admits(layer, level) { continue }
       (from, to) = (place_of(made.from), place_of(made.to))
       for beyond in [from.mix(to, 2), to.mix(from, 2)] {
         if oval.distance(beyond) < -border_reach { continue }
-        at = design.settle(:main, made.line.level, beyond) else continue
-        seed = Seed { at: point_at(at), layer: :main, level: made.line.level }
+        at = design.settle(layer, level, beyond) else continue
+        seed = Seed { at: point_at(at), layer, level }
 
         // The tile may still have a seed for this contour, which the line has run through since.
         if burin.has_room_at(seed, design, plate) { seedbed.resow(seed) }
