@@ -104,13 +104,17 @@ pub fn lettering_covers_lamp(tab: BrowserTab, x: F64, y: F64) -> Bool {
 
 fn has_hole_at(tab: BrowserTab, x: F64, y: F64) -> Bool {
   if tab.count(css(".lettering")) == 0 { return false }
-  style = tab.attribute(css(".lettering"), "style") else return false
-  is_near(style, "--lamp-x:", x) and is_near(style, "--lamp-y:", y)
+  hole = hole_in_lettering(tab) else return false
+  (hole.0 - x).abs() < 1 and (hole.1 - y).abs() < 1
 }
 
-fn is_near(style: Str, property: Str, expected: F64) -> Bool {
-  rest = style.cut_text(property).1 else return false
-  rest.cut(';').0.trim().to_float() is some(value) and (value - expected).abs() < 1
+pub fn hole_in_lettering(tab: BrowserTab) -> (F64, F64)? {
+  style = try tab.attribute(css(".lettering"), "style")
+  (try number_in(style, "--lamp-x:"), try number_in(style, "--lamp-y:"))
+}
+
+fn number_in(style: Str, property: Str) -> F64? {
+  (try style.cut_text(property).1).cut(';').0.trim().to_float()
 }
 
 pub fn drag(tab: BrowserTab, from: (F64, F64), to: (F64, F64)) {

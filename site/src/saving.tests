@@ -12,7 +12,7 @@ with test_tabs
 
 const refusal = "That isn't a print that was saved here."
 
-fn save(tab: BrowserTab) -> List<u8> {
+pub fn save(tab: BrowserTab) -> List<u8> {
   before = tab.downloads().size
   tab.click("Save")
   wait(200ms)
@@ -21,7 +21,7 @@ fn save(tab: BrowserTab) -> List<u8> {
   downloads[before].body
 }
 
-fn choose(tab: BrowserTab, file: [u8]) {
+pub fn choose(tab: BrowserTab, file: [u8]) {
   tab.add_file("chosen.svg", "image/svg+xml", file)
   tab.type(css("input[type=file]"), "chosen.svg")
   wait(200ms)
@@ -34,7 +34,7 @@ fn drop_on(tab: BrowserTab, target: Str, file: [u8]) {
 }
 
 // A file is too large to print when a test fails.
-fn saves_as(tab: BrowserTab, file: [u8]) -> Bool { save(tab) == file }
+pub fn saves_as(tab: BrowserTab, file: [u8]) -> Bool { save(tab) == file }
 
 test "the finished portrait opens, is drawn, and saves as the same picture" {
   set_time_limit(20m)
