@@ -1,9 +1,10 @@
 // Changes the window's shape, so that the lamp's place is off the note.
 import shading { Vec2, vec2 }
 import test_tabs { BrowserTab, wait }
-import ./looking { drag, hole_in_lettering, look, open_bench, warmth_at }
+import ./looking { drag, has_hole_at, hold_at, hole_in_lettering, look, open_bench, warmth_at }
 import ./print_file { work_in }
 import ./saving { choose, save, saves_as }
+import ./tools { Tool }
 
 with test_tabs
 
@@ -50,4 +51,32 @@ test "a lamp that's below the wide note shows at its bottom edge, and the light 
   tab.resize(1000, 700)
   _ = lamp_seen(tab, 479, 970, 481, 1010)
   expect saved_lamp(tab) == before and (before - vec2(480, 1250)).length() < 2
+}
+
+// A window's size, and the left, top, right and bottom of the note that it shows.
+const wide = ((1000, 700), (-420.0, -50.0, 1380.0, 1010.0))
+const tall = ((390, 800), (0.0, -170.0, 960.0, 1330.0))
+
+// The places are at the corners and sides of the first note, so most are off the second.
+test "wherever the lamp was left, it's in sight on the other note, and any tool picks it up" {
+  set_time_limit(20m)
+  ((first, (x0, y0, x1, y1)), (second, (left, top, right, bottom))) =
+    each((wide, tall), (tall, wide))
+  tab = open_bench()
+  tab.click("Wipe")
+  for k, (across, down) in [(0, 0), (1, 0), (2, 0), (2, 1), (2, 2), (1, 2), (0, 2), (0, 1)] {
+    tab.resize(first.0, first.1)
+    tab.click("Lamp")
+    (x, y) = (x0 + 15 + (x1 - x0 - 30) * F64(across) / 2, y0 + 15 + (y1 - y0 - 30) * F64(down) / 2)
+    hold_at(tab, x, y, 100ms)
+
+    tab.resize(second.0, second.1)
+    tab.click(Tool.all[k % Tool.all.size].label)
+    seen = lamp_seen(tab, left, top, right, bottom)
+    expect (seen.0 - x.clamp(left, right)).abs() < 40 and (seen.1 - y.clamp(top, bottom)).abs() < 40
+    drag(tab, seen, (300, 400))
+    wait(200ms)
+    expect has_hole_at(tab, 300, 400)
+    expect tab.is_disabled("Undo") and tab.is_visible("Line № 00000")
+  }
 }

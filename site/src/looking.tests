@@ -102,7 +102,7 @@ pub fn lettering_covers_lamp(tab: BrowserTab, x: F64, y: F64) -> Bool {
   tab.count(css(words)) > 0 and tab.bounding_boxes(css(words)).any(box => box.overlaps(disc))
 }
 
-fn has_hole_at(tab: BrowserTab, x: F64, y: F64) -> Bool {
+pub fn has_hole_at(tab: BrowserTab, x: F64, y: F64) -> Bool {
   if tab.count(css(".lettering")) == 0 { return false }
   hole = hole_in_lettering(tab) else return false
   (hole.0 - x).abs() < 1 and (hole.1 - y).abs() < 1
