@@ -131,6 +131,8 @@ fn play_until_gpu_is_lost(edit world: World, canvas: HTMLCanvasElement) {
     now = await Window.next_frame()
     if @gpus_lost != lost_before { return }
 
+    graphics.resize_to_display(canvas)
+    world.show_on(layout.fitting(F64(canvas.width), F64(canvas.height)))
     carry_out_requests(edit world)
 
     // Steps are all the same length. A hidden tab gets no frames, so the gap is limited.
@@ -141,7 +143,6 @@ fn play_until_gpu_is_lost(edit world: World, canvas: HTMLCanvasElement) {
     world.step(steps)
 
     @latest = Report.of(world)
-    graphics.resize_to_display(canvas)
     press.print(world, canvas)
   }
 }

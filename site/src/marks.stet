@@ -20,7 +20,7 @@ pub fn draw(edit pass: RenderPass, world: World, pixel_size: F32) {
 }
 
 pub fn draw_lamp(edit pass: RenderPass, world: World, pixel_size: F32) {
-  lamp = Mark { kind: :lamp, at: world.design.lamp, radius: 110 }
+  lamp = Mark { kind: :lamp, at: world.lamp_in_sight(), radius: 110 }
   draw_marks(edit pass, [lamp], world.now, pixel_size)
 }
 

@@ -36,7 +36,7 @@ pub fn Press.new(world: World) -> Press {
 pub fn Press.print(edit self, world: World, canvas: HTMLCanvasElement) {
   @catch_up(world)
   var frame = Frame.new(canvas)
-  note = layout.fitting(F64(frame.width), F64(frame.height))
+  note = world.note
   pixel_size = note.camera.size.y / F32(frame.height)
   scene = Picture { note, pot: Inkpot.of(world.engraver), wash: world.wash, now: F32(world.now) }
   blank = @blank_note(note, frame.width, frame.height)

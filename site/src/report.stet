@@ -36,7 +36,7 @@ pub fn Report.of(world: World) -> Report {
   Report {
     subject: world.subject,
     pattern: world.design.pattern,
-    lamp: world.design.lamp,
+    lamp: world.lamp_in_sight(),
     can_undo: world.can_undo(),
     stage: stage_of(world.engraver),
     lines_started: world.engraver.lines_started,

@@ -4,6 +4,7 @@ import extra/undo
 import ./design { Design }
 import ./engraver { Engraver }
 import ./lay { Pattern }
+import ./layout { Layout }
 import ./oval
 import ./plate { supply }
 import ./relief { Relief }
@@ -53,8 +54,9 @@ type Grip = nothing | lamp | brush(last_dab: Vec2, is_a_step: Bool)
 pub type Start = tapped(Vec2) | wiped | blank_clay
 
 // `now` counts steps. `relief_version` goes up at each change, so that the GPU's copy can follow.
-// `wash` is how strongly the clay shows under the lines, from 0 to 1.
+// `wash` is how strongly the clay shows under the lines, from 0 to 1. `note` suits the window.
 pub type World {
+  pub readonly note: Layout = layout.wide,
   pub readonly settings: Settings = Settings {},
   pub readonly subject: Subject = :portrait,
   pub readonly design: Design,
@@ -110,6 +112,16 @@ pub fn World.set(edit self, settings: Settings) {
   if settings.has_border == @engraver.plate.has_border { return }
   if settings.has_border { @engraver.rule_border() } else { @engraver.lift_border(@design) }
 }
+
+pub fn World.show_on(edit self, note: Layout) {
+  // The window's shape changes neither the light nor the print.
+  claim identical(self, World { ..old self, note })
+
+  @note = note
+}
+
+// Where the lamp shows and is picked up. The light comes from `design.lamp`.
+pub fn World.lamp_in_sight(self) -> Vec2 { @note.place_for_lamp(@design.lamp) }
 
 pub fn World.handle(edit self, input: Input) {
   if input is not :move(_) | :leave { @tour = none }
@@ -272,7 +284,7 @@ fn World.undo(edit self) {
 
 fn World.press(edit self, at: Vec2) {
   @pointer = at
-  if @settings.tool == :lamp or (at - @design.lamp).length() < lamp_handle {
+  if @settings.tool == :lamp or (at - @lamp_in_sight()).length() < lamp_handle {
     @grip = :lamp
   } else if @settings.tool.is_brush {
     @grip = :brush(at, false)
