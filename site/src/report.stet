@@ -32,6 +32,9 @@ pub fn Report.of(world: World) -> Report {
   // Each is the true share, to the nearest whole percent.
   claim 2 * (result.percent_in_pot * supply - world.engraver.plate.pot * 100).abs() <= supply
 
+  // The page asks for a tap just when the plate is waiting for one.
+  claim (result.stage == :bare) == world.is_waiting_for_tap()
+
   // A half is rounded up for the plate, and down for the pot.
   Report {
     subject: world.subject,

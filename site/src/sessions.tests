@@ -4,6 +4,7 @@ import shading { Vec2, direction, vec2 }
 import ./lay { Pattern }
 import ./oval
 import ./relief { Relief }
+import ./report { Report }
 import ./subjects { Subject }
 import ./tools { Tool }
 import ./world { Settings, World }
@@ -124,7 +125,7 @@ test "whatever has been done to the clay, a tap anywhere in the oval starts a li
   }
 }
 
-test "the plate stays bare if it's waiting for a tap, and otherwise lines grow" (acts: [Act; 8]) {
+test "a waiting plate stays bare and asks for a tap, and otherwise lines grow" (acts: [Act; 8]) {
   set_time_limit(5m)
   var bench = World(), is_wiped = false, has_begun = true
   for act in acts {
@@ -137,6 +138,8 @@ test "the plate stays bare if it's waiting for a tap, and otherwise lines grow" 
       :undo if not is_wiped and bench.subject != :blank => has_begun = true
       else => {}
     }
+
+    expect (Report.of(bench).stage == :bare) == not has_begun
   }
 
   bench.handle(:release)

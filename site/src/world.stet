@@ -261,6 +261,8 @@ fn World.choose_pattern(edit self, pattern: Pattern) {
   if @start is :tapped(_) { @begin_at(first_tap) }
 }
 
+pub fn World.is_waiting_for_tap(self) -> Bool { @start is not :tapped(_) }
+
 pub fn World.can_undo(self) -> Bool { @history.can_undo() }
 
 fn World.remember_clay(edit self) { @history.record((@subject, @design.relief)) }
