@@ -228,6 +228,20 @@ test "a click in the margin leaves Undo grayed out, and a pattern leaves blank c
   expect tab.texts(css(".ledger span")) == ["100% in the pot", "0% on the plate"]
 }
 
+test "under a lamp that's overhead, the page asks for one tap and no more" {
+  set_time_limit(20m)
+  tab = open_bench()
+  tab.type("Subject", "Blank clay")
+  drag(tab, (135, 175), (480, 380))
+  tab.click("Engrave")
+  wait(1s)
+  expect tab.is_visible("The plate is bare. Choose Engrave, and tap it.")
+  hold_at(tab, 450, 760, 100ms)
+  wait(36s)
+  expect tab.is_visible("The print is finished")
+  expect tab.texts(css(".ledger span")) == ["100% in the pot", "0% on the plate"]
+}
+
 // The loupe draws the border 8 units wide, with bare clay on its inner side.
 fn loupe_shows_border_at(tab: BrowserTab, x: F64, y: F64) -> Bool {
   point_at(tab, x, y)

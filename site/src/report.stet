@@ -41,7 +41,7 @@ pub fn Report.of(world: World) -> Report {
     pattern: world.design.pattern,
     lamp: world.lamp_in_sight(),
     can_undo: world.can_undo(),
-    stage: stage_of(world.engraver),
+    stage: if world.is_waiting_for_tap() { :bare } else { stage_of(world.engraver) },
     lines_started: world.engraver.lines_started,
     percent_on_plate: (world.engraver.plate.ink() * 100 + supply / 2) / supply,
     percent_in_pot: (world.engraver.plate.pot * 100 + supply / 2 - 1) / supply,
@@ -49,7 +49,6 @@ pub fn Report.of(world: World) -> Report {
 }
 
 fn stage_of(engraver: Engraver) -> Stage {
-  if engraver.burins.is_empty() and engraver.plate.print_ink() == 0 { return :bare }
   if engraver.is_sketching() { return :sketching }
   if not engraver.is_at_rest() { return :engraving }
   if engraver.has_ink_to_spare() { :finished } else { :spent }
