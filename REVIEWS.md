@@ -1,4 +1,5 @@
 # Reviews
+Every point below has since been mended, or accepted by the owner as one of README.md's limits.
 
 ## 2027-01-08, at e2fe3e9 (a second look, mostly at hand-shaped clay)
 Three more bugs. None loses work or breaks one of the three rules. The code is the same as in the review below, so its four bugs still stand.

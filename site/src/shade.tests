@@ -9,6 +9,7 @@ import ./report { Report }
 import ./rules { fresh_needs }
 import ./short_ink { cuts_of, most_lines_missing, settle }
 import ./subjects { Subject }
+import ./tiles
 import ./tools { Tool }
 import ./world { Settings, World }
 
@@ -165,6 +166,35 @@ test "the four subjects have lines in all their shade, and the ink that they've 
 
   // Their lines still follow the clay.
   expect infill_cuts(bench) < cuts_of(bench).size / 1000
+}
+
+// These are the lamps under which the widths round the farthest.
+test "a pale print is within 1.2% of the pot of what it wants" {
+  set_time_limit(5m)
+  var bench = blank_clay()
+  hold(edit bench, :lamp, vec2(480, each(F32(337), F32(320), F32(296), F32(184))), 0)
+  engrave_from(edit bench, vec2(450, 760))
+  wanted = fresh_needs(bench.design).sum(ink => Int(ink))
+  expect (bench.engraver.plate.ink() - wanted).abs() <= 36_000
+}
+
+test "with Border on, a print whose shade is all round the rim only falls short beside the border" {
+  set_time_limit(5m)
+  var bench = blank_clay()
+  bench.set(Settings { brush_radius: each(60, 120), has_border: true })
+  hold(edit bench, :lamp, oval.center, 0)
+  for k in 0..100 {
+    hold(edit bench, :darken, oval.center + direction(F32(k) * 0.0628) * oval.radii, 40)
+  }
+
+  engrave_from(edit bench, vec2(450, 760))
+  expect bare_shade(bench).first() is none
+  inner = List
+    .filled_by(1600, tile => tile)
+    .filter(tile => oval.distance(place_of(tiles.corner_of(tile)) + 12) < -24)
+  wanted = inner.sum(tile => Int(bench.design.ink_wanted(tile)))
+  ink = inner.sum(tile => Int(bench.engraver.plate.tiles[tile].ink))
+  expect wanted > 300_000 and (ink - wanted).abs() <= wanted / 20
 }
 
 // Places run from 0 to 255 round the oval, and then from its center to its rim.
