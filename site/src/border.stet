@@ -65,6 +65,7 @@ pub proof fn ink_stays_inside(made: Cut, end: Point, dx: Int, dy: Int) {
 proof fn bound_on_square(a: Int, b: Int, weight: Int) {
   claim weight * (a + b) * (a + b) <= (weight + 1) * (a * a + weight * b * b)
 
+  // This square is the difference between the two sides.
   prove (a - weight * b) * (a - weight * b) >= 0
 }
 
