@@ -1,7 +1,7 @@
 import test_tabs { BrowserTab, css, open_blank_tab, open_tab, wait }
 import ./looking {
   brightness_at, count_along, darkest_near, drag, finger_down_at, finger_move_to, hold_at, is_wet,
-  lettering_covers_lamp, look, open_bench, point_at, warmth_at,
+  lettering_covers_lamp, look, open_page, point_at, warmth_at,
 }
 
 with test_tabs
@@ -15,13 +15,13 @@ test "a browser with no GPU is told what it needs" {
 
 test "the clay is lit from the upper left" {
   set_time_limit(20m)
-  tab = open_bench()
+  tab = open_page()
   expect brightness_at(tab, 320, 290) > brightness_at(tab, 575, 600) + 40
 }
 
 test "lines appear, and are heavier in the shade than in the light" {
   set_time_limit(20m)
-  tab = open_bench()
+  tab = open_page()
   expect darkest_near(tab, 575, 600) > 115
   tab.click("Engrave")  // Any touch ends the tour.
   wait(36s)
@@ -33,7 +33,7 @@ test "lines appear, and are heavier in the shade than in the light" {
 
 test "a hill rises under the pointer, and its shade changes sides with the lamp" {
   set_time_limit(20m)
-  tab = open_bench()
+  tab = open_page()
   tab.click("Wipe")
   hold_at(tab, 770, 620, 1500ms)
   look(tab)
@@ -49,7 +49,7 @@ test "a hill rises under the pointer, and its shade changes sides with the lamp"
 
 test "the note has its border, its frame and a model of the clay, on a wide screen or a tall one" {
   set_time_limit(20m)
-  tab = open_bench()
+  tab = open_page()
   expect darkest_near(tab, 0, -32) < 110 and brightness_at(tab, 0, -45) > 220
   expect darkest_near(tab, 480, -16) < 110
   expect brightness_at(tab, -200, 430) > brightness_at(tab, -133, 512) + 60
@@ -63,7 +63,7 @@ test "the note has its border, its frame and a model of the clay, on a wide scre
 
 test "the lamp is drawn where it's dragged, and the brush's ring is round the pointer" {
   set_time_limit(20m)
-  tab = open_bench()
+  tab = open_page()
   expect warmth_at(tab, 146, 186) > 150 and warmth_at(tab, 1011, 811) < 60
 
   point_at(tab, 135, 175)
@@ -79,7 +79,7 @@ test "the lamp is drawn where it's dragged, and the brush's ring is round the po
 
 test "no lettering covers the lamp on the title, the line number or the percentages" {
   set_time_limit(20m)
-  tab = open_bench()
+  tab = open_page()
   var lamp = (135.0, 175.0)
   for (x, y) in [(-150.0, 150.0), (1095.0, 100.0), (1000.0, 790.0), (135.0, 175.0)] {
     drag(tab, lamp, (x, y))
@@ -92,7 +92,7 @@ test "no lettering covers the lamp on the title, the line number or the percenta
 // The loupe follows the pointer, so it's over the lamp whenever she goes to pick that up.
 test "the lamp is in plain sight all over a wide note or a tall one, even with the loupe" {
   set_time_limit(20m)
-  tab = open_bench()
+  tab = open_page()
   (left, top, width, height) = each((-420.0, -50.0, 1800.0, 1060.0), (0.0, -170.0, 960.0, 1500.0))
   if height > width { tab.resize(500, 900) }
   tab.click("Loupe")
@@ -113,7 +113,7 @@ test "the lamp is in plain sight all over a wide note or a tall one, even with t
 
 test "the pot goes down as far as the allowance, and is full again when the plate is wiped" {
   set_time_limit(20m)
-  tab = open_bench()
+  tab = open_page()
   expect tab.is_visible("A few telling strokes")
   tab.type("Ink to spend", "20")
   wait(16s)
@@ -131,7 +131,7 @@ test "the pot goes down as far as the allowance, and is full again when the plat
 
 test "the loupe shows her eye four times as far from its center" {
   set_time_limit(20m)
-  tab = open_bench()
+  tab = open_page()
   tab.click("Wipe")
   tab.click("Loupe")
   expect brightness_at(tab, 312, 444) > 200
@@ -144,7 +144,7 @@ test "the loupe shows her eye four times as far from its center" {
 
 test "a tap starts a wet line, with a glint at its tip and seeds beside it" {
   set_time_limit(20m)
-  tab = open_bench(1500, 950)
+  tab = open_page(1500, 950)
   tab.type("Subject", "Blank clay")
   tab.click("Lamp")
   hold_at(tab, -300, 480, 100ms)
@@ -164,7 +164,7 @@ test "a tap starts a wet line, with a glint at its tip and seeds beside it" {
 
 test "in deep shade, a second layer crosses the paper between the main lines" {
   set_time_limit(20m)
-  tab = open_bench()
+  tab = open_page()
   tab.type("Subject", "Blank clay")
   tab.click("Darken")
   hold_at(tab, 479, 478, 2s)
@@ -181,7 +181,7 @@ test "in deep shade, a second layer crosses the paper between the main lines" {
 
 test "the print is still there after the GPU has been lost" {
   set_time_limit(20m)
-  tab = open_bench()
+  tab = open_page()
   tab.type("Ink to spend", "3")
   wait(8s)
   look(tab)
@@ -200,7 +200,7 @@ test "the print is still there after the GPU has been lost" {
 
 test "the controls choose a subject and a pattern, and undo" {
   set_time_limit(20m)
-  tab = open_bench()
+  tab = open_page()
   expect tab.is_disabled("Undo")
   tab.type("Subject", "Moonlit hills")
   tab.type("Pattern", "Rings")
@@ -215,7 +215,7 @@ test "the controls choose a subject and a pattern, and undo" {
 
 test "a click in the margin leaves Undo grayed out, and a pattern leaves blank clay bare" {
   set_time_limit(20m)
-  tab = open_bench()
+  tab = open_page()
   hold_at(tab, -300, 800, 200ms)
   wait(200ms)
   expect tab.is_disabled("Undo")
@@ -230,7 +230,7 @@ test "a click in the margin leaves Undo grayed out, and a pattern leaves blank c
 
 test "under a lamp that's overhead, the page asks for one tap and no more" {
   set_time_limit(20m)
-  tab = open_bench()
+  tab = open_page()
   tab.type("Subject", "Blank clay")
   drag(tab, (135, 175), (480, 380))
   tab.click("Engrave")
@@ -251,7 +251,7 @@ fn loupe_shows_border_at(tab: BrowserTab, x: F64, y: F64) -> Bool {
 
 test "Border rules a line round blank clay, which the loupe shows, and the plate goes on waiting" {
   set_time_limit(20m)
-  tab = open_bench()
+  tab = open_page()
   tab.type("Subject", "Blank clay")
   tab.click("Loupe")
   expect not tab.is_checked("Border") and not loupe_shows_border_at(tab, 480, 17)
@@ -292,7 +292,7 @@ test "Border can be reached by pointer and keyboard, in a wide window and a narr
 }
 
 fn open_blank_clay() -> BrowserTab {
-  tab = open_bench()
+  tab = open_page()
   tab.type("Subject", "Blank clay")
   tab.click("Darken")
   tab

@@ -18,155 +18,155 @@ import ./subjects { Subject }
 import ./work { Work }
 import ./world { Settings, World, has_line_along }
 
-pub fn turn_border(edit bench: World, has_border: Bool) {
-  bench.set(Settings { ..bench.settings, has_border })
+pub fn turn_border(edit world: World, has_border: Bool) {
+  world.set(Settings { ..world.settings, has_border })
 }
 
-fn spend(edit bench: World, ink_percent: Int) {
-  bench.set(Settings { ..bench.settings, ink_percent })
+fn spend(edit world: World, ink_percent: Int) {
+  world.set(Settings { ..world.settings, ink_percent })
 }
 
-pub fn check_border(bench: World) {
-  check_ring(cuts_of(bench).filter(made => made.line.number < 0))
+pub fn check_border(world: World) {
+  check_ring(cuts_of(world).filter(made => made.line.number < 0))
 }
 
-fn check_switch(bench: World) {
-  if bench.settings.has_border {
-    check_border(bench)
-    expect Layer.all.all(layer => strays(bench, layer) == 0)
+fn check_switch(world: World) {
+  if world.settings.has_border {
+    check_border(world)
+    expect Layer.all.all(layer => strays(world, layer) == 0)
   } else {
-    expect cuts_of(bench).size == print_of(bench).size
+    expect cuts_of(world).size == print_of(world).size
   }
 }
 
 // Expects the border to be all that's on a plate that's waiting for a tap.
-pub fn check_only_border(bench: World) {
-  check_ring(cuts_of(bench))
-  report = Report.of(bench)
+pub fn check_only_border(world: World) {
+  check_ring(cuts_of(world))
+  report = Report.of(world)
   expect (report.percent_on_plate, report.percent_in_pot, report.stage) == (2, 98, :bare)
-  expect bench.engraver.seedbed.waiting.is_empty() and report.lines_started == 0
+  expect world.engraver.seedbed.waiting.is_empty() and report.lines_started == 0
 }
 
 test "blank clay gets its border and goes on waiting, and has none once it's turned off" {
-  var bench = after_steps(0)
-  bench.handle(:choose_subject(:blank))
-  turn_border(edit bench, true)
-  run_for(edit bench, 180)
-  check_only_border(bench)
-  run_for(edit bench, 600)
-  check_only_border(bench)
+  var world = after_steps(0)
+  world.handle(:choose_subject(:blank))
+  turn_border(edit world, true)
+  run_for(edit world, 180)
+  check_only_border(world)
+  run_for(edit world, 600)
+  check_only_border(world)
 
-  turn_border(edit bench, false)
-  run_for(edit bench, 600)
-  expect cuts_of(bench).is_empty() and Report.of(bench).stage == :bare
+  turn_border(edit world, false)
+  run_for(edit world, 600)
+  expect cuts_of(world).is_empty() and Report.of(world).stage == :bare
 }
 
 test "no brush, lamp, pattern or undo moves the border of a wiped plate, or starts a print" {
-  var bench = after_steps(0)
-  bench.handle(:wipe)
-  turn_border(edit bench, true)
-  expect not bench.can_undo()
+  var world = after_steps(0)
+  world.handle(:wipe)
+  turn_border(edit world, true)
+  expect not world.can_undo()
   for change in 0..5 {
     match change {
-      0 => hold(edit bench, :raise, vec2(83, 480), 60)
-      1 => hold(edit bench, :darken, vec2(480, 17), 60)
-      2 => hold(edit bench, :lamp, vec2(825, 175), 1)
-      3 => bench.handle(:choose_pattern(:rings))
-      else => bench.handle(:undo)
+      0 => hold(edit world, :raise, vec2(83, 480), 60)
+      1 => hold(edit world, :darken, vec2(480, 17), 60)
+      2 => hold(edit world, :lamp, vec2(825, 175), 1)
+      3 => world.handle(:choose_pattern(:rings))
+      else => world.handle(:undo)
     }
 
-    settle(edit bench)
-    check_only_border(bench)
+    settle(edit world)
+    check_only_border(world)
   }
 }
 
 test "the border is whole on 3% of the ink, and is still there after a wipe" {
-  var bench = after_steps(0)
-  bench.handle(:wipe)
-  spend(edit bench, 3)
-  turn_border(edit bench, true)
+  var world = after_steps(0)
+  world.handle(:wipe)
+  spend(edit world, 3)
+  turn_border(edit world, true)
   for _ in 0..2 {
-    run_for(edit bench, 180)
-    check_only_border(bench)
-    bench.handle(:wipe)
+    run_for(edit world, 180)
+    check_only_border(world)
+    world.handle(:wipe)
   }
 }
 
 test "turning it on ends the tour, and neither starts the print again nor is an Undo step" {
   set_time_limit(5m)
-  var bench = World()
-  run_for(edit bench, 600)
-  inner = cuts_of(bench).filter(made => oval.distance(oval.place_of(made.from)) < -10)
-  turn_border(edit bench, true)
-  check_border(bench)
-  expect inner.all(made => bench.engraver.plate.has(made)) and not bench.can_undo()
-  run_for(edit bench, 3500)
-  expect bench.subject == :portrait and Report.of(bench).stage == :finished
-  expect most_lines_missing(bench) == 0 and has_full_darkness(bench)
+  var world = World()
+  run_for(edit world, 600)
+  inner = cuts_of(world).filter(made => oval.distance(oval.place_of(made.from)) < -10)
+  turn_border(edit world, true)
+  check_border(world)
+  expect inner.all(made => world.engraver.plate.has(made)) and not world.can_undo()
+  run_for(edit world, 3500)
+  expect world.subject == :portrait and Report.of(world).stage == :finished
+  expect most_lines_missing(world) == 0 and has_full_darkness(world)
 }
 
 // The portrait wants 84%, so it's whole from 51%.
 test "a print that has spent its ink pays for the border at once, and is then as whole as it was" {
   set_time_limit(5m)
   (before, percent) = each((3, 3), (20, 20), (50, 50), (51, 51), (84, 84), (100, 60), (100, 3))
-  var bench = after_steps(0)
-  spend(edit bench, before)
-  settle(edit bench)
-  spend(edit bench, percent)
-  turn_border(edit bench, true)
-  check_border(bench)
-  expect bench.engraver.plate.ink() <= percent * 30_000
+  var world = after_steps(0)
+  spend(edit world, before)
+  settle(edit world)
+  spend(edit world, percent)
+  turn_border(edit world, true)
+  check_border(world)
+  expect world.engraver.plate.ink() <= percent * 30_000
 
-  settle(edit bench)
-  check_border(bench)
-  check_short_ink(bench)
-  expect (most_lines_missing(bench) == 0) == (percent >= 51)
-  expect bench.engraver.plate.ink() >= percent * 30_000 * 97 / 100
+  settle(edit world)
+  check_border(world)
+  check_short_ink(world)
+  expect (most_lines_missing(world) == 0) == (percent >= 51)
+  expect world.engraver.plate.ink() >= percent * 30_000 * 97 / 100
 }
 
 test "a print that wants more than the whole pot is finer, and its border isn't" {
   set_time_limit(5m)
-  var bench = after_steps(0)
-  drag_lamp(edit bench, vec2(-400, 0))
-  if each(false, true) { settle(edit bench) }
-  turn_border(edit bench, true)
-  settle(edit bench)
-  check_border(bench)
-  check_short_ink(bench)
-  expect not has_full_darkness(bench)
+  var world = after_steps(0)
+  drag_lamp(edit world, vec2(-400, 0))
+  if each(false, true) { settle(edit world) }
+  turn_border(edit world, true)
+  settle(edit world)
+  check_border(world)
+  check_short_ink(world)
+  expect not has_full_darkness(world)
 }
 
 // On 3%, the border takes more than half of the allowance.
 test "a print of hairlines is whole inside its border, on the smallest allowances" {
   set_time_limit(5m)
   (percent, lamp_y) = each((3, 310), (3, 322), (3, 400), (4, 300), (6, 280))
-  var bench = after_steps(0)
-  bench.handle(:choose_subject(:blank))
-  drag_lamp(edit bench, vec2(480, F32(lamp_y)))
-  bench.set(Settings { ink_percent: percent, has_border: true })
-  hold(edit bench, :engrave, oval.center + vec2(0, 100), 1)
-  settle(edit bench)
-  check_border(bench)
-  check_short_ink(bench)
-  expect most_lines_missing(bench) == 0
+  var world = after_steps(0)
+  world.handle(:choose_subject(:blank))
+  drag_lamp(edit world, vec2(480, F32(lamp_y)))
+  world.set(Settings { ink_percent: percent, has_border: true })
+  hold(edit world, :engrave, oval.center + vec2(0, 100), 1)
+  settle(edit world)
+  check_border(world)
+  check_short_ink(world)
+  expect most_lines_missing(world) == 0
 }
 
 test "the border outranks a tap's line that wants more than the whole allowance" {
   set_time_limit(5m)
-  var bench = after_steps(0)
-  bench.handle(:choose_subject(:blank))
-  bench.handle(:choose_pattern(:rings))
-  bench.set(Settings { brush_radius: 200, ink_percent: 3, has_border: each(false, true) })
+  var world = after_steps(0)
+  world.handle(:choose_subject(:blank))
+  world.handle(:choose_pattern(:rings))
+  world.set(Settings { brush_radius: 200, ink_percent: 3, has_border: each(false, true) })
   for k in 0..24 {
-    hold(edit bench, :darken, oval.center + direction(F32(k) * 0.262) * 380, 40)
+    hold(edit world, :darken, oval.center + direction(F32(k) * 0.262) * 380, 40)
   }
 
-  hold(edit bench, :engrave, oval.center + vec2(0, 380), 1)
-  settle(edit bench)
-  turn_border(edit bench, true)
-  settle(edit bench)
-  check_border(bench)
-  expect not bench.engraver.has_ink_to_spare() and has_full_darkness(bench)
+  hold(edit world, :engrave, oval.center + vec2(0, 380), 1)
+  settle(edit world)
+  turn_border(edit world, true)
+  settle(edit world)
+  check_border(world)
+  expect not world.engraver.has_ink_to_spare() and has_full_darkness(world)
 }
 
 test "a tap on the border leaves it whole, and starts a line close by" (
@@ -174,22 +174,22 @@ test "a tap on the border leaves it whole, and starts a line close by" (
   pattern: Pattern,
 ) {
   set_time_limit(5m)
-  var bench = after_steps(0)
-  bench.handle(:wipe)
-  bench.handle(:choose_pattern(pattern))
-  turn_border(edit bench, true)
-  hold(edit bench, :lamp, vec2(-100, 0), 1)
+  var world = after_steps(0)
+  world.handle(:wipe)
+  world.handle(:choose_pattern(pattern))
+  turn_border(edit world, true)
+  hold(edit world, :lamp, vec2(-100, 0), 1)
   at = oval.center + direction(F32(turn) / 256 * 6.2832) * vec2(397, 463)
-  hold(edit bench, :engrave, at, 0)
-  expect bench.engraver.burins.any(tip => (oval.place_of(tip.at) - at).length() < 15)
-  run_for(edit bench, 60)
-  check_border(bench)
+  hold(edit world, :engrave, at, 0)
+  expect world.engraver.burins.any(tip => (oval.place_of(tip.at) - at).length() < 15)
+  run_for(edit world, 60)
+  check_border(world)
 }
 
 // How many of a layer's outlines in the saved picture reach over a quarter of a unit beyond the
 // border's outer edge.
-fn strays(bench: World, layer: Layer) -> Int {
-  shapes_in(groups_of(cuts_of(bench)), layer)
+fn strays(world: World, layer: Layer) -> Int {
+  shapes_in(groups_of(cuts_of(world)), layer)
     .count(shape => shape.any(((x, y)) => distance_outside(x, y) > 1.25))
 }
 
@@ -200,14 +200,14 @@ test "no ink lies outside the border, whether it's ruled before the print or aft
     (Subject.portrait, Pattern.ruled, true),
     (Subject.fruit, Pattern.rings, false),
   )
-  var bench = after_steps(0)
-  turn_border(edit bench, is_ruled_first)
-  bench.handle(:choose_pattern(pattern))
-  bench.handle(:choose_subject(subject))
-  settle(edit bench)
-  turn_border(edit bench, true)
-  settle(edit bench)
-  expect (strays(bench, :main), strays(bench, :crossing)) == (0, 0)
+  var world = after_steps(0)
+  turn_border(edit world, is_ruled_first)
+  world.handle(:choose_pattern(pattern))
+  world.handle(:choose_subject(subject))
+  settle(edit world)
+  turn_border(edit world, true)
+  settle(edit world)
+  expect (strays(world, :main), strays(world, :crossing)) == (0, 0)
 }
 
 // Before lines stopped at the border, the crossing ones ran on to the rim.
@@ -225,47 +225,47 @@ fn as_saved_with_whiskers(plain: World) -> Work {
 }
 
 // The cuts are too many to print when a test fails.
-fn has_cuts_of(bench: World, work: Work) -> Bool {
-  bench.work().progress.cuts == work.progress.cuts
+fn has_cuts_of(world: World, work: Work) -> Bool {
+  world.work().progress.cuts == work.progress.cuts
 }
 
 test "an older file keeps its stray ends and stays at rest, until Border is turned off and on" {
   set_time_limit(5m)
-  var plain = after_steps(0), bench = after_steps(0)
+  var plain = after_steps(0), world = after_steps(0)
   settle(edit plain)
   work = as_saved_with_whiskers(plain)
-  expect bench.open(work_in(file_of(work))) and bench.engraver.is_at_rest()
-  run_for(edit bench, 600)
-  expect has_cuts_of(bench, work) and bench.settings.has_border and strays(bench, :crossing) > 50
+  expect world.open(work_in(file_of(work))) and world.engraver.is_at_rest()
+  run_for(edit world, 600)
+  expect has_cuts_of(world, work) and world.settings.has_border and strays(world, :crossing) > 50
 
-  turn_border(edit bench, false)
-  run_for(edit bench, each(0, 600))
-  turn_border(edit bench, true)
-  settle(edit bench)
-  check_switch(bench)
+  turn_border(edit world, false)
+  run_for(edit world, each(0, 600))
+  turn_border(edit world, true)
+  settle(edit world)
+  check_switch(world)
 }
 
 test "both layers run up to the border, and on to the rim once it's turned off" {
   set_time_limit(5m)
-  var plain = after_steps(0), bench = after_steps(0)
+  var plain = after_steps(0), world = after_steps(0)
   settle(edit plain)
-  turn_border(edit bench, true)
-  settle(edit bench)
-  check_shade(bench)
+  turn_border(edit world, true)
+  settle(edit world)
+  check_shade(world)
   expect print_of(plain).count(made => {
-    -20 < oval.distance(oval.place_of(made.from)) < -10 and not has_line_along(bench, made)
+    -20 < oval.distance(oval.place_of(made.from)) < -10 and not has_line_along(world, made)
   }) < 10
 
-  turn_border(edit bench, false)
-  settle(edit bench)
-  expect Report.of(bench).percent_on_plate == 84
+  turn_border(edit world, false)
+  settle(edit world)
+  expect Report.of(world).percent_on_plate == 84
   for layer in Layer.all {
-    expect cuts_at_rim(bench, layer) > cuts_at_rim(plain, layer) * 9 / 10
+    expect cuts_at_rim(world, layer) > cuts_at_rim(plain, layer) * 9 / 10
   }
 }
 
-fn cuts_at_rim(bench: World, layer: Layer) -> Int {
-  cuts_of(bench).count(made => {
+fn cuts_at_rim(world: World, layer: Layer) -> Int {
+  cuts_of(world).count(made => {
     middle = oval.place_of(made.from).mix(oval.place_of(made.to), 0.5)
     made.line.layer == layer and oval.distance(middle) > -7
   })
@@ -285,45 +285,45 @@ test "once it's turned off, a print comes to rest nearly as it would have withou
   spend(edit plain, percent)
   plain.handle(:choose_pattern(pattern))
   plain.handle(:choose_subject(subject))
-  var bench = copy plain
+  var world = copy plain
   settle(edit plain)
-  run_for(edit bench, each(0, 600, 2400))
+  run_for(edit world, each(0, 600, 2400))
   for has_border in [true, false] {
-    turn_border(edit bench, has_border)
-    settle(edit bench)
+    turn_border(edit world, has_border)
+    settle(edit world)
   }
 
   (cuts, ink) = (cuts_of(plain), plain.engraver.plate.ink())
-  expect cuts.count(made => not has_line_along(bench, made)) < cuts.size / 400
-  expect (bench.engraver.plate.ink() - ink).abs() < ink / 500
-  expect Layer.all.all(layer => cuts_at_rim(bench, layer) > cuts_at_rim(plain, layer) * 9 / 10)
-  check_short_ink(bench)
+  expect cuts.count(made => not has_line_along(world, made)) < cuts.size / 400
+  expect (world.engraver.plate.ink() - ink).abs() < ink / 500
+  expect Layer.all.all(layer => cuts_at_rim(world, layer) > cuts_at_rim(plain, layer) * 9 / 10)
+  check_short_ink(world)
 }
 
 // One line here has a spent seed in the same tile as its end.
 test "if it's turned off while the print is growing, every line still reaches the rim" {
   set_time_limit(5m)
-  var bench = after_steps(0)
-  spend(edit bench, 69)
+  var world = after_steps(0)
+  spend(edit world, 69)
   for has_border in [false, false, true] {
-    turn_border(edit bench, has_border)
-    for _ in 0..54 { bench.step(4) }
+    turn_border(edit world, has_border)
+    for _ in 0..54 { world.step(4) }
   }
 
-  turn_border(edit bench, false)
-  settle(edit bench)
-  expect most_lines_missing(bench) == 0
+  turn_border(edit world, false)
+  settle(edit world)
+  expect most_lines_missing(world) == 0
 }
 
 test "at 45% the ground is evenly lined, with the border and after it" {
   set_time_limit(5m)
-  var bench = after_steps(0)
-  spend(edit bench, 45)
+  var world = after_steps(0)
+  spend(edit world, 45)
   for has_border in [true, false] {
-    turn_border(edit bench, has_border)
-    settle(edit bench)
-    expect 1 <= most_lines_missing(bench) <= 3 and not bench.engraver.has_ink_to_spare()
-    check_short_ink(bench)
+    turn_border(edit world, has_border)
+    settle(edit world)
+    expect 1 <= most_lines_missing(world) <= 3 and not world.engraver.has_ink_to_spare()
+    check_short_ink(world)
   }
 }
 
@@ -333,19 +333,19 @@ test "whatever a person does, the border is whole and outermost, and the three r
   ends_with_border: Bool,
 ) {
   set_time_limit(5m)
-  var bench = after_steps(0)
-  spend(edit bench, min(3 + Int(percent), 100))
+  var world = after_steps(0)
+  spend(edit world, min(3 + Int(percent), 100))
   for (move, has_border) in moves {
-    turn_border(edit bench, has_border)
-    play(edit bench, move)
-    check_switch(bench)
+    turn_border(edit world, has_border)
+    play(edit world, move)
+    check_switch(world)
   }
 
-  turn_border(edit bench, ends_with_border)
-  settle(edit bench)
-  check_switch(bench)
-  cuts = cuts_of(bench)
+  turn_border(edit world, ends_with_border)
+  settle(edit world)
+  check_switch(world)
+  cuts = cuts_of(world)
   expect narrowest_gap(cuts) >= 33 and forks(cuts) == 0
-  expect cuts.sum(made => made.swell.from + made.swell.to) + bench.engraver.plate.pot == 3_000_000
-  if not print_of(bench).is_empty() { check_short_ink(bench) }
+  expect cuts.sum(made => made.swell.from + made.swell.to) + world.engraver.plate.pot == 3_000_000
+  if not print_of(world).is_empty() { check_short_ink(world) }
 }

@@ -14,7 +14,7 @@ fn level_line(widths: [Width]) -> List<Cut> {
   })
 }
 
-fn cuts_of(bench: World) -> List<Cut> { bench.engraver.plate.tiles.flat_map(tile => tile.cuts) }
+fn cuts_of(world: World) -> List<Cut> { world.engraver.plate.tiles.flat_map(tile => tile.cuts) }
 
 test "a bare plate has two empty groups" {
   expect groups_of([]) == `<g id="main" fill="#0f2420"></g><g id="crossing" fill="#0f2420"></g>`
@@ -99,14 +99,14 @@ test "even a single stub shows the area of its ink, also at the rim" (widths: Wi
 
 test "the finished portrait has the ticket's areas, in under 1,500 outlines" {
   set_time_limit(5m)
-  var bench = World()
-  while not bench.engraver.is_at_rest() and bench.now < 4000 { bench.step() }
-  svg = groups_of(cuts_of(bench))
+  var world = World()
+  while not world.engraver.is_at_rest() and world.now < 4000 { world.step() }
+  svg = groups_of(cuts_of(world))
   (main, crossing) = (shapes_in(svg, :main), shapes_in(svg, :crossing))
   expect main.size + crossing.size < 1500
   expect (area_of(main) / 220_900 - 1).abs() < 0.03
     and (area_of(crossing) / 43_700 - 1).abs() < 0.03
-  check_picture(svg, cuts_of(bench))
+  check_picture(svg, cuts_of(world))
 }
 
 // How far a place is from the middle of a cut, and how far along the cut it is.
@@ -133,15 +133,15 @@ fn distance_from_ink(cuts: [Cut], x: F64, y: F64) -> F64 {
 
 test "all over the face, the picture has ink just where the loupe does" {
   set_time_limit(5m)
-  var bench = World()
-  while not bench.engraver.is_at_rest() and bench.now < 4000 { bench.step() }
-  svg = groups_of(cuts_of(bench))
+  var world = World()
+  while not world.engraver.is_at_rest() and world.now < 4000 { world.step() }
+  svg = groups_of(cuts_of(world))
   for layer in Layer.all {
     shapes = shapes_in(svg, layer)
     var inked = 0
     for row in 0..20 {
       y = 250 + F64(row) * 23.7
-      cuts = cuts_of(bench)
+      cuts = cuts_of(world)
         .filter(made => made.line.layer == layer and (F64(made.from.y) / 16 - y).abs() < 8)
       near = shapes.filter(shape => shape.any(corner => (corner.1 - y).abs() < 4))
       for column in 0..100 {
@@ -164,9 +164,9 @@ test "whatever a person does, the picture has the area of ink that the plate has
   frames: Frames,
 ) {
   set_time_limit(5m)
-  var bench = World()
-  for _ in 0..frames { bench.step(4) }
-  check_picture(groups_of(cuts_of(bench)), cuts_of(bench))
-  play(edit bench, move)
-  check_picture(groups_of(cuts_of(bench)), cuts_of(bench))
+  var world = World()
+  for _ in 0..frames { world.step(4) }
+  check_picture(groups_of(cuts_of(world)), cuts_of(world))
+  play(edit world, move)
+  check_picture(groups_of(cuts_of(world)), cuts_of(world))
 }

@@ -1,7 +1,7 @@
 // Changes the window's shape, so that the lamp's place is off the note.
 import shading { Vec2, vec2 }
 import test_tabs { BrowserTab, wait }
-import ./looking { drag, has_hole_at, hold_at, hole_in_lettering, look, open_bench, warmth_at }
+import ./looking { drag, has_hole_at, hold_at, hole_in_lettering, look, open_page, warmth_at }
 import ./print_file { work_in }
 import ./saving { choose, save, saves_as }
 import ./tools { Tool }
@@ -21,7 +21,7 @@ fn saved_lamp(tab: BrowserTab) -> Vec2 { work_in(save(tab))?.lamp else panic("it
 
 test "a lamp that's left of the tall note shows at its edge, and nothing changes till it's picked up" {
   set_time_limit(20m)
-  tab = open_bench(1000, 700)
+  tab = open_page(1000, 700)
   drag(tab, (135, 175), (-300, 300))
   wait(42s)
   expect tab.is_visible("The print is finished")
@@ -45,7 +45,7 @@ test "a lamp that's left of the tall note shows at its edge, and nothing changes
 
 test "a lamp that's below the wide note shows at its bottom edge, and the light is as it was" {
   set_time_limit(20m)
-  tab = open_bench(390, 800)
+  tab = open_page(390, 800)
   drag(tab, (135, 175), (480, 1250))
   before = saved_lamp(tab)
   tab.resize(1000, 700)
@@ -62,7 +62,7 @@ test "wherever the lamp was left, it's in sight on the other note, and any tool 
   set_time_limit(20m)
   ((first, (x0, y0, x1, y1)), (second, (left, top, right, bottom))) =
     each((wide, tall), (tall, wide))
-  tab = open_bench()
+  tab = open_page()
   tab.click("Wipe")
   for k, (across, down) in [(0, 0), (1, 0), (2, 0), (2, 1), (2, 2), (1, 2), (0, 2), (0, 1)] {
     tab.resize(first.0, first.1)

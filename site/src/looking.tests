@@ -2,7 +2,7 @@
 import test_tabs { BoundingBox, BrowserTab, css, open_blank_tab, wait }
 
 // Drawing is slow in a test, so it's off until `look` asks for a picture.
-pub fn open_bench(width: Int = 1100, height: Int = 720) -> BrowserTab {
+pub fn open_page(width: Int = 1100, height: Int = 720) -> BrowserTab {
   tab = open_blank_tab()
   tab.add_gpu()
   tab.resize(width, height)

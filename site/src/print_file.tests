@@ -22,14 +22,14 @@ test "the finished portrait's file has only its lines in the picture, and is und
     (Pattern.waves, 51, vec2(135, 175)),
     (Pattern.rings, 74, vec2(-400, 0)),
   )
-  var bench = World()
-  bench.set(Settings { ink_percent: percent })
-  drag_lamp(edit bench, lamp)
-  bench.handle(:choose_pattern(pattern))
-  settle(edit bench)
-  svg = file_of(bench.save()).utf8() else panic("it isn't text")
+  var world = World()
+  world.set(Settings { ink_percent: percent })
+  drag_lamp(edit world, lamp)
+  world.handle(:choose_pattern(pattern))
+  settle(edit world)
+  svg = file_of(world.save()).utf8() else panic("it isn't text")
   expect svg.size < 8_000_000
-  check_picture(svg, cuts_of(bench))
+  check_picture(svg, cuts_of(world))
 
   tags =
     svg.split('<').list().map(tag => tag.cut('>').0).filter(tag => not tag.starts_with("path d="))
@@ -47,33 +47,33 @@ test "with Border off, a finished print's file is byte for byte what was recorde
     (70, 6_229_096, 2_391_041_381),
     (20, 2_020_081, 3_100_397_530),
   )
-  var bench = after_steps(0)
-  bench.set(Settings { ink_percent: percent })
-  settle(edit bench)
-  file = file_of(bench.save())
+  var world = after_steps(0)
+  world.set(Settings { ink_percent: percent })
+  settle(edit world)
+  file = file_of(world.save())
   expect (file.size, Int(crc.crc32(0, file))) == (size, checksum)
 }
 
 test "every subject's clay reads back bit for bit, and opens" {
   for subject in Subject.all {
-    var bench = World()
-    bench.handle(:choose_subject(subject))
-    file = file_of(bench.save())
-    expect bench.open(work_in(file))
-    expect bench.design.relief.cells.map(clay => (clay.height.bits(), clay.stain.bits()))
+    var world = World()
+    world.handle(:choose_subject(subject))
+    file = file_of(world.save())
+    expect world.open(work_in(file))
+    expect world.design.relief.cells.map(clay => (clay.height.bits(), clay.stain.bits()))
       == subject.sculpt().cells.map(clay => (clay.height.bits(), clay.stain.bits()))
   }
 }
 
 // The world is too large to print when a test fails.
 fn is_refused(file: [u8]) -> Bool {
-  var bench = after_steps(60)
-  bench.handle(:press(vec2(480, 480)))
-  bench.handle(:undo)
-  before = copy bench
-  not bench.open(work_in(file))
-    and file_of(bench.work()) == file_of(before.work())
-    and not bench.can_undo()
+  var world = after_steps(60)
+  world.handle(:press(vec2(480, 480)))
+  world.handle(:undo)
+  before = copy world
+  not world.open(work_in(file))
+    and file_of(world.work()) == file_of(before.work())
+    and not world.can_undo()
 }
 
 test "other files are refused, and so is one that's cut short or edited anywhere" {
@@ -188,9 +188,9 @@ test "a file whose work breaks a rule is refused" {
 type BorderForgery = broken | thinner | moved | stray_cut | burin_on_it
 
 test "a file whose border isn't just as the page rules it is refused" {
-  var bench = after_steps(0)
-  turn_border(edit bench, true)
-  var forged = bench.work()
+  var world = after_steps(0)
+  turn_border(edit world, true)
+  var forged = world.work()
   expect not is_refused(file_of(forged))
 
   made = border.cut_at(100)
@@ -216,20 +216,20 @@ test "whatever bytes of the work are changed, the file is refused or the rules s
   changes: [(u16, Bool, u8); 2],
 ) {
   set_time_limit(5m)
-  var encoded = bytes.encode(after_steps(100).work()), bench = after_steps(0)
+  var encoded = bytes.encode(after_steps(100).work()), world = after_steps(0)
   for (place, is_from_end, byte) in changes {
     encoded[if is_from_end { encoded.size - 1 - place } else { Int(place) }] = byte
   }
 
-  if not bench.open(work_in(file_holding("", encoded))) {
-    expect cuts_of(bench).is_empty() and not bench.can_undo()
+  if not world.open(work_in(file_holding("", encoded))) {
+    expect cuts_of(world).is_empty() and not world.can_undo()
     return
   }
 
-  _ = check_next_lines(bench)
-  run_for(edit bench, 120)
-  cuts = cuts_of(bench)
+  _ = check_next_lines(world)
+  run_for(edit world, 120)
+  cuts = cuts_of(world)
   expect narrowest_gap(cuts) >= 33 and forks(cuts) == 0
-  expect cuts.sum(made => made.swell.from + made.swell.to) + bench.engraver.plate.pot == 3_000_000
-  expect bench.engraver.plate.ink() <= bench.settings.ink_percent * 30_000
+  expect cuts.sum(made => made.swell.from + made.swell.to) + world.engraver.plate.pot == 3_000_000
+  expect world.engraver.plate.ink() <= world.settings.ink_percent * 30_000
 }

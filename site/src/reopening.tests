@@ -1,4 +1,4 @@
-// Saves the work at all sorts of moments, and opens it on another bench.
+// Saves the work at all sorts of moments, and opens it in another world.
 import shading { Vec2, vec2 }
 import ./bordering { check_border, check_only_border, turn_border }
 import ./oval
@@ -10,22 +10,22 @@ import ./subjects { Subject }
 import ./tools { Tool }
 import ./world { Settings, World }
 
-pub fn run_for(edit bench: World, steps: Int) {
-  for _ in 0..steps { bench.step() }
+pub fn run_for(edit world: World, steps: Int) {
+  for _ in 0..steps { world.step() }
 }
 
-pub fn hold(edit bench: World, tool: Tool, at: Vec2, steps: Int) {
-  bench.set(Settings { ..bench.settings, tool })
-  bench.handle(:press(at))
-  run_for(edit bench, steps)
-  bench.handle(:release)
+pub fn hold(edit world: World, tool: Tool, at: Vec2, steps: Int) {
+  world.set(Settings { ..world.settings, tool })
+  world.handle(:press(at))
+  run_for(edit world, steps)
+  world.handle(:release)
 }
 
 pub fn after_steps(steps: Int) -> World {
-  var bench = World()
-  _ = bench.save()
-  run_for(edit bench, steps)
-  bench
+  var world = World()
+  _ = world.save()
+  run_for(edit world, steps)
+  world
 }
 
 // These are too large to print when a test fails.
@@ -39,20 +39,20 @@ fn has_same_print(a: World, b: World) -> Bool {
     and cuts_of(a) == cuts_of(b)
 }
 
-fn has_clay_of(bench: World, subject: Subject) -> Bool { bench.design.relief == subject.sculpt() }
+fn has_clay_of(world: World, subject: Subject) -> Bool { world.design.relief == subject.sculpt() }
 
-fn open_on(edit bench: World, edit saved: World) {
-  expect bench.open(work_in(file_of(saved.save())))
-  expect has_same_print(bench, saved)
+fn open_on(edit world: World, edit saved: World) {
+  expect world.open(work_in(file_of(saved.save())))
+  expect has_same_print(world, saved)
 }
 
 fn reopened(edit saved: World) -> World {
-  var bench = after_steps(30)
-  open_on(edit bench, edit saved)
-  bench
+  var world = after_steps(30)
+  open_on(edit world, edit saved)
+  world
 }
 
-fn percent_on_plate(bench: World) -> Int { Report.of(bench).percent_on_plate }
+fn percent_on_plate(world: World) -> Int { Report.of(world).percent_on_plate }
 
 test "a hill in waves on short ink comes back exactly, stays at rest, and can then be finished" {
   set_time_limit(5m)
@@ -66,39 +66,39 @@ test "a hill in waves on short ink comes back exactly, stays at rest, and can th
   hold(edit saved, :engrave, oval.center, 1)
   settle(edit saved)
 
-  var bench = World()
-  bench.set(Settings { tool: :dent, brush_radius: 33 })
-  open_on(edit bench, edit saved)
-  expect bench.settings == Settings { tool: :dent, brush_radius: 33, ink_percent: 20 }
-  run_for(edit bench, 600)
-  expect has_same_print(bench, saved) and Report.of(bench).stage == :spent
+  var world = World()
+  world.set(Settings { tool: :dent, brush_radius: 33 })
+  open_on(edit world, edit saved)
+  expect world.settings == Settings { tool: :dent, brush_radius: 33, ink_percent: 20 }
+  run_for(edit world, 600)
+  expect has_same_print(world, saved) and Report.of(world).stage == :spent
 
-  bench.set(Settings { ink_percent: 100 })
-  settle(edit bench)
-  expect most_lines_missing(bench) == 0 and Report.of(bench).stage == :finished
+  world.set(Settings { ink_percent: 100 })
+  settle(edit world)
+  expect most_lines_missing(world) == 0 and Report.of(world).stage == :finished
 }
 
 test "a print saved after ten seconds goes on from its tips and its seeds, and ends the tour" {
   set_time_limit(5m)
-  var saved = after_steps(600), bench = World()
+  var saved = after_steps(600), world = World()
   expect 21 <= percent_on_plate(saved) <= 23
-  run_for(edit bench, 2400)
-  open_on(edit bench, edit saved)
-  expect bench.engraver.seedbed.waiting == saved.engraver.seedbed.waiting
-  expect bench.engraver.burins.size > 30
-  expect bench.engraver.burins.all(
+  run_for(edit world, 2400)
+  open_on(edit world, edit saved)
+  expect world.engraver.seedbed.waiting == saved.engraver.seedbed.waiting
+  expect world.engraver.burins.size > 30
+  expect world.engraver.burins.all(
     tip => saved.engraver.burins.any(other => other.line == tip.line and other.at == tip.at)
   )
 
   var checked = 0
-  while not bench.engraver.is_at_rest() and bench.now < 8000 {
-    checked += check_next_lines(bench)
-    bench.step(4)
+  while not world.engraver.is_at_rest() and world.now < 8000 {
+    checked += check_next_lines(world)
+    world.step(4)
   }
 
-  expect checked > 100 and 83 <= percent_on_plate(bench) <= 85 and most_lines_missing(bench) == 0
-  run_for(edit bench, 1500)
-  expect bench.subject == :portrait and bench.design.lamp == saved.design.lamp
+  expect checked > 100 and 83 <= percent_on_plate(world) <= 85 and most_lines_missing(world) == 0
+  run_for(edit world, 1500)
+  expect world.subject == :portrait and world.design.lamp == saved.design.lamp
 }
 
 test "a print that was saved over its allowance opens, and then comes down to it" {
@@ -106,15 +106,15 @@ test "a print that was saved over its allowance opens, and then comes down to it
   percent = each(10, 70)
   var saved = after_steps(2400)
   saved.set(Settings { ink_percent: percent })
-  var work = saved.save(), bench = World()
+  var work = saved.save(), world = World()
 
   // A file can't stay over it by saying that it's at rest.
   work.progress.is_at_rest = each(false, true)
-  expect bench.open(work_in(file_of(work)))
-    and bench.settings.ink_percent == percent
-    and percent_on_plate(bench) == 84
-  settle(edit bench)
-  check_short_ink(bench)
+  expect world.open(work_in(file_of(work)))
+    and world.settings.ink_percent == percent
+    and percent_on_plate(world) == 84
+  settle(edit world)
+  check_short_ink(world)
 }
 
 test "blank clay goes on waiting for a tap, and Undo brings back the earlier clay" {
@@ -122,15 +122,15 @@ test "blank clay goes on waiting for a tap, and Undo brings back the earlier cla
   var saved = World()
   saved.handle(:choose_subject(:blank))
   hold(edit saved, :raise, oval.center, 60)
-  var bench = reopened(edit saved)
-  run_for(edit bench, 600)
-  expect has_same_print(bench, saved) and bench.engraver.plate.pot == 3_000_000
+  var world = reopened(edit saved)
+  run_for(edit world, 600)
+  expect has_same_print(world, saved) and world.engraver.plate.pot == 3_000_000
 
-  bench.handle(:undo)
-  expect has_clay_of(bench, :portrait) and bench.subject == :portrait and not bench.can_undo()
-  open_on(edit bench, edit saved)
-  hold(edit bench, :engrave, oval.center, 300)
-  expect bench.engraver.plate.ink() > 10_000
+  world.handle(:undo)
+  expect has_clay_of(world, :portrait) and world.subject == :portrait and not world.can_undo()
+  open_on(edit world, edit saved)
+  hold(edit world, :engrave, oval.center, 300)
+  expect world.engraver.plate.ink() > 10_000
 }
 
 test "Undo after opening leaves the file's lamp, pattern and allowance" {
@@ -139,10 +139,10 @@ test "Undo after opening leaves the file's lamp, pattern and allowance" {
   saved.handle(:choose_pattern(:rings))
   saved.set(Settings { ink_percent: 40 })
   hold(edit saved, :lamp, vec2(825, 175), 1)
-  var bench = reopened(edit saved)
-  bench.handle(:undo)
-  expect has_clay_of(bench, :portrait) and not bench.can_undo() and bench.design.pattern == :rings
-  expect bench.design.lamp == vec2(825, 175) and bench.settings.ink_percent == 40
+  var world = reopened(edit saved)
+  world.handle(:undo)
+  expect has_clay_of(world, :portrait) and not world.can_undo() and world.design.pattern == :rings
+  expect world.design.lamp == vec2(825, 175) and world.settings.ink_percent == 40
 }
 
 test "a waiting plate's border comes back, and a file that has none turns Border off" {
@@ -151,28 +151,28 @@ test "a waiting plate's border comes back, and a file that has none turns Border
   saved.handle(:choose_subject(:blank))
   turn_border(edit saved, true)
   run_for(edit saved, each(0, 180))
-  var bench = reopened(edit saved)
-  run_for(edit bench, 600)
-  expect bench.settings.has_border and has_same_print(bench, saved)
-  check_only_border(bench)
+  var world = reopened(edit saved)
+  run_for(edit world, 600)
+  expect world.settings.has_border and has_same_print(world, saved)
+  check_only_border(world)
 
   // A file from before there was a switch is laid out just as this one is.
   var portrait = after_steps(0)
   settle(edit portrait)
-  open_on(edit bench, edit portrait)
-  run_for(edit bench, 600)
-  expect not bench.settings.has_border and has_same_print(bench, portrait)
-  expect percent_on_plate(bench) == 84
+  open_on(edit world, edit portrait)
+  run_for(edit world, 600)
+  expect not world.settings.has_border and has_same_print(world, portrait)
+  expect percent_on_plate(world) == 84
 }
 
 test "Undo after opening leaves the file's border" {
   var saved = after_steps(100)
   turn_border(edit saved, true)
-  var bench = reopened(edit saved)
-  bench.handle(:undo)
-  run_for(edit bench, 100)
-  expect bench.settings.has_border
-  check_border(bench)
+  var world = reopened(edit saved)
+  world.handle(:undo)
+  run_for(edit world, 100)
+  expect world.settings.has_border
+  check_border(world)
 }
 
 test "a finer print keeps its widths" {
@@ -182,42 +182,42 @@ test "a finer print keeps its widths" {
   saved.set(Settings { ink_percent: percent })
   drag_lamp(edit saved, lamp)
   settle(edit saved)
-  var bench = reopened(edit saved)
-  run_for(edit bench, 600)
-  expect has_same_print(bench, saved)
+  var world = reopened(edit saved)
+  run_for(edit world, 600)
+  expect has_same_print(world, saved)
 }
 
 test "opening lets go of a brush or the lamp" {
-  var saved = after_steps(0), bench = World()
-  bench.set(Settings { tool: each(Tool.raise, Tool.lamp) })
-  bench.handle(:press(oval.center))
-  run_for(edit bench, 5)
-  open_on(edit bench, edit saved)
-  bench.handle(:move(vec2(400, 400)))
-  run_for(edit bench, 5)
-  bench.handle(:release)
-  expect has_clay_of(bench, :portrait) and bench.design.lamp == saved.design.lamp
+  var saved = after_steps(0), world = World()
+  world.set(Settings { tool: each(Tool.raise, Tool.lamp) })
+  world.handle(:press(oval.center))
+  run_for(edit world, 5)
+  open_on(edit world, edit saved)
+  world.handle(:move(vec2(400, 400)))
+  run_for(edit world, 5)
+  world.handle(:release)
+  expect has_clay_of(world, :portrait) and world.design.lamp == saved.design.lamp
 }
 
 test "saving ends the tour, and a stroke goes on through it" {
   set_time_limit(5m)
   expect after_steps(3500).subject == :portrait
 
-  var bench = after_steps(100)
-  bench.handle(:press(oval.center))
-  var unsaved = copy bench
-  _ = bench.save()
-  run_for(edit bench, 30)
+  var world = after_steps(100)
+  world.handle(:press(oval.center))
+  var unsaved = copy world
+  _ = world.save()
+  run_for(edit world, 30)
   run_for(edit unsaved, 30)
-  expect has_same_print(bench, unsaved)
+  expect has_same_print(world, unsaved)
 }
 
 test "opened lines are dry, and every tile that changes gets a later version for the GPU" {
-  var saved = after_steps(300), bench = after_steps(200)
-  before = copy bench.engraver.plate.tiles
-  open_on(edit bench, edit saved)
-  expect cuts_of(bench).all(made => made.made_at < bench.now - 200)
-  for k, tile in bench.engraver.plate.tiles {
+  var saved = after_steps(300), world = after_steps(200)
+  before = copy world.engraver.plate.tiles
+  open_on(edit world, edit saved)
+  expect cuts_of(world).all(made => made.made_at < world.now - 200)
+  for k, tile in world.engraver.plate.tiles {
     expect tile.cuts == before[k].cuts or tile.version > before[k].version
   }
 }
@@ -241,22 +241,22 @@ test "work that's saved at any moment opens, twice running, and comes to rest as
   saved.handle(:press(vec2(F32(place.0), F32(place.1)) * 3 + 100))
   run_for(edit saved, steps)
 
-  var bench = reopened(edit saved)
-  open_on(edit bench, edit saved)
-  expect bench.engraver.seedbed.wanted == fresh_needs(bench.design)
-  _ = check_next_lines(bench)
+  var world = reopened(edit saved)
+  open_on(edit world, edit saved)
+  expect world.engraver.seedbed.wanted == fresh_needs(world.design)
+  _ = check_next_lines(world)
   for _ in 0..2000 {
-    before = bench.engraver.plate.ink()
-    bench.step(4)
-    expect bench.engraver.plate.ink() <= max(before, bench.settings.ink_percent * 30_000)
-    if bench.engraver.is_at_rest() { break }
+    before = world.engraver.plate.ink()
+    world.step(4)
+    expect world.engraver.plate.ink() <= max(before, world.settings.ink_percent * 30_000)
+    if world.engraver.is_at_rest() { break }
   }
 
-  expect bench.engraver.is_at_rest()
-  if not print_of(bench).is_empty() { check_short_ink(bench) }
-  if has_border[1] { check_border(bench) }
+  expect world.engraver.is_at_rest()
+  if not print_of(world).is_empty() { check_short_ink(world) }
+  if has_border[1] { check_border(world) }
 
-  var again = reopened(edit bench)
+  var again = reopened(edit world)
   run_for(edit again, 120)
-  expect has_same_print(again, bench) and again.engraver.is_at_rest()
+  expect has_same_print(again, world) and again.engraver.is_at_rest()
 }

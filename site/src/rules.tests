@@ -23,32 +23,32 @@ fn on_note(place: (u8, u8)) -> Vec2 {
   vec2(F32(place.0), F32(place.1)) / 255 * vec2(1800, 1500) - vec2(420, 170)
 }
 
-pub fn play(edit bench: World, move: Move) {
+pub fn play(edit world: World, move: Move) {
   match move {
     :drag(tool, radius, from, to) => {
-      bench.set(Settings { ..bench.settings, tool, brush_radius: 14 + Int(radius) * 186 / 255 })
-      bench.handle(:press(on_note(from)))
-      bench.step(4)
-      bench.handle(:move(on_note(to)))
-      bench.handle(:release)
+      world.set(Settings { ..world.settings, tool, brush_radius: 14 + Int(radius) * 186 / 255 })
+      world.handle(:press(on_note(from)))
+      world.step(4)
+      world.handle(:move(on_note(to)))
+      world.handle(:release)
     }
     :spend(share) =>
-      bench.set(Settings { ..bench.settings, ink_percent: 3 + Int(share) * 97 / 255 })
-    :subject(chosen) => bench.handle(:choose_subject(chosen))
-    :pattern(chosen) => bench.handle(:choose_pattern(chosen))
-    :undo => bench.handle(:undo)
-    :wipe => bench.handle(:wipe)
+      world.set(Settings { ..world.settings, ink_percent: 3 + Int(share) * 97 / 255 })
+    :subject(chosen) => world.handle(:choose_subject(chosen))
+    :pattern(chosen) => world.handle(:choose_pattern(chosen))
+    :undo => world.handle(:undo)
+    :wipe => world.handle(:wipe)
   }
 
   for frame in 0..54 {
-    before = bench.engraver.plate.ink()
-    bench.step(4)
-    expect bench.engraver.plate.ink() <= max(before, bench.settings.ink_percent * 30_000)
-    if frame % 10 == 0 { _ = check_next_lines(bench) }
+    before = world.engraver.plate.ink()
+    world.step(4)
+    expect world.engraver.plate.ink() <= max(before, world.settings.ink_percent * 30_000)
+    if frame % 10 == 0 { _ = check_next_lines(world) }
   }
 
   // By now, the needs that she goes by have caught up with the move.
-  expect bench.engraver.seedbed.wanted == fresh_needs(bench.design)
+  expect world.engraver.seedbed.wanted == fresh_needs(world.design)
 }
 
 pub fn fresh_needs(design: Design) -> List<Size> {
@@ -63,16 +63,16 @@ fn tile_at(point: Point) -> Int { point.y / 384 * 40 + point.x / 384 }
 
 // Has a copy of the engraver take a step, and expects her new lines to start at the seeds that have
 // room, in order of their need as it is now. Returns how many lines it checked.
-pub fn check_next_lines(bench: World) -> Int {
-  before = bench.engraver
+pub fn check_next_lines(world: World) -> Int {
+  before = world.engraver
 
   // Over the allowance she lifts lines first, so the needs at her next start aren't these.
   if before.plate.ink() > before.allowance { return 0 }
   var after = copy before
-  after.step(bench.design, bench.now)
+  after.step(world.design, world.now)
 
   if after.lines_started == before.lines_started { return 0 }
-  var missing = fresh_needs(bench.design).map(ink => Int(ink))
+  var missing = fresh_needs(world.design).map(ink => Int(ink))
   for made in cuts_of(before) {
     missing[tile_at(made.from)] -= made.swell.from + made.swell.to
   }
@@ -81,7 +81,7 @@ pub fn check_next_lines(bench: World) -> Int {
   var number = before.lines_started, checked = 0
   for neediest in before.seedbed.waiting.sorted_by(seed => -missing[tile_at(seed.at)]) {
     if number == after.lines_started { break }
-    if not burin.has_room_at(neediest, bench.design, before.plate) { continue }
+    if not burin.has_room_at(neediest, world.design, before.plate) { continue }
     line = new_cuts.filter(made => made.line.number == number)
     number += 1
 
@@ -142,23 +142,23 @@ pub fn narrowest_gap(cuts: [Cut]) -> F32 {
 
 test "whatever a person does, the three rules hold" (moves: [Move; 4]) {
   set_time_limit(5m)
-  var bench = World()
-  for move in moves { play(edit bench, move) }
-  cuts = cuts_of(bench.engraver)
+  var world = World()
+  for move in moves { play(edit world, move) }
+  cuts = cuts_of(world.engraver)
   expect narrowest_gap(cuts) >= 33 and forks(cuts) == 0
-  expect ink_in(cuts) + bench.engraver.plate.pot == 3_000_000
+  expect ink_in(cuts) + world.engraver.plate.pot == 3_000_000
 }
 
 test "all through a print, lines start at the neediest seeds, and both layers keep their gap" {
   set_time_limit(5m)
-  var bench = World(), checked = 0
-  bench.handle(:choose_pattern(each(Pattern.ruled, Pattern.rings)))
-  while not bench.engraver.is_at_rest() and bench.now < 4000 {
-    bench.step(4)
-    checked += check_next_lines(bench)
+  var world = World(), checked = 0
+  world.handle(:choose_pattern(each(Pattern.ruled, Pattern.rings)))
+  while not world.engraver.is_at_rest() and world.now < 4000 {
+    world.step(4)
+    checked += check_next_lines(world)
   }
 
-  cuts = cuts_of(bench.engraver)
+  cuts = cuts_of(world.engraver)
   expect checked > 200 and cuts.count(made => made.line.layer == :crossing) > 5000
   expect narrowest_gap(cuts) >= 33 and forks(cuts) == 0
 }

@@ -1,7 +1,7 @@
 // Save and Open on the page itself. reopening.tests follows the opened prints further.
 import test_tabs { BrowserTab, css, open_blank_tab, open_tab, role, wait }
 import ./cut { Layer }
-import ./looking { brightness_at, darkest_near, hold_at, look, open_bench }
+import ./looking { brightness_at, darkest_near, hold_at, look, open_page }
 import ./pictures { area_of, shapes_in }
 import ./print_file { file_of, work_in }
 import ./reopening { after_steps }
@@ -41,7 +41,7 @@ test "the finished portrait opens, is drawn, and saves as the same picture" {
   var finished = after_steps(0)
   settle(edit finished)
   file = file_of(finished.save())
-  tab = open_bench()
+  tab = open_page()
   expect darkest_near(tab, 575, 600) > 115
   choose(tab, file)
   look(tab)
@@ -53,7 +53,7 @@ test "the finished portrait opens, is drawn, and saves as the same picture" {
 
 test "Save takes a growing print as far as it has got, and uses no Undo step" {
   set_time_limit(20m)
-  tab = open_bench()
+  tab = open_page()
   wait(1s)
   (first, second) = (save(tab), save(tab))
   sizes = [first, second].map(file => work_in(file)?.progress.cuts.sum(tile => tile.size) else 0)
@@ -62,7 +62,7 @@ test "Save takes a growing print as far as it has got, and uses no Undo step" {
 
 test "a hill on a waiting plate is saved, and dropped on a fresh page with its controls" {
   set_time_limit(20m)
-  tab = open_bench()
+  tab = open_page()
   tab.type("Subject", "Blank clay")
   tab.type("Pattern", "Waves")
   tab.type("Ink to spend", "20")
@@ -137,7 +137,7 @@ test "a refusal outlasts a hover, and goes at her next action" {
 
 test "her work can be saved while the GPU is away" {
   set_time_limit(20m)
-  tab = open_bench()
+  tab = open_page()
   tab.type("Subject", "Ammonite")
   wait(200ms)
   tab.lose_gpu(missing_for: 60s)
@@ -151,7 +151,7 @@ fn outline_counts(file: [u8]) -> List<Int> {
 
 test "the border is saved as one outline, and Open sets its switch either way" {
   set_time_limit(20m)
-  tab = open_bench()
+  tab = open_page()
   tab.type("Subject", "Blank clay")
   tab.click("Border")
   wait(3s)

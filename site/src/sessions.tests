@@ -26,43 +26,43 @@ type Act =
 
 fn on_plate(place: Place) -> Vec2 { vec2(F32(place.0), F32(place.1)) * 2 + 225 }
 
-fn perform(edit bench: World, act: Act) {
+fn perform(edit world: World, act: Act) {
   match act {
     :press(tool, brush_radius, place) => {
-      bench.set(Settings { tool, brush_radius })
-      bench.handle(:press(on_plate(place)))
+      world.set(Settings { tool, brush_radius })
+      world.handle(:press(on_plate(place)))
     }
-    :move(place) => bench.handle(:move(on_plate(place)))
-    :release => bench.handle(:release)
-    :wait(frames) => for _ in 0..frames { bench.step(4) }
-    :undo => bench.handle(:undo)
-    :wipe => bench.handle(:wipe)
-    :subject(chosen) => bench.handle(:choose_subject(chosen))
-    :pattern(chosen) => bench.handle(:choose_pattern(chosen))
+    :move(place) => world.handle(:move(on_plate(place)))
+    :release => world.handle(:release)
+    :wait(frames) => for _ in 0..frames { world.step(4) }
+    :undo => world.handle(:undo)
+    :wipe => world.handle(:wipe)
+    :subject(chosen) => world.handle(:choose_subject(chosen))
+    :pattern(chosen) => world.handle(:choose_pattern(chosen))
   }
 }
 
 // The clay is too large to print when a test fails.
-fn has_clay(bench: World, clay: Relief) -> Bool { bench.design.relief == clay }
+fn has_clay(world: World, clay: Relief) -> Bool { world.design.relief == clay }
 
 test "the clay only changes in steps, and Undo takes back just the latest" (acts: [Act; 12]) {
   set_time_limit(5m)
-  var bench = World(), earlier = List<Relief>(), is_in_stroke = false
+  var world = World(), earlier = List<Relief>(), is_in_stroke = false
   for act in acts {
-    before = copy bench.design.relief
-    perform(edit bench, act)
+    before = copy world.design.relief
+    perform(edit world, act)
     match act {
-      :undo => expect has_clay(bench, earlier.pop() else before)
-      :press(tool, _, place) if tool.is_brush and not is_on_lamp(bench, on_plate(place)) => {
+      :undo => expect has_clay(world, earlier.pop() else before)
+      :press(tool, _, place) if tool.is_brush and not is_on_lamp(world, on_plate(place)) => {
         earlier.push(before)
         is_in_stroke = true
       }
       :subject(_) => earlier.push(before)
-      else => expect is_in_stroke or has_clay(bench, before)
+      else => expect is_in_stroke or has_clay(world, before)
     }
 
     if act is :release | :undo | :subject(_) { is_in_stroke = false }
-    expect bench.can_undo() == (earlier.size > 0)
+    expect world.can_undo() == (earlier.size > 0)
   }
 }
 
@@ -80,32 +80,32 @@ test "a stroke is one step if its brush reaches the oval, and otherwise changes 
   reaches_at: [Bool; 3],
 ) {
   set_time_limit(5m)
-  var bench = World()
-  bench.set(Settings { tool: :lamp })
-  bench.handle(:press(oval.center))
-  bench.handle(:release)
-  bench.set(Settings { tool: each(Tool.raise, Tool.darken), brush_radius })
-  before = copy bench.design.relief
+  var world = World()
+  world.set(Settings { tool: :lamp })
+  world.handle(:press(oval.center))
+  world.handle(:release)
+  world.set(Settings { tool: each(Tool.raise, Tool.darken), brush_radius })
+  before = copy world.design.relief
   for k, gap in gaps {
     at = outside_rim(turn, F32(brush_radius) + if reaches_at[k] { -0.5 } else { 0.5 + F32(gap) })
-    bench.handle(if k == 0 { :press(at) } else { :move(at) })
-    bench.step()
+    world.handle(if k == 0 { :press(at) } else { :move(at) })
+    world.step()
   }
 
-  bench.handle(:release)
-  expect bench.can_undo() == reaches_at.has(true)
-  bench.handle(:undo)
-  expect has_clay(bench, before) and not bench.can_undo()
+  world.handle(:release)
+  expect world.can_undo() == reaches_at.has(true)
+  world.handle(:undo)
+  expect has_clay(world, before) and not world.can_undo()
 }
 
 // A press there picks the lamp up, whatever the tool.
-fn is_on_lamp(bench: World, at: Vec2) -> Bool { (at - bench.design.lamp).length() < 42 }
+fn is_on_lamp(world: World, at: Vec2) -> Bool { (at - world.design.lamp).length() < 42 }
 
-fn starts_line_near(edit bench: World, at: Vec2) -> Bool {
-  number = bench.engraver.lines_started
-  bench.handle(:press(at))
-  bench.handle(:release)
-  bench.engraver.burins.any(
+fn starts_line_near(edit world: World, at: Vec2) -> Bool {
+  number = world.engraver.lines_started
+  world.handle(:press(at))
+  world.handle(:release)
+  world.engraver.burins.any(
     tip => tip.line.number == number and (oval.place_of(tip.at) - at).length() < 15
   )
 }
@@ -115,34 +115,34 @@ test "whatever has been done to the clay, a tap anywhere in the oval starts a li
   seed: u32,
 ) {
   set_time_limit(5m)
-  var bench = World(), rng = random.new(seed)
-  for act in acts { perform(edit bench, act) }
-  bench.handle(:release)
-  bench.set(Settings { tool: :engrave })
+  var world = World(), rng = random.new(seed)
+  for act in acts { perform(edit world, act) }
+  world.handle(:release)
+  world.set(Settings { tool: :engrave })
   for _ in 0..300 {
     at = vec2(F32(rng.float()), F32(rng.float())) * 960
-    if oval.contains(at) and not is_on_lamp(bench, at) { expect starts_line_near(edit bench, at) }
+    if oval.contains(at) and not is_on_lamp(world, at) { expect starts_line_near(edit world, at) }
   }
 }
 
 test "a waiting plate stays bare and asks for a tap, and otherwise lines grow" (acts: [Act; 8]) {
   set_time_limit(5m)
-  var bench = World(), is_wiped = false, has_begun = true
+  var world = World(), is_wiped = false, has_begun = true
   for act in acts {
-    perform(edit bench, act)
+    perform(edit world, act)
     match act {
       :wipe => (is_wiped, has_begun) = (true, false)
       :subject(chosen) => (is_wiped, has_begun) = (false, chosen != :blank)
-      :press(:engrave, _, place) if not is_on_lamp(bench, on_plate(place)) =>
+      :press(:engrave, _, place) if not is_on_lamp(world, on_plate(place)) =>
         (is_wiped, has_begun) = (false, true)
-      :undo if not is_wiped and bench.subject != :blank => has_begun = true
+      :undo if not is_wiped and world.subject != :blank => has_begun = true
       else => {}
     }
 
-    expect (Report.of(bench).stage == :bare) == not has_begun
+    expect (Report.of(world).stage == :bare) == not has_begun
   }
 
-  bench.handle(:release)
-  perform(edit bench, :wait(20))
-  expect bench.engraver.plate.tiles.any(tile => tile.cuts.size > 0) == has_begun
+  world.handle(:release)
+  perform(edit world, :wait(20))
+  expect world.engraver.plate.tiles.any(tile => tile.cuts.size > 0) == has_begun
 }

@@ -14,30 +14,30 @@ import ./tools { Tool }
 import ./world { Settings, World }
 
 fn blank_clay() -> World {
-  var bench = after_steps(0)
-  bench.handle(:choose_subject(:blank))
-  bench
+  var world = after_steps(0)
+  world.handle(:choose_subject(:blank))
+  world
 }
 
 // A stroke that takes two seconds.
-fn drag(edit bench: World, tool: Tool, from: Vec2, to: Vec2) {
-  bench.set(Settings { ..bench.settings, tool })
-  bench.handle(:press(from))
+fn drag(edit world: World, tool: Tool, from: Vec2, to: Vec2) {
+  world.set(Settings { ..world.settings, tool })
+  world.handle(:press(from))
   for k in 1..=120 {
-    bench.handle(:move(from.mix(to, F32(k) / 120)))
-    bench.step()
+    world.handle(:move(from.mix(to, F32(k) / 120)))
+    world.step()
   }
 
-  bench.handle(:release)
+  world.handle(:release)
 }
 
-fn engrave_from(edit bench: World, tap: Vec2) {
-  hold(edit bench, :engrave, tap, 0)
-  settle(edit bench)
+fn engrave_from(edit world: World, tap: Vec2) {
+  hold(edit world, :engrave, tap, 0)
+  settle(edit world)
 }
 
-fn has_line_near(bench: World, layer: Layer, at: Vec2) -> Bool {
-  cuts_of(bench).any(
+fn has_line_near(world: World, layer: Layer, at: Vec2) -> Bool {
+  cuts_of(world).any(
     made => made.line.layer == layer
       and made.swell.ink() > 0
       and (place_of(made.from) - at).length() <= 12
@@ -45,42 +45,42 @@ fn has_line_near(bench: World, layer: Layer, at: Vec2) -> Bool {
 }
 
 fn with_ridge() -> World {
-  var bench = blank_clay()
-  for _ in 0..8 { drag(edit bench, :raise, vec2(30, 655), vec2(930, 305)) }
-  bench
+  var world = blank_clay()
+  for _ in 0..8 { drag(edit world, :raise, vec2(30, 655), vec2(930, 305)) }
+  world
 }
 
 test "one tap engraves both sides of a ridge that runs along the lines, and its shadow" {
   set_time_limit(5m)
-  var bench = with_ridge()
+  var world = with_ridge()
   for tap in [vec2(300, 200), vec2(480, 800)] {
-    engrave_from(edit bench, tap)
-    expect Report.of(bench).stage == :finished and Report.of(bench).percent_on_plate >= 64
+    engrave_from(edit world, tap)
+    expect Report.of(world).stage == :finished and Report.of(world).percent_on_plate >= 64
     for at in [vec2(520, 928), vec2(780, 708), vec2(300, 200)] {
-      expect has_line_near(bench, :main, at)
+      expect has_line_near(world, :main, at)
     }
 
-    expect Layer.all.all(layer => has_line_near(bench, layer, vec2(500, 540)))
-    bench.handle(:wipe)
+    expect Layer.all.all(layer => has_line_near(world, layer, vec2(500, 540)))
+    world.handle(:wipe)
   }
 }
 
 test "on short ink, the ground is evenly lined on both sides of the ridge" {
   set_time_limit(5m)
   (ink_percent, most_missing) = each((45, 0), (35, 3))
-  var bench = with_ridge()
-  bench.set(Settings { ink_percent })
-  engrave_from(edit bench, vec2(300, 200))
-  expect most_lines_missing(bench) <= most_missing
-  expect bench.engraver.plate.ink() >= ink_percent * 30_000 * 97 / 100
+  var world = with_ridge()
+  world.set(Settings { ink_percent })
+  engrave_from(edit world, vec2(300, 200))
+  expect most_lines_missing(world) <= most_missing
+  expect world.engraver.plate.ink() >= ink_percent * 30_000 * 97 / 100
 }
 
 fn with_dent(brush_radius: Int, seconds: Int) -> World {
-  var bench = blank_clay()
-  bench.handle(:choose_pattern(:rings))
-  bench.set(Settings { brush_radius })
-  hold(edit bench, :dent, vec2(480, 480), seconds * 60)
-  bench
+  var world = blank_clay()
+  world.handle(:choose_pattern(:rings))
+  world.set(Settings { brush_radius })
+  hold(edit world, :dent, vec2(480, 480), seconds * 60)
+  world
 }
 
 test "a dent in the middle of Rings has main lines all through its shade" {
@@ -89,41 +89,41 @@ test "a dent in the middle of Rings has main lines all through its shade" {
     (200, 7, [vec2(388, 392), vec2(352, 512)], 54),
     (90, 5, [vec2(444, 460), vec2(424, 496)], 48),
   )
-  var bench = with_dent(brush_radius, seconds)
-  engrave_from(edit bench, vec2(450, 760))
-  expect places.all(at => has_line_near(bench, :main, at))
-  expect Report.of(bench).stage == :finished
-  expect (Report.of(bench).percent_on_plate - percent).abs() <= 2
+  var world = with_dent(brush_radius, seconds)
+  engrave_from(edit world, vec2(450, 760))
+  expect places.all(at => has_line_near(world, :main, at))
+  expect Report.of(world).stage == :finished
+  expect (Report.of(world).percent_on_plate - percent).abs() <= 2
 }
 
 test "a tap where the dent has no contours starts a line there, and the whole print grows from it" {
   set_time_limit(5m)
-  var bench = with_dent(200, 7)
-  hold(edit bench, :engrave, vec2(388, 392), 0)
-  expect bench.engraver.burins.any(tip => (place_of(tip.at) - vec2(388, 392)).length() < 4)
-  settle(edit bench)
-  check_shade(bench)
+  var world = with_dent(200, 7)
+  hold(edit world, :engrave, vec2(388, 392), 0)
+  expect world.engraver.burins.any(tip => (place_of(tip.at) - vec2(388, 392)).length() < 4)
+  settle(edit world)
+  check_shade(world)
 }
 
 test "a filled dent opens as it was saved, and its infill goes when the dent is undone" {
   set_time_limit(5m)
-  var bench = with_dent(200, 7), opened = after_steps(0)
-  engrave_from(edit bench, vec2(450, 760))
-  expect infill_cuts(bench) > 1000
-  expect opened.open(work_in(file_of(bench.save()))) and infill_cuts(opened) == infill_cuts(bench)
+  var world = with_dent(200, 7), opened = after_steps(0)
+  engrave_from(edit world, vec2(450, 760))
+  expect infill_cuts(world) > 1000
+  expect opened.open(work_in(file_of(world.save()))) and infill_cuts(opened) == infill_cuts(world)
 
-  bench.handle(:undo)
-  settle(edit bench)
-  expect infill_cuts(bench) == 0 and most_lines_missing(bench) == 0
+  world.handle(:undo)
+  settle(edit world)
+  expect infill_cuts(world) == 0 and most_lines_missing(world) == 0
 }
 
-fn infill_cuts(bench: World) -> Int { cuts_of(bench).count(made => lay.is_infill(made.line.level)) }
+fn infill_cuts(world: World) -> Int { cuts_of(world).count(made => lay.is_infill(made.line.level)) }
 
 // Of the places that are at least 25% dark, those that have no main line within 12 units. It tries
 // one every 3 units.
-fn bare_shade(bench: World) -> List<Vec2> {
+fn bare_shade(world: World) -> List<Vec2> {
   var is_lined = List.filled(320 * 320, false)
-  for made in cuts_of(bench) {
+  for made in cuts_of(world) {
     if made.line.layer != :main or made.swell.ink() == 0 { continue }
     (x, y) = (made.from.x, made.from.y)
     for row in max(y / 48 - 4, 0)..min(y / 48 + 5, 320) {
@@ -138,18 +138,18 @@ fn bare_shade(bench: World) -> List<Vec2> {
   var bare = List<Vec2>()
   for k, has_line in is_lined {
     at = vec2(F32(k % 320), F32(k / 320)) * 3
-    if not has_line and oval.contains(at) and bench.design.darkness_at(at) >= 0.25 { bare.push(at) }
+    if not has_line and oval.contains(at) and world.design.darkness_at(at) >= 0.25 { bare.push(at) }
   }
 
   bare
 }
 
 // Expects what README.md says of a whole print that's at rest.
-pub fn check_shade(bench: World) {
-  expect bare_shade(bench).first() is none
-  wanted = fresh_needs(bench.design).sum(ink => Int(ink))
-  if wanted <= bench.engraver.allowance {
-    expect (bench.engraver.plate.ink() - wanted).abs() <= wanted / 20
+pub fn check_shade(world: World) {
+  expect bare_shade(world).first() is none
+  wanted = fresh_needs(world.design).sum(ink => Int(ink))
+  if wanted <= world.engraver.allowance {
+    expect (world.engraver.plate.ink() - wanted).abs() <= wanted / 20
   }
 }
 
@@ -157,43 +157,43 @@ test "the four subjects have lines in all their shade, and the ink that they've 
   set_time_limit(5m)
   (subject, percent) =
     each((Subject.portrait, 84), (Subject.shell, 82), (Subject.fruit, 77), (Subject.hills, 86))
-  var bench = after_steps(0)
-  bench.handle(:choose_pattern(each(Pattern.all)))
-  bench.handle(:choose_subject(subject))
-  settle(edit bench)
-  check_shade(bench)
-  expect (bench.engraver.plate.ink() - percent * 30_000).abs() <= 30_000
+  var world = after_steps(0)
+  world.handle(:choose_pattern(each(Pattern.all)))
+  world.handle(:choose_subject(subject))
+  settle(edit world)
+  check_shade(world)
+  expect (world.engraver.plate.ink() - percent * 30_000).abs() <= 30_000
 
   // Their lines still follow the clay.
-  expect infill_cuts(bench) < cuts_of(bench).size / 1000
+  expect infill_cuts(world) < cuts_of(world).size / 1000
 }
 
 // These are the lamps under which the widths round the farthest.
 test "a pale print is within 1.2% of the pot of what it wants" {
   set_time_limit(5m)
-  var bench = blank_clay()
-  hold(edit bench, :lamp, vec2(480, each(F32(337), F32(320), F32(296), F32(184))), 0)
-  engrave_from(edit bench, vec2(450, 760))
-  wanted = fresh_needs(bench.design).sum(ink => Int(ink))
-  expect (bench.engraver.plate.ink() - wanted).abs() <= 36_000
+  var world = blank_clay()
+  hold(edit world, :lamp, vec2(480, each(F32(337), F32(320), F32(296), F32(184))), 0)
+  engrave_from(edit world, vec2(450, 760))
+  wanted = fresh_needs(world.design).sum(ink => Int(ink))
+  expect (world.engraver.plate.ink() - wanted).abs() <= 36_000
 }
 
 test "with Border on, a print whose shade is all round the rim only falls short beside the border" {
   set_time_limit(5m)
-  var bench = blank_clay()
-  bench.set(Settings { brush_radius: each(60, 120), has_border: true })
-  hold(edit bench, :lamp, oval.center, 0)
+  var world = blank_clay()
+  world.set(Settings { brush_radius: each(60, 120), has_border: true })
+  hold(edit world, :lamp, oval.center, 0)
   for k in 0..100 {
-    hold(edit bench, :darken, oval.center + direction(F32(k) * 0.0628) * oval.radii, 40)
+    hold(edit world, :darken, oval.center + direction(F32(k) * 0.0628) * oval.radii, 40)
   }
 
-  engrave_from(edit bench, vec2(450, 760))
-  expect bare_shade(bench).first() is none
+  engrave_from(edit world, vec2(450, 760))
+  expect bare_shade(world).first() is none
   inner = List
     .filled_by(1600, tile => tile)
     .filter(tile => oval.distance(place_of(tiles.corner_of(tile)) + 12) < -24)
-  wanted = inner.sum(tile => Int(bench.design.ink_wanted(tile)))
-  ink = inner.sum(tile => Int(bench.engraver.plate.tiles[tile].ink))
+  wanted = inner.sum(tile => Int(world.design.ink_wanted(tile)))
+  ink = inner.sum(tile => Int(world.engraver.plate.tiles[tile].ink))
   expect wanted > 300_000 and (ink - wanted).abs() <= wanted / 20
 }
 
@@ -218,9 +218,9 @@ type Shape =
 
 data Shaping { is_raised: Bool, brush: Brush, shape: Shape, repeats: Repeats }
 
-fn shape(edit bench: World, shaping: Shaping) {
+fn shape(edit world: World, shaping: Shaping) {
   tool = if shaping.is_raised { Tool.raise } else { Tool.dent }
-  bench.set(Settings { ..bench.settings, brush_radius: [14, 40, 90, 140, 200][Int(shaping.brush)] })
+  world.set(Settings { ..world.settings, brush_radius: [14, 40, 90, 140, 200][Int(shaping.brush)] })
   (from, to) = match shaping.shape {
     :held_at(place) => (in_oval(place), in_oval(place))
     :held_in_middle => (oval.center, oval.center)
@@ -230,7 +230,7 @@ fn shape(edit bench: World, shaping: Shaping) {
     :between(start, end) => (in_oval(start), in_oval(end))
   }
 
-  for _ in 0..shaping.repeats { drag(edit bench, tool, from, to) }
+  for _ in 0..shaping.repeats { drag(edit world, tool, from, to) }
 }
 
 test "whatever the clay and wherever the tap, a whole print has lines in all its shade" (
@@ -240,13 +240,13 @@ test "whatever the clay and wherever the tap, a whole print has lines in all its
   has_border: Bool,
 ) {
   set_time_limit(5m)
-  var bench = blank_clay()
-  bench.handle(:choose_pattern(pattern))
-  bench.set(Settings { has_border })
+  var world = blank_clay()
+  world.handle(:choose_pattern(pattern))
+  world.set(Settings { has_border })
 
   // Out here, no stroke or tap picks the lamp up.
-  hold(edit bench, :lamp, vec2(60, 100), 0)
-  for shaping in shapings { shape(edit bench, shaping) }
-  engrave_from(edit bench, in_oval(tap))
-  check_shade(bench)
+  hold(edit world, :lamp, vec2(60, 100), 0)
+  for shaping in shapings { shape(edit world, shaping) }
+  engrave_from(edit world, in_oval(tap))
+  check_shade(world)
 }

@@ -9,54 +9,54 @@ import ./world { Settings, World }
 
 const one_percent = 30_000
 
-pub fn settle(edit bench: World) {
+pub fn settle(edit world: World) {
   for _ in 0..6000 {
-    bench.step()
-    if bench.engraver.is_at_rest() { return }
+    world.step()
+    if world.engraver.is_at_rest() { return }
   }
 
   panic("the engraver never came to rest")
 }
 
 fn with_ink(percent: Int) -> World {
-  var bench = World()
-  bench.set(Settings { tool: :lamp, ink_percent: percent })
-  bench
+  var world = World()
+  world.set(Settings { tool: :lamp, ink_percent: percent })
+  world
 }
 
-pub fn drag_lamp(edit bench: World, to: Vec2) {
-  from = copy bench.design.lamp
-  bench.handle(:press(from))
+pub fn drag_lamp(edit world: World, to: Vec2) {
+  from = copy world.design.lamp
+  world.handle(:press(from))
   for k in 1..=30 {
-    bench.handle(:move(from.mix(to, F32(k) / 30)))
-    bench.step()
+    world.handle(:move(from.mix(to, F32(k) / 30)))
+    world.step()
   }
 
-  bench.handle(:release)
+  world.handle(:release)
 }
 
-pub fn cuts_of(bench: World) -> List<Cut> { bench.engraver.plate.tiles.flat_map(tile => tile.cuts) }
+pub fn cuts_of(world: World) -> List<Cut> { world.engraver.plate.tiles.flat_map(tile => tile.cuts) }
 
 // All its cuts but the border's.
-pub fn print_of(bench: World) -> List<Cut> { cuts_of(bench).filter(made => made.line.number >= 0) }
+pub fn print_of(world: World) -> List<Cut> { cuts_of(world).filter(made => made.line.number >= 0) }
 
-pub fn has_full_darkness(bench: World) -> Bool {
-  print_of(bench).all(made => bench.design.swell_for(made) == made.swell)
+pub fn has_full_darkness(world: World) -> Bool {
+  print_of(world).all(made => world.design.swell_for(made) == made.swell)
 }
 
 // A line still bends a little when it's close to a form. A border is 3 units in from the rim, and
 // lines keep 3.25 from it.
-fn is_flat_ground(bench: World, at: Vec2) -> Bool {
-  oval.distance(at) < (if bench.settings.has_border { -10.25 } else { -4 })
+fn is_flat_ground(world: World, at: Vec2) -> Bool {
+  oval.distance(at) < (if world.settings.has_border { -10.25 } else { -4 })
     and [0, 1, 2, 3, 4, 5, 6, 7].all(
-      k => bench.design.relief.at(at + direction(F32(k) * 0.785) * 15).height == 0
+      k => world.design.relief.at(at + direction(F32(k) * 0.785) * 15).height == 0
     )
-    and bench.design.relief.at(at).height == 0
+    and world.design.relief.at(at).height == 0
 }
 
 // A ring's two ends have to keep the gap from each other, which leaves a nick of up to two cuts.
-fn has_main_line_at(bench: World, level: Int, at: Vec2) -> Bool {
-  bench.engraver.plate.has_cut_near(
+fn has_main_line_at(world: World, level: Int, at: Vec2) -> Bool {
+  world.engraver.plate.has_cut_near(
     oval.point_at(at),
     made => made.line.layer == :main
       and made.line.level == level
@@ -66,64 +66,64 @@ fn has_main_line_at(bench: World, level: Int, at: Vec2) -> Bool {
 
 // The most neighboring main lines that are missing anywhere on the flat ground. They belong on
 // every fourth level, which is 5.2 units apart.
-pub fn most_lines_missing(bench: World) -> Int {
+pub fn most_lines_missing(world: World) -> Int {
   var most = 0, places = 0
   for k in 0..160 * 160 {
     var at = vec2(F32(k % 160), F32(k / 160)) * 6
-    if not is_flat_ground(bench, at) { continue }
+    if not is_flat_ground(world, at) { continue }
 
     // The innermost ring is a point, which no line can follow.
-    if bench.design.pattern == :rings and at == oval.center { continue }
+    if world.design.pattern == :rings and at == oval.center { continue }
     places += 1
-    level = (bench.design.field_at(:main, at).level / 4).round().to_int_clamped() * 4
+    level = (world.design.field_at(:main, at).level / 4).round().to_int_clamped() * 4
     for missing in 0..200 {
-      at = bench.design.settle(:main, level + 4 * missing, at) else break
-      if not is_flat_ground(bench, at) or has_main_line_at(bench, level + 4 * missing, at) { break }
+      at = world.design.settle(:main, level + 4 * missing, at) else break
+      if not is_flat_ground(world, at) or has_main_line_at(world, level + 4 * missing, at) { break }
       most = max(most, missing + 1)
     }
   }
 
   // Only a brush can leave too little flat ground to judge by.
-  expect places > 1000 or bench.design.relief != bench.subject.sculpt()
+  expect places > 1000 or world.design.relief != world.subject.sculpt()
   most
 }
 
 test "with the lamp far out the portrait is whole and lighter, until the lamp comes back" {
   set_time_limit(5m)
-  var bench = with_ink(100)
-  settle(edit bench)
+  var world = with_ink(100)
+  settle(edit world)
   for far_out in [vec2(-150, 150), vec2(-400, 0)] {
-    drag_lamp(edit bench, far_out)
-    settle(edit bench)
-    expect most_lines_missing(bench) == 0 and bench.engraver.plate.ink() >= 97 * one_percent
+    drag_lamp(edit world, far_out)
+    settle(edit world)
+    expect most_lines_missing(world) == 0 and world.engraver.plate.ink() >= 97 * one_percent
   }
 
-  drag_lamp(edit bench, vec2(135, 175))
-  settle(edit bench)
-  expect most_lines_missing(bench) == 0 and has_full_darkness(bench)
-  expect 83 * one_percent <= bench.engraver.plate.ink() <= 85 * one_percent
+  drag_lamp(edit world, vec2(135, 175))
+  settle(edit world)
+  expect most_lines_missing(world) == 0 and has_full_darkness(world)
+  expect 83 * one_percent <= world.engraver.plate.ink() <= 85 * one_percent
 }
 
 // The tiles ask for a little more than the pot holds, but the lines themselves just fit.
 test "a print that only just fits has its full darkness" {
   set_time_limit(5m)
-  var bench = with_ink(100)
-  drag_lamp(edit bench, vec2(-150, 150))
-  bench.handle(:choose_subject(:fruit))
-  settle(edit bench)
-  expect bench.engraver.seedbed.all_wanted() > 100 * one_percent and has_full_darkness(bench)
+  var world = with_ink(100)
+  drag_lamp(edit world, vec2(-150, 150))
+  world.handle(:choose_subject(:fruit))
+  settle(edit world)
+  expect world.engraver.seedbed.all_wanted() > 100 * one_percent and has_full_darkness(world)
 }
 
 test "a cut that was begun just before the lamp stopped gets its right width" {
   set_time_limit(5m)
-  var bench = with_ink(100)
-  bench.handle(:choose_subject(:blank))
-  bench.set(Settings { tool: :engrave })
-  bench.handle(:press(oval.center))
-  for _ in 0..1048 { bench.step() }
-  drag_lamp(edit bench, on_note((5, 59)))
-  settle(edit bench)
-  expect has_full_darkness(bench)
+  var world = with_ink(100)
+  world.handle(:choose_subject(:blank))
+  world.set(Settings { tool: :engrave })
+  world.handle(:press(oval.center))
+  for _ in 0..1048 { world.step() }
+  drag_lamp(edit world, on_note((5, 59)))
+  settle(edit world)
+  expect has_full_darkness(world)
 }
 
 // Places run from 0 to 255 across the wide note.
@@ -138,104 +138,104 @@ test "wherever the lamp goes, a print is whole, and has its full darkness or nea
   head_start: u8,
 ) {
   set_time_limit(5m)
-  var bench = with_ink(100)
-  bench.handle(:choose_pattern(pattern))
-  bench.handle(:choose_subject(subject))
+  var world = with_ink(100)
+  world.handle(:choose_pattern(pattern))
+  world.handle(:choose_subject(subject))
   if subject == :blank {
-    bench.set(Settings { tool: :engrave })
-    bench.handle(:press(oval.center))
+    world.set(Settings { tool: :engrave })
+    world.handle(:press(oval.center))
   }
 
-  for _ in 0..Int(head_start) * 8 { bench.step() }
+  for _ in 0..Int(head_start) * 8 { world.step() }
   for lamp in lamps {
-    drag_lamp(edit bench, on_note(lamp))
-    settle(edit bench)
-    expect most_lines_missing(bench) == 0
-    expect has_full_darkness(bench) or bench.engraver.plate.ink() >= 97 * one_percent
+    drag_lamp(edit world, on_note(lamp))
+    settle(edit world)
+    expect most_lines_missing(world) == 0
+    expect has_full_darkness(world) or world.engraver.plate.ink() >= 97 * one_percent
   }
 }
 
 // Expects what README.md says of a print that's at rest.
-pub fn check_short_ink(bench: World) {
-  (ink, allowance) = (bench.engraver.plate.ink(), bench.settings.ink_percent * one_percent)
+pub fn check_short_ink(world: World) {
+  (ink, allowance) = (world.engraver.plate.ink(), world.settings.ink_percent * one_percent)
   expect ink <= allowance
-  if bench.settings.ink_percent == 100 or allowance * 10 >= fresh_needs(bench.design).sum() * 6 {
-    expect most_lines_missing(bench) == 0
-    expect has_full_darkness(bench) or ink * 100 >= allowance * 97
+  if world.settings.ink_percent == 100 or allowance * 10 >= fresh_needs(world.design).sum() * 6 {
+    expect most_lines_missing(world) == 0
+    expect has_full_darkness(world) or ink * 100 >= allowance * 97
   } else {
-    expect has_full_darkness(bench)
-    expect not bench.engraver.has_ink_to_spare() or most_lines_missing(bench) == 0
+    expect has_full_darkness(world)
+    expect not world.engraver.has_ink_to_spare() or most_lines_missing(world) == 0
   }
 }
 
 // The slider is set at once, or else pulled down when the print has had this many steps.
 fn at_rest_with(percent: Int, subject: Subject, pattern: Pattern, head_start: Int = 0) -> World {
-  var bench = with_ink(100)
-  bench.handle(:choose_pattern(pattern))
-  bench.handle(:choose_subject(subject))
-  for _ in 0..head_start { bench.step() }
-  bench.set(Settings { ..bench.settings, ink_percent: percent })
-  settle(edit bench)
-  check_short_ink(bench)
-  bench
+  var world = with_ink(100)
+  world.handle(:choose_pattern(pattern))
+  world.handle(:choose_subject(subject))
+  for _ in 0..head_start { world.step() }
+  world.set(Settings { ..world.settings, ink_percent: percent })
+  settle(edit world)
+  check_short_ink(world)
+  world
 }
 
-fn spend(edit bench: World, percent: Int) {
-  bench.set(Settings { ..bench.settings, ink_percent: percent })
-  settle(edit bench)
+fn spend(edit world: World, percent: Int) {
+  world.set(Settings { ..world.settings, ink_percent: percent })
+  settle(edit world)
 }
 
 test "at 70% the portrait is whole and finer, at 100% it's full again, and at 45% it has fewer lines" {
   set_time_limit(5m)
-  var bench = at_rest_with(70, :portrait, :ruled, head_start: each(0, 2400))
-  expect 2_037_000 <= bench.engraver.plate.ink() <= 2_100_000 and most_lines_missing(bench) == 0
+  var world = at_rest_with(70, :portrait, :ruled, head_start: each(0, 2400))
+  expect 2_037_000 <= world.engraver.plate.ink() <= 2_100_000 and most_lines_missing(world) == 0
 
-  spend(edit bench, 100)
-  expect 83 * one_percent <= bench.engraver.plate.ink() <= 85 * one_percent
+  spend(edit world, 100)
+  expect 83 * one_percent <= world.engraver.plate.ink() <= 85 * one_percent
 
-  spend(edit bench, 70)
-  spend(edit bench, 45)
-  expect 1 <= most_lines_missing(bench) <= 3 and has_full_darkness(bench)
+  spend(edit world, 70)
+  spend(edit world, 45)
+  expect 1 <= most_lines_missing(world) <= 3 and has_full_darkness(world)
 }
 
 test "the portrait wants 84%, so it keeps every line at 51% and not at 50%" {
   set_time_limit(5m)
-  var bench = at_rest_with(50, :portrait, :ruled)
+  var world = at_rest_with(50, :portrait, :ruled)
   for percent in [51, 50] {
-    spend(edit bench, percent)
-    check_short_ink(bench)
-    expect (most_lines_missing(bench) == 0) == (percent == 51)
-    expect has_full_darkness(bench) == (percent == 50)
+    spend(edit world, percent)
+    check_short_ink(world)
+    expect (most_lines_missing(world) == 0) == (percent == 51)
+    expect has_full_darkness(world) == (percent == 50)
   }
 }
 
 test "with the lamp far out, going from 100% to 99% loses no line" {
   set_time_limit(5m)
-  var bench = with_ink(100)
-  drag_lamp(edit bench, vec2(-400, 0))
-  settle(edit bench)
-  before = cuts_of(bench).size
-  bench.set(Settings { ink_percent: 99 })
+  var world = with_ink(100)
+  drag_lamp(edit world, vec2(-400, 0))
+  settle(edit world)
+  before = cuts_of(world).size
+  world.set(Settings { ink_percent: 99 })
 
   // No line is lifted on the way either. One that's retraced lacks a cut or two for a moment.
   for _ in 0..120 {
-    bench.step()
-    expect bench.engraver.plate.tiles.sum(tile => tile.cuts.size) > before - 80
+    world.step()
+    expect world.engraver.plate.tiles.sum(tile => tile.cuts.size) > before - 80
   }
 
-  settle(edit bench)
-  expect most_lines_missing(bench) == 0
-  expect 9603 * one_percent <= bench.engraver.plate.ink() * 100 <= 9900 * one_percent
+  settle(edit world)
+  expect most_lines_missing(world) == 0
+  expect 9603 * one_percent <= world.engraver.plate.ink() * 100 <= 9900 * one_percent
 }
 
 test "a print gives up lines when the lamp takes it under 60%, and gets them back with the lamp" {
   set_time_limit(5m)
-  var bench = at_rest_with(60, :portrait, :ruled)
+  var world = at_rest_with(60, :portrait, :ruled)
   for (lamp, is_whole) in [(vec2(-400, 0), false), (vec2(135, 175), true)] {
-    drag_lamp(edit bench, lamp)
-    settle(edit bench)
-    check_short_ink(bench)
-    expect (most_lines_missing(bench) == 0) == is_whole
+    drag_lamp(edit world, lamp)
+    settle(edit world)
+    check_short_ink(world)
+    expect (most_lines_missing(world) == 0) == is_whole
   }
 }
 
@@ -243,23 +243,23 @@ test "a print gives up lines when the lamp takes it under 60%, and gets them bac
 test "a print of hairlines is whole and finer too, on the smallest allowances" {
   set_time_limit(5m)
   (percent, lamp_y) = each((3, 310), (3, 315), (3, 322), (4, 300), (6, 280))
-  var bench = with_ink(percent)
-  bench.handle(:choose_subject(:blank))
-  drag_lamp(edit bench, vec2(480, F32(lamp_y)))
-  bench.set(Settings { tool: :engrave, ink_percent: percent })
-  bench.handle(:press(oval.center))
-  settle(edit bench)
-  check_short_ink(bench)
-  expect most_lines_missing(bench) == 0
+  var world = with_ink(percent)
+  world.handle(:choose_subject(:blank))
+  drag_lamp(edit world, vec2(480, F32(lamp_y)))
+  world.set(Settings { tool: :engrave, ink_percent: percent })
+  world.handle(:press(oval.center))
+  settle(edit world)
+  check_short_ink(world)
+  expect most_lines_missing(world) == 0
 
   // There the tiles want a little over 3%, but every width rounds down, so the lines fit after all.
-  expect has_full_darkness(bench) == (lamp_y == 322)
+  expect has_full_darkness(world) == (lamp_y == 322)
 }
 
 test "at 45%, the portrait's ground never lacks more than three neighboring lines" {
   set_time_limit(5m)
-  bench = at_rest_with(45, :portrait, :ruled, head_start: each(0, 2400))
-  expect 1 <= most_lines_missing(bench) <= 3 and not bench.engraver.has_ink_to_spare()
+  world = at_rest_with(45, :portrait, :ruled, head_start: each(0, 2400))
+  expect 1 <= most_lines_missing(world) <= 3 and not world.engraver.has_ink_to_spare()
 }
 
 type AmpleShare = Int where 45 <= it <= 100
@@ -273,65 +273,65 @@ test "from 45% up, any print's ground is evenly lined, whenever the slider is se
   head_start: u8,
 ) {
   set_time_limit(5m)
-  bench = at_rest_with(percent, subject, pattern, head_start: Int(head_start) * 10)
-  expect most_lines_missing(bench) <= if bench.engraver.has_ink_to_spare() { 0 } else { 3 }
+  world = at_rest_with(percent, subject, pattern, head_start: Int(head_start) * 10)
+  expect most_lines_missing(world) <= if world.engraver.has_ink_to_spare() { 0 } else { 3 }
 }
 
 test "the ground is evenly lined after the slider is dragged up or down to 45%" {
   set_time_limit(5m)
   from = each(3, 30, 70, 100)
-  var bench = at_rest_with(from, :portrait, :ruled)
+  var world = at_rest_with(from, :portrait, :ruled)
   for k in 1..=30 {
-    bench.set(Settings { ink_percent: from + (45 - from) * k / 30 })
-    bench.step()
+    world.set(Settings { ink_percent: from + (45 - from) * k / 30 })
+    world.step()
   }
 
-  settle(edit bench)
-  expect most_lines_missing(bench) <= 3 and has_full_darkness(bench)
-  expect 44 * one_percent < bench.engraver.plate.ink() <= 45 * one_percent
+  settle(edit world)
+  expect most_lines_missing(world) <= 3 and has_full_darkness(world)
+  expect 44 * one_percent < world.engraver.plate.ink() <= 45 * one_percent
 }
 
 test "at 45% the ground is still evenly lined after taps all over it" {
   set_time_limit(5m)
-  var bench = at_rest_with(45, :portrait, :ruled)
-  bench.set(Settings { tool: :engrave, ink_percent: 45 })
+  var world = at_rest_with(45, :portrait, :ruled)
+  world.set(Settings { tool: :engrave, ink_percent: 45 })
   for k in 0..100 {
-    bench.handle(:press(vec2(220, 260 + F32(k) * 5)))
-    bench.step(4)
+    world.handle(:press(vec2(220, 260 + F32(k) * 5)))
+    world.step(4)
   }
 
-  settle(edit bench)
-  expect most_lines_missing(bench) <= 3 and has_full_darkness(bench)
+  settle(edit world)
+  expect most_lines_missing(world) <= 3 and has_full_darkness(world)
 }
 
 test "at 45% the ground is evenly lined though the lamp was moved over a wiped plate" {
   set_time_limit(5m)
-  var bench = with_ink(45)
-  bench.handle(:wipe)
-  drag_lamp(edit bench, vec2(140, 175))
-  settle(edit bench)
-  bench.set(Settings { tool: :engrave, ink_percent: 45 })
-  bench.handle(:press(oval.center))
-  settle(edit bench)
-  expect most_lines_missing(bench) <= 3 and not bench.engraver.has_ink_to_spare()
+  var world = with_ink(45)
+  world.handle(:wipe)
+  drag_lamp(edit world, vec2(140, 175))
+  settle(edit world)
+  world.set(Settings { tool: :engrave, ink_percent: 45 })
+  world.handle(:press(oval.center))
+  settle(edit world)
+  expect most_lines_missing(world) <= 3 and not world.engraver.has_ink_to_spare()
 }
 
 test "a tap's line that wants more than the whole allowance comes to rest" {
   set_time_limit(5m)
-  var bench = with_ink(3)
-  bench.handle(:choose_subject(:blank))
-  bench.handle(:choose_pattern(:rings))
-  bench.set(Settings { tool: :darken, brush_radius: 200, ink_percent: 3 })
+  var world = with_ink(3)
+  world.handle(:choose_subject(:blank))
+  world.handle(:choose_pattern(:rings))
+  world.set(Settings { tool: :darken, brush_radius: 200, ink_percent: 3 })
   for k in 0..24 {
-    bench.handle(:press(oval.center + direction(F32(k) * 0.262) * 395))
-    for _ in 0..20 { bench.step(4) }
+    world.handle(:press(oval.center + direction(F32(k) * 0.262) * 395))
+    for _ in 0..20 { world.step(4) }
   }
 
-  drag_lamp(edit bench, vec2(1380, 1010))
-  bench.set(Settings { tool: :engrave, ink_percent: 3 })
-  bench.handle(:press(oval.center + vec2(0, 395)))
-  settle(edit bench)
-  expect not bench.engraver.has_ink_to_spare() and has_full_darkness(bench)
+  drag_lamp(edit world, vec2(1380, 1010))
+  world.set(Settings { tool: :engrave, ink_percent: 3 })
+  world.handle(:press(oval.center + vec2(0, 395)))
+  settle(edit world)
+  expect not world.engraver.has_ink_to_spare() and has_full_darkness(world)
 }
 
 test "whatever a person does, the print comes to rest, and only lacks what it can't afford" (
@@ -339,8 +339,8 @@ test "whatever a person does, the print comes to rest, and only lacks what it ca
   moves: [Move; 4],
 ) {
   set_time_limit(5m)
-  var bench = with_ink(min(3 + Int(percent), 100))
-  for move in moves { play(edit bench, move) }
-  settle(edit bench)
-  if not cuts_of(bench).is_empty() { check_short_ink(bench) }
+  var world = with_ink(min(3 + Int(percent), 100))
+  for move in moves { play(edit world, move) }
+  settle(edit world)
+  if not cuts_of(world).is_empty() { check_short_ink(world) }
 }

@@ -1,4 +1,4 @@
-// Everything on the engraver's bench. Nothing here is on the GPU, so the work outlasts its loss.
+// The work, and all that a person can do to it. None of it is on the GPU, which may be lost.
 import shading { Vec2, mix, saturate, vec2 }
 import extra/undo
 import ./design { Design }
@@ -146,7 +146,7 @@ pub fn World.handle(edit self, input: Input) {
   }
 }
 
-// Whether this is the work that's on the bench. The pot follows from the cuts.
+// Whether this is the work that it holds. The pot follows from the cuts.
 spec fn World.has(self, saved: Work) -> Bool {
   identical(@design.relief.cells, saved.clay)
     and @subject == saved.subject
