@@ -3,28 +3,18 @@ import shading { Vec2, direction, vec2 }
 import ./border { check_ring, distance_outside }
 import ./cut { Layer }
 import ./drawing { groups_of }
+import ./helpers/driving { drag_lamp, hold, run_for, set_ink, settle, turn_border, without_tour }
 import ./lay { Pattern }
 import ./oval
 import ./pictures { shapes_in }
 import ./print_file { file_of, work_in }
-import ./reopening { after_steps, hold, run_for }
 import ./report { Report }
 import ./rules { Move, forks, narrowest_gap, play }
 import ./shade { check_shade }
-import ./short_ink {
-  check_short_ink, cuts_of, drag_lamp, has_full_darkness, most_lines_missing, print_of, settle,
-}
+import ./short_ink { check_short_ink, cuts_of, has_full_darkness, most_lines_missing, print_of }
 import ./subjects { Subject }
 import ./work { Work }
 import ./world { Settings, World, has_line_along }
-
-pub fn turn_border(edit world: World, has_border: Bool) {
-  world.set(Settings { ..world.settings, has_border })
-}
-
-fn spend(edit world: World, ink_percent: Int) {
-  world.set(Settings { ..world.settings, ink_percent })
-}
 
 pub fn check_border(world: World) {
   check_ring(cuts_of(world).filter(made => made.line.number < 0))
@@ -48,7 +38,7 @@ pub fn check_only_border(world: World) {
 }
 
 test "blank clay gets its border and goes on waiting, and has none once it's turned off" {
-  var world = after_steps(0)
+  var world = without_tour()
   world.handle(:choose_subject(:blank))
   turn_border(edit world, true)
   run_for(edit world, 180)
@@ -62,7 +52,7 @@ test "blank clay gets its border and goes on waiting, and has none once it's tur
 }
 
 test "no brush, lamp, pattern or undo moves the border of a wiped plate, or starts a print" {
-  var world = after_steps(0)
+  var world = without_tour()
   world.handle(:wipe)
   turn_border(edit world, true)
   expect not world.can_undo()
@@ -81,9 +71,9 @@ test "no brush, lamp, pattern or undo moves the border of a wiped plate, or star
 }
 
 test "the border is whole on 3% of the ink, and is still there after a wipe" {
-  var world = after_steps(0)
+  var world = without_tour()
   world.handle(:wipe)
-  spend(edit world, 3)
+  set_ink(edit world, 3)
   turn_border(edit world, true)
   for _ in 0..2 {
     run_for(edit world, 180)
@@ -109,10 +99,10 @@ test "turning it on ends the tour, and neither starts the print again nor is an 
 test "a print that has spent its ink pays for the border at once, and is then as whole as it was" {
   set_time_limit(5m)
   (before, percent) = each((3, 3), (20, 20), (50, 50), (51, 51), (84, 84), (100, 60), (100, 3))
-  var world = after_steps(0)
-  spend(edit world, before)
+  var world = without_tour()
+  set_ink(edit world, before)
   settle(edit world)
-  spend(edit world, percent)
+  set_ink(edit world, percent)
   turn_border(edit world, true)
   check_border(world)
   expect world.engraver.plate.ink() <= percent * 30_000
@@ -126,7 +116,7 @@ test "a print that has spent its ink pays for the border at once, and is then as
 
 test "a print that wants more than the whole pot is finer, and its border isn't" {
   set_time_limit(5m)
-  var world = after_steps(0)
+  var world = without_tour()
   drag_lamp(edit world, vec2(-400, 0))
   if each(false, true) { settle(edit world) }
   turn_border(edit world, true)
@@ -140,7 +130,7 @@ test "a print that wants more than the whole pot is finer, and its border isn't"
 test "a print of hairlines is whole inside its border, on the smallest allowances" {
   set_time_limit(5m)
   (percent, lamp_y) = each((3, 310), (3, 322), (3, 400), (4, 300), (6, 280))
-  var world = after_steps(0)
+  var world = without_tour()
   world.handle(:choose_subject(:blank))
   drag_lamp(edit world, vec2(480, F32(lamp_y)))
   world.set(Settings { ink_percent: percent, has_border: true })
@@ -153,7 +143,7 @@ test "a print of hairlines is whole inside its border, on the smallest allowance
 
 test "the border outranks a tap's line that wants more than the whole allowance" {
   set_time_limit(5m)
-  var world = after_steps(0)
+  var world = without_tour()
   world.handle(:choose_subject(:blank))
   world.handle(:choose_pattern(:rings))
   world.set(Settings { brush_radius: 200, ink_percent: 3, has_border: each(false, true) })
@@ -174,7 +164,7 @@ test "a tap on the border leaves it whole, and starts a line close by" (
   pattern: Pattern,
 ) {
   set_time_limit(5m)
-  var world = after_steps(0)
+  var world = without_tour()
   world.handle(:wipe)
   world.handle(:choose_pattern(pattern))
   turn_border(edit world, true)
@@ -200,7 +190,7 @@ test "no ink lies outside the border, whether it's ruled before the print or aft
     (Subject.portrait, Pattern.ruled, true),
     (Subject.fruit, Pattern.rings, false),
   )
-  var world = after_steps(0)
+  var world = without_tour()
   turn_border(edit world, is_ruled_first)
   world.handle(:choose_pattern(pattern))
   world.handle(:choose_subject(subject))
@@ -231,7 +221,7 @@ fn has_cuts_of(world: World, work: Work) -> Bool {
 
 test "an older file keeps its stray ends and stays at rest, until Border is turned off and on" {
   set_time_limit(5m)
-  var plain = after_steps(0), world = after_steps(0)
+  var plain = without_tour(), world = without_tour()
   settle(edit plain)
   work = as_saved_with_whiskers(plain)
   expect world.open(work_in(file_of(work))) and world.engraver.is_at_rest()
@@ -247,7 +237,7 @@ test "an older file keeps its stray ends and stays at rest, until Border is turn
 
 test "both layers run up to the border, and on to the rim once it's turned off" {
   set_time_limit(5m)
-  var plain = after_steps(0), world = after_steps(0)
+  var plain = without_tour(), world = without_tour()
   settle(edit plain)
   turn_border(edit world, true)
   settle(edit world)
@@ -274,7 +264,7 @@ fn cuts_at_rim(world: World, layer: Layer) -> Int {
 // The limits are those of Undo's test, in world.tests.
 test "once it's turned off, a print comes to rest nearly as it would have without it" {
   set_time_limit(5m)
-  var plain = after_steps(0)
+  var plain = without_tour()
   (subject, pattern, percent) = each(
     (Subject.portrait, Pattern.ruled, 100),
     (Subject.portrait, Pattern.ruled, 70),
@@ -282,7 +272,7 @@ test "once it's turned off, a print comes to rest nearly as it would have withou
     (Subject.shell, Pattern.waves, 100),
     (Subject.fruit, Pattern.rings, 100),
   )
-  spend(edit plain, percent)
+  set_ink(edit plain, percent)
   plain.handle(:choose_pattern(pattern))
   plain.handle(:choose_subject(subject))
   var world = copy plain
@@ -303,8 +293,8 @@ test "once it's turned off, a print comes to rest nearly as it would have withou
 // One line here has a spent seed in the same tile as its end.
 test "if it's turned off while the print is growing, every line still reaches the rim" {
   set_time_limit(5m)
-  var world = after_steps(0)
-  spend(edit world, 69)
+  var world = without_tour()
+  set_ink(edit world, 69)
   for has_border in [false, false, true] {
     turn_border(edit world, has_border)
     for _ in 0..54 { world.step(4) }
@@ -317,8 +307,8 @@ test "if it's turned off while the print is growing, every line still reaches th
 
 test "at 45% the ground is evenly lined, with the border and after it" {
   set_time_limit(5m)
-  var world = after_steps(0)
-  spend(edit world, 45)
+  var world = without_tour()
+  set_ink(edit world, 45)
   for has_border in [true, false] {
     turn_border(edit world, has_border)
     settle(edit world)
@@ -333,8 +323,8 @@ test "whatever a person does, the border is whole and outermost, and the three r
   ends_with_border: Bool,
 ) {
   set_time_limit(5m)
-  var world = after_steps(0)
-  spend(edit world, min(3 + Int(percent), 100))
+  var world = without_tour()
+  set_ink(edit world, min(3 + Int(percent), 100))
   for (move, has_border) in moves {
     turn_border(edit world, has_border)
     play(edit world, move)

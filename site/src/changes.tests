@@ -1,5 +1,6 @@
 // Changes the lamp or the clay under a print, and watches each line that starts afterward.
 import shading { Vec2, vec2 }
+import ./helpers/driving { run_for, settle, settle_by }
 import ./rules { check_next_lines, fresh_needs }
 import ./tools { Tool }
 import ./world { Settings, World }
@@ -30,15 +31,12 @@ fn watch(edit world: World, frames: Int) -> Bool {
 }
 
 fn watch_to_finish(edit world: World) {
-  for _ in 0..4000 {
-    if world.engraver.is_at_rest() { break }
-    _ = watch_step(edit world)
-  }
-
-  expect world.engraver.is_at_rest() and world.engraver.has_ink_to_spare()
+  settle_by(edit world, 4000, (edit running) => { _ = watch_step(edit running) })
+  expect world.engraver.has_ink_to_spare()
 }
 
-fn drag(edit world: World, from: Vec2, to: Vec2, frames: Int) {
+// The pointer is still down at the end.
+fn watch_drag(edit world: World, from: Vec2, to: Vec2, frames: Int) {
   world.handle(:press(from))
   for k in 1..=frames {
     world.handle(:move(from.mix(to, F32(k) / F32(frames))))
@@ -49,14 +47,14 @@ fn drag(edit world: World, from: Vec2, to: Vec2, frames: Int) {
 fn ten_seconds_in(settings: Settings) -> World {
   var world = World()
   world.set(settings)
-  for _ in 0..600 { world.step() }
+  run_for(edit world, 600)
   world
 }
 
 test "after the lamp is moved over a finished print, lines start where they're needed now" {
   set_time_limit(5m)
   var world = ten_seconds_in(Settings { tool: :lamp })
-  while not world.engraver.is_at_rest() and world.now < 4000 { world.step() }
+  settle(edit world, most_steps: 3400)
   world.handle(:press(vec2(825, 175)))
   world.handle(:release)
   expect watch(edit world, 60)
@@ -67,7 +65,7 @@ test "lines swell while the lamp is dragged, and start again though it's still h
   set_time_limit(5m)
   var world = ten_seconds_in(Settings { tool: :lamp })
   before = world.engraver.plate.tiles.flat_map(tile => tile.cuts)
-  drag(edit world, vec2(135, 175), vec2(855, 175), 120)
+  watch_drag(edit world, vec2(135, 175), vec2(855, 175), 120)
   after = Map.of(
     world.engraver.plate.tiles.flat_map(tile => tile.cuts),
     made => ((made.line, made.from, made.to), made.swell),
@@ -83,7 +81,7 @@ test "lines swell while the lamp is dragged, and start again though it's still h
 test "lines start where they're needed after a long stroke of Darken, and after its Undo" {
   set_time_limit(5m)
   var world = ten_seconds_in(Settings { tool: :darken })
-  drag(edit world, vec2(200, 400), vec2(760, 600), 180)
+  watch_drag(edit world, vec2(200, 400), vec2(760, 600), 180)
   world.handle(:release)
   expect watch(edit world, 60)
   expect watch(edit world, 60)
@@ -95,7 +93,7 @@ test "lines start where they're needed after a long stroke of Darken, and after 
 test "lines start where they're needed while the tour swings the lamp, and afterward" {
   set_time_limit(5m)
   var world = World()
-  while not world.engraver.is_at_rest() and world.now < 4000 { world.step() }
+  settle(edit world, most_steps: 4000)
   expect watch(edit world, 1300) and world.subject == :portrait
 }
 
@@ -106,10 +104,10 @@ test "a brush that's held where it changes no clay doesn't keep new lines waitin
   world.handle(:choose_subject(:blank))
   world.set(Settings { tool: :engrave })
   world.handle(:press(vec2(300, 300)))
-  for _ in 0..600 { world.step() }
+  run_for(edit world, 600)
 
   world.set(Settings { tool })
-  drag(edit world, vec2(135, 175), vec2(855, 175), 1)
+  watch_drag(edit world, vec2(135, 175), vec2(855, 175), 1)
   world.handle(:press(at))
   expect watch(edit world, 60)
 }
@@ -118,10 +116,7 @@ test "lines start again within 60 frames when ink is short too" {
   set_time_limit(5m)
   var world = ten_seconds_in(Settings { tool: :lamp, ink_percent: each(3, 5, 10, 45, 100) })
   for lamp in [vec2(-400, 0), vec2(1380, 1010), vec2(825, 175)] {
-    for _ in 0..4000 {
-      if not world.engraver.is_at_rest() { world.step() }
-    }
-
+    settle(edit world, most_steps: 4000)
     world.handle(:press(lamp))
     expect watch(edit world, 60)
   }

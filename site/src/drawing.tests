@@ -1,5 +1,6 @@
 import ./border
 import ./cut { Line, Point, Swell, Width }
+import ./helpers/driving { settle }
 import ./pictures { area_of, check_picture, is_inked, shapes_in }
 import ./rules { Move, play }
 import ./world { World }
@@ -100,7 +101,7 @@ test "even a single stub shows the area of its ink, also at the rim" (widths: Wi
 test "the finished portrait has the ticket's areas, in under 1,500 outlines" {
   set_time_limit(5m)
   var world = World()
-  while not world.engraver.is_at_rest() and world.now < 4000 { world.step() }
+  settle(edit world, most_steps: 4000)
   svg = groups_of(cuts_of(world))
   (main, crossing) = (shapes_in(svg, :main), shapes_in(svg, :crossing))
   expect main.size + crossing.size < 1500
@@ -134,7 +135,7 @@ fn distance_from_ink(cuts: [Cut], x: F64, y: F64) -> F64 {
 test "all over the face, the picture has ink just where the loupe does" {
   set_time_limit(5m)
   var world = World()
-  while not world.engraver.is_at_rest() and world.now < 4000 { world.step() }
+  settle(edit world, most_steps: 4000)
   svg = groups_of(cuts_of(world))
   for layer in Layer.all {
     shapes = shapes_in(svg, layer)

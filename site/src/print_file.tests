@@ -1,13 +1,12 @@
 import shading { vec2 }
 import ./border
-import ./bordering { turn_border }
 import ./cut { Cut, Line, Point, Swell }
+import ./helpers/driving { after_steps, drag_lamp, run_for, settle, turn_border, without_tour }
 import ./lay { Pattern }
 import ./pictures { check_picture }
-import ./reopening { after_steps, run_for }
 import ./rules { check_next_lines, forks, narrowest_gap }
 import ./seeds { Seed }
-import ./short_ink { cuts_of, drag_lamp, settle }
+import ./short_ink { cuts_of }
 import ./subjects { Subject }
 import ./tiles { tile_of }
 import ./world { Settings, World }
@@ -47,7 +46,7 @@ test "with Border off, a finished print's file is byte for byte what was recorde
     (70, 6_229_096, 2_391_041_381),
     (20, 2_020_081, 3_100_397_530),
   )
-  var world = after_steps(0)
+  var world = without_tour()
   world.set(Settings { ink_percent: percent })
   settle(edit world)
   file = file_of(world.save())
@@ -188,7 +187,7 @@ test "a file whose work breaks a rule is refused" {
 type BorderForgery = broken | thinner | moved | stray_cut | burin_on_it
 
 test "a file whose border isn't just as the page rules it is refused" {
-  var world = after_steps(0)
+  var world = without_tour()
   turn_border(edit world, true)
   var forged = world.work()
   expect not is_refused(file_of(forged))
@@ -216,7 +215,7 @@ test "whatever bytes of the work are changed, the file is refused or the rules s
   changes: [(u16, Bool, u8); 2],
 ) {
   set_time_limit(5m)
-  var encoded = bytes.encode(after_steps(100).work()), world = after_steps(0)
+  var encoded = bytes.encode(after_steps(100).work()), world = without_tour()
   for (place, is_from_end, byte) in changes {
     encoded[if is_from_end { encoded.size - 1 - place } else { Int(place) }] = byte
   }

@@ -1,32 +1,17 @@
 // Saves the work at all sorts of moments, and opens it in another world.
 import shading { Vec2, vec2 }
-import ./bordering { check_border, check_only_border, turn_border }
+import ./bordering { check_border, check_only_border }
+import ./helpers/driving {
+  after_steps, drag_lamp, hold, run_for, settle, settle_by, turn_border, without_tour,
+}
 import ./oval
 import ./print_file { file_of, work_in }
 import ./report { Report }
 import ./rules { Move, check_next_lines, fresh_needs, play }
-import ./short_ink { check_short_ink, cuts_of, drag_lamp, most_lines_missing, print_of, settle }
+import ./short_ink { check_short_ink, cuts_of, most_lines_missing, print_of }
 import ./subjects { Subject }
 import ./tools { Tool }
 import ./world { Settings, World }
-
-pub fn run_for(edit world: World, steps: Int) {
-  for _ in 0..steps { world.step() }
-}
-
-pub fn hold(edit world: World, tool: Tool, at: Vec2, steps: Int) {
-  world.set(Settings { ..world.settings, tool })
-  world.handle(:press(at))
-  run_for(edit world, steps)
-  world.handle(:release)
-}
-
-pub fn after_steps(steps: Int) -> World {
-  var world = World()
-  _ = world.save()
-  run_for(edit world, steps)
-  world
-}
 
 // These are too large to print when a test fails.
 fn has_same_print(a: World, b: World) -> Bool {
@@ -91,10 +76,10 @@ test "a print saved after ten seconds goes on from its tips and its seeds, and e
   )
 
   var checked = 0
-  while not world.engraver.is_at_rest() and world.now < 8000 {
-    checked += check_next_lines(world)
-    world.step(4)
-  }
+  settle_by(edit world, 8000 - world.now, (edit running) => {
+    checked += check_next_lines(running)
+    running.step(4)
+  })
 
   expect checked > 100 and 83 <= percent_on_plate(world) <= 85 and most_lines_missing(world) == 0
   run_for(edit world, 1500)
@@ -147,7 +132,7 @@ test "Undo after opening leaves the file's lamp, pattern and allowance" {
 
 test "a waiting plate's border comes back, and a file that has none turns Border off" {
   set_time_limit(5m)
-  var saved = after_steps(0)
+  var saved = without_tour()
   saved.handle(:choose_subject(:blank))
   turn_border(edit saved, true)
   run_for(edit saved, each(0, 180))
@@ -157,7 +142,7 @@ test "a waiting plate's border comes back, and a file that has none turns Border
   check_only_border(world)
 
   // A file from before there was a switch is laid out just as this one is.
-  var portrait = after_steps(0)
+  var portrait = without_tour()
   settle(edit portrait)
   open_on(edit world, edit portrait)
   run_for(edit world, 600)
@@ -177,7 +162,7 @@ test "Undo after opening leaves the file's border" {
 
 test "a finer print keeps its widths" {
   set_time_limit(5m)
-  var saved = after_steps(0)
+  var saved = without_tour()
   (percent, lamp) = each((70, vec2(135, 175)), (100, vec2(-400, 0)))
   saved.set(Settings { ink_percent: percent })
   drag_lamp(edit saved, lamp)
@@ -188,7 +173,7 @@ test "a finer print keeps its widths" {
 }
 
 test "opening lets go of a brush or the lamp" {
-  var saved = after_steps(0), world = World()
+  var saved = without_tour(), world = World()
   world.set(Settings { tool: each(Tool.raise, Tool.lamp) })
   world.handle(:press(oval.center))
   run_for(edit world, 5)
@@ -201,7 +186,10 @@ test "opening lets go of a brush or the lamp" {
 
 test "saving ends the tour, and a stroke goes on through it" {
   set_time_limit(5m)
-  expect after_steps(3500).subject == :portrait
+  var touring = World()
+  _ = touring.save()
+  run_for(edit touring, 3500)
+  expect touring.subject == :portrait
 
   var world = after_steps(100)
   world.handle(:press(oval.center))
@@ -245,14 +233,12 @@ test "work that's saved at any moment opens, twice running, and comes to rest as
   open_on(edit world, edit saved)
   expect world.engraver.seedbed.wanted == fresh_needs(world.design)
   _ = check_next_lines(world)
-  for _ in 0..2000 {
-    before = world.engraver.plate.ink()
-    world.step(4)
-    expect world.engraver.plate.ink() <= max(before, world.settings.ink_percent * 30_000)
-    if world.engraver.is_at_rest() { break }
-  }
+  settle_by(edit world, 8000, (edit running) => {
+    before = running.engraver.plate.ink()
+    running.step(4)
+    expect running.engraver.plate.ink() <= max(before, running.settings.ink_percent * 30_000)
+  })
 
-  expect world.engraver.is_at_rest()
   if not print_of(world).is_empty() { check_short_ink(world) }
   if has_border[1] { check_border(world) }
 

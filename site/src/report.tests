@@ -1,6 +1,5 @@
 import shading { vec2 }
-import ./reopening { after_steps, hold, run_for }
-import ./short_ink { settle }
+import ./helpers/driving { hold, run_for, settle, without_tour }
 import ./world { Settings }
 
 fn reads(world: World) -> (Stage, Int) {
@@ -9,7 +8,7 @@ fn reads(world: World) -> (Stage, Int) {
 
 test "clay that needs no ink is finished after one tap, and only a wipe makes it ask for another" {
   set_time_limit(5m)
-  var world = after_steps(0)
+  var world = without_tour()
   world.handle(:choose_subject(:blank))
   hold(edit world, :lamp, vec2(480, 380), 1)
   run_for(edit world, 120)

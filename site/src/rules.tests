@@ -4,22 +4,23 @@ import ./burin
 import ./cut { Cut, Layer, Point }
 import ./design { Design }
 import ./engraver { Engraver }
+import ./helpers/driving { set_ink, settle_by }
 import ./lay { Pattern }
 import ./seeds { Seed }
 import ./subjects { Subject }
 import ./tools { Tool }
 import ./world { Settings, World }
 
-// Places run from 0 to 255 across the whole note.
 pub type Move =
   | drag(Tool, radius: u8, from: (u8, u8), to: (u8, u8))
-  | spend(u8)
+  | set_ink(u8)
   | subject(Subject)
   | pattern(Pattern)
   | undo
   | wipe
 
-fn on_note(place: (u8, u8)) -> Vec2 {
+// Places run from 0 to 255, across the width of the wide note and down the height of the tall one.
+fn on_either_note(place: (u8, u8)) -> Vec2 {
   vec2(F32(place.0), F32(place.1)) / 255 * vec2(1800, 1500) - vec2(420, 170)
 }
 
@@ -27,13 +28,12 @@ pub fn play(edit world: World, move: Move) {
   match move {
     :drag(tool, radius, from, to) => {
       world.set(Settings { ..world.settings, tool, brush_radius: 14 + Int(radius) * 186 / 255 })
-      world.handle(:press(on_note(from)))
+      world.handle(:press(on_either_note(from)))
       world.step(4)
-      world.handle(:move(on_note(to)))
+      world.handle(:move(on_either_note(to)))
       world.handle(:release)
     }
-    :spend(share) =>
-      world.set(Settings { ..world.settings, ink_percent: 3 + Int(share) * 97 / 255 })
+    :set_ink(share) => set_ink(edit world, 3 + Int(share) * 97 / 255)
     :subject(chosen) => world.handle(:choose_subject(chosen))
     :pattern(chosen) => world.handle(:choose_pattern(chosen))
     :undo => world.handle(:undo)
@@ -153,10 +153,10 @@ test "all through a print, lines start at the neediest seeds, and both layers ke
   set_time_limit(5m)
   var world = World(), checked = 0
   world.handle(:choose_pattern(each(Pattern.ruled, Pattern.rings)))
-  while not world.engraver.is_at_rest() and world.now < 4000 {
-    world.step(4)
-    checked += check_next_lines(world)
-  }
+  settle_by(edit world, 4000, (edit running) => {
+    running.step(4)
+    checked += check_next_lines(running)
+  })
 
   cuts = cuts_of(world.engraver)
   expect checked > 200 and cuts.count(made => made.line.layer == :crossing) > 5000

@@ -1,11 +1,10 @@
 // Save and Open on the page itself. reopening.tests follows the opened prints further.
 import test_tabs { BrowserTab, css, open_blank_tab, open_tab, role, wait }
 import ./cut { Layer }
+import ./helpers/driving { after_steps, settle, without_tour }
 import ./looking { brightness_at, darkest_near, hold_at, look, open_page }
 import ./pictures { area_of, shapes_in }
 import ./print_file { file_of, work_in }
-import ./reopening { after_steps }
-import ./short_ink { settle }
 import ./world { Settings }
 
 with test_tabs
@@ -38,7 +37,7 @@ pub fn saves_as(tab: BrowserTab, file: [u8]) -> Bool { save(tab) == file }
 
 test "the finished portrait opens, is drawn, and saves as the same picture" {
   set_time_limit(20m)
-  var finished = after_steps(0)
+  var finished = without_tour()
   settle(edit finished)
   file = file_of(finished.save())
   tab = open_page()

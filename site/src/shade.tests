@@ -1,34 +1,28 @@
 // Shapes the clay by hand, and looks for shade that the finished print has left bare.
 import shading { Vec2, direction, vec2 }
 import ./cut { Layer }
+import ./helpers/driving { drag, hold, settle, without_tour }
 import ./lay { Pattern }
 import ./oval { place_of }
 import ./print_file { file_of, work_in }
-import ./reopening { after_steps, hold }
 import ./report { Report }
 import ./rules { fresh_needs }
-import ./short_ink { cuts_of, most_lines_missing, settle }
+import ./short_ink { cuts_of, most_lines_missing }
 import ./subjects { Subject }
 import ./tiles
 import ./tools { Tool }
 import ./world { Settings, World }
 
 fn blank_clay() -> World {
-  var world = after_steps(0)
+  var world = without_tour()
   world.handle(:choose_subject(:blank))
   world
 }
 
-// A stroke that takes two seconds.
-fn drag(edit world: World, tool: Tool, from: Vec2, to: Vec2) {
+// It takes two seconds.
+fn stroke(edit world: World, tool: Tool, from: Vec2, to: Vec2) {
   world.set(Settings { ..world.settings, tool })
-  world.handle(:press(from))
-  for k in 1..=120 {
-    world.handle(:move(from.mix(to, F32(k) / 120)))
-    world.step()
-  }
-
-  world.handle(:release)
+  drag(edit world, from, to, 120)
 }
 
 fn engrave_from(edit world: World, tap: Vec2) {
@@ -46,7 +40,7 @@ fn has_line_near(world: World, layer: Layer, at: Vec2) -> Bool {
 
 fn with_ridge() -> World {
   var world = blank_clay()
-  for _ in 0..8 { drag(edit world, :raise, vec2(30, 655), vec2(930, 305)) }
+  for _ in 0..8 { stroke(edit world, :raise, vec2(30, 655), vec2(930, 305)) }
   world
 }
 
@@ -107,7 +101,7 @@ test "a tap where the dent has no contours starts a line there, and the whole pr
 
 test "a filled dent opens as it was saved, and its infill goes when the dent is undone" {
   set_time_limit(5m)
-  var world = with_dent(200, 7), opened = after_steps(0)
+  var world = with_dent(200, 7), opened = without_tour()
   engrave_from(edit world, vec2(450, 760))
   expect infill_cuts(world) > 1000
   expect opened.open(work_in(file_of(world.save()))) and infill_cuts(opened) == infill_cuts(world)
@@ -157,7 +151,7 @@ test "the four subjects have lines in all their shade, and the ink that they've 
   set_time_limit(5m)
   (subject, percent) =
     each((Subject.portrait, 84), (Subject.shell, 82), (Subject.fruit, 77), (Subject.hills, 86))
-  var world = after_steps(0)
+  var world = without_tour()
   world.handle(:choose_pattern(each(Pattern.all)))
   world.handle(:choose_subject(subject))
   settle(edit world)
@@ -230,7 +224,7 @@ fn shape(edit world: World, shaping: Shaping) {
     :between(start, end) => (in_oval(start), in_oval(end))
   }
 
-  for _ in 0..shaping.repeats { drag(edit world, tool, from, to) }
+  for _ in 0..shaping.repeats { stroke(edit world, tool, from, to) }
 }
 
 test "whatever the clay and wherever the tap, a whole print has lines in all its shade" (

@@ -1,6 +1,7 @@
 // Looks at prints that want more ink than they can have, once they've come to rest.
 import shading { Vec2, direction, vec2 }
 import ./cut { Cut }
+import ./helpers/driving { drag_lamp, run_for, set_ink, settle }
 import ./lay { Pattern }
 import ./oval { place_of }
 import ./rules { Move, fresh_needs, play }
@@ -9,30 +10,10 @@ import ./world { Settings, World }
 
 const one_percent = 30_000
 
-pub fn settle(edit world: World) {
-  for _ in 0..6000 {
-    world.step()
-    if world.engraver.is_at_rest() { return }
-  }
-
-  panic("the engraver never came to rest")
-}
-
 fn with_ink(percent: Int) -> World {
   var world = World()
   world.set(Settings { tool: :lamp, ink_percent: percent })
   world
-}
-
-pub fn drag_lamp(edit world: World, to: Vec2) {
-  from = copy world.design.lamp
-  world.handle(:press(from))
-  for k in 1..=30 {
-    world.handle(:move(from.mix(to, F32(k) / 30)))
-    world.step()
-  }
-
-  world.handle(:release)
 }
 
 pub fn cuts_of(world: World) -> List<Cut> { world.engraver.plate.tiles.flat_map(tile => tile.cuts) }
@@ -120,14 +101,14 @@ test "a cut that was begun just before the lamp stopped gets its right width" {
   world.handle(:choose_subject(:blank))
   world.set(Settings { tool: :engrave })
   world.handle(:press(oval.center))
-  for _ in 0..1048 { world.step() }
-  drag_lamp(edit world, on_note((5, 59)))
+  run_for(edit world, 1048)
+  drag_lamp(edit world, on_wide_note((5, 59)))
   settle(edit world)
   expect has_full_darkness(world)
 }
 
 // Places run from 0 to 255 across the wide note.
-fn on_note(place: (u8, u8)) -> Vec2 {
+fn on_wide_note(place: (u8, u8)) -> Vec2 {
   vec2(F32(place.0), F32(place.1)) / 255 * vec2(1800, 1060) - vec2(420, 50)
 }
 
@@ -146,9 +127,9 @@ test "wherever the lamp goes, a print is whole, and has its full darkness or nea
     world.handle(:press(oval.center))
   }
 
-  for _ in 0..Int(head_start) * 8 { world.step() }
+  run_for(edit world, Int(head_start) * 8)
   for lamp in lamps {
-    drag_lamp(edit world, on_note(lamp))
+    drag_lamp(edit world, on_wide_note(lamp))
     settle(edit world)
     expect most_lines_missing(world) == 0
     expect has_full_darkness(world) or world.engraver.plate.ink() >= 97 * one_percent
@@ -173,15 +154,14 @@ fn at_rest_with(percent: Int, subject: Subject, pattern: Pattern, head_start: In
   var world = with_ink(100)
   world.handle(:choose_pattern(pattern))
   world.handle(:choose_subject(subject))
-  for _ in 0..head_start { world.step() }
-  world.set(Settings { ..world.settings, ink_percent: percent })
-  settle(edit world)
+  run_for(edit world, head_start)
+  settle_with_ink(edit world, percent)
   check_short_ink(world)
   world
 }
 
-fn spend(edit world: World, percent: Int) {
-  world.set(Settings { ..world.settings, ink_percent: percent })
+fn settle_with_ink(edit world: World, percent: Int) {
+  set_ink(edit world, percent)
   settle(edit world)
 }
 
@@ -190,11 +170,11 @@ test "at 70% the portrait is whole and finer, at 100% it's full again, and at 45
   var world = at_rest_with(70, :portrait, :ruled, head_start: each(0, 2400))
   expect 2_037_000 <= world.engraver.plate.ink() <= 2_100_000 and most_lines_missing(world) == 0
 
-  spend(edit world, 100)
+  settle_with_ink(edit world, 100)
   expect 83 * one_percent <= world.engraver.plate.ink() <= 85 * one_percent
 
-  spend(edit world, 70)
-  spend(edit world, 45)
+  settle_with_ink(edit world, 70)
+  settle_with_ink(edit world, 45)
   expect 1 <= most_lines_missing(world) <= 3 and has_full_darkness(world)
 }
 
@@ -202,7 +182,7 @@ test "the portrait wants 84%, so it keeps every line at 51% and not at 50%" {
   set_time_limit(5m)
   var world = at_rest_with(50, :portrait, :ruled)
   for percent in [51, 50] {
-    spend(edit world, percent)
+    settle_with_ink(edit world, percent)
     check_short_ink(world)
     expect (most_lines_missing(world) == 0) == (percent == 51)
     expect has_full_darkness(world) == (percent == 50)

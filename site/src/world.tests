@@ -1,33 +1,14 @@
 import ./burin
 import ./cut { Cut, distance_squared }
+import ./helpers/driving { hold, run_for, settle }
 
 const cheek = vec2(390, 460)
-
-fn run_for(edit world: World, steps: Int) {
-  for _ in 0..steps { world.step() }
-}
-
-fn settle(edit world: World) {
-  for _ in 0..4000 {
-    world.step()
-    if world.engraver.is_at_rest() { return }
-  }
-
-  panic("the engraver never came to rest")
-}
 
 // How many cuts are out of place in a design, or the wrong width for it.
 fn cuts_unlike(world: World, design: Design) -> Int {
   world.engraver.plate.tiles.sum(
     tile => tile.cuts.count(made => design.swell_for(made) != made.swell)
   )
-}
-
-fn hold(edit world: World, tool: Tool, at: Vec2, steps: Int) {
-  world.settings.tool = tool
-  world.handle(:press(at))
-  run_for(edit world, steps)
-  world.handle(:release)
 }
 
 test "each brush works the clay under it, and none beyond" {
@@ -122,9 +103,9 @@ test "each subject can be finished in each pattern, with the ink that there is" 
   var world = World()
   world.handle(:choose_pattern(each(Pattern.ruled, Pattern.waves, Pattern.rings)))
   world.handle(:choose_subject(each(Subject.portrait, Subject.shell, Subject.fruit, Subject.hills)))
-  while not world.engraver.is_at_rest() and world.now < 4000 { world.step() }
+  settle(edit world, most_steps: 4000)
   wanted = world.engraver.seedbed.wanted.sum(ink => Int(ink))
-  expect world.engraver.is_at_rest() and world.engraver.has_ink_to_spare()
+  expect world.engraver.has_ink_to_spare()
   expect (world.engraver.plate.ink() - wanted).abs() < wanted / 20
 }
 
@@ -246,18 +227,18 @@ test "after an undo, the lines grow back over the old clay" {
   set_time_limit(5m)
   var world = World()
   world.set(Settings { brush_radius: 150 })
-  settle(edit world)
+  settle(edit world, most_steps: 4000)
   (design, printed) = (copy world.design, copy world.engraver.plate.tiles)
   match each(some(Tool.raise), some(Tool.darken), none) {
     some(tool) => hold(edit world, tool, cheek, 100)
     none => world.handle(:choose_subject(:shell))
   }
 
-  settle(edit world)
+  settle(edit world, most_steps: 4000)
   expect cuts_unlike(world, design) > 1000
   version = world.relief_version
   world.handle(:undo)
-  settle(edit world)
+  settle(edit world, most_steps: 4000)
   expect cuts_unlike(world, design) == 0 and world.relief_version > version
 
   // Sowing doesn't reach every short stretch at a steep edge, so a few cuts don't come back.
@@ -297,7 +278,7 @@ test "a tap still makes a line when the ink is spent" {
   expect main_cuts_on(world, level) == 0
   run_for(edit world, 60)
   expect main_cuts_on(world, level) > 80
-  settle(edit world)
+  settle(edit world, most_steps: 4000)
   expect main_cuts_on(world, level) > 80
 }
 
@@ -349,7 +330,7 @@ test "the plate never holds more than the allowance while the shade deepens" {
   world.handle(:choose_subject(:blank))
   hold(edit world, :lamp, oval.center + vec2(0, -100), 60)
   hold(edit world, :engrave, cheek, 0)
-  settle(edit world)
+  settle(edit world, most_steps: 4000)
 
   world.settings.tool = tool
   world.handle(:press(at))
@@ -362,7 +343,7 @@ test "the plate never holds more than the allowance while the shade deepens" {
   // The dent is shallow enough for the print to get over 60% of what it wants, so that one is
   // finer.
   world.handle(:release)
-  settle(edit world)
+  settle(edit world, most_steps: 4000)
   if tool == :dent {
     expect 150_000 < world.engraver.seedbed.all_wanted() < 250_000
     expect 145_500 <= world.engraver.plate.ink() <= 150_000
@@ -386,6 +367,6 @@ test "if the slider is pulled down as the shade deepens, the ink only falls unti
 
   expect world.engraver.plate.ink() <= 300_000
   world.handle(:release)
-  settle(edit world)
+  settle(edit world, most_steps: 4000)
   expect 298_000 < world.engraver.plate.ink() <= 300_000 and cuts_unlike(world, world.design) == 0
 }
