@@ -1,15 +1,10 @@
 import crc
+import ./helpers/measuring { cuts_on, distance_outside }
 import ./plate { Plate }
-
-// How far a place is outside the ticket's oval, in units. This is all but exact so close to it.
-pub fn distance_outside(x: F64, y: F64) -> F64 {
-  (across, down) = ((x - 480) / 397, (y - 480) / 463)
-  (across * across + down * down - 1) / (2 * (across / 397).hypot(down / 463))
-}
 
 fn distance_from_oval(x: F64, y: F64) -> F64 { distance_outside(x, y).abs() }
 
-// Expects these cuts to be one closed line of the main layer, 2 units wide, on the ticket's oval.
+// Expects these cuts to be one closed line of the main layer, 2 units wide, on the border's oval.
 pub fn check_ring(cuts: [Cut]) {
   onward = Map.of(cuts, made => (made.from, made))
   expect cuts.size > 0
@@ -31,7 +26,7 @@ pub fn check_ring(cuts: [Cut]) {
 test "the border is a closed ring on its oval, and goes back to the pot" {
   var plate = Plate()
   plate.rule_border()
-  check_ring(plate.tiles.flat_map(tile => tile.cuts))
+  check_ring(cuts_on(plate))
   expect plate.ink() == 51_200 and plate.print_ink() == 0
 
   plate.lift_border()
@@ -56,7 +51,7 @@ test "the border clears both layers from its way, and outlasts a wipe" {
   expect plate.carve(Cut { ..inside, line: crossing.line }) == :carved
 
   plate.wipe()
-  check_ring(plate.tiles.flat_map(tile => tile.cuts))
+  check_ring(cuts_on(plate))
 }
 
 // If this fails, the files that were saved with a border no longer open.

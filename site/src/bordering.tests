@@ -1,20 +1,24 @@
 // Turns Border on and off, over a waiting plate and over prints. border.tests has the ring itself.
 import shading { Vec2, direction, vec2 }
-import ./border { check_ring, distance_outside }
+import ./border { check_ring }
 import ./cut { Layer }
 import ./drawing { groups_of }
 import ./helpers/driving { drag_lamp, hold, run_for, set_ink, settle, turn_border, without_tour }
+import ./helpers/measuring {
+  cuts_of, distance_outside, forks, has_full_darkness, has_line_along, most_lines_missing,
+  narrowest_gap, one_percent, print_of,
+}
 import ./lay { Pattern }
 import ./oval
 import ./pictures { shapes_in }
 import ./print_file { file_of, work_in }
 import ./report { Report }
-import ./rules { Move, forks, narrowest_gap, play }
+import ./rules { Move, play }
 import ./shade { check_shade }
-import ./short_ink { check_short_ink, cuts_of, has_full_darkness, most_lines_missing, print_of }
+import ./short_ink { check_short_ink }
 import ./subjects { Subject }
 import ./work { Work }
-import ./world { Settings, World, has_line_along }
+import ./world { Settings, World }
 
 pub fn check_border(world: World) {
   check_ring(cuts_of(world).filter(made => made.line.number < 0))
@@ -105,13 +109,13 @@ test "a print that has spent its ink pays for the border at once, and is then as
   set_ink(edit world, percent)
   turn_border(edit world, true)
   check_border(world)
-  expect world.engraver.plate.ink() <= percent * 30_000
+  expect world.engraver.plate.ink() <= percent * one_percent
 
   settle(edit world)
   check_border(world)
   check_short_ink(world)
   expect (most_lines_missing(world) == 0) == (percent >= 51)
-  expect world.engraver.plate.ink() >= percent * 30_000 * 97 / 100
+  expect world.engraver.plate.ink() >= percent * one_percent * 97 / 100
 }
 
 test "a print that wants more than the whole pot is finer, and its border isn't" {

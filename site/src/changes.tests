@@ -1,7 +1,8 @@
 // Changes the lamp or the clay under a print, and watches each line that starts afterward.
 import shading { Vec2, vec2 }
 import ./helpers/driving { run_for, settle, settle_by }
-import ./rules { check_next_lines, fresh_needs }
+import ./helpers/measuring { cuts_of, fresh_needs }
+import ./rules { check_next_lines }
 import ./tools { Tool }
 import ./world { Settings, World }
 
@@ -64,12 +65,9 @@ test "after the lamp is moved over a finished print, lines start where they're n
 test "lines swell while the lamp is dragged, and start again though it's still held" {
   set_time_limit(5m)
   var world = ten_seconds_in(Settings { tool: :lamp })
-  before = world.engraver.plate.tiles.flat_map(tile => tile.cuts)
+  before = cuts_of(world)
   watch_drag(edit world, vec2(135, 175), vec2(855, 175), 120)
-  after = Map.of(
-    world.engraver.plate.tiles.flat_map(tile => tile.cuts),
-    made => ((made.line, made.from, made.to), made.swell),
-  )
+  after = Map.of(cuts_of(world), made => ((made.line, made.from, made.to), made.swell))
   expect before.count(
     made => after.get((made.line, made.from, made.to)) is some(swell) and swell != made.swell
   ) > before.size / 2

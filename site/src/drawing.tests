@@ -1,6 +1,7 @@
 import ./border
 import ./cut { Line, Point, Swell, Width }
 import ./helpers/driving { settle }
+import ./helpers/measuring { cuts_of }
 import ./pictures { area_of, check_picture, is_inked, shapes_in }
 import ./rules { Move, play }
 import ./world { World }
@@ -14,8 +15,6 @@ fn level_line(widths: [Width]) -> List<Cut> {
     swell: Swell { from: widths[k], to: widths[k + 1] },
   })
 }
-
-fn cuts_of(world: World) -> List<Cut> { world.engraver.plate.tiles.flat_map(tile => tile.cuts) }
 
 test "a bare plate has two empty groups" {
   expect groups_of([]) == `<g id="main" fill="#0f2420"></g><g id="crossing" fill="#0f2420"></g>`

@@ -1,5 +1,6 @@
 import shading { vec2 }
 import ./cut { Cut, Point }
+import ./helpers/measuring { cuts_on }
 import ./modeling
 import ./oval { place_of }
 import ./relief { Clay, Relief }
@@ -26,8 +27,6 @@ fn finish(edit engraver: Engraver, design: Design) {
   panic("the engraver never came to rest")
 }
 
-fn cuts_of(engraver: Engraver) -> List<Cut> { engraver.plate.tiles.flat_map(tile => tile.cuts) }
-
 // How many tiles have much more or much less ink than they should.
 fn tiles_out_of_tone(engraver: Engraver, design: Design) -> Int {
   var count = 0
@@ -47,7 +46,7 @@ test "one seed grows into a print that's as dark as the relief, and crossed only
   finish(edit engraver, design)
   expect tiles_out_of_tone(engraver, design) == 0
 
-  crossing = cuts_of(engraver).filter(made => made.line.layer == :crossing)
+  crossing = cuts_on(engraver.plate).filter(made => made.line.layer == :crossing)
   expect crossing.size > 1000 and crossing.all(made => place_of(made.from).x > 450)
 }
 
@@ -70,8 +69,8 @@ test "on clay that's all black, a lighter print in both layers uses up the pot" 
   var engraver = begun(design)
   finish(edit engraver, design)
   expect engraver.plate.pot <= supply * 3 / 100 and engraver.seedbed.waiting.is_empty()
-  expect cuts_of(engraver).count(made => made.line.layer == :crossing) > 30_000
-  expect cuts_of(engraver).sum(made => made.swell.ink()) + engraver.plate.pot == plate.supply
+  expect cuts_on(engraver.plate).count(made => made.line.layer == :crossing) > 30_000
+  expect cuts_on(engraver.plate).sum(made => made.swell.ink()) + engraver.plate.pot == plate.supply
 }
 
 test "when the lamp crosses over, the print follows it" {
@@ -85,7 +84,7 @@ test "when the lamp crosses over, the print follows it" {
   engraver.notice_change()
   finish(edit engraver, design)
   expect tiles_out_of_tone(engraver, design) == 0
-  crossing = cuts_of(engraver).filter(made => made.line.layer == :crossing)
+  crossing = cuts_on(engraver.plate).filter(made => made.line.layer == :crossing)
   expect crossing.size > 1000 and crossing.all(made => place_of(made.from).x < 510)
 }
 
@@ -101,7 +100,7 @@ test "when a hill is pressed flat, its lines heal without a scar" {
 
   // On flat ground every line runs from rim to rim, so two cuts meet at each end but those.
   var meetings = Map<Point, Int>()
-  for made in cuts_of(engraver) {
+  for made in cuts_on(engraver.plate) {
     for end in [made.from, made.to] { meetings.get_or_insert(end, 0) += 1 }
   }
 
@@ -113,11 +112,11 @@ test "a smaller allowance takes back lines but not the first, and a larger one c
   design = lit_hill()
   var engraver = begun(design)
   finish(edit engraver, design)
-  first_line = cuts_of(engraver).count(made => made.line.number == 0)
+  first_line = cuts_on(engraver.plate).count(made => made.line.number == 0)
   engraver.allow(300_000)
   finish(edit engraver, design)
   expect 300_000 - dregs < engraver.plate.ink() <= 300_000
-  expect cuts_of(engraver).count(made => made.line.number == 0) == first_line > 0
+  expect cuts_on(engraver.plate).count(made => made.line.number == 0) == first_line > 0
 
   engraver.allow(supply)
   finish(edit engraver, design)
@@ -135,7 +134,7 @@ test "if the shade deepens far beyond the allowance, some lines are given up so 
   finish(edit engraver, design)
   expect engraver.seedbed.all_wanted() * 6 > 2_100_000 * 10
   expect 2_100_000 - dregs < engraver.plate.ink() <= 2_100_000
-  expect cuts_of(engraver).all(made => design.swell_for(made) == made.swell)
+  expect cuts_on(engraver.plate).all(made => design.swell_for(made) == made.swell)
 }
 
 test "if the shade deepens only a little beyond the allowance, the lines are made finer" {
@@ -161,6 +160,6 @@ test "a wipe in the middle of a line leaves nothing behind to share a number wit
   seed = design.seed_near(vec2(480, 800)) else panic("there's no seed")
   engraver.begin_at(seed, design)
   engraver.step(design, 60)
-  expect cuts_of(engraver).map(made => (made.line.number, made.from))
+  expect cuts_on(engraver.plate).map(made => (made.line.number, made.from))
     == [(0, seed.at), (0, seed.at)]
 }

@@ -2,11 +2,11 @@ import shading { vec2 }
 import ./border
 import ./cut { Cut, Line, Point, Swell }
 import ./helpers/driving { after_steps, drag_lamp, run_for, settle, turn_border, without_tour }
+import ./helpers/measuring { cuts_of, forks, narrowest_gap, one_percent }
 import ./lay { Pattern }
 import ./pictures { check_picture }
-import ./rules { check_next_lines, forks, narrowest_gap }
+import ./rules { check_next_lines }
 import ./seeds { Seed }
-import ./short_ink { cuts_of }
 import ./subjects { Subject }
 import ./tiles { tile_of }
 import ./world { Settings, World }
@@ -230,5 +230,5 @@ test "whatever bytes of the work are changed, the file is refused or the rules s
   cuts = cuts_of(world)
   expect narrowest_gap(cuts) >= 33 and forks(cuts) == 0
   expect cuts.sum(made => made.swell.from + made.swell.to) + world.engraver.plate.pot == 3_000_000
-  expect world.engraver.plate.ink() <= world.settings.ink_percent * 30_000
+  expect world.engraver.plate.ink() <= world.settings.ink_percent * one_percent
 }

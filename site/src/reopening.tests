@@ -4,11 +4,14 @@ import ./bordering { check_border, check_only_border }
 import ./helpers/driving {
   after_steps, drag_lamp, hold, run_for, settle, settle_by, turn_border, without_tour,
 }
+import ./helpers/measuring {
+  cuts_of, fresh_needs, has_clay_of, most_lines_missing, one_percent, print_of,
+}
 import ./oval
 import ./print_file { file_of, work_in }
 import ./report { Report }
-import ./rules { Move, check_next_lines, fresh_needs, play }
-import ./short_ink { check_short_ink, cuts_of, most_lines_missing, print_of }
+import ./rules { Move, check_next_lines, play }
+import ./short_ink { check_short_ink }
 import ./subjects { Subject }
 import ./tools { Tool }
 import ./world { Settings, World }
@@ -23,8 +26,6 @@ fn has_same_print(a: World, b: World) -> Bool {
     and a.engraver.plate.pot == b.engraver.plate.pot
     and cuts_of(a) == cuts_of(b)
 }
-
-fn has_clay_of(world: World, subject: Subject) -> Bool { world.design.relief == subject.sculpt() }
 
 fn open_on(edit world: World, edit saved: World) {
   expect world.open(work_in(file_of(saved.save())))
@@ -236,7 +237,7 @@ test "work that's saved at any moment opens, twice running, and comes to rest as
   settle_by(edit world, 8000, (edit running) => {
     before = running.engraver.plate.ink()
     running.step(4)
-    expect running.engraver.plate.ink() <= max(before, running.settings.ink_percent * 30_000)
+    expect running.engraver.plate.ink() <= max(before, running.settings.ink_percent * one_percent)
   })
 
   if not print_of(world).is_empty() { check_short_ink(world) }

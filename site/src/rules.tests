@@ -2,9 +2,8 @@
 import shading { Vec2, saturate, vec2 }
 import ./burin
 import ./cut { Cut, Layer, Point }
-import ./design { Design }
-import ./engraver { Engraver }
 import ./helpers/driving { set_ink, settle_by }
+import ./helpers/measuring { cuts_of, cuts_on, forks, fresh_needs, narrowest_gap, one_percent }
 import ./lay { Pattern }
 import ./seeds { Seed }
 import ./subjects { Subject }
@@ -43,19 +42,13 @@ pub fn play(edit world: World, move: Move) {
   for frame in 0..54 {
     before = world.engraver.plate.ink()
     world.step(4)
-    expect world.engraver.plate.ink() <= max(before, world.settings.ink_percent * 30_000)
+    expect world.engraver.plate.ink() <= max(before, world.settings.ink_percent * one_percent)
     if frame % 10 == 0 { _ = check_next_lines(world) }
   }
 
   // By now, the needs that she goes by have caught up with the move.
   expect world.engraver.seedbed.wanted == fresh_needs(world.design)
 }
-
-pub fn fresh_needs(design: Design) -> List<Size> {
-  List.filled_by(1600, tile => design.ink_wanted(tile))
-}
-
-fn cuts_of(engraver: Engraver) -> List<Cut> { engraver.plate.tiles.flat_map(tile => tile.cuts) }
 
 fn ink_in(cuts: [Cut]) -> Int { cuts.sum(made => made.swell.from + made.swell.to) }
 
@@ -73,11 +66,11 @@ pub fn check_next_lines(world: World) -> Int {
 
   if after.lines_started == before.lines_started { return 0 }
   var missing = fresh_needs(world.design).map(ink => Int(ink))
-  for made in cuts_of(before) {
+  for made in cuts_on(before.plate) {
     missing[tile_at(made.from)] -= made.swell.from + made.swell.to
   }
 
-  new_cuts = cuts_of(after).filter(made => made.line.number >= before.lines_started)
+  new_cuts = cuts_on(after.plate).filter(made => made.line.number >= before.lines_started)
   var number = before.lines_started, checked = 0
   for neediest in before.seedbed.waiting.sorted_by(seed => -missing[tile_at(seed.at)]) {
     if number == after.lines_started { break }
@@ -102,49 +95,11 @@ fn starts_at(line: [Cut], seed: Seed) -> Bool {
     and line.all(made => made.line.layer == seed.layer and made.line.level == seed.level)
 }
 
-fn grains(point: Point) -> Vec2 { vec2(F32(point.x), F32(point.y)) }
-
-fn distance_to(point: Vec2, made: Cut) -> F32 {
-  (offset, span) = (point - grains(made.from), grains(made.to) - grains(made.from))
-  (offset - span * saturate(offset.dot(span) / span.length_squared())).length()
-}
-
-// Only these are let off. A line has to keep the gap from the rest of itself.
-fn are_neighbors(a: Cut, b: Cut) -> Bool {
-  a.line == b.line and [a.from, a.to].count(end => end == b.from or end == b.to) == 1
-}
-
-pub fn forks(cuts: [Cut]) -> Int {
-  var meetings = Map<(Layer, Point), Int>()
-  for made in cuts {
-    for end in [made.from, made.to] { meetings.get_or_insert((made.line.layer, end), 0) += 1 }
-  }
-
-  meetings.count((_, count) => count > 2)
-}
-
-pub fn narrowest_gap(cuts: [Cut]) -> F32 {
-  from_left = cuts.sorted_by(made => made.from.x)
-  var narrowest: F32 = 1000
-  for k, a in from_left {
-    for b in from_left[k + 1..] {
-      if b.from.x > a.from.x + 150 { break }
-      if (a.from.y - b.from.y).abs() > 150 { continue }
-      if a.line.layer != b.line.layer or are_neighbors(a, b) { continue }
-      for part in 0..=4 {
-        narrowest = min(narrowest, distance_to(grains(a.from).mix(grains(a.to), F32(part) / 4), b))
-      }
-    }
-  }
-
-  narrowest
-}
-
 test "whatever a person does, the three rules hold" (moves: [Move; 4]) {
   set_time_limit(5m)
   var world = World()
   for move in moves { play(edit world, move) }
-  cuts = cuts_of(world.engraver)
+  cuts = cuts_of(world)
   expect narrowest_gap(cuts) >= 33 and forks(cuts) == 0
   expect ink_in(cuts) + world.engraver.plate.pot == 3_000_000
 }
@@ -158,7 +113,7 @@ test "all through a print, lines start at the neediest seeds, and both layers ke
     checked += check_next_lines(running)
   })
 
-  cuts = cuts_of(world.engraver)
+  cuts = cuts_of(world)
   expect checked > 200 and cuts.count(made => made.line.layer == :crossing) > 5000
   expect narrowest_gap(cuts) >= 33 and forks(cuts) == 0
 }

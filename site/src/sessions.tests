@@ -1,6 +1,7 @@
 // Gives the world inputs in any order, however hasty, and expects what README.md says of the tools.
 import random
 import shading { Vec2, direction, vec2 }
+import ./helpers/measuring { has_clay }
 import ./lay { Pattern }
 import ./oval
 import ./relief { Relief }
@@ -41,9 +42,6 @@ fn perform(edit world: World, act: Act) {
     :pattern(chosen) => world.handle(:choose_pattern(chosen))
   }
 }
-
-// The clay is too large to print when a test fails.
-fn has_clay(world: World, clay: Relief) -> Bool { world.design.relief == clay }
 
 test "the clay only changes in steps, and Undo takes back just the latest" (acts: [Act; 12]) {
   set_time_limit(5m)

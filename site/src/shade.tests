@@ -2,12 +2,11 @@
 import shading { Vec2, direction, vec2 }
 import ./cut { Layer }
 import ./helpers/driving { drag, hold, settle, without_tour }
+import ./helpers/measuring { bare_shade, cuts_of, fresh_needs, most_lines_missing, one_percent }
 import ./lay { Pattern }
 import ./oval { place_of }
 import ./print_file { file_of, work_in }
 import ./report { Report }
-import ./rules { fresh_needs }
-import ./short_ink { cuts_of, most_lines_missing }
 import ./subjects { Subject }
 import ./tiles
 import ./tools { Tool }
@@ -66,7 +65,7 @@ test "on short ink, the ground is evenly lined on both sides of the ridge" {
   world.set(Settings { ink_percent })
   engrave_from(edit world, vec2(300, 200))
   expect most_lines_missing(world) <= most_missing
-  expect world.engraver.plate.ink() >= ink_percent * 30_000 * 97 / 100
+  expect world.engraver.plate.ink() >= ink_percent * one_percent * 97 / 100
 }
 
 fn with_dent(brush_radius: Int, seconds: Int) -> World {
@@ -113,31 +112,6 @@ test "a filled dent opens as it was saved, and its infill goes when the dent is 
 
 fn infill_cuts(world: World) -> Int { cuts_of(world).count(made => lay.is_infill(made.line.level)) }
 
-// Of the places that are at least 25% dark, those that have no main line within 12 units. It tries
-// one every 3 units.
-fn bare_shade(world: World) -> List<Vec2> {
-  var is_lined = List.filled(320 * 320, false)
-  for made in cuts_of(world) {
-    if made.line.layer != :main or made.swell.ink() == 0 { continue }
-    (x, y) = (made.from.x, made.from.y)
-    for row in max(y / 48 - 4, 0)..min(y / 48 + 5, 320) {
-      for column in max(x / 48 - 4, 0)..min(x / 48 + 5, 320) {
-        if (column * 48 - x).pow(2) + (row * 48 - y).pow(2) <= 192 * 192 {
-          is_lined[row * 320 + column] = true
-        }
-      }
-    }
-  }
-
-  var bare = List<Vec2>()
-  for k, has_line in is_lined {
-    at = vec2(F32(k % 320), F32(k / 320)) * 3
-    if not has_line and oval.contains(at) and world.design.darkness_at(at) >= 0.25 { bare.push(at) }
-  }
-
-  bare
-}
-
 // Expects what README.md says of a whole print that's at rest.
 pub fn check_shade(world: World) {
   expect bare_shade(world).first() is none
@@ -156,7 +130,7 @@ test "the four subjects have lines in all their shade, and the ink that they've 
   world.handle(:choose_subject(subject))
   settle(edit world)
   check_shade(world)
-  expect (world.engraver.plate.ink() - percent * 30_000).abs() <= 30_000
+  expect (world.engraver.plate.ink() - percent * one_percent).abs() <= one_percent
 
   // Their lines still follow the clay.
   expect infill_cuts(world) < cuts_of(world).size / 1000

@@ -2,71 +2,19 @@
 import shading { Vec2, direction, vec2 }
 import ./cut { Cut }
 import ./helpers/driving { drag_lamp, run_for, set_ink, settle }
+import ./helpers/measuring {
+  cuts_of, fresh_needs, has_full_darkness, most_lines_missing, one_percent,
+}
 import ./lay { Pattern }
 import ./oval { place_of }
-import ./rules { Move, fresh_needs, play }
+import ./rules { Move, play }
 import ./subjects { Subject }
 import ./world { Settings, World }
-
-const one_percent = 30_000
 
 fn with_ink(percent: Int) -> World {
   var world = World()
   world.set(Settings { tool: :lamp, ink_percent: percent })
   world
-}
-
-pub fn cuts_of(world: World) -> List<Cut> { world.engraver.plate.tiles.flat_map(tile => tile.cuts) }
-
-// All its cuts but the border's.
-pub fn print_of(world: World) -> List<Cut> { cuts_of(world).filter(made => made.line.number >= 0) }
-
-pub fn has_full_darkness(world: World) -> Bool {
-  print_of(world).all(made => world.design.swell_for(made) == made.swell)
-}
-
-// A line still bends a little when it's close to a form. A border is 3 units in from the rim, and
-// lines keep 3.25 from it.
-fn is_flat_ground(world: World, at: Vec2) -> Bool {
-  oval.distance(at) < (if world.settings.has_border { -10.25 } else { -4 })
-    and [0, 1, 2, 3, 4, 5, 6, 7].all(
-      k => world.design.relief.at(at + direction(F32(k) * 0.785) * 15).height == 0
-    )
-    and world.design.relief.at(at).height == 0
-}
-
-// A ring's two ends have to keep the gap from each other, which leaves a nick of up to two cuts.
-fn has_main_line_at(world: World, level: Int, at: Vec2) -> Bool {
-  world.engraver.plate.has_cut_near(
-    oval.point_at(at),
-    made => made.line.layer == :main
-      and made.line.level == level
-      and (place_of(made.to) - at).length() < 3.6,
-  )
-}
-
-// The most neighboring main lines that are missing anywhere on the flat ground. They belong on
-// every fourth level, which is 5.2 units apart.
-pub fn most_lines_missing(world: World) -> Int {
-  var most = 0, places = 0
-  for k in 0..160 * 160 {
-    var at = vec2(F32(k % 160), F32(k / 160)) * 6
-    if not is_flat_ground(world, at) { continue }
-
-    // The innermost ring is a point, which no line can follow.
-    if world.design.pattern == :rings and at == oval.center { continue }
-    places += 1
-    level = (world.design.field_at(:main, at).level / 4).round().to_int_clamped() * 4
-    for missing in 0..200 {
-      at = world.design.settle(:main, level + 4 * missing, at) else break
-      if not is_flat_ground(world, at) or has_main_line_at(world, level + 4 * missing, at) { break }
-      most = max(most, missing + 1)
-    }
-  }
-
-  // Only a brush can leave too little flat ground to judge by.
-  expect places > 1000 or world.design.relief != world.subject.sculpt()
-  most
 }
 
 test "with the lamp far out the portrait is whole and lighter, until the lamp comes back" {

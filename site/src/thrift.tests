@@ -1,4 +1,5 @@
 import ./cut { Cut, Line, Point, Swell, Width }
+import ./helpers/measuring { cuts_on }
 
 type Number = Int where 0 <= it <= 5
 type Cuts = List<(Number, Width)> where it.size <= 30
@@ -30,7 +31,7 @@ test "whole contours are lifted, the last ranked first, and no more than it take
 
   var ration = Ration()
   reclaim(edit plate, edit ration, amount)
-  left = plate.tiles.flat_map(tile => tile.cuts).sorted_by(made => made.from.y)
+  left = cuts_on(plate).sorted_by(made => made.from.y)
   expect left.map(made => (made.line.number, made.swell.from))
     == kept.map(((number, width)) => (Int(number), width))
 }

@@ -1,6 +1,6 @@
 import ./burin
-import ./cut { Cut, distance_squared }
 import ./helpers/driving { hold, run_for, settle }
+import ./helpers/measuring { has_clay_of, has_line_along }
 
 const cheek = vec2(390, 460)
 
@@ -172,9 +172,6 @@ test "undo takes back a change of subject, and then a whole stroke" {
 
 const margin = vec2(-300, 800)
 
-// The clay is too large to print when a test fails.
-fn has_clay_of(world: World, subject: Subject) -> Bool { world.design.relief == subject.sculpt() }
-
 test "clicks in the margin change no clay, and use no Undo step" {
   var world = World()
   hold(edit world, :raise, margin, 2)
@@ -210,16 +207,6 @@ test "an undo or a change of subject in the middle of a stroke ends the stroke" 
   run_for(edit world, 30)
   world.handle(:release)
   expect world.design.relief.at(cheek) == subject.sculpt().at(cheek)
-}
-
-// A line that has been cut again has its joints in new places.
-pub fn has_line_along(world: World, made: Cut) -> Bool {
-  world.engraver.plate.has_cut_near(
-    made.from,
-    other => other.line.layer == made.line.layer
-      and other.line.level == made.line.level
-      and distance_squared(other.from, made.from) < 80 * 80,
-  )
 }
 
 // The lines are judged by a copy of the design from before the change, and not by the undone one.
