@@ -1,5 +1,5 @@
 import test_tabs { BrowserTab, css, open_blank_tab, open_tab, wait }
-import ./looking {
+import ./helpers/looking {
   brightness_at, count_along, darkest_near, drag, finger_down_at, finger_move_to, hold_at, is_wet,
   lettering_covers_lamp, look, open_page, point_at, warmth_at,
 }

@@ -1,27 +1,7 @@
 import crc
-import ./helpers/measuring { cuts_on, distance_outside }
+import ./helpers/checks { check_ring }
+import ./helpers/measuring { cuts_on }
 import ./plate { Plate }
-
-fn distance_from_oval(x: F64, y: F64) -> F64 { distance_outside(x, y).abs() }
-
-// Expects these cuts to be one closed line of the main layer, 2 units wide, on the border's oval.
-pub fn check_ring(cuts: [Cut]) {
-  onward = Map.of(cuts, made => (made.from, made))
-  expect cuts.size > 0
-  var at = cuts[0].from, length = 0.0
-  for count in 1..=cuts.size {
-    made = onward.get(at) else panic("the border is broken")
-    expect made.line.layer == :main and made.swell == Swell { from: 32, to: 32 }
-    (x, y) = (F64(made.from.x) / 16, F64(made.from.y) / 16)
-    (dx, dy) = (F64(made.to.x) / 16 - x, F64(made.to.y) / 16 - y)
-    expect max(distance_from_oval(x, y), distance_from_oval(x + dx / 2, y + dy / 2)) < 0.25
-    length += dx.hypot(dy)
-    at = made.to
-    expect (at == cuts[0].from) == (count == cuts.size)
-  }
-
-  expect 2700 < length < 2712
-}
 
 test "the border is a closed ring on its oval, and goes back to the pot" {
   var plate = Plate()

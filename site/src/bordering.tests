@@ -1,28 +1,24 @@
 // Turns Border on and off, over a waiting plate and over prints. border.tests has the ring itself.
-import shading { Vec2, direction, vec2 }
-import ./border { check_ring }
+import shading { direction, vec2 }
 import ./cut { Layer }
 import ./drawing { groups_of }
+import ./helpers/checks {
+  check_border, check_gap_and_ink, check_only_border, check_shade, check_short_ink,
+}
 import ./helpers/driving { drag_lamp, hold, run_for, set_ink, settle, turn_border, without_tour }
 import ./helpers/measuring {
-  cuts_of, distance_outside, forks, has_full_darkness, has_line_along, most_lines_missing,
-  narrowest_gap, one_percent, print_of,
+  cuts_of, distance_outside, has_full_darkness, has_line_along, most_lines_missing, one_percent,
+  print_of,
 }
+import ./helpers/playing { Move, play }
+import ./helpers/svg_reading { shapes_in }
 import ./lay { Pattern }
 import ./oval
-import ./pictures { shapes_in }
 import ./print_file { file_of, work_in }
 import ./report { Report }
-import ./rules { Move, play }
-import ./shade { check_shade }
-import ./short_ink { check_short_ink }
 import ./subjects { Subject }
 import ./work { Work }
 import ./world { Settings, World }
-
-pub fn check_border(world: World) {
-  check_ring(cuts_of(world).filter(made => made.line.number < 0))
-}
 
 fn check_switch(world: World) {
   if world.settings.has_border {
@@ -31,14 +27,6 @@ fn check_switch(world: World) {
   } else {
     expect cuts_of(world).size == print_of(world).size
   }
-}
-
-// Expects the border to be all that's on a plate that's waiting for a tap.
-pub fn check_only_border(world: World) {
-  check_ring(cuts_of(world))
-  report = Report.of(world)
-  expect (report.percent_on_plate, report.percent_in_pot, report.stage) == (2, 98, :bare)
-  expect world.engraver.seedbed.waiting.is_empty() and report.lines_started == 0
 }
 
 test "blank clay gets its border and goes on waiting, and has none once it's turned off" {
@@ -338,8 +326,6 @@ test "whatever a person does, the border is whole and outermost, and the three r
   turn_border(edit world, ends_with_border)
   settle(edit world)
   check_switch(world)
-  cuts = cuts_of(world)
-  expect narrowest_gap(cuts) >= 33 and forks(cuts) == 0
-  expect cuts.sum(made => made.swell.from + made.swell.to) + world.engraver.plate.pot == 3_000_000
+  check_gap_and_ink(world)
   if not print_of(world).is_empty() { check_short_ink(world) }
 }

@@ -1,8 +1,8 @@
 // Changes the lamp or the clay under a print, and watches each line that starts afterward.
 import shading { Vec2, vec2 }
+import ./helpers/checks { check_next_lines }
 import ./helpers/driving { run_for, settle, settle_by }
 import ./helpers/measuring { cuts_of, fresh_needs }
-import ./rules { check_next_lines }
 import ./tools { Tool }
 import ./world { Settings, World }
 

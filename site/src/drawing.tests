@@ -2,8 +2,8 @@ import ./border
 import ./cut { Line, Point, Swell, Width }
 import ./helpers/driving { settle }
 import ./helpers/measuring { cuts_of }
-import ./pictures { area_of, check_picture, is_inked, shapes_in }
-import ./rules { Move, play }
+import ./helpers/playing { Move, play }
+import ./helpers/svg_reading { area_of, check_picture, is_inked, shapes_in }
 import ./world { World }
 
 // A level line from (400, 480), with a joint every 3.375 units, at which it has these widths.

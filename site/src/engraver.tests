@@ -1,5 +1,5 @@
 import shading { vec2 }
-import ./cut { Cut, Point }
+import ./cut { Point }
 import ./helpers/measuring { cuts_on }
 import ./modeling
 import ./oval { place_of }

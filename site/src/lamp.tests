@@ -1,9 +1,10 @@
 // Changes the window's shape, so that the lamp's place is off the note.
 import shading { Vec2, vec2 }
 import test_tabs { BrowserTab, wait }
-import ./looking { drag, has_hole_at, hold_at, hole_in_lettering, look, open_page, warmth_at }
+import ./helpers/looking {
+  choose, drag, has_hole_at, hold_at, hole_in_lettering, look, open_page, save, saves_as, warmth_at,
+}
 import ./print_file { work_in }
-import ./saving { choose, save, saves_as }
 import ./tools { Tool }
 
 with test_tabs

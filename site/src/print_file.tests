@@ -1,11 +1,11 @@
 import shading { vec2 }
 import ./border
 import ./cut { Cut, Line, Point, Swell }
+import ./helpers/checks { check_gap_and_ink, check_next_lines }
 import ./helpers/driving { after_steps, drag_lamp, run_for, settle, turn_border, without_tour }
-import ./helpers/measuring { cuts_of, forks, narrowest_gap, one_percent }
+import ./helpers/measuring { cuts_of, one_percent }
+import ./helpers/svg_reading { check_picture }
 import ./lay { Pattern }
-import ./pictures { check_picture }
-import ./rules { check_next_lines }
 import ./seeds { Seed }
 import ./subjects { Subject }
 import ./tiles { tile_of }
@@ -227,8 +227,6 @@ test "whatever bytes of the work are changed, the file is refused or the rules s
 
   _ = check_next_lines(world)
   run_for(edit world, 120)
-  cuts = cuts_of(world)
-  expect narrowest_gap(cuts) >= 33 and forks(cuts) == 0
-  expect cuts.sum(made => made.swell.from + made.swell.to) + world.engraver.plate.pot == 3_000_000
+  check_gap_and_ink(world)
   expect world.engraver.plate.ink() <= world.settings.ink_percent * one_percent
 }

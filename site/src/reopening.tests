@@ -1,18 +1,16 @@
 // Saves the work at all sorts of moments, and opens it in another world.
-import shading { Vec2, vec2 }
-import ./bordering { check_border, check_only_border }
+import shading { vec2 }
+import ./helpers/checks { check_border, check_next_lines, check_only_border, check_short_ink }
 import ./helpers/driving {
   after_steps, drag_lamp, hold, run_for, settle, settle_by, turn_border, without_tour,
 }
 import ./helpers/measuring {
   cuts_of, fresh_needs, has_clay_of, most_lines_missing, one_percent, print_of,
 }
+import ./helpers/playing { Move, play }
 import ./oval
 import ./print_file { file_of, work_in }
 import ./report { Report }
-import ./rules { Move, check_next_lines, play }
-import ./short_ink { check_short_ink }
-import ./subjects { Subject }
 import ./tools { Tool }
 import ./world { Settings, World }
 

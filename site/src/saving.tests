@@ -2,8 +2,10 @@
 import test_tabs { BrowserTab, css, open_blank_tab, open_tab, role, wait }
 import ./cut { Layer }
 import ./helpers/driving { after_steps, settle, without_tour }
-import ./looking { brightness_at, darkest_near, hold_at, look, open_page }
-import ./pictures { area_of, shapes_in }
+import ./helpers/looking {
+  brightness_at, choose, darkest_near, hold_at, look, open_page, save, saves_as,
+}
+import ./helpers/svg_reading { area_of, shapes_in }
 import ./print_file { file_of, work_in }
 import ./world { Settings }
 
@@ -11,29 +13,11 @@ with test_tabs
 
 const refusal = "That isn't a print that was saved here."
 
-pub fn save(tab: BrowserTab) -> List<u8> {
-  before = tab.downloads().size
-  tab.click("Save")
-  wait(200ms)
-  downloads = tab.downloads()
-  expect downloads.size == before + 1 and downloads[before].name == "engraving.svg"
-  downloads[before].body
-}
-
-pub fn choose(tab: BrowserTab, file: [u8]) {
-  tab.add_file("chosen.svg", "image/svg+xml", file)
-  tab.type(css("input[type=file]"), "chosen.svg")
-  wait(200ms)
-}
-
 fn drop_on(tab: BrowserTab, target: Str, file: [u8]) {
   tab.add_file("dropped.svg", "image/svg+xml", file)
   tab.drop_files(css(target), ["dropped.svg"])
   wait(200ms)
 }
-
-// A file is too large to print when a test fails.
-pub fn saves_as(tab: BrowserTab, file: [u8]) -> Bool { save(tab) == file }
 
 test "the finished portrait opens, is drawn, and saves as the same picture" {
   set_time_limit(20m)

@@ -1,6 +1,7 @@
 // Shapes the clay by hand, and looks for shade that the finished print has left bare.
 import shading { Vec2, direction, vec2 }
 import ./cut { Layer }
+import ./helpers/checks { check_shade }
 import ./helpers/driving { drag, hold, settle, without_tour }
 import ./helpers/measuring { bare_shade, cuts_of, fresh_needs, most_lines_missing, one_percent }
 import ./lay { Pattern }
@@ -111,15 +112,6 @@ test "a filled dent opens as it was saved, and its infill goes when the dent is 
 }
 
 fn infill_cuts(world: World) -> Int { cuts_of(world).count(made => lay.is_infill(made.line.level)) }
-
-// Expects what README.md says of a whole print that's at rest.
-pub fn check_shade(world: World) {
-  expect bare_shade(world).first() is none
-  wanted = fresh_needs(world.design).sum(ink => Int(ink))
-  if wanted <= world.engraver.allowance {
-    expect (world.engraver.plate.ink() - wanted).abs() <= wanted / 20
-  }
-}
 
 test "the four subjects have lines in all their shade, and the ink that they've always had" {
   set_time_limit(5m)

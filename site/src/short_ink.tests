@@ -1,13 +1,11 @@
 // Looks at prints that want more ink than they can have, once they've come to rest.
 import shading { Vec2, direction, vec2 }
-import ./cut { Cut }
+import ./helpers/checks { check_short_ink }
 import ./helpers/driving { drag_lamp, run_for, set_ink, settle }
-import ./helpers/measuring {
-  cuts_of, fresh_needs, has_full_darkness, most_lines_missing, one_percent,
-}
+import ./helpers/measuring { cuts_of, has_full_darkness, most_lines_missing, one_percent }
+import ./helpers/playing { Move, play }
 import ./lay { Pattern }
-import ./oval { place_of }
-import ./rules { Move, play }
+import ./oval
 import ./subjects { Subject }
 import ./world { Settings, World }
 
@@ -81,19 +79,6 @@ test "wherever the lamp goes, a print is whole, and has its full darkness or nea
     settle(edit world)
     expect most_lines_missing(world) == 0
     expect has_full_darkness(world) or world.engraver.plate.ink() >= 97 * one_percent
-  }
-}
-
-// Expects what README.md says of a print that's at rest.
-pub fn check_short_ink(world: World) {
-  (ink, allowance) = (world.engraver.plate.ink(), world.settings.ink_percent * one_percent)
-  expect ink <= allowance
-  if world.settings.ink_percent == 100 or allowance * 10 >= fresh_needs(world.design).sum() * 6 {
-    expect most_lines_missing(world) == 0
-    expect has_full_darkness(world) or ink * 100 >= allowance * 97
-  } else {
-    expect has_full_darkness(world)
-    expect not world.engraver.has_ink_to_spare() or most_lines_missing(world) == 0
   }
 }
 

@@ -1,4 +1,5 @@
-// Helpers for app.tests, which point at the note and read its colors in the plate's own units.
+// Helpers for the tests of the page. They point at the note and read its colors in the plate's own
+// units, and save and open its files.
 import test_tabs { BoundingBox, BrowserTab, css, open_blank_tab, wait }
 
 // Drawing is slow in a test, so it's off until `look` asks for a picture.
@@ -122,4 +123,22 @@ pub fn drag(tab: BrowserTab, from: (F64, F64), to: (F64, F64)) {
   tab.pointer_down()
   point_at(tab, to.0, to.1)
   tab.pointer_up()
+}
+
+pub fn save(tab: BrowserTab) -> List<u8> {
+  before = tab.downloads().size
+  tab.click("Save")
+  wait(200ms)
+  downloads = tab.downloads()
+  expect downloads.size == before + 1 and downloads[before].name == "engraving.svg"
+  downloads[before].body
+}
+
+// A file is too large to print when a test fails.
+pub fn saves_as(tab: BrowserTab, file: [u8]) -> Bool { save(tab) == file }
+
+pub fn choose(tab: BrowserTab, file: [u8]) {
+  tab.add_file("chosen.svg", "image/svg+xml", file)
+  tab.type(css("input[type=file]"), "chosen.svg")
+  wait(200ms)
 }

@@ -1,5 +1,5 @@
 // Helpers that read the outlines back out of an SVG, and measure them against the plate's cuts.
-import ./cut { Cut, Layer, Point }
+import ../cut { Cut, Layer }
 
 pub type Shape = List<(F64, F64)>
 
