@@ -113,15 +113,18 @@ test "a filled dent opens as it was saved, and its infill goes when the dent is 
 
 fn infill_cuts(world: World) -> Int { cuts_of(world).count(made => lay.is_infill(made.line.level)) }
 
-test "the four subjects have lines in all their shade, and the ink that they've always had" {
+test "each subject is finished in each pattern, with lines in all its shade and ink to spare" {
   set_time_limit(5m)
   (subject, percent) =
     each((Subject.portrait, 84), (Subject.shell, 82), (Subject.fruit, 77), (Subject.hills, 86))
   var world = without_tour()
   world.handle(:choose_pattern(each(Pattern.all)))
   world.handle(:choose_subject(subject))
-  settle(edit world)
+  settle(edit world, most_steps: 4000)
   check_shade(world)
+  wanted = world.engraver.seedbed.wanted.sum(ink => Int(ink))
+  expect world.engraver.has_ink_to_spare()
+  expect (world.engraver.plate.ink() - wanted).abs() < wanted / 20
   expect (world.engraver.plate.ink() - percent * one_percent).abs() <= one_percent
 
   // Their lines still follow the clay.

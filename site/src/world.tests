@@ -98,17 +98,6 @@ test "a brush picks the lamp up, and doesn't mark the clay under it" {
   expect world.design.lamp == cheek and world.relief_version == 0
 }
 
-test "each subject can be finished in each pattern, with the ink that there is" {
-  set_time_limit(5m)
-  var world = World()
-  world.handle(:choose_pattern(each(Pattern.ruled, Pattern.waves, Pattern.rings)))
-  world.handle(:choose_subject(each(Subject.portrait, Subject.shell, Subject.fruit, Subject.hills)))
-  settle(edit world, most_steps: 4000)
-  wanted = world.engraver.seedbed.wanted.sum(ink => Int(ink))
-  expect world.engraver.has_ink_to_spare()
-  expect (world.engraver.plate.ink() - wanted).abs() < wanted / 20
-}
-
 test "blank clay is flat, and waits for a tap" {
   var world = World()
   world.handle(:choose_subject(:blank))
