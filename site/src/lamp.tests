@@ -1,4 +1,4 @@
-// Changes the window's shape, so that the lamp's place is off the note.
+// Puts the lamp's place off the note, by a drag or by changing the window's shape.
 import shading { Vec2, vec2 }
 import test_tabs { BrowserTab, wait }
 import ./helpers/looking {
@@ -52,6 +52,17 @@ test "a lamp that's below the wide note shows at its bottom edge, and the light 
   tab.resize(1000, 700)
   _ = lamp_seen(tab, 479, 970, 481, 1010)
   expect saved_lamp(tab) == before and (before - vec2(480, 1250)).length() < 2
+}
+
+test "a lamp that's dragged off the note stops at its edge" {
+  set_time_limit(20m)
+  ((width, height), to, edge) = each(
+    ((1440, 900), (-450.0, 300.0), vec2(-420, 300)),
+    ((390, 800), (480.0, 1450.0), vec2(480, 1330)),
+  )
+  tab = open_page(width, height)
+  drag(tab, (135, 175), to)
+  expect (saved_lamp(tab) - edge).length() < 1
 }
 
 // A window's size, and the left, top, right and bottom of the note that it shows.

@@ -2,10 +2,13 @@ import shading { vec2 }
 import ./border
 import ./cut { Cut, Line, Point, Swell }
 import ./helpers/checks { check_gap_and_ink, check_next_lines }
-import ./helpers/driving { after_steps, drag_lamp, run_for, settle, turn_border, without_tour }
+import ./helpers/driving {
+  after_steps, drag, drag_lamp, hold, run_for, set_ink, settle, turn_border, without_tour,
+}
 import ./helpers/measuring { cuts_of, one_percent }
 import ./helpers/svg_reading { check_picture }
 import ./lay { Pattern }
+import ./report { Report }
 import ./seeds { Seed }
 import ./subjects { Subject }
 import ./tiles { tile_of }
@@ -38,7 +41,11 @@ test "the finished portrait's file has only its lines in the picture, and is und
       + `|metadata id="work"|/metadata|metadata id="checksum"|/metadata|/svg`
 }
 
-// If this fails, lines have moved. Only record it afresh for a change that's allowed to move them.
+// Its size, and the CRC-32 of all of it.
+fn fingerprint_of(file: [u8]) -> (Int, Int) { (file.size, Int(crc.crc32(0, file))) }
+
+// If this test or the next fails, lines have moved. Only record them afresh for a change that's
+// allowed to move them.
 test "with Border off, a finished print's file is byte for byte what was recorded" {
   set_time_limit(5m)
   (percent, size, checksum) = each(
@@ -49,8 +56,51 @@ test "with Border off, a finished print's file is byte for byte what was recorde
   var world = without_tour()
   world.set(Settings { ink_percent: percent })
   settle(edit world)
-  file = file_of(world.save())
-  expect (file.size, Int(crc.crc32(0, file))) == (size, checksum)
+  expect fingerprint_of(file_of(world.save())) == (size, checksum)
+}
+
+type Recorded = bordered | bordered_on_short_ink | with_infill
+
+test "with a border, fewer lines or infill, a file is byte for byte what was recorded" {
+  set_time_limit(5m)
+  (recorded, percent, lines, fingerprint) = each(
+    (Recorded.bordered, 83, 1545, (6_042_734, 3_173_935_566)),
+    (Recorded.bordered_on_short_ink, 40, 599, (3_230_913, 4_050_901_908)),
+    (Recorded.with_infill, 53, 662, (3_814_694, 459_520_498)),
+  )
+  var world = without_tour()
+  match recorded {
+    :bordered => turn_border(edit world, true)
+    :bordered_on_short_ink => {
+      turn_border(edit world, true)
+      set_ink(edit world, 40)
+      world.handle(:choose_pattern(:waves))
+      world.handle(:choose_subject(:hills))
+    }
+    :with_infill => {
+      world.handle(:choose_pattern(:rings))
+      world.handle(:choose_subject(:blank))
+      world.set(Settings { brush_radius: 200 })
+      hold(edit world, :dent, vec2(480, 480), 420)
+      hold(edit world, :engrave, vec2(450, 760), 0)
+    }
+  }
+
+  settle(edit world)
+  expect (Report.of(world).percent_on_plate, Report.of(world).lines_started) == (percent, lines)
+  expect fingerprint_of(file_of(world.save())) == fingerprint
+}
+
+test "dragging the loupe over a finished print changes no byte of its file, and is no Undo step" {
+  set_time_limit(5m)
+  var world = without_tour()
+  settle(edit world)
+  before = file_of(world.save())
+  world.set(Settings { tool: :loupe })
+  drag(edit world, vec2(300, 400), vec2(600, 600), 30)
+  run_for(edit world, 600)
+  is_unchanged = file_of(world.save()) == before
+  expect is_unchanged and not world.can_undo()
 }
 
 test "every subject's clay reads back bit for bit, and opens" {

@@ -33,3 +33,13 @@ test "clay that needs no ink is finished after one tap, and only a wipe makes it
   world.handle(:wipe)
   expect reads(world) == (:bare, 0)
 }
+
+test "a new pattern starts a finished print again at once, and needs no tap or Undo step" {
+  set_time_limit(5m)
+  var world = without_tour()
+  settle(edit world)
+  world.handle(:choose_pattern(:rings))
+  expect reads(world) == (:sketching, 0) and Report.of(world).lines_started == 1
+  settle(edit world)
+  expect reads(world) == (:finished, 84) and not Report.of(world).can_undo
+}

@@ -101,6 +101,40 @@ test "a refused file changes nothing, and a good one then opens, twice running" 
   }
 }
 
+test "of two files that are dropped together, only the first is opened" {
+  set_time_limit(20m)
+  tab = open_page()
+  tab.type("Subject", "Ammonite")
+  tab.add_file("ammonite.svg", "image/svg+xml", save(tab))
+  tab.add_file("empty.svg", "image/svg+xml", [])
+
+  tab.reload()
+  tab.drop_files(css("canvas"), ["ammonite.svg", "empty.svg"])
+  wait(1s)
+  expect tab.value("Subject") == "shell" and not tab.is_visible(refusal)
+
+  tab.reload()
+  tab.drop_files(css("canvas"), ["empty.svg", "ammonite.svg"])
+  wait(1s)
+  expect tab.is_visible(refusal) and tab.value("Subject") == "portrait" and tab.is_disabled("Undo")
+}
+
+test "a click with the right button changes nothing that's saved, and is no Undo step" {
+  set_time_limit(20m)
+  tab = open_page()
+  tab.click("Wipe")
+  wait(5s)
+  before = save(tab)
+  tab.right_click(css("canvas"))
+  wait(1s)
+  expect saves_as(tab, before) and tab.is_disabled("Undo")
+
+  // The left button does raise the clay there.
+  tab.click(css("canvas"))
+  wait(1s)
+  expect not saves_as(tab, before) and tab.is_enabled("Undo")
+}
+
 test "a refusal outlasts a hover, and goes at her next action" {
   set_time_limit(20m)
   tab = open_tab("/")

@@ -1,6 +1,6 @@
 import ./burin
 import ./helpers/driving { hold, run_for, settle }
-import ./helpers/measuring { has_clay_of, has_line_along }
+import ./helpers/measuring { has_clay, has_clay_of, has_line_along }
 
 const cheek = vec2(390, 460)
 
@@ -139,6 +139,28 @@ test "left alone, it swings the lamp and goes on to the next subject, and a hove
   expect farthest > 300 and (world.design.lamp - lamp_home).length() < 1
 }
 
+test "the tour shows seven prints and then begins again, and uses no Undo step" {
+  set_time_limit(5m)
+  var world = World(), shown = List<(Subject, Pattern)>()
+  while shown.size < 8 and world.now < 40_000 {
+    world.step()
+    showing = (world.subject, world.design.pattern)
+    if shown.last() != showing { shown.push(showing) }
+  }
+
+  expect shown == [
+    (:portrait, :ruled),
+    (:hills, :waves),
+    (:shell, :rings),
+    (:fruit, :ruled),
+    (:portrait, :rings),
+    (:shell, :ruled),
+    (:fruit, :waves),
+    (:portrait, :ruled),
+  ]
+  expect not world.can_undo()
+}
+
 test "once it has been touched, it never replaces a person's work" {
   set_time_limit(5m)
   var world = World()
@@ -157,6 +179,20 @@ test "undo takes back a change of subject, and then a whole stroke" {
   expect world.subject == :portrait and world.design.relief.at(cheek) == raised
   world.handle(:undo)
   expect world.design.relief.at(cheek) == untouched and not world.can_undo()
+}
+
+test "Undo takes back the last twelve strokes, and no more" {
+  var world = World()
+  world.handle(:choose_subject(:blank))
+  hold(edit world, :raise, vec2(240, 480), 5)
+  after_first = copy world.design.relief
+  for k in 1..13 { hold(edit world, :raise, vec2(240 + 40 * F32(k), 480), 5) }
+  for _ in 0..12 {
+    expect world.can_undo() and not has_clay(world, after_first)
+    world.handle(:undo)
+  }
+
+  expect not world.can_undo() and world.subject == :blank and has_clay(world, after_first)
 }
 
 const margin = vec2(-300, 800)
