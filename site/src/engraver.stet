@@ -8,6 +8,7 @@ import ./design { Design }
 import ./oval
 import ./plate { Plate, supply }
 import ./ration { Ration }
+import ./review { Review }
 import ./seeds { Seed, Seedbed }
 import ./sowing
 import ./thrift
@@ -28,12 +29,8 @@ const ink_for_a_burin = 3000
 const tiny_allowance = supply / 10
 const most_reclaimed_at_once = supply / 100
 
-// `allowance` is how much of the ink she may have on the plate.
-// She retouches the tiles in turn, going on from `next_tile`, until `tiles_to_review` is 0.
-// The first `tiles_to_measure` of those may have a need from before the design last changed.
-// `owes_ink` says that she couldn't afford to swell some cut, and `is_ration_checked` that she has
-// seen the ration to suit the plate as it is. `is_surveyed` says that she has looked for bare
-// ground since her last review.
+// `allowance` is how much of the ink she may have on the plate. `owes_ink` says that she couldn't
+// afford to swell some cut, since she last checked the ration.
 pub type Engraver {
   pub readonly plate: Plate = Plate(),
   pub readonly seedbed: Seedbed = Seedbed(),
@@ -42,13 +39,9 @@ pub type Engraver {
   pub readonly allowance: Int = supply,
   pub readonly ration: Ration = Ration(),
   owes_ink: Bool = false,
-  is_ration_checked: Bool = false,
-  is_surveyed: Bool = false,
-  next_tile: TileId = 0,
-  tiles_to_review: Size = 0,
-  tiles_to_measure: Size = 0,
+  review: Review,
 }
-  claim @tiles_to_measure <= @tiles_to_review <= tile_count
+  claim @review.tiles_to_measure() <= @review.tiles_to_retouch() <= tile_count
   // A new line is numbered `lines_started`, so no cut or burin has its number, even after a wipe.
   claim @lines_started >= 0 and @plate.is_numbered_below(@lines_started)
   claim every tip in @burins { 0 <= tip.line.number < @lines_started }
@@ -58,9 +51,7 @@ pub type Engraver {
   }
   // Only these three change a tile's need, count a tile as reviewed, or move the review on.
   claim every method except [wipe, retouch, go_on_reviewing] {
-    @seedbed.wanted == old @seedbed.wanted
-      and @next_tile == old @next_tile
-      and (@tiles_to_review == old @tiles_to_review or @tiles_to_review == tile_count)
+    @seedbed.wanted == old @seedbed.wanted and @review.is_no_further_than(old @review)
   }
   claim every method except [allow, plan_ration, wipe, go_on_reviewing, rule_border, lift_border] {
     @ration.keeps_every_line == old @ration.keeps_every_line
@@ -69,14 +60,14 @@ pub type Engraver {
     @plate.has_border == old @plate.has_border
   }
   claim every method except [wipe, notice_change, go_on_reviewing] {
-    @tiles_to_measure == old @tiles_to_measure
+    @review.tiles_to_measure() == old @review.tiles_to_measure()
   }
 
 // Whether the need that she goes by is the design's own, in every tile but those that she has still
 // to measure.
 pub spec fn Engraver.keeps_up_with(self, design: Design) -> Bool {
   every tile: TileId {
-    @is_due(tile) or @seedbed.wanted[tile] == design.ink_wanted(tile)
+    @review.has_yet_to_measure(tile) or @seedbed.wanted[tile] == design.ink_wanted(tile)
   }
 }
 
@@ -86,19 +77,15 @@ spec fn Engraver.knows_needs_of(self, design: Design) -> Bool {
 
 // Whether the choice between finer lines and fewer ones suits the needs, once they're all measured.
 pub spec fn Engraver.is_rationed(self) -> Bool {
-  @tiles_to_measure > 0
+  @review.tiles_to_measure() > 0
     or @ration.keeps_every_line
       == (@allowance == supply or @allowance * 10 >= @seedbed.all_wanted() * 6)
-}
-
-spec fn Engraver.is_due(self, tile: TileId) -> Bool {
-  tile - @next_tile + (if tile < @next_tile { tile_count } else { 0 }) < @tiles_to_measure
 }
 
 pub fn Engraver.new(design: Design) -> Engraver {
   claim result.keeps_up_with(design) and result.is_rationed()
 
-  var engraver = Engraver {}
+  var engraver = Engraver { review: Review.finished() }
   engraver.wipe(design)
   engraver
 }
@@ -158,10 +145,18 @@ pub fn Engraver.resuming(
   var burins = List<Burin>()
   for last in saved.tips { burins.push(going_on_from(last, design) else continue) }
 
-  var engraver = Engraver { plate, seedbed, burins, lines_started, allowance, ration: saved.ration }
+  // A print that was saved at rest has to stay as it was. So she takes its review as finished, and
+  // doesn't even survey it for bare ground. For any other she plans afresh, which starts a review.
+  var engraver = Engraver {
+    plate,
+    seedbed,
+    burins,
+    lines_started,
+    allowance,
+    ration: saved.ration,
+    review: Review.finished(),
+  }
 
-  // Unless she had nothing left to do, she plans afresh and looks over every tile.
-  engraver.is_ration_checked = true
   if not (saved.is_at_rest and engraver.can_stay_at_rest()) { engraver.plan_ration() }
   engraver
 }
@@ -198,12 +193,14 @@ fn Engraver.plan_ration(edit self) {
 fn Engraver.follow_ration(edit self) {
   @seedbed.weed(@ration)
   @burins.retain(tip => @ration.admits(tip.line.layer, tip.line.level))
-  @review()
+  @review.restart()
 }
 
 // When she has done all that she can, the plate shows whether the ration was too large or small.
 fn Engraver.check_ration(edit self) {
-  @is_ration_checked = true
+  proved require @review.phase == :check_ration
+
+  @review.finish()
   if @has_nothing_to_grow_from() { return }
   before = copy @ration
   if not @has_ink_to_spare() {
@@ -213,7 +210,7 @@ fn Engraver.check_ration(edit self) {
     @ration.top_up(@ink_to_spend(), @seedbed.all_wanted())
   }
 
-  if @owes_ink or @ration != before { @review() }
+  if @owes_ink or @ration != before { @review.restart() }
   @owes_ink = false
 }
 
@@ -239,7 +236,7 @@ pub fn Engraver.begin_at(edit self, seed: Seed, design: Design) {
   @seedbed.sow(seed)
   @start_line(design)
   @seedbed = others
-  @review()
+  @review.restart()
 }
 
 // If the ink is spent, the print pays for the border at once. A review could take too long.
@@ -284,7 +281,7 @@ pub fn Engraver.wipe(edit self, design: Design) {
   @seedbed.clear()
   @burins.clear()
   @lines_started = 0
-  @tiles_to_measure = 0
+  @review.skip_measuring()
   @ration = Ration()
   @plan_ration()
 }
@@ -299,7 +296,7 @@ pub fn Engraver.step(edit self, design: Design, now: Int) {
 
   // The first strokes are cut a few at a time, and more hands join in as the plate fills.
   // After a change, nobody can tell which seed is the neediest until every tile has been measured.
-  hands = if @tiles_to_measure > 0 { 0 } else { min(3 + @lines_started / 2, most_burins) }
+  hands = if @review.tiles_to_measure() > 0 { 0 } else { min(3 + @lines_started / 2, most_burins) }
   for _ in 0..most_seeds_tried_in_a_step {
     if @burins.size < hands
         and @ink_to_spend() >= @reserve(dregs + @burins.size * ink_for_a_burin) {
@@ -308,19 +305,27 @@ pub fn Engraver.step(edit self, design: Design, now: Int) {
   }
 
   // The first strokes sow no seeds close by, so those are made up afterward.
-  if @is_sketching() { @review() }
+  if @is_sketching() { @review.restart() }
   for index in reverse 0..@burins.size {
     if not @advance(index, design, now) { _ = @burins.swap_remove(index) }
   }
 
   if @is_running_dry() { @reclaim(@allowance / 25) }
-  if not @is_ration_checked and not @is_surveyed and @is_idle() { @survey(design) }
-  if not @is_ration_checked and @is_idle() { @check_ration() }
+  @wind_up_review(design)
+}
+
+// The review's last two phases each wait until she's idle. If the survey sows nothing, she still
+// is, so both are done in the same step.
+fn Engraver.wind_up_review(edit self, design: Design) {
+  if @review.phase == :survey and @is_idle() { @survey(design) }
+  if @review.phase == :check_ration and @is_idle() { @check_ration() }
 }
 
 // When the lines have spread as far as they can, she sows whatever ground they haven't reached.
 fn Engraver.survey(edit self, design: Design) {
-  @is_surveyed = true
+  proved require @review.phase == :survey
+
+  @review.pass_survey()
   if @has_nothing_to_grow_from() { return }
   sowing.sow_bare_ground(@ration, edit @seedbed, design, @plate)
 }
@@ -333,35 +338,21 @@ fn Engraver.is_running_dry(self) -> Bool {
     and @ink_to_spend() < dregs + @allowance / 100
 }
 
-// Has her look over every tile again.
-fn Engraver.review(edit self) {
-  @tiles_to_review = tile_count
-  @is_surveyed = false
-  @is_ration_checked = false
-}
-
 // Tells her that the clay or the lamp has changed.
-pub fn Engraver.notice_change(edit self) {
-  @review()
-  @tiles_to_measure = tile_count
-}
+pub fn Engraver.notice_change(edit self) { @review.start_measuring() }
 
 pub fn Engraver.go_on_reviewing(edit self, most_tiles: Int, design: Design) {
   claim if (old self).keeps_up_with(design) { @keeps_up_with(design) }
   claim if (old self).keeps_up_with(design) and (old self).is_rationed() { @is_rationed() }
 
-  is_measuring = @tiles_to_measure > 0
-  for _ in 0..min(most_tiles, @tiles_to_review) {
-    @retouch(@next_tile, design)
-    @next_tile = (@next_tile + 1) % tile_count
-    @tiles_to_review -= 1
-    @tiles_to_measure = max(@tiles_to_measure - 1, 0)
+  is_measuring = @review.tiles_to_measure() > 0
+  for _ in 0..min(most_tiles, @review.tiles_to_retouch()) {
+    @retouch(@review.next_tile, design)
+    @review.pass_tile()
   }
 
-  // This means a second review, which also catches any cut that a burin had begun before the
-  // change.
   if is_measuring { @plan_ration() }
-  if is_measuring and @tiles_to_measure == 0 { @top_up_early(design) }
+  if is_measuring and @review.tiles_to_measure() == 0 { @top_up_early(design) }
 }
 
 // If the ration has no lines left to start, the next ones mustn't wait for that second review.
@@ -386,8 +377,7 @@ pub fn Engraver.retouch(edit self, tile: TileId, design: Design) {
     other == tile or @seedbed.wanted[other] == old @seedbed.wanted[other]
   }
 
-  claim @next_tile == old @next_tile
-  claim @tiles_to_review == old @tiles_to_review or @tiles_to_review == tile_count
+  claim @review.is_no_further_than(old @review)
 
   @seedbed.want(tile, design.ink_wanted(tile))
 
@@ -429,11 +419,11 @@ fn Engraver.cost_of_retouching(self, tile: TileId, design: Design) -> Int {
   )
 }
 
-pub fn Engraver.is_at_rest(self) -> Bool { @is_idle() and @is_ration_checked }
+pub fn Engraver.is_at_rest(self) -> Bool { @is_idle() and @review.phase == :done }
 
 fn Engraver.is_idle(self) -> Bool {
   @burins.is_empty()
-    and @tiles_to_review == 0
+    and @review.tiles_to_retouch() == 0
     and (@seedbed.waiting.is_empty() or not @has_ink_to_spare())
 }
 
