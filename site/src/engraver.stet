@@ -18,14 +18,24 @@ import ./work { Progress }
 const first_strokes = 20
 const cuts_retraced_in_a_step = 4
 const cuts_between_sowings = 5
-const most_burins = 40
 const most_seeds_tried_in_a_step = 40
+
+// The first strokes are cut a few at a time, and more burins join in as the plate fills.
+const first_burins = 3
+const lines_for_another_burin = 2
+const most_burins = 40
 
 // With less than this in the pot, a new line would run dry almost at once.
 const dregs = 2000
 
 // This much is set aside for each burin at work, so that few lines are left half done.
 const ink_for_a_burin = 3000
+
+// A print with fewer lines is running dry when little more than this much of its allowance is left.
+// She then takes back several times that, so as to finish the lines that she keeps.
+const percent_left_when_dry = 1
+const percent_reclaimed_when_dry = 4
+
 const tiny_allowance = supply / 10
 const most_reclaimed_at_once = supply / 100
 
@@ -53,9 +63,15 @@ pub type Engraver {
   claim every method except [wipe, retouch, go_on_reviewing] {
     @seedbed.wanted == old @seedbed.wanted and @review.is_no_further_than(old @review)
   }
-  claim every method except [allow, plan_ration, wipe, go_on_reviewing, rule_border, lift_border] {
-    @ration.keeps_every_line == old @ration.keeps_every_line
-  }
+  claim every method except [
+    allow,
+    plan_ration,
+    ration_for_new_needs,
+    wipe,
+    go_on_reviewing,
+    rule_border,
+    lift_border,
+  ] { @ration.keeps_every_line == old @ration.keeps_every_line }
   claim every method except [rule_border, lift_border] {
     @plate.has_border == old @plate.has_border
   }
@@ -294,15 +310,7 @@ pub fn Engraver.step(edit self, design: Design, now: Int) {
     @reclaim(min(-@ink_to_spend(), most_reclaimed_at_once))
   }
 
-  // The first strokes are cut a few at a time, and more hands join in as the plate fills.
-  // After a change, nobody can tell which seed is the neediest until every tile has been measured.
-  hands = if @review.tiles_to_measure() > 0 { 0 } else { min(3 + @lines_started / 2, most_burins) }
-  for _ in 0..most_seeds_tried_in_a_step {
-    if @burins.size < hands
-        and @ink_to_spend() >= @reserve(dregs + @burins.size * ink_for_a_burin) {
-      @start_line(design)
-    }
-  }
+  @start_lines(design)
 
   // The first strokes sow no seeds close by, so those are made up afterward.
   if @is_sketching() { @review.restart() }
@@ -310,8 +318,23 @@ pub fn Engraver.step(edit self, design: Design, now: Int) {
     if not @advance(index, design, now) { _ = @burins.swap_remove(index) }
   }
 
-  if @is_running_dry() { @reclaim(@allowance / 25) }
+  if @is_running_dry() { @reclaim(@allowance * percent_reclaimed_when_dry / 100) }
   @wind_up_review(design)
+}
+
+// Starts as many lines as she has burins and ink for.
+fn Engraver.start_lines(edit self, design: Design) {
+  proved require @keeps_up_with(design)
+
+  // After a change, nobody can tell which seed is the neediest until every tile has been measured.
+  if @review.tiles_to_measure() > 0 { return }
+  hands = min(first_burins + @lines_started / lines_for_another_burin, most_burins)
+  for _ in 0..most_seeds_tried_in_a_step {
+    if @burins.size < hands
+        and @ink_to_spend() >= @reserve(dregs + @burins.size * ink_for_a_burin) {
+      @start_line(design)
+    }
+  }
 }
 
 // The review's last two phases each wait until she's idle. If the survey sows nothing, she still
@@ -335,12 +358,13 @@ fn Engraver.is_running_dry(self) -> Bool {
   not @ration.keeps_every_line
     and not @ration.is_topping_up
     and @ration.can_cut_back()
-    and @ink_to_spend() < dregs + @allowance / 100
+    and @ink_to_spend() < dregs + @allowance * percent_left_when_dry / 100
 }
 
 // Tells her that the clay or the lamp has changed.
 pub fn Engraver.notice_change(edit self) { @review.start_measuring() }
 
+// Measures and retouches the next few tiles that the review has left.
 pub fn Engraver.go_on_reviewing(edit self, most_tiles: Int, design: Design) {
   claim if (old self).keeps_up_with(design) { @keeps_up_with(design) }
   claim if (old self).keeps_up_with(design) and (old self).is_rationed() { @is_rationed() }
@@ -351,21 +375,34 @@ pub fn Engraver.go_on_reviewing(edit self, most_tiles: Int, design: Design) {
     @review.pass_tile()
   }
 
-  if is_measuring { @plan_ration() }
-  if is_measuring and @review.tiles_to_measure() == 0 { @top_up_early(design) }
+  if is_measuring { @ration_for_new_needs(design) }
 }
 
-// If the ration has no lines left to start, the next ones mustn't wait for that second review.
-fn Engraver.top_up_early(edit self, design: Design) {
-  if not @has_ink_to_spare() or not @burins.is_empty() or @has_nothing_to_grow_from() { return }
+// Plans the ration by the needs that have been measured so far. Once that's all of them, lines have
+// to start again at once. A plan guesses low, and may admit only contours that are cut already, so
+// she then admits more until some seed has room.
+fn Engraver.ration_for_new_needs(edit self, design: Design) {
+  claim @is_rationed()
+
+  @plan_ration()
+  if @review.tiles_to_measure() > 0 or not @is_free_to_grow() { return }
   while @ration.can_top_up()
       and not @seedbed.waiting.any(seed => has_room_at(seed, design, @plate)) {
     @ration.top_up(@ink_to_spend(), @seedbed.all_wanted())
-    for tile in 0..tile_count {
-      parent =
-        copy @plate.tiles[tile].cuts.first_where(made => not @plate.is_fixed(made)) else continue
-      @sow_beside(parent, design)
-    }
+    @sow_from_every_tile(design)
+  }
+}
+
+// Whether she has ink to spare and something to grow from, but no line under way.
+fn Engraver.is_free_to_grow(self) -> Bool {
+  @has_ink_to_spare() and @burins.is_empty() and not @has_nothing_to_grow_from()
+}
+
+fn Engraver.sow_from_every_tile(edit self, design: Design) {
+  for tile in 0..tile_count {
+    parent =
+      copy @plate.tiles[tile].cuts.first_where(made => not @plate.is_fixed(made)) else continue
+    @sow_beside(parent, design)
   }
 }
 
