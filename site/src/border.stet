@@ -1,4 +1,5 @@
-// The border is one closed line, just inside the rim. Its cuts are always the same ones.
+// The border is one closed line, just inside the rim. Its cuts are always the same ones. To ask
+// whether a cut is one of them, use `owns`.
 import shading { direction, vec2 }
 import ./cut { Coordinate, Cut, Line, Point, Swell, long_ago, plate_grains, widest_cut }
 import ./oval
@@ -10,7 +11,8 @@ const width = 32
 // This many make each cut about as long as a burin's.
 pub const cut_count = 800
 
-// The print's own lines are numbered from 0, so none of them can pass for this one.
+// The print's own lines are numbered from 0, so none of them can pass for this one. Claims compare
+// with it themselves, so that they don't share a slip in `owns`.
 pub const line = Line { number: -1, layer: :main, level: 0 }
 
 pub const ink = cut_count * 2 * width
@@ -30,7 +32,11 @@ pub fn cut_at(index: Int) -> Cut {
   }
 }
 
-pub fn has(made: Cut) -> Bool {
+pub fn owns(made: Cut) -> Bool { made.line == line }
+
+// Whether a cut is one of the border's in every detail. This is slow, and only a cut from a file
+// can be on the border's line and fail it.
+pub fn is_genuine(made: Cut) -> Bool {
   any index in 0..cut_count { cut_at(index) == made }
 }
 

@@ -27,7 +27,7 @@ test "the border clears both layers from its way, and outlasts a wipe" {
   for made in [across, crossing, inside] { expect plate.carve(made) == :carved }
   plate.rule_border()
   expect not plate.has(across) and not plate.has(crossing) and plate.has(inside)
-  expect plate.carve(across) == :crowded and plate.carve(crossing) == :crowded
+  expect plate.carve(across) == :no_room and plate.carve(crossing) == :no_room
   expect plate.carve(Cut { ..inside, line: crossing.line }) == :carved
 
   plate.wipe()

@@ -139,7 +139,7 @@ pub fn Burin.make(
   }
 
   var outcome = plate.carve(Cut { ..next, swell })
-  @is_retracing = outcome == :crowded
+  @is_retracing = outcome == :no_room
   if @is_retracing {
     clear_way(next, design, edit plate)
     outcome = plate.carve(Cut { ..next, swell, made_at: long_ago })
@@ -163,7 +163,7 @@ fn clear_way(next: Cut, design: Design, edit plate: Plate) {
 // If a line stopped where it met an older one on its own contour, the gap would show as a white
 // scar. So it burnishes the older one away as it goes, and likewise any cut that's out of date.
 fn gives_way(other: Cut, next: Cut, design: Design) -> Bool {
-  if other.line == border.line { return false }
+  if border.owns(other) { return false }
   is_older = other.line.level == next.line.level and other.line.number < next.line.number
   is_older or design.swell_for(other) is none
 }

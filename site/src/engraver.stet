@@ -159,5 +159,5 @@ fn Engraver.is_idle(self) -> Bool {
 pub fn Engraver.has_nothing_to_grow_from(self) -> Bool {
   @burins.is_empty()
     and @seedbed.waiting.is_empty()
-    and @plate.tiles.all(tile => tile.cuts.all(made => @plate.is_fixed(made)))
+    and @plate.tiles.all(tile => tile.cuts.all(made => border.owns(made)))
 }

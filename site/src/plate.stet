@@ -7,7 +7,8 @@ import ./tiles { TileId, far_cuts_are_clear, is_within_reach, tile_count, tile_o
 // All the ink that there is.
 pub const supply = 3_000_000
 
-pub type Outcome = carved | crowded | dry
+// A cut has no room if it's the wrong length, is outside the border or is crowded by another.
+pub type Outcome = carved | no_room | dry
 
 // `version` goes up at each change, so that the GPU's copy of the tile can follow it.
 pub type Tile {
@@ -99,8 +100,9 @@ pub fn Plate.print_ink(self) -> Int { supply - @pot - @border_ink() }
 
 pub fn Plate.has(self, cut: Cut) -> Bool { @tiles[tile_of(cut.from)].cuts.has(cut) }
 
-// Whether a cut is part of the ruled border, and so can't be lifted or given another width.
-pub fn Plate.is_fixed(self, cut: Cut) -> Bool { @has_border and cut.line == border.line }
+// Whether a cut can't be lifted or given another width. That's just the border's cuts, except while
+// the plate itself is ruling or lifting them. So other modules ask `border.owns`.
+fn Plate.is_fixed(self, cut: Cut) -> Bool { @has_border and border.owns(cut) }
 
 pub fn Plate.is_in_bounds(self, cut: Cut) -> Bool { not @has_border or border.encloses(cut) }
 
@@ -138,13 +140,13 @@ pub fn crowds(a: Cut, b: Cut) -> Bool {
 // Adds a cut and fills it from the pot, if there's room for it and enough ink.
 pub fn Plate.carve(edit self, cut: Cut) -> Outcome {
   claim (result == :carved) == (old @has_room(cut) and cut.swell.ink() <= old @pot)
-  claim (result == :crowded) == not old @has_room(cut)
+  claim (result == :no_room) == not old @has_room(cut)
   claim every t, tile in old @tiles {
     @tiles[t].cuts
       == if result == :carved and t == tile_of(cut.from) { tile.cuts + [cut] } else { tile.cuts }
   }
 
-  if not @has_room(cut) { return :crowded }
+  if not @has_room(cut) { return :no_room }
   if cut.swell.ink() > @pot { return :dry }
   @pot -= cut.swell.ink()
   @tiles[tile_of(cut.from)].add(cut)
@@ -215,7 +217,7 @@ pub fn Plate.rule_border(edit self) {
   require not @has_border and @pot >= border.ink
   claim @has_border and @pot >= old @pot - border.ink
   claim every t, tile in @tiles {
-    every cut in tile.cuts { (old @tiles)[t].cuts.has(cut) or border.has(cut) }
+    every cut in tile.cuts { (old @tiles)[t].cuts.has(cut) or border.is_genuine(cut) }
   }
 
   @clear_margin()
@@ -227,7 +229,7 @@ pub fn Plate.rule_border(edit self) {
     invariant @pot >= old @pot - index * border.ink / border.cut_count
     invariant every done in 0..index { @has(border.cut_at(done)) }
     invariant every t, tile in @tiles {
-      every cut in tile.cuts { (old @tiles)[t].cuts.has(cut) or border.has(cut) }
+      every cut in tile.cuts { (old @tiles)[t].cuts.has(cut) or border.is_genuine(cut) }
     }
 
     next = border.cut_at(index)
@@ -282,7 +284,7 @@ pub fn Plate.lift_border(edit self) {
   }
 
   @has_border = false
-  for tile in 0..tile_count { @lift_where(tile, made => made.line == border.line) }
+  for tile in 0..tile_count { @lift_where(tile, made => border.owns(made)) }
 }
 
 // This plate with other cuts in place of its own, or none if they aren't all in their right tiles,

@@ -24,7 +24,7 @@ test "ink goes from the pot into a cut, and back" {
 test "a cut is crowded by one in the next tile" {
   var plate = Plate()
   expect plate.carve(level_cut(1, 380, 380, 20)) == :carved
-  expect plate.carve(level_cut(2, 460, 390, 20)) == :crowded
+  expect plate.carve(level_cut(2, 460, 390, 20)) == :no_room
   expect plate.carve(level_cut(2, 460, 390, 20, layer: :crossing)) == :carved
 }
 
@@ -33,7 +33,7 @@ test "a line can't fork, even into branches that are as far apart as they can be
   stem = level_cut(1, 100, 100, 20)
   expect plate.carve(stem) == :carved
   expect plate.carve(Cut { ..stem, from: stem.to, to: Point { x: 182, y: 146 } }) == :carved
-  expect plate.carve(Cut { ..stem, from: stem.to, to: Point { x: 182, y: 54 } }) == :crowded
+  expect plate.carve(Cut { ..stem, from: stem.to, to: Point { x: 182, y: 54 } }) == :no_room
 }
 
 test "the pot runs dry before the plate is black" {

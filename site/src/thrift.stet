@@ -1,4 +1,5 @@
 // Taking ink back from the plate, when the pot runs short.
+import ./border
 import ./cut { Swell }
 import ./plate { Plate }
 import ./ration { Ration }
@@ -23,7 +24,7 @@ pub fn thin(edit plate: Plate, amount: Int) {
   for tile in 0..tile_count {
     for index in 0..plate.tiles[tile].cuts.size {
       made = plate.tiles[tile].cuts[index]
-      if plate.is_fixed(made) { continue }
+      if border.owns(made) { continue }
       finer = Swell { from: made.swell.from * kept / all, to: made.swell.to * kept / all }
       plate.reswell(tile, index, finer)
     }
@@ -34,7 +35,7 @@ fn first_rank_needed(plate: Plate, ration: Ration, amount: Int) -> Int {
   var ink_by_rank = Map<Int, Int>()
   for tile in plate.tiles {
     for made in tile.cuts {
-      if plate.is_fixed(made) { continue }
+      if border.owns(made) { continue }
       ink_by_rank.get_or_insert(
         ration.rank(made.line.layer, made.line.level),
         0,

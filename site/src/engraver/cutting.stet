@@ -36,8 +36,7 @@ fn Engraver.sow_beside(edit self, parent: Cut, design: Design) {
 
 fn Engraver.sow_from_every_tile(edit self, design: Design) {
   for tile in 0..tile_count {
-    parent =
-      copy @plate.tiles[tile].cuts.first_where(made => not @plate.is_fixed(made)) else continue
+    parent = copy @plate.tiles[tile].cuts.first_where(made => not border.owns(made)) else continue
     @sow_beside(parent, design)
   }
 }

@@ -45,7 +45,7 @@ pub fn Engraver.resuming(
   lines_started = saved.lines_started
   if lines_started < 0
       or not plate.tiles.all(tile => tile.cuts.all(made => is_known(made, plate, lines_started)))
-      or not saved.tips.all(last => plate.has(last) and not plate.is_fixed(last)) {
+      or not saved.tips.all(last => plate.has(last) and not border.owns(last)) {
     return none
   }
 
@@ -74,7 +74,7 @@ pub fn Engraver.resuming(
 
 // Whether a cut is of a line that has been started, or of a border that's whole.
 fn is_known(made: Cut, plate: Plate, lines_started: Int) -> Bool {
-  0 <= made.line.number < lines_started or (plate.has_border and border.has(made))
+  0 <= made.line.number < lines_started or (plate.has_border and border.is_genuine(made))
 }
 
 fn Engraver.can_stay_at_rest(self) -> Bool {

@@ -42,7 +42,7 @@ pub fn Engraver.retouch(edit self, tile: TileId, design: Design) {
 
   for index in reverse 0..@plate.tiles[tile].cuts.size {
     made = @plate.tiles[tile].cuts[index]
-    if @plate.is_fixed(made) { continue }
+    if border.owns(made) { continue }
     if index % (2 * cuts_between_sowings) == 0 { @sow_beside(made, design) }
     match @swell_for(made, design) {
       some(wanted) => if not @can_spend(wanted.ink() - made.swell.ink()) {
@@ -59,7 +59,7 @@ pub fn Engraver.retouch(edit self, tile: TileId, design: Design) {
 }
 
 fn Engraver.swell_for(self, made: Cut, design: Design) -> Swell? {
-  if @plate.is_fixed(made) { return made.swell }
+  if border.owns(made) { return made.swell }
   @ration.swell_for(made, try design.swell_for(made))
 }
 
