@@ -7,7 +7,7 @@ import ./cut { Cut, Swell }
 import ./design { Design }
 import ./oval
 import ./plate { Plate, supply }
-import ./ration { Ration }
+import ./ration { Budget, Ration }
 import ./review { Review }
 import ./seeds { Seed, Seedbed }
 import ./sowing

@@ -12,9 +12,20 @@ type Part = Int where 1 <= it <= whole
 // A print keeps every line if it's allowed this much of what it wants.
 const least_percent_for_every_line = 60
 
-// A lighter print leaves a little of its allowance, so that there's ink to finish its last lines.
-fn aim(allowance: Int) -> Int { allowance * 985 / 1000 }
-fn near_enough(allowance: Int) -> Int { allowance * 975 / 1000 }
+// The border's ink counts toward the allowance, but is never rationed.
+pub data Budget { allowance: Int, border_ink: Int }
+
+// What the print's own lines may have, if the plate is to hold this many thousandths of the
+// allowance. The border's ink comes off the top.
+fn Budget.for_lines(self, thousandths: Int = 1000) -> Int {
+  @allowance * thousandths / 1000 - @border_ink
+}
+
+// These are thousandths of the allowance. A lighter print leaves a little, so that there's ink to
+// finish its last lines. A share is guessed low, since it's quicker to top up than to cut back.
+const aim = 985
+const near_enough = 975
+const first_guess = 950
 
 // Each tap puts the earlier taps' contours this many ranks further back.
 const ranks_for_a_tap = 16
@@ -45,23 +56,21 @@ pub fn affords_every_line(allowance: Int, wanted: Int) -> Bool {
   allowance == supply or allowance * 100 >= wanted * least_percent_for_every_line
 }
 
-// This is a first guess, from what the tiles want. The plate shows later how good it was. The share
-// is guessed low, since it's quicker to top up than to cut back. The border's ink comes off the
-// top.
-pub fn Ration.plan(edit self, allowance: Int, wanted: Int, border_ink: Int) {
-  claim @keeps_every_line == (allowance == supply or allowance * 10 >= wanted * 6)
+// This is a first guess, from what the tiles want. The plate shows later how good it was.
+pub fn Ration.plan(edit self, budget: Budget, wanted: Int) {
+  claim @keeps_every_line == (budget.allowance == supply or budget.allowance * 10 >= wanted * 6)
   claim if @keeps_every_line {
     every level: Int { @admits(:main, level) and @admits(:crossing, level) }
   }
 
-  @keeps_every_line = affords_every_line(allowance, wanted)
-  @strength = if @keeps_every_line and allowance - border_ink < wanted {
-    part(aim(allowance) - border_ink, wanted)
+  @keeps_every_line = affords_every_line(budget.allowance, wanted)
+  @strength = if @keeps_every_line and budget.for_lines() < wanted {
+    part(budget.for_lines(aim), wanted)
   } else {
     whole
   }
 
-  @share = if @keeps_every_line { whole } else { part(allowance * 95 / 100 - border_ink, wanted) }
+  @share = if @keeps_every_line { whole } else { part(budget.for_lines(first_guess), wanted) }
   @is_topping_up = false
 }
 
@@ -125,14 +134,15 @@ pub fn Ration.lighten(edit self) {
   if @keeps_every_line { @strength = max(@strength * 98 / 100, 1) }
 }
 
-// Makes a whole print darker, if it has left more of its allowance than it needed to.
-pub fn Ration.use_up(edit self, on_plate: Int, allowance: Int, margin: Int, border_ink: Int) {
+// Makes a whole print darker, if it has left more of its allowance than it needed to. `print_ink`
+// is what its own lines have now.
+pub fn Ration.use_up(edit self, budget: Budget, print_ink: Int, margin: Int) {
   if not @keeps_every_line { return }
-  at_full_strength = (on_plate - border_ink) * whole / @strength
-  if at_full_strength + border_ink <= allowance - margin {
+  at_full_strength = print_ink * whole / @strength
+  if at_full_strength <= budget.for_lines() - margin {
     @strength = whole
-  } else if on_plate < near_enough(allowance) {
-    @strength = part(aim(allowance) - border_ink, at_full_strength)
+  } else if print_ink < budget.for_lines(near_enough) {
+    @strength = part(budget.for_lines(aim), at_full_strength)
   }
 }
 

@@ -14,7 +14,7 @@ const most_reclaimed_at_once = supply / 100
 
 pub fn Engraver.allow(edit self, ink: Int) {
   if ink == @allowance { return }
-  @ration.plan(ink, @seedbed.all_wanted(), @plate.border_ink())
+  @ration.plan(Budget { ..@budget(), allowance: ink }, @seedbed.all_wanted())
   @allowance = ink
   @follow_ration()
 }
@@ -25,7 +25,7 @@ fn Engraver.plan_ration(edit self) {
     any other in old @burins { tip.line == other.line and tip.at == other.at }
   }
 
-  @ration.plan(@allowance, @seedbed.all_wanted(), @plate.border_ink())
+  @ration.plan(@budget(), @seedbed.all_wanted())
   @follow_ration()
 }
 
@@ -66,7 +66,7 @@ fn Engraver.check_ration(edit self) {
   if not @has_ink_to_spare() {
     @ration.lighten()
   } else if not @owes_ink {
-    @ration.use_up(@plate.ink(), @allowance, @reserve(2 * dregs), @plate.border_ink())
+    @ration.use_up(@budget(), @plate.print_ink(), @reserve(2 * dregs))
     @ration.top_up(@ink_to_spend(), @seedbed.all_wanted())
   }
 
@@ -93,6 +93,10 @@ pub fn Engraver.has_ink_to_spare(self) -> Bool { @ink_to_spend() >= @reserve(dre
 // Otherwise she'd be slow to finish it, and couldn't use 97% of the allowance.
 fn Engraver.reserve(self, usual: Int) -> Int {
   if @ration.keeps_every_line { min(usual, usual * @allowance / tiny_allowance) } else { usual }
+}
+
+fn Engraver.budget(self) -> Budget {
+  Budget { allowance: @allowance, border_ink: @plate.border_ink() }
 }
 
 fn Engraver.ink_to_spend(self) -> Int { @allowance - (supply - @plate.pot) }
