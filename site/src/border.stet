@@ -1,12 +1,26 @@
 // The border is one closed line, just inside the rim. Its cuts are always the same ones. To ask
 // whether a cut is one of them, use `owns`.
 import shading { direction, vec2 }
-import ./cut { Coordinate, Cut, Line, Point, Swell, long_ago, plate_grains, widest_cut }
-import ./oval
+import ./cut { Coordinate, Cut, Line, Point, Swell, clearance, long_ago, plate_grains, widest_cut }
+import ./oval { grains_per_unit }
 
+// These are in units. The perimeter has no exact formula, so it has to be changed with the radii.
 const radii = vec2(397, 463)
 const perimeter: F32 = 2705.8
+
+// This is in grains.
 const width = 32
+
+// Other cuts end this many grains inside its oval, so the widest ink just reaches its outer edge.
+const inset = (widest_cut - width) / 2
+
+// That leaves them an oval that has these radii, in grains.
+const inner_wide = (radii.x * grains_per_unit).to_int_clamped() - inset
+const inner_tall = (radii.y * grains_per_unit).to_int_clamped() - inset
+
+// It only stops other lines within this many units of the rim. That's its own distance from the
+// rim, and then the clearance, rounded up.
+pub const reach: F32 = oval.radii.x - radii.x + (F32(clearance) / grains_per_unit).ceil()
 
 // This many make each cut about as long as a burin's.
 pub const cut_count = 800
@@ -43,8 +57,7 @@ pub fn is_genuine(made: Cut) -> Bool {
 // Whether a cut is far enough in for its ink to stay inside the border, however much it swells.
 pub fn encloses(made: Cut) -> Bool { is_well_inside(made.from) and is_well_inside(made.to) }
 
-// This oval's radii are 2.75 units less than the border's.
-fn is_well_inside(point: Point) -> Bool { is_in_oval(point.x, point.y, 6308, 7364) }
+fn is_well_inside(point: Point) -> Bool { is_in_oval(point.x, point.y, inner_wide, inner_tall) }
 
 // All four numbers are in grains, and the oval is in the middle of the plate.
 fn is_in_oval(x: Coordinate, y: Coordinate, wide: Coordinate, tall: Coordinate) -> Bool {

@@ -34,6 +34,23 @@ test "the border clears both layers from its way, and outlasts a wipe" {
   check_ring(cuts_on(plate))
 }
 
+test "a main cut that's inside the border, but within the clearance of it, is lifted too" {
+  close = Cut {
+    line: Line { number: 0, layer: :main, level: 0 },
+    from: Point { x: 7680, y: 320 },
+    to: Point { x: 7680, y: 374 },
+    swell: Swell { from: 10, to: 10 },
+  }
+
+  crossing = Cut { ..close, line: Line { number: 1, layer: :crossing, level: 0 } }
+  var plate = Plate()
+  for made in [close, crossing] { expect encloses(made) and plate.carve(made) == :carved }
+  plate.rule_border()
+  expect not plate.has(close) and plate.has(crossing)
+}
+
+expect (inner_wide, inner_tall) == (6308, 7364) and reach == 7
+
 // If this fails, the files that were saved with a border no longer open.
 test "the border's cuts never change" {
   expect cut_at(0).stand_in() == (-1, :main, 0, 14_032, 7680, 14_032, 7734, 32, 32, -1000)

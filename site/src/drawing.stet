@@ -12,8 +12,7 @@ pub fn groups_of(cuts: [Cut]) -> Text {
 
     // The border is fitted by itself, so that it never makes up for the area of other lines.
     for is_border in [false, true] {
-      fitted =
-        cuts.filter(made => made.line.layer == layer and border.owns(made) == is_border)
+      fitted = cuts.filter(made => made.line.layer == layer and border.owns(made) == is_border)
       for corners in outlines_of(fitted) { add_path(edit svg, corners) }
     }
 

@@ -212,7 +212,9 @@ pub fn Plate.wipe(edit self) {
   prove @has_border or every tile in @tiles { tile.ink == 0 }
 }
 
-// Cuts the whole border, and lifts whatever is in its way or outside it.
+// Cuts the whole border, after lifting two kinds of cut. Neither kind includes the other. A
+// crossing cut never crowds the border, but may be outside it. A main cut may be inside it and
+// still crowd it, since the clearance is half a unit more than `border.encloses` asks for.
 pub fn Plate.rule_border(edit self) {
   require not @has_border and @pot >= border.ink
   claim @has_border and @pot >= old @pot - border.ink
@@ -220,7 +222,7 @@ pub fn Plate.rule_border(edit self) {
     every cut in tile.cuts { (old @tiles)[t].cuts.has(cut) or border.is_genuine(cut) }
   }
 
-  @clear_margin()
+  @lift_cuts_outside_border()
   for index in 0..border.cut_count {
     invariant every tile in @tiles {
       every cut in tile.cuts { cut.line == border.line or border.encloses(cut) }
@@ -233,14 +235,14 @@ pub fn Plate.rule_border(edit self) {
     }
 
     next = border.cut_at(index)
-    @clear_way_for(next)
+    @lift_cuts_that_crowd(next)
     if @carve(next) != :carved { panic("the border's own cuts crowd each other") }
   }
 
   @has_border = true
 }
 
-fn Plate.clear_margin(edit self) {
+fn Plate.lift_cuts_outside_border(edit self) {
   require not @has_border
   claim @pot >= old @pot
   claim every t, tile in @tiles {
@@ -258,7 +260,7 @@ fn Plate.clear_margin(edit self) {
   }
 }
 
-fn Plate.clear_way_for(edit self, next: Cut) {
+fn Plate.lift_cuts_that_crowd(edit self, next: Cut) {
   claim @pot >= old @pot
   claim every t, tile in @tiles {
     every cut in tile.cuts { (old @tiles)[t].cuts.has(cut) }

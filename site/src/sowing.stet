@@ -1,5 +1,6 @@
 // Lines sow the seeds of other lines beside themselves. Ground that they miss is sown at the end.
 import shading { Vec2, direction }
+import ./border
 import ./burin
 import ./cut { Cut, Layer, Point, plate_grains }
 import ./design { Design }
@@ -16,9 +17,6 @@ const near_throws = [1, -1, 9, -9]
 
 const places_tried = 1000
 const golden_angle: F32 = 2.4
-
-// The border keeps other lines from coming quite this near to the rim.
-const border_reach: F32 = 7
 
 // Bare ground is sought in squares this wide. That's 8 units, so any place in a square that has a
 // cut is within 12 of it.
@@ -87,7 +85,7 @@ pub fn sow_along_rim(ration: Ration, edit seedbed: Seedbed, design: Design, plat
       if not ration.admits(layer, level) { continue }
       (from, to) = (place_of(made.from), place_of(made.to))
       for beyond in [from.mix(to, 2), to.mix(from, 2)] {
-        if oval.distance(beyond) < -border_reach { continue }
+        if oval.distance(beyond) < -border.reach { continue }
         at = design.settle(layer, level, beyond) else continue
         seed = Seed { at: point_at(at), layer, level }
 
