@@ -3,6 +3,7 @@ import shading { Vec2 }
 import ./border
 import ./cut { Cut, Line, Point, Swell, Width, long_ago }
 import ./design { Design, cut_length }
+import ./lay { course_of }
 import ./oval { place_of, point_at }
 import ./plate { Outcome, Plate, crowds }
 import ./seeds { Seed }
@@ -29,7 +30,7 @@ pub fn setting_out(seed: Seed, number: Int, design: Design, plate: Plate) -> Lis
   // A line does start if, either way, the design has a first cut that the plate would take.
   claim if not is_covered(seed, plate)
       and design.width_at(seed.layer, seed.level, place_of(seed.at)) is some(width) {
-    spec along = design.field_of(seed.layer, seed.level, place_of(seed.at)).along()
+    spec along = design.field_at(course_of(seed.level), seed.layer, place_of(seed.at)).along()
     spec line = Line { number, layer: seed.layer, level: seed.level }
     every heading in [along, along * -1] {
       spec burin = Burin { line, at: seed.at, heading, width }
@@ -39,7 +40,7 @@ pub fn setting_out(seed: Seed, number: Int, design: Design, plate: Plate) -> Lis
 
   if is_covered(seed, plate) { return [] }
   width = design.width_at(seed.layer, seed.level, place_of(seed.at)) else return []
-  along = design.field_of(seed.layer, seed.level, place_of(seed.at)).along()
+  along = design.field_at(course_of(seed.level), seed.layer, place_of(seed.at)).along()
   line = Line { number, layer: seed.layer, level: seed.level }
   [along, along * -1]
     .map(heading => Burin { line, at: seed.at, heading, width })

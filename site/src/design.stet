@@ -1,7 +1,7 @@
 // What the engraver is working toward: where each line belongs, and how wide it should be there.
 import shading { Vec2, saturate, vec2 }
 import ./cut { Cut, Layer, Swell, Width, widest_cut }
-import ./lay { Field, Pattern }
+import ./lay { Course, Field, Pattern, course_of }
 import ./light
 import ./oval { grains_per_unit, plate_size }
 import ./relief { Clay, Relief, blur_radius }
@@ -53,25 +53,20 @@ pub fn Design.rework(edit self, center: Vec2, radius: F32, change: fn(Vec2, edit
   @form.soften_from(@relief, center - radius - blur_radius, center + radius + blur_radius)
 }
 
-pub fn Design.field_at(self, layer: Layer, at: Vec2) -> Field {
-  lay.field_at(@pattern, layer, at, @form.at(at))
-}
-
-// The field that has this level.
-pub fn Design.field_of(self, layer: Layer, level: Int, at: Vec2) -> Field {
-  if lay.is_infill(level) { lay.infill_at(@pattern, layer, at) } else { @field_at(layer, at) }
-}
-
-// The nearest level that follows the clay, and the nearest of the infill.
-pub fn Design.levels_near(self, layer: Layer, at: Vec2) -> [Int; 2] {
-  [@field_at(layer, at).nearest_level(), lay.infill_at(@pattern, layer, at).nearest_level()]
+// For the field that a line follows, pass `course_of` its level.
+pub fn Design.field_at(self, course: Course, layer: Layer, at: Vec2) -> Field {
+  match course {
+    :clay => lay.clay_field_at(@pattern, layer, at, @form.at(at))
+    :infill => lay.infill_field_at(@pattern, layer, at)
+  }
 }
 
 // Finds the place on a contour that's near a guess, by Newton's method.
 pub fn Design.settle(self, layer: Layer, level: Int, guess: Vec2) -> Vec2? {
+  course = course_of(level)
   var at = guess
   for _ in 0..5 {
-    move = @field_of(layer, level, at).move_to(level)
+    move = @field_at(course, layer, at).move_to(level)
     at += move
     if move.length() < 0.2 { return at }
   }
@@ -79,9 +74,10 @@ pub fn Design.settle(self, layer: Layer, level: Int, guess: Vec2) -> Vec2? {
   none
 }
 
-// A seed for a main line that belongs close to a place.
+// A seed for a main line that belongs close to a place. Infill is only for where the clay has none.
 pub fn Design.seed_near(self, place: Vec2) -> Seed? {
-  for level in @levels_near(:main, place) {
+  for course in [Course.clay, Course.infill] {
+    level = @field_at(course, :main, place).nearest_level()
     at = @settle(:main, level, place) else continue
     if (at - place).length() <= farthest_slide and @width_at(:main, level, at) is not none {
       return Seed { at: oval.point_at(at), layer: :main, level }
@@ -94,22 +90,23 @@ pub fn Design.seed_near(self, place: Vec2) -> Seed? {
 // How wide a line should be at a place, or none if it doesn't belong there.
 pub fn Design.width_at(self, layer: Layer, level: Int, at: Vec2) -> Width? {
   if not oval.contains(at) { return none }
-  field = @field_of(layer, level, at)
+  course = course_of(level)
+  field = @field_at(course, layer, at)
   if field.move_to(level).length() > 0.35 { return none }
   band = try field.band(level)
   darkness = @darkness_at(at)
   if layer == :crossing and darkness < deep_shade { return none }
-  if lay.is_infill(level) and not @is_in_gap(layer, at) { return none }
+  if course == :infill and not @is_in_gap(layer, at) { return none }
   (band * coverage(layer, darkness) * grains_per_unit).round().to_int_clamped(0, widest_cut)
 }
 
 // Whether no line that follows the clay comes near a place. It looks a little way off in four
 // directions, for a contour that has a line where it's crossed.
 fn Design.is_in_gap(self, layer: Layer, at: Vec2) -> Bool {
-  here = @field_at(layer, at)
+  here = @field_at(:clay, layer, at)
   along = here.along() * infill_margin
   for way in [along.perpendicular(), along.perpendicular() * -1, along, along * -1] {
-    there = @field_at(layer, at + way)
+    there = @field_at(:clay, layer, at + way)
     levels = [here.level, there.level].map(level => level.floor().to_int_clamped()).sorted()
     for level in levels[0] + 1..=levels[1] {
       crossed = at + way * ((F32(level) - here.level) / (there.level - here.level))
@@ -122,10 +119,11 @@ fn Design.is_in_gap(self, layer: Layer, at: Vec2) -> Bool {
 
 // Whether a contour of the clay has room for a line here, and is straight enough to be cut.
 fn Design.can_follow(self, layer: Layer, level: Int, at: Vec2) -> Bool {
-  field = @field_at(layer, at)
+  field = @field_at(:clay, layer, at)
   oval.contains(at)
     and field.band(level) is not none
-    and @field_at(layer, at + field.along() * cut_length).along().dot(field.along()) > tightest_bend
+    and @field_at(:clay, layer, at + field.along() * cut_length).along().dot(field.along())
+      > tightest_bend
 }
 
 // How wide a cut should be now, or none if it no longer belongs where it is.

@@ -3,7 +3,7 @@ import ./relief { Clay }
 
 fn width_on_flat_ground(layer: Layer, stain: F32) -> Width? {
   design = Design(Relief.of(_ => Clay { stain }), oval.center)
-  level = design.field_at(layer, oval.center).nearest_level()
+  level = design.field_at(:clay, layer, oval.center).nearest_level()
   design.width_at(layer, level, try design.settle(layer, level, oval.center))
 }
 
@@ -20,7 +20,7 @@ test "the crossing layer keeps to the deepest shade" {
 
 test "a line bows over a hill" {
   var clay = Relief.of(_ => Clay {})
-  level = Design(clay, oval.center).field_at(:main, oval.center).nearest_level()
+  level = Design(clay, oval.center).field_at(:clay, :main, oval.center).nearest_level()
   modeling.mound(edit clay, oval.center, 300, 80)
   design = Design(clay, oval.center)
   expect design.settle(:main, level, oval.center) is some(at) and 30 < at.y - oval.center.y < 45

@@ -20,11 +20,18 @@ const roomy: F32 = 4.7
 const units_per_level: F32 = 1.3
 const widest_stride = 64
 
-// The infill's levels are numbered round this one, far above any that the clay can reach.
+// A line's course is kept in its level. The infill's levels are numbered round this one, far above
+// any that the clay can reach. Three things depend on the number, and lay.tests checks them:
+// - Saved files hold levels, so with any other number their infill would be lifted as out of place.
+// - It's a multiple of twice the widest stride, so that infill lines taper as flat ground's do.
+// - It's a multiple of `ration.whole`, so that they're ranked for ink as flat ground's are.
 const infill_origin = 8192
 
 const across_ruled = direction(1.2)
 const across_crossing = direction(2.3)
+
+// Which of the two fields a line follows.
+pub type Course = clay | infill
 
 // The field at one place. `gradient` is how fast the level rises, and which way.
 pub data Field { level: F32, gradient: Vec2 }
@@ -36,7 +43,7 @@ pub table Pattern | label: Str {
   rings           | "Rings"
 }
 
-pub fn field_at(pattern: Pattern, layer: Layer, at: Vec2, surface: Surface) -> Field {
+pub fn clay_field_at(pattern: Pattern, layer: Layer, at: Vec2, surface: Surface) -> Field {
   ramp = if layer == :main { pattern.ramp_at(at) } else { straight_ramp(across_crossing, at) }
   bow: F32 = if layer == :main { 0.46 } else { 0.36 }
   Field {
@@ -45,12 +52,14 @@ pub fn field_at(pattern: Pattern, layer: Layer, at: Vec2, surface: Surface) -> F
   }
 }
 
-pub fn infill_at(pattern: Pattern, layer: Layer, at: Vec2) -> Field {
-  flat = field_at(pattern, layer, at, Surface { height: 0, slope: Vec2.zero(), stain: 0 })
+pub fn infill_field_at(pattern: Pattern, layer: Layer, at: Vec2) -> Field {
+  flat = clay_field_at(pattern, layer, at, Surface { height: 0, slope: Vec2.zero(), stain: 0 })
   Field { ..flat, level: flat.level + F32(infill_origin) }
 }
 
-pub fn is_infill(level: Int) -> Bool { level > infill_origin / 2 }
+pub fn course_of(level: Int) -> Course {
+  if level > infill_origin / 2 { :infill } else { :clay }
+}
 
 fn Pattern.ramp_at(self, at: Vec2) -> Field {
   match self {

@@ -4,6 +4,7 @@ import ./border
 import ./burin
 import ./cut { Cut, Layer, Point, plate_grains }
 import ./design { Design }
+import ./lay { Course, course_of }
 import ./oval { place_of, point_at }
 import ./plate { Plate }
 import ./ration { Ration }
@@ -46,7 +47,7 @@ pub fn sow_beside(
   plate: Plate,
 ) {
   (layer, at) = (parent.line.layer, place_of(parent.from))
-  stride = design.field_of(layer, parent.line.level, at).stride()
+  stride = design.field_at(course_of(parent.line.level), layer, at).stride()
   throws = if is_sketching { far_throws } else { near_throws }
   for throw in throws {
     // A seed that would fall on a contour with no line goes on to the next that has one.
@@ -58,7 +59,7 @@ pub fn sow_beside(
   // The crossing layer waits until the main one has done a good part of the work.
   tile = tile_of(parent.from)
   if layer == :main and plate.tiles[tile].ink * 5 >= ration.ink_for(seedbed.wanted[tile]) * 2 {
-    field = design.field_at(:crossing, at)
+    field = design.field_at(:clay, :crossing, at)
     level = ration.admitted_from(:crossing, field.nearest_level(), field.stride()) else return
     sow_near(at, :crossing, level, edit seedbed, design, plate)
   }
@@ -101,7 +102,9 @@ pub fn sow_along_rim(ration: Ration, edit seedbed: Seedbed, design: Design, plat
 pub fn sow_bare_ground(ration: Ration, edit seedbed: Seedbed, design: Design, plate: Plate) {
   for layer in Layer.all {
     for middle in bare_squares(layer, plate) {
-      for level in design.levels_near(layer, middle) {
+      // A tie between seeds goes by their order, so sowing the infill first would change the print.
+      for course in [Course.clay, Course.infill] {
+        level = design.field_at(course, layer, middle).nearest_level()
         if ration.admits(layer, level) {
           sow_near(middle, layer, level, edit seedbed, design, plate)
         }

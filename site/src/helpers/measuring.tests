@@ -53,7 +53,7 @@ pub fn most_lines_missing(world: World) -> Int {
     // The innermost ring is a point, which no line can follow.
     if world.design.pattern == :rings and at == oval.center { continue }
     places += 1
-    level = (world.design.field_at(:main, at).level / 4).round().to_int_clamped() * 4
+    level = (world.design.field_at(:clay, :main, at).level / 4).round().to_int_clamped() * 4
     for missing in 0..200 {
       at = world.design.settle(:main, level + 4 * missing, at) else break
       if not is_flat_ground(world, at) or has_main_line_at(world, level + 4 * missing, at) { break }
