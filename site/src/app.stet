@@ -56,7 +56,7 @@ view Note() {
     <canvas
       role="img"
       aria-label="A banknote, on which engraved lines grow across a clay relief"
-      on.mount={bench.show_on(element)}
+      on.mount={bench.attach_canvas(element)}
       on.pointerdown={bench.pointer_down(event)}
       on.pointermove={bench.pointer_move(event)}
       on.pointerup={bench.pointer_up(event)}

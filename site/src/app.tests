@@ -47,7 +47,7 @@ test "a hill rises under the pointer, and its shade changes sides with the lamp"
   expect brightness_at(tab, 790, 640) > brightness_at(tab, 750, 600) + 20
 }
 
-test "the note has its border, its frame and a model of the clay, on a wide screen or a tall one" {
+test "the note has its edging, its frame and a model of the clay, on a wide screen or a tall one" {
   set_time_limit(20m)
   tab = open_page()
   expect darkest_near(tab, 0, -32) < 110 and brightness_at(tab, 0, -45) > 220

@@ -14,7 +14,7 @@ pub const window_radius: F32 = 116
 pub fn color_at(at: Vec2, note: Layout, pixel_size: F32) -> Rgb {
   paper = paper_at(at)
   var color = tint(paper, iris(at), ground_pattern(at, pixel_size) * 0.5)
-  color = with_border(color, paper, at, note, pixel_size)
+  color = with_edging(color, paper, at, note, pixel_size)
   for center in [note.model, note.pot] {
     color = with_rosette(
       color,
@@ -79,7 +79,8 @@ fn with_band(
   tint(cleared, colors.deep_green, band + line_cover(abs(outside - 4), 1.6, pixel_size))
 }
 
-fn with_border(under: Rgb, paper: Rgb, at: Vec2, note: Layout, pixel_size: F32) -> Rgb {
+// The band that runs round the edge of the note.
+fn with_edging(under: Rgb, paper: Rgb, at: Vec2, note: Layout, pixel_size: F32) -> Rgb {
   // This is measured from the nearest corner, so the sides meet there in a miter.
   inset = note.camera.size / 2 - (at - note.place_at(vec2(0.5, 0.5))).abs()
   (across, along) = (min(inset.x, inset.y) - 36, max(inset.x, inset.y) - 36)

@@ -25,7 +25,7 @@ pub var is_file_refused = false
 // A new GPU needs a new Press, even if no frame went by while the old one was gone.
 var gpus_lost = 0
 
-pub fn show_on(canvas: HTMLCanvasElement) { @screen = canvas }
+pub fn attach_canvas(canvas: HTMLCanvasElement) { @screen = canvas }
 
 // With no GPU, nobody can see what they're doing. But a brush that has been let go has to stop.
 pub fn send(input: Input) {
@@ -132,7 +132,7 @@ fn play_until_gpu_is_lost(edit world: World, canvas: HTMLCanvasElement) {
     if @gpus_lost != lost_before { return }
 
     graphics.resize_to_display(canvas)
-    world.show_on(layout.fitting(F64(canvas.width), F64(canvas.height)))
+    world.set_note(layout.fitting(F64(canvas.width), F64(canvas.height)))
     carry_out_requests(edit world)
 
     // Steps are all the same length. A hidden tab gets no frames, so the gap is limited.

@@ -1,7 +1,7 @@
 // Turns Border on and off, over a waiting plate and over prints. border.tests has the ring itself.
 import shading { direction, vec2 }
 import ./cut { Layer }
-import ./drawing { groups_of }
+import ./svg_picture { groups_of }
 import ./helpers/checks {
   check_border, check_gap_and_ink, check_only_border, check_shade, check_short_ink,
 }
@@ -192,7 +192,7 @@ test "no ink lies outside the border, whether it's ruled before the print or aft
   expect (strays(world, :main), strays(world, :crossing)) == (0, 0)
 }
 
-// Before lines stopped at the border, the crossing ones ran on to the rim.
+// In an older file the crossing lines may run under the border, and on to the rim.
 fn as_saved_with_whiskers(plain: World) -> Work {
   var bordered = copy plain
   turn_border(edit bordered, true)

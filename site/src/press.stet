@@ -11,7 +11,7 @@ import ./light
 import ./loupe
 import ./marks
 import ./oval { plate_size }
-import ./picture { Picture }
+import ./scene { Scene }
 import ./relief { Clay, surface_at }
 import ./strokes { Strokes }
 import ./world { World }
@@ -38,7 +38,7 @@ pub fn Press.print(edit self, world: World, canvas: HTMLCanvasElement) {
   var frame = Frame.new(canvas)
   note = world.note
   pixel_size = note.camera.size.y / F32(frame.height)
-  scene = Picture { note, pot: Inkpot.of(world.engraver), wash: world.wash, now: F32(world.now) }
+  scene = Scene { note, pot: Inkpot.of(world.engraver), wash: world.wash, now: F32(world.now) }
   blank = @blank_note(note, frame.width, frame.height)
   shade = @draw_shade(edit frame, world.design.lamp)
   (ink_width, ink_height) = ink_size(frame)
@@ -67,7 +67,7 @@ fn Press.draw_close_up(
   self,
   edit frame: Frame,
   center: Vec2,
-  scene: Picture,
+  scene: Scene,
   shade: Texture,
 ) -> Texture {
   side = (2 * loupe.radius / scene.note.camera.size.y * F32(frame.height)).to_int_clamped(1, 2048)

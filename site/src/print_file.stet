@@ -3,7 +3,7 @@
 import bytes
 import codec
 import crc
-import ./drawing
+import ./svg_picture
 import ./work { Work }
 
 pub const name = "engraving.svg"
@@ -22,7 +22,7 @@ const ending_size = before_checksum.size + 8 + closing.size
 pub fn file_of(saved: Work) -> List<u8> {
   claim identical(work_in(result), some(saved))
 
-  picture = drawing.groups_of(saved.progress.cuts.flat_map(tile => tile))
+  picture = svg_picture.groups_of(saved.progress.cuts.flat_map(tile => tile))
   file_holding(picture, bytes.encode(saved))
 }
 

@@ -111,7 +111,9 @@ test "a filled dent opens as it was saved, and its infill goes when the dent is 
   expect infill_cuts(world) == 0 and most_lines_missing(world) == 0
 }
 
-fn infill_cuts(world: World) -> Int { cuts_of(world).count(made => lay.course_of(made.line.level) == :infill) }
+fn infill_cuts(world: World) -> Int {
+  cuts_of(world).count(made => lay.course_of(made.line.level) == :infill)
+}
 
 test "each subject is finished in each pattern, with lines in all its shade and ink to spare" {
   set_time_limit(5m)

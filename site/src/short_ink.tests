@@ -178,7 +178,7 @@ test "at 45%, the portrait's ground never lacks more than three neighboring line
 type AmpleShare = Int where 45 <= it <= 100
 type Sculpted = Subject where it != :blank
 
-// The ticket only sets the limit for the portrait in ruled lines, but the others are spread alike.
+// The limit of three comes from the portrait in ruled lines, and the others are spread alike.
 test "from 45% up, any print's ground is evenly lined, whenever the slider is set" (
   percent: AmpleShare,
   subject: Sculpted,

@@ -47,7 +47,8 @@ pub spec fn Progress.has_border(self) -> Bool {
   }
 }
 
-// Whether its numbers are such as the page could have made. The plate judges the gap and the ink.
+// Whether its numbers are safe to work with. The bounds are loose, so it may still have clay or a
+// lamp that the page couldn't have made. The plate judges the gap and the ink.
 pub fn Work.is_in_range(self) -> Bool {
   if @start is :tapped(place) and not oval.contains(place) { return false }
   3 <= @ink_percent <= 100

@@ -113,7 +113,7 @@ pub fn World.set(edit self, settings: Settings) {
   if settings.has_border { @engraver.rule_border() } else { @engraver.lift_border(@design) }
 }
 
-pub fn World.show_on(edit self, note: Layout) {
+pub fn World.set_note(edit self, note: Layout) {
   // The window's shape changes neither the light nor the print.
   claim identical(self, World { ..old self, note })
 
@@ -226,7 +226,7 @@ pub fn World.step(edit self, steps: Int = 1) {
   @follow_pointer(steps)
   is_brushing = @relief_version != version
 
-  // Only lines sow seeds, so a print that has lost them all has to be begun again.
+  // Nothing is sown on a plate that has no lines, so a print that has lost them all is begun again.
   if @start is :tapped(place) and @engraver.has_nothing_to_grow_from() { @begin_at(place) }
   @engraver.go_on_reviewing(tiles_reviewed_in_a_frame / if is_brushing { 3 } else { 1 }, @design)
   for _ in 0..steps {

@@ -97,7 +97,7 @@ test "even a single stub shows the area of its ink, also at the rim" (widths: Wi
   check_picture(groups_of(cuts), cuts)
 }
 
-test "the finished portrait has the ticket's areas, in under 1,500 outlines" {
+test "the finished portrait has 220,900 square units of main ink and 43,700 of crossing, in under 1,500 outlines" {
   set_time_limit(5m)
   var world = World()
   settle(edit world, most_steps: 4000)

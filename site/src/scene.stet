@@ -1,4 +1,4 @@
-// Puts the clay and the ink on the blank note.
+// Puts the clay and the ink on the blank note, for each frame that the GPU draws.
 import graphics { Texture }
 import shading { Rgb, Rgba, Vec2, smoothstep }
 import ./banknote { inside, window_radius }
@@ -8,10 +8,10 @@ import ./layout { Layout }
 import ./oval { plate_size }
 
 // What a frame shows, apart from what's in its textures.
-pub data Picture { note: Layout, pot: Inkpot, wash: F32, now: F32 }
+pub data Scene { note: Layout, pot: Inkpot, wash: F32, now: F32 }
 
 // `blank` is the color of the blank note at this place, and `ink` is what Strokes.draw left there.
-pub fn Picture.color_at(
+pub fn Scene.color_at(
   self,
   at: Vec2,
   blank: Rgb,
