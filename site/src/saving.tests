@@ -1,5 +1,5 @@
 // Save and Open on the page itself. reopening.tests follows the opened prints further.
-import test_tabs { BrowserTab, css, open_blank_tab, open_tab, role, wait }
+import test_tabs { BrowserTab, becomes_true, css, open_blank_tab, open_tab, role, wait }
 import ./cut { Layer }
 import ./helpers/driving { after_steps, settle, without_tour }
 import ./helpers/looking {
@@ -17,6 +17,29 @@ fn drop_on(tab: BrowserTab, target: Str, file: [u8]) {
   tab.add_file("dropped.svg", "image/svg+xml", file)
   tab.drop_files(css(target), ["dropped.svg"])
   wait(200ms)
+}
+
+test "README.md's first print is made, saved and opened again, just as it says" {
+  set_time_limit(20m)
+  tab = open_page()
+  tab.type("Subject", "Blank clay")
+  wait(200ms)
+  expect tab.is_visible("The plate is bare. Choose Engrave, and tap it.")
+  expect tab.attribute("Raise", "aria-pressed") == "true"
+  hold_at(tab, 480, 480, 2s)
+  look(tab)
+  expect brightness_at(tab, 460, 460) > brightness_at(tab, 500, 500) + 20
+
+  tab.click("Engrave")
+  hold_at(tab, 480, 480, 100ms)
+  expect becomes_true(40s, () => tab.is_visible("The print is finished"))
+  expect tab.texts(css(".ledger span")) == ["53% in the pot", "47% on the plate"]
+  file = save(tab)
+  expect outline_counts(file).all(count => count > 0)
+
+  tab.reload()
+  choose(tab, file)
+  expect tab.is_visible("The print is finished") and saves_as(tab, file)
 }
 
 test "the finished portrait opens, is drawn, and saves as the same picture" {
