@@ -39,7 +39,10 @@ pub type Engraver {
   }
   // Only these three change a tile's need, count a tile as reviewed, or move the review on.
   claim every method except [wipe, retouch, go_on_reviewing] {
-    @seedbed.wanted == old @seedbed.wanted and @review.is_no_further_than(old @review)
+    @seedbed.wanted == old @seedbed.wanted
+      and @review.next_tile == old @review.next_tile
+      and (@review.tiles_to_retouch() == old @review.tiles_to_retouch()
+        or @review.tiles_to_retouch() == tile_count)
   }
   claim every method except [
     allow,

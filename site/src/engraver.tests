@@ -17,6 +17,7 @@ fn begun(design: Design) -> Engraver {
   engraver
 }
 
+// These tests have no World, so they can't use `settle`.
 fn finish(edit engraver: Engraver, design: Design) {
   for now in 0..6000 {
     engraver.go_on_reviewing(50, design)

@@ -41,12 +41,6 @@ pub spec fn Review.has_yet_to_measure(self, tile: TileId) -> Bool {
   tile - @next_tile + (if tile < @next_tile { tile_count } else { 0 }) < @tiles_to_measure()
 }
 
-// Whether no tile has been passed since then. It may have been started again.
-pub spec fn Review.is_no_further_than(self, earlier: Review) -> Bool {
-  @next_tile == earlier.next_tile
-    and (@tiles_to_retouch() == earlier.tiles_to_retouch() or @tiles_to_retouch() == tile_count)
-}
-
 pub fn Review.start_measuring(edit self) { @phase = :measure(tile_count) }
 
 // This is for when every need has been worked out at once.

@@ -27,7 +27,9 @@ pub fn Engraver.retouch(edit self, tile: TileId, design: Design) {
     other == tile or @seedbed.wanted[other] == old @seedbed.wanted[other]
   }
 
-  claim @review.is_no_further_than(old @review)
+  claim @review.next_tile == old @review.next_tile
+  claim @review.tiles_to_retouch() == old @review.tiles_to_retouch()
+    or @review.tiles_to_retouch() == tile_count
 
   @seedbed.want(tile, design.ink_wanted(tile))
 
